@@ -1,0 +1,69 @@
+// The states of a manuscript, and the table of steps between them.
+
+pub table State | label: Str {
+  received      | "received"
+  in_review     | "in review"
+  revise        | "revise"
+  accepted      | "accepted"
+  declined      | "declined"
+}
+
+// What a mail can do to a manuscript that has been received.
+pub table Step | label: Str {
+  invitation   | "invitation to review"
+  report       | "report"
+  revise       | "decision to revise"
+  revision     | "revision"
+  accept       | "decision to accept"
+  decline      | "decision to decline"
+}
+
+// The table of allowed steps. Returns none for a step that's out of order.
+pub table next_state(state: State, step: Step) -> State? {
+  :received or :in_review | :invitation or :report => :in_review
+  :in_review              | :revise                => :revise
+  :in_review              | :accept                => :accepted
+  :in_review              | :decline               => :declined
+  :revise                 | :revision              => :in_review
+  _                       | _                      => none
+}
+
+// Nothing leaves accepted or declined.
+claim every step: Step {
+  next_state(:accepted, step) is none and next_state(:declined, step) is none
+}
+
+// No decision comes before review, or while the author is revising.
+claim every state: State, step: Step {
+  if next_state(state, step) is some(:revise | :accepted | :declined) { state == :in_review }
+}
+
+// Nothing but the decision to accept accepts a manuscript, and the same goes for declining.
+claim every state: State, step: Step {
+  (next_state(state, step) == :accepted) == (state == :in_review and step == :accept)
+    and (next_state(state, step) == :declined) == (state == :in_review and step == :decline)
+}
+
+pub fn State.is_closed(self) -> Bool { self is :accepted | :declined }
+
+test "these steps are allowed, and no others" {
+  var allowed = List<Text>()
+  for state in State.all {
+    for step in Step.all {
+      if next_state(state, step) is some(next) {
+        allowed.push("{state.name} + {step.name} = {next.name}")
+      }
+    }
+  }
+
+  expect allowed == [
+    "received + invitation = in_review",
+    "received + report = in_review",
+    "in_review + invitation = in_review",
+    "in_review + report = in_review",
+    "in_review + revise = revise",
+    "in_review + accept = accepted",
+    "in_review + decline = declined",
+    "revise + revision = in_review",
+  ]
+}
