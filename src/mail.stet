@@ -1,0 +1,130 @@
+// Reads what the ledger needs from one message of an mbox file.
+import codec
+import json
+import sha256
+import time
+import zone
+import extra/mbox
+import extra/mime
+import ./address { Address }
+
+pub type Fingerprint = Text where it.size == 64 and it.bytes.all(c => c is '0'..='9' | 'a'..='f')
+
+pub data Mail {
+  fingerprint: Fingerprint,  // The same in every export that has this mail.
+  id: Text? = none,          // Its Message-ID.
+  answers: List<Text> = [],  // The IDs of the mails before it in its thread, nearest first.
+  sender: Address? = none,   // None unless From has exactly one address.
+  recipients: List<Address> = [],
+  subject: Text = "",
+  arrived: Moment? = none,
+  attachments: List<Text> = [],  // Their names, as the sender gave them.
+  is_damaged: Bool = false,
+  is_auto_reply: Bool = false,
+}
+
+// `contents` has the bytes of each of the mail's attachments, unless the mail is damaged.
+pub data Parsed { mail: Mail, contents: List<List<u8>> }
+
+pub fn parse(message: mbox.Message) -> Parsed {
+  (root, problems) = mime.parse(message.bytes, mime.Limits {})
+  headers = root.headers
+  files = root.attachments().filter(part => is_document(part.headers))
+  contents = decode_all(files)
+  attachments = files.map(part => part.headers.file_name() else "attachment")
+
+  // A badly wrapped header line is common, and loses no part of the mail.
+  is_damaged = contents is none or problems.any(problem => problem != :stray_line)
+
+  mail = Mail {
+    fingerprint: fingerprint(root, attachments, is_damaged),
+    id: message_ids(headers, "message-id").first(),
+    answers: answers(headers),
+    sender: sender(headers),
+    recipients: recipients(headers),
+    subject: headers.get_text("subject") else "",
+    arrived: in_calendar(message.received_at) else date_written(headers),
+    attachments,
+    is_damaged,
+    is_auto_reply: value_starts_with(headers, "auto-submitted", "auto-replied"),
+  }
+
+  Parsed { mail, contents: contents else [] }
+}
+
+// Returns false for what a mailbox keeps beside its mail: unsent drafts, and its own data.
+pub fn was_sent(message: mbox.Message) -> Bool {
+  headers = mime.Headers.parse(message.bytes)
+  var header_only = mbox.Message { bytes: headers.raw }
+  labels = headers.get_text("x-gmail-labels") else ""
+  not message.is_folder_data()
+    and not header_only.take_flags().standard.has(:draft)
+    and not labels.split(',').any(label => label.trim() is "Draft" | "Drafts")
+}
+
+// Leaves out all that a mail program may change between exports, such as flags and line endings.
+// The Message-ID alone wouldn't do: a mail may lack one, or have the same one as another.
+fn fingerprint(root: mime.Part, attachments: List<Text>, is_damaged: Bool) -> Fingerprint {
+  headers = root.headers
+  id = message_ids(headers, "message-id").first()
+  var hash = sha256.Sha256.new()
+  hash.add(json.encode((id, sender(headers), headers.get_text("subject"), date_written(headers))))
+  hash.add(json.encode((attachments, is_damaged)))
+  if id is none {
+    hash.add(json.encode((answers(headers), recipients(headers))))
+    for word in root.body.words() { hash.add(word) }
+  }
+
+  codec.hex(hash.digest())
+}
+
+fn value_starts_with(headers: mime.Headers, field: Str, word: Str) -> Bool {
+  headers.get(field) is some(value) and value.lower_ascii().starts_with(word)
+}
+
+fn answers(headers: mime.Headers) -> List<Text> {
+  message_ids(headers, "in-reply-to") + message_ids(headers, "references").reversed()
+}
+
+fn message_ids(headers: mime.Headers, field: Str) -> List<Text> {
+  mime.parse_message_ids(headers.get(field) else []).filter(id => id != "")
+}
+
+fn sender(headers: mime.Headers) -> Address? {
+  [from] = headers.get_all("from") else return none
+  mailboxes = mime.parse_mailboxes_strict(from) catch _ { return none }
+  [mailbox] = mailboxes else return none
+  Address.parse(mailbox.address)
+}
+
+fn recipients(headers: mime.Headers) -> List<Address> {
+  values = headers.get_all("to") + headers.get_all("cc") + headers.get_all("bcc")
+  mailboxes = values.flat_map(value => mime.parse_mailboxes_lossy(value))
+  Set.of(mailboxes.filter_map(mailbox => Address.parse(mailbox.address))).keys()
+}
+
+fn date_written(headers: mime.Headers) -> Moment? {
+  date = try zone.parse_email_date(try headers.get_text("date"))
+  in_calendar(date.moment())
+}
+
+// A time outside the years 0 to 9999 couldn't be saved and read back.
+fn in_calendar(moment: Moment?) -> Moment? {
+  if time.parse(time.format(try moment)) == moment { moment } else { none }
+}
+
+// Returns false for what a mail program adds by itself: signatures, address cards, calendar
+// entries and the logos in an HTML body. Those mustn't turn a thank-you into a revision.
+fn is_document(headers: mime.Headers) -> Bool {
+  kind = headers.content_type()
+  if kind.starts_with("image/") and headers.get("content-id") is not none {
+    return value_starts_with(headers, "content-disposition", "attachment")
+  }
+
+  not kind.ends_with("-signature") and kind is not "text/vcard" | "text/x-vcard" | "text/calendar"
+}
+
+// Returns none if any of them is damaged.
+fn decode_all(files: [mime.Part]) -> List<List<u8>>? {
+  files.map(part => part.decoded_body_strict()) catch _ { none }
+}
