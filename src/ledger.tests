@@ -1,0 +1,132 @@
+import ./samples { ledger_of, message, whole_story }
+
+// Returns what comes of the last of `later`, which follow the first `count` mails of Ann's story.
+fn outcome_after(count: Size, later: [Text]) -> Outcome {
+  ledger = ledger_of(whole_story().first_items(count) + later)
+  expect ledger.entries.size == count + later.size
+  ledger.entries[ledger.entries.size - 1].outcome
+}
+
+// How many mails of the story lead to each state.
+const received = 1
+const in_review = 3
+const to_revise = 4
+const accepted = 6
+
+fn from_bo() -> Text {
+  message("s2", "bo", "[submission] Kelp", files: ["kelp.pdf"])
+}
+
+test "a manuscript goes from received to accepted" {
+  ledger = ledger_of(whole_story())
+  expect ledger.entries.map(entry => entry.outcome) == [
+    :submitted(1),
+    :applied(1, :invitation),
+    :applied(1, :report),
+    :applied(1, :revise),
+    :applied(1, :revision),
+    :applied(1, :accept),
+  ]
+  expect ledger.manuscripts.chain(1).map(version => version.mail) == [4, 0]
+}
+
+test "a step out of order is rejected" {
+  expect outcome_after(received, [message("x", "ed", "[accept]", re: "s1")])
+    == :rejected(1, :accept, :received)
+  expect outcome_after(in_review, [message("x", "ann", "Oops", re: "s1", files: ["a.pdf"])])
+    == :rejected(1, :revision, :in_review)
+  expect outcome_after(to_revise, [message("x", "rob", "[report]", re: "i1")])
+    == :rejected(1, :report, :revise)
+  expect outcome_after(accepted, [message("x", "ed", "[decline]", re: "d2")])
+    == :rejected(1, :decline, :accepted)
+}
+
+test "a rejected mail isn't applied when it's seen again" {
+  early = message("x", "ed", "[accept]", re: "s1")
+  story = whole_story()
+  ledger = ledger_of([story[0], early, story[1], early])
+  expect ledger.entries.size == 3 and ledger.manuscripts.at(1).state == :in_review
+}
+
+test "a fresh mail is chained by the number in its file name" {
+  subject = each("New version", "[revision] Tides", "[submission] Tides")
+  fresh = message("x", "ann", subject, files: ["letter.txt", "ms_0001_final.pdf"])
+  expect outcome_after(to_revise, [from_bo(), fresh]) == :applied(1, :revision)
+}
+
+test "the thread comes before the file name" {
+  reply = message("x", "ann", "Re: [revise] Tides", re: "d1", files: ["MS-0002.pdf"])
+  expect outcome_after(to_revise, [from_bo(), reply]) == :applied(1, :revision)
+}
+
+test "a thread is followed past a mail that the inbox lacks" {
+  reply = message("x", "ann", "Re: Tides", re: "gone", files: ["a.pdf"])
+    .replace("In-Reply-To", "References: <s2> <d1> <gone>\nIn-Reply-To")
+  expect outcome_after(to_revise, [from_bo(), reply]) == :applied(1, :revision)
+}
+
+test "a submission is a new manuscript unless it leads to its sender's open one" {
+  expect outcome_after(to_revise, [message("x", "bo", "[submission]", files: ["MS-0001.pdf"])])
+    == :submitted(2)
+  expect outcome_after(accepted, [message("x", "ann", "[submission]", re: "d2", files: ["a.pdf"])])
+    == :submitted(2)
+}
+
+test "nobody else can revise or decide" {
+  expect outcome_after(to_revise, [message("x", "eve", "Hi", files: ["MS-0001.pdf"])])
+    == :unplaced(1, :unknown_sender)
+  expect outcome_after(to_revise, [message("x", "rae", "[revision]", re: "d1", files: ["a.pdf"])])
+    == :unplaced(1, :wrong_tag)
+  expect outcome_after(in_review, [message("x", each("ann", "rae", "eve"), "[accept] MS-0001")])
+    == :unplaced(1, :wrong_tag)
+}
+
+test "an editor who quotes a tag decides nothing" {
+  planted = message("x", "ann", "[accept] please", re: "s1")
+  expect outcome_after(in_review, [planted, message("y", "ed", "Re: [accept] please", re: "x")])
+    == :noted(1)
+
+  away = message("y", "ed", "[accept] please", re: "x")
+    .replace("Subject", "Auto-Submitted: auto-replied\nSubject")
+  expect outcome_after(in_review, [planted, away]) == :noted(1)
+}
+
+test "a quoted number doesn't pick the manuscript" {
+  bare = message("x", "bo", "[submission] On MS-0001")
+  decision = message("y", "ed", "[decline] Re: [submission] On MS-0001", re: "x")
+  expect outcome_after(in_review, [bare, decision]) == :unplaced(none, :no_manuscript)
+}
+
+test "a report starts the review, and a reviewer's plain reply doesn't count as one" {
+  expect outcome_after(received, [message("x", "rae", "[report]", re: "s1")])
+    == :applied(1, :report)
+  expect outcome_after(in_review, [message("x", "rob", "Re: [review] Fwd: Tides", re: "i1")])
+    == :noted(1)
+}
+
+test "what's unclear is unplaced, with its reason" {
+  cases: List<(Text, Outcome)> = [
+    (message("x", "eve", "Cheap pens", files: ["a.pdf"]), :unplaced(none, :no_manuscript)),
+    (message("x", "bo", "[submission] Kelp"), :unplaced(none, :no_attachment)),
+    (message("x", "ann", "[revision]", re: "s1"), :unplaced(1, :no_attachment)),
+    (message("x", "ed", "[submission]", files: ["a.pdf"]), :unplaced(none, :wrong_tag)),
+    (message("x", "ed", "[accept] MS-0009"), :unplaced(none, :unknown_number)),
+    (message("x", "ed", "[accept] MS-0009", re: "s1"), :unplaced(none, :several_manuscripts)),
+    (message("x", "ed", "[accept] [decline]", re: "s1"), :unplaced(1, :several_tags)),
+    (message("x", "ed", "[acept]", re: "s1"), :unplaced(1, :unclear_tag)),
+    (message("x", "ed", "Re: [accept] MS-0001", re: "gone"), :unplaced(1, :unclear_tag)),
+    (message("r1", "ed", "[accept]", re: "s1"), :unplaced(none, :reused_id)),
+    (
+      message("x", "ed", "[accept]", re: "s1").replace("From:", "Sender:"),
+      :unplaced(none, :no_sender),
+    ),
+  ]
+
+  for (text, expected) in cases { expect outcome_after(in_review, [text]) == expected }
+}
+
+test "a mail that one export cut short is placed from the next" {
+  cut_short = from_bo().replace("--b--", "")
+  expect outcome_after(0, [cut_short]) == :unplaced(none, :damaged)
+  expect outcome_after(0, [cut_short, from_bo()]) == :submitted(1)
+}
