@@ -1,0 +1,33 @@
+import ./samples { mails, message, whole_story }
+
+fn ids_in_order(messages: [Text]) -> Text {
+  in_order(mails(messages)).filter_map(each => each.id).join(" ")
+}
+
+test "an export that's newest first is turned around" {
+  expect ids_in_order(whole_story().reversed()) == "s1 i1 r1 d1 v2 d2"
+}
+
+test "a tie, or a mail with no time, keeps its place" {
+  undated = message("a", "ann", "").replace("ann@example.org Mon Jan 04 09:00:00 2027", "-")
+  messages = [message("c", "ann", "", day: 9), message("b", "ann", "", day: 9), undated]
+  expect ids_in_order(messages + [message("z", "ann", "", day: 1)]) == "z c b a"
+}
+
+test "a reply follows the mail that it answers, whatever their times" {
+  messages = [message("c", "ann", "", re: "b", day: 1), message("b", "ed", "", re: "a", day: 2)]
+  expect ids_in_order(messages + [message("a", "ann", "", day: 3)]) == "a b c"
+}
+
+type Small = Int where 1 <= it <= 5
+
+test "no mail is lost or doubled, even if IDs repeat or replies loop" (
+  drawn: List<(Small, Small, Small)>,
+) {
+  given = mails(drawn.map(((id, re, day)) => message("{id}", "ann", "", re: "{re}", day: day)))
+  ordered = in_order(given)
+  expect ordered.size == given.size
+  for one in given {
+    expect ordered.count(each => each == one) == given.count(each => each == one)
+  }
+}
