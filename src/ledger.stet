@@ -35,6 +35,8 @@ pub type Ledger {
 
 pub fn Ledger.new(take editors: List<Address>) -> Ledger { Ledger { editors } }
 
+pub fn Ledger.set_editors(edit self, take editors: List<Address>) { @editors = editors }
+
 pub fn Ledger.has_seen(self, mail: Mail) -> Bool { @seen.has(mail.fingerprint) }
 
 pub fn Ledger.entry_with_id(self, message_id: Str) -> read Entry? {
@@ -50,6 +52,22 @@ pub fn Ledger.history(self, number: Number) -> [Size] {
 pub fn Ledger.record(edit self, mail: Mail) {
   if @has_seen(mail) { return }
   @add(mail, place(self, mail))
+}
+
+// Adds an entry that was saved, by taking its step again. So a loaded ledger keeps the same rules
+// as any other. Returns false if the entry couldn't have followed those before it.
+pub fn Ledger.restore(edit self, entry: Entry) -> Bool {
+  placement: Placement = match entry.outcome {
+    :submitted(_) => :submission(entry.mail.sender else return false)
+    :applied(number, step) | :rejected(number, step, _) => :step(number, step)
+    :noted(number) => :note(number)
+    :unplaced(number, problem) => :nowhere(number, problem)
+  }
+
+  if @has_seen(entry.mail) { return false }
+  if placement.manuscript() is some(number) and not @manuscripts.has(number) { return false }
+  @add(entry.mail, placement)
+  @entries[@entries.size - 1].outcome == entry.outcome
 }
 
 fn Ledger.add(edit self, mail: Mail, placement: Placement) {

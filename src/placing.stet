@@ -13,6 +13,15 @@ pub type Placement =
   | note(Number)
   | nowhere(Number?, Problem)
 
+// Returns the manuscript that has to be in the ledger already.
+pub fn Placement.manuscript(self) -> Number? {
+  match self {
+    :submission(_) => none
+    :step(number, _) | :note(number) => number
+    :nowhere(number, _) => number
+  }
+}
+
 type Lead = found(Number) | lost(Problem)
 
 pub fn place(ledger: Ledger, mail: Mail) -> Placement {

@@ -1,0 +1,25 @@
+// The ledger as JSON. Only the editors and the entries are saved, since the rest follows from them.
+import json { Json }
+import ./address { Address }
+import ./ledger { Entry, Ledger }
+
+data Saved { editors: List<Address>, entries: List<Entry> }
+Saved is Json { is_saved = true }
+
+pub data Unreadable { reason: Text }
+
+pub fn encode(ledger: Ledger) -> Text {
+  json.encode(Saved { editors: ledger.editors, entries: ledger.entries }) + "\n"
+}
+
+pub fn decode(bytes: [u8]) -> Ledger {
+  saved = json.decode_saved<Saved>(bytes) catch e { fail Unreadable { reason: "{e}" } }
+  var ledger = Ledger(saved.editors)
+  for position, entry in saved.entries {
+    if not ledger.restore(entry) {
+      fail Unreadable { reason: "entry {position + 1} doesn't follow from those before it" }
+    }
+  }
+
+  ledger
+}

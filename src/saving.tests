@@ -1,0 +1,36 @@
+import ./samples { ledger_of, message, whole_story }
+
+fn sample() -> Ledger {
+  ledger_of(
+    whole_story() + [
+      message("late", "rob", "[report]", re: "i1"),
+      message("thanks", "ann", "Thanks!", re: "d2"),
+      message("spam", "eve", "Cheap pens"),
+    ]
+  )
+}
+
+test "a ledger reads back as it was saved" {
+  saved = sample()
+  loaded = decode(encode(saved))
+  expect loaded.editors == saved.editors and loaded.entries == saved.entries
+  expect loaded.manuscripts.all == saved.manuscripts.all
+  expect loaded.manuscripts.chain(1) == saved.manuscripts.chain(1)
+  expect loaded.history(1) == saved.history(1) and loaded.has_seen(saved.entries[8].mail)
+}
+
+test "a file that breaks a rule is refused" {
+  saved = encode(sample())
+  (was, now) = each(
+    (`[1,"invitation"]`, `[1,"accept"]`),
+    (`[1,"invitation"]`, `[2,"invitation"]`),
+    (`{"submitted":1}`, `{"submitted":2}`),
+    (`{"noted":1}`, `{"applied":[1,"decline"]}`),
+    (`{"noted":1}`, `{"noted":7}`),
+    (`"entries":[`, `"entries":`),
+    ("{sample().entries[1].mail.fingerprint}", "{sample().entries[0].mail.fingerprint}"),
+  )
+
+  expect saved.contains(was)
+  expect decode(saved.replace(was, now)) fails Unreadable { .. }
+}
