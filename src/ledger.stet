@@ -48,6 +48,10 @@ pub fn Ledger.history(self, number: Number) -> [Size] {
   @histories.get(number) else panic("a manuscript's history begins with its submission")
 }
 
+pub fn Ledger.record_all(edit self, mails: [Mail]) {
+  for each in mails { @record(each) }
+}
+
 // Places a mail and takes its step, unless it has been seen before.
 pub fn Ledger.record(edit self, mail: Mail) {
   if @has_seen(mail) { return }

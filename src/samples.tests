@@ -38,7 +38,7 @@ pub fn mails(messages: [Text]) -> List<Mail> {
 
 pub fn ledger_of(messages: [Text]) -> Ledger {
   var ledger = Ledger([address("ed")])
-  for each in mails(messages) { ledger.record(each) }
+  ledger.record_all(mails(messages))
   ledger
 }
 
