@@ -4,8 +4,9 @@ import system
 import extra/mbox
 import ./address { Address }
 import ./arrival
+import ./filing
 import ./ledger { Entry, Ledger }
-import ./mail { Mail }
+import ./mail { Fingerprint, Mail }
 import ./saving
 
 // A failure in words for the user.
@@ -45,25 +46,50 @@ pub fn set_editors(folder: Path, editors: List<Address>) {
 // Records all the new mail in these mbox files, or none of it if anything fails.
 pub fn import_mail(folder: Path, exports: [Path]) -> Imported {
   _lock = io.lock("{folder}/") catch io.Error { reason: :missing, .. } { fail no_ledger(folder) }
-  var ledger = load(folder), new = List<Mail>(), sent = 0, unsent = 0
-  for export in exports {
-    each_message(export, message => {
-      if not mail.was_sent(message) {
-        unsent += 1
-        return
-      }
+  var ledger = load(folder)
 
-      sent += 1
-      parsed = mail.parse(message)
-      if not ledger.has_seen(parsed.mail) { new.push(parsed.mail) }
-    })
+  // A mail's place isn't known until all of them have been read and sorted. Their attachments wait
+  // here meanwhile, so that only one mail's are in memory.
+  incoming: Path = "{folder}/.incoming"
+  io.remove_tree(incoming)
+  found = read_exports(exports, ledger, incoming) catch e {
+    io.remove_tree(incoming)
+    fail e
   }
 
   first_new = ledger.entries.size
-  ledger.record_all(arrival.in_order(new))
-  added = ledger.entries[first_new..]
-  if not added.is_empty() { save(folder, ledger) }
-  Imported { new: added, seen_before: sent - added.size, unsent }
+  ledger.record_all(arrival.in_order(found.new.values()))
+  new = ledger.entries[first_new..]
+
+  // The ledger is saved last, so that it never names a file that isn't there.
+  file_attachments(new, incoming, folder)
+  io.remove_tree(incoming)
+  if not new.is_empty() { save(folder, ledger) }
+  Imported { new, seen_before: found.seen_before, unsent: found.unsent }
+}
+
+data Found { new: Map<Fingerprint, Mail> = Map(), seen_before: Int = 0, unsent: Int = 0 }
+
+fn read_exports(exports: [Path], ledger: Ledger, incoming: Path) -> Found {
+  var found = Found {}
+  for export in exports {
+    each_message(export, message => {
+      if not mail.was_sent(message) {
+        found.unsent += 1
+        return
+      }
+
+      parsed = mail.parse(message)
+      if ledger.has_seen(parsed.mail) or found.new.has(parsed.mail.fingerprint) {
+        found.seen_before += 1
+      } else {
+        hold_attachments(parsed, incoming)
+        found.new[parsed.mail.fingerprint] = parsed.mail
+      }
+    })
+  }
+
+  found
 }
 
 fn each_message(export: Path, handle: fn(mbox.Message) fails io.Error) {
@@ -76,4 +102,32 @@ fn each_message(export: Path, handle: fn(mbox.Message) fails io.Error) {
 
     handle(next else return)
   }
+}
+
+fn hold_attachments(parsed: mail.Parsed, incoming: Path) {
+  if parsed.contents.is_empty() { return }
+  held: Path = "{incoming}/{parsed.mail.fingerprint}"
+  io.make_folders(held, durable: false)
+  for position, contents in parsed.contents {
+    name = filing.file_name(position, parsed.mail.attachments[position])
+    io.save("{held}/{name}", contents, durable: false)
+  }
+}
+
+// Moves the attachments of these new entries to their places, where they survive a power cut.
+fn file_attachments(entries: [Entry], incoming: Path, folder: Path) {
+  if entries.all(entry => filing.shelf(entry) is none) { return }
+  io.sync_tree(incoming)
+  var changed: List<Path> = [folder]
+  for entry in entries {
+    shelf = filing.shelf(entry) else continue
+    manuscript: Path = "{folder}/{shelf.manuscript}"
+    target: Path = "{manuscript}/{shelf.mail}"
+    io.make_folders(manuscript, durable: false)
+    io.remove_tree(target, durable: false)  // A run that crashed may have filed this same mail.
+    io.rename("{incoming}/{entry.mail.fingerprint}", target, durable: false)
+    changed.push(manuscript)
+  }
+
+  io.sync_all(changed)
 }

@@ -1,5 +1,5 @@
 // These tests run the real main on a simulated machine.
-import server/scenarios { CommandResult, read_file, run_command, write_file }
+import server/scenarios { CommandResult, main_host, read_file, run_command, write_file }
 import ./samples { message, whole_story }
 
 // Runs a scene on a machine that has a new ledger, and these messages in the file inbox.
@@ -102,5 +102,46 @@ test "a missing or damaged ledger is never taken for an empty one" with scenario
 test "a wrong command line exits with 2" with scenarios {
   with_inbox([], () => {
     expect run_command(each("", "import", "editors", "editors ed", "fly")).exit_code == 2
+  })
+}
+
+// Returns each file in the ledger's folder but the ledger itself, without its fingerprint.
+fn filed() -> List<(Text, Text)> {
+  var found = List<(Text, Text)>()
+  main_host().edit_disk(disk => {
+    for path, bytes in disk.files {
+      if path.split('/').list() is ["manuscripts", manuscript, mail, name] {
+        found.push(("{manuscript}/{mail.cut_last('-').0}/{name}", bytes.utf8_lossy()))
+      }
+    }
+  })
+
+  found.sorted()
+}
+
+test "the attachments of each step are filed, and no others" with scenarios {
+  others = [
+    message("late", "rob", "[report]", re: "i1", files: ["late.txt"], day: 9),
+    message("spam", "eve", "Pens", files: ["pens.pdf"]),
+    message("s2", "bo", "[submission] Kelp", files: ["../../a.pdf", "a.pdf"], day: 9),
+  ]
+
+  with_inbox(whole_story() + others, () => {
+    _ = output_of("import inbox")
+    expect filed() == [
+      ("MS-0001/2027-01-01-submission/1-tides.pdf", "s1: tides.pdf"),
+      ("MS-0001/2027-01-03-report/1-report.txt", "r1: report.txt"),
+      ("MS-0001/2027-01-05-revision/1-new.pdf", "v2: new.pdf"),
+      ("MS-0001/2027-01-05-revision/2-letter.txt", "v2: letter.txt"),
+      ("MS-0002/2027-01-09-submission/1-a.pdf", "s2: ../../a.pdf"),
+      ("MS-0002/2027-01-09-submission/2-a.pdf", "s2: a.pdf"),
+    ]
+  })
+}
+
+test "an import that fails leaves no files behind" with scenarios {
+  with_inbox(whole_story(), () => {
+    expect run_command("import inbox gone").exit_code == 1
+    expect filed() == []
   })
 }
