@@ -16,6 +16,7 @@ data Options {
 type Command =
   | editors(address: Addresses)  // start a ledger, or replace its list of editors
   | import(mbox: Exports)        // record the new mail in these mbox files
+  | waiting                      // list what is waiting on whom
 
 type Addresses = List<Text> where it.size > 0
 type Exports = List<cli.File> where it.size > 0
@@ -33,6 +34,7 @@ fn run(place: Path, command: Command) -> Text {
       "Editors: {editors.map(editor => "{editor}").join(", ")}\n"
     }
     :import(exports) => views.imported(folder.import_mail(place, exports.map(file => file.path())))
+    :waiting => views.waiting_list(folder.load(place))
   }
 }
 

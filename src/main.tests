@@ -145,3 +145,17 @@ test "an import that fails leaves no files behind" with scenarios {
     expect filed() == []
   })
 }
+
+test "waiting lists the editor's work first" with scenarios {
+  kelp = message("s2", "bo", "[submission] Kelp", files: ["kelp.pdf"], day: 9)
+  with_inbox(whole_story().first_items(3) + [kelp], () => {
+    expect output_of("waiting") == "Nothing is waiting.\n"
+    _ = output_of("import inbox")
+    expect output_of("waiting") == """
+      WAITING ON       FOR        SINCE       MANUSCRIPT  REPORTS  TITLE
+      editor           reviewers  2027-01-09  MS-0002     0        Kelp
+      rob@example.org  report     2027-01-02  MS-0001     1        Tides
+
+      """
+  })
+}

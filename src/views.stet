@@ -2,9 +2,11 @@
 import time
 import unicode
 import ./folder { Imported }
-import ./ledger { Entry, Outcome }
+import ./ledger { Entry, Ledger, Outcome }
 import ./mail { Mail }
-import ./manuscripts { label }
+import ./manuscripts { Number, label }
+import ./subjects
+import ./waiting { Wait }
 
 pub fn imported(result: Imported) -> Text {
   rejected = result.new.count(entry => entry.outcome is :rejected(_, _, _))
@@ -15,6 +17,44 @@ pub fn imported(result: Imported) -> Text {
   text.add("{result.seen_before} seen before")
   if result.unsent > 0 { text.add(", {result.unsent} skipped as unsent") }
   text + "\n"
+}
+
+// The editor's own work comes first, and then each other person's.
+pub fn waiting_list(ledger: Ledger) -> Text {
+  waits =
+    waiting.waits(ledger).sorted_by(wait => (wait.need is not :reviewers | :decision, whom(wait)))
+  if waits.is_empty() { return "Nothing is waiting.\n" }
+  rows = waits.map(wait => row([
+    whom(wait),
+    what(wait),
+    date(ledger.entries[wait.since].mail),
+    label(wait.number),
+    "{wait.reports}",
+    title(ledger, wait.number),
+  ]))
+
+  table_of(["WAITING ON", "FOR", "SINCE", "MANUSCRIPT", "REPORTS", "TITLE"], rows)
+}
+
+fn whom(wait: Wait) -> Text {
+  match wait.need {
+    :reviewers | :decision => "editor"
+    :report(none) => "unnamed reviewers"
+    :report(some(person)) | :revision(person) => "{person}"
+  }
+}
+
+fn what(wait: Wait) -> Text {
+  match wait.need {
+    :reviewers => "reviewers"
+    :report(_) => "report"
+    :decision => "decision"
+    :revision(_) => "revision"
+  }
+}
+
+fn title(ledger: Ledger, number: Number) -> Text {
+  subjects.title(ledger.entries[ledger.history(number)[0]].mail.subject)
 }
 
 fn mail_table(entries: [Entry]) -> Text {
