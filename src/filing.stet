@@ -29,6 +29,17 @@ pub fn shelf(entry: Entry) -> Shelf? {
   }
 }
 
+// Returns the paths of a mail's filed attachments, below the ledger's folder.
+pub fn paths(entry: Entry) -> List<Text> {
+  Shelf { manuscript, mail } = shelf(entry) else return []
+  var paths = List<Text>()
+  for position, given in entry.mail.attachments {
+    paths.push("{manuscript}/{mail}/{file_name(position, given)}")
+  }
+
+  paths
+}
+
 // Returns a safe name for the attachment at this position in its mail. The number in front keeps
 // equal names apart, and rules out hidden files and device names. A long name keeps its end.
 pub fn file_name(position: Size, given: Str) -> Text {

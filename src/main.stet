@@ -5,6 +5,7 @@ import system
 import extra/mbox
 import ./address { Address }
 import ./folder
+import ./manuscripts
 import ./views
 
 // Tracks a journal's manuscripts from its exported inbox.
@@ -17,6 +18,8 @@ type Command =
   | editors(address: Addresses)  // start a ledger, or replace its list of editors
   | import(mbox: Exports)        // record the new mail in these mbox files
   | waiting                      // list what is waiting on whom
+  | history(manuscript: Text)    // show one manuscript's mail, versions and files
+  | unplaced                     // list the mail that was rejected or couldn't be placed
 
 type Addresses = List<Text> where it.size > 0
 type Exports = List<cli.File> where it.size > 0
@@ -35,7 +38,20 @@ fn run(place: Path, command: Command) -> Text {
     }
     :import(exports) => views.imported(folder.import_mail(place, exports.map(file => file.path())))
     :waiting => views.waiting_list(folder.load(place))
+    :history(name) => history(place, name)
+    :unplaced => views.unplaced(folder.load(place))
   }
+}
+
+fn history(place: Path, name: Str) -> Text {
+  number = manuscripts.parse_label(name)
+    else fail cli.invalid("msledger", "{name} isn't a manuscript number, such as MS-0007 or 7")
+  ledger = folder.load(place)
+  if not ledger.manuscripts.has(number) {
+    fail folder.Trouble { message: "there's no manuscript {manuscripts.label(number)}" }
+  }
+
+  views.history(ledger, number, place.display())
 }
 
 fn report(message: Str) -> u8 { io.report(1, "msledger: {system.unquoted_line(message)}") }

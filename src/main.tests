@@ -159,3 +159,50 @@ test "waiting lists the editor's work first" with scenarios {
       """
   })
 }
+
+test "a history has every mail, how the versions chain, and where the files are" with scenarios {
+  later = [
+    message("thanks", "ann", "Thanks", re: "d2", day: 7),
+    message("late", "rob", "[report]", re: "i1", files: ["late.txt"], day: 8),
+  ]
+
+  with_inbox(whole_story().reversed() + later, () => {
+    _ = output_of("import inbox")
+    (text, some(files)) = output_of("history {each("MS-0001", "ms-1", "1")}").cut_text("FILES\n")
+      else panic("a history lists files")
+    expect text == """
+      MS-0001  Tides
+      Author   ann@example.org
+      State    accepted
+
+      DATE        FROM             SUBJECT                           RESULT
+      2027-01-01  ann@example.org  [submission] Tides                submission: version 1
+      2027-01-02  ed@example.org   [review] Fwd: [submission] Tides  invitation to review
+      2027-01-03  rae@example.org  Re: [review] Tides                report
+      2027-01-04  ed@example.org   [revise] Re: [submission] Tides   decision to revise
+      2027-01-05  ann@example.org  Re: [revise] Tides                revision: version 2, replaces version 1
+      2027-01-06  ed@example.org   [accept] Re: [revise] Tides       decision to accept
+      2027-01-07  ann@example.org  Thanks                            correspondence
+      2027-01-08  rob@example.org  [report]                          rejected: no report in the state "accepted"
+
+
+      """
+    expect files.lines().filter_map(path => read_file(path))
+      == ["s1: tides.pdf", "r1: report.txt", "v2: new.pdf", "v2: letter.txt"]
+    expect run_command("history 2") == failure("there's no manuscript MS-0002")
+    expect run_command("history 0").exit_code == 2
+  })
+}
+
+test "unplaced lists what was rejected and what had no place" with scenarios {
+  with_inbox(mixed_morning(), () => {
+    expect output_of("unplaced") == "Every mail was placed.\n"
+    _ = output_of("import inbox")
+    expect output_of("unplaced") == """
+      DATE        FROM             MANUSCRIPT  SUBJECT    RESULT
+      2027-01-02  ed@example.org   MS-0001     [accept]   rejected: no decision to accept in the state "received"
+      2027-01-03  eve@example.org  -           Pens \u{fffd}[2J  unplaced: it isn't tagged [submission], and leads to no manuscript
+
+      """
+  })
+}

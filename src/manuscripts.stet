@@ -8,6 +8,11 @@ pub type Number = Int where it >= 1
 
 pub fn label(number: Number) -> Text { "MS-{number.zero_pad(4)}" }
 
+// Reads a label, or just its digits.
+pub fn parse_label(text: Str) -> Number? {
+  Number.of(try text.lower_ascii().trim_prefix("ms-").to_int())
+}
+
 pub data Version {
   manuscript: Number,
   ordinal: Int,  // The submission is 1, and the first revision is 2.

@@ -1,10 +1,11 @@
 // What the commands print. Text from mail goes through `format_table`, which makes it safe to show.
 import time
 import unicode
+import ./filing
 import ./folder { Imported }
 import ./ledger { Entry, Ledger, Outcome }
 import ./mail { Mail }
-import ./manuscripts { Number, label }
+import ./manuscripts { Number, Version, label }
 import ./subjects
 import ./waiting { Wait }
 
@@ -55,6 +56,49 @@ fn what(wait: Wait) -> Text {
 
 fn title(ledger: Ledger, number: Number) -> Text {
   subjects.title(ledger.entries[ledger.history(number)[0]].mail.subject)
+}
+
+// Lists the mail that was rejected as out of order, and the mail that had no place at all.
+pub fn unplaced(ledger: Ledger) -> Text {
+  entries = ledger.entries.filter(entry => entry.outcome is :rejected(_, _, _) | :unplaced(_, _))
+  if entries.is_empty() { "Every mail was placed.\n" } else { mail_table(entries) }
+}
+
+// `place` is the ledger's folder, as the user named it.
+pub fn history(ledger: Ledger, number: Number, place: Str) -> Text {
+  manuscript = ledger.manuscripts.at(number)
+  summary = unicode.format_table(
+    [
+      row([label(number), title(ledger, number)]),
+      row(["Author", "{manuscript.author}"]),
+      row(["State", manuscript.state.label]),
+    ],
+    [],
+  )
+
+  versions = ledger.manuscripts.chain(number)
+  var events = List<List<Text>>(), files = List<List<Text>>()
+  for position in ledger.history(number) {
+    entry = ledger.entries[position]
+    event = match versions.first_where(version => version.mail == position) {
+      some(version) => "{describe(entry.outcome)}: {describe_version(ledger, version)}"
+      none => describe(entry.outcome)
+    }
+
+    events.push([date(entry.mail), sender(entry.mail), entry.mail.subject, event])
+    for path in filing.paths(entry) { files.push(["{place}/{path}"]) }
+  }
+
+  [
+    summary,
+    table_of(["DATE", "FROM", "SUBJECT", "RESULT"], events),
+    table_of(["FILES"], files),
+  ].join("\n")
+}
+
+fn describe_version(ledger: Ledger, version: Version) -> Text {
+  link = version.replaces else return "version {version.ordinal}"
+  "version {version.ordinal}, replaces version {ledger.manuscripts.versions.at(link).ordinal}"
 }
 
 fn mail_table(entries: [Entry]) -> Text {
