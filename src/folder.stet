@@ -61,7 +61,8 @@ pub fn import_mail(folder: Path, exports: [Path]) -> Imported {
   ledger.record_all(arrival.in_order(found.new.values()))
   new = ledger.entries[first_new..]
 
-  // The ledger is saved last, so that it never names a file that isn't there.
+  // The ledger is saved last, so that it never names a file that isn't there. The removal syncs the
+  // folder, so even a run with nothing new makes an interrupted run's save last.
   file_attachments(new, incoming, folder)
   io.remove_tree(incoming)
   if not new.is_empty() { save(folder, ledger) }

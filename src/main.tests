@@ -1,5 +1,8 @@
 // These tests run the real main on a simulated machine.
-import server/scenarios { CommandResult, main_host, read_file, run_command, write_file }
+import server/scenarios {
+  CommandResult, check_all_or_nothing, check_concurrent, main_host, power_loss, read_file,
+  run_command, write_file,
+}
 import ./samples { message, whole_story }
 
 // Runs a scene on a machine that has a new ledger, and these messages in the file inbox.
@@ -205,4 +208,54 @@ test "unplaced lists what was rejected and what had no place" with scenarios {
 
       """
   })
+}
+
+// Runs a scene in which Ann has been asked to revise, and the file today has her revision, a new
+// manuscript and some spam.
+fn on_a_later_morning(scene: fn()) {
+  with_inbox(whole_story().first_items(4), () => {
+    _ = output_of("import inbox")
+    kelp = message("s2", "bo", "[submission] Kelp", files: ["kelp.pdf"])
+    write_file("today", whole_story()[4] + kelp + message("spam", "eve", "Pens", files: ["a.pdf"]))
+    write_file("sent", whole_story()[5])
+    scene()
+  })
+}
+
+const reads: List<Text> = ["waiting", "history 1", "history 2", "unplaced"]
+
+test "whatever fails, a command happens completely or not at all" with scenarios {
+  command = each("import today", "editors flo@example.org")
+  on_a_later_morning(() => check_all_or_nothing(command, reads: reads))
+}
+
+// Returns the contents of each file that a manuscript's history names.
+fn named_files(number: Int) -> List<Text?> {
+  history = run_command("history {number}").stdout
+  history.lines().filter(line => line.starts_with("manuscripts/")).map(path => read_file(path))
+}
+
+test "whatever fails, every file that the ledger names is there and whole" with scenarios {
+  before: List<Text?> = ["s1: tides.pdf", "r1: report.txt"]
+  after: List<Text?> = before + ["v2: new.pdf", "v2: letter.txt"]
+  kelp: List<Text?> = ["s2: kelp.pdf"]
+  on_a_later_morning(() => {
+    simulate(() => { _ = run_command("import today") })
+
+    // A late power cut can undo a failed import between these two, so each is judged by itself.
+    expect [before, after].has(named_files(1))
+    expect [[], kelp].has(named_files(2))
+
+    _ = output_of("import today")
+    power_loss()
+    expect named_files(1) == after and named_files(2) == kelp
+    expect filed().size == after.size + kelp.size
+  })
+}
+
+test "two commands at once act as if one ran after the other" with scenarios {
+  set_time_limit(120s)
+  first = each("import today", "editors flo@example.org")
+  second = each("import today", "import sent", "editors bo@example.org", "waiting")
+  on_a_later_morning(() => check_concurrent(first, second, reads: reads))
 }
