@@ -4,7 +4,7 @@ import ./mail { Fingerprint, Mail }
 import ./manuscripts { Manuscripts, Number }
 import ./placing { Placement, place }
 import ./roles { Problem }
-import ./steps { State, Step }
+import ./steps { State, Step, next_state }
 
 pub type Outcome =
   | submitted(Number)
@@ -32,6 +32,19 @@ pub type Ledger {
   by_message_id: Map<Text, Size> = Map(),
   histories: Map<Number, List<Size>> = Map(),
 }
+  // A mail counts as seen exactly if it has an entry.
+  claim every entry in @entries { @seen.has(entry.mail.fingerprint) }
+  claim every fingerprint in @seen {
+    any entry in @entries { entry.mail.fingerprint == fingerprint }
+  }
+
+  // No manuscript is lost, and nothing leaves accepted or declined.
+  claim every method {
+    @manuscripts.all.size >= (old @manuscripts).all.size
+      and every at, was in (old @manuscripts).all {
+        if was.state is :accepted | :declined { @manuscripts.all[at] == was }
+      }
+  }
 
 pub fn Ledger.new(take editors: List<Address>) -> Ledger { Ledger { editors } }
 
@@ -49,13 +62,62 @@ pub fn Ledger.history(self, number: Number) -> [Size] {
 }
 
 pub fn Ledger.record_all(edit self, mails: [Mail]) {
+  // Running over the same mail again, in any order, changes nothing.
+  claim every each in mails { @has_seen(each) }
+  claim every each: Mail {
+    if (old self).has_seen(each) { @has_seen(each) }
+  }
+
+  claim if every each in mails { (old self).has_seen(each) } { identical(self, old self) }
+
   for each in mails { @record(each) }
 }
 
 // Places a mail and takes its step, unless it has been seen before.
 pub fn Ledger.record(edit self, mail: Mail) {
+  // A new mail gets one entry, and a mail that was seen changes nothing.
+  claim @has_seen(mail)
+  claim if (old self).has_seen(mail) {
+    identical(self, old self)
+  } else {
+    @entries.last() is some(entry)
+      and entry.mail == mail
+      and @entries == old @entries + [entry]
+      and is_true_account(entry.outcome, old @manuscripts, @manuscripts)
+  }
+
+  // Only an editor decides, only the author revises, and that's all that an author can do.
+  claim every at, was in (old @manuscripts).all {
+    now = @manuscripts.all[at]
+    is_revised = now.latest != was.latest
+    is_decided = now.state != was.state and now.state is :revise | :accepted | :declined
+    now.author == was.author
+      and (not is_decided or (mail.sender is some(sender) and @editors.has(sender)))
+      and if mail.sender == was.author { is_revised or now == was } else { not is_revised }
+  }
+
   if @has_seen(mail) { return }
   @add(mail, place(self, mail))
+}
+
+// True if the outcome says all that happened to the manuscripts, and agrees with the table of
+// steps.
+spec fn is_true_account(outcome: Outcome, before: Manuscripts, after: Manuscripts) -> Bool {
+  match outcome {
+    :submitted(number) => number == before.all.size + 1
+      and after.all.size == number
+      and after.all[number - 1].state == :received
+      and every at, was in before.all { after.all[at] == was }
+    :applied(number, step) => number <= before.all.size
+      and after.all.size == before.all.size
+      and next_state(before.all[number - 1].state, step) == after.all[number - 1].state
+      and every at, was in before.all { at == number - 1 or after.all[at] == was }
+    :rejected(number, step, state) => number <= before.all.size
+      and state == before.all[number - 1].state
+      and next_state(state, step) is none
+      and identical(after, before)
+    :noted(_) | :unplaced(_, _) => identical(after, before)
+  }
 }
 
 // Adds an entry that was saved, by taking its step again. So a loaded ledger keeps the same rules

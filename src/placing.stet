@@ -25,6 +25,13 @@ pub fn Placement.manuscript(self) -> Number? {
 type Lead = found(Number) | lost(Problem)
 
 pub fn place(ledger: Ledger, mail: Mail) -> Placement {
+  claim if result is :step(number, step) {
+    ledger.manuscripts.has(number)
+      and mail.sender is some(sender)
+      and (step == :revision) == (sender == ledger.manuscripts.all[number - 1].author)
+      and (step is :revision | :report or ledger.editors.has(sender))
+  }
+
   if mail.is_damaged { return :nowhere(none, :damaged) }
   if mail.id is some(id) and ledger.entry_with_id(id) is not none {
     return :nowhere(none, :reused_id)
