@@ -131,5 +131,25 @@ fn row(take cells: List<Text>) -> List<Text> { cells }
 
 fn table_of(take heading: List<Text>, take rows: List<List<Text>>) -> Text {
   rows.insert(0, heading)
+  for edit cells in rows {
+    for column in 0..cells.size - 1 { cells[column] = shortened(cells[column]) }
+  }
+
   unicode.format_table(rows, [])
+}
+
+// One long subject would otherwise widen every row. The last column isn't padded, so it stays
+// whole.
+const max_cell_chars = 60
+
+fn shortened(cell: Str) -> Text {
+  if cell.char_count() <= max_cell_chars { return cell }
+  var text = ""
+  for c in cell.char_list().first_items(max_cell_chars - 1) { text.push_char(c) }
+  text + "…"
+}
+
+test "a long cell is shortened, unless it's the last" {
+  long = "é".repeat(61)
+  expect table_of(["A", "B"], [[long, long]]).lines()[1] == "{"é".repeat(59)}…  {long}"
 }
