@@ -16,3 +16,20 @@
 5. No mail vanishes: each one is in a manuscript's history, or is listed with the reason that it couldn't be placed.
 6. Only an editor decides, only the author revises, and no author reviews their own manuscript.
 7. Every file that the ledger names is there, as it was sent, even after a crash.
+
+## Other rules
+- An import takes mail in the order of the times on the mbox separator lines, or of the Date header where there's none. Ties keep the export's order, and a reply always follows the mail that it answers. Dates are shown in UTC.
+- Two copies are the same mail if their Message-ID, sender, date, subject and attachment names agree. With no Message-ID, the thread, recipients and body count too. A different mail with a used Message-ID is unplaced.
+- A mail that's cut short or has a garbled attachment is unplaced. A whole copy in a later export is placed as new mail, and the damaged one stays listed.
+- Mail that the export marks as a draft is skipped and counted, and isn't recorded.
+- Addresses and tags ignore case. `[accepted]`, `[declined]`, `[reject]`, `[rejected]` and `[revised]` also work, and a reviewer's `[review]` is a report.
+- A tag counts if it's before the subject's first colon, or if the mail that's answered is in the ledger and lacks it. No tag counts in an automatic reply.
+- A mail with several tags is unplaced. So is an editor's untagged mail with a new word in brackets, which may be a mistyped decision.
+- A number in a mail is `MS` and four digits or more, with an optional `-`, `_` or space between. A mail that leads to two manuscripts is unplaced. A number that a reply's subject only quotes doesn't count.
+- A `[submission]` that leads to its sender's own open manuscript is a revision. If that manuscript is accepted or declined, it's a new one.
+- An editor can't submit. An author who becomes an editor stays only the author of their own manuscript.
+- Anyone but the author and the editors may send a tagged report, invited or not. A report counts toward the latest version.
+- A manuscript waits on each invited reviewer until a report comes from that address, or until a decision. Then, or after a revision, it waits on the editor.
+- Signatures, address cards, calendar entries and images in an HTML body aren't attachments.
+- Attachments are filed only for a mail that took a step, each with a number in front of its name and with unsafe characters replaced.
+- Changing the editors affects only new mail.
