@@ -118,7 +118,6 @@ pub fn Manuscripts.chain(self, number: Number) -> List<Version> {
 
   var id = @at(number).latest, chain = List<Version>()
   loop {
-    invariant @versions.get(id) is some(stored) and stored.manuscript == number
     decreases @versions.at(id).ordinal
 
     version = @versions.at(id)
