@@ -29,7 +29,7 @@
 - A `[submission]` that leads to its sender's own open manuscript is a revision. If that manuscript is accepted or declined, it's a new one.
 - An editor can't submit. An author who becomes an editor stays only the author of their own manuscript.
 - Anyone but the author and the editors may send a tagged report, invited or not. A report counts toward the latest version.
-- A manuscript waits on each invited reviewer until a report comes from that address, or until a decision. Then, or after a revision, it waits on the editor.
+- A manuscript in review waits on each reviewer who was invited to its latest version, until a report comes from that address. When no report is owed, it waits on the editor.
 - Signatures, address cards, calendar entries and images in an HTML body aren't attachments.
 - Attachments are filed only for a mail that took a step, each with a number in front of its name and with unsafe characters replaced.
 - Changing the editors affects only new mail.

@@ -31,7 +31,7 @@ A mail finds its manuscript by the thread that it replies to. A fresh mail needs
 
 ## What's proved
 
-- Recording a mail moves a manuscript only as the table above allows. A step that isn't allowed changes no manuscript, and its entry says that it was rejected. A decision is only ever applied to a manuscript that's in review.
+- Recording a mail moves a manuscript only by a step that the table of steps allows from its state. A step that isn't allowed changes no manuscript, and its entry says that it was rejected. A decision is only ever applied to a manuscript that's in review.
 - Nothing leaves accepted or declined.
 - Every version links to at most one earlier version, which is stored and is of the same manuscript. Following the links always ends.
 - Recording a new mail adds exactly one entry, and recording mail that was already seen changes nothing. Recognizing a mail as the same one in another export is only tested.
