@@ -6,6 +6,7 @@
 - **Who gives out manuscript numbers?** The ledger does, in order of arrival. The editor tells the author.
 - **What if a revision answers an old mail in the thread, or its file name has another number?** The thread picks the manuscript, and the revision replaces that manuscript's latest version.
 - **Should a rejected mail be tried again when its turn comes?** It isn't, since mail that was seen must change nothing. It has to be sent again.
+- **Does a reviewer who has reported owe another report after a new `[review]`?** Yes, since that can't be told from asking for a second look. So a reminder should go only to those who are late.
 - **Can the From line be trusted?** It's taken at its word. The mail server has to keep out mail that forges the editor's address.
 
 ## Rules that must always hold
@@ -29,7 +30,7 @@
 - A `[submission]` that leads to its sender's own open manuscript is a revision. If that manuscript is accepted or declined, it's a new one.
 - An editor can't submit. An author who becomes an editor stays only the author of their own manuscript.
 - Anyone but the author and the editors may send a tagged report, invited or not. A report counts toward the latest version.
-- A manuscript in review waits on each reviewer who was invited to its latest version, until a report comes from that address. When no report is owed, it waits on the editor.
+- A manuscript in review waits on each reviewer who was invited to its latest version, until a report comes from that address. When no report is owed, it waits on the editor, or on unnamed reviewers if its last step was an invitation that showed none.
 - Signatures, address cards, calendar entries and images in an HTML body aren't attachments.
 - Attachments are filed only for a mail that took a step, each with a number in front of its name and with unsafe characters replaced.
 - Changing the editors affects only new mail.
