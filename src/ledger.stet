@@ -20,7 +20,8 @@ pub fn Outcome.manuscript(self) -> Number? {
   }
 }
 
-pub data Entry { mail: Mail, outcome: Outcome }
+// `invited` has an invitation's recipients, without those who were editors when it was recorded.
+pub data Entry { mail: Mail, outcome: Outcome, invited: List<Address> = [] }
 
 pub type Ledger {
   pub readonly editors: List<Address>,
@@ -97,7 +98,14 @@ pub fn Ledger.record(edit self, mail: Mail) {
   }
 
   if @has_seen(mail) { return }
-  @add(mail, place(self, mail))
+  placement = place(self, mail)
+  invited = if placement is :step(_, :invitation) { invitees(mail, @editors) } else { [] }
+  @add(mail, placement, invited)
+}
+
+// Editors copy their invitations to the inbox, which doesn't make it a reviewer.
+pub fn invitees(invitation: Mail, editors: [Address]) -> List<Address> {
+  invitation.recipients.filter(recipient => not editors.has(recipient))
 }
 
 // True if the outcome says all that happened to the manuscripts, and agrees with the table of
@@ -132,11 +140,11 @@ pub fn Ledger.restore(edit self, entry: Entry) -> Bool {
 
   if @has_seen(entry.mail) { return false }
   if placement.manuscript() is some(number) and not @manuscripts.has(number) { return false }
-  @add(entry.mail, placement)
+  @add(entry.mail, placement, entry.invited)
   @entries[@entries.size - 1].outcome == entry.outcome
 }
 
-fn Ledger.add(edit self, mail: Mail, placement: Placement) {
+fn Ledger.add(edit self, mail: Mail, placement: Placement, take invited: List<Address>) {
   position = @entries.size
   outcome: Outcome = match placement {
     :submission(author) => :submitted(@manuscripts.receive(author, position))
@@ -157,5 +165,5 @@ fn Ledger.add(edit self, mail: Mail, placement: Placement) {
   }
 
   @seen.add(mail.fingerprint)
-  @entries.push(Entry { mail, outcome })
+  @entries.push(Entry { mail, outcome, invited })
 }

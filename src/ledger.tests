@@ -1,4 +1,4 @@
-import ./samples { ledger_of, message, whole_story }
+import ./samples { address, ledger_of, mails, message, whole_story }
 
 // Returns what comes of the last of `later`, which follow the first `count` mails of Ann's story.
 fn outcome_after(count: Size, later: [Text]) -> Outcome {
@@ -79,6 +79,13 @@ test "nobody else can revise or decide" {
     == :unplaced(1, :wrong_tag)
   expect outcome_after(in_review, [message("x", each("ann", "rae", "eve"), "[accept] MS-0001")])
     == :unplaced(1, :wrong_tag)
+}
+
+test "a former editor who was copied on an invitation isn't a reviewer" {
+  var ledger = ledger_of([whole_story()[0], message("i", "ed", "[review] MS-0001", to: ["ed"])])
+  ledger.set_editors([address("flo")])
+  ledger.record_all(mails([message("x", "ed", "My notes", re: "i", files: ["notes.txt"])]))
+  expect ledger.entries[2].outcome == :unplaced(1, :unknown_sender)
 }
 
 test "an editor who quotes a tag decides nothing" {

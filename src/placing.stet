@@ -118,7 +118,7 @@ fn party_of(ledger: Ledger, number: Number, sender: Address) -> Party {
   if ledger.editors.has(sender) { return :editor }
   was_invited = ledger.history(number).any(position => {
     entry = ledger.entries[position]
-    entry.outcome is :applied(_, :invitation) and entry.mail.recipients.has(sender)
+    entry.outcome is :applied(_, :invitation) and entry.invited.has(sender)
   })
 
   if was_invited { :reviewer } else { :outsider }

@@ -1,10 +1,27 @@
 // The ledger as JSON. Only the editors and the entries are saved, since the rest follows from them.
 import json { Json }
 import ./address { Address }
-import ./ledger { Entry, Ledger }
+import ./ledger { Entry, Ledger, invitees }
 
 data Saved { editors: List<Address>, entries: List<Entry> }
-Saved is Json { is_saved = true }
+
+Saved is Json {
+  is_saved = true
+  version = 2
+
+  // The first version didn't save who was invited, so its latest editors have to stand in.
+  fn upgrade(take old: SavedV1) -> Saved {
+    entries = old.entries.map(entry => match entry.outcome {
+      :applied(_, :invitation) => Entry { ..entry, invited: invitees(entry.mail, old.editors) }
+      else => entry
+    })
+
+    Saved { editors: old.editors, entries }
+  }
+}
+
+data SavedV1 { editors: List<Address>, entries: List<Entry> }
+SavedV1 is Json
 
 pub data Unreadable { reason: Text }
 

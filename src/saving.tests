@@ -1,4 +1,4 @@
-import ./samples { ledger_of, message, whole_story }
+import ./samples { address, ledger_of, message, whole_story }
 
 fn sample() -> Ledger {
   ledger_of(
@@ -17,6 +17,19 @@ test "a ledger reads back as it was saved" {
   expect loaded.manuscripts.all == saved.manuscripts.all
   expect loaded.manuscripts.chain(1) == saved.manuscripts.chain(1)
   expect loaded.history(1) == saved.history(1) and loaded.has_seen(saved.entries[8].mail)
+}
+
+// The first release saved this, after Ed invited Rae and copied himself.
+const first_version: [u8] = embed "golden/ledger-v1.json"
+
+test "a ledger that the first release saved still knows who was invited" {
+  expect decode(first_version).entries.map(entry => entry.invited) == [[], [address("rae")]]
+}
+
+test "who was invited is saved, whoever edits now" {
+  var saved = sample()
+  saved.set_editors([address("rae")])
+  expect decode(encode(saved)).entries[1].invited == [address("rae"), address("rob")]
 }
 
 test "a file that breaks a rule is refused" {

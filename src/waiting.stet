@@ -53,9 +53,8 @@ fn latest_round(ledger: Ledger, number: Number) -> Round {
     if position <= start { continue }
     round.last_step = position
     if step == :invitation {
-      for recipient in entry.mail.recipients {
-        if recipient == manuscript.author or ledger.editors.has(recipient) { continue }
-        _ = round.owing.get_or_insert(recipient, position)
+      for reviewer in entry.invited {
+        if reviewer != manuscript.author { _ = round.owing.get_or_insert(reviewer, position) }
       }
     } else if step == :report {
       round.reports += 1

@@ -32,6 +32,13 @@ test "the author and the editors aren't reviewers" {
   expect needs_after(1, [invitation]) == [(:report(none), 1)]
 }
 
+test "a new list of editors doesn't change who was invited" {
+  invitation = message("x", "ed", "[review] MS-0001", to: ["rae", "ed"])
+  var ledger = ledger_of([whole_story()[0], invitation])
+  ledger.set_editors([address(each("flo", "rae"))])
+  expect waits(ledger).map(wait => wait.need) == [:report(address("rae"))]
+}
+
 // The rest compares the waits with a plain model of the rules in NOTES.md. Ann writes every paper.
 type Person = rae | rob | ann | ed
 type Decision = revise | accept | decline
@@ -43,6 +50,7 @@ type Event =
   | chat(Paper, Person)
   | decide(Paper, Decision)
   | resubmit(Paper)
+  | hand_over  // Ed and Rob take turns as the editor.
 
 type Stage = unread | with_reviewers | with_author | done
 
@@ -56,10 +64,10 @@ data ModelPaper {
 
 data Model { papers: List<ModelPaper>, editor: Person = :ed, mail_count: Size }
 
-// Takes the event in the model, and returns its mail.
+// Takes the event in the model, and returns its mail, if it has one.
 fn Model.send(edit self, event: Event) -> Text {
   id = @mail_count
-  @mail_count += 1
+  if event != :hand_over { @mail_count += 1 }
   match event {
     :invite(at, people) => {
       edit paper = @papers[at]
@@ -100,6 +108,10 @@ fn Model.send(edit self, event: Event) -> Text {
 
       message("{id}", "ann", "[revision]", re: "{at}", files: ["a.pdf"])
     }
+    :hand_over => {
+      @editor = if @editor == :ed { :rob } else { :ed }
+      ""
+    }
   }
 }
 
@@ -131,13 +143,14 @@ fn expect_agreement(events: [Event]) {
   var model = Model { papers: [ModelPaper { since: 0 }, ModelPaper { since: 1 }], mail_count: 2 }
   for event in events {
     ledger.record_all(mails([model.send(event)]))
+    ledger.set_editors([address(model.editor.name)])
     expect waits(ledger) == model.waits()
   }
 }
 
 test "the waits agree with the model" (events: List<Event>) { expect_agreement(events) }
 
-test "any three mails agree with the model, in the first round of review and in the second" {
+test "any three events agree with the model, in the first round of review and in the second" {
   first_round: List<Event> = [
     :invite(0, [:rae, :rob]),
     :report(0, :rob),
@@ -152,6 +165,7 @@ test "any three mails agree with the model, in the first round of review and in 
     :report(1, :rae),
     :decide(0, :revise),
     :resubmit(0),
+    :hand_over,
   ]
 
   earlier = first_round.first_items(each(0, 4))
