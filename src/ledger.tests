@@ -104,6 +104,21 @@ test "a quoted number doesn't pick the manuscript" {
   expect outcome_after(in_review, [bare, decision]) == :unplaced(none, :no_manuscript)
 }
 
+test "a number that may be quoted from a damaged or missing mail doesn't pick the manuscript" {
+  damaged = message("x", "bo", "[submission] On MS-0001", files: ["a.pdf"]).replace("--b--", "")
+  answered = each("x", "gone")
+  quoting = message("y", "ed", "[decline] Re: [submission] On MS-0001", re: answered)
+  expect outcome_after(in_review, [damaged, quoting]) == :unplaced(none, :no_manuscript)
+
+  naming = message("y", "ed", "[decline] MS-0001 Re: Tides", re: answered)
+  expect outcome_after(in_review, [damaged, naming]) == :applied(1, :decline)
+}
+
+test "a number anywhere in a fresh mail's subject picks the manuscript" {
+  expect outcome_after(in_review, [message("x", "ed", "[accept] Decision: MS-0001")])
+    == :applied(1, :accept)
+}
+
 test "a report starts the review, and a reviewer's plain reply doesn't count as one" {
   expect outcome_after(received, [message("x", "rae", "[report]", re: "s1")])
     == :applied(1, :report)
@@ -121,7 +136,8 @@ test "what's unclear is unplaced, with its reason" {
     (message("x", "ed", "[accept] MS-0009", re: "s1"), :unplaced(none, :several_manuscripts)),
     (message("x", "ed", "[accept] [decline]", re: "s1"), :unplaced(1, :several_tags)),
     (message("x", "ed", "[acept]", re: "s1"), :unplaced(1, :unclear_tag)),
-    (message("x", "ed", "Re: [accept] MS-0001", re: "gone"), :unplaced(1, :unclear_tag)),
+    (message("x", "ed", "Re: [accept] MS-0001", re: "gone"), :unplaced(none, :no_manuscript)),
+    (message("x", "ed", "MS-0001 Re: [accept]", re: "gone"), :unplaced(1, :unclear_tag)),
     (message("r1", "ed", "[accept]", re: "s1"), :unplaced(none, :reused_id)),
     (
       message("x", "ed", "[accept]", re: "s1").replace("From:", "Sender:"),

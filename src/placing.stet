@@ -86,10 +86,16 @@ fn nearest_in_thread(ledger: Ledger, mail: Mail) -> read Entry? {
 
 // Finds the manuscript by the mail's thread, or else by a number in a file name or the subject.
 fn follow(ledger: Ledger, mail: Mail) -> Lead {
-  var numbers = subjects.numbers_in(mail.subject), thread: Number? = none
-  if nearest_in_thread(ledger, mail) is some(earlier) {
+  nearest = nearest_in_thread(ledger, mail)
+  thread = nearest?.outcome.manuscript()
+
+  // If the answered mail is unknown, a number after "Re:" may be one that it only mentioned.
+  may_quote =
+    thread is none and not mail.answers.is_empty() and answered_subject(ledger, mail) is none
+  var numbers =
+    subjects.numbers_in(if may_quote { subjects.front(mail.subject) } else { mail.subject })
+  if nearest is some(earlier) {
     numbers = numbers.difference(subjects.numbers_in(earlier.mail.subject))
-    thread = earlier.outcome.manuscript()
   }
 
   if thread is some(number) {

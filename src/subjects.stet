@@ -28,7 +28,7 @@ fn bracketed_words(subject: Str) -> Set<Text> {
 }
 
 // Returns what comes before "Re:", "Fwd:" or the same in another language.
-fn front(subject: Str) -> Str { subject.cut(':').0.cut_text("：").0 }
+pub fn front(subject: Str) -> Str { subject.cut(':').0.cut_text("：").0 }
 
 // Returns the tags that the sender wrote. A reply quotes the subject that it answers, and a quoted
 // [accept] is no decision. So a tag counts only if it's at the front, or if the subject of the
