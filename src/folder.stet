@@ -74,13 +74,13 @@ data Found { new: Map<Fingerprint, Mail> = Map(), seen_before: Int = 0, unsent: 
 fn read_exports(exports: [Path], ledger: Ledger, incoming: Path) -> Found {
   var found = Found {}
   for export in exports {
-    each_message(export, message => {
+    each_message(export, (message, is_unfinished) => {
       if not mail.was_sent(message) {
         found.unsent += 1
         return
       }
 
-      parsed = mail.parse(message)
+      parsed = mail.parse(message, is_unfinished)
       if ledger.has_seen(parsed.mail) or found.new.has(parsed.mail.fingerprint) {
         found.seen_before += 1
       } else {
@@ -93,15 +93,29 @@ fn read_exports(exports: [Path], ledger: Ledger, incoming: Path) -> Found {
   found
 }
 
-fn each_message(export: Path, handle: fn(mbox.Message) fails io.Error) {
-  var file = io.reader(export), reader = mbox.Reader.new()
+// How much of an export has been read, and enough of its last bytes to show a blank line.
+data Progress { size: Int = 0, tail: List<u8> = [] }
+
+fn Progress.add(edit self, chunk: [u8]) {
+  @size += chunk.size
+  @tail = concat([@tail.last_items(3), chunk.last_items(3)])
+}
+
+// Passes on each message, and whether the export breaks off in it.
+fn each_message(export: Path, handle: fn(mbox.Message, Bool) fails io.Error) {
+  var file = io.reader(export), reader = mbox.Reader.new(), progress = Progress {}
   reader.max_message_bytes = system.no_limit
   loop {
-    next = reader.next(() => file.next()) catch mbox.FormatError(_) {
+    next = reader.next(() => {
+      chunk = try file.next()
+      progress.add(chunk)
+      chunk
+    }) catch mbox.FormatError(_) {
       fail Trouble { message: "{export.display()} isn't an mbox file" }
     }
 
-    handle(next else return)
+    is_last = reader.offset() == progress.size
+    handle(next else return, is_last and not mail.ends_with_blank_line(progress.tail))
   }
 }
 

@@ -26,7 +26,8 @@ pub data Mail {
 // `contents` has the bytes of each of the mail's attachments, unless the mail is damaged.
 pub data Parsed { mail: Mail, contents: List<List<u8>> }
 
-pub fn parse(message: mbox.Message) -> Parsed {
+// `is_unfinished` means that the export ends in this message, without the usual blank line.
+pub fn parse(message: mbox.Message, is_unfinished: Bool = false) -> Parsed {
   (root, problems) = mime.parse(message.bytes, mime.Limits {})
   headers = root.headers
   files = root.attachments().filter(part => is_document(part.headers))
@@ -34,7 +35,9 @@ pub fn parse(message: mbox.Message) -> Parsed {
   attachments = files.map(part => part.headers.file_name() else "attachment")
 
   // A badly wrapped header line is common, and loses no part of the mail.
-  is_damaged = contents is none or problems.any(problem => problem != :stray_line)
+  is_damaged = contents is none
+    or problems.any(problem => problem != :stray_line)
+    or is_cut_short(root, is_unfinished)
 
   mail = Mail {
     fingerprint: fingerprint(root, attachments, is_damaged),
@@ -50,6 +53,19 @@ pub fn parse(message: mbox.Message) -> Parsed {
   }
 
   Parsed { mail, contents: contents else [] }
+}
+
+// A multipart shows where it ends, but the rest of a header or of a lone attachment could be
+// missing unnoticed. Some exports just lack the last blank line, so plain text gets the benefit of
+// the doubt.
+fn is_cut_short(root: mime.Part, is_unfinished: Bool) -> Bool {
+  if root.is_multipart { return false }
+  if not root.attachments().is_empty() { return is_unfinished or root.body.is_empty() }
+  is_unfinished and not ends_with_blank_line(root.headers.raw)
+}
+
+pub fn ends_with_blank_line(bytes: [u8]) -> Bool {
+  bytes.ends_with("\n\n") or bytes.ends_with("\n\r\n")
 }
 
 // Returns false for what a mailbox keeps beside its mail: unsent drafts, and its own data.

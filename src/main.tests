@@ -142,6 +142,40 @@ test "the attachments of each step are filed, and no others" with scenarios {
   })
 }
 
+// A submission that's nothing but its attachment, so no boundary shows where it ends.
+const lone_attachment = """
+  From ann@example.org Mon Jan 04 09:00:00 2027
+  From: ann@example.org
+  Message-ID: <s1>
+  Subject: [submission] Tides
+  Content-Type: application/pdf; name=tides.pdf
+  Content-Transfer-Encoding: base64
+
+  czE6IHRp
+  ZGVzLnBkZg==
+
+
+  """
+
+test "wherever an export breaks off, the next one files the whole manuscript once" with scenarios {
+  multipart = message("s1", "ann", "[submission] Tides", files: ["tides.pdf"])
+  whole = each(multipart, lone_attachment, lone_attachment.replace("\n", "\r\n"))
+  with_inbox([whole], () => {
+    write_file("cut", whole.first_bytes(each(whole.find_or_end('\n') + 1..whole.size)))
+    _ = output_of("import cut")
+    _ = output_of("import inbox")
+    expect filed() == [("MS-0001/2027-01-04-submission/1-tides.pdf", "s1: tides.pdf")]
+  })
+}
+
+test "an export's last mail is whole even if it's plain text with no blank line after it"
+    with scenarios {
+  header = "From ed@example.org\nFrom: ed@example.org\nSubject: [review] MS-0001\n\n"
+  with_inbox([lone_attachment, header + each("", "Please.", "Please.\n")], () => {
+    expect output_of("import inbox").ends_with("2 placed, 0 rejected, 0 unplaced, 0 seen before\n")
+  })
+}
+
 test "an import that fails leaves no files behind" with scenarios {
   with_inbox(whole_story(), () => {
     expect run_command("import inbox gone").exit_code == 1
