@@ -31,3 +31,27 @@ test "no mail is lost or doubled, even if IDs repeat or replies loop" (
     expect ordered.count(each => each == one) == given.count(each => each == one)
   }
 }
+
+// Mail n answers an earlier one, or none. The days are drawn, so the clocks disagree with that.
+test "a reply follows what it answers, and mail outside threads goes by its time" (
+  drawn: List<(Size, Small)>,
+) {
+  var messages = List<Text>()
+  for n, (answered, day) in drawn {
+    messages.push(
+      message("{n}", "ann", "", re: if answered < n { "{answered}" } else { "" }, day: day)
+    )
+  }
+
+  given = mails(messages.reversed())
+  ordered = in_order(given)
+  for at, each in ordered {
+    expect each.answers.all(id => ordered[..at].any(earlier => earlier.id == id))
+  }
+
+  alone = given
+    .filter(each => given.all(other => other.answers.first() != each.id))
+    .filter(each => each.answers.is_empty())
+  expect ordered.filter(each => alone.has(each))
+    == alone.sorted_by(each => each.arrived else Moment.epoch())
+}
