@@ -3,6 +3,7 @@ import ./address { Address }
 import ./mail { Fingerprint, Mail }
 import ./manuscripts { Manuscripts, Number }
 import ./placing { Placement, place }
+import ./reading { history_in, is_about }
 import ./roles { Problem }
 import ./steps { State, Step, next_state }
 
@@ -39,6 +40,21 @@ pub type Ledger {
     any entry in @entries { entry.mail.fingerprint == fingerprint }
   }
 
+  // An entry only names a manuscript that's there, and each history has just its own entries.
+  claim every entry in @entries {
+    if entry.outcome.manuscript() is some(number) { @manuscripts.has(number) }
+  }
+  claim every number: Number {
+    match @histories.get(number) {
+      some(positions) =>
+        @manuscripts.has(number) and positions.map(at => Int(at)) == history_in(@entries, number)
+      none => not @manuscripts.has(number) and history_in(@entries, number).size == 0
+    }
+  }
+
+  // No entry is ever changed or removed.
+  claim every method { (old @entries).is_prefix_of(@entries) }
+
   // No manuscript is lost, and nothing leaves accepted or declined.
   claim every method {
     @manuscripts.all.size >= (old @manuscripts).all.size
@@ -59,7 +75,36 @@ pub fn Ledger.entry_with_id(self, message_id: Str) -> read Entry? {
 
 // Returns the positions in `entries` of a manuscript's mail, oldest first.
 pub fn Ledger.history(self, number: Number) -> [Size] {
+  require @manuscripts.has(number)
+  claim never panics
+  claim result.map(at => Int(at)) == history_in(@entries, number)
+
   @histories.get(number) else panic("a manuscript's history begins with its submission")
+}
+
+// Returns the mail that was rejected as out of order, and the mail that had no place at all.
+pub fn Ledger.unplaced(self) -> List<Entry> {
+  claim every entry in result {
+    @entries.has(entry) and entry.outcome is not :submitted(_) | :applied(_, _) | :noted(_)
+  }
+
+  claim every entry in @entries {
+    if entry.outcome is :rejected(_, _, _) | :unplaced(_, _) { result.has(entry) }
+  }
+
+  @entries.filter(entry => entry.outcome is :rejected(_, _, _) | :unplaced(_, _))
+}
+
+// No mail vanishes: one that was seen is in a manuscript's history, or is listed with its reason.
+pub proof fn seen_mail_is_listed(ledger: Ledger, mail: Mail) {
+  require ledger.has_seen(mail)
+  claim any at, entry in ledger.entries {
+    entry.mail.fingerprint == mail.fingerprint and match entry.outcome {
+      :submitted(number) | :applied(number, _) | :noted(number) => ledger.history(number).has(at)
+      :rejected(number, _, _) => ledger.history(number).has(at) and ledger.unplaced().has(entry)
+      :unplaced(_, _) => ledger.unplaced().has(entry)
+    }
+  }
 }
 
 pub fn Ledger.record_all(edit self, mails: [Mail]) {
@@ -145,6 +190,8 @@ pub fn Ledger.restore(edit self, entry: Entry) -> Bool {
 }
 
 fn Ledger.add(edit self, mail: Mail, placement: Placement, take invited: List<Address>) {
+  proved require if placement.manuscript() is some(number) { @manuscripts.has(number) }
+
   position = @entries.size
   outcome: Outcome = match placement {
     :submission(author) => :submitted(@manuscripts.receive(author, position))

@@ -58,9 +58,8 @@ fn title(ledger: Ledger, number: Number) -> Text {
   subjects.title(ledger.entries[ledger.history(number)[0]].mail.subject)
 }
 
-// Lists the mail that was rejected as out of order, and the mail that had no place at all.
 pub fn unplaced(ledger: Ledger) -> Text {
-  entries = ledger.entries.filter(entry => entry.outcome is :rejected(_, _, _) | :unplaced(_, _))
+  entries = ledger.unplaced()
   if entries.is_empty() { "Every mail was placed.\n" } else { mail_table(entries) }
 }
 

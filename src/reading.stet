@@ -1,0 +1,29 @@
+// What a list of entries says when it's simply read from the top. Only claims use these functions,
+// to hold the ledger's indexes and manuscripts to its entries.
+import ./ledger { Entry, Outcome }
+
+pub spec fn is_about(outcome: Outcome, number: Int) -> Bool {
+  match outcome {
+    :submitted(own) | :applied(own, _) | :rejected(own, _, _) | :noted(own) => own == number
+    :unplaced(own, _) => own is some(known) and known == number
+  }
+}
+
+// The positions of a manuscript's mail.
+pub spec fn history_in(entries: [Entry], number: Int) -> [Int] {
+  claim every at in result {
+    0 <= at < entries.size and is_about(entries[at].outcome, number)
+  }
+
+  claim every at, entry in entries {
+    if is_about(entry.outcome, number) { result.has(at) }
+  }
+
+  claim every i in 0..result.size {
+    every j in i + 1..result.size { result[i] < result[j] }
+  }
+
+  last = entries.last() else return []
+  before = history_in(entries[..entries.size - 1], number)
+  if is_about(last.outcome, number) { before + [entries.size - 1] } else { before }
+}
