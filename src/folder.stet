@@ -45,6 +45,27 @@ pub fn set_editors(folder: Path, editors: List<Address>) {
 
 // Records all the new mail in these mbox files, or none of it if anything fails.
 pub fn import_mail(folder: Path, exports: [Path]) -> Imported {
+  // The ledger is saved exactly if there was new mail, and then it has all of that mail.
+  claim before read_exports(_, known, _) { last load returned was and identical(known, was) }
+  claim if succeeds {
+    last read_exports returned found and (found.new.is_empty() or save returned _)
+  }
+
+  claim before save(_, now) {
+    last read_exports returned found
+      and not found.new.is_empty()
+      and every _, each in found.new { now.has_seen(each) }
+  }
+
+  // An import only adds entries, and saves them once, after their files are in place.
+  claim save.calls.size <= 1
+  claim before save(_, now) {
+    last load returned was
+      and was.entries.is_prefix_of(now.entries)
+      and last file_attachments(filed, _, _) returned _
+      and filed == now.entries[was.entries.size..]
+  }
+
   _lock = io.lock("{folder}/") catch io.Error { reason: :missing, .. } { fail no_ledger(folder) }
   var ledger = load(folder)
 
@@ -72,6 +93,19 @@ pub fn import_mail(folder: Path, exports: [Path]) -> Imported {
 data Found { new: Map<Fingerprint, Mail> = Map(), seen_before: Int = 0, unsent: Int = 0 }
 
 fn read_exports(exports: [Path], ledger: Ledger, incoming: Path) -> Found {
+  // Each mail that's read is in the ledger already, or is returned as new.
+  claim if succeeds {
+    every fingerprint, each in result.new {
+      each.fingerprint == fingerprint and not ledger.has_seen(each)
+    }
+  }
+
+  claim if succeeds {
+    every mail.parse returned parsed {
+      ledger.has_seen(parsed.mail) or result.new.has(parsed.mail.fingerprint)
+    }
+  }
+
   var found = Found {}
   for export in exports {
     each_message(export, (message, is_unfinished) => {
