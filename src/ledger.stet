@@ -52,6 +52,17 @@ pub type Ledger {
     }
   }
 
+  // A manuscript's author is whoever submitted it. They sent each of its revisions, and none of its
+  // invitations, reports or decisions.
+  claim every entry in @entries {
+    match entry.outcome {
+      :submitted(number) => entry.mail.sender == @manuscripts.all[number - 1].author
+      :applied(number, step) | :rejected(number, step, _) => entry.mail.sender is some(sender)
+        and (step == :revision) == (sender == @manuscripts.all[number - 1].author)
+      :noted(_) | :unplaced(_, _) => true
+    }
+  }
+
   // No entry is ever changed or removed.
   claim every method { (old @entries).is_prefix_of(@entries) }
 
@@ -142,6 +153,22 @@ pub fn Ledger.record(edit self, mail: Mail) {
       and if mail.sender == was.author { is_revised or now == was } else { not is_revised }
   }
 
+  // Only an editor invites or decides, and an editor neither submits nor reports.
+  claim @editors == old @editors
+  claim every entry in @entries[(old @entries).size..] {
+    is_from_editor = mail.sender is some(sender) and @editors.has(sender)
+    match entry.outcome {
+      :applied(_, :invitation | :revise | :accept | :decline) => is_from_editor
+      :submitted(_) | :applied(_, :report) => not is_from_editor
+      else => true
+    }
+  }
+
+  // An invitation invites all its recipients but the editors.
+  claim every entry in @entries[(old @entries).size..] {
+    if entry.outcome is :applied(_, :invitation) { entry.invited == invitees(mail, @editors) }
+  }
+
   if @has_seen(mail) { return }
   placement = place(self, mail)
   invited = if placement is :step(_, :invitation) { invitees(mail, @editors) } else { [] }
@@ -150,6 +177,12 @@ pub fn Ledger.record(edit self, mail: Mail) {
 
 // Editors copy their invitations to the inbox, which doesn't make it a reviewer.
 pub fn invitees(invitation: Mail, editors: [Address]) -> List<Address> {
+  claim every person in result {
+    invitation.recipients.has(person) and not editors.has(person)
+  }
+
+  claim every person in invitation.recipients { editors.has(person) or result.has(person) }
+
   invitation.recipients.filter(recipient => not editors.has(recipient))
 }
 
@@ -185,12 +218,24 @@ pub fn Ledger.restore(edit self, entry: Entry) -> Bool {
 
   if @has_seen(entry.mail) { return false }
   if placement.manuscript() is some(number) and not @manuscripts.has(number) { return false }
+  if not @fits_author(placement, entry.mail.sender) { return false }
   @add(entry.mail, placement, entry.invited)
   @entries[@entries.size - 1].outcome == entry.outcome
 }
 
+// Who was an editor back then isn't saved, but who the author is never changes.
+fn Ledger.fits_author(self, placement: Placement, sender: Address?) -> Bool {
+  match placement {
+    :submission(author) => sender == author
+    :step(number, step) =>
+      sender is some(known) and (step == :revision) == (known == @manuscripts.at(number).author)
+    :note(_) | :nowhere(_, _) => true
+  }
+}
+
 fn Ledger.add(edit self, mail: Mail, placement: Placement, take invited: List<Address>) {
   proved require if placement.manuscript() is some(number) { @manuscripts.has(number) }
+  proved require @fits_author(placement, mail.sender)
 
   position = @entries.size
   outcome: Outcome = match placement {

@@ -81,6 +81,14 @@ test "nobody else can revise or decide" {
     == :unplaced(1, :wrong_tag)
 }
 
+test "an author can't review their own manuscript, even as an editor or by invitation" {
+  var ledger = ledger_of([whole_story()[0], message("i", "ed", "[review] MS-0001", to: ["ann"])])
+  if each(true, false) { ledger.set_editors([address("ann")]) }
+  tag = each("[report]", "[review]", "[revise]", "[accept]", "[decline]")
+  ledger.record_all(mails([message("x", "ann", tag, re: "i", files: ["a.pdf"])]))
+  expect ledger.entries[2].outcome == :unplaced(1, :wrong_tag)
+}
+
 test "a former editor who was copied on an invitation isn't a reviewer" {
   var ledger = ledger_of([whole_story()[0], message("i", "ed", "[review] MS-0001", to: ["ed"])])
   ledger.set_editors([address("flo")])

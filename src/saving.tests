@@ -40,6 +40,13 @@ test "a file that breaks a rule is refused" {
     (`{"submitted":1}`, `{"submitted":2}`),
     (`{"noted":1}`, `{"applied":[1,"decline"]}`),
     (`{"noted":1}`, `{"noted":7}`),
+    (`"sender":"rae@example.org"`, `"sender":"ann@example.org"`),
+    (`"sender":"ed@example.org"`, `"sender":"ann@example.org"`),
+    (
+      `"sender":"ann@example.org","recipients":[],"subject":"Re:`,
+      `"sender":"bo@example.org","recipients":[],"subject":"Re:`,
+    ),
+    (`"sender":"ann@example.org",`, ""),
     (`"entries":[`, `"entries":`),
     ("{sample().entries[1].mail.fingerprint}", "{sample().entries[0].mail.fingerprint}"),
   )
