@@ -3,7 +3,7 @@ import ./address { Address }
 import ./mail { Fingerprint, Mail }
 import ./manuscripts { Manuscripts, Number }
 import ./placing { Placement, place }
-import ./reading { history_in, is_about }
+import ./reading { history_in, position_of_id, thread_in }
 import ./roles { Problem }
 import ./steps { State, Step, next_state }
 
@@ -24,6 +24,16 @@ pub fn Outcome.manuscript(self) -> Number? {
 // `invited` has an invitation's recipients, without those who were editors when it was recorded.
 pub data Entry { mail: Mail, outcome: Outcome, invited: List<Address> = [] }
 
+// Returns what the mail asked for, or none for a submission from nobody.
+fn Entry.placement(self) -> Placement? {
+  match @outcome {
+    :submitted(_) => :submission(try @mail.sender)
+    :applied(number, step) | :rejected(number, step, _) => :step(number, step)
+    :noted(number) => :note(number)
+    :unplaced(number, problem) => :nowhere(number, problem)
+  }
+}
+
 pub type Ledger {
   pub readonly editors: List<Address>,
   pub readonly entries: List<Entry> = [],
@@ -38,6 +48,15 @@ pub type Ledger {
   claim every entry in @entries { @seen.has(entry.mail.fingerprint) }
   claim every fingerprint in @seen {
     any entry in @entries { entry.mail.fingerprint == fingerprint }
+  }
+
+  // A Message-ID belongs to the first whole mail that had it, so no later one can take over a
+  // thread.
+  claim every id: Text {
+    match @by_message_id.get(id) {
+      some(at) => position_of_id(@entries, id) is some(first) and first == at
+      none => position_of_id(@entries, id) is none
+    }
   }
 
   // An entry only names a manuscript that's there, and each history has just its own entries.
@@ -169,9 +188,26 @@ pub fn Ledger.record(edit self, mail: Mail) {
     if entry.outcome is :applied(_, :invitation) { entry.invited == invitees(mail, @editors) }
   }
 
+  // The mail goes where `place` puts it, so all that's claimed of that holds for its entry.
+  claim every entry in @entries[(old @entries).size..] {
+    entry.placement() == place(old self, mail)
+  }
+
+  // A reply never lands on another manuscript than its thread's.
+  claim every entry in @entries[(old @entries).size..] {
+    if thread_in(old @entries, mail) is some(thread)
+        and entry.outcome.manuscript() is some(number) {
+      number == thread or entry.outcome is :submitted(_)
+    }
+  }
+
   if @has_seen(mail) { return }
   placement = place(self, mail)
   invited = if placement is :step(_, :invitation) { invitees(mail, @editors) } else { [] }
+  prove if thread_in(@entries, mail) is some(thread) and placement.manuscript() is some(number) {
+    number == thread
+  }
+
   @add(mail, placement, invited)
 }
 
@@ -209,13 +245,7 @@ spec fn is_true_account(outcome: Outcome, before: Manuscripts, after: Manuscript
 // Adds an entry that was saved, by taking its step again. So a loaded ledger keeps the same rules
 // as any other. Returns false if the entry couldn't have followed those before it.
 pub fn Ledger.restore(edit self, entry: Entry) -> Bool {
-  placement: Placement = match entry.outcome {
-    :submitted(_) => :submission(entry.mail.sender else return false)
-    :applied(number, step) | :rejected(number, step, _) => :step(number, step)
-    :noted(number) => :note(number)
-    :unplaced(number, problem) => :nowhere(number, problem)
-  }
-
+  placement = entry.placement() else return false
   if @has_seen(entry.mail) { return false }
   if placement.manuscript() is some(number) and not @manuscripts.has(number) { return false }
   if not @fits_author(placement, entry.mail.sender) { return false }
@@ -233,9 +263,22 @@ fn Ledger.fits_author(self, placement: Placement, sender: Address?) -> Bool {
   }
 }
 
-fn Ledger.add(edit self, mail: Mail, placement: Placement, take invited: List<Address>) {
+fn Ledger.add(edit self, mail: Mail, placement: Placement, invited: [Address]) {
   proved require if placement.manuscript() is some(number) { @manuscripts.has(number) }
   proved require @fits_author(placement, mail.sender)
+  claim @editors == old @editors and @has_seen(mail)
+  claim @entries.last() is some(entry)
+    and @entries == old @entries + [entry]
+    and entry.mail == mail
+    and entry.invited == invited
+    and entry.placement() == placement
+    and is_true_account(entry.outcome, old @manuscripts, @manuscripts)
+  claim every at, was in (old @manuscripts).all {
+    now = @manuscripts.all[at]
+    now.author == was.author
+      and (now.latest != was.latest)
+        == (@entries[@entries.size - 1].outcome is :applied(number, :revision) and number == at + 1)
+  }
 
   position = @entries.size
   outcome: Outcome = match placement {

@@ -59,6 +59,25 @@ test "the thread comes before the file name" {
   expect outcome_after(to_revise, [from_bo(), reply]) == :applied(1, :revision)
 }
 
+test "a revision goes to the right one of its author's open manuscripts" {
+  second = [
+    message("s2", "ann", "[submission] Kelp", files: ["kelp.pdf"]),
+    message("i2", "ed", "[review]", re: "s2"),
+    message("d2", "ed", "[revise]", re: "s2"),
+  ]
+
+  cases: List<(Text, Outcome)> = [
+    (message("x", "ann", "Here", re: "d1", files: ["MS-0002.pdf"]), :applied(1, :revision)),
+    (message("x", "ann", "Here", re: "d2", files: ["MS-0001.pdf"]), :applied(2, :revision)),
+    (message("x", "ann", "Here", files: ["MS-0001.pdf"]), :applied(1, :revision)),
+    (message("x", "ann", "Here", files: ["MS-0002.pdf"]), :applied(2, :revision)),
+    (message("x", "ann", "[revision]", files: ["a.pdf"]), :unplaced(none, :no_manuscript)),
+    (message("x", "ann", "MS-0001", files: ["MS-0002.pdf"]), :unplaced(none, :several_manuscripts)),
+  ]
+
+  for (text, expected) in cases { expect outcome_after(to_revise, second + [text]) == expected }
+}
+
 test "a thread is followed past a mail that the inbox lacks" {
   reply = message("x", "ann", "Re: Tides", re: "gone", files: ["a.pdf"])
     .replace("In-Reply-To", "References: <s2> <d1> <gone>\nIn-Reply-To")

@@ -3,9 +3,10 @@ import ./address { Address }
 import ./ledger { Entry, Ledger }
 import ./mail { Mail }
 import ./manuscripts { Number }
+import ./reading { nearest_in, position_of_id, thread_in }
 import ./roles { Party, Problem }
 import ./steps { Step }
-import ./subjects
+import ./subjects { Tag, front, numbers_in }
 
 pub type Placement =
   | submission(Address)
@@ -32,6 +33,21 @@ pub fn place(ledger: Ledger, mail: Mail) -> Placement {
       and (step is :revision | :report or ledger.editors.has(sender))
   }
 
+  // A mail goes to a manuscript only if it points to that one and to no other.
+  claim if result.manuscript() is some(number) { points_only_to(ledger.entries, mail, number) }
+  claim if thread_in(ledger.entries, mail) is some(thread) and result.manuscript() is some(number) {
+    number == thread
+  }
+
+  // A readable mail that points to just one manuscript does go there, unless it starts a new one.
+  claim every number: Number {
+    if is_readable(ledger.entries, mail)
+        and ledger.manuscripts.has(number)
+        and points_only_to(ledger.entries, mail, number) {
+      result.manuscript() == number or tags_of(ledger, mail) == [:submission]
+    }
+  }
+
   if mail.is_damaged { return :nowhere(none, :damaged) }
   if mail.id is some(id) and ledger.entry_with_id(id) is not none {
     return :nowhere(none, :reused_id)
@@ -40,7 +56,7 @@ pub fn place(ledger: Ledger, mail: Mail) -> Placement {
   sender = mail.sender else return :nowhere(none, :no_sender)
 
   answered = answered_subject(ledger, mail)
-  tags = if mail.is_auto_reply { [] } else { subjects.own_tags(mail.subject, answered).keys() }
+  tags = tags_of(ledger, mail)
   lead = follow(ledger, mail)
   if tags == [:submission] and not is_open_manuscript_of(ledger, lead, sender) {
     if ledger.editors.has(sender) { return :nowhere(none, :wrong_tag) }
@@ -69,6 +85,42 @@ pub fn place(ledger: Ledger, mail: Mail) -> Placement {
   }
 }
 
+spec fn is_readable(entries: [Entry], mail: Mail) -> Bool {
+  not mail.is_damaged
+    and mail.sender is not none
+    and if mail.id is some(id) { position_of_id(entries, id) is none }
+}
+
+spec fn points_only_to(entries: [Entry], mail: Mail, number: Number) -> Bool {
+  every each: Number { points_to(entries, mail, each) == (each == number) }
+}
+
+// A mail points to its thread's manuscript, or failing that to those in its file names. It also
+// points to any that its subject names and doesn't only quote.
+spec fn points_to(entries: [Entry], mail: Mail, number: Number) -> Bool {
+  opaque
+
+  is_quoted =
+    nearest_in(entries, mail) is some(earlier) and numbers_in(earlier.mail.subject).has(number)
+  if thread_in(entries, mail) is some(thread) {
+    return number == thread or (numbers_in(mail.subject).has(number) and not is_quoted)
+  }
+
+  answers_unknown = mail.answers.first() is some(id) and position_of_id(entries, id) is none
+  is_written = if answers_unknown {
+    numbers_in(front(mail.subject)).has(number)
+  } else {
+    numbers_in(mail.subject).has(number)
+  }
+
+  (is_written and not is_quoted) or any name in mail.attachments { numbers_in(name).has(number) }
+}
+
+fn tags_of(ledger: Ledger, mail: Mail) -> List<Tag> {
+  if mail.is_auto_reply { return [] }
+  subjects.own_tags(mail.subject, answered_subject(ledger, mail)).keys()
+}
+
 // Returns the subject of the mail that this one directly answers, if that's in the ledger.
 fn answered_subject(ledger: Ledger, mail: Mail) -> Str? {
   entry = try ledger.entry_with_id(try mail.answers.first())
@@ -77,6 +129,8 @@ fn answered_subject(ledger: Ledger, mail: Mail) -> Str? {
 
 // Returns the nearest mail before this one in its thread that's in the ledger.
 fn nearest_in_thread(ledger: Ledger, mail: Mail) -> read Entry? {
+  claim result == nearest_in(ledger.entries, mail)
+
   for id in mail.answers {
     if ledger.entry_with_id(id) is some(entry) { return entry }
   }
@@ -86,29 +140,63 @@ fn nearest_in_thread(ledger: Ledger, mail: Mail) -> read Entry? {
 
 // Finds the manuscript by the mail's thread, or else by a number in a file name or the subject.
 fn follow(ledger: Ledger, mail: Mail) -> Lead {
+  claim if result is :found(number) {
+    ledger.manuscripts.has(number) and points_only_to(ledger.entries, mail, number)
+  }
+
+  claim every number: Number {
+    if ledger.manuscripts.has(number) and points_only_to(ledger.entries, mail, number) {
+      result == :found(number)
+    }
+  }
+
+  numbers = numbers_pointed_to(ledger, mail).keys()
+  prove every each: Number { numbers.has(each) == points_to(ledger.entries, mail, each) }
+  prove if numbers.size > 1 {
+    numbers[0] != numbers[1]
+      and points_to(ledger.entries, mail, numbers[0])
+      and points_to(ledger.entries, mail, numbers[1])
+  }
+
+  match numbers {
+    [] => :lost(:no_manuscript)
+    [number] => if ledger.manuscripts.has(number) { :found(number) } else { :lost(:unknown_number) }
+    else => :lost(:several_manuscripts)
+  }
+}
+
+fn numbers_pointed_to(ledger: Ledger, mail: Mail) -> Set<Number> {
+  claim every number: Number {
+    result.has(number) == points_to(ledger.entries, mail, number)
+  }
+
   nearest = nearest_in_thread(ledger, mail)
   thread = nearest?.outcome.manuscript()
 
   // If the answered mail is unknown, a number after "Re:" may be one that it only mentioned.
   may_quote =
     thread is none and not mail.answers.is_empty() and answered_subject(ledger, mail) is none
-  var numbers =
-    subjects.numbers_in(if may_quote { subjects.front(mail.subject) } else { mail.subject })
+  var numbers = numbers_in(if may_quote { front(mail.subject) } else { mail.subject })
   if nearest is some(earlier) {
-    numbers = numbers.difference(subjects.numbers_in(earlier.mail.subject))
+    numbers = numbers.difference(numbers_in(earlier.mail.subject))
   }
 
   if thread is some(number) {
     numbers.add(number)
   } else {
-    for name in mail.attachments { numbers.add_all(subjects.numbers_in(name)) }
+    spec in_subject = numbers
+    for at, name in mail.attachments {
+      invariant every number: Number {
+        numbers.has(number)
+          == (in_subject.has(number)
+            or any i in 0..at { numbers_in(mail.attachments[i]).has(number) })
+      }
+
+      numbers.add_all(numbers_in(name))
+    }
   }
 
-  match numbers.keys() {
-    [] => :lost(:no_manuscript)
-    [number] => if ledger.manuscripts.has(number) { :found(number) } else { :lost(:unknown_number) }
-    else => :lost(:several_manuscripts)
-  }
+  numbers
 }
 
 // Authors tag a revision [submission] too, and that mustn't start a second manuscript.
