@@ -48,6 +48,34 @@ pub fn place(ledger: Ledger, mail: Mail) -> Placement {
     }
   }
 
+  // A mail asks for a decision exactly if an editor who isn't the author gave it just that tag. The
+  // author's attachment is a revision, and anyone else's tagged report is a report.
+  claim if result.manuscript() is some(number) and mail.sender is some(sender) {
+    tags = tags_of(ledger, mail)
+    is_author = sender == ledger.manuscripts.all[number - 1].author
+    is_editor = not is_author and ledger.editors.has(sender)
+    (result is :step(_, :accept)) == (is_editor and tags == [:accept])
+      and (result is :step(_, :decline)) == (is_editor and tags == [:decline])
+      and (result is :step(_, :revise)) == (is_editor and tags == [:revise])
+      and (result is :step(_, :invitation)) == (is_editor and tags == [:review])
+      and (result is :step(_, :revision))
+        == (is_author
+          and not mail.attachments.is_empty()
+          and not mail.is_auto_reply
+          and tags is [] | [:revision] | [:submission])
+      and if not is_author and not is_editor and tags == [:report] { result is :step(_, :report) }
+  }
+
+  // Only a tagged mail with an attachment starts a manuscript, and a fresh one from an author does.
+  claim if result is :submission(_) { is_submission(ledger, mail) }
+  claim if is_submission(ledger, mail)
+      and every number: Number { not points_to(ledger.entries, mail, number) } {
+    result is :submission(_)
+  }
+
+  // A damaged mail or an automatic reply moves nothing.
+  claim if mail.is_damaged or mail.is_auto_reply { result is :note(_) | :nowhere(_, _) }
+
   if mail.is_damaged { return :nowhere(none, :damaged) }
   if mail.id is some(id) and ledger.entry_with_id(id) is not none {
     return :nowhere(none, :reused_id)
@@ -89,6 +117,14 @@ spec fn is_readable(entries: [Entry], mail: Mail) -> Bool {
   not mail.is_damaged
     and mail.sender is not none
     and if mail.id is some(id) { position_of_id(entries, id) is none }
+}
+
+spec fn is_submission(ledger: Ledger, mail: Mail) -> Bool {
+  is_readable(ledger.entries, mail)
+    and tags_of(ledger, mail) == [:submission]
+    and not mail.attachments.is_empty()
+    and mail.sender is some(sender)
+    and not ledger.editors.has(sender)
 }
 
 spec fn points_only_to(entries: [Entry], mail: Mail, number: Number) -> Bool {
