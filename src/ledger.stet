@@ -3,7 +3,10 @@ import ./address { Address }
 import ./mail { Fingerprint, Mail }
 import ./manuscripts { Manuscripts, Number }
 import ./placing { Placement, place }
-import ./reading { history_in, position_of_id, thread_in }
+import ./reading {
+  author_in, can_follow, each_follows, history_in, position_of_id, state_in, submissions_in,
+  thread_in,
+}
 import ./roles { Problem }
 import ./steps { State, Step, next_state }
 
@@ -80,6 +83,14 @@ pub type Ledger {
         and (step == :revision) == (sender == @manuscripts.all[number - 1].author)
       :noted(_) | :unplaced(_, _) => true
     }
+  }
+
+  // Each entry can follow those before it, and the manuscripts are what the entries made them.
+  claim each_follows(@entries)
+  claim @manuscripts.all.size == submissions_in(@entries)
+  claim every at, manuscript in @manuscripts.all {
+    state_in(@entries, at + 1) == manuscript.state
+      and author_in(@entries, at + 1) == manuscript.author
   }
 
   // No entry is ever changed or removed.
@@ -245,6 +256,10 @@ spec fn is_true_account(outcome: Outcome, before: Manuscripts, after: Manuscript
 // Adds an entry that was saved, by taking its step again. So a loaded ledger keeps the same rules
 // as any other. Returns false if the entry couldn't have followed those before it.
 pub fn Ledger.restore(edit self, entry: Entry) -> Bool {
+  claim result == can_follow(old @entries, entry)
+  claim if result { @entries == old @entries + [entry] }
+  claim @editors == old @editors
+
   placement = entry.placement() else return false
   if @has_seen(entry.mail) { return false }
   if placement.manuscript() is some(number) and not @manuscripts.has(number) { return false }
@@ -265,7 +280,7 @@ fn Ledger.fits_author(self, placement: Placement, sender: Address?) -> Bool {
 
 fn Ledger.add(edit self, mail: Mail, placement: Placement, invited: [Address]) {
   proved require if placement.manuscript() is some(number) { @manuscripts.has(number) }
-  proved require @fits_author(placement, mail.sender)
+  proved require @fits_author(placement, mail.sender) and not @has_seen(mail)
   claim @editors == old @editors and @has_seen(mail)
   claim @entries.last() is some(entry)
     and @entries == old @entries + [entry]

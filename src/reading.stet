@@ -1,8 +1,10 @@
 // What a list of entries says when it's simply read from the top. Only claims use these functions,
 // to hold the ledger's indexes and manuscripts to its entries.
+import ./address { Address }
 import ./ledger { Entry, Outcome }
 import ./mail { Mail }
 import ./manuscripts { Number }
+import ./steps { State, next_state }
 
 pub spec fn is_about(outcome: Outcome, number: Int) -> Bool {
   match outcome {
@@ -44,4 +46,51 @@ pub spec fn nearest_in(entries: [Entry], mail: Mail) -> Entry? {
 // The manuscript that a mail's thread leads to.
 pub spec fn thread_in(entries: [Entry], mail: Mail) -> Number? {
   (try nearest_in(entries, mail)).outcome.manuscript()
+}
+
+pub spec fn submissions_in(entries: [Entry]) -> Int {
+  entries.count(entry => entry.outcome is :submitted(_))
+}
+
+pub spec fn author_in(entries: [Entry], number: Int) -> Address? {
+  last = try entries.last()
+  if last.outcome is :submitted(own) and own == number { return last.mail.sender }
+  author_in(entries[..entries.size - 1], number)
+}
+
+// The state that a manuscript's steps lead to, by the table.
+pub spec fn state_in(entries: [Entry], number: Int) -> State? {
+  last = try entries.last()
+  before = state_in(entries[..entries.size - 1], number)
+  match last.outcome {
+    :submitted(own) if own == number => :received
+    :applied(own, step) if own == number => next_state(try before, step)
+    else => before
+  }
+}
+
+// True if the ledger could have recorded this entry after the earlier ones.
+pub spec fn can_follow(earlier: [Entry], entry: Entry) -> Bool {
+  count = submissions_in(earlier)
+  sender = entry.mail.sender
+  (every other in earlier { other.mail.fingerprint != entry.mail.fingerprint })
+    and match entry.outcome {
+      :submitted(number) => number == count + 1 and sender is not none
+      :applied(number, step) => number <= count
+        and state_in(earlier, number) is some(state)
+        and next_state(state, step) is not none
+        and sender is not none
+        and (step == :revision) == (sender == author_in(earlier, number))
+      :rejected(number, step, state) => number <= count
+        and state_in(earlier, number) == state
+        and next_state(state, step) is none
+        and sender is not none
+        and (step == :revision) == (sender == author_in(earlier, number))
+      :noted(number) | :unplaced(some(number), _) => number <= count
+      :unplaced(none, _) => true
+    }
+}
+
+pub spec fn each_follows(entries: [Entry]) -> Bool {
+  every at, entry in entries { can_follow(entries[..at], entry) }
 }

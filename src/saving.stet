@@ -2,6 +2,7 @@
 import json { Json }
 import ./address { Address }
 import ./ledger { Entry, Ledger, invitees }
+import ./reading { each_follows }
 
 data Saved { editors: List<Address>, entries: List<Entry> }
 
@@ -31,12 +32,27 @@ pub fn encode(ledger: Ledger) -> Text {
 
 pub fn decode(bytes: [u8]) -> Ledger {
   saved = json.decode_saved<Saved>(bytes) catch e { fail Unreadable { reason: "{e}" } }
-  var ledger = Ledger(saved.editors)
-  for position, entry in saved.entries {
+  rebuild(saved.editors, saved.entries)
+}
+
+fn rebuild(editors: [Address], entries: [Entry]) -> Ledger {
+  claim succeeds == each_follows(entries)
+  claim if succeeds { result.editors == editors and result.entries == entries }
+
+  var ledger = Ledger(editors)
+  for position, entry in entries {
+    invariant ledger.editors == editors and ledger.entries == entries[..position]
+
     if not ledger.restore(entry) {
       fail Unreadable { reason: "entry {position + 1} doesn't follow from those before it" }
     }
   }
 
   ledger
+}
+
+// Any ledger that's saved loads again, with the same editors and entries.
+pub proof fn reads_back(ledger: Ledger) {
+  claim decode(encode(ledger)).entries == ledger.entries
+  claim decode(encode(ledger)).editors == ledger.editors
 }
