@@ -1,11 +1,12 @@
 // The ledger: every mail that has been seen, what came of it, and the manuscripts that resulted.
+import idmap { Id }
 import ./address { Address }
 import ./mail { Fingerprint, Mail }
-import ./manuscripts { Manuscripts, Number }
+import ./manuscripts { Manuscripts, Number, Version }
 import ./placing { Placement, place }
 import ./reading {
   author_in, can_follow, each_follows, history_in, position_of_id, state_in, submissions_in,
-  thread_in,
+  thread_in, versions_in,
 }
 import ./roles { Problem }
 import ./steps { State, Step, next_state }
@@ -93,6 +94,22 @@ pub type Ledger {
       and author_in(@entries, at + 1) == manuscript.author
   }
 
+  // A manuscript's versions are its submission and its revisions, in the order of their entries.
+  claim every number: Number {
+    versions_in(@entries, number).size
+      == if @manuscripts.has(number) {
+        @manuscripts.versions.at(@manuscripts.all[number - 1].latest).ordinal
+      } else {
+        0
+      }
+  }
+  claim every id: Id<Version> {
+    if @manuscripts.versions.get(id) is some(version) {
+      versions_in(@entries, version.manuscript).get(version.ordinal - 1) is some(at)
+        and at == version.mail
+    }
+  }
+
   // No entry is ever changed or removed.
   claim every method { (old @entries).is_prefix_of(@entries) }
 
@@ -145,6 +162,26 @@ pub proof fn seen_mail_is_listed(ledger: Ledger, mail: Mail) {
       :rejected(number, _, _) => ledger.history(number).has(at) and ledger.unplaced().has(entry)
       :unplaced(_, _) => ledger.unplaced().has(entry)
     }
+  }
+}
+
+// Following a manuscript's links finds its revisions, newest first, and then its submission.
+pub proof fn chain_follows_entries(ledger: Ledger, number: Number) {
+  require ledger.manuscripts.has(number)
+  claim ledger.manuscripts.chain(number).map(version => Int(version.mail))
+    == versions_in(ledger.entries, number).reversed()
+}
+
+// The entries settle all the rest, so they're all that has to be saved.
+pub proof fn entries_settle_the_rest(a: Ledger, b: Ledger) {
+  require a.entries == b.entries
+  claim a.manuscripts.all.size == b.manuscripts.all.size
+  claim every mail: Mail { a.has_seen(mail) == b.has_seen(mail) }
+  claim every id: Text { a.entry_with_id(id) == b.entry_with_id(id) }
+  claim every number in 1..=a.manuscripts.all.size {
+    a.manuscripts.at(number).state == b.manuscripts.at(number).state
+      and a.manuscripts.at(number).author == b.manuscripts.at(number).author
+      and a.history(number) == b.history(number)
   }
 }
 

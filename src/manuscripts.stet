@@ -116,9 +116,20 @@ pub fn Manuscripts.chain(self, number: Number) -> List<Version> {
   claim terminates
   claim every version in result { version.manuscript == number }
 
+  // It has one stored version for each ordinal, from the latest down to the first.
+  claim result.size == @versions.at(@at(number).latest).ordinal
+  claim every back, version in result {
+    version.ordinal == result.size - back and any id: Id<Version> { @versions.get(id) == version }
+  }
+
   var id = @at(number).latest, chain = List<Version>()
   loop {
     decreases @versions.at(id).ordinal
+    invariant chain.size + @versions.at(id).ordinal == @versions.at(@at(number).latest).ordinal
+    invariant every back, each in chain {
+      each.ordinal == @versions.at(@at(number).latest).ordinal - back
+        and any stored: Id<Version> { @versions.get(stored) == each }
+    }
 
     version = @versions.at(id)
     chain.push(version)

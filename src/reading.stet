@@ -69,6 +69,17 @@ pub spec fn state_in(entries: [Entry], number: Int) -> State? {
   }
 }
 
+// The positions of the mail that brought a manuscript's versions, oldest first.
+pub spec fn versions_in(entries: [Entry], number: Int) -> [Int] {
+  last = entries.last() else return []
+  before = versions_in(entries[..entries.size - 1], number)
+  if last.outcome is :submitted(own) | :applied(own, :revision) and own == number {
+    before + [entries.size - 1]
+  } else {
+    before
+  }
+}
+
 // True if the ledger could have recorded this entry after the earlier ones.
 pub spec fn can_follow(earlier: [Entry], entry: Entry) -> Bool {
   count = submissions_in(earlier)
