@@ -95,6 +95,9 @@ test "a missing or damaged ledger is never taken for an empty one" with scenario
     expect run_command("--folder typo import inbox")
       == failure("there's no ledger in typo: start one with `msledger editors ADDRESS`")
 
+    expect run_command("--folder typo waiting")
+      == failure("there's no ledger in typo: start one with `msledger editors ADDRESS`")
+
     write_file("manuscripts/ledger.json", "\{")
     result = run_command(each("import inbox", "editors ed@example.org"))
     expect result.exit_code == 1 and result.stderr.contains("ledger.json is damaged")
@@ -194,6 +197,60 @@ test "waiting lists the editor's work first" with scenarios {
       rob@example.org  report     2027-01-02  MS-0001     1        Tides
 
       """
+  })
+}
+
+test "waiting names each kind of wait, and leaves out a closed manuscript" with scenarios {
+  var inbox = List<Text>()
+  for name in ["bo", "cy", "di", "flo", "gus"] {
+    inbox.push(message(name, name, "[submission] By {name}", files: ["a.pdf"], day: 1))
+  }
+
+  later = [
+    message("a", "ed", "[review]", re: "bo", day: 2),
+    message("b", "rae", "[report]", re: "cy", day: 3),
+    message("c", "ed", "[revise]", re: "cy", day: 4),
+    message("d", "rae", "[report]", re: "di", day: 5),
+    message("e", "ed", "[decline]", re: "di", day: 6),
+    message("f", "rae", "[report]", re: "flo", day: 7),
+  ]
+
+  with_inbox(inbox + later, () => {
+    _ = output_of("import inbox")
+    expect output_of("waiting") == """
+      WAITING ON         FOR        SINCE       MANUSCRIPT  REPORTS  TITLE
+      editor             decision   2027-01-07  MS-0004     1        By flo
+      editor             reviewers  2027-01-01  MS-0005     0        By gus
+      cy@example.org     revision   2027-01-04  MS-0002     1        By cy
+      unnamed reviewers  report     2027-01-02  MS-0001     0        By bo
+
+      """
+  })
+}
+
+test "mail with no date, sender or file name is still shown and filed" with scenarios {
+  bare = "From -\nFrom: ann@example.org\nSubject: [submission] Tides\n"
+    + "Content-Disposition: attachment\n\nHigh water\n\n"
+  with_inbox([bare, "From -\nSubject: Who?\n\nHello.\n\n"], () => {
+    _ = output_of("import inbox")
+    expect filed() == [("MS-0001/undated-submission/1-attachment", "High water\n")]
+    expect named_files(1) == ["High water\n"]
+    expect output_of("unplaced") == """
+      DATE  FROM  MANUSCRIPT  SUBJECT  RESULT
+      -     -     -           Who?     unplaced: it doesn't have one clear sender
+
+      """
+  })
+}
+
+test "the file that the ledger names is there, whatever the sender called it" (name: Text)
+    with scenarios {
+  encoded = "filename*=utf-8''{name.percent_encode()}"
+  submission =
+    message("s1", "ann", "[submission]", files: ["x", "x"]).replace(`filename="x"`, encoded)
+  with_inbox([submission], () => {
+    _ = output_of("import inbox")
+    expect named_files(1) == ["s1: x", "s1: x"] and filed().size == 2
   })
 }
 
