@@ -82,6 +82,11 @@ pub fn import_mail(folder: Path, exports: [Path]) -> Imported {
   ledger.record_all(arrival.in_order(found.new.values()))
   new = ledger.entries[first_new..]
 
+  // One new mail is enough to show that there's something to save.
+  prove if found.new.values().first() is some(first) {
+    ledger.has_seen(first) and not new.is_empty()
+  }
+
   // The ledger is saved last, so that it never names a file that isn't there. The removal syncs the
   // folder, so even a run with nothing new makes an interrupted run's save last.
   file_attachments(new, incoming, folder)

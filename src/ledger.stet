@@ -194,13 +194,26 @@ pub fn Ledger.record_all(edit self, mails: [Mail]) {
 
   claim if every each in mails { (old self).has_seen(each) } { identical(self, old self) }
 
-  for each in mails { @record(each) }
+  // Any new mail shows as a new entry, which is how an import knows to save.
+  claim every each in mails {
+    (old self).has_seen(each) or @entries.size > (old @entries).size
+  }
+
+  for at, next in mails {
+    // The prover only finds these by a long search.
+    invariant every each in mails[..at] { @has_seen(each) }
+    invariant (old @entries).is_prefix_of(@entries)
+    invariant every fingerprint in old @seen { @seen.has(fingerprint) }
+
+    @record(next)
+  }
 }
 
 // Places a mail and takes its step, unless it has been seen before.
 pub fn Ledger.record(edit self, mail: Mail) {
   // A new mail gets one entry, and a mail that was seen changes nothing.
   claim @has_seen(mail)
+  claim every fingerprint in old @seen { @seen.has(fingerprint) }
   claim if (old self).has_seen(mail) {
     identical(self, old self)
   } else {
@@ -319,6 +332,7 @@ fn Ledger.add(edit self, mail: Mail, placement: Placement, invited: [Address]) {
   proved require if placement.manuscript() is some(number) { @manuscripts.has(number) }
   proved require @fits_author(placement, mail.sender) and not @has_seen(mail)
   claim @editors == old @editors and @has_seen(mail)
+  claim every fingerprint in old @seen { @seen.has(fingerprint) }
   claim @entries.last() is some(entry)
     and @entries == old @entries + [entry]
     and entry.mail == mail

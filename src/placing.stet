@@ -39,12 +39,16 @@ pub fn place(ledger: Ledger, mail: Mail) -> Placement {
     number == thread
   }
 
-  // A readable mail that points to just one manuscript does go there, unless it starts a new one.
+  // A readable mail that points to just one manuscript does go there. The exception is a
+  // [submission] that points to someone else's, or to a closed one.
   claim every number: Number {
     if is_readable(ledger.entries, mail)
         and ledger.manuscripts.has(number)
         and points_only_to(ledger.entries, mail, number) {
-      result.manuscript() == number or tags_of(ledger, mail) == [:submission]
+      manuscript = ledger.manuscripts.all[number - 1]
+      is_own_open =
+        mail.sender == manuscript.author and manuscript.state is not :accepted | :declined
+      result.manuscript() == number or (tags_of(ledger, mail) == [:submission] and not is_own_open)
     }
   }
 
@@ -86,6 +90,9 @@ pub fn place(ledger: Ledger, mail: Mail) -> Placement {
   answered = answered_subject(ledger, mail)
   tags = tags_of(ledger, mail)
   lead = follow(ledger, mail)
+
+  // This keeps the proof that a fresh submission is received short.
+  prove if lead is :found(found) { points_to(ledger.entries, mail, found) }
   if tags == [:submission] and not is_open_manuscript_of(ledger, lead, sender) {
     if ledger.editors.has(sender) { return :nowhere(none, :wrong_tag) }
     if mail.attachments.is_empty() { return :nowhere(none, :no_attachment) }
