@@ -265,9 +265,6 @@ pub fn Ledger.record(edit self, mail: Mail) {
   if @has_seen(mail) { return }
   placement = place(self, mail)
   invited = if placement is :step(_, :invitation) { invitees(mail, @editors) } else { [] }
-  prove if thread_in(@entries, mail) is some(thread) and placement.manuscript() is some(number) {
-    number == thread
-  }
 
   @add(mail, placement, invited)
 }

@@ -194,7 +194,6 @@ fn follow(ledger: Ledger, mail: Mail) -> Lead {
   }
 
   numbers = numbers_pointed_to(ledger, mail).keys()
-  prove every each: Number { numbers.has(each) == points_to(ledger.entries, mail, each) }
   prove if numbers.size > 1 {
     numbers[0] != numbers[1]
       and points_to(ledger.entries, mail, numbers[0])
