@@ -31,16 +31,28 @@ A mail finds its manuscript by the thread that it replies to. A fresh mail needs
 
 ## What's proved
 
-- Recording a mail moves a manuscript only by a step that the table of steps allows from its state. A step that isn't allowed changes no manuscript, and its entry says that it was rejected. A decision is only ever applied to a manuscript that's in review.
-- Nothing leaves accepted or declined.
-- Every version links to at most one earlier version, which is stored and is of the same manuscript. Following the links always ends.
-- Recording a new mail adds exactly one entry, and recording mail that was already seen changes nothing. Recognizing a mail as the same one in another export is only tested.
-- Only mail from an editor's address decides, only mail from the author's adds a version, and the author's can't move their manuscript in any other way. Reading that address from the mail is only tested, and a forged From line isn't detected.
+The proofs start from mail as it was read: its sender, thread, recipients and file names, and the tags and numbers that were found in it. They end at the lists that the commands print from.
+
+- **Steps.** A manuscript moves only by a step that the table of steps allows from its state. A step that isn't allowed changes no manuscript, and its entry says that it was rejected. A decision is only ever applied to a manuscript that's in review, and nothing leaves accepted or declined.
+- **Versions.** A manuscript's versions are its submission and its applied revisions, each linked to the one before. Following the links always ends.
+- **Who.** Only mail from an editor's address invites or decides, and only the author's revises. An author never invites, reports or decides on their own manuscript, even as an editor. A forged From line isn't detected.
+- **Which manuscript.** A mail goes only to the manuscript of its thread, or if the thread has none, to the one that its file names or its own subject name. One that points to two manuscripts goes to neither.
+- **Proper mail is taken.** A whole mail with a clear sender and an unused Message-ID reaches the one manuscript that it points to. There an editor's tag, the author's attachment or anyone else's `[report]` takes its step, if the table allows it. A `[submission]` with an attachment that points to no manuscript starts one, unless it's from an editor. A damaged mail or an automatic reply moves nothing.
+- **No mail vanishes.** If an import succeeds, each mail that it read was seen before or is in the ledger that it saved. Putting mail in order loses none. Each new mail gets one entry, which is never changed, and is in its manuscript's history or in the unplaced list.
+- **Seen mail changes nothing,** and an import with no new mail doesn't save the ledger.
+- **Loading.** The text that's saved for any ledger loads again, with the same editors and entries. Those settle the states, authors, histories, chains and threads. This assumes that writing and reading the JSON finish, and don't run out of memory.
+- **Waiting.** Every open manuscript is listed, and no closed one. It waits on the editor if it's only received, and on its author if it's to be revised. In review, it waits on just those who were invited to its latest version and haven't reported since, and on a decision only if there are none.
 
 ## What's only tested
 
-- Reading mail, putting it in order, and finding its role and its manuscript. Roles and chains are compared with a plain model.
-- What the commands print.
-- Saving, and filing attachments. An import happens completely or not at all under simulated crashes, power cuts and disk failures, and commands that run at once take turns.
+- Reading mail: splitting an export, skipping drafts, noticing damage, recognizing the same mail in another export, and finding tags and numbers.
+- That mail is taken in the order of its arrival.
+- That an invited reviewer's untagged attachment or a reviewer's `[review]` is a report, and which reason an unplaced mail gets. Roles and chains are compared with a plain model.
+- Since when a wait has run, the count of reports, and the choice between a decision and unnamed reviewers. The waits are compared with a plain model, as the editors change too.
+- What the commands print, and loading a ledger that the first release saved.
+- That each file that the ledger names is there as it was sent. It's only proved that the ledger is saved after the filing of its new entries has succeeded.
+- That an import happens completely or not at all under simulated crashes, power cuts and disk failures, and that commands that run at once take turns.
 
-Each time the ledger is loaded, its steps are checked against the table again, and a file that fails is refused.
+## What's checked as it runs
+
+Each time the ledger is loaded, its steps are taken again. A file is refused if it breaks the table, has a mail twice, or has an author reviewing or someone else revising. Who was an editor at the time isn't saved, so that isn't checked again.
