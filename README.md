@@ -37,7 +37,7 @@ The proofs start from mail as it was read: its sender, thread, recipients and fi
 - **Versions.** A manuscript's versions are its submission and its applied revisions, each linked to the one before. Following the links always ends.
 - **Who.** Only mail from an editor's address invites or decides, and only the author's revises. An author never invites, reports or decides on their own manuscript, even as an editor. A forged From line isn't detected.
 - **Which manuscript.** A mail goes only to the manuscript of its thread, or if the thread has none, to the one that its file names or its own subject name. One that points to two manuscripts goes to neither.
-- **Proper mail is taken.** A whole mail with a clear sender and an unused Message-ID reaches the one manuscript that it points to. There an editor's tag, the author's attachment or anyone else's `[report]` takes its step, if the table allows it. A `[submission]` with an attachment that points to no manuscript starts one, unless it's from an editor. A damaged mail or an automatic reply moves nothing.
+- **Proper mail is taken.** A whole mail with a clear sender and an unused Message-ID reaches the one manuscript that it points to, unless it's a `[submission]` and that one is closed or someone else's. There an editor's lone `[review]` or decision tag, the author's attachment with no tag or `[revision]`, or anyone else's `[report]` takes its step, if the table allows it. A `[submission]` with an attachment that points to no manuscript starts one, unless it's from an editor. A damaged mail or an automatic reply moves nothing.
 - **No mail vanishes.** If an import succeeds, each mail that it read was seen before or is in the ledger that it saved. Putting mail in order loses none. Each new mail gets one entry, which is never changed, and is in its manuscript's history or in the unplaced list.
 - **Seen mail changes nothing,** and an import with no new mail doesn't save the ledger.
 - **Loading.** The text that's saved for any ledger loads again, with the same editors and entries. Those settle the states, authors, histories, chains and threads. This assumes that writing and reading the JSON finish, and don't run out of memory.
