@@ -180,3 +180,16 @@ test "a mail that one export cut short is placed from the next" {
   expect outcome_after(0, [cut_short]) == :unplaced(none, :damaged)
   expect outcome_after(0, [cut_short, from_bo()]) == :submitted(1)
 }
+
+test "an author's read receipt, or a thank-you with a logo, isn't their revision" {
+  extra = each(
+    "Content-Type: message/disposition-notification\n\nDisposition: manual-action; displayed",
+    "Content-Type: text/html\n\n<img src=\"cid:ii_1\">\n--b\nContent-Type: image/png\n"
+      + "Content-Disposition: attachment; filename=logo.png\nContent-ID: <ii_1>\n\nlogo",
+  )
+
+  reply =
+    message("x", "ann", "Re: [revise] Tides", re: "d1").replace("--b--", "--b\n{extra}\n--b--")
+  expect outcome_after(to_revise, [reply]) == :noted(1)
+  expect outcome_after(to_revise, [reply, whole_story()[4]]) == :applied(1, :revision)
+}
