@@ -92,3 +92,92 @@ test "a draft wasn't sent" {
   flag = each("X-Status: T", "X-Gmail-Labels: Opened,Draft")
   expect not was_sent(mbox.Message { bytes: "{flag}\n{revision}".bytes })
 }
+
+// What a mail's parts may be, each as some mail program writes it. The first five are files that
+// the sender chose to attach, and the program adds the rest by itself.
+type Piece =
+  | paper
+  | paper_in_body
+  | source_text
+  | figure
+  | unnamed_file
+  | logo
+  | logo_marked_as_attachment
+  | logo_of_no_type
+  | other_version_of_body
+  | reaction
+  | signature
+  | public_key
+  | address_card
+  | old_address_card
+  | calendar_entry
+
+// Returns the part's text, and the name and contents of its file if the sender attached it.
+fn Piece.written(self) -> (Text, (Text, Text)?) {
+  attached = "Content-Disposition: attachment"
+  match self {
+    :paper => (part("application/pdf; name=a.pdf", attached, "%PDF"), ("a.pdf", "%PDF"))
+    :paper_in_body => (shown("application/pdf; name=b.pdf", "", "pdf"), ("b.pdf", "pdf"))
+    :source_text => (part("text/x-tex; name=a.tex", "", "BEGIN"), ("a.tex", "BEGIN"))
+    :figure =>
+      (part("image/png; name=fig.png", "{attached}\nContent-ID: <fig>", "fig"), ("fig.png", "fig"))
+    :unnamed_file => (part("text/rtf", attached, "rtf"), ("attachment", "rtf"))
+    :logo => (shown("image/png", "", "logo"), none)
+    :logo_marked_as_attachment => (shown("image/png; name=image.png", attached, "figlogo"), none)
+    :logo_of_no_type => (shown("application/octet-stream; name=image001.JPG", "", "jpg"), none)
+    :other_version_of_body => (part("text/watch-html", "", "Hello."), none)
+    :reaction => (part("text/vnd.google.email-reaction+json", "", "\{}"), none)
+    :signature => (part("application/pgp-signature", attached, "signed"), none)
+    :public_key => (
+      part("application/pgp-keys; name=key.asc", attached, "-----BEGIN PGP PUBLIC KEY BLOCK-----"),
+      none,
+    )
+    :address_card => (part("text/vcard", attached, "BEGIN:VCARD"), none)
+    :old_address_card => (part("text/directory; name=ann.vcf", attached, "begin:vcard"), none)
+    :calendar_entry => (part("application/ics; name=invite.ics", attached, "BEGIN:VCALENDAR"), none)
+  }
+}
+
+fn part(kind: Str, fields: Str, body: Str) -> Text {
+  header = "Content-Type: {kind}\n{fields}"
+  "{header.trim()}\n\n{body}"
+}
+
+// Returns an HTML body together with a part that it shows. That part's contents are its ID too.
+fn shown(kind: Str, fields: Str, body: Str) -> Text {
+  html = part("text/html", "", "<img src=\"cid:{body}\">")
+  inner = part(kind, "Content-ID: <{body}>\n{fields}", body)
+  part("multipart/related; boundary=r", "", "--r\n{html}\n--r\n{inner}\n--r--")
+}
+
+fn mail_of(pieces: [Piece]) -> Text {
+  parts = pieces.map(piece => "--b\n{piece.written().0}\n").join("")
+  "From: ann@x\nMessage-ID: <1@x>\nContent-Type: multipart/mixed; boundary=b\n\n"
+    + "--b\n\nHello.\n{parts}--b--\n"
+}
+
+test "a mail's attachments are just the files that its sender attached" (pieces: List<Piece>) {
+  files = pieces.filter_map(piece => piece.written().1)
+  Parsed { mail, contents } = parse_text(mail_of(pieces))
+  expect mail.attachments == files.map(file => file.0)
+  expect contents.map(bytes => bytes.utf8_lossy()) == files.map(file => file.1)
+  expect not mail.is_damaged and not mail.is_auto_reply
+}
+
+test "a read receipt is an automatic reply, whatever else it holds" (pieces: List<Piece>) {
+  kind = each("message/disposition-notification", "message/global-disposition-notification")
+  receipt = part(kind, "", "Disposition: manual-action/MDN-sent-manually; displayed")
+  expect parse_text(mail_of(pieces).replace("--b--", "--b\n{receipt}\n--b--")).mail.is_auto_reply
+}
+
+// Saved ledgers know their mail by these, so with any other it would be imported a second time.
+test "a fingerprint is what the first release made it" {
+  whole = mail_of(Piece.all)
+  garbled = whole.replace("name=key.asc", "name=key.asc\nContent-Transfer-Encoding: base64")
+  texts = [whole, whole.replace("Message-ID", "X-Gone"), garbled]
+  expect texts.map(text => fingerprint_of(text)) == [
+    "bb049e142bcbbc9be89dd49c02e98cb078b926bc3cac68f098fc9e830cc457f3",
+    "f22a4e2f877e396ef978d7bda15d8407dcacc60486671c8267a3ea49ea3228db",
+    "29b2fcedb8f0488215ecb2728cbf7f3b58dc0b4838724eb12eb2b62fc0236174",
+  ]
+}
