@@ -31,6 +31,7 @@
 - An editor can't submit. An author who becomes an editor stays only the author of their own manuscript.
 - Anyone but the author and the editors may send a tagged report, invited or not. A report counts toward the latest version.
 - A manuscript in review waits on each reviewer who was invited to its latest version, until a report comes from that address. When no report is owed, it waits on the editor, or on unnamed reviewers if its last step was an invitation that showed none.
-- Signatures, address cards, calendar entries and images in an HTML body aren't attachments.
+- Signatures, PGP keys, address cards, calendar entries, other versions of the body and images in an HTML body aren't attachments.
+- An automatic reply is a read receipt, or a mail that's marked `Auto-Submitted: auto-replied`.
 - Attachments are filed only for a mail that took a step, each with a number in front of its name and with unsafe characters replaced.
 - Changing the editors affects only new mail.

@@ -159,12 +159,12 @@ fn each_message(export: Path, handle: fn(mbox.Message, Bool) fails io.Error) {
 }
 
 fn hold_attachments(parsed: mail.Parsed, incoming: Path) {
-  if parsed.contents.is_empty() { return }
+  if parsed.files.is_empty() { return }
   held: Path = "{incoming}/{parsed.mail.fingerprint}"
   io.make_folders(held, durable: false)
-  for position, contents in parsed.contents {
-    name = filing.file_name(position, parsed.mail.attachments[position])
-    io.save("{held}/{name}", contents, durable: false)
+  for position, file in parsed.files {
+    name = filing.file_name(position, file.name)
+    io.save("{held}/{name}", file.contents, durable: false)
   }
 }
 

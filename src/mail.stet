@@ -7,6 +7,7 @@ import zone
 import extra/mbox
 import extra/mime
 import ./address { Address }
+import ./attachments
 
 pub type Fingerprint = Text where it.size == 64 and it.bytes.all(c => c is '0'..='9' | 'a'..='f')
 
@@ -23,36 +24,34 @@ pub data Mail {
   is_auto_reply: Bool = false,
 }
 
-// `contents` has the bytes of each of the mail's attachments, unless the mail is damaged.
-pub data Parsed { mail: Mail, contents: List<List<u8>> }
+// `files` are the mail's attachments.
+pub data Parsed { mail: Mail, files: List<attachments.File> }
 
 // `is_unfinished` means that the export ends in this message, without the usual blank line.
 pub fn parse(message: mbox.Message, is_unfinished: Bool = false) -> Parsed {
   (root, problems) = mime.parse(message.bytes, mime.Limits {})
   headers = root.headers
-  files = root.attachments().filter(part => is_document(part.headers))
-  contents = decode_all(files)
-  attachments = files.map(part => part.headers.file_name() else "attachment")
+  files = attachments.files(root)
 
   // A badly wrapped header line is common, and loses no part of the mail.
-  is_damaged = contents is none
+  is_damaged = files is none
     or problems.any(problem => problem != :stray_line)
     or is_cut_short(root, is_unfinished)
 
   mail = Mail {
-    fingerprint: fingerprint(root, attachments, is_damaged),
+    fingerprint: fingerprint(root, is_damaged),
     id: message_ids(headers, "message-id").first(),
     answers: answers(headers),
     sender: sender(headers),
     recipients: recipients(headers),
     subject: headers.get_text("subject") else "",
     arrived: in_calendar(message.received_at) else date_written(headers),
-    attachments,
+    attachments: files?.map(file => file.name) else [],
     is_damaged,
-    is_auto_reply: value_starts_with(headers, "auto-submitted", "auto-replied"),
+    is_auto_reply: is_auto_reply(root),
   }
 
-  Parsed { mail, contents: contents else [] }
+  Parsed { mail, files: files else [] }
 }
 
 // A multipart shows where it ends, but the rest of a header or of a lone attachment could be
@@ -80,12 +79,13 @@ pub fn was_sent(message: mbox.Message) -> Bool {
 
 // Leaves out all that a mail program may change between exports, such as flags and line endings.
 // The Message-ID alone wouldn't do: a mail may lack one, or have the same one as another.
-fn fingerprint(root: mime.Part, attachments: List<Text>, is_damaged: Bool) -> Fingerprint {
+fn fingerprint(root: mime.Part, is_damaged: Bool) -> Fingerprint {
   headers = root.headers
   id = message_ids(headers, "message-id").first()
   var hash = sha256.Sha256.new()
   hash.add(json.encode((id, sender(headers), headers.get_text("subject"), date_written(headers))))
-  hash.add(json.encode((attachments, is_damaged)))
+  names = attachments.candidates(root).map(part => attachments.name_of(part))
+  hash.add(json.encode((names, is_damaged)))
   if id is none {
     hash.add(json.encode((answers(headers), recipients(headers))))
     for word in root.body.words() { hash.add(word) }
@@ -94,8 +94,15 @@ fn fingerprint(root: mime.Part, attachments: List<Text>, is_damaged: Bool) -> Fi
   codec.hex(hash.digest())
 }
 
-fn value_starts_with(headers: mime.Headers, field: Str, word: Str) -> Bool {
-  headers.get(field) is some(value) and value.lower_ascii().starts_with(word)
+// Returns true for an out-of-office reply or a read receipt.
+fn is_auto_reply(root: mime.Part) -> Bool {
+  submitted = (root.headers.get("auto-submitted") else []).lower_ascii()
+  submitted.starts_with("auto-replied")
+    or root.attachments().any(part => is_receipt(part.headers.content_type()))
+}
+
+fn is_receipt(kind: Str) -> Bool {
+  kind is "message/disposition-notification" | "message/global-disposition-notification"
 }
 
 fn answers(headers: mime.Headers) -> List<Text> {
@@ -127,20 +134,4 @@ fn date_written(headers: mime.Headers) -> Moment? {
 // A time outside the years 0 to 9999 couldn't be saved and read back.
 fn in_calendar(moment: Moment?) -> Moment? {
   if time.parse(time.format(try moment)) == moment { moment } else { none }
-}
-
-// Returns false for what a mail program adds by itself: signatures, address cards, calendar
-// entries and the logos in an HTML body. Those mustn't turn a thank-you into a revision.
-fn is_document(headers: mime.Headers) -> Bool {
-  kind = headers.content_type()
-  if kind.starts_with("image/") and headers.get("content-id") is not none {
-    return value_starts_with(headers, "content-disposition", "attachment")
-  }
-
-  not kind.ends_with("-signature") and kind is not "text/vcard" | "text/x-vcard" | "text/calendar"
-}
-
-// Returns none if any of them is damaged.
-fn decode_all(files: [mime.Part]) -> List<List<u8>>? {
-  files.map(part => part.decoded_body_strict()) catch _ { none }
 }

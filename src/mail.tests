@@ -37,14 +37,15 @@ fn parse_text(text: Str) -> Parsed { parse(mbox.Message { bytes: text.bytes }) }
 fn fingerprint_of(text: Str) -> Text { parse_text(text).mail.fingerprint }
 
 test "a mail's sender, thread, subject and files are read" {
-  Parsed { mail, contents } = parse_text(revision)
+  Parsed { mail, files } = parse_text(revision)
   expect mail.sender == Address.parse("ann@uni.example")
   expect "{mail.recipients.map(each => "{each}").join(" ")}" == "ed@journal.example bo@uni.example"
   expect mail.id == "3@uni.example"
   expect mail.answers == ["2@journal.example", "1@journal.example", "0@uni.example"]
   expect mail.subject == "Re: [revise] Café"
   expect mail.arrived == time.parse("2027-01-04T09:00:00Z")
-  expect mail.attachments == ["MS-0001.pdf"] and contents == ["%PDF-1".bytes]
+  expect mail.attachments == ["MS-0001.pdf"]
+    and files.map(file => file.contents) == ["%PDF-1".bytes]
   expect not mail.is_damaged and not mail.is_auto_reply
 }
 
@@ -157,10 +158,10 @@ fn mail_of(pieces: [Piece]) -> Text {
 }
 
 test "a mail's attachments are just the files that its sender attached" (pieces: List<Piece>) {
-  files = pieces.filter_map(piece => piece.written().1)
-  Parsed { mail, contents } = parse_text(mail_of(pieces))
-  expect mail.attachments == files.map(file => file.0)
-  expect contents.map(bytes => bytes.utf8_lossy()) == files.map(file => file.1)
+  attached = pieces.filter_map(piece => piece.written().1)
+  Parsed { mail, files } = parse_text(mail_of(pieces))
+  expect mail.attachments == attached.map(file => file.0)
+  expect files.map(file => (file.name, file.contents.utf8_lossy())) == attached
   expect not mail.is_damaged and not mail.is_auto_reply
 }
 
