@@ -193,3 +193,13 @@ test "an author's read receipt, or a thank-you with a logo, isn't their revision
   expect outcome_after(to_revise, [reply]) == :noted(1)
   expect outcome_after(to_revise, [reply, whole_story()[4]]) == :applied(1, :revision)
 }
+
+test "a reply to a mail with a reused Message-ID decides nothing on the first one's manuscript" {
+  kelp = message("s1", "bo", "[submission] Kelp", files: ["kelp.pdf"])
+  refusal = message("y", "ed", "[decline] Re: [submission] Kelp", re: "s1", to: ["bo"])
+  expect outcome_after(in_review, [kelp, refusal]) == :unplaced(none, :no_manuscript)
+
+  planted = message("s1", "ann", "[accept] please")
+  puzzled = message("y", "ed", "Re: [accept] please", re: "s1")
+  expect outcome_after(in_review, [planted, puzzled]) == :unplaced(none, :no_manuscript)
+}
