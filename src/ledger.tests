@@ -203,3 +203,26 @@ test "a reply to a mail with a reused Message-ID decides nothing on the first on
   puzzled = message("y", "ed", "Re: [accept] please", re: "s1")
   expect outcome_after(in_review, [planted, puzzled]) == :unplaced(none, :no_manuscript)
 }
+
+test "a reply that may answer either of two mails moves nothing" {
+  id = each("s1", "i1", "r1")
+  subject = each("[submission] Kelp", "[accept] [submission] Tides", "[decline]", "Hello")
+  twin = message(id, each("ann", "bo", "rae"), subject, files: ["a.pdf"])
+    .replace("--b--", each("--b--", ""))
+  tag = each("", "[review] ", "[accept] ", "[decline] ")
+  reply = message("y", each("ed", "rae"), "{tag}Re: {subject}", re: id, files: ["b.pdf"])
+  expect outcome_after(in_review, [twin, reply]) == :unplaced(none, :no_manuscript)
+}
+
+test "such a reply still goes by the rest of its thread, or by a number at its front" {
+  twin = message("i1", "bo", "Hello")
+  threaded = message("y", "rob", "Re: [review] Tides", re: "i1", files: ["b.pdf"])
+    .replace("In-Reply-To", "References: <s1> <i1>\nIn-Reply-To")
+  numbered = message("y", "rob", "[report] MS-0001 Re: Tides", re: "i1")
+  expect outcome_after(in_review, [twin, each(threaded, numbered)]) == :applied(1, :report)
+}
+
+test "a copy that a list has labeled doesn't break the thread" {
+  labeled = whole_story()[0].replace("Subject: ", "Subject: [journal] ")
+  expect outcome_after(in_review, [labeled, whole_story()[3]]) == :applied(1, :revise)
+}

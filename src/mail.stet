@@ -8,6 +8,7 @@ import extra/mbox
 import extra/mime
 import ./address { Address }
 import ./attachments
+import ./subjects
 
 pub type Fingerprint = Text where it.size == 64 and it.bytes.all(c => c is '0'..='9' | 'a'..='f')
 
@@ -22,6 +23,13 @@ pub data Mail {
   attachments: List<Text> = [],  // Their names, as the sender gave them.
   is_damaged: Bool = false,
   is_auto_reply: Bool = false,
+}
+
+// Tells two mails with one Message-ID from two copies of one mail.
+pub data Heading { sender: Address?, subject: Text }
+
+pub fn Mail.heading(self) -> Heading {
+  Heading { sender: @sender, subject: subjects.unlabeled(@subject) }
 }
 
 // `files` are the mail's attachments.

@@ -168,6 +168,10 @@ test "wherever an export breaks off, the next one files the whole manuscript onc
     _ = output_of("import cut")
     _ = output_of("import inbox")
     expect filed() == [("MS-0001/2027-01-04-submission/1-tides.pdf", "s1: tides.pdf")]
+
+    // The piece isn't taken for a different mail with the same Message-ID.
+    write_file("reply", whole_story()[1])
+    expect output_of("import reply").contains("invitation to review")
   })
 }
 

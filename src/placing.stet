@@ -3,7 +3,7 @@ import ./address { Address }
 import ./ledger { Entry, Ledger }
 import ./mail { Mail }
 import ./manuscripts { Number }
-import ./reading { nearest_in, position_of_id, thread_in }
+import ./reading { is_known, nearest_in, position_of_id, thread_in }
 import ./roles { Party, Problem }
 import ./steps { Step }
 import ./subjects { Tag, front, numbers_in }
@@ -149,7 +149,7 @@ spec fn points_to(entries: [Entry], mail: Mail, number: Number) -> Bool {
     return number == thread or (numbers_in(mail.subject).has(number) and not is_quoted)
   }
 
-  answers_unknown = mail.answers.first() is some(id) and position_of_id(entries, id) is none
+  answers_unknown = mail.answers.first() is some(id) and not is_known(entries, id)
   is_written = if answers_unknown {
     numbers_in(front(mail.subject)).has(number)
   } else {

@@ -37,9 +37,23 @@ pub spec fn position_of_id(entries: [Entry], id: Text) -> Int? {
   entries.find_where(entry => entry.mail.id == id and not entry.mail.is_damaged)
 }
 
-// The nearest mail before this one in its thread that has an entry.
+// True if different mails have this Message-ID, so a reply that gives it may answer either.
+pub spec fn is_shared(entries: [Entry], id: Text) -> Bool {
+  any a in entries {
+    any b in entries {
+      a.mail.id == id and b.mail.id == id and a.mail.heading() != b.mail.heading()
+    }
+  }
+}
+
+// True if a reply that gives this Message-ID can only mean one mail, and that has an entry.
+pub spec fn is_known(entries: [Entry], id: Text) -> Bool {
+  position_of_id(entries, id) is not none and not is_shared(entries, id)
+}
+
+// The nearest mail before this one in its thread that's known.
 pub spec fn nearest_in(entries: [Entry], mail: Mail) -> Entry? {
-  id = try mail.answers.first_where(id => position_of_id(entries, id) is not none)
+  id = try mail.answers.first_where(id => is_known(entries, id))
   entries.get(try position_of_id(entries, id))
 }
 

@@ -49,11 +49,16 @@ pub fn may_have_tag(subject: Str, answered: Str?) -> Bool {
 }
 
 // Returns a submission's subject without its tags.
-pub fn title(subject: Str) -> Text {
+pub fn title(subject: Str) -> Text { without_words(subject, word => tag_named(word) is not none) }
+
+// Returns a subject without labels such as [EXT], which a list or a filter may add to one copy.
+pub fn unlabeled(subject: Str) -> Text { without_words(subject, word => tag_named(word) is none) }
+
+fn without_words(subject: Str, is_dropped: fn(Str) -> Bool) -> Text {
   pieces = subject.split('[').list()
   var kept: Text = pieces[0]
   for piece in pieces[1..] {
-    if piece.cut(']') is (word, some(rest)) and tag_named(tag_spelling(word)) is not none {
+    if piece.cut(']') is (word, some(rest)) and is_dropped(tag_spelling(word)) {
       kept.add(rest)
     } else {
       kept.add("[{piece}")

@@ -33,6 +33,10 @@ test "a title keeps everything but the tags" {
   expect title("[submission]") == ""
 }
 
+test "a subject without its labels keeps its tags" {
+  expect unlabeled("[EXT] [Accept]  Re: [list] Tides") == "[Accept] Re: Tides"
+}
+
 test "manuscript numbers" {
   expect numbers_in(each("MS-0007.pdf", "lee_ms_0007_v2.docx", "Ms0007r1", "re MS 0007")).keys()
     == [7]
