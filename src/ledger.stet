@@ -1,12 +1,12 @@
 // The ledger: every mail that has been seen, what came of it, and the manuscripts that resulted.
 import idmap { Id }
 import ./address { Address }
-import ./mail { Fingerprint, Mail }
+import ./mail { Fingerprint, Heading, Mail }
 import ./manuscripts { Manuscripts, Number, Version }
 import ./placing { Placement, place }
 import ./reading {
-  author_in, can_follow, each_follows, history_in, position_of_id, state_in, submissions_in,
-  thread_in, versions_in,
+  author_in, can_follow, each_follows, history_in, is_known, position_of_id, state_in,
+  submissions_in, thread_in, versions_in,
 }
 import ./roles { Problem }
 import ./steps { State, Step, next_state }
@@ -43,9 +43,11 @@ pub type Ledger {
   pub readonly entries: List<Entry> = [],
   pub readonly manuscripts: Manuscripts = Manuscripts(),
 
-  // These three are indexes of `entries`.
+  // These are indexes of `entries`.
   seen: Set<Fingerprint> = Set(),
   by_message_id: Map<Text, Size> = Map(),
+  first_headings: Map<Text, Heading> = Map(),
+  shared_ids: Set<Text> = Set(),
   histories: Map<Number, List<Size>> = Map(),
 }
   // A mail counts as seen exactly if it has an entry.
@@ -61,6 +63,21 @@ pub type Ledger {
       some(at) => position_of_id(@entries, id) is some(first) and first == at
       none => position_of_id(@entries, id) is none
     }
+  }
+
+  // A Message-ID is shared exactly if some mail with it differs from the first, damaged or not.
+  claim every id, heading in @first_headings {
+    any entry in @entries { entry.mail.id == id and entry.mail.heading() == heading }
+  }
+  claim every entry in @entries {
+    if entry.mail.id is some(id) {
+      @first_headings.get(id) is some(first)
+        and (entry.mail.heading() == first or @shared_ids.has(id))
+    }
+  }
+  claim every id in @shared_ids {
+    @first_headings.get(id) is some(first)
+      and any entry in @entries { entry.mail.id == id and entry.mail.heading() != first }
   }
 
   // An entry only names a manuscript that's there, and each history has just its own entries.
@@ -131,6 +148,14 @@ pub fn Ledger.entry_with_id(self, message_id: Str) -> read Entry? {
   @entries[try @by_message_id.get(message_id)]
 }
 
+// Returns the mail that a reply means by this Message-ID, unless that's unknown or in doubt.
+pub fn Ledger.answered(self, message_id: Text) -> read Entry? {
+  claim result == if is_known(@entries, message_id) { @entry_with_id(message_id) } else { none }
+
+  if @shared_ids.has(message_id) { return none }
+  @entry_with_id(message_id)
+}
+
 // Returns the positions in `entries` of a manuscript's mail, oldest first.
 pub fn Ledger.history(self, number: Number) -> [Size] {
   require @manuscripts.has(number)
@@ -178,6 +203,7 @@ pub proof fn entries_settle_the_rest(a: Ledger, b: Ledger) {
   claim a.manuscripts.all.size == b.manuscripts.all.size
   claim every mail: Mail { a.has_seen(mail) == b.has_seen(mail) }
   claim every id: Text { a.entry_with_id(id) == b.entry_with_id(id) }
+  claim every id: Text { a.answered(id) == b.answered(id) }
   claim every number in 1..=a.manuscripts.all.size {
     a.manuscripts.at(number).state == b.manuscripts.at(number).state
       and a.manuscripts.at(number).author == b.manuscripts.at(number).author
@@ -360,6 +386,11 @@ fn Ledger.add(edit self, mail: Mail, placement: Placement, invited: [Address]) {
   // A damaged mail leaves its ID free for a whole copy, which the next export may have.
   if mail.id is some(id) and not mail.is_damaged and not @by_message_id.has(id) {
     @by_message_id[id] = position
+  }
+
+  if mail.id is some(id) {
+    heading = mail.heading()
+    if @first_headings.get_or_insert(id, heading) != heading { @shared_ids.add(id) }
   }
 
   @seen.add(mail.fingerprint)

@@ -29,6 +29,10 @@ pub data Mail {
 pub data Heading { sender: Address?, subject: Text }
 
 pub fn Mail.heading(self) -> Heading {
+  // The ledger's claims call this, and rely on it to return.
+  claim never panics
+  claim terminates
+
   Heading { sender: @sender, subject: subjects.unlabeled(@subject) }
 }
 
@@ -46,9 +50,12 @@ pub fn parse(message: mbox.Message, is_unfinished: Bool = false) -> Parsed {
     or problems.any(problem => problem != :stray_line)
     or is_cut_short(root, is_unfinished)
 
+  // Half a header could pass for a different mail with the same ID, so it gives none.
+  is_header_cut = is_damaged and is_unfinished and not ends_with_blank_line(headers.raw)
+
   mail = Mail {
     fingerprint: fingerprint(root, is_damaged),
-    id: message_ids(headers, "message-id").first(),
+    id: if is_header_cut { none } else { message_ids(headers, "message-id").first() },
     answers: answers(headers),
     sender: sender(headers),
     recipients: recipients(headers),

@@ -164,18 +164,18 @@ fn tags_of(ledger: Ledger, mail: Mail) -> List<Tag> {
   subjects.own_tags(mail.subject, answered_subject(ledger, mail)).keys()
 }
 
-// Returns the subject of the mail that this one directly answers, if that's in the ledger.
+// Returns the subject of the mail that this one directly answers, if that's known.
 fn answered_subject(ledger: Ledger, mail: Mail) -> Str? {
-  entry = try ledger.entry_with_id(try mail.answers.first())
+  entry = try ledger.answered(try mail.answers.first())
   entry.mail.subject
 }
 
-// Returns the nearest mail before this one in its thread that's in the ledger.
+// Returns the nearest mail before this one in its thread that's known.
 fn nearest_in_thread(ledger: Ledger, mail: Mail) -> read Entry? {
   claim result == nearest_in(ledger.entries, mail)
 
   for id in mail.answers {
-    if ledger.entry_with_id(id) is some(entry) { return entry }
+    if ledger.answered(id) is some(entry) { return entry }
   }
 
   none
