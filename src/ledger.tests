@@ -226,3 +226,9 @@ test "a copy that a list has labeled doesn't break the thread" {
   labeled = whole_story()[0].replace("Subject: ", "Subject: [journal] ")
   expect outcome_after(in_review, [labeled, whole_story()[3]]) == :applied(1, :revise)
 }
+
+test "a revision tagged [submission] isn't a new manuscript just as a file has another number" {
+  files: List<Str> = ["MS-0001.pdf", "LC-MS_2027_data.csv"]
+  revised = message("x", "ann", "[submission] Tides, revised", files: files)
+  expect outcome_after(to_revise, [revised]) == :unplaced(none, :several_manuscripts)
+}
