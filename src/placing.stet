@@ -77,6 +77,16 @@ pub fn place(ledger: Ledger, mail: Mail) -> Placement {
     result is :submission(_)
   }
 
+  // An open manuscript is never entered a second time by its author's mail that points to it.
+  claim every number: Number {
+    if result is :submission(_)
+        and ledger.manuscripts.has(number)
+        and points_to(ledger.entries, mail, number) {
+      manuscript = ledger.manuscripts.all[number - 1]
+      mail.sender != manuscript.author or manuscript.state is :accepted | :declined
+    }
+  }
+
   // A damaged mail or an automatic reply moves nothing.
   claim if mail.is_damaged or mail.is_auto_reply { result is :note(_) | :nowhere(_, _) }
 
