@@ -99,17 +99,13 @@ pub fn place(ledger: Ledger, mail: Mail) -> Placement {
 
   answered = answered_subject(ledger, mail)
   tags = tags_of(ledger, mail)
-  lead = follow(ledger, mail)
-
-  // This keeps the proof that a fresh submission is received short.
-  prove if lead is :found(found) { points_to(ledger.entries, mail, found) }
-  if tags == [:submission] and not is_open_manuscript_of(ledger, lead, sender) {
+  if tags == [:submission] and not points_to_own_open(ledger, mail) {
     if ledger.editors.has(sender) { return :nowhere(none, :wrong_tag) }
     if mail.attachments.is_empty() { return :nowhere(none, :no_attachment) }
     return :submission(sender)
   }
 
-  number = match lead {
+  number = match follow(ledger, mail) {
     :found(number) => number
     :lost(problem) => return :nowhere(none, problem)
   }
@@ -252,10 +248,11 @@ fn numbers_pointed_to(ledger: Ledger, mail: Mail) -> Set<Number> {
 }
 
 // Authors tag a revision [submission] too, and that mustn't start a second manuscript.
-fn is_open_manuscript_of(ledger: Ledger, lead: Lead, sender: Address) -> Bool {
-  :found(number) = lead else return false
-  manuscript = ledger.manuscripts.at(number)
-  manuscript.author == sender and not manuscript.state.is_closed()
+fn points_to_own_open(ledger: Ledger, mail: Mail) -> Bool {
+  numbers_pointed_to(ledger, mail).any(number => {
+    manuscript = ledger.manuscripts.all.get(number - 1) else return false
+    mail.sender == manuscript.author and not manuscript.state.is_closed()
+  })
 }
 
 // The author comes first, so that one who becomes an editor can't decide on their own manuscript.
