@@ -232,3 +232,8 @@ test "a revision tagged [submission] isn't a new manuscript just as a file has a
   revised = message("x", "ann", "[submission] Tides, revised", files: files)
   expect outcome_after(to_revise, [revised]) == :unplaced(none, :several_manuscripts)
 }
+
+test "a submission with a second tag isn't said to lack its tag" {
+  review_article = message("x", "bo", "[submission] [Review] Kelp forests", files: ["kelp.pdf"])
+  expect outcome_after(0, [review_article]) == :unplaced(none, :several_tags)
+}
