@@ -87,6 +87,20 @@ pub fn place(ledger: Ledger, mail: Mail) -> Placement {
     }
   }
 
+  // What these reasons say of an unplaced mail's own headers, tags and files is true.
+  claim if result is :nowhere(_, problem) {
+    tags = tags_of(ledger, mail)
+    match problem {
+      :damaged => mail.is_damaged
+      :reused_id => mail.id is some(id) and position_of_id(ledger.entries, id) is not none
+      :no_sender => mail.sender is none
+      :several_tags => tags.size > 1
+      :no_attachment => mail.attachments.is_empty()
+      :no_manuscript => not tags.has(:submission)
+      else => true
+    }
+  }
+
   // A damaged mail or an automatic reply moves nothing.
   claim if mail.is_damaged or mail.is_auto_reply { result is :note(_) | :nowhere(_, _) }
 
