@@ -121,7 +121,7 @@ pub fn place(ledger: Ledger, mail: Mail) -> Placement {
 
   number = match follow(ledger, mail) {
     :found(number) => number
-    :lost(problem) => return :nowhere(none, problem)
+    :lost(problem) => return :nowhere(none, if tags.size > 1 { :several_tags } else { problem })
   }
 
   if mail.is_auto_reply { return :note(number) }
@@ -213,6 +213,10 @@ fn follow(ledger: Ledger, mail: Mail) -> Lead {
     }
   }
 
+  claim if result is :found(number) and thread_in(ledger.entries, mail) is some(thread) {
+    number == thread
+  }
+
   numbers = numbers_pointed_to(ledger, mail).keys()
   prove if numbers.size > 1 {
     numbers[0] != numbers[1]
@@ -263,6 +267,10 @@ fn numbers_pointed_to(ledger: Ledger, mail: Mail) -> Set<Number> {
 
 // Authors tag a revision [submission] too, and that mustn't start a second manuscript.
 fn points_to_own_open(ledger: Ledger, mail: Mail) -> Bool {
+  claim if result {
+    any number: Number { points_to(ledger.entries, mail, number) }
+  }
+
   numbers_pointed_to(ledger, mail).any(number => {
     manuscript = ledger.manuscripts.all.get(number - 1) else return false
     mail.sender == manuscript.author and not manuscript.state.is_closed()
