@@ -237,3 +237,8 @@ test "a submission with a second tag isn't said to lack its tag" {
   review_article = message("x", "bo", "[submission] [Review] Kelp forests", files: ["kelp.pdf"])
   expect outcome_after(0, [review_article]) == :unplaced(none, :several_tags)
 }
+
+test "a decision with the number inside its brackets doesn't pass for correspondence" {
+  expect outcome_after(in_review, [message("x", "ed", "[accept MS-0001]")])
+    == :unplaced(1, :unclear_tag)
+}
