@@ -28,6 +28,15 @@ test "a misspelled tag, or one that may be quoted, is noticed" {
   expect not may_have_tag("[MS-0001] Re: [EXT] [review] Tides", "[EXT] [review] Tides")
 }
 
+test "a number in brackets is no tag, but a word beside it may be" (number: Number) {
+  written = manuscripts.label(number).replace("-", each("-", "_", " ", ""))
+  expect not may_have_tag("[{written}] [ {written} ] Tides", none)
+
+  word = each(Tag.all.map(tag => copy tag.name) + ["acept", "ms", "接受"])
+  gap = each(" ", ": ", "-", "/")
+  expect may_have_tag(each("[{word}{gap}{written}]", "[{written}{gap}{word}]"), none)
+}
+
 test "a title keeps everything but the tags" {
   expect title(" [Submission]  Uptake of [14C] in\tkelp [") == "Uptake of [14C] in kelp ["
   expect title("[submission]") == ""
