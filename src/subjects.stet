@@ -45,7 +45,13 @@ pub fn own_tags(subject: Str, answered: Str?) -> Set<Tag> {
 // Returns true if there's a word in brackets that the sender may have meant as a tag.
 pub fn may_have_tag(subject: Str, answered: Str?) -> Bool {
   quoted = bracketed_words(answered else "")
-  bracketed_words(subject).any(word => not quoted.has(word) and numbers_in(word).is_empty())
+  bracketed_words(subject).any(word => not quoted.has(word) and not is_just_a_number(word))
+}
+
+const number_chars = ascii_set("0123456789-_ ")
+
+fn is_just_a_number(word: Str) -> Bool {
+  not numbers_in(word).is_empty() and word.trim_chars(number_chars) == "ms"
 }
 
 // Returns a submission's subject without its tags.
