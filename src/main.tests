@@ -64,6 +64,15 @@ test "importing the same mail again changes nothing" with scenarios {
   })
 }
 
+test "a reviewer is invited by the Bcc line that only the Sent folder's copy has" with scenarios {
+  invitation = message("i1", "ed", "[review] MS-0001", to: ["ed"], day: 2)
+  with_inbox([whole_story()[0], invitation, whole_story()[2]], () => {
+    write_file("sent", invitation.replace("To:", "Bcc: rae@example.org\nTo:"))
+    expect output_of("import {each("sent inbox", "inbox sent")}")
+      .ends_with("3 placed, 0 rejected, 0 unplaced, 1 seen before\n")
+  })
+}
+
 test "new editors replace the old ones, and what was decided stands" with scenarios {
   with_inbox(whole_story().first_items(5), () => {
     _ = output_of("import inbox")
