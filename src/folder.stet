@@ -98,7 +98,8 @@ pub fn import_mail(folder: Path, exports: [Path]) -> Imported {
 data Found { new: Map<Fingerprint, Mail> = Map(), seen_before: Int = 0, unsent: Int = 0 }
 
 fn read_exports(exports: [Path], ledger: Ledger, incoming: Path) -> Found {
-  // Each mail that's read is in the ledger already, or is returned as new.
+  // Each mail that's read is in the ledger already, or is returned as new with the recipients of
+  // all its copies.
   claim if succeeds {
     every fingerprint, each in result.new {
       each.fingerprint == fingerprint and not ledger.has_seen(each)
@@ -107,7 +108,9 @@ fn read_exports(exports: [Path], ledger: Ledger, incoming: Path) -> Found {
 
   claim if succeeds {
     every mail.parse returned parsed {
-      ledger.has_seen(parsed.mail) or result.new.has(parsed.mail.fingerprint)
+      ledger.has_seen(parsed.mail)
+        or (result.new.get(parsed.mail.fingerprint) is some(kept)
+          and every person in parsed.mail.recipients { kept.recipients.has(person) })
     }
   }
 
