@@ -108,9 +108,7 @@ fn read_exports(exports: [Path], ledger: Ledger, incoming: Path) -> Found {
 
   claim if succeeds {
     every mail.parse returned parsed {
-      ledger.has_seen(parsed.mail)
-        or (result.new.get(parsed.mail.fingerprint) is some(kept)
-          and every person in parsed.mail.recipients { kept.recipients.has(person) })
+      ledger.has_seen(parsed.mail) or has_copy(result.new, parsed.mail)
     }
   }
 
@@ -123,16 +121,43 @@ fn read_exports(exports: [Path], ledger: Ledger, incoming: Path) -> Found {
       }
 
       parsed = mail.parse(message, is_unfinished)
-      if ledger.has_seen(parsed.mail) or found.new.has(parsed.mail.fingerprint) {
-        found.seen_before += 1
-      } else {
+      is_new = not ledger.has_seen(parsed.mail)
+      if is_new and not found.new.has(parsed.mail.fingerprint) {
         hold_attachments(parsed, incoming)
-        found.new[parsed.mail.fingerprint] = parsed.mail
+      } else {
+        found.seen_before += 1
       }
+
+      if is_new { add_copy(edit found.new, parsed.mail) }
     })
   }
 
   found
+}
+
+// Keeps a mail's first copy, and the recipients of each. Only the one in the Sent folder has Bcc.
+fn add_copy(edit mails: Map<Fingerprint, Mail>, each: Mail) {
+  claim every key, kept in mails {
+    match (old mails).get(key) {
+      some(was) => kept.fingerprint == was.fingerprint
+      none => key == each.fingerprint and kept.fingerprint == key
+    }
+  }
+
+  claim has_copy(mails, each)
+  claim every other: Mail {
+    if has_copy(old mails, other) { has_copy(mails, other) }
+  }
+
+  edit first = mails.get_or_insert(each.fingerprint, each)
+  first.recipients = Set.of(first.recipients + each.recipients).keys()
+}
+
+spec fn has_copy(mails: Map<Fingerprint, Mail>, each: Mail) -> Bool {
+  opaque
+
+  mails.get(each.fingerprint) is some(kept)
+    and every person in each.recipients { kept.recipients.has(person) }
 }
 
 // How much of an export has been read, and enough of its last bytes to show a blank line.
