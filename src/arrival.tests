@@ -55,3 +55,11 @@ test "a reply follows what it answers, and mail outside threads goes by its time
   expect ordered.filter(each => alone.has(each))
     == alone.sorted_by(each => each.arrived else Moment.epoch())
 }
+
+test "a reply from a slow clock doesn't drag the editor's decision ahead of the review" {
+  story = whole_story()
+  revision =
+    story[4].replace(" Mon Jan 05 09:00:00 2027\n", each("\nDate: 5 Jan 2026 09:00 +0000\n", "\n"))
+
+  expect ids_in_order([revision] + story[..4].reversed()) == "s1 i1 r1 d1 v2"
+}
