@@ -1,4 +1,4 @@
-import ./samples { mails, message, whole_story }
+import ./samples { address, mails, message, whole_story }
 
 fn ids_in_order(messages: [Text]) -> Text {
   in_order(mails(messages)).filter_map(each => each.id).join(" ")
@@ -62,4 +62,32 @@ test "a reply from a slow clock doesn't drag the editor's decision ahead of the 
     story[4].replace(" Mon Jan 05 09:00:00 2027\n", each("\nDate: 5 Jan 2026 09:00 +0000\n", "\n"))
 
   expect ids_in_order([revision] + story[..4].reversed()) == "s1 i1 r1 d1 v2"
+}
+
+type Day = Int where 1 <= it <= 28
+type Writer = editor | other(Day) | other_with_no_time
+
+// Mail n was sent on day n + 1, but only the editor's clock says so.
+test "whatever other people's clocks say, the editor's mail stays in order" (
+  drawn: List<(Day, Writer)>,
+  is_newest_first: Bool,
+) {
+  var messages = List<Text>()
+  for n, (back, writer) in drawn.first_items(28) {
+    re = if n == 0 { "" } else { "{n - 1 - back % n}" }
+    messages.push(match writer {
+      :editor => message("{n}", "ed", "", re: re, day: n + 1)
+      :other(day) => message("{n}", "ann", "", re: re, day: day)
+      :other_with_no_time =>
+        message("{n}", "ann", "", re: re).replace(" Mon Jan 04 09:00:00 2027", "")
+    })
+  }
+
+  sent = mails(messages)
+  ordered = in_order(if is_newest_first { sent.reversed() } else { sent })
+  expect ordered.filter(each => each.sender == address("ed")).map(each => each.id)
+    == sent.filter(each => each.sender == address("ed")).map(each => each.id)
+  for at, each in ordered {
+    expect each.answers.all(id => ordered[..at].any(earlier => earlier.id == id))
+  }
 }
