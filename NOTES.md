@@ -19,7 +19,7 @@
 7. Every file that the ledger names is there, as it was sent, even after a crash.
 
 ## Other rules
-- An import takes mail in the order of the times on the mbox separator lines, or of the Date header where there's none. Ties keep the export's order, and a reply always follows the mail that it answers. Dates are shown in UTC.
+- An import takes mail in the order of the times on the mbox separator lines, or of the Date header where there's none. Ties keep the export's order, and a reply always follows the mail that it answers. A reply that's dated before an editor's mail in its thread is taken just after that mail. Dates are shown in UTC.
 - Two copies are the same mail if their Message-ID, sender, date, subject and attachment names agree. With no Message-ID, the thread, recipients and body count too. A mail has the recipients of all its copies in the import that first has it.
 - A different mail with a used Message-ID is unplaced. If its sender or subject differs, apart from labels such as `[EXT]`, a later reply to that ID counts as answering a mail that isn't in the ledger.
 - A mail that's cut short or has a garbled attachment is unplaced. A whole copy in a later export is placed as new mail, and the damaged one stays listed. A cut isn't noticed in the text of a mail that has no attachment, or just after a blank line of a mail that's only an attachment.

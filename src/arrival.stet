@@ -1,30 +1,55 @@
 // Puts mail in the order that it arrived. An export may be newest first, or in several files.
+import ./address { Address }
 import ./mail { Mail }
 
-// Sorts by time, keeping the export's order for ties, and then moves each mail ahead of its
-// replies, since a reply came later whatever the clocks say.
-pub fn in_order(mails: [Mail]) -> List<Mail> {
+// Sorts by time, keeping the export's order for ties, and puts each reply after the mail that it
+// answers, since it came later whatever the clocks say.
+pub fn in_order(mails: [Mail], editors: [Address]) -> List<Mail> {
   // No mail is lost, and none is added.
   claim result.size == mails.size
   claim every each in mails { result.has(each) }
   claim every each in result { mails.has(each) }
   claim terminates
 
-  sorted = by_time(mails)
+  answered_first(by_time(mails, editor_times(mails, editors)))
+}
+
+// Returns, for each Message-ID, when an editor last wrote in the thread up to that mail. Only their
+// clock is trusted, so that nobody else's can move a decision ahead of the review.
+fn editor_times(mails: [Mail], editors: [Address]) -> Map<Text, Moment> {
+  var times = Map<Text, Moment>()
+  for each in answered_first(mails) {
+    var in_thread = each.answers.filter_map(id => times.get(id))
+    if each.sender is some(sender) and editors.has(sender) and each.arrived is some(time) {
+      in_thread.push(time)
+    }
+
+    if each.id is some(id) and in_thread.max() is some(time) { _ = times.get_or_insert(id, time) }
+  }
+
+  times
+}
+
+// Moves each mail ahead of its replies.
+fn answered_first(mails: [Mail]) -> List<Mail> {
+  claim result.size == mails.size
+  claim every each in mails { result.has(each) }
+  claim every each in result { mails.has(each) }
+
   var position_of = Map<Text, Size>()
-  for position, each in sorted {
+  for position, each in mails {
     if each.id is some(id) and not each.is_damaged { _ = position_of.get_or_insert(id, position) }
   }
 
-  var ordered = List<Mail>(), is_taken = List.filled(sorted.size, false)
-  for start in 0..sorted.size {
+  var ordered = List<Mail>(), is_taken = List.filled(mails.size, false)
+  for start in 0..mails.size {
     invariant ordered.size == is_taken.count(taken => taken)
     invariant every at in 0..start { is_taken[at] }
-    invariant every at, each in sorted {
+    invariant every at, each in mails {
       if is_taken[at] { ordered.has(each) }
     }
 
-    invariant every each in ordered { sorted.has(each) }
+    invariant every each in ordered { mails.has(each) }
 
     // Marking a mail before moving on to the one it answers ends the walk even if they form a loop.
     var thread = List<Size>(), next: Size? = start
@@ -33,23 +58,24 @@ pub fn in_order(mails: [Mail]) -> List<Mail> {
       invariant ordered.size + thread.size == is_taken.count(taken => taken)
       invariant every at in 0..start { is_taken[at] }
       invariant is_taken[start] or next == start
-      invariant every at, each in sorted {
+      invariant every at, each in mails {
         if is_taken[at] { ordered.has(each) or thread.has(at) }
       }
 
       is_taken[position] = true
       thread.push(position)
-      next = sorted[position].answers.filter_map(id => position_of.get(id)).first()
+      next = mails[position].answers.filter_map(id => position_of.get(id)).first()
     }
 
-    for position in reverse thread { ordered.push(sorted[position]) }
+    for position in reverse thread { ordered.push(mails[position]) }
   }
 
   ordered
 }
 
-// A mail with no time stays behind the one before it.
-fn by_time(mails: [Mail]) -> List<Mail> {
+// A mail with no time stays behind the one before it, and a reply is no earlier than the editor's
+// mail in its thread.
+fn by_time(mails: [Mail], thread_times: Map<Text, Moment>) -> List<Mail> {
   claim is_permutation(result, mails)
 
   var timed = List<(Moment, Mail)>(), time = Moment.epoch()
@@ -57,7 +83,8 @@ fn by_time(mails: [Mail]) -> List<Mail> {
     invariant timed.map(pair => pair.1) == mails[..at]
 
     time = each.arrived else time
-    timed.push((time, each))
+    earliest = each.answers.filter_map(id => thread_times.get(id)).max() else time
+    timed.push((max(time, earliest), each))
   }
 
   timed.sort_by(pair => pair.0)

@@ -1,7 +1,9 @@
 import ./samples { address, mails, message, whole_story }
 
+fn in_order_for_ed(given: [Mail]) -> List<Mail> { in_order(given, [address("ed")]) }
+
 fn ids_in_order(messages: [Text]) -> Text {
-  in_order(mails(messages)).filter_map(each => each.id).join(" ")
+  in_order_for_ed(mails(messages)).filter_map(each => each.id).join(" ")
 }
 
 test "an export that's newest first is turned around" {
@@ -25,7 +27,7 @@ test "no mail is lost or doubled, even if IDs repeat or replies loop" (
   drawn: List<(Small, Small, Small)>,
 ) {
   given = mails(drawn.map(((id, re, day)) => message("{id}", "ann", "", re: "{re}", day: day)))
-  ordered = in_order(given)
+  ordered = in_order_for_ed(given)
   expect ordered.size == given.size
   for one in given {
     expect ordered.count(each => each == one) == given.count(each => each == one)
@@ -44,7 +46,7 @@ test "a reply follows what it answers, and mail outside threads goes by its time
   }
 
   given = mails(messages.reversed())
-  ordered = in_order(given)
+  ordered = in_order_for_ed(given)
   for at, each in ordered {
     expect each.answers.all(id => ordered[..at].any(earlier => earlier.id == id))
   }
@@ -84,7 +86,7 @@ test "whatever other people's clocks say, the editor's mail stays in order" (
   }
 
   sent = mails(messages)
-  ordered = in_order(if is_newest_first { sent.reversed() } else { sent })
+  ordered = in_order_for_ed(if is_newest_first { sent.reversed() } else { sent })
   expect ordered.filter(each => each.sender == address("ed")).map(each => each.id)
     == sent.filter(each => each.sender == address("ed")).map(each => each.id)
   for at, each in ordered {

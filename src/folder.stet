@@ -79,7 +79,7 @@ pub fn import_mail(folder: Path, exports: [Path]) -> Imported {
   }
 
   first_new = ledger.entries.size
-  ledger.record_all(arrival.in_order(found.new.values()))
+  ledger.record_all(arrival.in_order(found.new.values(), ledger.editors))
   new = ledger.entries[first_new..]
 
   // One new mail is enough to show that there's something to save.
