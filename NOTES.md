@@ -8,6 +8,14 @@
 - **Should a rejected mail be tried again when its turn comes?** It isn't, since mail that was seen must change nothing. It has to be sent again.
 - **Does a reviewer who has reported owe another report after a new `[review]`?** Yes, since that can't be told from asking for a second look. So a reminder should go only to those who are late.
 - **Can the From line be trusted?** It's taken at its word. The mail server has to keep out mail that forges the editor's address.
+- **Should a decision have to name its manuscript, or be addressed to its author?** It needn't, so a thread or a number can mislead it, for good. If a stranger sends an untagged `ms0001.pdf`, a `[decline]` in reply declines MS-0001. So does "[decline] Re: On MS-0001" with no reply headers. A stricter rule would also refuse decisions that go to a co-author or only to the inbox.
+- **Should a tag count only at the front, and only if the answered mail lacks it?** Either is enough now. So an author can plant `[accept]` in a subject, and the editor's reply decides if their program adds no "Re:", or if the planted mail borrowed a Message-ID and isn't imported before the reply. A stricter rule would refuse "Re: [accept]", and a decision that's sent again as a reply to itself.
+- **Should a stranger's `[report]` count?** It does, and it starts the review, since reviewers may write from another address. Nor can an invitation be withdrawn, so `waiting` lists a reviewer who declined until the decision.
+- **Is any file from the author their revision?** Yes, once one is asked for. That includes an empty file, an image with no Content-ID, and a `winmail.dat` or `smime.p7m`, which may or may not hold a manuscript. If it wasn't the revision, the real one is then rejected. Requiring `[revision]` would prevent that.
+- **Is a mail that's marked `auto-generated` an automatic reply?** No. Some out-of-office replies have that mark, but so can an editor's mail from a help desk.
+- **Which marks of a draft count?** Only `X-Status: T` and Gmail's English labels. Any other draft takes effect, as does mail that's flagged as deleted, so keep those out of the export.
+- **Can a `Content-Length` header be trusted?** It is, if it ends where a mail does. Mutt's and Dovecot's files need that, or a mail's text could pass for an editor's mail. In other files, a sender who guesses the next mail's exact size can hide it.
+- **Should the contents tell two mails apart?** With a Message-ID they don't, since exports may encode them differently. So if a cut goes unnoticed (see below), the part that was filed stays.
 
 ## Rules that must always hold
 1. A manuscript only moves by a step that the table allows from its current state. No decision comes before review.
@@ -22,7 +30,7 @@
 - An import takes mail in the order of the times on the mbox separator lines, or of the Date header where there's none. Ties keep the export's order, and a reply always follows the mail that it answers. A reply that's dated before an editor's mail in its thread is taken just after that mail. Dates are shown in UTC.
 - Two copies are the same mail if their Message-ID, sender, date, subject and attachment names agree. With no Message-ID, the thread, recipients and body count too. A mail has the recipients of all its copies in the import that first has it.
 - A different mail with a used Message-ID is unplaced. If its sender or subject differs, apart from labels such as `[EXT]`, a later reply to that ID counts as answering a mail that isn't in the ledger.
-- A mail that's cut short or has a garbled attachment is unplaced. A whole copy in a later export is placed as new mail, and the damaged one stays listed. A cut isn't noticed in the text of a mail that has no attachment, or just after a blank line of a mail that's only an attachment.
+- A mail that's cut short or has a garbled attachment is unplaced. A whole copy in a later export is placed as new mail, and the damaged one stays listed. A cut isn't noticed in the text of a mail that has no attachment, or just after a blank line of a mail that's only an attachment. A cut in a separator line can make the mail before it count twice, if that has no Message-ID.
 - Mail that the export marks as a draft is skipped and counted, and isn't recorded.
 - Addresses and tags ignore case. `[accepted]`, `[declined]`, `[reject]`, `[rejected]` and `[revised]` also work, and a reviewer's `[review]` is a report.
 - A tag counts if it's before the subject's first colon, or if the mail that's answered is in the ledger and lacks it. No tag counts in an automatic reply.

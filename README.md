@@ -11,7 +11,7 @@ Tracks a small journal's manuscripts from its exported inbox. It works out what 
     tmp/msledger history MS-0001                 # one manuscript's mail, versions and files
     tmp/msledger unplaced                        # mail that was rejected or couldn't be placed, and why
 
-The ledger and the filed attachments are kept in `manuscripts/`, or in the folder that `--folder DIR` names. The editor's own mail has to be in the export, so copy it to the inbox, or name the exported Sent folder in the same `import`. The exit code is 0 even if mail was rejected, 1 if a command fails, and 2 for a wrong command line.
+The ledger and the filed attachments are kept in `manuscripts/`, or in the folder that `--folder DIR` names. The editor's own mail has to be in the export, so copy it to the inbox, or name the exported Sent folder in the same `import`. Only the Sent folder shows reviewers who were invited by Bcc. The exit code is 0 even if mail was rejected, 1 if a command fails, and 2 for a wrong command line.
 
 ## What mail does
 
@@ -31,12 +31,12 @@ A mail finds its manuscript by the thread that it replies to. A fresh mail needs
 
 ## What's proved
 
-The proofs start from mail as it was read: its sender, thread, recipients and file names, and the tags and numbers that were found in it. They end at the lists that the commands print from.
+The proofs start from mail as it was read: its sender, thread, recipients and attachments, whether it's damaged or automatic, and the tags and numbers that were found in it. They end at the lists that the commands print from.
 
 - **Steps.** A manuscript moves only by a step that the table of steps allows from its state. A step that isn't allowed changes no manuscript, and its entry says that it was rejected. A decision is only ever applied to a manuscript that's in review, and nothing leaves accepted or declined.
 - **Versions.** A manuscript's versions are its submission and its applied revisions, each linked to the one before. Following the links always ends.
 - **Who.** Only mail from an editor's address invites or decides, and only the author's revises. An author never invites, reports or decides on their own manuscript, even as an editor. A forged From line isn't detected.
-- **Which manuscript.** A mail goes only to the manuscript of its thread, or if the thread has none, to the one that its file names or its own subject name. One that points to two manuscripts goes to neither.
+- **Which manuscript.** A mail goes only to the manuscript of its thread, or if the thread has none, to the one that its file names or its own subject name. One that points to two manuscripts goes to neither. A thread isn't followed through a Message-ID that different mails in the ledger share. An author's mail that points to their open manuscript never starts another.
 - **Proper mail is taken.** A whole mail with a clear sender and an unused Message-ID reaches the one manuscript that it points to, unless it's a `[submission]` and that one is closed or someone else's. There an editor's lone `[review]` or decision tag, the author's attachment with no tag or `[revision]`, or anyone else's `[report]` takes its step, if the table allows it. A `[submission]` with an attachment that points to no manuscript starts one, unless it's from an editor. A damaged mail or an automatic reply moves nothing.
 - **No mail vanishes.** If an import succeeds, each mail that it read was seen before or is in the ledger that it saved. Putting mail in order loses none. Each new mail gets one entry, which is never changed, and is in its manuscript's history or in the unplaced list.
 - **Seen mail changes nothing,** and an import with no new mail doesn't save the ledger.
@@ -45,8 +45,8 @@ The proofs start from mail as it was read: its sender, thread, recipients and fi
 
 ## What's only tested
 
-- Reading mail: splitting an export, skipping drafts, noticing damage, recognizing the same mail in another export, and finding tags and numbers.
-- That mail is taken in the order of its arrival.
+- Reading mail: splitting an export, skipping drafts, noticing damage and automatic replies, telling attachments from logos and the like, recognizing copies of one mail, finding tags and numbers, and telling which tags are only quoted.
+- That mail is taken in the order of its arrival, and that nobody else's clock reorders the editor's.
 - That an invited reviewer's untagged attachment or a reviewer's `[review]` is a report, and which reason an unplaced mail gets. Roles and chains are compared with a plain model.
 - Since when a wait has run, the count of reports, and the choice between a decision and unnamed reviewers. The waits are compared with a plain model, as the editors change too.
 - What the commands print, and loading a ledger that the first release saved.
