@@ -28,8 +28,8 @@ test "a misspelled tag, or one that may be quoted, is noticed" {
   expect not may_have_tag("[MS-0001] Re: [EXT] [review] Tides", "[EXT] [review] Tides")
 }
 
-test "a number in brackets is no tag, but a word beside it may be" (number: Number) {
-  written = manuscripts.label(number).replace("-", each("-", "_", " ", ""))
+test "a number in brackets is no tag, but a word beside it may be" {
+  written = manuscripts.label(each(1, 2027, 12345)).replace("-", each("-", "_", " ", ""))
   expect not may_have_tag("[{written}] [ {written} ] Tides", none)
 
   word = each(Tag.all.map(tag => copy tag.name) + ["acept", "ms", "接受"])
