@@ -242,3 +242,14 @@ test "a decision with the number inside its brackets doesn't pass for correspond
   expect outcome_after(in_review, [message("x", "ed", "[accept MS-0001]")])
     == :unplaced(1, :unclear_tag)
 }
+
+test "a decision that's meant for someone else doesn't land on the manuscript that they named" {
+  stray = message("x", "bo", "My paper", files: ["ms0001.pdf"])
+  refusal = each(
+    message("y", "ed", "[decline] Re: My paper", re: "x", to: ["bo"]),
+    message("y", "ed", "[decline] Re: On MS-0001", to: ["bo"]),
+  )
+
+  expect ledger_of(whole_story().first_items(in_review) + [stray, refusal]).manuscripts.at(1).state
+    == :in_review
+}
