@@ -10,6 +10,7 @@ import ./reading {
 }
 import ./roles { Problem }
 import ./steps { State, Step, next_state }
+import ./subjects { front, numbers_in }
 
 pub type Outcome =
   | submitted(Number)
@@ -257,6 +258,16 @@ pub fn Ledger.record(edit self, mail: Mail) {
     now.author == was.author
       and (not is_decided or (mail.sender is some(sender) and @editors.has(sender)))
       and if mail.sender == was.author { is_revised or now == was } else { not is_revised }
+  }
+
+  // A decision only moves a manuscript if it's addressed to that manuscript's author, or is a fresh
+  // mail that names it before any colon.
+  claim every at, was in (old @manuscripts).all {
+    now = @manuscripts.all[at]
+    if now.state != was.state and now.state is :revise | :accepted | :declined {
+      mail.recipients.has(was.author)
+        or (mail.answers.is_empty() and numbers_in(front(mail.subject)).has(at + 1))
+    }
   }
 
   // Only an editor invites or decides, and an editor neither submits nor reports.
