@@ -8,7 +8,6 @@
 - **Should a rejected mail be tried again when its turn comes?** It isn't, since mail that was seen must change nothing. It has to be sent again.
 - **Does a reviewer who has reported owe another report after a new `[review]`?** Yes, since that can't be told from asking for a second look. So a reminder should go only to those who are late.
 - **Can the From line be trusted?** It's taken at its word. The mail server has to keep out mail that forges the editor's address.
-- **Should a decision have to name its manuscript, or be addressed to its author?** It needn't, so a thread or a number can mislead it, for good. If a stranger sends an untagged `ms0001.pdf`, a `[decline]` in reply declines MS-0001. So does "[decline] Re: On MS-0001" with no reply headers. A stricter rule would also refuse decisions that go to a co-author or only to the inbox.
 - **Should a tag count only at the front, and only if the answered mail lacks it?** Either is enough now. So an author can plant `[accept]` in a subject, and the editor's reply decides if their program adds no "Re:", or if the planted mail borrowed a Message-ID and isn't imported before the reply. A stricter rule would refuse "Re: [accept]", and a decision that's sent again as a reply to itself.
 - **Should a stranger's `[report]` count?** It does, and it starts the review, since reviewers may write from another address. Nor can an invitation be withdrawn, so `waiting` lists a reviewer who declined until the decision.
 - **Is any file from the author their revision?** Yes, once one is asked for. That includes an empty file, an image with no Content-ID, and a `winmail.dat` or `smime.p7m`, which may or may not hold a manuscript. If it wasn't the revision, the real one is then rejected. Requiring `[revision]` would prevent that.
@@ -25,6 +24,7 @@
 5. No mail vanishes: each one is in a manuscript's history, or is listed with the reason that it couldn't be placed.
 6. Only an editor decides, only the author revises, and no author reviews their own manuscript.
 7. Every file that the ledger names is there, as it was sent, even after a crash.
+8. A decision only moves a manuscript if it's addressed to that manuscript's author, or is a fresh mail that names it before any colon.
 
 ## Other rules
 - An import takes mail in the order of the times on the mbox separator lines, or of the Date header where there's none. Ties keep the export's order, and a reply always follows the mail that it answers. A reply that's dated before an editor's mail in its thread is taken just after that mail. Dates are shown in UTC.
@@ -34,6 +34,7 @@
 - Mail that the export marks as a draft is skipped and counted, and isn't recorded.
 - Addresses and tags ignore case. `[accepted]`, `[declined]`, `[reject]`, `[rejected]` and `[revised]` also work, and a reviewer's `[review]` is a report.
 - A tag counts if it's before the subject's first colon, or if the mail that's answered is in the ledger and lacks it. No tag counts in an automatic reply.
+- An editor's decision counts only if the author is in its To, Cc or Bcc, or if it has no reply headers and its subject gives the number before any colon. Any other is unplaced under its manuscript, whatever the state.
 - A mail with several tags is unplaced. So is an editor's untagged mail with a new word in brackets, which may be a mistyped decision.
 - A number in a mail is `MS` and four digits or more, with an optional `-`, `_` or space between. A mail that leads to two manuscripts is unplaced, unless it's a new submission. A number that a reply's subject only quotes doesn't count. If the answered mail isn't in the ledger and the thread leads nowhere, any number after the subject's first colon is taken as quoted.
 - A `[submission]` that leads to its sender's own open manuscript is a revision, or is unplaced if it has a second number too. If that manuscript is accepted or declined, it's a new one.

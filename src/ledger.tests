@@ -31,18 +31,18 @@ test "a manuscript goes from received to accepted" {
 }
 
 test "a step out of order is rejected" {
-  expect outcome_after(received, [message("x", "ed", "[accept]", re: "s1")])
+  expect outcome_after(received, [message("x", "ed", "[accept]", re: "s1", to: ["ann"])])
     == :rejected(1, :accept, :received)
   expect outcome_after(in_review, [message("x", "ann", "Oops", re: "s1", files: ["a.pdf"])])
     == :rejected(1, :revision, :in_review)
   expect outcome_after(to_revise, [message("x", "rob", "[report]", re: "i1")])
     == :rejected(1, :report, :revise)
-  expect outcome_after(accepted, [message("x", "ed", "[decline]", re: "d2")])
+  expect outcome_after(accepted, [message("x", "ed", "[decline]", re: "d2", to: ["ann"])])
     == :rejected(1, :decline, :accepted)
 }
 
 test "a rejected mail isn't applied when it's seen again" {
-  early = message("x", "ed", "[accept]", re: "s1")
+  early = message("x", "ed", "[accept]", re: "s1", to: ["ann"])
   story = whole_story()
   ledger = ledger_of([story[0], early, story[1], early])
   expect ledger.entries.size == 3 and ledger.manuscripts.at(1).state == :in_review
@@ -63,7 +63,7 @@ test "a revision goes to the right one of its author's open manuscripts" {
   second = [
     message("s2", "ann", "[submission] Kelp", files: ["kelp.pdf"]),
     message("i2", "ed", "[review]", re: "s2"),
-    message("d2", "ed", "[revise]", re: "s2"),
+    message("d2", "ed", "[revise]", re: "s2", to: ["ann"]),
   ]
 
   cases: List<(Text, Outcome)> = [
@@ -117,10 +117,12 @@ test "a former editor who was copied on an invitation isn't a reviewer" {
 
 test "an editor who quotes a tag decides nothing" {
   planted = message("x", "ann", "[accept] please", re: "s1")
-  expect outcome_after(in_review, [planted, message("y", "ed", "Re: [accept] please", re: "x")])
-    == :noted(1)
+  expect outcome_after(in_review, [
+    planted,
+    message("y", "ed", "Re: [accept] please", re: "x", to: ["ann"]),
+  ]) == :noted(1)
 
-  away = message("y", "ed", "[accept] please", re: "x")
+  away = message("y", "ed", "[accept] please", re: "x", to: ["ann"])
     .replace("Subject", "Auto-Submitted: auto-replied\nSubject")
   expect outcome_after(in_review, [planted, away]) == :noted(1)
 }
@@ -137,12 +139,12 @@ test "a number that may be quoted from a damaged or missing mail doesn't pick th
   quoting = message("y", "ed", "[decline] Re: [submission] On MS-0001", re: answered)
   expect outcome_after(in_review, [damaged, quoting]) == :unplaced(none, :no_manuscript)
 
-  naming = message("y", "ed", "[decline] MS-0001 Re: Tides", re: answered)
+  naming = message("y", "ed", "[decline] MS-0001 Re: Tides", re: answered, to: ["ann"])
   expect outcome_after(in_review, [damaged, naming]) == :applied(1, :decline)
 }
 
 test "a number anywhere in a fresh mail's subject picks the manuscript" {
-  expect outcome_after(in_review, [message("x", "ed", "[accept] Decision: MS-0001")])
+  expect outcome_after(in_review, [message("x", "ed", "[accept] Decision: MS-0001", to: ["ann"])])
     == :applied(1, :accept)
 }
 
@@ -250,6 +252,22 @@ test "a decision that's meant for someone else doesn't land on the manuscript th
     message("y", "ed", "[decline] Re: On MS-0001", to: ["bo"]),
   )
 
-  expect ledger_of(whole_story().first_items(in_review) + [stray, refusal]).manuscripts.at(1).state
-    == :in_review
+  earlier = each(received, in_review, to_revise, accepted)
+  expect outcome_after(earlier, [stray, refusal]) == :unplaced(1, :not_to_author)
+}
+
+test "a decision counts if the author is in To, Cc or Bcc" {
+  decision = message("x", "ed", "[accept] Re: Tides", re: "s1", to: ["cy"])
+    .replace("To: cy", "{each("To", "Cc", "Bcc")}: Ann <ANN@example.org>\nTo: cy")
+  expect outcome_after(in_review, [decision]) == :applied(1, :accept)
+}
+
+test "a decision to anyone else has to be a fresh mail with the number before any colon" {
+  subject = each("[accept] MS-0001", "[accept] MS-0001: agreed by phone")
+  fresh = message("x", "ed", subject, to: [each("cy", "ed")])
+  expect outcome_after(in_review, [fresh]) == :applied(1, :accept)
+
+  reply = fresh.replace("Subject", each("In-Reply-To: <s1>", "References: <gone>") + "\nSubject")
+  by_file = message("x", "ed", "[accept]", files: ["MS-0001.pdf"], to: ["cy"])
+  expect outcome_after(in_review, [each(reply, by_file)]) == :unplaced(1, :not_to_author)
 }

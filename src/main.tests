@@ -30,7 +30,7 @@ fn saved() -> Text? { read_file("manuscripts/ledger.json") }
 fn mixed_morning() -> List<Text> {
   [
     whole_story()[0],
-    message("early", "ed", "[accept]", re: "s1", day: 2),
+    message("early", "ed", "[accept]", re: "s1", to: ["ann"], day: 2),
     message("spam", "eve", "Pens \u{1b}[2J", files: ["pens.pdf"], day: 3),
     message("draft", "ed", "[review]", re: "s1").replace("Subject", "X-Status: T\nSubject"),
   ]
@@ -222,9 +222,9 @@ test "waiting names each kind of wait, and leaves out a closed manuscript" with 
   later = [
     message("a", "ed", "[review]", re: "bo", day: 2),
     message("b", "rae", "[report]", re: "cy", day: 3),
-    message("c", "ed", "[revise]", re: "cy", day: 4),
+    message("c", "ed", "[revise]", re: "cy", to: ["cy"], day: 4),
     message("d", "rae", "[report]", re: "di", day: 5),
-    message("e", "ed", "[decline]", re: "di", day: 6),
+    message("e", "ed", "[decline]", re: "di", to: ["di"], day: 6),
     message("f", "rae", "[report]", re: "flo", day: 7),
   ]
 

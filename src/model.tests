@@ -17,13 +17,15 @@ table Kind | tag: Str {
 }
 
 // How a mail shows which manuscript it's about.
-type Link = first_mail | latest_mail | file_name
+type Link = first_mail | latest_mail | file_name | before_colon | after_colon
+
+data Letter { from: Person, kind: Kind, link: Link, is_to_author: Bool = true }
 
 type Paper = Int where 0 <= it <= 2
 
 type Event =
   | submit
-  | send(Paper, Person, Kind, Link)
+  | send(Paper, Letter)
   | go_on(Paper, Link)  // The next mail of an endless round of revisions, to reach long chains.
   | next_morning        // The ledger is saved and loaded, and sees all the mail so far again.
 
@@ -36,14 +38,15 @@ data ModelPaper {
 }
 
 // Returns the state that a mail asks for, and those that it may come from.
-fn request(paper: ModelPaper, person: Person, kind: Kind) -> (Text, List<Text>)? {
+fn request(paper: ModelPaper, letter: Letter) -> (Text, List<Text>)? {
   under_way: List<Text> = ["received", "in review"]
-  match (person, kind) {
+  may_decide = letter.is_to_author or letter.link == :before_colon
+  match (letter.from, letter.kind) {
     (:ed, :review) | (:rae | :eve, :review | :report) => ("in review", under_way)
     (:rae, :reply) if paper.is_rae_invited => ("in review", under_way)
-    (:ed, :revise) => ("revise", ["in review"])
-    (:ed, :accept) => ("accepted", ["in review"])
-    (:ed, :decline) => ("declined", ["in review"])
+    (:ed, :revise) if may_decide => ("revise", ["in review"])
+    (:ed, :accept) if may_decide => ("accepted", ["in review"])
+    (:ed, :decline) if may_decide => ("declined", ["in review"])
     (:author, :revision | :reply) => ("in review", ["revise"])
     else => none
   }
@@ -65,32 +68,36 @@ fn Model.submit(edit self) {
   @inbox.push(message("{id}", author, "[submission] Paper", files: ["paper.pdf"]))
 }
 
-fn Model.send(edit self, at: Size, person: Person, kind: Kind, link: Link) {
+fn Model.send(edit self, at: Size, letter: Letter) {
   id = @inbox.size
   edit paper = @papers[at]
-  (re, file): (Text, Text) = match link {
-    :first_mail => ("{paper.mails[0]}", "a.pdf")
-    :latest_mail => ("{paper.mails[paper.mails.size - 1]}", "a.pdf")
-    :file_name => ("", "MS-{(at + 1).zero_pad(4)}.pdf")
+  label = "MS-{(at + 1).zero_pad(4)}"
+  (re, title, file): (Text, Text, Text) = match letter.link {
+    :first_mail => ("{paper.mails[0]}", "Re: Paper", "a.pdf")
+    :latest_mail => ("{paper.mails[paper.mails.size - 1]}", "Re: Paper", "a.pdf")
+    :file_name => ("", "Re: Paper", "{label}.pdf")
+    :before_colon => ("", "{label}: Paper", "a.pdf")
+    :after_colon => ("", "Re: {label}", "a.pdf")
   }
 
-  from: Text = if person == :author { paper.author } else { person.name }
-  @inbox.push(message("{id}", from, "{kind.tag} Re: Paper", re: re, files: [file], to: ["rae"]))
+  from: Text = if letter.from == :author { paper.author } else { letter.from.name }
+  to: List<Str> = if letter.is_to_author { ["rae", paper.author] } else { ["rae"] }
+  @inbox.push(message("{id}", from, "{letter.kind.tag} {title}", re: re, files: [file], to: to))
   paper.mails.push(id)
-  if request(paper, person, kind) is some((state, allowed_from)) and allowed_from.has(paper.state) {
+  if request(paper, letter) is some((state, allowed_from)) and allowed_from.has(paper.state) {
     paper.state = state
-    if person == :author { paper.versions.push(id) }
-    if person == :ed and kind == :review { paper.is_rae_invited = true }
-  } else if (person, kind) != (:ed, :reply) {
+    if letter.from == :author { paper.versions.push(id) }
+    if letter.from == :ed and letter.kind == :review { paper.is_rae_invited = true }
+  } else if (letter.from, letter.kind) != (:ed, :reply) {
     @listed.push(id)
   }
 }
 
 fn Model.go_on(edit self, at: Size, link: Link) {
   match @papers[at].state {
-    "received" => @send(at, :ed, :review, link)
-    "in review" => @send(at, :ed, :revise, link)
-    else => @send(at, :author, :reply, link)
+    "received" => @send(at, Letter { from: :ed, kind: :review, link })
+    "in review" => @send(at, Letter { from: :ed, kind: :revise, link })
+    else => @send(at, Letter { from: :author, kind: :reply, link })
   }
 }
 
@@ -115,7 +122,7 @@ test "the ledger agrees with the model" (events: List<Event>) {
   for event in events + [:next_morning] {
     match event {
       :submit => model.submit()
-      :send(paper, person, kind, link) => model.send(paper % model.papers.size, person, kind, link)
+      :send(paper, letter) => model.send(paper % model.papers.size, letter)
       :go_on(paper, link) => model.go_on(paper % model.papers.size, link)
       :next_morning => {
         ledger.record_all(mails(model.inbox))
@@ -131,8 +138,11 @@ test "every sender, tag and link agrees with the model in every state" {
   var ledger = Ledger([address("ed")]), model = Model {}
   model.submit()
   for _ in 0..each(0..6) { model.go_on(0, :latest_mail) }
-  model.send(0, :ed, each(Kind.reply, Kind.accept, Kind.decline), :first_mail)
-  model.send(0, each(Person.all), each(Kind.all), each(Link.all))
+  kind = each(Kind.reply, Kind.accept, Kind.decline)
+  model.send(0, Letter { from: :ed, kind, link: :first_mail })
+  from = each(Person.all)
+  is_to_author = from == :ed and each(true, false)
+  model.send(0, Letter { from, kind: each(Kind.all), link: each(Link.all), is_to_author })
   ledger.record_all(mails(model.inbox))
   expect_agreement(ledger, model)
 }

@@ -52,15 +52,19 @@ pub fn place(ledger: Ledger, mail: Mail) -> Placement {
     }
   }
 
-  // A mail asks for a decision exactly if an editor who isn't the author gave it just that tag. The
-  // author's attachment is a revision, and anyone else's tagged report is a report.
+  // A mail asks for a decision exactly if an editor who isn't the author gave it just that tag, and
+  // sent it to the author or named the manuscript at the front of a fresh mail. The author's
+  // attachment is a revision, and anyone else's tagged report is a report.
   claim if result.manuscript() is some(number) and mail.sender is some(sender) {
     tags = tags_of(ledger, mail)
     is_author = sender == ledger.manuscripts.all[number - 1].author
     is_editor = not is_author and ledger.editors.has(sender)
-    (result is :step(_, :accept)) == (is_editor and tags == [:accept])
-      and (result is :step(_, :decline)) == (is_editor and tags == [:decline])
-      and (result is :step(_, :revise)) == (is_editor and tags == [:revise])
+    is_meant = mail.recipients.has(ledger.manuscripts.all[number - 1].author)
+      or (mail.answers.is_empty() and numbers_in(front(mail.subject)).has(number))
+    may_decide = is_editor and is_meant
+    (result is :step(_, :accept)) == (may_decide and tags == [:accept])
+      and (result is :step(_, :decline)) == (may_decide and tags == [:decline])
+      and (result is :step(_, :revise)) == (may_decide and tags == [:revise])
       and (result is :step(_, :invitation)) == (is_editor and tags == [:review])
       and (result is :step(_, :revision))
         == (is_author
@@ -134,6 +138,8 @@ pub fn place(ledger: Ledger, mail: Mail) -> Placement {
   }
 
   match roles.role(party, tags.first(), not mail.attachments.is_empty()) {
+    :step(step) if step.is_decision() and not is_meant_for(ledger, mail, number) =>
+      :nowhere(number, :not_to_author)
     :step(step) => :step(number, step)
     :note => :note(number)
     :unclear(problem) => :nowhere(number, problem)
@@ -275,6 +281,13 @@ fn points_to_own_open(ledger: Ledger, mail: Mail) -> Bool {
     manuscript = ledger.manuscripts.all.get(number - 1) else return false
     mail.sender == manuscript.author and not manuscript.state.is_closed()
   })
+}
+
+// Anyone can lead a thread to a manuscript, so a decision has to show by itself that it's for this
+// one. A fresh mail records a decision that went to a co-author or by phone.
+fn is_meant_for(ledger: Ledger, decision: Mail, number: Number) -> Bool {
+  decision.recipients.has(ledger.manuscripts.at(number).author)
+    or (decision.answers.is_empty() and numbers_in(front(decision.subject)).has(number))
 }
 
 // The author comes first, so that one who becomes an editor can't decide on their own manuscript.

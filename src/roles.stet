@@ -18,6 +18,7 @@ pub table Problem     | message: Str {
   no_manuscript       | "it isn't tagged [submission], and leads to no manuscript"
   unknown_number      | "it names a manuscript that isn't in the ledger"
   several_manuscripts | "it leads to several manuscripts"
+  not_to_author       | "it's a decision that isn't addressed to the author"
 }
 
 // A note is correspondence, which goes in the history and moves nothing.

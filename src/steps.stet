@@ -18,6 +18,8 @@ pub table Step | label: Str {
   decline      | "decision to decline"
 }
 
+pub fn Step.is_decision(self) -> Bool { self is :revise | :accept | :decline }
+
 // The table of allowed steps. Returns none for a step that's out of order.
 pub table next_state(state: State, step: Step) -> State? {
   :received or :in_review | :invitation or :report => :in_review

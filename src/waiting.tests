@@ -99,7 +99,7 @@ fn Model.send(edit self, event: Event) -> Text {
         paper.since = id
       }
 
-      message("{id}", @editor.name, "[{decision.name}]", re: "{at}")
+      message("{id}", @editor.name, "[{decision.name}]", re: "{at}", to: ["ann"])
     }
     :resubmit(at) => {
       if @papers[at].stage == :with_author {

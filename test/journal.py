@@ -50,14 +50,14 @@ for number in range(1, MANUSCRIPTS + 1):
     files = expected_files[label] = [f"Gezeiten_über_{number}.pdf", f"r{number}.pdf", f"{label}.pdf"]
     title = f"Über die Gezeiten, {number}. Teil, mit einem Titel, der in keine Zeile passt"
     submission = send(inbox, f"Zoë <{author}>", f"[submission] {title}", file=files[0])
-    send(inbox, EDITOR, f"[accept] Re: {title}", submission)  # It's too early.
+    send(inbox, EDITOR, f"[accept] Re: {title}", submission, to=author)  # It's too early.
     invitation = send(inbox, EDITOR, f"[review] {label}", to="rae@lab.example")
     send(inbox, "rae@lab.example", f"Re: [review] {label}", invitation, file=files[1])
-    decision = send(inbox, EDITOR, f"Re: [revise] {title}", submission)
+    decision = send(inbox, EDITOR, f"Re: [revise] {title}", submission, to=author)
     send(inbox, author, f"Re: [revise] {title}", decision)  # It has only the logo.
     revision = send(inbox, author, "Revised", decision if number % 2 else None, file=files[2])
     if number < MANUSCRIPTS:
-        send(inbox, EDITOR, "[decline] Re: Revised", revision)
+        send(inbox, EDITOR, "[decline] Re: Revised", revision, to=author)
 inbox.close()
 
 run("editors", EDITOR)
