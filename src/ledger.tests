@@ -271,3 +271,10 @@ test "a decision to anyone else has to be a fresh mail with the number before an
   by_file = message("x", "ed", "[accept]", files: ["MS-0001.pdf"], to: ["cy"])
   expect outcome_after(in_review, [each(reply, by_file)]) == :unplaced(1, :not_to_author)
 }
+
+test "a reply isn't a fresh mail just because its headers give no ID that can be read" {
+  header = each("In-Reply-To: 5@x", "In-Reply-To: Your mail of Monday", "References: <>")
+  refusal =
+    message("y", "ed", "[decline] On MS-0001", to: ["bo"]).replace("Subject", "{header}\nSubject")
+  expect outcome_after(in_review, [refusal]) == :unplaced(1, :not_to_author)
+}
