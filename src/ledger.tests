@@ -278,3 +278,12 @@ test "a reply isn't a fresh mail just because its headers give no ID that can be
     message("y", "ed", "[decline] On MS-0001", to: ["bo"]).replace("Subject", "{header}\nSubject")
   expect outcome_after(in_review, [refusal]) == :unplaced(1, :not_to_author)
 }
+
+// Some mail programs write these headers on a fresh mail too, and leave them blank.
+test "whatever a reply header holds, it makes a reply unless it's blank" (drawn: Text) {
+  value = drawn.words().list().join(" ")
+  decision = message("y", "ed", "[decline] MS-0001", to: ["bo"])
+    .replace("Subject", "{each("In-Reply-To", "References")}: {value}\nSubject")
+  expect outcome_after(in_review, [decision])
+    == if value == "" { :applied(1, :decline) } else { :unplaced(1, :not_to_author) }
+}
