@@ -34,7 +34,7 @@
 - Mail that the export marks as a draft is skipped and counted, and isn't recorded.
 - Addresses and tags ignore case. `[accepted]`, `[declined]`, `[reject]`, `[rejected]` and `[revised]` also work, and a reviewer's `[review]` is a report.
 - A tag counts if it's before the subject's first colon, or if the mail that's answered is in the ledger and lacks it. No tag counts in an automatic reply.
-- An editor's decision counts only if the author is in its To, Cc or Bcc, or if it has no reply headers and its subject gives the number before any colon. Any other is unplaced under its manuscript, whatever the state.
+- An editor's decision counts only if the author is in its To, Cc or Bcc, or if it has no reply headers and its subject gives the number before any colon. Any other is unplaced under its manuscript, whatever the state. A blank In-Reply-To or References line isn't a reply header, but one that gives no readable ID is.
 - A mail with several tags is unplaced. So is an editor's untagged mail with a new word in brackets, which may be a mistyped decision.
 - A number in a mail is `MS` and four digits or more, with an optional `-`, `_` or space between. A mail that leads to two manuscripts is unplaced, unless it's a new submission. A number that a reply's subject only quotes doesn't count. If the answered mail isn't in the ledger and the thread leads nowhere, any number after the subject's first colon is taken as quoted.
 - A `[submission]` that leads to its sender's own open manuscript is a revision, or is unplaced if it has a second number too. If that manuscript is accepted or declined, it's a new one.

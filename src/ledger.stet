@@ -266,7 +266,7 @@ pub fn Ledger.record(edit self, mail: Mail) {
     now = @manuscripts.all[at]
     if now.state != was.state and now.state is :revise | :accepted | :declined {
       mail.recipients.has(was.author)
-        or (mail.answers.is_empty() and numbers_in(front(mail.subject)).has(at + 1))
+        or (mail.is_fresh() and numbers_in(front(mail.subject)).has(at + 1))
     }
   }
 

@@ -23,7 +23,11 @@ pub data Mail {
   attachments: List<Text> = [],  // Their names, as the sender gave them.
   is_damaged: Bool = false,
   is_auto_reply: Bool = false,
+  is_thread_unreadable: Bool = false,  // It has reply headers, but they give no ID.
 }
+
+// Returns true if it has no reply headers.
+pub fn Mail.is_fresh(self) -> Bool { @answers.is_empty() and not @is_thread_unreadable }
 
 // Tells two mails with one Message-ID from two copies of one mail.
 pub data Heading { sender: Address?, subject: Text }
@@ -64,6 +68,7 @@ pub fn parse(message: mbox.Message, is_unfinished: Bool = false) -> Parsed {
     attachments: files?.map(file => file.name) else [],
     is_damaged,
     is_auto_reply: is_auto_reply(root),
+    is_thread_unreadable: is_thread_unreadable(headers),
   }
 
   Parsed { mail, files: files else [] }
@@ -122,6 +127,12 @@ fn is_receipt(kind: Str) -> Bool {
 
 fn answers(headers: mime.Headers) -> List<Text> {
   message_ids(headers, "in-reply-to") + message_ids(headers, "references").reversed()
+}
+
+// Some programs write blank reply headers on a fresh mail.
+fn is_thread_unreadable(headers: mime.Headers) -> Bool {
+  values = headers.get_all("in-reply-to") + headers.get_all("references")
+  values.any(value => not value.trim().is_empty()) and answers(headers).is_empty()
 }
 
 fn message_ids(headers: mime.Headers, field: Str) -> List<Text> {

@@ -60,7 +60,7 @@ pub fn place(ledger: Ledger, mail: Mail) -> Placement {
     is_author = sender == ledger.manuscripts.all[number - 1].author
     is_editor = not is_author and ledger.editors.has(sender)
     is_meant = mail.recipients.has(ledger.manuscripts.all[number - 1].author)
-      or (mail.answers.is_empty() and numbers_in(front(mail.subject)).has(number))
+      or (mail.is_fresh() and numbers_in(front(mail.subject)).has(number))
     may_decide = is_editor and is_meant
     (result is :step(_, :accept)) == (may_decide and tags == [:accept])
       and (result is :step(_, :decline)) == (may_decide and tags == [:decline])
@@ -287,7 +287,7 @@ fn points_to_own_open(ledger: Ledger, mail: Mail) -> Bool {
 // one. A fresh mail records a decision that went to a co-author or by phone.
 fn is_meant_for(ledger: Ledger, decision: Mail, number: Number) -> Bool {
   decision.recipients.has(ledger.manuscripts.at(number).author)
-    or (decision.answers.is_empty() and numbers_in(front(decision.subject)).has(number))
+    or (decision.is_fresh() and numbers_in(front(decision.subject)).has(number))
 }
 
 // The author comes first, so that one who becomes an editor can't decide on their own manuscript.
