@@ -287,3 +287,9 @@ test "whatever a reply header holds, it makes a reply unless it's blank" (drawn:
   expect outcome_after(in_review, [decision])
     == if value == "" { :applied(1, :decline) } else { :unplaced(1, :not_to_author) }
 }
+
+test "a decision's tag that the author planted decides nothing, in any spelling" {
+  planted = message("x", "ann", each("[accept] Re: Tides", "[ Accepted ] Re: Tides"), re: "s1")
+  reply = message("y", "ed", "[accept] Re: Tides", re: "x", to: ["ann"])
+  expect outcome_after(in_review, [planted, reply]) == :unplaced(1, :unclear_tag)
+}
