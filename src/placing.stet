@@ -74,6 +74,11 @@ pub fn place(ledger: Ledger, mail: Mail) -> Placement {
       and if not is_author and not is_editor and tags == [:report] { result is :step(_, :report) }
   }
 
+  // Nobody can plant a decision in a mail that an editor will answer.
+  claim if result is :step(number, step) and step.is_decision() {
+    every tag in tags_of(ledger, mail) { not is_planted(ledger, mail, number, tag) }
+  }
+
   // Only a tagged mail with an attachment starts a manuscript, and a fresh one from an author does.
   claim if result is :submission(_) { is_submission(ledger, mail) }
   claim if is_submission(ledger, mail)
@@ -158,6 +163,19 @@ spec fn is_submission(ledger: Ledger, mail: Mail) -> Bool {
     and not mail.attachments.is_empty()
     and mail.sender is some(sender)
     and not ledger.editors.has(sender)
+}
+
+// True if the mail may directly answer one that has this tag at its front, and is from the author
+// or anyone else who isn't an editor. That one may be damaged, or have a borrowed Message-ID.
+spec fn is_planted(ledger: Ledger, mail: Mail, number: Number, tag: Tag) -> Bool {
+  mail.answers.first() is some(id) and any earlier in ledger.entries {
+    is_from_editor = earlier.mail.sender is some(sender)
+      and ledger.editors.has(sender)
+      and sender != ledger.manuscripts.all.get(number - 1)?.author
+    earlier.mail.id == id
+      and not is_from_editor
+      and subjects.own_tags(earlier.mail.subject, none).has(tag)
+  }
 }
 
 spec fn points_only_to(entries: [Entry], mail: Mail, number: Number) -> Bool {
