@@ -8,7 +8,6 @@
 - **Should a rejected mail be tried again when its turn comes?** It isn't, since mail that was seen must change nothing. It has to be sent again.
 - **Does a reviewer who has reported owe another report after a new `[review]`?** Yes, since that can't be told from asking for a second look. So a reminder should go only to those who are late.
 - **Can the From line be trusted?** It's taken at its word. The mail server has to keep out mail that forges the editor's address.
-- **Should a tag count only at the front, and only if the answered mail lacks it?** Either is enough now. So an author can plant `[accept]` in a subject, and the editor's reply decides if their program adds no "Re:", or if the planted mail borrowed a Message-ID and isn't imported before the reply. A stricter rule would refuse "Re: [accept]", and a decision that's sent again as a reply to itself.
 - **Should a stranger's `[report]` count?** It does, and it starts the review, since reviewers may write from another address. Nor can an invitation be withdrawn, so `waiting` lists a reviewer who declined until the decision.
 - **Is any file from the author their revision?** Yes, once one is asked for. That includes an empty file, an image with no Content-ID, and a `winmail.dat` or `smime.p7m`, which may or may not hold a manuscript. If it wasn't the revision, the real one is then rejected. Requiring `[revision]` would prevent that.
 - **Is a mail that's marked `auto-generated` an automatic reply?** No. Some out-of-office replies have that mark, but so can an editor's mail from a help desk.
@@ -34,6 +33,7 @@
 - Mail that the export marks as a draft is skipped and counted, and isn't recorded.
 - Addresses and tags ignore case. `[accepted]`, `[declined]`, `[reject]`, `[rejected]` and `[revised]` also work, and a reviewer's `[review]` is a report.
 - A tag counts if it's before the subject's first colon, or if the mail that's answered is in the ledger and lacks it. No tag counts in an automatic reply.
+- An editor's mail is unplaced if its decision's tag would count, but it directly answers a non-editor's mail that has the same tag, in any spelling, before its first colon. That goes for every mail in the ledger with the answered Message-ID, even a damaged one or one that borrowed it.
 - An editor's decision counts only if the author is in its To, Cc or Bcc, or if it has no reply headers and its subject gives the number before any colon. Any other is unplaced under its manuscript, whatever the state. A blank In-Reply-To or References line isn't a reply header, but one that gives no readable ID is.
 - A mail with several tags is unplaced. So is an editor's untagged mail with a new word in brackets, which may be a mistyped decision.
 - A number in a mail is `MS` and four digits or more, with an optional `-`, `_` or space between. A mail that leads to two manuscripts is unplaced, unless it's a new submission. A number that a reply's subject only quotes doesn't count. If the answered mail isn't in the ledger and the thread leads nowhere, any number after the subject's first colon is taken as quoted.

@@ -47,6 +47,7 @@ pub type Ledger {
   // These are indexes of `entries`.
   seen: Set<Fingerprint> = Set(),
   by_message_id: Map<Text, Size> = Map(),
+  uses_of_id: Map<Text, List<Size>> = Map(),
   first_headings: Map<Text, Heading> = Map(),
   shared_ids: Set<Text> = Set(),
   histories: Map<Number, List<Size>> = Map(),
@@ -64,6 +65,14 @@ pub type Ledger {
       some(at) => position_of_id(@entries, id) is some(first) and first == at
       none => position_of_id(@entries, id) is none
     }
+  }
+
+  // A Message-ID's uses are all the mail that has it, damaged or not.
+  claim every id, positions in @uses_of_id {
+    every at in positions { at < @entries.size and @entries[at].mail.id == id }
+  }
+  claim every at, entry in @entries {
+    if entry.mail.id is some(id) { @uses_of_id.get(id) is some(positions) and positions.has(at) }
   }
 
   // A Message-ID is shared exactly if some mail with it differs from the first, damaged or not.
@@ -147,6 +156,16 @@ pub fn Ledger.has_seen(self, mail: Mail) -> Bool { @seen.has(mail.fingerprint) }
 
 pub fn Ledger.entry_with_id(self, message_id: Str) -> read Entry? {
   @entries[try @by_message_id.get(message_id)]
+}
+
+// Returns the positions in `entries` of all the mail that a reply may mean by this Message-ID.
+pub fn Ledger.all_with_id(self, message_id: Text) -> [Size] {
+  claim every at in result { at < @entries.size and @entries[at].mail.id == message_id }
+  claim every at, entry in @entries {
+    if entry.mail.id == message_id { result.has(at) }
+  }
+
+  @uses_of_id.get(message_id) else []
 }
 
 // Returns the mail that a reply means by this Message-ID, unless that's unknown or in doubt.
@@ -400,6 +419,7 @@ fn Ledger.add(edit self, mail: Mail, placement: Placement, invited: [Address]) {
   }
 
   if mail.id is some(id) {
+    @uses_of_id.get_or_insert(id, []).push(position)
     heading = mail.heading()
     if @first_headings.get_or_insert(id, heading) != heading { @shared_ids.add(id) }
   }

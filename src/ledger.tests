@@ -293,3 +293,44 @@ test "a decision's tag that the author planted decides nothing, in any spelling"
   reply = message("y", "ed", "[accept] Re: Tides", re: "x", to: ["ann"])
   expect outcome_after(in_review, [planted, reply]) == :unplaced(1, :unclear_tag)
 }
+
+test "a tag can't be planted by damaged, automatic or anonymous mail, or under a borrowed ID" {
+  (id, text) = each(("x", "[decline] Tides"), ("s1", "[reject] Tides"), ("i1", "[declined] Tides"))
+  (was, now) = each(
+    ("Hello.", "Hi."),
+    ("--b--", ""),
+    ("From:", "Sender:"),
+    ("From:", "Auto-Submitted: auto-replied\nFrom:"),
+  )
+
+  planted = message(id, each("ann", "rae", "eve"), text, re: "r1").replace(was, now)
+
+  // A thread ends at a mail from nobody, so there the file's name leads to the manuscript.
+  reply = message("y", "ed", text, re: id, files: ["MS-0001.pdf"], to: ["ann"])
+    .replace("In-Reply-To", "References: <r1> <{id}>\nIn-Reply-To")
+  expect outcome_after(in_review, [planted, reply]) == :unplaced(1, :unclear_tag)
+}
+
+test "an author who is an editor too can't plant a decision" {
+  var ledger = ledger_of(whole_story().first_items(in_review))
+  ledger.set_editors([address("ed"), address("ann")])
+  planted = message("x", "ann", "[accept] Tides", re: "s1")
+  ledger.record_all(mails([planted, message("y", "ed", "[accept] Tides", re: "x", to: ["ann"])]))
+  expect ledger.entries[in_review + 1].outcome == :unplaced(1, :unclear_tag)
+}
+
+test "only the same tag, at the front of a non-editor's mail, stops a decision in reply" {
+  cases: List<(Text, Text, Text, Outcome)> = [
+    ("ann", "Re: [revise] Tides", "[revise] Re: [revise] Tides", :applied(1, :revise)),
+    ("ann", "[accept] Tides", "[decline] Re: [accept] Tides", :applied(1, :decline)),
+    ("ed", "[accept] Tides", "[accept] Tides", :applied(1, :accept)),
+    ("rae", "[review] Tides", "[review] Tides", :applied(1, :invitation)),
+    ("ann", "[accept] Tides", "[decline] [accept] Tides", :unplaced(1, :unclear_tag)),
+    ("ann", "[accepted] Tides", "Re: [accept] Tides", :unplaced(1, :unclear_tag)),
+  ]
+
+  for (from, subject, answer, expected) in cases {
+    reply = message("y", "ed", answer, re: "x", to: ["ann"])
+    expect outcome_after(in_review, [message("x", from, subject, re: "s1"), reply]) == expected
+  }
+}

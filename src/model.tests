@@ -35,12 +35,14 @@ data ModelPaper {
   is_rae_invited: Bool,
   mails: List<Int>,
   versions: List<Int>,
+  planted: Kind? = none,  // The tag of its latest mail, unless the editor wrote that.
 }
 
 // Returns the state that a mail asks for, and those that it may come from.
 fn request(paper: ModelPaper, letter: Letter) -> (Text, List<Text>)? {
   under_way: List<Text> = ["received", "in review"]
-  may_decide = letter.is_to_author or letter.link == :before_colon
+  is_planted = letter.link == :latest_mail and paper.planted == letter.kind
+  may_decide = (letter.is_to_author or letter.link == :before_colon) and not is_planted
   match (letter.from, letter.kind) {
     (:ed, :review) | (:rae | :eve, :review | :report) => ("in review", under_way)
     (:rae, :reply) if paper.is_rae_invited => ("in review", under_way)
@@ -91,6 +93,8 @@ fn Model.send(edit self, at: Size, letter: Letter) {
   } else if (letter.from, letter.kind) != (:ed, :reply) {
     @listed.push(id)
   }
+
+  paper.planted = if letter.from == :ed { none } else { letter.kind }
 }
 
 fn Model.go_on(edit self, at: Size, link: Link) {
@@ -138,8 +142,9 @@ test "every sender, tag and link agrees with the model in every state" {
   var ledger = Ledger([address("ed")]), model = Model {}
   model.submit()
   for _ in 0..each(0..6) { model.go_on(0, :latest_mail) }
-  kind = each(Kind.reply, Kind.accept, Kind.decline)
-  model.send(0, Letter { from: :ed, kind, link: :first_mail })
+  (writer, kind): (Person, Kind) =
+    each((:ed, :reply), (:ed, :accept), (:ed, :decline), (:author, :accept))
+  model.send(0, Letter { from: writer, kind, link: :first_mail })
   from = each(Person.all)
   is_to_author = from == :ed and each(true, false)
   model.send(0, Letter { from, kind: each(Kind.all), link: each(Link.all), is_to_author })

@@ -52,16 +52,17 @@ pub fn place(ledger: Ledger, mail: Mail) -> Placement {
     }
   }
 
-  // A mail asks for a decision exactly if an editor who isn't the author gave it just that tag, and
-  // sent it to the author or named the manuscript at the front of a fresh mail. The author's
-  // attachment is a revision, and anyone else's tagged report is a report.
+  // A mail asks for a decision exactly if an editor who isn't the author gave it just that tag,
+  // which nobody planted, and sent it to the author or named the manuscript at the front of a fresh
+  // mail. The author's attachment is a revision, and anyone else's tagged report is a report.
   claim if result.manuscript() is some(number) and mail.sender is some(sender) {
     tags = tags_of(ledger, mail)
     is_author = sender == ledger.manuscripts.all[number - 1].author
     is_editor = not is_author and ledger.editors.has(sender)
     is_meant = mail.recipients.has(ledger.manuscripts.all[number - 1].author)
       or (mail.is_fresh() and numbers_in(front(mail.subject)).has(number))
-    may_decide = is_editor and is_meant
+    may_decide =
+      is_editor and is_meant and tags is [tag] and not is_planted(ledger, mail, number, tag)
     (result is :step(_, :accept)) == (may_decide and tags == [:accept])
       and (result is :step(_, :decline)) == (may_decide and tags == [:decline])
       and (result is :step(_, :revise)) == (may_decide and tags == [:revise])
@@ -134,10 +135,15 @@ pub fn place(ledger: Ledger, mail: Mail) -> Placement {
   }
 
   if mail.is_auto_reply { return :note(number) }
+  party = party_of(ledger, number, sender)
+  if party == :editor
+      and tags.any(tag => tag.is_decision() and may_echo(ledger, mail, number, tag)) {
+    return :nowhere(number, :unclear_tag)
+  }
+
   if tags.size > 1 { return :nowhere(number, :several_tags) }
 
   // An editor's mistyped decision mustn't pass for correspondence.
-  party = party_of(ledger, number, sender)
   if party == :editor and tags.is_empty() and subjects.may_have_tag(mail.subject, answered) {
     return :nowhere(number, :unclear_tag)
   }
@@ -174,7 +180,7 @@ spec fn is_planted(ledger: Ledger, mail: Mail, number: Number, tag: Tag) -> Bool
       and sender != ledger.manuscripts.all.get(number - 1)?.author
     earlier.mail.id == id
       and not is_from_editor
-      and subjects.own_tags(earlier.mail.subject, none).has(tag)
+      and subjects.front_tags(earlier.mail.subject).has(tag)
   }
 }
 
@@ -298,6 +304,20 @@ fn points_to_own_open(ledger: Ledger, mail: Mail) -> Bool {
   numbers_pointed_to(ledger, mail).any(number => {
     manuscript = ledger.manuscripts.all.get(number - 1) else return false
     mail.sender == manuscript.author and not manuscript.state.is_closed()
+  })
+}
+
+// Some mail programs answer with the subject unchanged, so a tag at the front may be someone
+// else's.
+fn may_echo(ledger: Ledger, mail: Mail, number: Number, tag: Tag) -> Bool {
+  require ledger.manuscripts.has(number)
+  claim result == is_planted(ledger, mail, number, tag)
+
+  id = mail.answers.first() else return false
+  ledger.all_with_id(id).any(position => {
+    earlier = ledger.entries[position].mail
+    is_from_editor = earlier.sender is some(sender) and party_of(ledger, number, sender) == :editor
+    not is_from_editor and subjects.front_tags(earlier.subject).has(tag)
   })
 }
 

@@ -4,6 +4,8 @@ import ./manuscripts { Number }
 
 pub type Tag = submission | review | report | revise | revision | accept | decline
 
+pub fn Tag.is_decision(self) -> Bool { self is :revise | :accept | :decline }
+
 table tag_named(word: Str) -> Tag? {
   "submission"            => :submission
   "review"                => :review
@@ -41,6 +43,9 @@ pub fn own_tags(subject: Str, answered: Str?) -> Set<Tag> {
 
   Set.of(words.filter_map(word => tag_named(word)))
 }
+
+// Returns the tags that a reply repeats at its own front, if it leaves the subject unchanged.
+pub fn front_tags(subject: Str) -> Set<Tag> { own_tags(subject, none) }
 
 // Returns true if there's a word in brackets that the sender may have meant as a tag.
 pub fn may_have_tag(subject: Str, answered: Str?) -> Bool {
