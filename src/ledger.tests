@@ -334,3 +334,10 @@ test "only the same tag, at the front of a non-editor's mail, stops a decision i
     expect outcome_after(in_review, [message("x", from, subject, re: "s1"), reply]) == expected
   }
 }
+
+test "an empty file doesn't use up the revision" {
+  empty =
+    message("x", "ann", "Re: [revise] Tides", re: "d1", files: ["v2.pdf"]).replace("x: v2.pdf", "")
+  expect outcome_after(to_revise, [empty]) == :noted(1)
+  expect outcome_after(to_revise, [empty, whole_story()[4]]) == :applied(1, :revision)
+}
