@@ -45,6 +45,10 @@ pub data Parsed { mail: Mail, files: List<attachments.File> }
 
 // `is_unfinished` means that the export ends in this message, without the usual blank line.
 pub fn parse(message: mbox.Message, is_unfinished: Bool = false) -> Parsed {
+  // Each attachment, whatever it goes on to be, is a file with something in it.
+  claim result.mail.attachments == result.files.map(file => file.name)
+  claim every file in result.files { not file.contents.is_empty() }
+
   (root, problems) = mime.parse(message.bytes, mime.Limits {})
   headers = root.headers
   files = attachments.files(root)
