@@ -9,7 +9,7 @@
 - **Does a reviewer who has reported owe another report after a new `[review]`?** Yes, since that can't be told from asking for a second look. So a reminder should go only to those who are late.
 - **Can the From line be trusted?** It's taken at its word. The mail server has to keep out mail that forges the editor's address.
 - **Should a stranger's `[report]` count?** It does, and it starts the review, since reviewers may write from another address. Nor can an invitation be withdrawn, so `waiting` lists a reviewer who declined until the decision.
-- **Is any file from the author their revision?** Yes, once one is asked for. That includes an empty file, an image with no Content-ID, and a `winmail.dat` or `smime.p7m`, which may or may not hold a manuscript. If it wasn't the revision, the real one is then rejected. Requiring `[revision]` would prevent that.
+- **Is any file from the author their revision?** Yes, once one is asked for. That includes an image with no Content-ID, and a `winmail.dat` or `smime.p7m`, which may or may not hold a manuscript. If it wasn't the revision, the real one is then rejected. Requiring `[revision]` would prevent that.
 - **Is a mail that's marked `auto-generated` an automatic reply?** No. Some out-of-office replies have that mark, but so can an editor's mail from a help desk.
 - **Which marks of a draft count?** Only `X-Status: T` and Gmail's English labels. Any other draft takes effect, as does mail that's flagged as deleted, so keep those out of the export.
 - **Can a `Content-Length` header be trusted?** It is, if it ends where a mail does. Mutt's and Dovecot's files need that, or a mail's text could pass for an editor's mail. In other files, a sender who guesses the next mail's exact size can hide it.
@@ -41,7 +41,7 @@
 - An editor can't submit. An author who becomes an editor stays only the author of their own manuscript.
 - Anyone but the author and the editors may send a tagged report, invited or not. A report counts toward the latest version.
 - A manuscript in review waits on each reviewer who was invited to its latest version, until a report comes from that address. When no report is owed, it waits on the editor, or on unnamed reviewers if its last step was an invitation that showed none.
-- Signatures, PGP keys, address cards, calendar entries, other versions of the body and images in an HTML body aren't attachments.
+- Empty files, signatures, PGP keys, address cards, calendar entries, other versions of the body and images in an HTML body aren't attachments. A mail that's nothing but an empty file, with no other part, counts as cut short.
 - An automatic reply is a read receipt, or a mail that's marked `Auto-Submitted: auto-replied`.
 - Attachments are filed only for a mail that took a step, each with a number in front of its name and with unsafe characters replaced.
 - Changing the editors affects only new mail.

@@ -1,6 +1,6 @@
 // Tells the files that a sender attached from what a mail program adds by itself: signatures, keys,
 // address cards, calendar entries, other versions of the body and the logos in it. Those mustn't
-// turn a thank-you into a revision.
+// turn a thank-you into a revision, and nor must an empty file.
 import extra/mime
 
 pub data File { name: Text, contents: List<u8> }
@@ -29,6 +29,10 @@ pub fn name_of(part: mime.Part) -> Text { part.headers.file_name() else "attachm
 
 // Returns the files that the sender attached, or none if any candidate is garbled.
 pub fn files(root: mime.Part) -> List<File>? {
+  claim if result is some(all) {
+    every file in all { not file.contents.is_empty() }
+  }
+
   shown = ids_shown_in_body(root)
   var found = List<File>()
   for part in candidates(root) {
@@ -57,7 +61,8 @@ fn is_extra(headers: mime.Headers, contents: [u8], shown: Set<Text>) -> Bool {
   opening = contents.first_items(40).lower_ascii()
 
   // Some programs show an attached PDF in the body too, so only an image is left out for that.
-  is_version_of_body
+  contents.is_empty()
+    or is_version_of_body
     or (is_image(headers) and ids.any(id => shown.has(id)))
     or extra_openings.any(extra => opening.starts_with(extra))
 }

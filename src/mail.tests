@@ -182,3 +182,10 @@ test "a fingerprint is what the first release made it" {
     "29b2fcedb8f0488215ecb2728cbf7f3b58dc0b4838724eb12eb2b62fc0236174",
   ]
 }
+
+test "an empty file is no attachment, but its mail keeps the fingerprint that it had" {
+  encoding = each("", "\nContent-Transfer-Encoding: base64")
+  Parsed { mail, files } = parse_text(mail_of([:paper]).replace("\n\n%PDF", "{encoding}\n\n"))
+  expect mail.attachments.is_empty() and files.is_empty() and not mail.is_damaged
+  expect mail.fingerprint == "52a5bbf4e221e4f9735ebc9b5e3054b551bd66762cfe652272a41a7cb6c1d4ba"
+}

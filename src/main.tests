@@ -154,6 +154,16 @@ test "the attachments of each step are filed, and no others" with scenarios {
   })
 }
 
+test "an empty file isn't filed, and makes no submission" with scenarios {
+  kelp = message("s2", "bo", "[submission] Kelp", files: ["empty.pdf", "kelp.pdf"])
+  bare = message("s3", "cy", "[submission] Cod", files: ["empty.pdf"])
+  with_inbox([kelp.replace("s2: empty.pdf", ""), bare.replace("s3: empty.pdf", "")], () => {
+    expect output_of("import inbox").contains("Cod   unplaced: no manuscript is attached\n")
+    expect filed() == [("MS-0001/2027-01-04-submission/1-kelp.pdf", "s2: kelp.pdf")]
+    expect named_files(1) == ["s2: kelp.pdf"]
+  })
+}
+
 // A submission that's nothing but its attachment, so no boundary shows where it ends.
 const lone_attachment = """
   From ann@example.org Mon Jan 04 09:00:00 2027
