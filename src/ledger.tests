@@ -341,3 +341,8 @@ test "an empty file doesn't use up the revision" {
   expect outcome_after(to_revise, [empty]) == :noted(1)
   expect outcome_after(to_revise, [empty, whole_story()[4]]) == :applied(1, :revision)
 }
+
+test "a thank-you with winmail.dat doesn't use up the revision" {
+  thanks = message("x", "ann", "Re: [revise] Tides", re: "d1", files: ["winmail.dat"])
+  expect outcome_after(to_revise, [thanks, whole_story()[4]]) == :applied(1, :revision)
+}
