@@ -75,6 +75,9 @@ pub fn place(ledger: Ledger, mail: Mail) -> Placement {
       and if not is_author and not is_editor and tags == [:report] { result is :step(_, :report) }
   }
 
+  // An untagged mail is only a revision or a report if it has more than a mail program's wrapping.
+  claim if result is :step(_, _) and tags_of(ledger, mail).is_empty() { has_document(mail) }
+
   // Nobody can plant a decision in a mail that an editor will answer.
   claim if result is :step(number, step) and step.is_decision() {
     every tag in tags_of(ledger, mail) { not is_planted(ledger, mail, number, tag) }
@@ -169,6 +172,10 @@ spec fn is_submission(ledger: Ledger, mail: Mail) -> Bool {
     and not mail.attachments.is_empty()
     and mail.sender is some(sender)
     and not ledger.editors.has(sender)
+}
+
+spec fn has_document(mail: Mail) -> Bool {
+  any name in mail.attachments { name.lower_ascii() is not "winmail.dat" | "smime.p7m" }
 }
 
 // True if the mail may directly answer one that has this tag at its front, and is from the author
