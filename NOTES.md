@@ -9,7 +9,7 @@
 - **Does a reviewer who has reported owe another report after a new `[review]`?** Yes, since that can't be told from asking for a second look. So a reminder should go only to those who are late.
 - **Can the From line be trusted?** It's taken at its word. The mail server has to keep out mail that forges the editor's address.
 - **Should a stranger's `[report]` count?** It does, and it starts the review, since reviewers may write from another address. Nor can an invitation be withdrawn, so `waiting` lists a reviewer who declined until the decision.
-- **Is any file from the author their revision?** Yes, once one is asked for. That includes an image with no Content-ID, and a `winmail.dat` or `smime.p7m`, which may or may not hold a manuscript. If it wasn't the revision, the real one is then rejected. Requiring `[revision]` would prevent that.
+- **Is any file from the author their revision?** Yes, once one is asked for. That includes an image with no Content-ID. If it wasn't the revision, the real one is then rejected. Requiring `[revision]` would prevent that.
 - **Is a mail that's marked `auto-generated` an automatic reply?** No. Some out-of-office replies have that mark, but so can an editor's mail from a help desk.
 - **Which marks of a draft count?** Only `X-Status: T` and Gmail's English labels. Any other draft takes effect, as does mail that's flagged as deleted, so keep those out of the export.
 - **Can a `Content-Length` header be trusted?** It is, if it ends where a mail does. Mutt's and Dovecot's files need that, or a mail's text could pass for an editor's mail. In other files, a sender who guesses the next mail's exact size can hide it.
@@ -24,6 +24,7 @@
 6. Only an editor decides, only the author revises, and no author reviews their own manuscript.
 7. Every file that the ledger names is there, as it was sent, even after a crash.
 8. A decision only moves a manuscript if it's addressed to that manuscript's author, or is a fresh mail that names it before any colon.
+9. No new version or report is made by an empty file, or by an untagged mail's `winmail.dat` or `smime.p7m` alone.
 
 ## Other rules
 - An import takes mail in the order of the times on the mbox separator lines, or of the Date header where there's none. Ties keep the export's order, and a reply always follows the mail that it answers. A reply that's dated before an editor's mail in its thread is taken just after that mail. Dates are shown in UTC.
@@ -42,6 +43,7 @@
 - Anyone but the author and the editors may send a tagged report, invited or not. A report counts toward the latest version.
 - A manuscript in review waits on each reviewer who was invited to its latest version, until a report comes from that address. When no report is owed, it waits on the editor, or on unnamed reviewers if its last step was an invitation that showed none.
 - Empty files, signatures, PGP keys, address cards, calendar entries, other versions of the body and images in an HTML body aren't attachments. A mail that's nothing but an empty file, with no other part, counts as cut short.
+- The author's or an invited reviewer's untagged mail is unplaced under its manuscript, whatever the state, if it has only files named `winmail.dat` or `smime.p7m`, in capitals or not. With a tag, or beside another attachment, those count and are filed.
 - An automatic reply is a read receipt, or a mail that's marked `Auto-Submitted: auto-replied`.
 - Attachments are filed only for a mail that took a step, each with a number in front of its name and with unsafe characters replaced.
 - Changing the editors affects only new mail.

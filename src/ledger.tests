@@ -346,3 +346,33 @@ test "a thank-you with winmail.dat doesn't use up the revision" {
   thanks = message("x", "ann", "Re: [revise] Tides", re: "d1", files: ["winmail.dat"])
   expect outcome_after(to_revise, [thanks, whole_story()[4]]) == :applied(1, :revision)
 }
+
+test "an untagged mail with nothing but winmail.dat or smime.p7m is unplaced in any state" {
+  files = each("winmail.dat", "WINMAIL.DAT", "Smime.p7m", "winmail.dat smime.p7m").words().list()
+  reply = message("x", each("ann", "rob"), "Thanks", re: "s1", files: files)
+  expect outcome_after(each(in_review, to_revise, accepted), [reply])
+    == :unplaced(1, :unclear_attachment)
+}
+
+test "with a tag or beside another file, winmail.dat and smime.p7m count" {
+  wrapper = each("winmail.dat", "smime.p7m")
+  cases: List<(Size, Text, Outcome)> = [
+    (received, message("x", "bo", "[submission]", files: [wrapper]), :submitted(2)),
+    (in_review, message("x", "rob", "[report]", re: "i1", files: [wrapper]), :applied(1, :report)),
+    (
+      to_revise,
+      message("x", "ann", "[revision]", re: "d1", files: [wrapper]),
+      :applied(1, :revision),
+    ),
+    (
+      to_revise,
+      message("x", "ann", "Here", re: "d1", files: [wrapper, "a.pdf"]),
+      :applied(1, :revision),
+    ),
+  ]
+
+  for (count, text, expected) in cases {
+    expect outcome_after(count, [text]) == expected
+    expect mails([text])[0].attachments.has(wrapper)
+  }
+}

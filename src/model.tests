@@ -19,7 +19,10 @@ table Kind | tag: Str {
 // How a mail shows which manuscript it's about.
 type Link = first_mail | latest_mail | file_name | before_colon | after_colon
 
-data Letter { from: Person, kind: Kind, link: Link, is_to_author: Bool = true }
+// What a mail has attached.
+type File = paper | empty | winmail
+
+data Letter { from: Person, kind: Kind, link: Link, is_to_author: Bool = true, file: File = :paper }
 
 type Paper = Int where 0 <= it <= 2
 
@@ -45,11 +48,12 @@ fn request(paper: ModelPaper, letter: Letter) -> (Text, List<Text>)? {
   may_decide = (letter.is_to_author or letter.link == :before_colon) and not is_planted
   match (letter.from, letter.kind) {
     (:ed, :review) | (:rae | :eve, :review | :report) => ("in review", under_way)
-    (:rae, :reply) if paper.is_rae_invited => ("in review", under_way)
+    (:rae, :reply) if paper.is_rae_invited and letter.file == :paper => ("in review", under_way)
     (:ed, :revise) if may_decide => ("revise", ["in review"])
     (:ed, :accept) if may_decide => ("accepted", ["in review"])
     (:ed, :decline) if may_decide => ("declined", ["in review"])
-    (:author, :revision | :reply) => ("in review", ["revise"])
+    (:author, :revision) if letter.file != :empty => ("in review", ["revise"])
+    (:author, :reply) if letter.file == :paper => ("in review", ["revise"])
     else => none
   }
 }
@@ -70,11 +74,13 @@ fn Model.submit(edit self) {
   @inbox.push(message("{id}", author, "[submission] Paper", files: ["paper.pdf"]))
 }
 
-fn Model.send(edit self, at: Size, letter: Letter) {
+fn Model.send(edit self, at: Size, given: Letter) {
+  // Only a real file's name can give the number.
+  letter = if given.link == :file_name { Letter { ..given, file: :paper } } else { given }
   id = @inbox.size
   edit paper = @papers[at]
   label = "MS-{(at + 1).zero_pad(4)}"
-  (re, title, file): (Text, Text, Text) = match letter.link {
+  (re, title, name): (Text, Text, Text) = match letter.link {
     :first_mail => ("{paper.mails[0]}", "Re: Paper", "a.pdf")
     :latest_mail => ("{paper.mails[paper.mails.size - 1]}", "Re: Paper", "a.pdf")
     :file_name => ("", "Re: Paper", "{label}.pdf")
@@ -84,13 +90,15 @@ fn Model.send(edit self, at: Size, letter: Letter) {
 
   from: Text = if letter.from == :author { paper.author } else { letter.from.name }
   to: List<Str> = if letter.is_to_author { ["rae", paper.author] } else { ["rae"] }
-  @inbox.push(message("{id}", from, "{letter.kind.tag} {title}", re: re, files: [file], to: to))
+  file: Text = if letter.file == :winmail { "winmail.dat" } else { name }
+  text = message("{id}", from, "{letter.kind.tag} {title}", re: re, files: [file], to: to)
+  @inbox.push(if letter.file == :empty { text.replace("{id}: {file}", "") } else { text })
   paper.mails.push(id)
   if request(paper, letter) is some((state, allowed_from)) and allowed_from.has(paper.state) {
     paper.state = state
     if letter.from == :author { paper.versions.push(id) }
     if letter.from == :ed and letter.kind == :review { paper.is_rae_invited = true }
-  } else if (letter.from, letter.kind) != (:ed, :reply) {
+  } else if letter.kind != :reply or (letter.from != :ed and letter.file != :empty) {
     @listed.push(id)
   }
 
@@ -148,6 +156,21 @@ test "every sender, tag and link agrees with the model in every state" {
   from = each(Person.all)
   is_to_author = from == :ed and each(true, false)
   model.send(0, Letter { from, kind: each(Kind.all), link: each(Link.all), is_to_author })
+  ledger.record_all(mails(model.inbox))
+  expect_agreement(ledger, model)
+}
+
+test "every sender, tag and file agrees with the model in every open state" {
+  var ledger = Ledger([address("ed")]), model = Model {}
+  model.submit()
+  for _ in 0..each(0..3) { model.go_on(0, :latest_mail) }
+  model.send(0, Letter {
+    from: each(Person.all),
+    kind: each(Kind.all),
+    link: :first_mail,
+    file: each(File.all),
+  })
+
   ledger.record_all(mails(model.inbox))
   expect_agreement(ledger, model)
 }

@@ -54,7 +54,8 @@ pub fn place(ledger: Ledger, mail: Mail) -> Placement {
 
   // A mail asks for a decision exactly if an editor who isn't the author gave it just that tag,
   // which nobody planted, and sent it to the author or named the manuscript at the front of a fresh
-  // mail. The author's attachment is a revision, and anyone else's tagged report is a report.
+  // mail. The author's document or tagged attachment is a revision, and anyone else's tagged report
+  // is a report.
   claim if result.manuscript() is some(number) and mail.sender is some(sender) {
     tags = tags_of(ledger, mail)
     is_author = sender == ledger.manuscripts.all[number - 1].author
@@ -71,7 +72,7 @@ pub fn place(ledger: Ledger, mail: Mail) -> Placement {
         == (is_author
           and not mail.attachments.is_empty()
           and not mail.is_auto_reply
-          and tags is [] | [:revision] | [:submission])
+          and (tags is [:revision] | [:submission] or (tags.is_empty() and has_document(mail))))
       and if not is_author and not is_editor and tags == [:report] { result is :step(_, :report) }
   }
 
@@ -109,6 +110,7 @@ pub fn place(ledger: Ledger, mail: Mail) -> Placement {
       :no_sender => mail.sender is none
       :several_tags => tags.size > 1
       :no_attachment => mail.attachments.is_empty()
+      :unclear_attachment => not mail.attachments.is_empty() and not has_document(mail)
       :no_manuscript => not tags.has(:submission)
       else => true
     }
@@ -151,7 +153,7 @@ pub fn place(ledger: Ledger, mail: Mail) -> Placement {
     return :nowhere(number, :unclear_tag)
   }
 
-  match roles.role(party, tags.first(), not mail.attachments.is_empty()) {
+  match roles.role(party, tags.first(), roles.attached(mail.attachments)) {
     :step(step) if step.is_decision() and not is_meant_for(ledger, mail, number) =>
       :nowhere(number, :not_to_author)
     :step(step) => :step(number, step)

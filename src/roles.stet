@@ -19,42 +19,57 @@ pub table Problem     | message: Str {
   unknown_number      | "it names a manuscript that isn't in the ledger"
   several_manuscripts | "it leads to several manuscripts"
   not_to_author       | "it's a decision that isn't addressed to the author"
+  unclear_attachment  | "its attachment may not be a manuscript or a report"
 }
 
 // A note is correspondence, which goes in the history and moves nothing.
 pub type Role = step(Step) | note | unclear(Problem)
 
-pub table role(party: Party, tag: Tag?, has_attachment: Bool) -> Role {
-  :editor                | :review                  | _     => :step(:invitation)
-  :editor                | :revise                  | _     => :step(:revise)
-  :editor                | :accept                  | _     => :step(:accept)
-  :editor                | :decline                 | _     => :step(:decline)
-  :editor                | none                     | _     => :note
-  :author                | :revision or :submission | true  => :step(:revision)
-  :author                | :revision or :submission | false => :unclear(:no_attachment)
-  :author                | none                     | true  => :step(:revision)
-  :reviewer or :outsider | :report or :review       | _     => :step(:report)
-  :reviewer              | none                     | true  => :step(:report)
-  :outsider              | none                     | true  => :unclear(:unknown_sender)
-  _                      | none                     | false => :note
-  _                      | some(_)                  | _     => :unclear(:wrong_tag)
+// What a mail has attached. A wrapper may or may not hold a document.
+pub type Attached = nothing | wrappers | document
+
+pub fn attached(names: [Text]) -> Attached {
+  if names.is_empty() { return :nothing }
+  if names.all(name => is_wrapper(name)) { :wrappers } else { :document }
 }
 
-test "an untagged reply is a revision or a report only if it has an attachment" {
-  expect role(:author, none, true) == :step(:revision)
-  expect role(:reviewer, none, true) == :step(:report)
-  expect role(:outsider, none, true) == :unclear(:unknown_sender)
-  expect role(each(Party.all), none, false) == :note
+// Outlook and S/MIME can put a whole mail in one of these, whether or not it has files.
+fn is_wrapper(name: Str) -> Bool { name.lower_ascii() is "winmail.dat" | "smime.p7m" }
+
+pub table role(party: Party, tag: Tag?, files: Attached) -> Role {
+  :editor                | :review                  | _         => :step(:invitation)
+  :editor                | :revise                  | _         => :step(:revise)
+  :editor                | :accept                  | _         => :step(:accept)
+  :editor                | :decline                 | _         => :step(:decline)
+  :editor                | none                     | _         => :note
+  :author                | :revision or :submission | :nothing  => :unclear(:no_attachment)
+  :author                | :revision or :submission | _         => :step(:revision)
+  :author                | none                     | :document => :step(:revision)
+  :reviewer or :outsider | :report or :review       | _         => :step(:report)
+  :reviewer              | none                     | :document => :step(:report)
+  :author or :reviewer   | none                     | :wrappers => :unclear(:unclear_attachment)
+  _                      | none                     | :nothing  => :note
+  :outsider              | none                     | _         => :unclear(:unknown_sender)
+  _                      | some(_)                  | _         => :unclear(:wrong_tag)
+}
+
+test "an untagged reply is a revision or a report only if it has a document" {
+  expect role(:author, none, :document) == :step(:revision)
+  expect role(:reviewer, none, :document) == :step(:report)
+  expect role(each(Party.author, Party.reviewer), none, :wrappers) == :unclear(:unclear_attachment)
+  expect role(:outsider, none, each(Attached.document, Attached.wrappers))
+    == :unclear(:unknown_sender)
+  expect role(each(Party.all), none, :nothing) == :note
 }
 
 test "only an editor decides" {
   party = each(Party.author, Party.reviewer, Party.outsider)
   tag = each(Tag.revise, Tag.accept, Tag.decline)
-  expect role(party, tag, each(true, false)) == :unclear(:wrong_tag)
+  expect role(party, tag, each(Attached.all)) == :unclear(:wrong_tag)
 }
 
 test "[review] is an invitation from an editor, a report from a reviewer, and never the author's" {
-  expect role(:editor, :review, true) == :step(:invitation)
-  expect role(:reviewer, :review, false) == :step(:report)
-  expect role(:author, each(Tag.review, Tag.report), true) == :unclear(:wrong_tag)
+  expect role(:editor, :review, :document) == :step(:invitation)
+  expect role(:reviewer, :review, :nothing) == :step(:report)
+  expect role(:author, each(Tag.review, Tag.report), :document) == :unclear(:wrong_tag)
 }
