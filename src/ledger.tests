@@ -376,3 +376,12 @@ test "with a tag or beside another file, winmail.dat and smime.p7m count" {
     expect mails([text])[0].attachments.has(wrapper)
   }
 }
+
+test "a report or a revision in reply to mail that wasn't exported finds its manuscript" {
+  report = message("x", "rob", "[report] Re: [review] MS-0001 Tides", re: "gone", files: ["a.pdf"])
+  expect outcome_after(in_review, [report]) == :applied(1, :report)
+
+  revision =
+    message("x", "ann", "[revision] Re: Your manuscript MS-0001", re: "gone", files: ["a.pdf"])
+  expect outcome_after(to_revise, [revision]) == :applied(1, :revision)
+}
