@@ -1,4 +1,5 @@
 import ./samples { address, ledger_of, mails, message, whole_story }
+import ./subjects
 
 // Returns what comes of the last of `later`, which follow the first `count` mails of Ann's story.
 fn outcome_after(count: Size, later: [Text]) -> Outcome {
@@ -384,4 +385,23 @@ test "a report or a revision in reply to mail that wasn't exported finds its man
   revision =
     message("x", "ann", "[revision] Re: Your manuscript MS-0001", re: "gone", files: ["a.pdf"])
   expect outcome_after(to_revise, [revision]) == :applied(1, :revision)
+}
+
+type Writer = ed | ann | rob | eve
+
+test "but for an editor's decision, a reply to missing mail goes where a fresh mail would" (
+  from: Writer,
+  tag: subjects.Tag?,
+  has_file: Bool,
+) {
+  if from == :ed and tag is some(:revise | :accept | :decline) { return }
+  subject = "{tag.map(known => "[{known.name}]") else ""} Re: {each("MS-0001", "MS-0009", "Tides")}"
+  files: List<Str> = if has_file { ["a.pdf"] } else { [] }
+  fresh = message("x", from.name, subject, files: files)
+
+  // The rest of its thread is missing too, or is a mail with the number that led nowhere.
+  dead_end = message("d", "bo", "[submission] On MS-0001")
+  reply = fresh.replace("Subject", "References: {each("", "<d>")} <gone>\nSubject")
+  count = each(in_review, to_revise)
+  expect outcome_after(count, [dead_end, reply]) == outcome_after(count, [dead_end, fresh])
 }
