@@ -134,10 +134,11 @@ test "a quoted number doesn't pick the manuscript" {
   expect outcome_after(in_review, [bare, decision]) == :unplaced(none, :no_manuscript)
 }
 
-test "a number that may be quoted from a damaged or missing mail doesn't pick the manuscript" {
+test "a number that may be quoted from a damaged or missing mail doesn't carry a decision" {
   damaged = message("x", "bo", "[submission] On MS-0001", files: ["a.pdf"]).replace("--b--", "")
   answered = each("x", "gone")
-  quoting = message("y", "ed", "[decline] Re: [submission] On MS-0001", re: answered)
+  subject = "[{each("revise", "accept", "decline")}] Re: [submission] On MS-0001"
+  quoting = message("y", "ed", subject, re: answered, to: [each("bo", "ann")])
   expect outcome_after(in_review, [damaged, quoting]) == :unplaced(none, :no_manuscript)
 
   naming = message("y", "ed", "[decline] MS-0001 Re: Tides", re: answered, to: ["ann"])
@@ -166,7 +167,7 @@ test "what's unclear is unplaced, with its reason" {
     (message("x", "ed", "[accept] MS-0009", re: "s1"), :unplaced(none, :several_manuscripts)),
     (message("x", "ed", "[accept] [decline]", re: "s1"), :unplaced(1, :several_tags)),
     (message("x", "ed", "[acept]", re: "s1"), :unplaced(1, :unclear_tag)),
-    (message("x", "ed", "Re: [accept] MS-0001", re: "gone"), :unplaced(none, :no_manuscript)),
+    (message("x", "ed", "Re: [accept] MS-0001", re: "gone"), :unplaced(1, :unclear_tag)),
     (message("x", "ed", "MS-0001 Re: [accept]", re: "gone"), :unplaced(1, :unclear_tag)),
     (message("r1", "ed", "[accept]", re: "s1"), :unplaced(none, :reused_id)),
     (

@@ -34,7 +34,7 @@ pub fn place(ledger: Ledger, mail: Mail) -> Placement {
   }
 
   // A mail goes to a manuscript only if it points to that one and to no other.
-  claim if result.manuscript() is some(number) { points_only_to(ledger.entries, mail, number) }
+  claim if result.manuscript() is some(number) { points_only_to(ledger, mail, number) }
   claim if thread_in(ledger.entries, mail) is some(thread) and result.manuscript() is some(number) {
     number == thread
   }
@@ -44,7 +44,7 @@ pub fn place(ledger: Ledger, mail: Mail) -> Placement {
   claim every number: Number {
     if is_readable(ledger.entries, mail)
         and ledger.manuscripts.has(number)
-        and points_only_to(ledger.entries, mail, number) {
+        and points_only_to(ledger, mail, number) {
       manuscript = ledger.manuscripts.all[number - 1]
       is_own_open =
         mail.sender == manuscript.author and manuscript.state is not :accepted | :declined
@@ -87,7 +87,7 @@ pub fn place(ledger: Ledger, mail: Mail) -> Placement {
   // Only a tagged mail with an attachment starts a manuscript, and a fresh one from an author does.
   claim if result is :submission(_) { is_submission(ledger, mail) }
   claim if is_submission(ledger, mail)
-      and every number: Number { not points_to(ledger.entries, mail, number) } {
+      and every number: Number { not points_to(ledger, mail, number) } {
     result is :submission(_)
   }
 
@@ -95,7 +95,7 @@ pub fn place(ledger: Ledger, mail: Mail) -> Placement {
   claim every number: Number {
     if result is :submission(_)
         and ledger.manuscripts.has(number)
-        and points_to(ledger.entries, mail, number) {
+        and points_to(ledger, mail, number) {
       manuscript = ledger.manuscripts.all[number - 1]
       mail.sender != manuscript.author or manuscript.state is :accepted | :declined
     }
@@ -193,29 +193,40 @@ spec fn is_planted(ledger: Ledger, mail: Mail, number: Number, tag: Tag) -> Bool
   }
 }
 
-spec fn points_only_to(entries: [Entry], mail: Mail, number: Number) -> Bool {
-  every each: Number { points_to(entries, mail, each) == (each == number) }
+spec fn points_only_to(ledger: Ledger, mail: Mail, number: Number) -> Bool {
+  every each: Number { points_to(ledger, mail, each) == (each == number) }
 }
 
 // A mail points to its thread's manuscript, or failing that to those in its file names. It also
-// points to any that its subject names and doesn't only quote.
-spec fn points_to(entries: [Entry], mail: Mail, number: Number) -> Bool {
+// points to any that its subject names and doesn't only quote. With no thread and no answered mail
+// to go by, every number counts, except that an editor's decision needs it at the front.
+spec fn points_to(ledger: Ledger, mail: Mail, number: Number) -> Bool {
   opaque
 
+  entries = ledger.entries
+  is_named = numbers_in(mail.subject).has(number)
   is_quoted =
     nearest_in(entries, mail) is some(earlier) and numbers_in(earlier.mail.subject).has(number)
   if thread_in(entries, mail) is some(thread) {
-    return number == thread or (numbers_in(mail.subject).has(number) and not is_quoted)
+    return number == thread or (is_named and not is_quoted)
   }
 
   answers_unknown = mail.answers.first() is some(id) and not is_known(entries, id)
-  is_written = if answers_unknown {
-    numbers_in(front(mail.subject)).has(number)
+  is_in_subject = if not answers_unknown {
+    is_named and not is_quoted
+  } else if is_editors_decision(ledger, mail) {
+    numbers_in(front(mail.subject)).has(number) and not is_quoted
   } else {
-    numbers_in(mail.subject).has(number)
+    is_named
   }
 
-  (is_written and not is_quoted) or any name in mail.attachments { numbers_in(name).has(number) }
+  is_in_subject or any name in mail.attachments { numbers_in(name).has(number) }
+}
+
+fn is_editors_decision(ledger: Ledger, mail: Mail) -> Bool {
+  mail.sender is some(sender)
+    and ledger.editors.has(sender)
+    and tags_of(ledger, mail).any(tag => tag.is_decision())
 }
 
 fn tags_of(ledger: Ledger, mail: Mail) -> List<Tag> {
@@ -243,11 +254,11 @@ fn nearest_in_thread(ledger: Ledger, mail: Mail) -> read Entry? {
 // Finds the manuscript by the mail's thread, or else by a number in a file name or the subject.
 fn follow(ledger: Ledger, mail: Mail) -> Lead {
   claim if result is :found(number) {
-    ledger.manuscripts.has(number) and points_only_to(ledger.entries, mail, number)
+    ledger.manuscripts.has(number) and points_only_to(ledger, mail, number)
   }
 
   claim every number: Number {
-    if ledger.manuscripts.has(number) and points_only_to(ledger.entries, mail, number) {
+    if ledger.manuscripts.has(number) and points_only_to(ledger, mail, number) {
       result == :found(number)
     }
   }
@@ -259,8 +270,8 @@ fn follow(ledger: Ledger, mail: Mail) -> Lead {
   numbers = numbers_pointed_to(ledger, mail).keys()
   prove if numbers.size > 1 {
     numbers[0] != numbers[1]
-      and points_to(ledger.entries, mail, numbers[0])
-      and points_to(ledger.entries, mail, numbers[1])
+      and points_to(ledger, mail, numbers[0])
+      and points_to(ledger, mail, numbers[1])
   }
 
   match numbers {
@@ -271,18 +282,18 @@ fn follow(ledger: Ledger, mail: Mail) -> Lead {
 }
 
 fn numbers_pointed_to(ledger: Ledger, mail: Mail) -> Set<Number> {
-  claim every number: Number {
-    result.has(number) == points_to(ledger.entries, mail, number)
-  }
+  claim every number: Number { result.has(number) == points_to(ledger, mail, number) }
 
   nearest = nearest_in_thread(ledger, mail)
   thread = nearest?.outcome.manuscript()
 
-  // If the answered mail is unknown, a number after "Re:" may be one that it only mentioned.
-  may_quote =
+  // If the answered mail is unknown, a number after "Re:" may be one that it only mentioned. That's
+  // still the best lead that there is, but it's too weak for a decision.
+  is_adrift =
     thread is none and not mail.answers.is_empty() and answered_subject(ledger, mail) is none
-  var numbers = numbers_in(if may_quote { front(mail.subject) } else { mail.subject })
-  if nearest is some(earlier) {
+  needs_front = is_adrift and is_editors_decision(ledger, mail)
+  var numbers = numbers_in(if needs_front { front(mail.subject) } else { mail.subject })
+  if nearest is some(earlier) and (needs_front or not is_adrift) {
     numbers = numbers.difference(numbers_in(earlier.mail.subject))
   }
 
@@ -307,7 +318,7 @@ fn numbers_pointed_to(ledger: Ledger, mail: Mail) -> Set<Number> {
 // Authors tag a revision [submission] too, and that mustn't start a second manuscript.
 fn points_to_own_open(ledger: Ledger, mail: Mail) -> Bool {
   claim if result {
-    any number: Number { points_to(ledger.entries, mail, number) }
+    any number: Number { points_to(ledger, mail, number) }
   }
 
   numbers_pointed_to(ledger, mail).any(number => {
