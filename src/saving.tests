@@ -1,4 +1,5 @@
-import ./samples { address, ledger_of, message, whole_story }
+import ./filing
+import ./samples { address, ledger_of, mails, message, whole_story }
 
 fn sample() -> Ledger {
   ledger_of(
@@ -24,6 +25,31 @@ const first_version: [u8] = embed "golden/ledger-v1.json"
 
 test "a ledger that the first release saved still knows who was invited" {
   expect decode(first_version).entries.map(entry => entry.invited) == [[], [address("rae")]]
+}
+
+// An earlier release saved this, and its rules placed the last three of these mails differently.
+const second_version: [u8] = embed "golden/ledger-v2.json"
+
+test "mail that was saved under older rules keeps its outcome and files, and counts as seen" {
+  var ledger = decode(second_version)
+  ledger.record_all(mails([
+    whole_story()[0],
+    message("r1", "rae", "[report]", re: "s1"),
+    message("d1", "ed", "[revise]", re: "s1"),
+    message("v2", "ann", "Here", re: "d1", files: ["empty.pdf", "winmail.dat"])
+      .replace("v2: empty.pdf", ""),
+    message("r2", "rae", "[report] Re: MS-0001", re: "gone"),
+  ]))
+
+  expect ledger.entries.map(entry => entry.outcome) == [
+    :submitted(1),
+    :applied(1, :report),
+    :applied(1, :revise),
+    :applied(1, :revision),
+    :unplaced(none, :no_manuscript),
+  ]
+  expect filing.paths(ledger.entries[3]).map(path => "{path.cut_last('/').1 else ""}")
+    == ["1-empty.pdf", "2-winmail.dat"]
 }
 
 test "who was invited is saved, whoever edits now" {
