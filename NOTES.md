@@ -1,20 +1,5 @@
 # Notes
 
-## Open questions
-- **What starts a review?** The spec names no mail for it. Either the editor's `[review]` mail or the first report does. So a decision is allowed once reviewers have been invited, even if none has reported, and a manuscript can't be declined while it's only received.
-- **Where does a revision lead?** Back to in review, so the editor can decide at once or invite reviewers again.
-- **Who gives out manuscript numbers?** The ledger does, in order of arrival. The editor tells the author.
-- **What if a revision answers an old mail in the thread, or its file name has another number?** The thread picks the manuscript, and the revision replaces that manuscript's latest version.
-- **Should a rejected mail be tried again when its turn comes?** It isn't, since mail that was seen must change nothing. It has to be sent again.
-- **Does a reviewer who has reported owe another report after a new `[review]`?** Yes, since that can't be told from asking for a second look. So a reminder should go only to those who are late.
-- **Can the From line be trusted?** It's taken at its word. The mail server has to keep out mail that forges the editor's address.
-- **Should a stranger's `[report]` count?** It does, and it starts the review, since reviewers may write from another address. Nor can an invitation be withdrawn, so `waiting` lists a reviewer who declined until the decision.
-- **Is any file from the author their revision?** Yes, once one is asked for. That includes an image with no Content-ID. If it wasn't the revision, the real one is then rejected. Requiring `[revision]` would prevent that.
-- **Is a mail that's marked `auto-generated` an automatic reply?** No. Some out-of-office replies have that mark, but so can an editor's mail from a help desk.
-- **Which marks of a draft count?** Only `X-Status: T` and Gmail's English labels. Any other draft takes effect, as does mail that's flagged as deleted, so keep those out of the export.
-- **Can a `Content-Length` header be trusted?** It is, if it ends where a mail does. Mutt's and Dovecot's files need that, or a mail's text could pass for an editor's mail. In other files, a sender who guesses the next mail's exact size can hide it.
-- **Should the contents tell two mails apart?** With a Message-ID they don't, since exports may encode them differently. So if a cut goes unnoticed (see below), the part that was filed stays.
-
 ## Rules that must always hold
 1. A manuscript only moves by a step that the table allows from its current state. No decision comes before review.
 2. Nothing leaves accepted or declined.
@@ -27,11 +12,17 @@
 9. No new version or report is made by an empty file, or by an untagged mail's `winmail.dat` or `smime.p7m` alone.
 
 ## Other rules
+- The ledger gives out manuscript numbers, in order of arrival. The editor tells the author.
+- Either the editor's `[review]` or the first report starts a review. So a decision is allowed once reviewers have been invited, even if none has reported, and a manuscript can't be declined while it's only received.
+- A revision leads back to in review, so the editor can decide at once or invite reviewers again. It replaces the latest version of its thread's manuscript, even if it answers an old mail or its file name has another number.
+- A rejected mail isn't tried again when its turn comes. It has to be sent again.
+- The From line is taken at its word. The mail server has to keep out mail that forges the editor's address.
 - An import takes mail in the order of the times on the mbox separator lines, or of the Date header where there's none. Ties keep the export's order, and a reply always follows the mail that it answers. A reply that's dated before an editor's mail in its thread is taken just after that mail. Dates are shown in UTC.
-- Two copies are the same mail if their Message-ID, sender, date, subject and attachment names agree. With no Message-ID, the thread, recipients and body count too. A mail has the recipients of all its copies in the import that first has it.
+- Two copies are the same mail if their Message-ID, sender, date, subject and attachment names agree. With a Message-ID the contents don't count, since exports may encode them differently. With none, the thread, recipients and body count too. A mail has the recipients of all its copies in the import that first has it.
 - A different mail with a used Message-ID is unplaced. If its sender or subject differs, apart from labels such as `[EXT]`, a later reply to that ID counts as answering a mail that isn't in the ledger.
-- A mail that's cut short or has a garbled attachment is unplaced. A whole copy in a later export is placed as new mail, and the damaged one stays listed. A cut isn't noticed in the text of a mail that has no attachment, or just after a blank line of a mail that's only an attachment. A cut in a separator line can make the mail before it count twice, if that has no Message-ID.
-- Mail that the export marks as a draft is skipped and counted, and isn't recorded.
+- A mail that's cut short or has a garbled attachment is unplaced. A whole copy in a later export is placed as new mail, and the damaged one stays listed. A cut isn't noticed in the text of a mail that has no attachment, or just after a blank line of a mail that's only an attachment, and then the part that was filed stays. A cut in a separator line can make the mail before it count twice, if that has no Message-ID.
+- A `Content-Length` header is trusted if it ends where a mail does, as Mutt's and Dovecot's files need. In other files, a sender who guesses the next mail's exact size can hide it.
+- A draft that's marked by `X-Status: T` or Gmail's English labels is skipped and counted, and isn't recorded. A draft with any other mark takes effect, as does mail that's flagged as deleted.
 - Addresses and tags ignore case. `[accepted]`, `[declined]`, `[reject]`, `[rejected]` and `[revised]` also work, and a reviewer's `[review]` is a report.
 - A tag counts if it's before the subject's first colon, or if the mail that's answered is in the ledger and lacks it. No tag counts in an automatic reply.
 - An editor's mail is unplaced if its decision's tag would count, but it directly answers a non-editor's mail that has the same tag, in any spelling, before its first colon. That goes for every mail in the ledger with the answered Message-ID, even a damaged one or one that borrowed it.
@@ -40,10 +31,12 @@
 - A number in a mail is `MS` and four digits or more, with an optional `-`, `_` or space between. A mail that leads to two manuscripts is unplaced, unless it's a new submission. A number that a reply's subject only quotes doesn't count. If the answered mail isn't in the ledger and the thread leads nowhere, the subject's numbers count as in a fresh mail, except that one after the first colon never carries an editor's decision.
 - A `[submission]` that leads to its sender's own open manuscript is a revision, or is unplaced if it has a second number too. If that manuscript is accepted or declined, it's a new one.
 - An editor can't submit. An author who becomes an editor stays only the author of their own manuscript.
-- Anyone but the author and the editors may send a tagged report, invited or not. A report counts toward the latest version.
+- Anyone but the author and the editors may send a tagged report, invited or not, since reviewers may write from another address. A stranger's report starts the review too. A report counts toward the latest version.
 - A manuscript in review waits on each reviewer who was invited to its latest version, until a report comes from that address. When no report is owed, it waits on the editor, or on unnamed reviewers if its last step was an invitation that showed none.
+- A new `[review]` makes a reviewer who has reported owe another report, so a reminder should go only to those who are late. An invitation can't be withdrawn, so `waiting` lists a reviewer who declined until the decision.
 - Empty files, signatures, PGP keys, address cards, calendar entries, other versions of the body and images in an HTML body aren't attachments. A mail that's nothing but an empty file, with no other part, counts as cut short.
 - The author's or an invited reviewer's untagged mail is unplaced under its manuscript, whatever the state, if it has only files named `winmail.dat` or `smime.p7m`, in capitals or not. With a tag, or beside another attachment, those count and are filed.
-- An automatic reply is a read receipt, or a mail that's marked `Auto-Submitted: auto-replied`.
+- Any other attachment from the author is their revision once one is asked for, even an image with no Content-ID. If it wasn't the revision, the real one is then rejected.
+- An automatic reply is a read receipt, or a mail that's marked `Auto-Submitted: auto-replied`. One that's marked `auto-generated` isn't, since an editor's mail from a help desk can have that mark.
 - Attachments are filed only for a mail that took a step, each with a number in front of its name and with unsafe characters replaced.
 - Changing the editors affects only new mail.
