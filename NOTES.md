@@ -17,7 +17,7 @@
 - A revision leads back to in review, so the editor can decide at once or invite reviewers again. It replaces the latest version of its thread's manuscript, even if it answers an old mail or its file name has another number.
 - A rejected mail isn't tried again when its turn comes. It has to be sent again.
 - The From line is taken at its word. The mail server has to keep out mail that forges the editor's address.
-- An import takes mail in the order of the times on the mbox separator lines, or of the Date header where there's none. Ties keep the export's order, and a reply always follows the mail that it answers. A reply that's dated before an editor's mail in its thread is taken just after that mail. Dates are shown in UTC.
+- An import takes mail in the order of the times on the mbox separator lines, or of the Date header where there's none. Ties keep the export's order, and a reply follows the first whole mail with the Message-ID that it answers. A reply that's dated before an editor's mail in its thread is taken just after that mail. Dates are shown in UTC.
 - Two copies are the same mail if their Message-ID, sender, date, subject and attachment names agree. With a Message-ID the contents don't count, since exports may encode them differently. With none, the thread, recipients and body count too. A mail has the recipients of all its copies in the import that first has it.
 - A different mail with a used Message-ID is unplaced. If its sender or subject differs, apart from labels such as `[EXT]`, a later reply to that ID counts as answering a mail that isn't in the ledger.
 - A mail that's cut short or has a garbled attachment is unplaced. A whole copy in a later export is placed as new mail, and the damaged one stays listed. A cut isn't noticed in the text of a mail that has no attachment, or just after a blank line of a mail that's only an attachment, and then the part that was filed stays. A cut in a separator line can make the mail before it count twice, if that has no Message-ID.

@@ -25,19 +25,38 @@ The ledger and the filed attachments are kept in `manuscripts/`, or in the folde
 | an editor | `[accept]` | in review | accepted |
 | an editor | `[decline]` | in review | declined |
 
-A mail finds its manuscript by the thread that it replies to. A fresh mail needs the number, such as `MS-0001`, in an attachment's file name or in its subject. Other untagged mail about a manuscript goes in its history as correspondence.
+A mail finds its manuscript by the thread that it replies to. A fresh mail, or a reply to mail that wasn't exported, needs the number, such as `MS-0001`, in an attachment's file name or in its subject. Other untagged mail about a manuscript goes in its history as correspondence.
 
-**Put the tag first,** as in `[accept] Re: [revise] Tides`. A tag that a reply only quotes does nothing.
+An empty file is no attachment. An untagged mail with only a `winmail.dat` or `smime.p7m` is unplaced. If that was a revision or a report, ask for it again with its tag.
+
+## Sending a decision
+
+**Put the tag first.** A tag that a reply only quotes does nothing. Then either:
+
+- **Address it to the author,** in To, Cc or Bcc, as a reply in the manuscript's thread: `[accept] Re: [revise] Tides`. Bcc only shows if the Sent folder's copy is in the first `import` that has the mail.
+- **Or write a fresh mail with the number before any colon:** `[accept] MS-0001: agreed by phone`. This may go to anyone, such as a co-author or the inbox. Don't make it by replying and changing the subject, since that keeps the reply headers.
+
+A decision is unplaced if it's neither of those, or if it answers a non-editor's mail that already has the same tag before its first colon. If it answers mail that wasn't exported and its thread leads nowhere, a number after the colon doesn't place it. Check what `import` says of each decision, and send an unplaced one again as a fresh mail.
+
+**What can still mislead a decision.** Nothing undoes an accept or a decline, so when in doubt, write the fresh mail.
+
+- The thread can lead to a manuscript that you don't mean, while its author is a recipient. That happens if Bo sends `ms0001.pdf` with a copy to MS-0001's author and you reply to all, or if an author writes about one paper in the thread of another.
+- A fresh mail's number is taken at its word, even if it's mistyped or part of a title, as in `[decline] On MS-0001`. A reply looks fresh if your program sends no reply headers.
+- Someone else's tag can decide if your program leaves it at the front of your subject, and the ledger can't tie your mail directly to theirs. Theirs may have no Message-ID, be missing from the export, or be taken after yours because it's misdated and also damaged or under a borrowed ID. Or you may be following up on your own reply. So delete a decision's tag that you didn't type.
+- Deleted mail takes effect, and so does a draft unless it has `X-Status: T` or Gmail's English label. Keep those out of the export.
+- A forged From line passes for yours.
 
 ## What's proved
 
-The proofs start from mail as it was read: its sender, thread, recipients and attachments, whether it's damaged or automatic, and the tags and numbers that were found in it. They end at the lists that the commands print from.
+The proofs start from mail as it was read: its sender, thread, recipients and attachments, whether it's fresh, damaged or automatic, and the tags and numbers that were found in it. They end at the lists that the commands print from.
 
 - **Steps.** A manuscript moves only by a step that the table of steps allows from its state. A step that isn't allowed changes no manuscript, and its entry says that it was rejected. A decision is only ever applied to a manuscript that's in review, and nothing leaves accepted or declined.
 - **Versions.** A manuscript's versions are its submission and its applied revisions, each linked to the one before. Following the links always ends.
 - **Who.** Only mail from an editor's address invites or decides, and only the author's revises. An author never invites, reports or decides on their own manuscript, even as an editor. A forged From line isn't detected.
-- **Which manuscript.** A mail goes only to the manuscript of its thread, or if the thread has none, to the one that its file names or its own subject name. One that points to two manuscripts goes to neither. A thread isn't followed through a Message-ID that different mails in the ledger share. An author's mail that points to their open manuscript never starts another.
-- **Proper mail is taken.** A whole mail with a clear sender and an unused Message-ID reaches the one manuscript that it points to, unless it's a `[submission]` and that one is closed or someone else's. There an editor's lone `[review]` or decision tag, the author's attachment with no tag or `[revision]`, or anyone else's `[report]` takes its step, if the table allows it. A `[submission]` with an attachment that points to no manuscript starts one, unless it's from an editor. A damaged mail or an automatic reply moves nothing.
+- **Decisions.** A new decision only moves a manuscript if it's addressed to that manuscript's author, or is a fresh mail that names it before any colon. None is taken from a direct reply to a non-editor's mail in the ledger that has the same tag at its front.
+- **Attachments.** No attachment that's read from a mail is empty. An untagged mail is only a revision or a report if it has an attachment other than `winmail.dat` and `smime.p7m`.
+- **Which manuscript.** A mail goes only to the manuscript of its thread, or if the thread has none, to the one that its file names or its subject name. A number that's quoted from the mail that it answers doesn't count. If that mail is missing and the thread leads nowhere, any number counts, but an editor's decision needs it before any colon or in a file name. One that points to two manuscripts goes to neither. A thread isn't followed through a Message-ID that different mails in the ledger share. An author's mail that points to their open manuscript never starts another.
+- **Proper mail is taken.** A whole mail with a clear sender and an unused Message-ID reaches the one manuscript that it points to, unless it's a `[submission]` and that one is closed or someone else's. There an editor's lone `[review]`, their lone decision tag that meets the rules above, the author's attachment with `[revision]`, their untagged one other than those two files, or anyone else's `[report]` takes its step, if the table allows it. A `[submission]` with an attachment that points to no manuscript starts one, unless it's from an editor. A damaged mail or an automatic reply moves nothing.
 - **No mail vanishes.** If an import succeeds, each mail that it read was seen before or is in the ledger that it saved. Putting mail in order loses none. Each new mail gets one entry, which is never changed, and is in its manuscript's history or in the unplaced list.
 - **Seen mail changes nothing,** and an import with no new mail doesn't save the ledger.
 - **Loading.** The text that's saved for any ledger loads again, with the same editors and entries. Those settle the states, authors, histories, chains and threads. This assumes that writing and reading the JSON finish, and don't run out of memory.
@@ -45,14 +64,14 @@ The proofs start from mail as it was read: its sender, thread, recipients and at
 
 ## What's only tested
 
-- Reading mail: splitting an export, skipping drafts, noticing damage and automatic replies, telling attachments from logos and the like, recognizing copies of one mail, finding tags and numbers, and telling which tags are only quoted.
+- Reading mail: splitting an export, skipping drafts, noticing damage, reply headers and automatic replies, telling attachments from logos and the like, recognizing copies of one mail, finding tags and numbers, and telling which tags are only quoted.
 - That mail is taken in the order of its arrival, and that nobody else's clock reorders the editor's.
 - That an invited reviewer's untagged attachment or a reviewer's `[review]` is a report, and which reason an unplaced mail gets. Roles and chains are compared with a plain model.
 - Since when a wait has run, the count of reports, and the choice between a decision and unnamed reviewers. The waits are compared with a plain model, as the editors change too.
-- What the commands print, and loading a ledger that the first release saved.
+- What the commands print, and loading a ledger that an earlier release saved.
 - That each file that the ledger names is there as it was sent. It's only proved that the ledger is saved after the filing of its new entries has succeeded.
 - That an import happens completely or not at all under simulated crashes, power cuts and disk failures, and that commands that run at once take turns.
 
 ## What's checked as it runs
 
-Each time the ledger is loaded, its steps are taken again. A file is refused if it breaks the table, has a mail twice, or has an author reviewing or someone else revising. Who was an editor at the time isn't saved, so that isn't checked again.
+Each time the ledger is loaded, its steps are taken again. A file is refused if it breaks the table, has a mail twice, or has an author reviewing or someone else revising. Who was an editor at the time isn't saved, so that isn't checked again. Nor is mail placed again, so an entry keeps its outcome when the rules for mail change.
