@@ -214,7 +214,7 @@ spec fn points_to(ledger: Ledger, mail: Mail, number: Number) -> Bool {
   answers_unknown = mail.answers.first() is some(id) and not is_known(entries, id)
   is_in_subject = if not answers_unknown {
     is_named and not is_quoted
-  } else if is_editors_decision(ledger, mail) {
+  } else if asks_to_decide(ledger, mail) {
     numbers_in(front(mail.subject)).has(number) and not is_quoted
   } else {
     is_named
@@ -223,7 +223,17 @@ spec fn points_to(ledger: Ledger, mail: Mail, number: Number) -> Bool {
   is_in_subject or any name in mail.attachments { numbers_in(name).has(number) }
 }
 
+spec fn asks_to_decide(ledger: Ledger, mail: Mail) -> Bool {
+  opaque
+
+  mail.sender is some(sender)
+    and ledger.editors.has(sender)
+    and any tag in tags_of(ledger, mail) { tag is :revise | :accept | :decline }
+}
+
 fn is_editors_decision(ledger: Ledger, mail: Mail) -> Bool {
+  claim result == asks_to_decide(ledger, mail)
+
   mail.sender is some(sender)
     and ledger.editors.has(sender)
     and tags_of(ledger, mail).any(tag => tag.is_decision())
