@@ -1,21 +1,27 @@
 # Notes
 
+## Open questions
+- Should an export be whole for `place` if a file that the ledger lists for the mail is empty in it? For now it's refused, since that file may have been stripped. But early releases listed files that were sent empty, and such a mail can only be dismissed or sent again.
+
 ## Rules that must always hold
 1. A manuscript only moves by a step that the table allows from its current state. No decision comes before review.
 2. Nothing leaves accepted or declined.
 3. Every version links to at most one earlier version of the same manuscript, and following the links never loops.
-4. Running over mail that was already seen changes nothing.
-5. No mail vanishes: each one is in a manuscript's history, or is listed with the reason that it couldn't be placed.
-6. Only an editor decides, only the author revises, and no author reviews their own manuscript.
+4. Running over mail that was already seen changes nothing, so it never repeats or undoes what was done by hand.
+5. No mail vanishes: each one is in a manuscript's history, or `unplaced --all` lists it with the reason that it couldn't be placed.
+6. Only an editor's mail decides, and never by hand. Only the author revises, or a mail that's placed by hand for them. No author reviews their own manuscript, whomever their mail is placed for.
 7. Every file that the ledger names is there, as it was sent, even after a crash.
 8. A decision only moves a manuscript if it's addressed to that manuscript's author, or is a fresh mail that names it before any colon.
-9. No new version or report is made by an empty file, or by an untagged mail's `winmail.dat` or `smime.p7m` alone.
+9. No new version or report is made by an empty file, or by an untagged mail's `winmail.dat` or `smime.p7m` alone, unless the editor places that wrapper by hand.
+10. No mail takes more than one step, or is placed by hand twice.
+11. A mail's number never changes, and only new mail gets one.
+12. Each `place` or `dismiss` happens completely, files included, or not at all, even in a crash.
 
 ## Other rules
 - The ledger gives out manuscript numbers, in order of arrival. The editor tells the author.
 - Either the editor's `[review]` or the first report starts a review. So a decision is allowed once reviewers have been invited, even if none has reported, and a manuscript can't be declined while it's only received.
 - A revision leads back to in review, so the editor can decide at once or invite reviewers again. It replaces the latest version of its thread's manuscript, even if it answers an old mail or its file name has another number.
-- A rejected mail isn't tried again when its turn comes. It has to be sent again.
+- A rejected mail isn't tried again when its turn comes. It has to be sent again or, unless it's a decision, placed by hand.
 - The From line is taken at its word. The mail server has to keep out mail that forges the editor's address.
 - An import takes mail in the order of the times on the mbox separator lines, or of the Date header where there's none. Ties keep the export's order, and a reply follows the first whole mail with the Message-ID that it answers. A reply that's dated before an editor's mail in its thread is taken just after that mail. Dates are shown in UTC.
 - Two copies are the same mail if their Message-ID, sender, date, subject and attachment names agree. With a Message-ID the contents don't count, since exports may encode them differently. With none, the thread, recipients and body count too. A mail has the recipients of all its copies in the import that first has it.
@@ -30,13 +36,20 @@
 - A mail with several tags is unplaced. So is an editor's untagged mail with a new word in brackets, which may be a mistyped decision.
 - A number in a mail is `MS` and four digits or more, with an optional `-`, `_` or space between. A mail that leads to two manuscripts is unplaced, unless it's a new submission. A number that a reply's subject only quotes doesn't count. If the answered mail isn't in the ledger and the thread leads nowhere, the subject's numbers count as in a fresh mail, except that one after the first colon never carries an editor's decision.
 - A `[submission]` that leads to its sender's own open manuscript is a revision, or is unplaced if it has a second number too. If that manuscript is accepted or declined, it's a new one.
-- An editor can't submit. An author who becomes an editor stays only the author of their own manuscript.
+- An editor can't submit, though their mail can be placed as someone else's submission. An author who becomes an editor stays only the author of their own manuscript.
 - Anyone but the author and the editors may send a tagged report, invited or not, since reviewers may write from another address. A stranger's report starts the review too. A report counts toward the latest version.
-- A manuscript in review waits on each reviewer who was invited to its latest version, until a report comes from that address. When no report is owed, it waits on the editor, or on unnamed reviewers if its last step was an invitation that showed none.
+- A manuscript in review waits on each reviewer who was invited to its latest version, until a report comes from that address or is placed for it. When no report is owed, it waits on the editor, or on unnamed reviewers if its last step was an invitation that showed none.
 - A new `[review]` makes a reviewer who has reported owe another report, so a reminder should go only to those who are late. An invitation can't be withdrawn, so `waiting` lists a reviewer who declined until the decision.
 - Empty files, signatures, PGP keys, address cards, calendar entries, other versions of the body and images in an HTML body aren't attachments. A mail that's nothing but an empty file, with no other part, counts as cut short.
 - The author's or an invited reviewer's untagged mail is unplaced under its manuscript, whatever the state, if it has only files named `winmail.dat` or `smime.p7m`, in capitals or not. With a tag, or beside another attachment, those count and are filed.
 - Any other attachment from the author is their revision once one is asked for, even an image with no Content-ID. If it wasn't the revision, the real one is then rejected.
 - An automatic reply is a read receipt, or a mail that's marked `Auto-Submitted: auto-replied`. One that's marked `auto-generated` isn't, since an editor's mail from a help desk can have that mark.
-- Attachments are filed only for a mail that took a step, each with a number in front of its name and with unsafe characters replaced.
-- Changing the editors affects only new mail.
+- Attachments are filed only for a mail that took a step or was placed by hand, each with a number in front of its name and with unsafe characters replaced.
+- Changing the editors affects only new mail, and mail that's placed by hand afterward.
+- A mail with no clear sender needs `--for` in every role, even as correspondence.
+- An invitation that's placed by hand invites the recipients that the ledger saved, apart from the present editors and the author.
+- `place` files the first whole copy in the export, and doesn't open the export for a mail without attachments. If an early release took a logo or the like for an attachment, that's left out now.
+- A later reply goes by the nearest mail in its thread that's in the ledger. If that one led to no manuscript, and a mail further up has been placed by hand since, the reply follows the nearest such mail.
+- Placing a mail by hand doesn't clear a Message-ID that different mails share. Among copies with the same sender and subject, replies follow the first that took a step or was placed by hand.
+- If a crash stops `place` after it has filed the attachments, they stay, unnamed by the ledger, until the next command that changes the ledger removes them.
+- Mail that's dismissed already isn't listed, so dismissing it again is refused.
