@@ -12,7 +12,7 @@ import ./saving
 // A failure in words for the user.
 pub data Trouble { message: Text }
 
-pub data Imported { new: List<Entry>, seen_before: Int, unsent: Int }
+pub data Imported { ledger: Ledger, new: List<Entry>, seen_before: Int, unsent: Int }
 
 fn ledger_file(folder: Path) -> Path { "{folder}/ledger.json" }
 
@@ -92,7 +92,7 @@ pub fn import_mail(folder: Path, exports: [Path]) -> Imported {
   file_attachments(new, incoming, folder)
   io.remove_tree(incoming)
   if not new.is_empty() { save(folder, ledger) }
-  Imported { new, seen_before: found.seen_before, unsent: found.unsent }
+  Imported { ledger, new, seen_before: found.seen_before, unsent: found.unsent }
 }
 
 data Found { new: Map<Fingerprint, Mail> = Map(), seen_before: Int = 0, unsent: Int = 0 }

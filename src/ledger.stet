@@ -12,6 +12,9 @@ import ./roles { Problem }
 import ./steps { State, Step, next_state }
 import ./subjects { front, numbers_in }
 
+// Mail is numbered from 1, in the order that the ledger took it.
+pub type MailNumber = Int where it >= 1
+
 pub type Outcome =
   | submitted(Number)
   | applied(Number, Step)
@@ -44,7 +47,7 @@ pub type Ledger {
   pub readonly entries: List<Entry> = [],
   pub readonly manuscripts: Manuscripts = Manuscripts(),
 
-  // These are indexes of `entries`.
+  // These are indexes of `entries`. A mail's number comes from its place in `seen`.
   seen: Set<Fingerprint> = Set(),
   by_message_id: Map<Text, Size> = Map(),
   uses_of_id: Map<Text, List<Size>> = Map(),
@@ -153,6 +156,12 @@ pub fn Ledger.new(take editors: List<Address>) -> Ledger { Ledger { editors } }
 pub fn Ledger.set_editors(edit self, take editors: List<Address>) { @editors = editors }
 
 pub fn Ledger.has_seen(self, mail: Mail) -> Bool { @seen.has(mail.fingerprint) }
+
+pub fn Ledger.number_of(self, mail: Mail) -> MailNumber {
+  require @has_seen(mail)
+
+  (@seen.position(mail.fingerprint) else panic("mail that was seen has a position")) + 1
+}
 
 pub fn Ledger.entry_with_id(self, message_id: Str) -> read Entry? {
   @entries[try @by_message_id.get(message_id)]

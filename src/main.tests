@@ -39,10 +39,10 @@ fn mixed_morning() -> List<Text> {
 test "an import says what came of each new mail" with scenarios {
   with_inbox(mixed_morning(), () => {
     expect output_of("import inbox") == """
-      DATE        FROM             MANUSCRIPT  SUBJECT             RESULT
-      2027-01-01  ann@example.org  MS-0001     [submission] Tides  submission
-      2027-01-02  ed@example.org   MS-0001     [accept]            rejected: no decision to accept in the state "received"
-      2027-01-03  eve@example.org  -           Pens \u{fffd}[2J           unplaced: it isn't tagged [submission], and leads to no manuscript
+      MAIL  DATE        FROM             MANUSCRIPT  SUBJECT             RESULT
+      1     2027-01-01  ann@example.org  MS-0001     [submission] Tides  submission
+      2     2027-01-02  ed@example.org   MS-0001     [accept]            rejected: no decision to accept in the state "received"
+      3     2027-01-03  eve@example.org  -           Pens \u{fffd}[2J           unplaced: it isn't tagged [submission], and leads to no manuscript
 
       1 placed, 1 rejected, 1 unplaced, 0 seen before, 1 skipped as unsent
 
@@ -61,6 +61,15 @@ test "importing the same mail again changes nothing" with scenarios {
     )
     expect output_of("import again") == "0 placed, 0 rejected, 0 unplaced, 6 seen before\n"
     expect saved() == before
+  })
+}
+
+test "only new mail gets a number, and it's the next one even if the mail is older" with scenarios {
+  with_inbox(whole_story().first_items(2).reversed(), () => {
+    _ = output_of("import inbox")
+    write_file("next", whole_story()[1] + message("old", "eve", "Pens", day: 1))
+    expect output_of("import next inbox").lines()[1].starts_with("3     2027-01-01  eve")
+    expect output_of("history 1").contains("\n2     2027-01-02  ed")
   })
 }
 
@@ -259,8 +268,8 @@ test "mail with no date, sender or file name is still shown and filed" with scen
     expect filed() == [("MS-0001/undated-submission/1-attachment", "High water\n")]
     expect named_files(1) == ["High water\n"]
     expect output_of("unplaced") == """
-      DATE  FROM  MANUSCRIPT  SUBJECT  RESULT
-      -     -     -           Who?     unplaced: it doesn't have one clear sender
+      MAIL  DATE  FROM  MANUSCRIPT  SUBJECT  RESULT
+      2     -     -     -           Who?     unplaced: it doesn't have one clear sender
 
       """
   })
@@ -292,15 +301,15 @@ test "a history has every mail, how the versions chain, and where the files are"
       Author   ann@example.org
       State    accepted
 
-      DATE        FROM             SUBJECT                           RESULT
-      2027-01-01  ann@example.org  [submission] Tides                submission: version 1
-      2027-01-02  ed@example.org   [review] Fwd: [submission] Tides  invitation to review
-      2027-01-03  rae@example.org  Re: [review] Tides                report
-      2027-01-04  ed@example.org   [revise] Re: [submission] Tides   decision to revise
-      2027-01-05  ann@example.org  Re: [revise] Tides                revision: version 2, replaces version 1
-      2027-01-06  ed@example.org   [accept] Re: [revise] Tides       decision to accept
-      2027-01-07  ann@example.org  Thanks                            correspondence
-      2027-01-08  rob@example.org  [report]                          rejected: no report in the state "accepted"
+      MAIL  DATE        FROM             SUBJECT                           RESULT
+      1     2027-01-01  ann@example.org  [submission] Tides                submission: version 1
+      2     2027-01-02  ed@example.org   [review] Fwd: [submission] Tides  invitation to review
+      3     2027-01-03  rae@example.org  Re: [review] Tides                report
+      4     2027-01-04  ed@example.org   [revise] Re: [submission] Tides   decision to revise
+      5     2027-01-05  ann@example.org  Re: [revise] Tides                revision: version 2, replaces version 1
+      6     2027-01-06  ed@example.org   [accept] Re: [revise] Tides       decision to accept
+      7     2027-01-07  ann@example.org  Thanks                            correspondence
+      8     2027-01-08  rob@example.org  [report]                          rejected: no report in the state "accepted"
 
 
       """
@@ -316,9 +325,9 @@ test "unplaced lists what was rejected and what had no place" with scenarios {
     expect output_of("unplaced") == "Every mail was placed.\n"
     _ = output_of("import inbox")
     expect output_of("unplaced") == """
-      DATE        FROM             MANUSCRIPT  SUBJECT    RESULT
-      2027-01-02  ed@example.org   MS-0001     [accept]   rejected: no decision to accept in the state "received"
-      2027-01-03  eve@example.org  -           Pens \u{fffd}[2J  unplaced: it isn't tagged [submission], and leads to no manuscript
+      MAIL  DATE        FROM             MANUSCRIPT  SUBJECT    RESULT
+      2     2027-01-02  ed@example.org   MS-0001     [accept]   rejected: no decision to accept in the state "received"
+      3     2027-01-03  eve@example.org  -           Pens \u{fffd}[2J  unplaced: it isn't tagged [submission], and leads to no manuscript
 
       """
   })
@@ -380,7 +389,7 @@ fn expect_import(file: Str, cases: [(Text, Text, Text)], summary: Str) {
   lines = output_of("import {file}").lines().map(line => "{line}")
   expect lines.size == cases.size + 3 and lines[lines.size - 1] == "{summary}, 0 seen before"
   for at, (_, manuscript, result) in cases {
-    expect lines[at + 1].words().get(2) == manuscript and lines[at + 1].ends_with("  {result}")
+    expect lines[at + 1].words().get(3) == manuscript and lines[at + 1].ends_with("  {result}")
   }
 }
 

@@ -52,6 +52,11 @@ test "mail that was saved under older rules keeps its outcome and files, and cou
     == ["1-empty.pdf", "2-winmail.dat"]
 }
 
+test "the mail in a ledger that an earlier release saved is numbered in its order" {
+  ledger = decode(second_version)
+  expect ledger.entries.map(entry => Int(ledger.number_of(entry.mail))) == [1, 2, 3, 4, 5]
+}
+
 test "who was invited is saved, whoever edits now" {
   var saved = sample()
   saved.set_editors([address("rae")])

@@ -13,7 +13,7 @@ pub fn imported(result: Imported) -> Text {
   rejected = result.new.count(entry => entry.outcome is :rejected(_, _, _))
   unplaced = result.new.count(entry => entry.outcome is :unplaced(_, _))
   placed = result.new.size - rejected - unplaced
-  var text = if result.new.is_empty() { "" } else { mail_table(result.new) + "\n" }
+  var text = if result.new.is_empty() { "" } else { mail_table(result.ledger, result.new) + "\n" }
   text.add("{placed} placed, {rejected} rejected, {unplaced} unplaced, ")
   text.add("{result.seen_before} seen before")
   if result.unsent > 0 { text.add(", {result.unsent} skipped as unsent") }
@@ -60,7 +60,7 @@ fn title(ledger: Ledger, number: Number) -> Text {
 
 pub fn unplaced(ledger: Ledger) -> Text {
   entries = ledger.unplaced()
-  if entries.is_empty() { "Every mail was placed.\n" } else { mail_table(entries) }
+  if entries.is_empty() { "Every mail was placed.\n" } else { mail_table(ledger, entries) }
 }
 
 // `place` is the ledger's folder, as the user named it.
@@ -84,13 +84,14 @@ pub fn history(ledger: Ledger, number: Number, place: Str) -> Text {
       none => describe(entry.outcome)
     }
 
-    events.push([date(entry.mail), sender(entry.mail), entry.mail.subject, event])
+    mail = entry.mail
+    events.push(["{ledger.number_of(mail)}", date(mail), sender(mail), mail.subject, event])
     for path in filing.paths(entry) { files.push(["{place}/{path}"]) }
   }
 
   [
     summary,
-    table_of(["DATE", "FROM", "SUBJECT", "RESULT"], events),
+    table_of(["MAIL", "DATE", "FROM", "SUBJECT", "RESULT"], events),
     table_of(["FILES"], files),
   ].join("\n")
 }
@@ -100,8 +101,9 @@ fn describe_version(ledger: Ledger, version: Version) -> Text {
   "version {version.ordinal}, replaces version {ledger.manuscripts.versions.at(link).ordinal}"
 }
 
-fn mail_table(entries: [Entry]) -> Text {
+fn mail_table(ledger: Ledger, entries: [Entry]) -> Text {
   rows = entries.map(entry => row([
+    "{ledger.number_of(entry.mail)}",
     date(entry.mail),
     sender(entry.mail),
     if entry.outcome.manuscript() is some(number) { label(number) } else { "-" },
@@ -109,7 +111,7 @@ fn mail_table(entries: [Entry]) -> Text {
     describe(entry.outcome),
   ]))
 
-  table_of(["DATE", "FROM", "MANUSCRIPT", "SUBJECT", "RESULT"], rows)
+  table_of(["MAIL", "DATE", "FROM", "MANUSCRIPT", "SUBJECT", "RESULT"], rows)
 }
 
 fn describe(outcome: Outcome) -> Text {
