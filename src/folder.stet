@@ -5,7 +5,7 @@ import extra/mbox
 import ./address { Address }
 import ./arrival
 import ./filing
-import ./ledger { Entry, Ledger }
+import ./ledger { Entry, Ledger, MailNumber }
 import ./mail { Fingerprint, Mail }
 import ./saving
 
@@ -34,12 +34,28 @@ fn load_if_any(folder: Path) -> Ledger? {
 
 fn save(folder: Path, ledger: Ledger) { io.save(ledger_file(folder), saving.encode(ledger)) }
 
+fn lock(folder: Path) -> io.Lock {
+  io.lock("{folder}/") catch io.Error { reason: :missing, .. } { fail no_ledger(folder) }
+}
+
 // Starts a ledger if the folder has none.
 pub fn set_editors(folder: Path, editors: List<Address>) {
   io.make_folders(folder)
   _lock = io.lock("{folder}/")
   var ledger = load_if_any(folder) else Ledger([])
   ledger.set_editors(editors)
+  save(folder, ledger)
+}
+
+pub fn dismiss(folder: Path, numbers: [MailNumber]) {
+  _lock = lock(folder)
+  var ledger = load(folder)
+  ledger.dismiss(numbers) catch e {
+    fail Trouble {
+      message: "nothing was dismissed, since mail {e.number} isn't listed as unplaced",
+    }
+  }
+
   save(folder, ledger)
 }
 
@@ -66,7 +82,7 @@ pub fn import_mail(folder: Path, exports: [Path]) -> Imported {
       and filed == now.entries[was.entries.size..]
   }
 
-  _lock = io.lock("{folder}/") catch io.Error { reason: :missing, .. } { fail no_ledger(folder) }
+  _lock = lock(folder)
   var ledger = load(folder)
 
   // A mail's place isn't known until all of them have been read and sorted. Their attachments wait

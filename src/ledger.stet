@@ -29,6 +29,8 @@ pub fn Outcome.manuscript(self) -> Number? {
   }
 }
 
+pub fn Outcome.is_unplaced(self) -> Bool { self is :rejected(_, _, _) | :unplaced(_, _) }
+
 // `invited` has an invitation's recipients, without those who were editors when it was recorded.
 pub data Entry { mail: Mail, outcome: Outcome, invited: List<Address> = [] }
 
@@ -46,6 +48,7 @@ pub type Ledger {
   pub readonly editors: List<Address>,
   pub readonly entries: List<Entry> = [],
   pub readonly manuscripts: Manuscripts = Manuscripts(),
+  pub readonly dismissed: Set<Fingerprint>,
 
   // These are indexes of `entries`. A mail's number comes from its place in `seen`.
   seen: Set<Fingerprint> = Set(),
@@ -143,6 +146,11 @@ pub type Ledger {
   // No entry is ever changed or removed.
   claim every method { (old @entries).is_prefix_of(@entries) }
 
+  // Mail that was dismissed stays dismissed.
+  claim every method {
+    every fingerprint in old @dismissed { @dismissed.has(fingerprint) }
+  }
+
   // No manuscript is lost, and nothing leaves accepted or declined.
   claim every method {
     @manuscripts.all.size >= (old @manuscripts).all.size
@@ -151,7 +159,9 @@ pub type Ledger {
       }
   }
 
-pub fn Ledger.new(take editors: List<Address>) -> Ledger { Ledger { editors } }
+pub fn Ledger.new(take editors: List<Address>, dismissed: [Fingerprint] = []) -> Ledger {
+  Ledger { editors, dismissed: Set.of(dismissed) }
+}
 
 pub fn Ledger.set_editors(edit self, take editors: List<Address>) { @editors = editors }
 
@@ -162,6 +172,9 @@ pub fn Ledger.number_of(self, mail: Mail) -> MailNumber {
 
   (@seen.position(mail.fingerprint) else panic("mail that was seen has a position")) + 1
 }
+
+// Returns what has come of the mail with this number.
+pub fn Ledger.entry_numbered(self, number: MailNumber) -> read Entry? { @entries.get(number - 1) }
 
 pub fn Ledger.entry_with_id(self, message_id: Str) -> read Entry? {
   @entries[try @by_message_id.get(message_id)]
@@ -194,7 +207,8 @@ pub fn Ledger.history(self, number: Number) -> [Size] {
   @histories.get(number) else panic("a manuscript's history begins with its submission")
 }
 
-// Returns the mail that was rejected as out of order, and the mail that had no place at all.
+// Returns the mail that was rejected as out of order, and the mail that had no place at all,
+// even if it has been dismissed.
 pub fn Ledger.unplaced(self) -> List<Entry> {
   claim every entry in result {
     @entries.has(entry) and entry.outcome is not :submitted(_) | :applied(_, _) | :noted(_)
@@ -204,7 +218,23 @@ pub fn Ledger.unplaced(self) -> List<Entry> {
     if entry.outcome is :rejected(_, _, _) | :unplaced(_, _) { result.has(entry) }
   }
 
-  @entries.filter(entry => entry.outcome is :rejected(_, _, _) | :unplaced(_, _))
+  @entries.filter(entry => entry.outcome.is_unplaced())
+}
+
+pub fn Ledger.is_dismissed(self, mail: Mail) -> Bool { @dismissed.has(mail.fingerprint) }
+
+pub data NotListed { number: MailNumber }
+
+// Takes all of this mail off the list of unplaced mail, or none of it if any isn't on that list.
+pub fn Ledger.dismiss(edit self, numbers: [MailNumber]) {
+  var chosen = List<Fingerprint>()
+  for number in numbers {
+    entry = @entry_numbered(number) else fail NotListed { number }
+    if not entry.outcome.is_unplaced() or @is_dismissed(entry.mail) { fail NotListed { number } }
+    chosen.push(entry.mail.fingerprint)
+  }
+
+  @dismissed.extend(chosen)
 }
 
 // No mail vanishes: one that was seen is in a manuscript's history, or is listed with its reason.

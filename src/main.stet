@@ -5,6 +5,7 @@ import system
 import extra/mbox
 import ./address { Address }
 import ./folder
+import ./ledger { MailNumber }
 import ./manuscripts
 import ./views
 
@@ -19,10 +20,16 @@ type Command =
   | import(mbox: Exports)        // record the new mail in these mbox files
   | waiting                      // list what is waiting on whom
   | history(manuscript: Text)    // show one manuscript's mail, versions and files
-  | unplaced                     // list the mail that was rejected or couldn't be placed
+  | unplaced(Listing)            // list the mail that was rejected or couldn't be placed
+  | dismiss(mail: MailNumbers)   // take this mail off that list
 
 type Addresses = List<Text> where it.size > 0
 type Exports = List<cli.File> where it.size > 0
+type MailNumbers = List<MailNumber> where it.size > 0
+
+data Listing {
+  all: Bool,  // list dismissed mail too
+}
 
 Options is cli.Cli { folder as "--folder DIR", command as "COMMAND" }
 
@@ -39,7 +46,12 @@ fn run(place: Path, command: Command) -> Text {
     :import(exports) => views.imported(folder.import_mail(place, exports.map(file => file.path())))
     :waiting => views.waiting_list(folder.load(place))
     :history(name) => history(place, name)
-    :unplaced => views.unplaced(folder.load(place))
+    :unplaced(listing) => views.unplaced(folder.load(place), listing.all)
+    :dismiss(given) => {
+      numbers = Set.of(given).keys()
+      folder.dismiss(place, numbers)
+      "Dismissed: {numbers.map(number => "{number}").join(", ")}\n"
+    }
   }
 }
 

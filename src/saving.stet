@@ -1,10 +1,12 @@
-// The ledger as JSON. Only the editors and the entries are saved, since the rest follows from them.
+// The ledger as JSON. Only the editors, the entries and the dismissals are saved, since the rest
+// follows from them.
 import json { Json }
 import ./address { Address }
 import ./ledger { Entry, Ledger, invitees }
+import ./mail { Fingerprint }
 import ./reading { each_follows }
 
-data Saved { editors: List<Address>, entries: List<Entry> }
+data Saved { editors: List<Address>, entries: List<Entry>, dismissed: List<Fingerprint> = [] }
 
 Saved is Json {
   is_saved = true
@@ -27,19 +29,20 @@ SavedV1 is Json
 pub data Unreadable { reason: Text }
 
 pub fn encode(ledger: Ledger) -> Text {
-  json.encode(Saved { editors: ledger.editors, entries: ledger.entries }) + "\n"
+  dismissed = ledger.dismissed.keys()
+  json.encode(Saved { editors: ledger.editors, entries: ledger.entries, dismissed }) + "\n"
 }
 
 pub fn decode(bytes: [u8]) -> Ledger {
   saved = json.decode_saved<Saved>(bytes) catch e { fail Unreadable { reason: "{e}" } }
-  rebuild(saved.editors, saved.entries)
+  rebuild(saved.editors, saved.entries, saved.dismissed)
 }
 
-fn rebuild(editors: [Address], entries: [Entry]) -> Ledger {
+fn rebuild(editors: [Address], entries: [Entry], dismissed: [Fingerprint]) -> Ledger {
   claim succeeds == each_follows(entries)
   claim if succeeds { result.editors == editors and result.entries == entries }
 
-  var ledger = Ledger(editors)
+  var ledger = Ledger(editors, dismissed)
   for position, entry in entries {
     invariant ledger.editors == editors and ledger.entries == entries[..position]
 

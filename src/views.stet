@@ -58,9 +58,15 @@ fn title(ledger: Ledger, number: Number) -> Text {
   subjects.title(ledger.entries[ledger.history(number)[0]].mail.subject)
 }
 
-pub fn unplaced(ledger: Ledger) -> Text {
-  entries = ledger.unplaced()
-  if entries.is_empty() { "Every mail was placed.\n" } else { mail_table(ledger, entries) }
+pub fn unplaced(ledger: Ledger, with_dismissed: Bool) -> Text {
+  var entries = ledger.unplaced()
+  if entries.is_empty() { return "Every mail was placed.\n" }
+  entries.retain(entry => with_dismissed or not ledger.is_dismissed(entry.mail))
+  if entries.is_empty() {
+    "Every mail was placed or dismissed.\n"
+  } else {
+    mail_table(ledger, entries)
+  }
 }
 
 // `place` is the ledger's folder, as the user named it.
@@ -108,7 +114,7 @@ fn mail_table(ledger: Ledger, entries: [Entry]) -> Text {
     sender(entry.mail),
     if entry.outcome.manuscript() is some(number) { label(number) } else { "-" },
     entry.mail.subject,
-    describe(entry.outcome),
+    describe(entry.outcome) + if ledger.is_dismissed(entry.mail) { " (dismissed)" } else { "" },
   ]))
 
   table_of(["MAIL", "DATE", "FROM", "MANUSCRIPT", "SUBJECT", "RESULT"], rows)
