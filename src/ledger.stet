@@ -1,6 +1,7 @@
 // The ledger: every mail that has been seen, what came of it, and the manuscripts that resulted.
 import idmap { Id }
 import ./address { Address }
+import ./by_hand { Refusal, Request }
 import ./mail { Fingerprint, Heading, Mail }
 import ./manuscripts { Manuscripts, Number, Version }
 import ./placing { Placement, place }
@@ -32,12 +33,29 @@ pub fn Outcome.manuscript(self) -> Number? {
 pub fn Outcome.is_unplaced(self) -> Bool { self is :rejected(_, _, _) | :unplaced(_, _) }
 
 // `invited` has an invitation's recipients, without those who were editors when it was recorded.
-pub data Entry { mail: Mail, outcome: Outcome, invited: List<Address> = [] }
+// A mail that's placed by hand gets a second entry, whose `placed_for` is whom it counts as sent
+// by.
+pub data Entry {
+  mail: Mail,
+  outcome: Outcome,
+  invited: List<Address> = [],
+  placed_for: Address? = none,
+}
+
+pub fn Entry.is_by_hand(self) -> Bool { @placed_for is not none }
+
+// Returns whom the mail counts as sent by.
+pub fn Entry.sender(self) -> Address? { @placed_for else @mail.sender }
+
+// Returns true if the mail took a step or was placed by hand, after which it can't be placed again.
+pub fn Entry.is_settled(self) -> Bool {
+  @is_by_hand() or @outcome is :submitted(_) | :applied(_, _)
+}
 
 // Returns what the mail asked for, or none for a submission from nobody.
 fn Entry.placement(self) -> Placement? {
   match @outcome {
-    :submitted(_) => :submission(try @mail.sender)
+    :submitted(_) => :submission(try @sender())
     :applied(number, step) | :rejected(number, step, _) => :step(number, step)
     :noted(number) => :note(number)
     :unplaced(number, problem) => :nowhere(number, problem)
@@ -50,8 +68,9 @@ pub type Ledger {
   pub readonly manuscripts: Manuscripts = Manuscripts(),
   pub readonly dismissed: Set<Fingerprint>,
 
-  // These are indexes of `entries`. A mail's number comes from its place in `seen`.
-  seen: Set<Fingerprint> = Set(),
+  // These are indexes of `entries`. `seen` has each mail's latest entry, in the order of the mail's
+  // numbers.
+  seen: Map<Fingerprint, Size> = Map(),
   by_message_id: Map<Text, Size> = Map(),
   uses_of_id: Map<Text, List<Size>> = Map(),
   first_headings: Map<Text, Heading> = Map(),
@@ -60,8 +79,8 @@ pub type Ledger {
 }
   // A mail counts as seen exactly if it has an entry.
   claim every entry in @entries { @seen.has(entry.mail.fingerprint) }
-  claim every fingerprint in @seen {
-    any entry in @entries { entry.mail.fingerprint == fingerprint }
+  claim every fingerprint, at in @seen {
+    at < @entries.size and @entries[at].mail.fingerprint == fingerprint
   }
 
   // A Message-ID belongs to the first whole mail that had it, so no later one can take over a
@@ -112,8 +131,8 @@ pub type Ledger {
   // invitations, reports or decisions.
   claim every entry in @entries {
     match entry.outcome {
-      :submitted(number) => entry.mail.sender == @manuscripts.all[number - 1].author
-      :applied(number, step) | :rejected(number, step, _) => entry.mail.sender is some(sender)
+      :submitted(number) => entry.sender() == @manuscripts.all[number - 1].author
+      :applied(number, step) | :rejected(number, step, _) => entry.sender() is some(sender)
         and (step == :revision) == (sender == @manuscripts.all[number - 1].author)
       :noted(_) | :unplaced(_, _) => true
     }
@@ -173,8 +192,11 @@ pub fn Ledger.number_of(self, mail: Mail) -> MailNumber {
   (@seen.position(mail.fingerprint) else panic("mail that was seen has a position")) + 1
 }
 
-// Returns what has come of the mail with this number.
-pub fn Ledger.entry_numbered(self, number: MailNumber) -> read Entry? { @entries.get(number - 1) }
+// Returns the latest entry of the mail with this number.
+pub fn Ledger.entry_numbered(self, number: MailNumber) -> read Entry? {
+  if number > @seen.size { return none }
+  @entries[@seen.value_at(number - 1)]
+}
 
 pub fn Ledger.entry_with_id(self, message_id: Str) -> read Entry? {
   @entries[try @by_message_id.get(message_id)]
@@ -208,7 +230,7 @@ pub fn Ledger.history(self, number: Number) -> [Size] {
 }
 
 // Returns the mail that was rejected as out of order, and the mail that had no place at all,
-// even if it has been dismissed.
+// even if it has been dismissed, but not if it has been placed by hand since.
 pub fn Ledger.unplaced(self) -> List<Entry> {
   claim every entry in result {
     @entries.has(entry) and entry.outcome is not :submitted(_) | :applied(_, _) | :noted(_)
@@ -218,7 +240,7 @@ pub fn Ledger.unplaced(self) -> List<Entry> {
     if entry.outcome is :rejected(_, _, _) | :unplaced(_, _) { result.has(entry) }
   }
 
-  @entries.filter(entry => entry.outcome.is_unplaced())
+  @seen.values().filter(at => @entries[at].outcome.is_unplaced()).map(at => @entries[at])
 }
 
 pub fn Ledger.is_dismissed(self, mail: Mail) -> Bool { @dismissed.has(mail.fingerprint) }
@@ -288,7 +310,7 @@ pub fn Ledger.record_all(edit self, mails: [Mail]) {
     // The prover only finds these by a long search.
     invariant every each in mails[..at] { @has_seen(each) }
     invariant (old @entries).is_prefix_of(@entries)
-    invariant every fingerprint in old @seen { @seen.has(fingerprint) }
+    invariant every fingerprint, _ in old @seen { @seen.has(fingerprint) }
 
     @record(next)
   }
@@ -298,7 +320,7 @@ pub fn Ledger.record_all(edit self, mails: [Mail]) {
 pub fn Ledger.record(edit self, mail: Mail) {
   // A new mail gets one entry, and a mail that was seen changes nothing.
   claim @has_seen(mail)
-  claim every fingerprint in old @seen { @seen.has(fingerprint) }
+  claim every fingerprint, _ in old @seen { @seen.has(fingerprint) }
   claim if (old self).has_seen(mail) {
     identical(self, old self)
   } else {
@@ -359,9 +381,20 @@ pub fn Ledger.record(edit self, mail: Mail) {
 
   if @has_seen(mail) { return }
   placement = place(self, mail)
-  invited = if placement is :step(_, :invitation) { invitees(mail, @editors) } else { [] }
+  @add(mail, placement, @invited_by(mail, placement), none)
+}
 
-  @add(mail, placement, invited)
+// Places a mail as the editor asks, with the attachments that were read for it.
+pub fn Ledger.place_by_hand(edit self, request: Request, attachments: [Text]) {
+  (placement, sender) = by_hand.check(self, request)
+  if request.role.needs_attachment and attachments.is_empty() { fail Refusal.no_attachment }
+  earlier = @entry_numbered(request.mail) else panic("a mail that passed the check is there")
+  mail = Mail { ..earlier.mail, attachments }
+  @add(mail, placement, @invited_by(mail, placement), sender)
+}
+
+fn Ledger.invited_by(self, mail: Mail, placement: Placement) -> List<Address> {
+  if placement is :step(_, :invitation) { invitees(mail, @editors) } else { [] }
 }
 
 // Editors copy their invitations to the inbox, which doesn't make it a reviewer.
@@ -406,7 +439,7 @@ pub fn Ledger.restore(edit self, entry: Entry) -> Bool {
   if @has_seen(entry.mail) { return false }
   if placement.manuscript() is some(number) and not @manuscripts.has(number) { return false }
   if not @fits_author(placement, entry.mail.sender) { return false }
-  @add(entry.mail, placement, entry.invited)
+  @add(entry.mail, placement, entry.invited, entry.placed_for)
   @entries[@entries.size - 1].outcome == entry.outcome
 }
 
@@ -420,11 +453,17 @@ fn Ledger.fits_author(self, placement: Placement, sender: Address?) -> Bool {
   }
 }
 
-fn Ledger.add(edit self, mail: Mail, placement: Placement, invited: [Address]) {
+fn Ledger.add(
+  edit self,
+  mail: Mail,
+  placement: Placement,
+  invited: [Address],
+  placed_for: Address?,
+) {
   proved require if placement.manuscript() is some(number) { @manuscripts.has(number) }
   proved require @fits_author(placement, mail.sender) and not @has_seen(mail)
   claim @editors == old @editors and @has_seen(mail)
-  claim every fingerprint in old @seen { @seen.has(fingerprint) }
+  claim every fingerprint, _ in old @seen { @seen.has(fingerprint) }
   claim @entries.last() is some(entry)
     and @entries == old @entries + [entry]
     and entry.mail == mail
@@ -463,6 +502,6 @@ fn Ledger.add(edit self, mail: Mail, placement: Placement, invited: [Address]) {
     if @first_headings.get_or_insert(id, heading) != heading { @shared_ids.add(id) }
   }
 
-  @seen.add(mail.fingerprint)
-  @entries.push(Entry { mail, outcome, invited })
+  @seen[mail.fingerprint] = position
+  @entries.push(Entry { mail, outcome, invited, placed_for })
 }

@@ -1,7 +1,8 @@
 // Mail for the tests. People go by a short name, so "ann" is ann@example.org, and "ed" edits.
 import extra/mbox
 import ./address { Address }
-import ./ledger { Ledger }
+import ./by_hand { Request, Role }
+import ./ledger { Ledger, MailNumber }
 import ./mail { Mail }
 
 pub fn address(name: Str) -> Address {
@@ -40,6 +41,19 @@ pub fn ledger_of(messages: [Text]) -> Ledger {
   var ledger = Ledger([address("ed")])
   ledger.record_all(mails(messages))
   ledger
+}
+
+// Places a mail by hand in MS-0001, or as a submission, and for `sender` if there's one.
+pub fn place(edit ledger: Ledger, number: MailNumber, role: Role, sender: Str = "") {
+  request = Request {
+    mail: number,
+    role,
+    manuscript: if role == :submission { none } else { 1 },
+    placed_for: if sender == "" { none } else { address(sender) },
+  }
+
+  attachments: List<Text> = ledger.entry_numbered(number)?.mail.attachments else []
+  ledger.place_by_hand(request, attachments)
 }
 
 // Ann's MS-0001, from its submission to its acceptance.

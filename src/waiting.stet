@@ -67,7 +67,7 @@ spec fn is_pending(entries: [Entry], number: Int, start: Int, reviewer: Address,
     return true
   }
 
-  if entry.outcome is :applied(own, :report) and own == number and entry.mail.sender == reviewer {
+  if entry.outcome is :applied(own, :report) and own == number and entry.sender() == reviewer {
     return false
   }
 
@@ -157,7 +157,7 @@ fn Round.add(edit self, entry: Entry, position: Size, author: Address) {
     @owing.has(reviewer) == match entry.outcome {
       :applied(_, :invitation) =>
         (old @owing).has(reviewer) or (reviewer != author and entry.invited.has(reviewer))
-      :applied(_, :report) => (old @owing).has(reviewer) and entry.mail.sender != reviewer
+      :applied(_, :report) => (old @owing).has(reviewer) and entry.sender() != reviewer
       else => (old @owing).has(reviewer)
     }
   }
@@ -170,7 +170,7 @@ fn Round.add(edit self, entry: Entry, position: Size, author: Address) {
     }
   } else if step == :report {
     @reports += 1
-    @owing.retain((reviewer, _) => entry.mail.sender != reviewer)
+    @owing.retain((reviewer, _) => entry.sender() != reviewer)
   }
 }
 

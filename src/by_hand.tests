@@ -1,0 +1,125 @@
+import ./ledger { Outcome }
+import ./samples { address, ledger_of, mails, message, place, whole_story }
+import ./waiting
+
+// How many mails of Ann's story lead to each state.
+const received = 1
+const in_review = 3
+const to_revise = 4
+const accepted = 6
+
+// Returns a ledger with the first `count` mails of the story, and then this one.
+fn ledger_with(count: Size, last: Text) -> Ledger {
+  ledger_of(whole_story().first_items(count) + [last])
+}
+
+fn stray(from: Str) -> Text {
+  message("x", from, "Hello", files: ["winmail.dat"], to: ["sam", "ed"])
+}
+
+// Returns what comes of placing `last`, after the first `count` mails of the story.
+fn outcome_of(count: Size, last: Text, role: Role, sender: Str = "") -> Outcome {
+  var ledger = ledger_with(count, last)
+  before = ledger.entries
+  place(edit ledger, count + 1, role, sender) catch e {
+    expect ledger.entries == before
+    fail e
+  }
+
+  expect ledger.entries.size == count + 2 and ledger.entries[..count + 1] == before
+  ledger.entries[count + 1].outcome
+}
+
+test "each role is for certain people, whether they sent the mail or it's placed for them" {
+  cases: List<(Role, Size, Text, Outcome)> = [
+    (:submission, received, "ann rob eve", :submitted(2)),
+    (:revision, to_revise, "ann", :applied(1, :revision)),
+    (:report, in_review, "rob eve", :applied(1, :report)),
+    (:invitation, in_review, "ed", :applied(1, :invitation)),
+    (:correspondence, accepted, "ann rob eve ed", :noted(1)),
+  ]
+
+  (role, count, allowed, expected) = each(cases)
+  person = each("ann", "rob", "eve", "ed")
+  (last, sender) = each((stray(person), ""), (stray("cy"), person))
+  if allowed.words().has(person) {
+    expect outcome_of(count, last, role, sender) == expected
+  } else {
+    expect outcome_of(count, last, role, sender) fails :wrong_sender(_, _) | :own_manuscript
+  }
+}
+
+test "the author's own mail is never a report or an invitation, even if they're an editor" {
+  var ledger = ledger_with(in_review, stray("ann"))
+  if each(true, false) { ledger.set_editors([address("ed"), address("ann")]) }
+  role = each(Role.report, Role.invitation)
+  expect place(edit ledger, 4, role, each("", "rob", "ed")) fails :own_manuscript
+}
+
+test "an author who has become an editor can still revise" {
+  var ledger = ledger_with(to_revise, stray("cy"))
+  ledger.set_editors([address("ann")])
+  place(edit ledger, 5, :revision, "ann")
+  expect ledger.manuscripts.chain(1).map(version => version.mail) == [5, 0]
+}
+
+test "a step by hand obeys the table, from the manuscript's present state" {
+  expect outcome_of(in_review, stray("ann"), :revision) fails :out_of_order(:revision, :in_review)
+  expect outcome_of(to_revise, stray("rob"), :report) fails :out_of_order(:report, :revise)
+  expect outcome_of(accepted, stray("ed"), :invitation) fails :out_of_order(:invitation, :accepted)
+
+  var ledger = ledger_with(in_review, message("x", "ann", "Early", re: "s1", files: ["a.pdf"]))
+  ledger.record_all(mails([whole_story()[3]]))
+  place(edit ledger, 4, :revision)
+  expect ledger.manuscripts.at(1).state == :in_review and ledger.unplaced() == []
+}
+
+test "mail that's damaged, automatic, from nobody or without its attachment is refused" {
+  away = stray("bo").replace("From:", "Auto-Submitted: auto-replied\nFrom:")
+  nobody = stray("bo").replace("From:", "Sender:")
+  role = each(Role.submission, Role.correspondence)
+  expect outcome_of(received, stray("bo").replace("--b--", ""), role) fails :damaged
+  expect outcome_of(received, away, role, "cy") fails :auto_reply
+  expect outcome_of(received, nobody, role) fails :no_sender
+  expect outcome_of(received, nobody, :submission, "bo") == :submitted(2)
+
+  bare = message("x", "ann", "Hello")
+  expect outcome_of(to_revise, bare, each(Role.submission, Role.revision)) fails :no_attachment
+}
+
+test "no mail takes a second step, or is placed twice, even if it's imported again" {
+  var ledger = ledger_with(in_review, stray("rob"))
+  role = each(Role.submission, Role.report, Role.correspondence)
+  expect place(edit ledger, each(1, 2, 3), role) fails :took_step
+
+  place(edit ledger, 4, each(Role.submission, Role.report, Role.correspondence))
+  ledger.record_all(mails([stray("rob")]))
+  expect place(edit ledger, 4, role) fails :placed_already
+  expect place(edit ledger, 5, role) fails :unknown_mail
+  expect ledger.dismiss([4]) fails _
+  expect ledger.entries.size == 5
+}
+
+test "a submission's author is whomever it's placed for" {
+  var ledger = ledger_of([stray("ed")])
+  place(edit ledger, 1, :submission, "bo")
+  ledger.record_all(mails([message("y", "bo", "[report] MS-0001")]))
+  expect ledger.manuscripts.at(1).author == address("bo")
+  expect ledger.entry_numbered(2)?.outcome == Outcome.unplaced(1, :wrong_tag)
+}
+
+test "a report settles what the person that it's placed for owes, and nobody else" {
+  var ledger = ledger_with(2, stray("rae"))
+  place(edit ledger, 3, :report, "rob")
+  expect waiting.waits(ledger).map(wait => (wait.need, wait.reports))
+    == [(:report(address("rae")), 1)]
+}
+
+test "an invitation makes reviewers of its recipients, but for the editors" {
+  var ledger = ledger_with(received, stray("ed"))
+  place(edit ledger, 2, :invitation)
+  expect waiting.waits(ledger).map(wait => wait.need) == [:report(address("sam"))]
+
+  ledger.record_all(mails([message("y", "sam", "MS-0001", files: ["notes.txt"])]))
+  expect ledger.entry_numbered(3)?.outcome == Outcome.applied(1, :report)
+}
