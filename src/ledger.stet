@@ -436,9 +436,9 @@ pub fn Ledger.restore(edit self, entry: Entry) -> Bool {
   claim @editors == old @editors
 
   placement = entry.placement() else return false
-  if @has_seen(entry.mail) { return false }
   if placement.manuscript() is some(number) and not @manuscripts.has(number) { return false }
-  if not @fits_author(placement, entry.mail.sender) { return false }
+  if not @fits_author(placement, entry.sender()) { return false }
+  if not @fits_earlier(entry.mail, placement, entry.is_by_hand()) { return false }
   @add(entry.mail, placement, entry.invited, entry.placed_for)
   @entries[@entries.size - 1].outcome == entry.outcome
 }
@@ -453,6 +453,22 @@ fn Ledger.fits_author(self, placement: Placement, sender: Address?) -> Bool {
   }
 }
 
+// An import only takes new mail. Placing by hand only takes mail that's in the ledger and isn't
+// settled, and it never decides or leaves the mail unplaced.
+fn Ledger.fits_earlier(self, mail: Mail, placement: Placement, is_by_hand: Bool) -> Bool {
+  if not is_by_hand { return not @has_seen(mail) }
+  earlier = @entries[@seen.get(mail.fingerprint) else return false]
+  if earlier.is_settled() or mail.is_damaged or mail.is_auto_reply { return false }
+  if mail != (Mail { ..earlier.mail, attachments: mail.attachments }) { return false }
+  match placement {
+    :submission(_) | :note(_) => true
+    :step(number, step) => not step.is_decision()
+      and next_state(@manuscripts.at(number).state, step) is not none
+      and (step == :revision or mail.sender != @manuscripts.at(number).author)
+    :nowhere(_, _) => false
+  }
+}
+
 fn Ledger.add(
   edit self,
   mail: Mail,
@@ -461,13 +477,15 @@ fn Ledger.add(
   placed_for: Address?,
 ) {
   proved require if placement.manuscript() is some(number) { @manuscripts.has(number) }
-  proved require @fits_author(placement, mail.sender) and not @has_seen(mail)
+  proved require @fits_author(placement, placed_for else mail.sender)
+  proved require @fits_earlier(mail, placement, placed_for is not none)
   claim @editors == old @editors and @has_seen(mail)
   claim every fingerprint, _ in old @seen { @seen.has(fingerprint) }
   claim @entries.last() is some(entry)
     and @entries == old @entries + [entry]
     and entry.mail == mail
     and entry.invited == invited
+    and entry.placed_for == placed_for
     and entry.placement() == placement
     and is_true_account(entry.outcome, old @manuscripts, @manuscripts)
   claim every at, was in (old @manuscripts).all {

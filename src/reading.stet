@@ -68,7 +68,7 @@ pub spec fn submissions_in(entries: [Entry]) -> Int {
 
 pub spec fn author_in(entries: [Entry], number: Int) -> Address? {
   last = try entries.last()
-  if last.outcome is :submitted(own) and own == number { return last.mail.sender }
+  if last.outcome is :submitted(own) and own == number { return last.sender() }
   author_in(entries[..entries.size - 1], number)
 }
 
@@ -97,8 +97,9 @@ pub spec fn versions_in(entries: [Entry], number: Int) -> [Int] {
 // True if the ledger could have recorded this entry after the earlier ones.
 pub spec fn can_follow(earlier: [Entry], entry: Entry) -> Bool {
   count = submissions_in(earlier)
-  sender = entry.mail.sender
-  (every other in earlier { other.mail.fingerprint != entry.mail.fingerprint })
+  sender = entry.sender()
+  is_new = every other in earlier { other.mail.fingerprint != entry.mail.fingerprint }
+  (if entry.is_by_hand() { can_be_by_hand(earlier, entry) } else { is_new })
     and match entry.outcome {
       :submitted(number) => number == count + 1 and sender is not none
       :applied(number, step) => number <= count
@@ -114,6 +115,21 @@ pub spec fn can_follow(earlier: [Entry], entry: Entry) -> Bool {
       :noted(number) | :unplaced(some(number), _) => number <= count
       :unplaced(none, _) => true
     }
+}
+
+// True if the entry places a mail that the earlier ones left open, in a way that the editor may.
+spec fn can_be_by_hand(earlier: [Entry], entry: Entry) -> Bool {
+  mail = entry.mail
+  is_there = any other in earlier { mail == Mail { ..other.mail, attachments: mail.attachments } }
+  is_open = every other in earlier {
+    other.mail.fingerprint != mail.fingerprint or not other.is_settled()
+  }
+
+  is_there and is_open and not mail.is_damaged and not mail.is_auto_reply and match entry.outcome {
+    :submitted(_) | :applied(_, :revision) | :noted(_) => true
+    :applied(number, :invitation | :report) => mail.sender != author_in(earlier, number)
+    else => false
+  }
 }
 
 pub spec fn each_follows(entries: [Entry]) -> Bool {

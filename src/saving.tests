@@ -1,5 +1,6 @@
 import ./filing
-import ./samples { address, ledger_of, mails, message, whole_story }
+import ./ledger { Outcome }
+import ./samples { address, ledger_of, mails, message, place, whole_story }
 
 fn sample() -> Ledger {
   ledger_of(
@@ -84,4 +85,41 @@ test "a file that breaks a rule is refused" {
 
   expect saved.contains(was)
   expect decode(saved.replace(was, now)) fails Unreadable { .. }
+}
+
+// Returns a ledger in which mail 3 is a report by hand for Rob, and mail 4 is dismissed.
+fn sample_by_hand() -> Ledger {
+  var ledger = ledger_of(
+    whole_story().first_items(2) + [message("x", "cy", "Notes"), message("y", "ann", "Praise")]
+  )
+
+  place(edit ledger, 3, :report, "rob")
+  ledger.dismiss([4])
+  ledger
+}
+
+test "what was done by hand reads back" {
+  saved = sample_by_hand()
+  loaded = decode(encode(saved))
+  expect loaded.entries == saved.entries and loaded.dismissed == saved.dismissed
+  expect loaded.unplaced() == [saved.entries[3]] and loaded.entry_numbered(3) == saved.entries[4]
+}
+
+test "a file is refused if an entry by hand breaks a rule" {
+  entries = sample_by_hand().entries
+  by_hand = entries[4]
+  by_ed = Entry { ..by_hand, placed_for: address("ed") }
+  outcome: Outcome = each(:applied(1, :accept), :unplaced(1, :wrong_tag), :noted(2))
+  wrong = each(
+    Entry { ..by_ed, outcome },
+    Entry { ..by_hand, placed_for: none },
+    Entry { ..by_hand, placed_for: address("ann") },
+    Entry { ..by_hand, placed_for: address("ann"), outcome: :rejected(1, :revision, :in_review) },
+    Entry { ..by_hand, mail: entries[3].mail },
+    Entry { ..by_ed, mail: entries[1].mail, outcome: :applied(1, :invitation) },
+    Entry { ..by_hand, mail: mails([message("z", "cy", "Unseen")])[0] },
+  )
+
+  expect rebuild([], entries[..4] + [wrong], []) fails Unreadable { .. }
+  expect rebuild([], entries + [by_hand], []) fails Unreadable { .. }
 }
