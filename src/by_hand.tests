@@ -123,3 +123,47 @@ test "an invitation makes reviewers of its recipients, but for the editors" {
   ledger.record_all(mails([message("y", "sam", "MS-0001", files: ["notes.txt"])]))
   expect ledger.entry_numbered(3)?.outcome == Outcome.applied(1, :report)
 }
+
+// Imports the editor's invitation in this thread, oldest ID first, and returns what comes of it.
+fn invite_in(edit ledger: Ledger, thread: Str) -> Outcome {
+  reply = message("reply", "ed", "[review] Re: Hello")
+  ledger.record_all(mails([reply.replace("Subject", "References: {thread}\nSubject")]))
+  ledger.entries[ledger.entries.size - 1].outcome
+}
+
+test "later mail follows its thread to the new manuscript, wherever the mail was before" {
+  paper = message("x", each("ann", "bo"), "Hello", re: each("", "s1"), files: ["a.pdf"])
+  var ledger = ledger_with(received, paper)
+  place(edit ledger, 2, :submission)
+  expect invite_in(edit ledger, "<s1> <x>") == :applied(2, :invitation)
+}
+
+test "a reply that led nowhere stays unplaced, but later mail follows the thread past it" {
+  var ledger = ledger_of([whole_story()[0], stray("bo"), message("y", "ed", "Thanks", re: "x")])
+  place(edit ledger, 2, :submission)
+  expect ledger.unplaced() == [ledger.entries[2]]
+  expect invite_in(edit ledger, "<x> <y>") == :applied(2, :invitation)
+}
+
+test "a thread still ends at a reply that has a manuscript, or led nowhere after the placing" {
+  var ledger = ledger_of([whole_story()[0], stray("bo"), message("y", "ed", "MS-0001", re: "x")])
+  place(edit ledger, 2, :submission)
+  ledger.record_all(mails([message("z", "cy", "[submission] Cod", re: "x")]))
+  (thread, expected): (Text, Outcome) =
+    each(("<x> <y>", :applied(1, :invitation)), ("<x> <z>", :unplaced(none, :no_manuscript)))
+  expect invite_in(edit ledger, thread) == expected
+}
+
+test "a copy that's placed by hand carries the thread, unless the first took a step" {
+  // Either way it's MS-0002, which the tagged mail starts itself, and the untagged one's copy does.
+  first = message("x", "bo", each("Kelp", "[submission] Kelp"), files: ["a.pdf"])
+  var ledger = ledger_of([whole_story()[0], first, first.replace("Subject: ", "Subject: [EXT] ")])
+  place(edit ledger, 3, :submission)
+  expect invite_in(edit ledger, "<x>") == :applied(2, :invitation)
+}
+
+test "placing a mail that borrowed a Message-ID doesn't give it the other's replies" {
+  var ledger = ledger_with(received, message("s1", "bo", "Hello", files: ["a.pdf"]))
+  place(edit ledger, 2, :submission)
+  expect invite_in(edit ledger, "<s1>") == :unplaced(none, :no_manuscript)
+}

@@ -83,8 +83,8 @@ pub type Ledger {
     at < @entries.size and @entries[at].mail.fingerprint == fingerprint
   }
 
-  // A Message-ID belongs to the first whole mail that had it, so no later one can take over a
-  // thread.
+  // A Message-ID belongs to its first entry that's settled, or until then to the first whole mail
+  // that had it. So only the editor can move a thread, and not from a mail that took a step.
   claim every id: Text {
     match @by_message_id.get(id) {
       some(at) => position_of_id(@entries, id) is some(first) and first == at
@@ -212,12 +212,18 @@ pub fn Ledger.all_with_id(self, message_id: Text) -> [Size] {
   @uses_of_id.get(message_id) else []
 }
 
-// Returns the mail that a reply means by this Message-ID, unless that's unknown or in doubt.
-pub fn Ledger.answered(self, message_id: Text) -> read Entry? {
-  claim result == if is_known(@entries, message_id) { @entry_with_id(message_id) } else { none }
+// Returns the position in `entries` of the mail that a reply means by this Message-ID, unless
+// that's unknown or in doubt.
+pub fn Ledger.answered(self, message_id: Text) -> Size? {
+  claim match result {
+    some(at) => is_known(@entries, message_id)
+      and position_of_id(@entries, message_id) is some(known)
+      and known == at
+    none => not is_known(@entries, message_id)
+  }
 
   if @shared_ids.has(message_id) { return none }
-  @entry_with_id(message_id)
+  @by_message_id.get(message_id)
 }
 
 // Returns the positions in `entries` of a manuscript's mail, oldest first.
@@ -509,9 +515,14 @@ fn Ledger.add(
 
   if outcome.manuscript() is some(number) { @histories.get_or_insert(number, []).push(position) }
 
+  entry = Entry { mail, outcome, invited, placed_for }
+
   // A damaged mail leaves its ID free for a whole copy, which the next export may have.
-  if mail.id is some(id) and not mail.is_damaged and not @by_message_id.has(id) {
-    @by_message_id[id] = position
+  if mail.id is some(id) and not mail.is_damaged {
+    holder = @by_message_id.get_or_insert(id, position)
+    if holder < position and entry.is_settled() and not @entries[holder].is_settled() {
+      @by_message_id[id] = position
+    }
   }
 
   if mail.id is some(id) {
@@ -521,5 +532,5 @@ fn Ledger.add(
   }
 
   @seen[mail.fingerprint] = position
-  @entries.push(Entry { mail, outcome, invited, placed_for })
+  @entries.push(entry)
 }

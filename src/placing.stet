@@ -246,8 +246,7 @@ fn tags_of(ledger: Ledger, mail: Mail) -> List<Tag> {
 
 // Returns the subject of the mail that this one directly answers, if that's known.
 fn answered_subject(ledger: Ledger, mail: Mail) -> Str? {
-  entry = try ledger.answered(try mail.answers.first())
-  entry.mail.subject
+  ledger.entries[try ledger.answered(try mail.answers.first())].mail.subject
 }
 
 // Returns the nearest mail before this one in its thread that's known.
@@ -255,10 +254,22 @@ fn nearest_in_thread(ledger: Ledger, mail: Mail) -> read Entry? {
   claim result == nearest_in(ledger.entries, mail)
 
   for id in mail.answers {
-    if ledger.answered(id) is some(entry) { return entry }
+    if ledger.answered(id) is some(at) { return ledger.entries[at] }
   }
 
   none
+}
+
+// Returns the manuscript of the nearest known mail in the thread. If that led nowhere, the editor
+// may since have placed a mail further up.
+fn thread_of(ledger: Ledger, mail: Mail) -> Number? {
+  claim result == thread_in(ledger.entries, mail)
+
+  known = mail.answers.filter_map(id => ledger.answered(id))
+  nearest = try known.first()
+  if ledger.entries[nearest].outcome.manuscript() is some(number) { return number }
+  placed = try known.first_where(at => at > nearest and ledger.entries[at].is_by_hand())
+  ledger.entries[placed].outcome.manuscript()
 }
 
 // Finds the manuscript by the mail's thread, or else by a number in a file name or the subject.
@@ -295,7 +306,7 @@ fn numbers_pointed_to(ledger: Ledger, mail: Mail) -> Set<Number> {
   claim every number: Number { result.has(number) == points_to(ledger, mail, number) }
 
   nearest = nearest_in_thread(ledger, mail)
-  thread = nearest?.outcome.manuscript()
+  thread = thread_of(ledger, mail)
 
   // If the answered mail is unknown, a number after "Re:" may be one that it only mentioned. That's
   // still the best lead that there is, but it's too weak for a decision.

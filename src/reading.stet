@@ -32,9 +32,11 @@ pub spec fn history_in(entries: [Entry], number: Int) -> [Int] {
   if is_about(last.outcome, number) { before + [entries.size - 1] } else { before }
 }
 
-// The first undamaged mail with this Message-ID.
+// The first settled entry of an undamaged mail with this Message-ID, or else the first of any.
 pub spec fn position_of_id(entries: [Entry], id: Text) -> Int? {
-  entries.find_where(entry => entry.mail.id == id and not entry.mail.is_damaged)
+  entries.find_where(
+    entry => entry.mail.id == id and not entry.mail.is_damaged and entry.is_settled()
+  ) else entries.find_where(entry => entry.mail.id == id and not entry.mail.is_damaged)
 }
 
 // True if different mails have this Message-ID, so a reply that gives it may answer either.
@@ -57,9 +59,20 @@ pub spec fn nearest_in(entries: [Entry], mail: Mail) -> Entry? {
   entries.get(try position_of_id(entries, id))
 }
 
-// The manuscript that a mail's thread leads to.
+// The manuscript that a mail's thread leads to. That's the nearest known mail's, or if that has
+// none, that of the nearest one that has been placed by hand since.
 pub spec fn thread_in(entries: [Entry], mail: Mail) -> Number? {
-  (try nearest_in(entries, mail)).outcome.manuscript()
+  if (try nearest_in(entries, mail)).outcome.manuscript() is some(number) { return number }
+  dead_end = try position_of_id(entries, try mail.answers.first_where(id => is_known(entries, id)))
+  placed = try mail.answers.first_where(id => is_placed_after(entries, id, dead_end))
+  (try entries.get(try position_of_id(entries, placed))).outcome.manuscript()
+}
+
+spec fn is_placed_after(entries: [Entry], id: Text, position: Int) -> Bool {
+  is_known(entries, id)
+    and position_of_id(entries, id) is some(at)
+    and at > position
+    and entries[at].is_by_hand()
 }
 
 pub spec fn submissions_in(entries: [Entry]) -> Int {
