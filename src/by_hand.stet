@@ -38,6 +38,8 @@ pub type Refusal =
   | own_manuscript
   | wrong_sender(Role, Address)
   | no_attachment
+  | no_export
+  | not_exported
   | out_of_order(Step, State)
 
 pub fn Refusal.message(self) -> Text {
@@ -53,6 +55,8 @@ pub fn Refusal.message(self) -> Text {
     :wrong_sender(role, sender) =>
       "it counts as sent by {sender}, and the role {role.name} is for {role.sender}"
     :no_attachment => "no manuscript is attached"
+    :no_export => "it has attachments, so name an export that has it with --mbox"
+    :not_exported => "the export doesn't have it whole, with its attachments"
     :out_of_order(step, state) => "there can be no {step.label} in the state \"{state.label}\""
   }
 }

@@ -11,14 +11,15 @@ const max_name_bytes = 120
 // Two folders below the ledger's own.
 pub data Shelf { manuscript: Text, mail: Text }
 
-// Returns where a mail's attachments go. They're filed only if the mail took a step. The
-// fingerprint keeps one mail's files from ever landing on another's, even on those that a crash
-// left behind.
+// Returns where a mail's attachments go. They're filed only if the mail took a step, or was
+// placed by hand. The fingerprint keeps one mail's files from ever landing on another's, even on
+// those that a crash left behind.
 pub fn shelf(entry: Entry) -> Shelf? {
   if entry.mail.attachments.is_empty() { return none }
   (number, kind) = match entry.outcome {
     :submitted(number) => (number, "submission")
     :applied(number, step) => (number, step.name)
+    :noted(number) if entry.is_by_hand() => (number, "correspondence")
     :rejected(_, _, _) | :noted(_) | :unplaced(_, _) => return none
   }
 

@@ -4,6 +4,7 @@ import system
 import extra/mbox
 import ./address { Address }
 import ./arrival
+import ./by_hand { Refusal, Request }
 import ./filing
 import ./ledger { Entry, Ledger, MailNumber }
 import ./mail { Fingerprint, Mail }
@@ -57,6 +58,38 @@ pub fn dismiss(folder: Path, numbers: [MailNumber]) {
   }
 
   save(folder, ledger)
+}
+
+// Places one mail by hand, and returns the ledger, whose last entry says how.
+pub fn place_by_hand(folder: Path, request: Request, export: Path?) -> Ledger {
+  _lock = lock(folder)
+  var ledger = load(folder)
+  _ = by_hand.check(ledger, request)  // An export can be long, so what can be refused now is.
+  earlier = ledger.entry_numbered(request.mail) else panic("a mail that passed the check is there")
+  parsed = with_files(earlier.mail, export)
+  ledger.place_by_hand(request, parsed.mail.attachments)
+
+  incoming: Path = "{folder}/.incoming"
+  io.remove_tree(incoming)
+  hold_attachments(parsed, incoming)
+  file_attachments(ledger.entries.last_items(1), incoming, folder)
+  io.remove_tree(incoming)
+  save(folder, ledger)
+  ledger
+}
+
+// Returns the export's first whole copy of this mail. A damaged one has another fingerprint.
+fn with_files(wanted: Mail, export: Path?) -> mail.Parsed {
+  if wanted.attachments.is_empty() { return mail.Parsed { mail: wanted, files: [] } }
+  var found: mail.Parsed? = none
+  each_message(export else fail Refusal.no_export, (message, is_unfinished) => {
+    if found is not none or not mail.was_sent(message) { return }
+    parsed = mail.parse(message, is_unfinished)
+    if parsed.mail.fingerprint != wanted.fingerprint { return }
+    if parsed.mail.attachments == wanted.attachments { found = parsed }
+  })
+
+  found else fail Refusal.not_exported
 }
 
 // Records all the new mail in these mbox files, or none of it if anything fails.

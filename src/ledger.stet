@@ -249,7 +249,10 @@ pub fn Ledger.unplaced(self) -> List<Entry> {
   @seen.values().filter(at => @entries[at].outcome.is_unplaced()).map(at => @entries[at])
 }
 
-pub fn Ledger.is_dismissed(self, mail: Mail) -> Bool { @dismissed.has(mail.fingerprint) }
+// Dismissed mail can still be placed, and the entry that it gets then isn't dismissed.
+pub fn Ledger.is_dismissed(self, entry: Entry) -> Bool {
+  entry.outcome.is_unplaced() and @dismissed.has(entry.mail.fingerprint)
+}
 
 pub data NotListed { number: MailNumber }
 
@@ -258,7 +261,7 @@ pub fn Ledger.dismiss(edit self, numbers: [MailNumber]) {
   var chosen = List<Fingerprint>()
   for number in numbers {
     entry = @entry_numbered(number) else fail NotListed { number }
-    if not entry.outcome.is_unplaced() or @is_dismissed(entry.mail) { fail NotListed { number } }
+    if not entry.outcome.is_unplaced() or @is_dismissed(entry) { fail NotListed { number } }
     chosen.push(entry.mail.fingerprint)
   }
 

@@ -4,9 +4,10 @@ import io
 import system
 import extra/mbox
 import ./address { Address }
+import ./by_hand { Request, Role }
 import ./folder
 import ./ledger { MailNumber }
-import ./manuscripts
+import ./manuscripts { Number }
 import ./views
 
 // Tracks a journal's manuscripts from its exported inbox.
@@ -21,7 +22,8 @@ type Command =
   | waiting                      // list what is waiting on whom
   | history(manuscript: Text)    // show one manuscript's mail, versions and files
   | unplaced(Listing)            // list the mail that was rejected or couldn't be placed
-  | dismiss(mail: MailNumbers)   // take this mail off that list
+  | place(Placing)               // place a mail by hand
+  | dismiss(mail: MailNumbers)   // take this mail off the list of unplaced mail
 
 type Addresses = List<Text> where it.size > 0
 type Exports = List<cli.File> where it.size > 0
@@ -31,15 +33,28 @@ data Listing {
   all: Bool,  // list dismissed mail too
 }
 
+data Placing {
+  mail: MailNumber,   // its number in the MAIL column
+  role: Role,         // submission, revision, report, invitation or correspondence
+  manuscript: Text?,  // where it goes, unless it's a submission
+  placed_for: Text?,  // count it as sent by this address
+  mbox: cli.File?,    // an export that has it, if it has attachments
+}
+
 Options is cli.Cli { folder as "--folder DIR", command as "COMMAND" }
+
+Placing is cli.Cli {
+  mail as "MAIL",
+  role as "ROLE",
+  manuscript as "MANUSCRIPT",
+  placed_for as "--for ADDRESS",
+  mbox as "--mbox FILE"
+}
 
 fn run(place: Path, command: Command) -> Text {
   match command {
     :editors(texts) => {
-      editors = Set.of(texts.map(text => {
-        Address.parse(text) else fail cli.invalid("msledger", "{text} isn't a mail address")
-      })).keys()
-
+      editors = Set.of(texts.map(text => parse_address(text))).keys()
       folder.set_editors(place, editors)
       "Editors: {editors.map(editor => "{editor}").join(", ")}\n"
     }
@@ -47,6 +62,7 @@ fn run(place: Path, command: Command) -> Text {
     :waiting => views.waiting_list(folder.load(place))
     :history(name) => history(place, name)
     :unplaced(listing) => views.unplaced(folder.load(place), listing.all)
+    :place(placing) => place_by_hand(place, placing)
     :dismiss(given) => {
       numbers = Set.of(given).keys()
       folder.dismiss(place, numbers)
@@ -55,9 +71,36 @@ fn run(place: Path, command: Command) -> Text {
   }
 }
 
-fn history(place: Path, name: Str) -> Text {
-  number = manuscripts.parse_label(name)
+fn parse_address(text: Str) -> Address {
+  Address.parse(text) else fail cli.invalid("msledger", "{text} isn't a mail address")
+}
+
+fn parse_manuscript(name: Str) -> Number {
+  manuscripts.parse_label(name)
     else fail cli.invalid("msledger", "{name} isn't a manuscript number, such as MS-0007 or 7")
+}
+
+fn place_by_hand(place: Path, placing: Placing) -> Text {
+  manuscript = placing.manuscript.map(name => parse_manuscript(name))
+  placed_for = placing.placed_for.map(text => parse_address(text))
+  if (placing.role == :submission) != (manuscript is none) {
+    fail cli.invalid("msledger", "every role but submission takes a manuscript")
+  }
+
+  request = Request { mail: placing.mail, role: placing.role, manuscript, placed_for }
+  ledger = folder.place_by_hand(
+    place,
+    request,
+    placing.mbox?.path(),
+  ) catch by_hand.Refusal(refusal) {
+    fail folder.Trouble { message: "mail {request.mail} can't be placed: {refusal.message()}" }
+  }
+
+  views.placed(ledger)
+}
+
+fn history(place: Path, name: Str) -> Text {
+  number = parse_manuscript(name)
   ledger = folder.load(place)
   if not ledger.manuscripts.has(number) {
     fail folder.Trouble { message: "there's no manuscript {manuscripts.label(number)}" }

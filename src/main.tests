@@ -547,3 +547,135 @@ test "stray and planted decisions, false revisions and replies to missing mail" 
 fn with_empty_file(id: Str, from: Str, subject: Str, re: Str = "") -> Text {
   message(id, from, subject, re: re, files: ["a.pdf"]).replace("{id}: a.pdf", "")
 }
+
+// Runs a scene in which Ann's MS-0001 has been sent to Rae and Rob, and mail 3 to 7 took no step.
+fn with_loose_mail(scene: fn()) {
+  loose = [
+    message("3", "bo", "Kelp", files: ["kelp.pdf", "data.csv"], day: 3),
+    message("4", "rae", "Re: [review] Tides", re: "i1", day: 4),
+    message("5", "ann", "Proofs", re: "s1", files: ["final.pdf"], day: 5),
+    message("6", "ed", "Would you?", files: ["smime.p7m"], to: ["sam"], day: 6),
+    message("7", "cy", "Notes", files: ["winmail.dat"], day: 7),
+  ]
+
+  with_inbox(whole_story().first_items(2) + loose, () => {
+    _ = output_of("import inbox")
+    scene()
+  })
+}
+
+test "a mail's attachments are filed under the role that it's placed in" with scenarios {
+  (arguments, result, files): (Text, Text, List<(Text, Text)>) = each(
+    (
+      "3 submission --for BO@example.org",
+      "submission, by hand",
+      [
+        ("MS-0002/2027-01-03-submission/1-kelp.pdf", "3: kelp.pdf"),
+        ("MS-0002/2027-01-03-submission/2-data.csv", "3: data.csv"),
+      ],
+    ),
+    ("4 report 1", "report, by hand", []),
+    (
+      "5 correspondence MS-0001",
+      "correspondence, by hand",
+      [("MS-0001/2027-01-05-correspondence/1-final.pdf", "5: final.pdf")],
+    ),
+    (
+      "6 invitation 1",
+      "invitation to review, by hand",
+      [("MS-0001/2027-01-06-invitation/1-smime.p7m", "6: smime.p7m")],
+    ),
+    (
+      "7 report 1 --for rob@example.org",
+      "report, by hand for rob@example.org",
+      [("MS-0001/2027-01-07-report/1-winmail.dat", "7: winmail.dat")],
+    ),
+  )
+
+  with_loose_mail(() => {
+    before = filed()
+    _ = output_of("dismiss 3 5 6 7")
+    expect output_of("place {arguments} --mbox inbox").ends_with("  {result}\n")
+    expect filed() == before + files
+    expect named_files(1) + named_files(2) == filed().map(file => some(file.1))
+    number = arguments.cut(' ').0
+    expect not output_of("unplaced --all").contains("\n{number} ")
+  })
+}
+
+test "a wait that's started by hand runs from the mail's date" with scenarios {
+  with_loose_mail(() => {
+    _ = output_of("place 6 invitation 1 --mbox inbox")
+    _ = output_of("place 4 report 1")
+    _ = output_of("place 3 submission --mbox inbox")
+    expect output_of("waiting") == """
+      WAITING ON       FOR        SINCE       MANUSCRIPT  REPORTS  TITLE
+      editor           reviewers  2027-01-03  MS-0002     0        Kelp
+      rob@example.org  report     2027-01-02  MS-0001     1        Tides
+      sam@example.org  report     2027-01-06  MS-0001     1        Tides
+
+      """
+  })
+}
+
+test "attachments come from a whole copy, and nothing else in the export is recorded"
+    with scenarios {
+  whole = message("3", "bo", "Kelp", files: ["kelp.pdf", "data.csv"], day: 3)
+  useless = each(
+    whole.replace("--b--", ""),
+    whole.replace("3: data.csv", ""),
+    whole.replace("From: bo", "From: eve"),
+    whole.replace("Subject", "X-Status: T\nSubject"),
+  ).replace("3: kelp.pdf", "not this")
+
+  with_loose_mail(() => {
+    write_file("bad", useless)
+    expect run_command("place 3 submission --mbox bad")
+      == failure("mail 3 can't be placed: the export doesn't have it whole, with its attachments")
+
+    write_file("good", useless + whole + whole_story()[2])
+    _ = output_of("place 3 submission --mbox good")
+    expect named_files(2) == ["3: kelp.pdf", "3: data.csv"]
+    expect run_command("dismiss 8").exit_code == 1 and named_files(1) == ["s1: tides.pdf"]
+  })
+}
+
+test "a refusal to place says why, and changes nothing" with scenarios {
+  cases: List<(Text, Text)> = [
+    ("8 report 1", "it isn't in the ledger"),
+    ("4 report 2", "there's no manuscript MS-0002"),
+    ("2 correspondence 1", "it took a step already"),
+    ("4 submission --mbox inbox", "no manuscript is attached"),
+    ("3 submission", "it has attachments, so name an export that has it with --mbox"),
+    ("5 revision 1 --mbox inbox", `there can be no revision in the state "in review"`),
+    (
+      "4 invitation 1",
+      "it counts as sent by rae@example.org, and the role invitation is for an editor who isn't the author",
+    ),
+  ]
+
+  with_loose_mail(() => {
+    before = (saved(), filed())
+    for (arguments, reason) in cases {
+      expect run_command("place {arguments}")
+        == failure("mail {arguments.cut(' ').0} can't be placed: {reason}")
+    }
+
+    expect run_command("place 3 submission --mbox gone")
+      == failure("\"gone\": no such file or folder")
+    for wrong in [
+      "",
+      "4",
+      "4 report",
+      "3 submission 1",
+      "4 accept 1",
+      "x report 1",
+      "4 report x",
+      "4 report 1 --for rob",
+    ] {
+      expect run_command("place {wrong}").exit_code == 2
+    }
+
+    expect (saved(), filed()) == before
+  })
+}

@@ -20,6 +20,9 @@ pub fn imported(result: Imported) -> Text {
   text + "\n"
 }
 
+// Shows the mail that has just been placed by hand.
+pub fn placed(ledger: Ledger) -> Text { mail_table(ledger, ledger.entries.last_items(1)) }
+
 // The editor's own work comes first, and then each other person's.
 pub fn waiting_list(ledger: Ledger) -> Text {
   waits =
@@ -61,7 +64,7 @@ fn title(ledger: Ledger, number: Number) -> Text {
 pub fn unplaced(ledger: Ledger, with_dismissed: Bool) -> Text {
   var entries = ledger.unplaced()
   if entries.is_empty() { return "Every mail was placed.\n" }
-  entries.retain(entry => with_dismissed or not ledger.is_dismissed(entry.mail))
+  entries.retain(entry => with_dismissed or not ledger.is_dismissed(entry))
   if entries.is_empty() {
     "Every mail was placed or dismissed.\n"
   } else {
@@ -86,8 +89,8 @@ pub fn history(ledger: Ledger, number: Number, place: Str) -> Text {
   for position in ledger.history(number) {
     entry = ledger.entries[position]
     event = match versions.first_where(version => version.mail == position) {
-      some(version) => "{describe(entry.outcome)}: {describe_version(ledger, version)}"
-      none => describe(entry.outcome)
+      some(version) => "{describe(entry)}: {describe_version(ledger, version)}"
+      none => describe(entry)
     }
 
     mail = entry.mail
@@ -114,13 +117,19 @@ fn mail_table(ledger: Ledger, entries: [Entry]) -> Text {
     sender(entry.mail),
     if entry.outcome.manuscript() is some(number) { label(number) } else { "-" },
     entry.mail.subject,
-    describe(entry.outcome) + if ledger.is_dismissed(entry.mail) { " (dismissed)" } else { "" },
+    describe(entry) + if ledger.is_dismissed(entry) { " (dismissed)" } else { "" },
   ]))
 
   table_of(["MAIL", "DATE", "FROM", "MANUSCRIPT", "SUBJECT", "RESULT"], rows)
 }
 
-fn describe(outcome: Outcome) -> Text {
+fn describe(entry: Entry) -> Text {
+  result = describe_outcome(entry.outcome)
+  person = entry.placed_for else return result
+  if entry.mail.sender == person { "{result}, by hand" } else { "{result}, by hand for {person}" }
+}
+
+fn describe_outcome(outcome: Outcome) -> Text {
   match outcome {
     :submitted(_) => "submission"
     :applied(_, step) => step.label
