@@ -5,7 +5,7 @@ import extra/mbox
 import ./address { Address }
 import ./arrival
 import ./by_hand { Refusal, Request }
-import ./filing
+import ./filing { Shelf }
 import ./ledger { Entry, Ledger, MailNumber }
 import ./mail { Fingerprint, Mail }
 import ./saving
@@ -16,6 +16,11 @@ pub data Trouble { message: Text }
 pub data Imported { ledger: Ledger, new: List<Entry>, seen_before: Int, unsent: Int }
 
 fn ledger_file(folder: Path) -> Path { "{folder}/ledger.json" }
+
+fn incoming_folder(folder: Path) -> Path { "{folder}/.incoming" }
+
+// While `place` is filing, this file names the shelf that it's filling.
+fn placing_note(folder: Path) -> Path { "{folder}/.placing" }
 
 fn no_ledger(folder: Path) -> Trouble {
   Trouble {
@@ -44,6 +49,7 @@ pub fn set_editors(folder: Path, editors: List<Address>) {
   io.make_folders(folder)
   _lock = io.lock("{folder}/")
   var ledger = load_if_any(folder) else Ledger([])
+  clear_unfinished_placing(folder, ledger)
   ledger.set_editors(editors)
   save(folder, ledger)
 }
@@ -51,6 +57,7 @@ pub fn set_editors(folder: Path, editors: List<Address>) {
 pub fn dismiss(folder: Path, numbers: [MailNumber]) {
   _lock = lock(folder)
   var ledger = load(folder)
+  clear_unfinished_placing(folder, ledger)
   ledger.dismiss(numbers) catch e {
     fail Trouble {
       message: "nothing was dismissed, since mail {e.number} isn't listed as unplaced",
@@ -64,18 +71,53 @@ pub fn dismiss(folder: Path, numbers: [MailNumber]) {
 pub fn place_by_hand(folder: Path, request: Request, export: Path?) -> Ledger {
   _lock = lock(folder)
   var ledger = load(folder)
+  clear_unfinished_placing(folder, ledger)
   _ = by_hand.check(ledger, request)  // An export can be long, so what can be refused now is.
   earlier = ledger.entry_numbered(request.mail) else panic("a mail that passed the check is there")
   parsed = with_files(earlier.mail, export)
   ledger.place_by_hand(request, parsed.mail.attachments)
+  save_placing(folder, ledger, parsed) catch e {
+    // A save that fails may still have happened, so the file has to say. If this fails too, the
+    // next command clears up.
+    clear_unfinished_placing(folder, load(folder)) catch _ {}
+    fail e
+  }
 
-  incoming: Path = "{folder}/.incoming"
-  io.remove_tree(incoming)
-  hold_attachments(parsed, incoming)
-  file_attachments(ledger.entries.last_items(1), incoming, folder)
-  io.remove_tree(incoming)
-  save(folder, ledger)
+  io.remove(placing_note(folder)) catch _ {}  // The mail is placed, so the note does no harm.
   ledger
+}
+
+// Files the attachments of the ledger's last entry, and then saves the ledger.
+fn save_placing(folder: Path, ledger: Ledger, parsed: mail.Parsed) {
+  entry = ledger.entries[ledger.entries.size - 1]
+  if filing.shelf(entry) is some(shelf) {
+    io.save(placing_note(folder), "{shelf.manuscript}/{shelf.mail}")
+    incoming = incoming_folder(folder)
+    io.remove_tree(incoming)
+    hold_attachments(parsed, incoming)
+    file_attachments([entry], incoming, folder)
+    io.remove_tree(incoming)
+  }
+
+  save(folder, ledger)
+}
+
+// Removes the files of a `place` that stopped before it saved the ledger. An import's are replaced
+// when it's run again, but the editor may never place that mail in the same way.
+fn clear_unfinished_placing(folder: Path, saved: Ledger) {
+  file = placing_note(folder)
+  note = io.read_text(file) catch io.Error { reason: :missing, .. } { return }
+  (manuscript, some(name)) = note.cut('/')
+    else fail Trouble { message: "{file.display()} is damaged" }
+  shelf = Shelf { manuscript, mail: name }
+  if saved.entries.all(entry => filing.shelf(entry) != shelf) {
+    target: Path = "{folder}/{manuscript}/{name}"
+    if io.exists(target) { io.remove_tree(target) }
+    _ = io.remove_folder_if_empty("{folder}/{manuscript}")
+  }
+
+  io.remove_tree(incoming_folder(folder))
+  io.remove(file)
 }
 
 // Returns the export's first whole copy of this mail. A damaged one has another fingerprint.
@@ -117,10 +159,11 @@ pub fn import_mail(folder: Path, exports: [Path]) -> Imported {
 
   _lock = lock(folder)
   var ledger = load(folder)
+  clear_unfinished_placing(folder, ledger)
 
   // A mail's place isn't known until all of them have been read and sorted. Their attachments wait
   // here meanwhile, so that only one mail's are in memory.
-  incoming: Path = "{folder}/.incoming"
+  incoming = incoming_folder(folder)
   io.remove_tree(incoming)
   found = read_exports(exports, ledger, incoming) catch e {
     io.remove_tree(incoming)

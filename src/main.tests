@@ -679,3 +679,51 @@ test "a refusal to place says why, and changes nothing" with scenarios {
     expect (saved(), filed()) == before
   })
 }
+
+const loose_reads: List<Text> = ["waiting", "history 1", "history 2", "unplaced --all"]
+
+test "whatever fails, a mail is placed completely or not at all" with scenarios {
+  command = each("place 3 submission --mbox inbox", "place 4 report 1")
+  with_loose_mail(() => check_all_or_nothing(command, reads: loose_reads))
+}
+
+test "whatever fails, a placed mail's files are all there, and an unplaced one's are gone"
+    with scenarios {
+  kelp: List<Text?> = ["3: kelp.pdf", "3: data.csv"]
+  next = each("dismiss 7", "import inbox", "place 4 report 1", "editors ed@example.org")
+  with_loose_mail(() => {
+    simulate(() => { _ = run_command("place 3 submission --mbox inbox") })
+    expect [[], kelp].has(named_files(2))
+
+    _ = output_of(next)
+    power_loss()
+    expect [[], kelp].has(named_files(2))
+    expect filed().map(file => some(file.1)) == named_files(1) + named_files(2)
+    expect read_file("manuscripts/.placing") is none
+  })
+}
+
+test "a placing that can't file leaves nothing behind, and stops no other command" with scenarios {
+  with_loose_mail(() => {
+    before = (saved(), filed())
+    write_file("manuscripts/MS-0002", "in the way")
+    expect run_command("place 3 submission --mbox inbox").exit_code == 1
+    expect (saved(), filed()) == before and read_file("manuscripts/.placing") is none
+    expect read_file("manuscripts/MS-0002") == "in the way"
+    _ = output_of("dismiss 3")
+  })
+}
+
+test "a placing and another command at once act as if one ran after the other" with scenarios {
+  set_time_limit(120s)
+  (first, second) = each(
+    ("place 3 submission --mbox inbox", "place 3 report 1 --mbox inbox"),
+    ("place 3 submission --mbox inbox", "import next"),
+    ("dismiss 3 7", "place 3 submission --mbox inbox"),
+  )
+
+  with_loose_mail(() => {
+    write_file("next", message("8", "di", "[submission] Cod", files: ["cod.pdf"]))
+    check_concurrent(first, second, reads: loose_reads)
+  })
+}
