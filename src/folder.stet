@@ -128,10 +128,16 @@ fn with_files(wanted: Mail, export: Path?) -> mail.Parsed {
     if found is not none or not mail.was_sent(message) { return }
     parsed = mail.parse(message, is_unfinished)
     if parsed.mail.fingerprint != wanted.fingerprint { return }
-    if parsed.mail.attachments == wanted.attachments { found = parsed }
+
+    // Early releases took logos and read receipts for attachments, so a whole copy may have fewer.
+    if parsed.mail.attachments == wanted.attachments or not mail.has_empty_file(message) {
+      found = parsed
+    }
   })
 
-  found else fail Refusal.not_exported
+  whole = found else fail Refusal.not_exported
+  if whole.mail.is_auto_reply { fail Refusal.auto_reply }
+  whole
 }
 
 // Records all the new mail in these mbox files, or none of it if anything fails.

@@ -87,6 +87,12 @@ fn is_cut_short(root: mime.Part, is_unfinished: Bool) -> Bool {
   is_unfinished and not ends_with_blank_line(root.headers.raw)
 }
 
+// Returns true if an attachment has nothing in it, as when an export leaves out its contents.
+pub fn has_empty_file(message: mbox.Message) -> Bool {
+  (root, _) = mime.parse(message.bytes, mime.Limits {})
+  attachments.candidates(root).any(part => (part.decoded_body_strict() catch _ { [] }).is_empty())
+}
+
 pub fn ends_with_blank_line(bytes: [u8]) -> Bool {
   bytes.ends_with("\n\n") or bytes.ends_with("\n\r\n")
 }

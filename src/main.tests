@@ -640,6 +640,31 @@ test "attachments come from a whole copy, and nothing else in the export is reco
   })
 }
 
+test "what an early release took for an attachment isn't filed, and makes no version"
+    with scenarios {
+  receipt = "Content-Type: message/disposition-notification\n\nDisposition: displayed"
+  inbox = [
+    message("1", "bo", "Kelp", files: ["me.vcf", "kelp.pdf"]).replace("1: me.vcf", "BEGIN:VCARD"),
+    message("2", "cy", "Cod", files: ["me.vcf"]).replace("2: me.vcf", "BEGIN:VCARD"),
+    message("3", "di", "Read").replace("--b--", "--b\n{receipt}\n--b--"),
+  ]
+
+  with_inbox(inbox, () => {
+    _ = output_of("import inbox")
+    early = (saved() else "")
+      .replace(`["kelp.pdf"]`, `["me.vcf","kelp.pdf"]`)
+      .replace(`"attachments":[]`, `"attachments":["me.vcf"]`)
+      .replace(`"is_auto_reply":true`, `"is_auto_reply":false`)
+    write_file("manuscripts/ledger.json", early)
+    _ = output_of("place 1 submission --mbox inbox")
+    expect named_files(1) == ["1: kelp.pdf"]
+    expect run_command("place 2 submission --mbox inbox")
+      == failure("mail 2 can't be placed: no manuscript is attached")
+    expect run_command("place 3 report 1 --mbox inbox")
+      == failure("mail 3 can't be placed: it's an automatic reply")
+  })
+}
+
 test "a refusal to place says why, and changes nothing" with scenarios {
   cases: List<(Text, Text)> = [
     ("8 report 1", "it isn't in the ledger"),
