@@ -1,4 +1,5 @@
 // Compares the ledger with a plain model of SPEC.md and README.md, over generated mornings of mail.
+import ./by_hand { Request, Role }
 import ./ledger { Ledger }
 import ./samples { address, mails, message }
 import ./saving
@@ -26,11 +27,16 @@ data Letter { from: Person, kind: Kind, link: Link, is_to_author: Bool = true, f
 
 type Paper = Int where 0 <= it <= 2
 
+// A mail, counted back from the latest.
+type Recent = Int where 0 <= it <= 3
+
 type Event =
   | submit
   | send(Paper, Letter)
   | go_on(Paper, Link)  // The next mail of an endless round of revisions, to reach long chains.
-  | next_morning        // The ledger is saved and loaded, and sees all the mail so far again.
+  | place(Recent, Role, Paper, Person?)
+  | dismiss(Recent)
+  | next_morning  // The ledger is saved and loaded, and sees all the mail so far again.
 
 data ModelPaper {
   author: Text,
@@ -38,13 +44,22 @@ data ModelPaper {
   is_rae_invited: Bool,
   mails: List<Int>,
   versions: List<Int>,
-  planted: Kind? = none,  // The tag of its latest mail, unless the editor wrote that.
+}
+
+type Status = settled | noted | listed | dismissed
+
+data ModelMail {
+  from: Text,
+  paper: Size,  // Where a reply to it goes.
+  status: Status,
+  has_file: Bool = true,
+  planted: Kind? = none,  // Its tag, unless the editor wrote it.
 }
 
 // Returns the state that a mail asks for, and those that it may come from.
-fn request(paper: ModelPaper, letter: Letter) -> (Text, List<Text>)? {
+fn request(paper: ModelPaper, letter: Letter, planted: Kind?) -> (Text, List<Text>)? {
   under_way: List<Text> = ["received", "in review"]
-  is_planted = letter.link == :latest_mail and paper.planted == letter.kind
+  is_planted = letter.link == :latest_mail and planted == letter.kind
   may_decide = (letter.is_to_author or letter.link == :before_colon) and not is_planted
   match (letter.from, letter.kind) {
     (:ed, :review) | (:rae | :eve, :review | :report) => ("in review", under_way)
@@ -58,11 +73,17 @@ fn request(paper: ModelPaper, letter: Letter) -> (Text, List<Text>)? {
   }
 }
 
-data Model { papers: List<ModelPaper> = [], inbox: List<Text> = [], listed: List<Int> = [] }
+data Model { papers: List<ModelPaper> = [], inbox: List<Text> = [], mails: List<ModelMail> = [] }
 
 fn Model.submit(edit self) {
   id = @inbox.size
   author = if @papers.size % 2 == 0 { "ann" } else { "bo" }
+  @mails.push(ModelMail { from: author, paper: @papers.size, status: :settled })
+  @start_paper(author, id)
+  @inbox.push(message("{id}", author, "[submission] Paper", files: ["paper.pdf"]))
+}
+
+fn Model.start_paper(edit self, author: Str, id: Int) {
   @papers.push(ModelPaper {
     author,
     state: "received",
@@ -70,19 +91,26 @@ fn Model.submit(edit self) {
     mails: [id],
     versions: [id],
   })
-
-  @inbox.push(message("{id}", author, "[submission] Paper", files: ["paper.pdf"]))
 }
 
-fn Model.send(edit self, at: Size, given: Letter) {
-  // Only a real file's name can give the number.
-  letter = if given.link == :file_name { Letter { ..given, file: :paper } } else { given }
+fn Model.send(edit self, meant: Size, given: Letter) {
+  // The latest mail in a history may have been placed elsewhere since.
+  latest = @papers[meant].mails[@papers[meant].mails.size - 1]
+  planted = @mails[latest].planted
+  at = if given.link == :latest_mail { @mails[latest].paper } else { meant }
   id = @inbox.size
   edit paper = @papers[at]
+
+  // Only a real file's name can give the number. Rae, who gets every mail, may be an author too.
+  var letter = given
+  if letter.link == :file_name { letter.file = :paper }
+  if letter.from.name == paper.author { letter.from = :author }
+  if paper.author == "rae" { letter.is_to_author = true }
+
   label = "MS-{(at + 1).zero_pad(4)}"
   (re, title, name): (Text, Text, Text) = match letter.link {
     :first_mail => ("{paper.mails[0]}", "Re: Paper", "a.pdf")
-    :latest_mail => ("{paper.mails[paper.mails.size - 1]}", "Re: Paper", "a.pdf")
+    :latest_mail => ("{latest}", "Re: Paper", "a.pdf")
     :file_name => ("", "Re: Paper", "{label}.pdf")
     :before_colon => ("", "{label}: Paper", "a.pdf")
     :after_colon => ("", "Re: {label}", "a.pdf")
@@ -94,15 +122,102 @@ fn Model.send(edit self, at: Size, given: Letter) {
   text = message("{id}", from, "{letter.kind.tag} {title}", re: re, files: [file], to: to)
   @inbox.push(if letter.file == :empty { text.replace("{id}: {file}", "") } else { text })
   paper.mails.push(id)
-  if request(paper, letter) is some((state, allowed_from)) and allowed_from.has(paper.state) {
+  var status = Status.noted
+  if request(paper, letter, planted) is some((state, allowed_from))
+      and allowed_from.has(paper.state) {
+    status = :settled
     paper.state = state
     if letter.from == :author { paper.versions.push(id) }
     if letter.from == :ed and letter.kind == :review { paper.is_rae_invited = true }
   } else if letter.kind != :reply or (letter.from != :ed and letter.file != :empty) {
-    @listed.push(id)
+    status = :listed
   }
 
-  paper.planted = if letter.from == :ed { none } else { letter.kind }
+  @mails.push(ModelMail {
+    from,
+    paper: at,
+    status,
+    has_file: letter.file != :empty,
+    planted: if letter.from == :ed { none } else { letter.kind },
+  })
+}
+
+// Returns false if it's refused.
+fn Model.place(edit self, id: Size, role: Role, at: Size, placed_for: Text?) -> Bool {
+  mail = copy @mails[id]
+  sender = placed_for else mail.from
+  author = copy @papers[at].author
+  is_under_way = @papers[at].state is "received" | "in review"
+  is_allowed = match role {
+    :submission => sender != "ed" and mail.has_file
+    :revision => sender == author and mail.has_file and @papers[at].state == "revise"
+    :report => sender != author and sender != "ed" and mail.from != author and is_under_way
+    :invitation => sender == "ed" and mail.from != author and is_under_way
+    :correspondence => true
+  }
+
+  if mail.status == :settled or not is_allowed { return false }
+  @mails[id].status = :settled
+  @mails[id].paper = if role == :submission { @papers.size } else { at }
+  if role == :submission {
+    @start_paper(sender, id)
+    return true
+  }
+
+  edit paper = @papers[at]
+  paper.mails.push(id)
+  if role != :correspondence { paper.state = "in review" }
+  if role == :revision { paper.versions.push(id) }
+  if role == :invitation { paper.is_rae_invited = true }
+  true
+}
+
+// Places a mail in both, and expects both to take it or both to refuse it.
+fn place_in_both(
+  edit ledger: Ledger,
+  edit model: Model,
+  id: Size,
+  role: Role,
+  at: Size,
+  person: Person?,
+) {
+  ledger.record_all(mails(model.inbox[ledger.mail_count()..]))
+  name: Text? =
+    person.map(each => if each == :author { model.papers[at].author } else { "{each.name}" })
+  asked = Request {
+    mail: id + 1,
+    role,
+    manuscript: if role == :submission { none } else { at + 1 },
+    placed_for: name.map(each => address(each)),
+  }
+
+  is_allowed = model.place(id, role, at, name)
+  ledger.place_by_hand(asked, mails([model.inbox[id]])[0].attachments) catch _ {
+    expect not is_allowed
+    return
+  }
+
+  expect is_allowed
+}
+
+fn dismiss_in_both(edit ledger: Ledger, edit model: Model, id: Size) {
+  ledger.record_all(mails(model.inbox[ledger.mail_count()..]))
+  if model.mails[id].status == :listed {
+    model.mails[id].status = :dismissed
+    ledger.dismiss([id + 1])
+  } else {
+    expect ledger.dismiss([id + 1]) fails _
+  }
+}
+
+fn Ledger.mail_count(self) -> Size { @entries.count(entry => not entry.is_by_hand()) }
+
+// The model's mail has its place in the inbox as its Message-ID, which is its number less one.
+fn id_at(ledger: Ledger, position: Size) -> Int {
+  mail = ledger.entries[position].mail
+  id = ledger.number_of(mail) - 1
+  expect mail.id == "{id}"
+  id
 }
 
 fn Model.go_on(edit self, at: Size, link: Link) {
@@ -114,18 +229,24 @@ fn Model.go_on(edit self, at: Size, link: Link) {
 }
 
 fn expect_agreement(ledger: Ledger, model: Model) {
-  expect ledger.entries.size == model.inbox.size
+  expect ledger.mail_count() == model.inbox.size
     and ledger.manuscripts.all.size == model.papers.size
   for at, paper in model.papers {
     expect ledger.manuscripts.at(at + 1).state.label == paper.state
-    expect ledger.manuscripts.chain(at + 1).map(version => Int(version.mail))
+    expect ledger.manuscripts.at(at + 1).author == address(paper.author)
+    expect ledger.manuscripts.chain(at + 1).map(version => id_at(ledger, version.mail))
       == paper.versions.reversed()
-    expect ledger.history(at + 1).map(position => Int(position)) == paper.mails
+    expect ledger.history(at + 1).map(position => id_at(ledger, position)) == paper.mails
   }
 
-  for id, entry in ledger.entries {
-    expect (entry.outcome is :rejected(_, _, _) | :unplaced(_, _)) == model.listed.has(id)
+  var listed = List<(Int, Bool)>()
+  for id, mail in model.mails {
+    if mail.status is :listed | :dismissed { listed.push((id + 1, mail.status == :dismissed)) }
   }
+
+  expect ledger.unplaced()
+      .map(entry => (Int(ledger.number_of(entry.mail)), ledger.is_dismissed(entry)))
+    == listed
 }
 
 test "the ledger agrees with the model" (events: List<Event>) {
@@ -136,6 +257,12 @@ test "the ledger agrees with the model" (events: List<Event>) {
       :submit => model.submit()
       :send(paper, letter) => model.send(paper % model.papers.size, letter)
       :go_on(paper, link) => model.go_on(paper % model.papers.size, link)
+      :place(back, role, paper, person) => {
+        id = max(model.inbox.size - 1 - back, 0)
+        place_in_both(edit ledger, edit model, id, role, paper % model.papers.size, person)
+      }
+      :dismiss(back) =>
+        dismiss_in_both(edit ledger, edit model, max(model.inbox.size - 1 - back, 0))
       :next_morning => {
         ledger.record_all(mails(model.inbox))
         expect_agreement(ledger, model)
@@ -173,4 +300,23 @@ test "every sender, tag and file agrees with the model in every open state" {
 
   ledger.record_all(mails(model.inbox))
   expect_agreement(ledger, model)
+}
+
+test "every role, sender and --for agrees with the model in every state, as does the next reply" {
+  var ledger = Ledger([address("ed")]), model = Model {}
+  model.submit()
+  rounds = each(0..4)
+  for _ in 0..min(rounds, 2) { model.go_on(0, :first_mail) }
+  if rounds == 3 {
+    model.go_on(0, :first_mail)
+    model.send(0, Letter { from: :ed, kind: :accept, link: :first_mail })
+  }
+
+  id = model.inbox.size
+  model.send(0, Letter { from: each(Person.all), kind: :reply, link: :first_mail, file: :winmail })
+  person: Person? = if each(true, false) { each(Person.all) } else { none }
+  place_in_both(edit ledger, edit model, id, each(Role.all), 0, person)
+  model.send(0, Letter { from: :rae, kind: :reply, link: :latest_mail })
+  ledger.record_all(mails(model.inbox))
+  expect_agreement(saving.decode(saving.encode(ledger)), model)
 }

@@ -1,3 +1,4 @@
+import ./by_hand { Request }
 import ./samples { address, ledger_of, mails, message, whole_story }
 
 fn needs_after(count: Size, later: [Text] = []) -> List<(Need, Size)> {
@@ -50,7 +51,8 @@ type Event =
   | chat(Paper, Person)
   | decide(Paper, Decision)
   | resubmit(Paper)
-  | hand_over  // Ed and Rob take turns as the editor.
+  | vouch(Paper, Person)  // Cy's mail is placed by hand as this person's report.
+  | hand_over             // Ed and Rob take turns as the editor.
 
 type Stage = unread | with_reviewers | with_author | done
 
@@ -62,12 +64,12 @@ data ModelPaper {
   was_just_sent_out: Bool = false,
 }
 
-data Model { papers: List<ModelPaper>, editor: Person = :ed, mail_count: Size }
+data Model { papers: List<ModelPaper>, editor: Person = :ed, entry_count: Size }
 
 // Takes the event in the model, and returns its mail, if it has one.
 fn Model.send(edit self, event: Event) -> Text {
-  id = @mail_count
-  if event != :hand_over { @mail_count += 1 }
+  id = @entry_count
+  if event != :hand_over { @entry_count += 1 }
   match event {
     :invite(at, people) => {
       edit paper = @papers[at]
@@ -82,13 +84,16 @@ fn Model.send(edit self, event: Event) -> Text {
 
       message("{id}", @editor.name, "[review]", re: "{at}", to: people.map(each => each.name))
     }
-    :report(at, person) => {
+    :report(at, person) | :vouch(at, person) => {
       edit paper = @papers[at]
       if paper.stage is :unread | :with_reviewers and person != :ann and person != @editor {
+        if event is :vouch(_, _) { @entry_count += 1 }  // Placing it makes a second entry.
         owed = paper.owed.filter(debt => debt.0 != person)
-        paper = ModelPaper { stage: :with_reviewers, since: id, reports: paper.reports + 1, owed }
+        since = @entry_count - 1
+        paper = ModelPaper { stage: :with_reviewers, since, reports: paper.reports + 1, owed }
       }
 
+      if event is :vouch(_, _) { return message("{id}", "cy", "Notes") }
       message("{id}", person.name, "[report]", re: "{at}")
     }
     :chat(at, person) => message("{id}", person.name, "Hello", re: "{at}", to: ["rae"])
@@ -140,9 +145,21 @@ fn Model.waits(self) -> List<Wait> {
 
 fn expect_agreement(events: [Event]) {
   var ledger = ledger_of(["0", "1"].map(id => message(id, "ann", "[submission]", files: ["a.pdf"])))
-  var model = Model { papers: [ModelPaper { since: 0 }, ModelPaper { since: 1 }], mail_count: 2 }
+  var model = Model { papers: [ModelPaper { since: 0 }, ModelPaper { since: 1 }], entry_count: 2 }
   for event in events {
     ledger.record_all(mails([model.send(event)]))
+    if event is :vouch(at, person) {
+      mail = ledger.number_of(ledger.entries[ledger.entries.size - 1].mail)
+      request = Request {
+        mail,
+        role: :report,
+        manuscript: at + 1,
+        placed_for: address(person.name),
+      }
+
+      ledger.place_by_hand(request, []) catch _ {}  // The waits show whether that was right.
+    }
+
     ledger.set_editors([address(model.editor.name)])
     expect waits(ledger) == model.waits()
   }
@@ -163,6 +180,7 @@ test "any three events agree with the model, in the first round of review and in
     :report(0, :rae),
     :report(0, :rob),
     :report(1, :rae),
+    :vouch(0, :rob),
     :decide(0, :revise),
     :resubmit(0),
     :hand_over,
