@@ -752,3 +752,78 @@ test "a placing and another command at once act as if one ran after the other" w
     check_concurrent(first, second, reads: loose_reads)
   })
 }
+
+// The last release without mail numbers saved this ledger, after it imported the first export.
+const unnumbered_ledger: [u8] = embed "golden/ledger-unnumbered.json"
+const unnumbered_export: [u8] = embed "golden/unnumbered.mbox"
+const later_export: [u8] = embed "golden/later.mbox"
+
+test "the editor clears up by hand, in a ledger that was saved without mail numbers"
+    with scenarios {
+  with_inbox([], () => {
+    write_file("manuscripts/ledger.json", unnumbered_ledger)
+    write_file("inbox.mbox", unnumbered_export)
+    write_file("later.mbox", later_export)
+    expect output_of("place 3 submission --mbox inbox.mbox") == """
+      MAIL  DATE        FROM          MANUSCRIPT  SUBJECT   RESULT
+      3     2026-03-04  bo@u.example  MS-0002     My paper  submission, by hand
+
+      """
+    expect run_command("place 6 report MS-0001 --for sam@l.example --mbox inbox.mbox") == failure(
+      "mail 6 can't be placed: it's the author's own mail, and no author reviews their own manuscript"
+    )
+
+    expect output_of("place 5 report MS-0001") == """
+      MAIL  DATE        FROM           MANUSCRIPT  SUBJECT               RESULT
+      5     2026-03-11  rae@l.example  MS-0001     Re: [review] MS-0001  report, by hand
+
+      """
+    expect output_of("import inbox.mbox later.mbox") == """
+      MAIL  DATE        FROM           MANUSCRIPT  SUBJECT                 RESULT
+      7     2026-03-13  ed@j.example   MS-0002     [review] Fwd: My paper  invitation to review
+      8     2026-03-14  ed@j.example   MS-0001     [revise] Tides          decision to revise
+      9     2026-03-15  sam@l.example  MS-0001     Re: [review] MS-0001    rejected: no report in the state "revise"
+      10    2026-03-16  cy@u.example   MS-0001     Re: [revise] Tides      unplaced: it has an attachment, but isn't from the author or an invited reviewer
+
+      2 placed, 1 rejected, 1 unplaced, 6 seen before
+
+      """
+    expect output_of("place 10 revision MS-0001 --for ann@u.example --mbox later.mbox") == """
+      MAIL  DATE        FROM          MANUSCRIPT  SUBJECT             RESULT
+      10    2026-03-16  cy@u.example  MS-0001     Re: [revise] Tides  revision, by hand for ann@u.example
+
+      """
+    expect output_of("dismiss 6 4 6") == "Dismissed: 6, 4\n"
+    expect output_of("unplaced --all") == """
+      MAIL  DATE        FROM           MANUSCRIPT  SUBJECT               RESULT
+      4     2026-03-05  ads@z.example  -           Cheap toner           unplaced: it isn't tagged [submission], and leads to no manuscript (dismissed)
+      6     2026-03-12  ann@u.example  MS-0001     [report] Re: Tides    unplaced: its tag isn't one that this sender may use (dismissed)
+      9     2026-03-15  sam@l.example  MS-0001     Re: [review] MS-0001  rejected: no report in the state "revise"
+
+      """
+    expect output_of("history MS-0001") == """
+      MS-0001  Tides
+      Author   ann@u.example
+      State    in review
+
+      MAIL  DATE        FROM           SUBJECT               RESULT
+      1     2026-03-02  ann@u.example  [submission] Tides    submission: version 1
+      2     2026-03-03  ed@j.example   [review] MS-0001      invitation to review
+      3     2026-03-04  bo@u.example   My paper              unplaced: it has an attachment, but isn't from the author or an invited reviewer
+      5     2026-03-11  rae@l.example  Re: [review] MS-0001  correspondence
+      6     2026-03-12  ann@u.example  [report] Re: Tides    unplaced: its tag isn't one that this sender may use
+      5     2026-03-11  rae@l.example  Re: [review] MS-0001  report, by hand
+      8     2026-03-14  ed@j.example   [revise] Tides        decision to revise
+      9     2026-03-15  sam@l.example  Re: [review] MS-0001  rejected: no report in the state "revise"
+      10    2026-03-16  cy@u.example   Re: [revise] Tides    unplaced: it has an attachment, but isn't from the author or an invited reviewer
+      10    2026-03-16  cy@u.example   Re: [revise] Tides    revision, by hand for ann@u.example: version 2, replaces version 1
+
+      FILES
+      manuscripts/MS-0001/2026-03-02-submission-0315051ebe68/1-tides.pdf
+      manuscripts/MS-0001/2026-03-16-revision-b219aae0386f/1-winmail.dat
+
+      """
+    expect read_file("manuscripts/MS-0001/2026-03-16-revision-b219aae0386f/1-winmail.dat")
+      == "10 winmail.dat"
+  })
+}

@@ -80,3 +80,18 @@ for label in ["MS-0001", "MS-0002", f"MS-{MANUSCRIPTS:04}"]:
 [wait] = run("waiting").splitlines()[1:]
 assert wait.split()[:2] == ["editor", "decision"] and f"MS-{MANUSCRIPTS:04}" in wait, wait
 assert len(run("unplaced").splitlines()) == 1 + MANUSCRIPTS
+
+early = [str(number) for number in range(2, 8 * MANUSCRIPTS, 8)]
+assert run("dismiss", *early) == f"Dismissed: {', '.join(early)}\n"
+assert run("unplaced") == "Every mail was placed or dismissed.\n"
+
+# To place this mail, the whole export has to be read.
+inbox = mailbox.mbox("inbox.mbox")
+send(inbox, "bo@uni.example", "My paper", file="untagged.pdf")
+last = str(len(inbox))
+inbox.close()
+run("import", "inbox.mbox")
+assert run("place", last, "submission", "--mbox", "inbox.mbox").endswith("submission, by hand\n")
+history = run("history", str(MANUSCRIPTS + 1))
+assert Path(history.splitlines()[-1]).read_bytes() == contents("untagged.pdf"), history
+assert len(run("unplaced", "--all").splitlines()) == 1 + MANUSCRIPTS
