@@ -64,6 +64,8 @@ pub fn Refusal.message(self) -> Text {
 // Returns where the mail goes, and whom it counts as sent by. Its attachments are judged later,
 // once they've been read from an export.
 pub fn check(ledger: Ledger, request: Request) -> (Placement, Address) {
+  claim succeeds == is_allowed(ledger, request)
+
   entry = ledger.entry_numbered(request.mail) else fail Refusal.unknown_mail
   if request.manuscript is some(number) and not ledger.manuscripts.has(number) {
     fail Refusal.unknown_manuscript(number)
@@ -87,4 +89,29 @@ pub fn check(ledger: Ledger, request: Request) -> (Placement, Address) {
   state = ledger.manuscripts.at(number).state
   if next_state(state, step) is none { fail Refusal.out_of_order(step, state) }
   (:step(number, step), sender)
+}
+
+// True if none of the grounds for refusal applies, apart from those about attachments.
+pub spec fn is_allowed(ledger: Ledger, request: Request) -> Bool {
+  entry = ledger.entry_numbered(request.mail) else return false
+  mail = entry.mail
+  if entry.placed_for is not none or entry.outcome is :submitted(_) | :applied(_, _) {
+    return false
+  }
+
+  if mail.is_damaged or mail.is_auto_reply { return false }
+
+  sender = (request.placed_for else mail.sender) else return false
+  is_editor = ledger.editors.has(sender)
+  number = request.manuscript else return not is_editor
+  manuscript = ledger.manuscripts.all.get(number - 1) else return false
+  may_review = sender != manuscript.author
+    and mail.sender != manuscript.author
+    and manuscript.state is :received | :in_review
+  match request.role {
+    :revision => sender == manuscript.author and manuscript.state == :revise
+    :report => may_review and not is_editor
+    :invitation => may_review and is_editor
+    :correspondence | :submission => true
+  }
 }

@@ -69,6 +69,12 @@ pub fn dismiss(folder: Path, numbers: [MailNumber]) {
 
 // Places one mail by hand, and returns the ledger, whose last entry says how.
 pub fn place_by_hand(folder: Path, request: Request, export: Path?) -> Ledger {
+  // Nothing is filed or saved unless the ledger took the placing, and it's saved if this succeeds.
+  claim before save_placing(_, _, _) { Ledger.place_by_hand returned _ }
+  claim if succeeds {
+    last save_placing(_, saved, _) returned _ and saved.entries == result.entries
+  }
+
   _lock = lock(folder)
   var ledger = load(folder)
   clear_unfinished_placing(folder, ledger)
@@ -89,6 +95,14 @@ pub fn place_by_hand(folder: Path, request: Request, export: Path?) -> Ledger {
 
 // Files the attachments of the ledger's last entry, and then saves the ledger.
 fn save_placing(folder: Path, ledger: Ledger, parsed: mail.Parsed) {
+  claim save.calls.size <= 1 and (fails or save returned _)
+  claim before save(_, now) {
+    identical(now, ledger)
+      and ledger.entries.last() is some(placed)
+      and (filing.shelf(placed) is none
+        or (last file_attachments(filed, _, _) returned _ and filed == [placed]))
+  }
+
   entry = ledger.entries[ledger.entries.size - 1]
   if filing.shelf(entry) is some(shelf) {
     io.save(placing_note(folder), "{shelf.manuscript}/{shelf.mail}")

@@ -6,8 +6,8 @@ import ./mail { Fingerprint, Heading, Mail }
 import ./manuscripts { Manuscripts, Number, Version }
 import ./placing { Placement, place }
 import ./reading {
-  author_in, can_follow, each_follows, history_in, is_known, position_of_id, state_in,
-  submissions_in, thread_in, versions_in,
+  author_in, can_follow, each_follows, history_in, is_known, is_latest, mails_in, position_of_id,
+  state_in, submissions_in, thread_in, versions_in,
 }
 import ./roles { Problem }
 import ./steps { State, Step, next_state }
@@ -83,6 +83,16 @@ pub type Ledger {
     at < @entries.size and @entries[at].mail.fingerprint == fingerprint
   }
 
+  // Mail is numbered in the order that it was imported.
+  claim @seen.keys() == mails_in(@entries)
+
+  // A mail only has a later entry if it took no step, and was then placed by hand.
+  claim every at, entry in @entries {
+    @seen.get(entry.mail.fingerprint) is some(latest)
+      and (at == latest
+        or (at < latest and not entry.is_settled() and @entries[latest].is_by_hand()))
+  }
+
   // A Message-ID belongs to its first entry that's settled, or until then to the first whole mail
   // that had it. So only the editor can move a thread, and not from a mail that took a step.
   claim every id: Text {
@@ -127,14 +137,21 @@ pub type Ledger {
     }
   }
 
-  // A manuscript's author is whoever submitted it. They sent each of its revisions, and none of its
-  // invitations, reports or decisions.
+  // A manuscript's author is whoever submitted it. Each of its revisions counts as sent by them,
+  // and none of its invitations, reports or decisions does.
   claim every entry in @entries {
     match entry.outcome {
       :submitted(number) => entry.sender() == @manuscripts.all[number - 1].author
       :applied(number, step) | :rejected(number, step, _) => entry.sender() is some(sender)
         and (step == :revision) == (sender == @manuscripts.all[number - 1].author)
       :noted(_) | :unplaced(_, _) => true
+    }
+  }
+
+  // Whomever it's placed for, an author's own mail does nothing to their manuscript but revise it.
+  claim every entry in @entries {
+    if entry.outcome is :applied(number, step) and step != :revision {
+      entry.mail.sender != @manuscripts.all[number - 1].author
     }
   }
 
@@ -165,6 +182,9 @@ pub type Ledger {
   // No entry is ever changed or removed.
   claim every method { (old @entries).is_prefix_of(@entries) }
 
+  // No mail's number changes.
+  claim every method { (old @seen).keys().is_prefix_of(@seen.keys()) }
+
   // Mail that was dismissed stays dismissed.
   claim every method {
     every fingerprint in old @dismissed { @dismissed.has(fingerprint) }
@@ -188,12 +208,18 @@ pub fn Ledger.has_seen(self, mail: Mail) -> Bool { @seen.has(mail.fingerprint) }
 
 pub fn Ledger.number_of(self, mail: Mail) -> MailNumber {
   require @has_seen(mail)
+  claim mails_in(@entries).get(result - 1) == mail.fingerprint
 
   (@seen.position(mail.fingerprint) else panic("mail that was seen has a position")) + 1
 }
 
 // Returns the latest entry of the mail with this number.
 pub fn Ledger.entry_numbered(self, number: MailNumber) -> read Entry? {
+  claim result?.mail.fingerprint == mails_in(@entries).get(number - 1)
+  claim if result is some(entry) {
+    any at, each in @entries { each == entry and is_latest(@entries, at) }
+  }
+
   if number > @seen.size { return none }
   @entries[@seen.value_at(number - 1)]
 }
@@ -239,11 +265,14 @@ pub fn Ledger.history(self, number: Number) -> [Size] {
 // even if it has been dismissed, but not if it has been placed by hand since.
 pub fn Ledger.unplaced(self) -> List<Entry> {
   claim every entry in result {
-    @entries.has(entry) and entry.outcome is not :submitted(_) | :applied(_, _) | :noted(_)
+    entry.outcome is not :submitted(_) | :applied(_, _) | :noted(_)
+      and any at, each in @entries { each == entry and is_latest(@entries, at) }
   }
 
-  claim every entry in @entries {
-    if entry.outcome is :rejected(_, _, _) | :unplaced(_, _) { result.has(entry) }
+  claim every at, entry in @entries {
+    if entry.outcome is :rejected(_, _, _) | :unplaced(_, _) and is_latest(@entries, at) {
+      result.has(entry)
+    }
   }
 
   @seen.values().filter(at => @entries[at].outcome.is_unplaced()).map(at => @entries[at])
@@ -258,6 +287,17 @@ pub data NotListed { number: MailNumber }
 
 // Takes all of this mail off the list of unplaced mail, or none of it if any isn't on that list.
 pub fn Ledger.dismiss(edit self, numbers: [MailNumber]) {
+  claim succeeds == every number in numbers { is_listed(old self, number) }
+  claim if fails { identical(self, old self) }
+  claim @entries == old @entries and @editors == old @editors
+  claim if succeeds {
+    every fingerprint: Fingerprint {
+      @dismissed.has(fingerprint)
+        == ((old @dismissed).has(fingerprint)
+          or any number in numbers { mails_in(@entries).get(number - 1) == fingerprint })
+    }
+  }
+
   var chosen = List<Fingerprint>()
   for number in numbers {
     entry = @entry_numbered(number) else fail NotListed { number }
@@ -266,6 +306,20 @@ pub fn Ledger.dismiss(edit self, numbers: [MailNumber]) {
   }
 
   @dismissed.extend(chosen)
+}
+
+spec fn is_listed(ledger: Ledger, number: MailNumber) -> Bool {
+  ledger.entry_numbered(number) is some(entry)
+    and entry.outcome is :rejected(_, _, _) | :unplaced(_, _)
+    and not ledger.dismissed.has(entry.mail.fingerprint)
+}
+
+// No mail takes more than one step, or is placed by hand twice. Nor is it imported twice.
+pub proof fn mail_is_settled_once(ledger: Ledger, first: Size, second: Size) {
+  require first < second < ledger.entries.size
+  require ledger.entries[first].mail.fingerprint == ledger.entries[second].mail.fingerprint
+  claim ledger.entries[first].outcome is not :submitted(_) | :applied(_, _)
+  claim ledger.entries[first].placed_for is none and ledger.entries[second].placed_for is not none
 }
 
 // No mail vanishes: one that was seen is in a manuscript's history, or is listed with its reason.
@@ -287,7 +341,7 @@ pub proof fn chain_follows_entries(ledger: Ledger, number: Number) {
     == versions_in(ledger.entries, number).reversed()
 }
 
-// The entries settle all the rest, so they're all that has to be saved.
+// The entries settle every index and manuscript, so those don't have to be saved.
 pub proof fn entries_settle_the_rest(a: Ledger, b: Ledger) {
   require a.entries == b.entries
   claim a.manuscripts.all.size == b.manuscripts.all.size
@@ -335,6 +389,7 @@ pub fn Ledger.record(edit self, mail: Mail) {
   } else {
     @entries.last() is some(entry)
       and entry.mail == mail
+      and entry.placed_for is none
       and @entries == old @entries + [entry]
       and is_true_account(entry.outcome, old @manuscripts, @manuscripts)
   }
@@ -395,6 +450,38 @@ pub fn Ledger.record(edit self, mail: Mail) {
 
 // Places a mail as the editor asks, with the attachments that were read for it.
 pub fn Ledger.place_by_hand(edit self, request: Request, attachments: [Text]) {
+  claim succeeds
+    == (by_hand.is_allowed(old self, request)
+      and not (request.role is :submission | :revision and attachments.is_empty()))
+  claim if fails { identical(self, old self) }
+  claim @editors == old @editors
+
+  // The mail gets one more entry, which says all that happened, and no new number.
+  claim if succeeds {
+    @entries.last() is some(entry)
+      and @entries == old @entries + [entry]
+      and mails_in(@entries) == mails_in(old @entries)
+      and (old self).entry_numbered(request.mail) is some(earlier)
+      and entry.mail == (Mail { ..earlier.mail, attachments })
+      and entry.placed_for == (request.placed_for else earlier.mail.sender)
+      and is_true_account(entry.outcome, old @manuscripts, @manuscripts)
+  }
+
+  // It goes where the editor asked, and never decides.
+  claim every entry in @entries[(old @entries).size..] {
+    match entry.outcome {
+      :submitted(number) =>
+        request.role == :submission and entry.placed_for == @manuscripts.all[number - 1].author
+      :applied(number, :revision) => request.role == :revision and request.manuscript == number
+      :applied(number, :report) => request.role == :report and request.manuscript == number
+      :applied(number, :invitation) => request.role == :invitation
+        and request.manuscript == number
+        and entry.invited == invitees(entry.mail, @editors)
+      :noted(number) => request.role == :correspondence and request.manuscript == number
+      else => false
+    }
+  }
+
   (placement, sender) = by_hand.check(self, request)
   if request.role.needs_attachment and attachments.is_empty() { fail Refusal.no_attachment }
   earlier = @entry_numbered(request.mail) else panic("a mail that passed the check is there")
@@ -442,7 +529,7 @@ spec fn is_true_account(outcome: Outcome, before: Manuscripts, after: Manuscript
 pub fn Ledger.restore(edit self, entry: Entry) -> Bool {
   claim result == can_follow(old @entries, entry)
   claim if result { @entries == old @entries + [entry] }
-  claim @editors == old @editors
+  claim @editors == old @editors and @dismissed == old @dismissed
 
   placement = entry.placement() else return false
   if placement.manuscript() is some(number) and not @manuscripts.has(number) { return false }
@@ -488,7 +575,7 @@ fn Ledger.add(
   proved require if placement.manuscript() is some(number) { @manuscripts.has(number) }
   proved require @fits_author(placement, placed_for else mail.sender)
   proved require @fits_earlier(mail, placement, placed_for is not none)
-  claim @editors == old @editors and @has_seen(mail)
+  claim @editors == old @editors and @dismissed == old @dismissed and @has_seen(mail)
   claim every fingerprint, _ in old @seen { @seen.has(fingerprint) }
   claim @entries.last() is some(entry)
     and @entries == old @entries + [entry]
@@ -516,6 +603,17 @@ fn Ledger.add(
     :nowhere(number, problem) => :unplaced(number, problem)
   }
 
+  prove every at, was in (old @manuscripts).all {
+    @manuscripts.versions.at(@manuscripts.all[at].latest).ordinal
+      == (old @manuscripts).versions.at(was.latest).ordinal
+        + if outcome is :applied(own, :revision) and own == at + 1 { 1 } else { 0 }
+  }
+
+  prove if outcome is :submitted(own) {
+    @manuscripts.versions.at(@manuscripts.all[own - 1].latest).ordinal == 1
+      and versions_in(@entries, own).size == 0
+  }
+
   if outcome.manuscript() is some(number) { @histories.get_or_insert(number, []).push(position) }
 
   entry = Entry { mail, outcome, invited, placed_for }
@@ -536,4 +634,13 @@ fn Ledger.add(
 
   @seen[mail.fingerprint] = position
   @entries.push(entry)
+
+  prove every number: Number {
+    versions_in(@entries, number)
+      == if outcome is :submitted(own) | :applied(own, :revision) and own == number {
+        versions_in(old @entries, number) + [position]
+      } else {
+        versions_in(old @entries, number)
+      }
+  }
 }

@@ -3,7 +3,9 @@ import ./address { Address }
 import ./ledger { Entry, Ledger }
 import ./mail { Mail }
 import ./manuscripts { Number }
-import ./reading { is_known, nearest_in, position_of_id, thread_in }
+import ./reading {
+  is_known, is_placed_after, nearest_in, placed_since_in, position_of_id, thread_in,
+}
 import ./roles { Party, Problem }
 import ./steps { Step }
 import ./subjects { Tag, front, numbers_in }
@@ -205,8 +207,9 @@ spec fn points_to(ledger: Ledger, mail: Mail, number: Number) -> Bool {
 
   entries = ledger.entries
   is_named = numbers_in(mail.subject).has(number)
-  is_quoted =
-    nearest_in(entries, mail) is some(earlier) and numbers_in(earlier.mail.subject).has(number)
+  is_quoted = nearest_in(entries, mail) is some(at)
+    and entries.get(at) is some(earlier)
+    and numbers_in(earlier.mail.subject).has(number)
   if thread_in(entries, mail) is some(thread) {
     return number == thread or (is_named and not is_quoted)
   }
@@ -249,12 +252,12 @@ fn answered_subject(ledger: Ledger, mail: Mail) -> Str? {
   ledger.entries[try ledger.answered(try mail.answers.first())].mail.subject
 }
 
-// Returns the nearest mail before this one in its thread that's known.
-fn nearest_in_thread(ledger: Ledger, mail: Mail) -> read Entry? {
+// Returns the position of the nearest mail before this one in its thread that's known.
+fn nearest_in_thread(ledger: Ledger, mail: Mail) -> Size? {
   claim result == nearest_in(ledger.entries, mail)
 
   for id in mail.answers {
-    if ledger.answered(id) is some(at) { return ledger.entries[at] }
+    if ledger.answered(id) is some(at) { return at }
   }
 
   none
@@ -265,11 +268,27 @@ fn nearest_in_thread(ledger: Ledger, mail: Mail) -> read Entry? {
 fn thread_of(ledger: Ledger, mail: Mail) -> Number? {
   claim result == thread_in(ledger.entries, mail)
 
-  known = mail.answers.filter_map(id => ledger.answered(id))
-  nearest = try known.first()
+  nearest = try nearest_in_thread(ledger, mail)
   if ledger.entries[nearest].outcome.manuscript() is some(number) { return number }
-  placed = try known.first_where(at => at > nearest and ledger.entries[at].is_by_hand())
-  ledger.entries[placed].outcome.manuscript()
+  ledger.entries[try placed_since(ledger, mail, nearest)].outcome.manuscript()
+}
+
+// Returns the position of the nearest mail in the thread that was placed by hand after this entry.
+fn placed_since(ledger: Ledger, mail: Mail, position: Size) -> Size? {
+  claim result == placed_since_in(ledger.entries, mail, position)
+
+  for done, id in mail.answers {
+    invariant every i in 0..done {
+      not is_placed_after(ledger.entries, mail.answers[i], position)
+    }
+
+    if ledger.answered(id) is some(at) and at > position and ledger.entries[at].is_by_hand() {
+      prove is_placed_after(ledger.entries, id, position)
+      return at
+    }
+  }
+
+  none
 }
 
 // Finds the manuscript by the mail's thread, or else by a number in a file name or the subject.
@@ -314,8 +333,8 @@ fn numbers_pointed_to(ledger: Ledger, mail: Mail) -> Set<Number> {
     thread is none and not mail.answers.is_empty() and answered_subject(ledger, mail) is none
   needs_front = is_adrift and is_editors_decision(ledger, mail)
   var numbers = numbers_in(if needs_front { front(mail.subject) } else { mail.subject })
-  if nearest is some(earlier) and (needs_front or not is_adrift) {
-    numbers = numbers.difference(numbers_in(earlier.mail.subject))
+  if nearest is some(at) and (needs_front or not is_adrift) {
+    numbers = numbers.difference(numbers_in(ledger.entries[at].mail.subject))
   }
 
   if thread is some(number) {

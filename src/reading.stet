@@ -2,7 +2,7 @@
 // to hold the ledger's indexes and manuscripts to its entries.
 import ./address { Address }
 import ./ledger { Entry, Outcome }
-import ./mail { Mail }
+import ./mail { Fingerprint, Mail }
 import ./manuscripts { Number }
 import ./steps { State, next_state }
 
@@ -10,6 +10,20 @@ pub spec fn is_about(outcome: Outcome, number: Int) -> Bool {
   match outcome {
     :submitted(own) | :applied(own, _) | :rejected(own, _, _) | :noted(own) => own == number
     :unplaced(own, _) => own is some(known) and known == number
+  }
+}
+
+// The mail in the order that it was imported, which is that of its numbers.
+pub spec fn mails_in(entries: [Entry]) -> [Fingerprint] {
+  last = entries.last() else return []
+  before = mails_in(entries[..entries.size - 1])
+  if last.is_by_hand() { before } else { before + [last.mail.fingerprint] }
+}
+
+// True if no later entry is for the same mail.
+pub spec fn is_latest(entries: [Entry], at: Int) -> Bool {
+  0 <= at < entries.size and every later in at + 1..entries.size {
+    entries[later].mail.fingerprint != entries[at].mail.fingerprint
   }
 }
 
@@ -53,26 +67,34 @@ pub spec fn is_known(entries: [Entry], id: Text) -> Bool {
   position_of_id(entries, id) is not none and not is_shared(entries, id)
 }
 
-// The nearest mail before this one in its thread that's known.
-pub spec fn nearest_in(entries: [Entry], mail: Mail) -> Entry? {
-  id = try mail.answers.first_where(id => is_known(entries, id))
-  entries.get(try position_of_id(entries, id))
+// The position of the nearest mail before this one in its thread that's known.
+pub spec fn nearest_in(entries: [Entry], mail: Mail) -> Int? {
+  position_of_id(entries, try mail.answers.first_where(id => is_known(entries, id)))
 }
 
 // The manuscript that a mail's thread leads to. That's the nearest known mail's, or if that has
 // none, that of the nearest one that has been placed by hand since.
 pub spec fn thread_in(entries: [Entry], mail: Mail) -> Number? {
-  if (try nearest_in(entries, mail)).outcome.manuscript() is some(number) { return number }
-  dead_end = try position_of_id(entries, try mail.answers.first_where(id => is_known(entries, id)))
-  placed = try mail.answers.first_where(id => is_placed_after(entries, id, dead_end))
-  (try entries.get(try position_of_id(entries, placed))).outcome.manuscript()
+  nearest = try nearest_in(entries, mail)
+  if (try entries.get(nearest)).outcome.manuscript() is some(number) { return number }
+  (try entries.get(try placed_since_in(entries, mail, nearest))).outcome.manuscript()
 }
 
-spec fn is_placed_after(entries: [Entry], id: Text, position: Int) -> Bool {
+pub spec fn placed_since_in(entries: [Entry], mail: Mail, position: Int) -> Int? {
+  position_of_id(
+    entries,
+    try mail.answers.first_where(id => is_placed_after(entries, id, position)),
+  )
+}
+
+pub spec fn is_placed_after(entries: [Entry], id: Text, position: Int) -> Bool {
+  opaque
+
   is_known(entries, id)
     and position_of_id(entries, id) is some(at)
     and at > position
-    and entries[at].is_by_hand()
+    and entries.get(at) is some(entry)
+    and entry.is_by_hand()
 }
 
 pub spec fn submissions_in(entries: [Entry]) -> Int {

@@ -41,10 +41,18 @@ pub fn decode(bytes: [u8]) -> Ledger {
 fn rebuild(editors: [Address], entries: [Entry], dismissed: [Fingerprint]) -> Ledger {
   claim succeeds == each_follows(entries)
   claim if succeeds { result.editors == editors and result.entries == entries }
+  claim if succeeds {
+    every fingerprint: Fingerprint {
+      result.dismissed.has(fingerprint) == dismissed.has(fingerprint)
+    }
+  }
 
   var ledger = Ledger(editors, dismissed)
   for position, entry in entries {
     invariant ledger.editors == editors and ledger.entries == entries[..position]
+    invariant every fingerprint: Fingerprint {
+      ledger.dismissed.has(fingerprint) == dismissed.has(fingerprint)
+    }
 
     if not ledger.restore(entry) {
       fail Unreadable { reason: "entry {position + 1} doesn't follow from those before it" }
@@ -54,8 +62,11 @@ fn rebuild(editors: [Address], entries: [Entry], dismissed: [Fingerprint]) -> Le
   ledger
 }
 
-// Any ledger that's saved loads again, with the same editors and entries.
+// Any ledger that's saved loads again, with the same editors, entries and dismissals.
 pub proof fn reads_back(ledger: Ledger) {
   claim decode(encode(ledger)).entries == ledger.entries
   claim decode(encode(ledger)).editors == ledger.editors
+  claim every fingerprint: Fingerprint {
+    decode(encode(ledger)).dismissed.has(fingerprint) == ledger.dismissed.has(fingerprint)
+  }
 }
