@@ -10,8 +10,10 @@ Tracks a small journal's manuscripts from its exported inbox. It works out what 
     tmp/msledger waiting                         # what is waiting on whom
     tmp/msledger history MS-0001                 # one manuscript's mail, versions and files
     tmp/msledger unplaced                        # mail that was rejected or couldn't be placed, and why
+    tmp/msledger place 3 submission --mbox FILE  # place one of those by hand, by its number
+    tmp/msledger dismiss 4 7                     # or take them off the list
 
-The ledger and the filed attachments are kept in `manuscripts/`, or in the folder that `--folder DIR` names. The editor's own mail has to be in the export, so copy it to the inbox, or name the exported Sent folder in the same `import`. Only the Sent folder shows reviewers who were invited by Bcc. The exit code is 0 even if mail was rejected, 1 if a command fails, and 2 for a wrong command line.
+The ledger and the filed attachments are kept in `manuscripts/`, or in the folder that `--folder DIR` names. The editor's own mail has to be in the export, so copy it to the inbox, or name the exported Sent folder in the same `import`. Only the Sent folder shows reviewers who were invited by Bcc. The exit code is 0 even if mail was rejected, 1 if a command fails or is refused, and 2 for a wrong command line.
 
 ## What mail does
 
@@ -27,7 +29,30 @@ The ledger and the filed attachments are kept in `manuscripts/`, or in the folde
 
 A mail finds its manuscript by the thread that it replies to. A fresh mail, or a reply to mail that wasn't exported, needs the number, such as `MS-0001`, in an attachment's file name or in its subject. Other untagged mail about a manuscript goes in its history as correspondence.
 
-An empty file is no attachment. An untagged mail with only a `winmail.dat` or `smime.p7m` is unplaced. If that was a revision or a report, ask for it again with its tag.
+An empty file is no attachment. An untagged mail with only a `winmail.dat` or `smime.p7m` is unplaced. If that was a revision or a report, place it by hand.
+
+## Placing and dismissing by hand
+
+Mail is numbered from 1, in the order that the ledger took it. The `MAIL` column shows the number, which never changes.
+
+    msledger place MAIL ROLE [MANUSCRIPT] [--for ADDRESS] [--mbox FILE]
+
+This places a mail that was unplaced, rejected or correspondence, whatever its tags, numbers and thread said. It counts as sent by its sender, or by the `--for` address. Every role but `submission` takes a manuscript.
+
+| ROLE | Must count as sent by | What it does |
+|-|-|-|
+| `submission` | anyone but an editor | starts the next manuscript, with that author |
+| `revision` | the author | adds a version |
+| `report` | anyone but the author or an editor | counts, and settles what that person owes |
+| `invitation` | an editor who isn't the author | invites its recipients |
+| `correspondence` | anyone | takes no step, so it keeps late reports and final files in any state |
+
+- The step is taken now, if the table allows it from the manuscript's present state. A wait that it starts runs from the mail's date. Decisions only come by mail.
+- A mail with attachments needs `--mbox`, with an export that has it whole. They're filed under the role's name, and nothing else in that export is recorded. A submission or a revision needs an attachment, and a lone `winmail.dat` or `smime.p7m` will do.
+- **It can't be undone.** A mail that took a step or was placed by hand is refused. So are a damaged mail, an automatic reply, and the author's own mail as a report or an invitation.
+- The history gains a row, and keeps the earlier ones. Mail that's imported later follows its thread to the new manuscript, and mail that's already imported stays as it is.
+
+`dismiss MAIL...` takes mail off `unplaced`, or refuses all of it if any isn't listed. `unplaced --all` still shows it, and it can still be placed.
 
 ## Sending a decision
 
@@ -41,6 +66,7 @@ A decision is unplaced if it's neither of those, or if it answers a non-editor's
 **What can still mislead a decision.** Nothing undoes an accept or a decline, so when in doubt, write the fresh mail.
 
 - The thread can lead to a manuscript that you don't mean, while its author is a recipient. That happens if Bo sends `ms0001.pdf` with a copy to MS-0001's author and you reply to all, or if an author writes about one paper in the thread of another.
+- Placing a mail by hand doesn't move the replies that it already had. If one of those is under another manuscript, an answer to it goes there too.
 - A fresh mail's number is taken at its word, even if it's mistyped or part of a title, as in `[decline] On MS-0001`. A reply looks fresh if your program sends no reply headers.
 - Someone else's tag can decide if your program leaves it at the front of your subject, and the ledger can't tie your mail directly to theirs. Theirs may have no Message-ID, be missing from the export, or be taken after yours because it's misdated and also damaged or under a borrowed ID. Or you may be following up on your own reply. So delete a decision's tag that you didn't type.
 - Deleted mail takes effect, and so does a draft unless it has `X-Status: T` or Gmail's English label. Keep those out of the export.
@@ -50,16 +76,18 @@ A decision is unplaced if it's neither of those, or if it answers a non-editor's
 
 The proofs start from mail as it was read: its sender, thread, recipients and attachments, whether it's fresh, damaged or automatic, and the tags and numbers that were found in it. They end at the lists that the commands print from.
 
-- **Steps.** A manuscript moves only by a step that the table of steps allows from its state. A step that isn't allowed changes no manuscript, and its entry says that it was rejected. A decision is only ever applied to a manuscript that's in review, and nothing leaves accepted or declined.
+- **Steps.** A manuscript moves only by a step that the table of steps allows from its state. A step that isn't allowed changes no manuscript: an imported mail's entry says that it was rejected, and placing by hand is refused. A decision is only ever applied to a manuscript that's in review, and nothing leaves accepted or declined.
 - **Versions.** A manuscript's versions are its submission and its applied revisions, each linked to the one before. Following the links always ends.
-- **Who.** Only mail from an editor's address invites or decides, and only the author's revises. An author never invites, reports or decides on their own manuscript, even as an editor. A forged From line isn't detected.
+- **Who.** Only mail from an editor's address decides. Only mail from an editor or placed for one invites, and only mail from the author or placed for them revises. An author never invites, reports or decides on their own manuscript, even as an editor, or if their mail is placed for someone else. A forged From line isn't detected.
 - **Decisions.** A new decision only moves a manuscript if it's addressed to that manuscript's author, or is a fresh mail that names it before any colon. None is taken from a direct reply to a non-editor's mail in the ledger that has the same tag at its front.
-- **Attachments.** No attachment that's read from a mail is empty. An untagged mail is only a revision or a report if it has an attachment other than `winmail.dat` and `smime.p7m`.
-- **Which manuscript.** A mail goes only to the manuscript of its thread, or if the thread has none, to the one that its file names or its subject name. A number that's quoted from the mail that it answers doesn't count. If that mail is missing and the thread leads nowhere, any number counts, but an editor's decision needs it before any colon or in a file name. One that points to two manuscripts goes to neither. A thread isn't followed through a Message-ID that different mails in the ledger share. An author's mail that points to their open manuscript never starts another.
+- **Attachments.** No attachment that's read from a mail is empty. An import only takes an untagged mail for a revision or a report if it has an attachment other than `winmail.dat` and `smime.p7m`.
+- **Which manuscript.** An imported mail goes only to the manuscript of its thread, or if the thread has none, to the one that its file names or its subject name. A number that's quoted from the mail that it answers doesn't count. If that mail is missing and the thread leads nowhere, any number counts, but an editor's decision needs it before any colon or in a file name. One that points to two manuscripts goes to neither. A thread goes by where its mail was placed by hand, under the rules in NOTES.md. It isn't followed through a Message-ID that different mails in the ledger share. An author's mail that points to their open manuscript never starts another.
 - **Proper mail is taken.** A whole mail with a clear sender and an unused Message-ID reaches the one manuscript that it points to, unless it's a `[submission]` and that one is closed or someone else's. There an editor's lone `[review]`, their lone decision tag that meets the rules above, the author's attachment with `[revision]`, their untagged one other than those two files, or anyone else's `[report]` takes its step, if the table allows it. A `[submission]` with an attachment that points to no manuscript starts one, unless it's from an editor. A damaged mail or an automatic reply moves nothing.
-- **No mail vanishes.** If an import succeeds, each mail that it read was seen before or is in the ledger that it saved. Putting mail in order loses none. Each new mail gets one entry, which is never changed, and is in its manuscript's history or in the unplaced list.
+- **By hand.** Given a mail and the attachments that were read for it, the ledger places it exactly if the rules above allow it, in the role and the manuscript that were asked for. That adds one entry and never decides, and a refusal changes no entry or manuscript. No mail takes more than one step, or is placed by hand twice. A dismissal takes just the mail that it names, or none if any isn't listed, and changes no entry. Nothing undoes it.
+- **Numbers.** Mail is numbered in the order that it was imported. No number changes, and placing by hand gives none.
+- **No mail vanishes.** If an import succeeds, each mail that it read was seen before or is in the ledger that it saved. Putting mail in order loses none. Each new mail gets one entry, and no entry is ever changed. Each mail is in a manuscript's history or in the unplaced list, counting what's dismissed. That list has just the mail whose latest entry is rejected or unplaced.
 - **Seen mail changes nothing,** and an import with no new mail doesn't save the ledger.
-- **Loading.** The text that's saved for any ledger loads again, with the same editors and entries. Those settle the states, authors, histories, chains and threads. This assumes that writing and reading the JSON finish, and don't run out of memory.
+- **Loading.** The text that's saved for any ledger loads again, with the same editors, entries and dismissals. Those settle the numbers, states, authors, histories, chains and threads. This assumes that writing and reading the JSON finish, and don't run out of memory.
 - **Waiting.** Every open manuscript is listed, and no closed one. It waits on the editor if it's only received, and on its author if it's to be revised. In review, it waits on just those who were invited to its latest version and haven't reported since, and on a decision only if there are none.
 
 ## What's only tested
@@ -68,10 +96,11 @@ The proofs start from mail as it was read: its sender, thread, recipients and at
 - That mail is taken in the order of its arrival, and that nobody else's clock reorders the editor's.
 - That an invited reviewer's untagged attachment or a reviewer's `[review]` is a report, and which reason an unplaced mail gets. Roles and chains are compared with a plain model.
 - Since when a wait has run, the count of reports, and the choice between a decision and unnamed reviewers. The waits are compared with a plain model, as the editors change too.
-- What the commands print, and loading a ledger that an earlier release saved.
+- Finding a mail's whole copy in the `--mbox` export, and refusing it if there's none. Placing and dismissing are also compared with the plain models.
+- What the commands print, which includes hiding dismissed mail, and loading a ledger that an earlier release saved.
 - That each file that the ledger names is there as it was sent. It's only proved that the ledger is saved after the filing of its new entries has succeeded.
-- That an import happens completely or not at all under simulated crashes, power cuts and disk failures, and that commands that run at once take turns.
+- That an import, a placing or a dismissal happens completely or not at all under simulated crashes, power cuts and disk failures, that a stopped placing's files are cleared, and that commands that run at once take turns.
 
 ## What's checked as it runs
 
-Each time the ledger is loaded, its steps are taken again. A file is refused if it breaks the table, has a mail twice, or has an author reviewing or someone else revising. Who was an editor at the time isn't saved, so that isn't checked again. Nor is mail placed again, so an entry keeps its outcome when the rules for mail change.
+Each time the ledger is loaded, its steps are taken again. A file is refused if it breaks the table, has a mail imported twice, or has an author reviewing or someone else revising. So is one that places a mail by hand as a decision, twice, after it took a step, or though it's damaged or automatic. Who was an editor at the time isn't saved, so that isn't checked again. Nor is mail placed again, so an entry keeps its outcome when the rules for mail change.
