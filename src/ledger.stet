@@ -445,6 +445,13 @@ pub fn Ledger.record(edit self, mail: Mail) {
 
   if @has_seen(mail) { return }
   placement = place(self, mail)
+
+  // Without this, the claim on decisions needs a long search.
+  prove if placement is :step(number, :revise | :accept | :decline) {
+    mail.recipients.has(@manuscripts.all[number - 1].author)
+      or (mail.is_fresh() and numbers_in(front(mail.subject)).has(number))
+  }
+
   @add(mail, placement, @invited_by(mail, placement), none)
 }
 
