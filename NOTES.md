@@ -1,6 +1,9 @@
 # Notes
 
 ## Open questions
+- Should an author be able to withdraw a manuscript that's accepted or declined? The ticket says "at any time", but SPEC.md says that nothing leaves those states. For now rule 2 holds, and the withdrawal is rejected.
+- Should a `[withdraw]` mail that an earlier release took for a revision, because of its attachment, be placeable as a withdrawal? For now rule 10 holds, and it's refused. The editor can place a note of their own for the author instead.
+- Should the author's `[withdraw]` count if it directly answers someone else's mail with that tag at its front? For now it does, like any tag but a decision's. So an author whose program replies with the subject unchanged can withdraw without meaning to.
 - Should an export be whole for `place` if a file that the ledger lists for the mail is empty in it? For now it's refused, since that file may have been stripped. But early releases listed files that were sent empty, and such a mail can only be dismissed or sent again.
 
 ## Rules that must always hold
@@ -16,6 +19,8 @@
 10. No mail takes more than one step, or is placed by hand twice.
 11. A mail's number never changes, and only new mail gets one.
 12. Each `place` or `dismiss` happens completely, files included, or not at all, even in a crash.
+13. Only the author's mail, or mail that the editor places for the author, withdraws a manuscript.
+14. A withdrawn manuscript waits on nobody and never moves again. It keeps its number, history, versions and files.
 
 ## Other rules
 - The ledger gives out manuscript numbers, in order of arrival. The editor tells the author.
@@ -29,21 +34,23 @@
 - A mail that's cut short or has a garbled attachment is unplaced. A whole copy in a later export is placed as new mail, and the damaged one stays listed. A cut isn't noticed in the text of a mail that has no attachment, or just after a blank line of a mail that's only an attachment, and then the part that was filed stays. A cut in a separator line can make the mail before it count twice, if that has no Message-ID.
 - A `Content-Length` header is trusted if it ends where a mail does, as Mutt's and Dovecot's files need. In other files, a sender who guesses the next mail's exact size can hide it.
 - A draft that's marked by `X-Status: T` or Gmail's English labels is skipped and counted, and isn't recorded. A draft with any other mark takes effect, as does mail that's flagged as deleted.
-- Addresses and tags ignore case. `[accepted]`, `[declined]`, `[reject]`, `[rejected]` and `[revised]` also work, and a reviewer's `[review]` is a report.
+- Addresses and tags ignore case. `[accepted]`, `[declined]`, `[reject]`, `[rejected]`, `[revised]`, `[withdrawn]` and `[withdrawal]` also work, and a reviewer's `[review]` is a report.
 - A tag counts if it's before the subject's first colon, or if the mail that's answered is in the ledger and lacks it. No tag counts in an automatic reply.
 - An editor's mail is unplaced if its decision's tag would count, but it directly answers a non-editor's mail that has the same tag, in any spelling, before its first colon. That goes for every mail in the ledger with the answered Message-ID, even a damaged one or one that borrowed it.
 - An editor's decision counts only if the author is in its To, Cc or Bcc, or if it has no reply headers and its subject gives the number before any colon. Any other is unplaced under its manuscript, whatever the state. A blank In-Reply-To or References line isn't a reply header, but one that gives no readable ID is.
 - A mail with several tags is unplaced. So is an editor's untagged mail with a new word in brackets, which may be a mistyped decision.
 - A number in a mail is `MS` and four digits or more, with an optional `-`, `_` or space between. A mail that leads to two manuscripts is unplaced, unless it's a new submission. A number that a reply's subject only quotes doesn't count. If the answered mail isn't in the ledger and the thread leads nowhere, the subject's numbers count as in a fresh mail, except that one after the first colon never carries an editor's decision.
-- A `[submission]` that leads to its sender's own open manuscript is a revision, or is unplaced if it has a second number too. If that manuscript is accepted or declined, it's a new one.
+- A `[submission]` that leads to its sender's own open manuscript is a revision, or is unplaced if it has a second number too. If that manuscript is accepted, declined or withdrawn, it's a new one.
 - An editor can't submit, though their mail can be placed as someone else's submission. An author who becomes an editor stays only the author of their own manuscript.
 - Anyone but the author and the editors may send a tagged report, invited or not, since reviewers may write from another address. A stranger's report starts the review too. A report counts toward the latest version.
 - A manuscript in review waits on each reviewer who was invited to its latest version, until a report comes from that address or is placed for it. When no report is owed, it waits on the editor, or on unnamed reviewers if its last step was an invitation that showed none.
-- A new `[review]` makes a reviewer who has reported owe another report, so a reminder should go only to those who are late. An invitation can't be withdrawn, so `waiting` lists a reviewer who declined until the decision.
+- A new `[review]` makes a reviewer who has reported owe another report, so a reminder should go only to those who are late. An invitation can't be withdrawn, so `waiting` lists a reviewer who declined until the decision, or until the author withdraws.
 - Empty files, signatures, PGP keys, address cards, calendar entries, other versions of the body and images in an HTML body aren't attachments. A mail that's nothing but an empty file, with no other part, counts as cut short.
 - The author's or an invited reviewer's untagged mail is unplaced under its manuscript, whatever the state, if it has only files named `winmail.dat` or `smime.p7m`, in capitals or not. With a tag, or beside another attachment, those count and are filed.
 - Any other attachment from the author is their revision once one is asked for, even an image with no Content-ID. If it wasn't the revision, the real one is then rejected.
 - An automatic reply is a read receipt, or a mail that's marked `Auto-Submitted: auto-replied`. One that's marked `auto-generated` isn't, since an editor's mail from a help desk can have that mark.
+- A withdrawal needs no attachment. Any that it has is filed under the name `withdrawal`, and makes no version, even if a revision was asked for.
+- A title is shown without its tags, so one that has `[withdrawal]` in brackets loses that word, even if it was submitted before that was a tag.
 - Attachments are filed only for a mail that took a step or was placed by hand, each with a number in front of its name and with unsafe characters replaced.
 - Changing the editors affects only new mail, and mail that's placed by hand afterward.
 - A mail with no clear sender needs `--for` in every role, even as correspondence.
