@@ -34,3 +34,16 @@ test "nothing leaves accepted or declined" (later: List<Step>) {
   for step in later { expect not manuscripts.apply(number, step, 3) }
   expect manuscripts.at(number).state == closed and manuscripts.chain(number).size == 1
 }
+
+test "a withdrawn manuscript keeps its versions, and never moves again" (later: List<Step>) {
+  var manuscripts = Manuscripts()
+  number = manuscripts.receive(ann(), 0)
+  for step in [Step.report, Step.revise, Step.revision].first_items(each(0..=3)) {
+    expect manuscripts.apply(number, step, 1)
+  }
+
+  versions = manuscripts.chain(number)
+  expect manuscripts.apply(number, :withdrawal, 2)
+  for step in later { expect not manuscripts.apply(number, step, 3) }
+  expect manuscripts.at(number).state == :withdrawn and manuscripts.chain(number) == versions
+}

@@ -6,6 +6,7 @@ pub table State | label: Str {
   revise        | "revise"
   accepted      | "accepted"
   declined      | "declined"
+  withdrawn     | "withdrawn"
 }
 
 // What a mail can do to a manuscript that has been received.
@@ -16,6 +17,7 @@ pub table Step | label: Str {
   revision     | "revision"
   accept       | "decision to accept"
   decline      | "decision to decline"
+  withdrawal   | "withdrawal"
 }
 
 pub fn Step.is_decision(self) -> Bool { self is :revise | :accept | :decline }
@@ -27,6 +29,8 @@ pub table next_state(state: State, step: Step) -> State? {
   :in_review              | :accept                => :accepted
   :in_review              | :decline               => :declined
   :revise                 | :revision              => :in_review
+  :received or :in_review | :withdrawal            => :withdrawn
+  :revise                 | :withdrawal            => :withdrawn
   _                       | _                      => none
 }
 
@@ -46,7 +50,7 @@ claim every state: State, step: Step {
     and (next_state(state, step) == :declined) == (state == :in_review and step == :decline)
 }
 
-pub fn State.is_closed(self) -> Bool { self is :accepted | :declined }
+pub fn State.is_closed(self) -> Bool { self is :accepted | :declined | :withdrawn }
 
 test "these steps are allowed, and no others" {
   var allowed = List<Text>()
@@ -61,11 +65,14 @@ test "these steps are allowed, and no others" {
   expect allowed == [
     "received + invitation = in_review",
     "received + report = in_review",
+    "received + withdrawal = withdrawn",
     "in_review + invitation = in_review",
     "in_review + report = in_review",
     "in_review + revise = revise",
     "in_review + accept = accepted",
     "in_review + decline = declined",
+    "in_review + withdrawal = withdrawn",
     "revise + revision = in_review",
+    "revise + withdrawal = withdrawn",
   ]
 }

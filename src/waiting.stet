@@ -100,7 +100,7 @@ fn waits_of(ledger: Ledger, number: Number) -> List<Wait> {
     } else {
       [Wait { number, need: :decision, since, reports }]
     }
-    :accepted | :declined => []
+    :accepted | :declined | :withdrawn => []
   }
 }
 
