@@ -551,7 +551,7 @@ fn Ledger.fits_author(self, placement: Placement, sender: Address?) -> Bool {
   match placement {
     :submission(author) => sender == author
     :step(number, step) =>
-      sender is some(known) and (step == :revision) == (known == @manuscripts.at(number).author)
+      sender is some(known) and step.is_authors() == (known == @manuscripts.at(number).author)
     :note(_) | :nowhere(_, _) => true
   }
 }

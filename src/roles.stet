@@ -44,6 +44,7 @@ pub table role(party: Party, tag: Tag?, files: Attached) -> Role {
   :editor                | none                     | _         => :note
   :author                | :revision or :submission | :nothing  => :unclear(:no_attachment)
   :author                | :revision or :submission | _         => :step(:revision)
+  :author                | :withdraw                | _         => :step(:withdrawal)
   :author                | none                     | :document => :step(:revision)
   :reviewer or :outsider | :report or :review       | _         => :step(:report)
   :reviewer              | none                     | :document => :step(:report)

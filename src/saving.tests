@@ -123,3 +123,16 @@ test "a file is refused if an entry by hand breaks a rule" {
   expect rebuild([], entries[..4] + [wrong], []) fails Unreadable { .. }
   expect rebuild([], entries + [by_hand], []) fails Unreadable { .. }
 }
+
+test "a withdrawal reads back, unless it isn't the author's or a step follows it" {
+  later = [message("w", "ann", "[withdraw]", re: "s1"), message("x", "rob", "[report]", re: "i1")]
+  saved = ledger_of(whole_story().first_items(2) + later)
+  loaded = decode(encode(saved))
+  expect loaded.entries == saved.entries and loaded.manuscripts.at(1).state == :withdrawn
+
+  entries = saved.entries
+  by_rob = Entry { ..entries[3], outcome: :applied(1, :withdrawal) }
+  expect rebuild([], entries[..2] + [by_rob], []) fails Unreadable { .. }
+  too_late = Entry { ..entries[3], outcome: :applied(1, :report) }
+  expect rebuild([], entries[..3] + [too_late], []) fails Unreadable { .. }
+}

@@ -22,6 +22,9 @@ pub table Step | label: Str {
 
 pub fn Step.is_decision(self) -> Bool { self is :revise | :accept | :decline }
 
+// Returns true for a step that only the author takes. They take no other.
+pub fn Step.is_authors(self) -> Bool { self is :revision | :withdrawal }
+
 // The table of allowed steps. Returns none for a step that's out of order.
 pub table next_state(state: State, step: Step) -> State? {
   :received or :in_review | :invitation or :report => :in_review

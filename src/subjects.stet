@@ -2,19 +2,20 @@
 import unicode
 import ./manuscripts { Number }
 
-pub type Tag = submission | review | report | revise | revision | accept | decline
+pub type Tag = submission | review | report | revise | revision | accept | decline | withdraw
 
 pub fn Tag.is_decision(self) -> Bool { self is :revise | :accept | :decline }
 
 table tag_named(word: Str) -> Tag? {
-  "submission"            => :submission
-  "review"                => :review
-  "report"                => :report
-  "revise"                => :revise
-  "revision" or "revised" => :revision
-  "accept" or "accepted"  => :accept
+  "submission"                              => :submission
+  "review"                                  => :review
+  "report"                                  => :report
+  "revise"                                  => :revise
+  "revision" or "revised"                   => :revision
+  "accept" or "accepted"                    => :accept
   "decline" or "declined" or "reject" or "rejected" => :decline
-  else                    => none
+  "withdraw" or "withdrawn" or "withdrawal" => :withdraw
+  else                                      => none
 }
 
 fn tag_spelling(word: Str) -> Text { word.trim().lower_ascii() }

@@ -14,6 +14,10 @@ test "each state waits on someone, until the manuscript is closed" {
   expect needs_after(6) == []
 }
 
+test "a withdrawn manuscript waits on nobody, whatever was owed" {
+  expect needs_after(each(1..=5), [message("x", "ann", "[withdraw] MS-0001")]) == []
+}
+
 test "the last report hands the manuscript to the editor" {
   expect needs_after(3, [message("x", "rob", "[report]", re: "i1")]) == [(:decision, 3)]
 }
