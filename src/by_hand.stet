@@ -11,6 +11,7 @@ pub table Role   | step: Step? | needs_attachment: Bool | sender: Str {
   revision       | :revision   | true                   | "the author"
   report         | :report     | false                  | "anyone but the author or an editor"
   invitation     | :invitation | false                  | "an editor who isn't the author"
+  withdrawal     | :withdrawal | false                  | "the author"
   correspondence | none        | false                  | "anyone"
 }
 
@@ -19,6 +20,7 @@ table may_send(role: Role, is_author: Bool, is_editor: Bool) -> Bool {
   :revision       | true  | _     => true
   :report         | false | false => true
   :invitation     | false | true  => true
+  :withdrawal     | true  | _     => true
   :correspondence | _     | _     => true
   _               | _     | _     => false
 }
@@ -112,6 +114,8 @@ pub spec fn is_allowed(ledger: Ledger, request: Request) -> Bool {
     :revision => sender == manuscript.author and manuscript.state == :revise
     :report => may_review and not is_editor
     :invitation => may_review and is_editor
+    :withdrawal =>
+      sender == manuscript.author and manuscript.state is :received | :in_review | :revise
     :correspondence | :submission => true
   }
 }

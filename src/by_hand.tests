@@ -36,6 +36,7 @@ test "each role is for certain people, whether they sent the mail or it's placed
     (:revision, to_revise, "ann", :applied(1, :revision)),
     (:report, in_review, "rob eve", :applied(1, :report)),
     (:invitation, in_review, "ed", :applied(1, :invitation)),
+    (:withdrawal, in_review, "ann", :applied(1, :withdrawal)),
     (:correspondence, accepted, "ann rob eve ed", :noted(1)),
   ]
 
@@ -61,6 +62,32 @@ test "an author who has become an editor can still revise" {
   ledger.set_editors([address("ann")])
   place(edit ledger, 5, :revision, "ann")
   expect ledger.manuscripts.chain(1).map(version => version.mail) == [5, 0]
+}
+
+test "a withdrawal needs no attachment, but has to count as the author's" {
+  count = each(received, in_review, to_revise)
+  (from, sender) = each(("ann", ""), ("ed", "ann"), ("cy", "ann"))
+  expect outcome_of(count, message("x", from, "Please stop"), :withdrawal, sender)
+    == :applied(1, :withdrawal)
+  expect outcome_of(
+    count,
+    message("x", from, "Please stop"),
+    :withdrawal,
+    "cy",
+  ) fails :wrong_sender(:withdrawal, _)
+}
+
+test "no withdrawal is placed in a closed manuscript, and only correspondence in a withdrawn one" {
+  expect outcome_of(accepted, stray("ann"), :withdrawal) fails :out_of_order(:withdrawal, :accepted)
+
+  var ledger = ledger_with(each(in_review, to_revise), message("w", "ann", "[withdraw] MS-0001"))
+  ledger.record_all(mails([stray("cy")]))
+  last = ledger.entries.size
+  (role, sender): (Role, Text) =
+    each((:revision, "ann"), (:report, "rob"), (:invitation, "ed"), (:withdrawal, "ann"))
+  expect place(edit ledger, last, role, sender) fails :out_of_order(_, :withdrawn)
+  place(edit ledger, last, :correspondence)
+  expect ledger.manuscripts.at(1).state == :withdrawn
 }
 
 test "a step by hand obeys the table, from the manuscript's present state" {

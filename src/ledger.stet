@@ -567,7 +567,7 @@ fn Ledger.fits_earlier(self, mail: Mail, placement: Placement, is_by_hand: Bool)
     :submission(_) | :note(_) => true
     :step(number, step) => not step.is_decision()
       and next_state(@manuscripts.at(number).state, step) is not none
-      and (step == :revision or mail.sender != @manuscripts.at(number).author)
+      and (step.is_authors() or mail.sender != @manuscripts.at(number).author)
     :nowhere(_, _) => false
   }
 }

@@ -35,7 +35,7 @@ data Listing {
 
 data Placing {
   mail: MailNumber,   // its number in the MAIL column
-  role: Role,         // submission, revision, report, invitation or correspondence
+  role: Role,         // submission, revision, report, invitation, withdrawal or correspondence
   manuscript: Text?,  // where it goes, unless it's a submission
   placed_for: Text?,  // count it as sent by this address
   mbox: cli.File?,    // an export that has it, if it has attachments

@@ -581,6 +581,11 @@ test "a mail's attachments are filed under the role that it's placed in" with sc
       [("MS-0001/2027-01-05-correspondence/1-final.pdf", "5: final.pdf")],
     ),
     (
+      "5 withdrawal 1",
+      "withdrawal, by hand",
+      [("MS-0001/2027-01-05-withdrawal/1-final.pdf", "5: final.pdf")],
+    ),
+    (
       "6 invitation 1",
       "invitation to review, by hand",
       [("MS-0001/2027-01-06-invitation/1-smime.p7m", "6: smime.p7m")],

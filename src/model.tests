@@ -153,6 +153,7 @@ fn Model.place(edit self, id: Size, role: Role, at: Size, placed_for: Text?) -> 
     :revision => sender == author and mail.has_file and @papers[at].state == "revise"
     :report => sender != author and sender != "ed" and mail.from != author and is_under_way
     :invitation => sender == "ed" and mail.from != author and is_under_way
+    :withdrawal => sender == author and (is_under_way or @papers[at].state == "revise")
     :correspondence => true
   }
 
@@ -166,7 +167,8 @@ fn Model.place(edit self, id: Size, role: Role, at: Size, placed_for: Text?) -> 
 
   edit paper = @papers[at]
   paper.mails.push(id)
-  if role != :correspondence { paper.state = "in review" }
+  if role is :revision | :report | :invitation { paper.state = "in review" }
+  if role == :withdrawal { paper.state = "withdrawn" }
   if role == :revision { paper.versions.push(id) }
   if role == :invitation { paper.is_rae_invited = true }
   true

@@ -115,6 +115,7 @@ test "a file is refused if an entry by hand breaks a rule" {
     Entry { ..by_hand, placed_for: none },
     Entry { ..by_hand, placed_for: address("ann") },
     Entry { ..by_hand, placed_for: address("ann"), outcome: :rejected(1, :revision, :in_review) },
+    Entry { ..by_hand, outcome: :applied(1, :withdrawal) },
     Entry { ..by_hand, mail: entries[3].mail },
     Entry { ..by_ed, mail: entries[1].mail, outcome: :applied(1, :invitation) },
     Entry { ..by_hand, mail: mails([message("z", "cy", "Unseen")])[0] },
@@ -135,4 +136,11 @@ test "a withdrawal reads back, unless it isn't the author's or a step follows it
   expect rebuild([], entries[..2] + [by_rob], []) fails Unreadable { .. }
   too_late = Entry { ..entries[3], outcome: :applied(1, :report) }
   expect rebuild([], entries[..3] + [too_late], []) fails Unreadable { .. }
+}
+
+test "a withdrawal by hand reads back, whether the mail is the author's or is placed for them" {
+  var saved = ledger_of([whole_story()[0], message("x", each("ann", "ed", "cy"), "Please stop")])
+  place(edit saved, 2, :withdrawal, "ann")
+  loaded = decode(encode(saved))
+  expect loaded.entries == saved.entries and loaded.manuscripts.at(1).state == :withdrawn
 }
