@@ -14,6 +14,7 @@ table Kind | tag: Str {
   revision | "[revision]"
   accept   | "[accept]"
   decline  | "[decline]"
+  withdraw | "[withdraw]"
   reply    | ""
 }
 
@@ -69,6 +70,7 @@ fn request(paper: ModelPaper, letter: Letter, planted: Kind?) -> (Text, List<Tex
     (:ed, :decline) if may_decide => ("declined", ["in review"])
     (:author, :revision) if letter.file != :empty => ("in review", ["revise"])
     (:author, :reply) if letter.file == :paper => ("in review", ["revise"])
+    (:author, :withdraw) => ("withdrawn", under_way + ["revise"])
     else => none
   }
 }
@@ -127,7 +129,7 @@ fn Model.send(edit self, meant: Size, given: Letter) {
       and allowed_from.has(paper.state) {
     status = :settled
     paper.state = state
-    if letter.from == :author { paper.versions.push(id) }
+    if letter.from == :author and letter.kind != :withdraw { paper.versions.push(id) }
     if letter.from == :ed and letter.kind == :review { paper.is_rae_invited = true }
   } else if letter.kind != :reply or (letter.from != :ed and letter.file != :empty) {
     status = :listed
@@ -280,7 +282,7 @@ test "every sender, tag and link agrees with the model in every state" {
   model.submit()
   for _ in 0..each(0..6) { model.go_on(0, :latest_mail) }
   (writer, kind): (Person, Kind) =
-    each((:ed, :reply), (:ed, :accept), (:ed, :decline), (:author, :accept))
+    each((:ed, :reply), (:ed, :accept), (:ed, :decline), (:author, :accept), (:author, :withdraw))
   model.send(0, Letter { from: writer, kind, link: :first_mail })
   from = each(Person.all)
   is_to_author = from == :ed and each(true, false)
@@ -307,11 +309,13 @@ test "every sender, tag and file agrees with the model in every open state" {
 test "every role, sender and --for agrees with the model in every state, as does the next reply" {
   var ledger = Ledger([address("ed")]), model = Model {}
   model.submit()
-  rounds = each(0..4)
+  rounds = each(0..5)
   for _ in 0..min(rounds, 2) { model.go_on(0, :first_mail) }
   if rounds == 3 {
     model.go_on(0, :first_mail)
     model.send(0, Letter { from: :ed, kind: :accept, link: :first_mail })
+  } else if rounds == 4 {
+    model.send(0, Letter { from: :author, kind: :withdraw, link: :first_mail })
   }
 
   id = model.inbox.size

@@ -55,6 +55,7 @@ type Event =
   | chat(Paper, Person)
   | decide(Paper, Decision)
   | resubmit(Paper)
+  | withdraw(Paper, Person)
   | vouch(Paper, Person)  // Cy's mail is placed by hand as this person's report.
   | hand_over             // Ed and Rob take turns as the editor.
 
@@ -116,6 +117,10 @@ fn Model.send(edit self, event: Event) -> Text {
       }
 
       message("{id}", "ann", "[revision]", re: "{at}", files: ["a.pdf"])
+    }
+    :withdraw(at, person) => {
+      if person == :ann { @papers[at].stage = :done }
+      message("{id}", person.name, "[withdraw]", re: "{at}")
     }
     :hand_over => {
       @editor = if @editor == :ed { :rob } else { :ed }
@@ -187,6 +192,7 @@ test "any three events agree with the model, in the first round of review and in
     :vouch(0, :rob),
     :decide(0, :revise),
     :resubmit(0),
+    :withdraw(0, :ann),
     :hand_over,
   ]
 
