@@ -713,7 +713,9 @@ test "a refusal to place says why, and changes nothing" with scenarios {
 const loose_reads: List<Text> = ["waiting", "history 1", "history 2", "unplaced --all"]
 
 test "whatever fails, a mail is placed completely or not at all" with scenarios {
-  command = each("place 3 submission --mbox inbox", "place 4 report 1")
+  command =
+    each("place 3 submission --mbox inbox", "place 4 report 1", "place 5 withdrawal 1 --mbox inbox")
+
   with_loose_mail(() => check_all_or_nothing(command, reads: loose_reads))
 }
 
@@ -750,6 +752,7 @@ test "a placing and another command at once act as if one ran after the other" w
     ("place 3 submission --mbox inbox", "place 3 report 1 --mbox inbox"),
     ("place 3 submission --mbox inbox", "import next"),
     ("dismiss 3 7", "place 3 submission --mbox inbox"),
+    ("place 6 withdrawal 1 --for ann@example.org --mbox inbox", "place 4 report 1"),
   )
 
   with_loose_mail(() => {
@@ -906,5 +909,30 @@ test "authors withdraw by mail and by hand, and their manuscripts stay withdrawn
 
       """
     expect named_files(1) == ["1 tides.pdf", "10 letter.pdf"]
+  })
+}
+
+// The last release without withdrawals saved this, after it imported withdrawals.mbox and then Bo's
+// [withdraw] with a letter, which it took for his revision.
+const ledger_before_withdrawals: [u8] = embed "golden/ledger-before-withdrawals.json"
+
+test "a [withdraw] that an earlier release imported keeps its result until it's placed by hand"
+    with scenarios {
+  with_inbox([], () => {
+    write_file("manuscripts/ledger.json", ledger_before_withdrawals)
+    write_file("inbox.mbox", withdrawals_export)
+    expect output_of("import inbox.mbox") == "0 placed, 0 rejected, 0 unplaced, 12 seen before\n"
+    expect output_of("history 4").contains("[Withdrawn] MS-0004  correspondence\n")
+    expect output_of("waiting").contains("MS-000{each(1..=4)}")
+
+    _ = output_of("place 9 withdrawal 4")
+    _ = output_of("place 10 withdrawal 1 --mbox inbox.mbox")
+    expect filed() == [("MS-0001/2026-03-11-withdrawal/1-letter.pdf", "10 letter.pdf")]
+    expect run_command("place 13 withdrawal 2")
+      == failure("mail 13 can't be placed: it took a step already")
+
+    _ = output_of("place 11 withdrawal 2 --for bo@u.example")
+    _ = output_of("place 12 withdrawal 3 --for cy@u.example")
+    expect output_of("waiting") == "Nothing is waiting.\n"
   })
 }

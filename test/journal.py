@@ -95,3 +95,22 @@ assert run("place", last, "submission", "--mbox", "inbox.mbox").endswith("submis
 history = run("history", str(MANUSCRIPTS + 1))
 assert Path(history.splitlines()[-1]).read_bytes() == contents("untagged.pdf"), history
 assert len(run("unplaced", "--all").splitlines()) == 1 + MANUSCRIPTS
+
+# Each author submits again and withdraws that, and Bo asks in plain words.
+waiting = run("waiting").splitlines()
+inbox = mailbox.mbox("inbox.mbox")
+for number in range(1, MANUSCRIPTS + 1):
+    author = f"author{number}@uni.example"
+    submission = send(inbox, author, "[submission] Again", file="again.pdf")
+    send(inbox, author, "Re: [withdraw] Again", submission)
+send(inbox, "bo@uni.example", "Please take my paper out", file="letter.pdf")
+last = str(len(inbox))
+inbox.close()
+assert run("import", "inbox.mbox").count("  withdrawal\n") == MANUSCRIPTS
+assert run("waiting").splitlines() == waiting
+
+run("place", last, "withdrawal", str(MANUSCRIPTS + 1), "--mbox", "inbox.mbox")
+history = run("history", str(MANUSCRIPTS + 1))
+assert "State    withdrawn" in history, history
+assert Path(history.splitlines()[-1]).read_bytes() == contents("letter.pdf"), history
+assert len(run("waiting").splitlines()) == len(waiting) - 1
