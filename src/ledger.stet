@@ -137,20 +137,20 @@ pub type Ledger {
     }
   }
 
-  // A manuscript's author is whoever submitted it. Each of its revisions counts as sent by them,
-  // and none of its invitations, reports or decisions does.
+  // A manuscript's author is whoever submitted it. Each of its revisions and withdrawals counts as
+  // sent by them, and none of its invitations, reports or decisions does.
   claim every entry in @entries {
     match entry.outcome {
       :submitted(number) => entry.sender() == @manuscripts.all[number - 1].author
       :applied(number, step) | :rejected(number, step, _) => entry.sender() is some(sender)
-        and (step == :revision) == (sender == @manuscripts.all[number - 1].author)
+        and (step is :revision | :withdrawal) == (sender == @manuscripts.all[number - 1].author)
       :noted(_) | :unplaced(_, _) => true
     }
   }
 
-  // Whomever it's placed for, an author's own mail does nothing to their manuscript but revise it.
+  // Whomever it's placed for, an author's own mail can only revise or withdraw their manuscript.
   claim every entry in @entries {
-    if entry.outcome is :applied(number, step) and step != :revision {
+    if entry.outcome is :applied(number, step) and step is not :revision | :withdrawal {
       entry.mail.sender != @manuscripts.all[number - 1].author
     }
   }
@@ -190,11 +190,11 @@ pub type Ledger {
     every fingerprint in old @dismissed { @dismissed.has(fingerprint) }
   }
 
-  // No manuscript is lost, and nothing leaves accepted or declined.
+  // No manuscript is lost, and nothing leaves accepted, declined or withdrawn.
   claim every method {
     @manuscripts.all.size >= (old @manuscripts).all.size
       and every at, was in (old @manuscripts).all {
-        if was.state is :accepted | :declined { @manuscripts.all[at] == was }
+        if was.state is :accepted | :declined | :withdrawn { @manuscripts.all[at] == was }
       }
   }
 
@@ -341,6 +341,22 @@ pub proof fn chain_follows_entries(ledger: Ledger, number: Number) {
     == versions_in(ledger.entries, number).reversed()
 }
 
+// Nobody loses their manuscript unless a withdrawal came from them, or was placed for them.
+pub proof fn only_its_author_withdraws(ledger: Ledger, number: Number) {
+  require ledger.manuscripts.has(number) and ledger.manuscripts.at(number).state == :withdrawn
+  claim any entry in ledger.entries {
+    entry.outcome == :applied(number, :withdrawal)
+      and (entry.placed_for else entry.mail.sender) == ledger.manuscripts.at(number).author
+  }
+
+  withdrawal_has_entry(ledger.entries, number)
+}
+
+proof fn withdrawal_has_entry(entries: [Entry], number: Number) {
+  require state_in(entries, number) == :withdrawn
+  claim any entry in entries { entry.outcome == :applied(number, :withdrawal) }
+}
+
 // The entries settle every index and manuscript, so those don't have to be saved.
 pub proof fn entries_settle_the_rest(a: Ledger, b: Ledger) {
   require a.entries == b.entries
@@ -394,14 +410,19 @@ pub fn Ledger.record(edit self, mail: Mail) {
       and is_true_account(entry.outcome, old @manuscripts, @manuscripts)
   }
 
-  // Only an editor decides, only the author revises, and that's all that an author can do.
+  // Only an editor decides, only the author revises or withdraws, and an author can do no more.
   claim every at, was in (old @manuscripts).all {
     now = @manuscripts.all[at]
     is_revised = now.latest != was.latest
     is_decided = now.state != was.state and now.state is :revise | :accepted | :declined
+    is_withdrawn = now.state != was.state and now.state == :withdrawn
     now.author == was.author
       and (not is_decided or (mail.sender is some(sender) and @editors.has(sender)))
-      and if mail.sender == was.author { is_revised or now == was } else { not is_revised }
+      and if mail.sender == was.author {
+        is_revised or is_withdrawn or now == was
+      } else {
+        not is_revised and not is_withdrawn
+      }
   }
 
   // A decision only moves a manuscript if it's addressed to that manuscript's author, or is a fresh
@@ -453,6 +474,14 @@ pub fn Ledger.record(edit self, mail: Mail) {
   }
 
   @add(mail, placement, @invited_by(mail, placement), none)
+
+  // The claim on decisions also needs to know that no other step leads to those states.
+  prove every at, was in (old @manuscripts).all {
+    now = @manuscripts.all[at]
+    if now.state != was.state and now.state is :revise | :accepted | :declined {
+      placement is :step(number, :revise | :accept | :decline) and number == at + 1
+    }
+  }
 }
 
 // Places a mail as the editor asks, with the attachments that were read for it.
@@ -484,6 +513,7 @@ pub fn Ledger.place_by_hand(edit self, request: Request, attachments: [Text]) {
       :applied(number, :invitation) => request.role == :invitation
         and request.manuscript == number
         and entry.invited == invitees(entry.mail, @editors)
+      :applied(number, :withdrawal) => request.role == :withdrawal and request.manuscript == number
       :noted(number) => request.role == :correspondence and request.manuscript == number
       else => false
     }

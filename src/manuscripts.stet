@@ -44,10 +44,10 @@ pub type Manuscripts {
     }
   }
 
-  // No manuscript is lost, and nothing about one changes once it's accepted or declined.
+  // No manuscript is lost, and nothing about one changes once it's accepted, declined or withdrawn.
   claim every method {
     @all.size >= (old @all).size and every at, was in old @all {
-      if was.state is :accepted | :declined { @all[at] == was }
+      if was.state is :accepted | :declined | :withdrawn { @all[at] == was }
     }
   }
 

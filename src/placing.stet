@@ -31,8 +31,8 @@ pub fn place(ledger: Ledger, mail: Mail) -> Placement {
   claim if result is :step(number, step) {
     ledger.manuscripts.has(number)
       and mail.sender is some(sender)
-      and (step == :revision) == (sender == ledger.manuscripts.all[number - 1].author)
-      and (step is :revision | :report or ledger.editors.has(sender))
+      and (step is :revision | :withdrawal) == (sender == ledger.manuscripts.all[number - 1].author)
+      and (step is :revision | :withdrawal | :report or ledger.editors.has(sender))
   }
 
   // A mail goes to a manuscript only if it points to that one and to no other.
@@ -48,8 +48,8 @@ pub fn place(ledger: Ledger, mail: Mail) -> Placement {
         and ledger.manuscripts.has(number)
         and points_only_to(ledger, mail, number) {
       manuscript = ledger.manuscripts.all[number - 1]
-      is_own_open =
-        mail.sender == manuscript.author and manuscript.state is not :accepted | :declined
+      is_own_open = mail.sender == manuscript.author
+        and manuscript.state is not :accepted | :declined | :withdrawn
       result.manuscript() == number or (tags_of(ledger, mail) == [:submission] and not is_own_open)
     }
   }
@@ -78,6 +78,15 @@ pub fn place(ledger: Ledger, mail: Mail) -> Placement {
       and if not is_author and not is_editor and tags == [:report] { result is :step(_, :report) }
   }
 
+  // A mail asks to withdraw exactly if the author gave it just that tag. Anyone else is told that
+  // the tag isn't theirs.
+  claim if result.manuscript() is some(number) {
+    is_author = mail.sender == ledger.manuscripts.all[number - 1].author
+    is_asking = tags_of(ledger, mail) == [:withdraw]
+    (result is :step(_, :withdrawal)) == (is_asking and is_author)
+      and if is_asking and not is_author { result is :nowhere(_, :wrong_tag) }
+  }
+
   // An untagged mail is only a revision or a report if it has more than a mail program's wrapping.
   claim if result is :step(_, _) and tags_of(ledger, mail).is_empty() { has_document(mail) }
 
@@ -99,7 +108,7 @@ pub fn place(ledger: Ledger, mail: Mail) -> Placement {
         and ledger.manuscripts.has(number)
         and points_to(ledger, mail, number) {
       manuscript = ledger.manuscripts.all[number - 1]
-      mail.sender != manuscript.author or manuscript.state is :accepted | :declined
+      mail.sender != manuscript.author or manuscript.state is :accepted | :declined | :withdrawn
     }
   }
 

@@ -141,12 +141,12 @@ pub spec fn can_follow(earlier: [Entry], entry: Entry) -> Bool {
         and state_in(earlier, number) is some(state)
         and next_state(state, step) is not none
         and sender is not none
-        and (step == :revision) == (sender == author_in(earlier, number))
+        and (step is :revision | :withdrawal) == (sender == author_in(earlier, number))
       :rejected(number, step, state) => number <= count
         and state_in(earlier, number) == state
         and next_state(state, step) is none
         and sender is not none
-        and (step == :revision) == (sender == author_in(earlier, number))
+        and (step is :revision | :withdrawal) == (sender == author_in(earlier, number))
       :noted(number) | :unplaced(some(number), _) => number <= count
       :unplaced(none, _) => true
     }
@@ -161,7 +161,7 @@ spec fn can_be_by_hand(earlier: [Entry], entry: Entry) -> Bool {
   }
 
   is_there and is_open and not mail.is_damaged and not mail.is_auto_reply and match entry.outcome {
-    :submitted(_) | :applied(_, :revision) | :noted(_) => true
+    :submitted(_) | :applied(_, :revision | :withdrawal) | :noted(_) => true
     :applied(number, :invitation | :report) => mail.sender != author_in(earlier, number)
     else => false
   }

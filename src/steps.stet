@@ -53,6 +53,13 @@ claim every state: State, step: Step {
     and (next_state(state, step) == :declined) == (state == :in_review and step == :decline)
 }
 
+// Any open manuscript can be withdrawn, but only by a withdrawal, and then it never moves again.
+claim every state: State, step: Step {
+  (next_state(state, step) == :withdrawn)
+      == (state is :received | :in_review | :revise and step == :withdrawal)
+    and next_state(:withdrawn, step) is none
+}
+
 pub fn State.is_closed(self) -> Bool { self is :accepted | :declined | :withdrawn }
 
 test "these steps are allowed, and no others" {

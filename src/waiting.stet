@@ -16,7 +16,8 @@ pub data Wait { number: Number, need: Need, since: Size, reports: Int }
 pub fn waits(ledger: Ledger) -> List<Wait> {
   // No open manuscript is forgotten, and nor is any reviewer who owes a report.
   claim every at, manuscript in ledger.manuscripts.all {
-    manuscript.state is :accepted | :declined or any wait in result { wait.number == at + 1 }
+    manuscript.state is :accepted | :declined | :withdrawn
+      or any wait in result { wait.number == at + 1 }
   }
 
   claim every at, manuscript in ledger.manuscripts.all {
@@ -29,6 +30,9 @@ pub fn waits(ledger: Ledger) -> List<Wait> {
 
   // Nobody is asked for something that they don't owe.
   claim every wait in result { is_due(ledger, wait) }
+
+  // Nobody is kept working on a manuscript that was withdrawn.
+  claim every wait in result { ledger.manuscripts.all[wait.number - 1].state != :withdrawn }
 
   var waits = List<Wait>()
   for at in 0..ledger.manuscripts.all.size { waits.append(waits_of(ledger, at + 1)) }
@@ -77,7 +81,8 @@ spec fn is_pending(entries: [Entry], number: Int, start: Int, reviewer: Address,
 fn waits_of(ledger: Ledger, number: Number) -> List<Wait> {
   require ledger.manuscripts.has(number)
   claim every wait in result { wait.number == number and is_due(ledger, wait) }
-  claim ledger.manuscripts.at(number).state is :accepted | :declined or not result.is_empty()
+  claim ledger.manuscripts.at(number).state is :accepted | :declined | :withdrawn
+    or not result.is_empty()
   claim every reviewer: Address {
     if ledger.manuscripts.at(number).state == :in_review and owes_report(ledger, number, reviewer) {
       any wait in result { wait.need == :report(reviewer) }
