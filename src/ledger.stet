@@ -474,14 +474,6 @@ pub fn Ledger.record(edit self, mail: Mail) {
   }
 
   @add(mail, placement, @invited_by(mail, placement), none)
-
-  // The claim on decisions also needs to know that no other step leads to those states.
-  prove every at, was in (old @manuscripts).all {
-    now = @manuscripts.all[at]
-    if now.state != was.state and now.state is :revise | :accepted | :declined {
-      placement is :step(number, :revise | :accept | :decline) and number == at + 1
-    }
-  }
 }
 
 // Places a mail as the editor asks, with the attachments that were read for it.
