@@ -26,6 +26,7 @@ The ledger and the filed attachments are kept in `manuscripts/`, or in the folde
 | the author | an attachment, tagged `[revision]` or not | revise | in review, with a new version |
 | an editor | `[accept]` | in review | accepted |
 | an editor | `[decline]` | in review | declined |
+| the author | `[withdraw]` | received, in review, revise | withdrawn |
 
 A mail finds its manuscript by the thread that it replies to. A fresh mail, or a reply to mail that wasn't exported, needs the number, such as `MS-0001`, in an attachment's file name or in its subject. Other untagged mail about a manuscript goes in its history as correspondence.
 
@@ -45,6 +46,7 @@ This places a mail that was unplaced, rejected or correspondence, whatever its t
 | `revision` | the author | adds a version |
 | `report` | anyone but the author or an editor | counts, and settles what that person owes |
 | `invitation` | an editor who isn't the author | invites its recipients |
+| `withdrawal` | the author | withdraws the manuscript |
 | `correspondence` | anyone | takes no step, so it keeps late reports and final files in any state |
 
 - The step is taken now, if the table allows it from the manuscript's present state. A wait that it starts runs from the mail's date. Decisions only come by mail.
@@ -53,6 +55,24 @@ This places a mail that was unplaced, rejected or correspondence, whatever its t
 - The history gains a row, and keeps the earlier ones. Mail that's imported later follows its thread to the new manuscript, and mail that's already imported stays as it is.
 
 `dismiss MAIL...` takes mail off `unplaced`, or refuses all of it if any isn't listed. `unplaced --all` still shows it, and it can still be placed.
+
+## Withdrawing a manuscript
+
+The author sends a mail tagged `[withdraw]`, `[withdrawn]` or `[withdrawal]`, as a reply in the manuscript's thread or with its number: `[withdraw] MS-0001`. From anyone else, even an editor, it's unplaced. It needs no attachment. Any that it has is filed under the name `withdrawal`, and makes no version.
+
+If the author asks in plain words, place that mail by hand. With `--for`, you can place a co-author's mail, or a note that you mail to the inbox after a phone call.
+
+    msledger place 12 withdrawal MS-0001
+    msledger place 13 withdrawal MS-0002 --for bo@uni.example
+
+The manuscript leaves `waiting`, with each report that was owed on it, and keeps its number, history, versions and files. Later steps are rejected, and correspondence is still kept. A manuscript that's accepted or declined can't be withdrawn.
+
+**A withdrawal can't be undone.** The author can only submit again, under a new number, and a `[submission]` in the old thread does that. So take care over these:
+
+- Keep the tag out of your own subjects. If an author answers a mail that has it at the front, yours or a co-author's, and their program leaves the subject unchanged, the reply withdraws, whatever it says.
+- An author who submitted twice should name only the copy that's to go. A fresh `[withdraw] Duplicate of MS-0003` withdraws MS-0003.
+
+Mail that was imported before this tag existed keeps its result, so place it by hand. If it was taken for a revision because of its attachment, it has had its step, so place a note of your own for the author.
 
 ## Sending a decision
 
@@ -76,10 +96,11 @@ A decision is unplaced if it's neither of those, or if it answers a non-editor's
 
 The proofs start from mail as it was read: its sender, thread, recipients and attachments, whether it's fresh, damaged or automatic, and the tags and numbers that were found in it. They end at the lists that the commands print from.
 
-- **Steps.** A manuscript moves only by a step that the table of steps allows from its state. A step that isn't allowed changes no manuscript: an imported mail's entry says that it was rejected, and placing by hand is refused. A decision is only ever applied to a manuscript that's in review, and nothing leaves accepted or declined.
+- **Steps.** A manuscript moves only by a step that the table of steps allows from its state. A step that isn't allowed changes no manuscript: an imported mail's entry says that it was rejected, and placing by hand is refused. A decision is only ever applied to a manuscript that's in review, and nothing leaves accepted, declined or withdrawn.
 - **Versions.** A manuscript's versions are its submission and its applied revisions, each linked to the one before. Following the links always ends.
-- **Who.** Only mail from an editor's address decides. Only mail from an editor or placed for one invites, and only mail from the author or placed for them revises. An author never invites, reports or decides on their own manuscript, even as an editor, or if their mail is placed for someone else. A forged From line isn't detected.
+- **Who.** Only mail from an editor's address decides. Only mail from an editor or placed for one invites, and only mail from the author or placed for them revises or withdraws. An author never invites, reports or decides on their own manuscript, even as an editor, or if their mail is placed for someone else. A forged From line isn't detected.
 - **Decisions.** A new decision only moves a manuscript if it's addressed to that manuscript's author, or is a fresh mail that names it before any colon. None is taken from a direct reply to a non-editor's mail in the ledger that has the same tag at its front.
+- **Withdrawals.** An imported mail that reaches a manuscript asks to withdraw it exactly if it's from the author and has that tag alone. Anyone else's is unplaced for its tag. Any open manuscript can be withdrawn. It then waits on nobody, and keeps its number, history and versions. Keeping its files is only tested.
 - **Attachments.** No attachment that's read from a mail is empty. An import only takes an untagged mail for a revision or a report if it has an attachment other than `winmail.dat` and `smime.p7m`.
 - **Which manuscript.** An imported mail goes only to the manuscript of its thread, or if the thread has none, to the one that its file names or its subject name. A number that's quoted from the mail that it answers doesn't count. If that mail is missing and the thread leads nowhere, any number counts, but an editor's decision needs it before any colon or in a file name. One that points to two manuscripts goes to neither. A thread goes by where its mail was placed by hand, under the rules in NOTES.md. It isn't followed through a Message-ID that different mails in the ledger share. An author's mail that points to their open manuscript never starts another.
 - **Proper mail is taken.** A whole mail with a clear sender and an unused Message-ID reaches the one manuscript that it points to, unless it's a `[submission]` and that one is closed or someone else's. There an editor's lone `[review]`, their lone decision tag that meets the rules above, the author's attachment with `[revision]`, their untagged one other than those two files, or anyone else's `[report]` takes its step, if the table allows it. A `[submission]` with an attachment that points to no manuscript starts one, unless it's from an editor. A damaged mail or an automatic reply moves nothing.
@@ -103,4 +124,4 @@ The proofs start from mail as it was read: its sender, thread, recipients and at
 
 ## What's checked as it runs
 
-Each time the ledger is loaded, its steps are taken again. A file is refused if it breaks the table, has a mail imported twice, or has an author reviewing or someone else revising. So is one that places a mail by hand as a decision, twice, after it took a step, or though it's damaged or automatic. Who was an editor at the time isn't saved, so that isn't checked again. Nor is mail placed again, so an entry keeps its outcome when the rules for mail change.
+Each time the ledger is loaded, its steps are taken again. A file is refused if it breaks the table, has a mail imported twice, or has an author reviewing or someone else revising or withdrawing. So is one that places a mail by hand as a decision, twice, after it took a step, or though it's damaged or automatic. Who was an editor at the time isn't saved, so that isn't checked again. Nor is mail placed again, so an entry keeps its outcome when the rules for mail change.
