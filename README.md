@@ -94,19 +94,31 @@ A decision is unplaced if it's neither of those, or if it answers a non-editor's
 
 ## What's proved
 
-The proofs start from mail as it was read: its sender, thread, recipients and attachments, whether it's fresh, damaged or automatic, and the tags and numbers that were found in it. They end at the lists that the commands print from.
+The proofs start from mail as it was read: its sender, thread, recipients and attachments, whether it's fresh, damaged or automatic, and the tags and numbers that were found in it. They end at the lists that the commands print from. Three gaps run through the rules:
+
+- A person is just an address. A forged From line isn't detected, and an author's second address counts as someone else.
+- No proof tells what a sender typed from what their reply only quoted. A quoted tag can count, and a typed number can be ignored, so a decision or a withdrawal can be unmeant or go to the wrong manuscript.
+- No proof says that every file of a mail is found. An inline image can be left out, and so can a file that only a later copy of the mail has whole.
+
+Within those limits, these rules are proved:
 
 - **Steps.** A manuscript moves only by a step that the table of steps allows from its state. A step that isn't allowed changes no manuscript: an imported mail's entry says that it was rejected, and placing by hand is refused. A decision is only ever applied to a manuscript that's in review, and nothing leaves accepted, declined or withdrawn.
 - **Versions.** A manuscript's versions are its submission and its applied revisions, each linked to the one before. Following the links always ends.
-- **Who.** Only mail from an editor's address decides. Only mail from an editor or placed for one invites, and only mail from the author or placed for them revises or withdraws. An author never invites, reports or decides on their own manuscript, even as an editor, or if their mail is placed for someone else. A forged From line isn't detected.
-- **Decisions.** A new decision only moves a manuscript if it's addressed to that manuscript's author, or is a fresh mail that names it before any colon. None is taken from a direct reply to a non-editor's mail in the ledger that has the same tag at its front.
-- **Withdrawals.** An imported mail that reaches a manuscript asks to withdraw it exactly if it's from the author and has that tag alone. Anyone else's is unplaced for its tag. Any open manuscript can be withdrawn. It then waits on nobody, and keeps its number, history and versions. Keeping its files is only tested.
+- **Who.** Only mail from an editor's address decides. Only mail from an editor or placed for one invites, and only mail from the author or placed for them revises or withdraws. An author never invites, reports or decides on their own manuscript, even as an editor, or if their mail is placed for someone else.
+- **Decisions.** A new decision only moves a manuscript if it's addressed to that manuscript's author, or is a fresh mail that names it before any colon. A reply doesn't decide if the mail that it directly answers is a non-editor's, with the same tag before any colon. That only holds if the ledger has that mail, and the reply gives its Message-ID.
+- **Withdrawals.** An imported mail that reaches an open manuscript withdraws it if it's from the author and `[withdraw]` is its only tag. No other imported mail does, and anyone else's `[withdraw]` is unplaced. A withdrawn manuscript waits on nobody, and keeps its number, history and versions. Keeping its files is only tested.
 - **Attachments.** No attachment that's read from a mail is empty. An import only takes an untagged mail for a revision or a report if it has an attachment other than `winmail.dat` and `smime.p7m`.
-- **Which manuscript.** An imported mail goes only to the manuscript of its thread, or if the thread has none, to the one that its file names or its subject name. A number that's quoted from the mail that it answers doesn't count. If that mail is missing and the thread leads nowhere, any number counts, but an editor's decision needs it before any colon or in a file name. One that points to two manuscripts goes to neither. A thread goes by where its mail was placed by hand, under the rules in NOTES.md. It isn't followed through a Message-ID that different mails in the ledger share. An author's mail that points to their open manuscript never starts another.
-- **Proper mail is taken.** A whole mail with a clear sender and an unused Message-ID reaches the one manuscript that it points to, unless it's a `[submission]` and that one is closed or someone else's. There an editor's lone `[review]`, their lone decision tag that meets the rules above, the author's attachment with `[revision]`, their untagged one other than those two files, or anyone else's `[report]` takes its step, if the table allows it. A `[submission]` with an attachment that points to no manuscript starts one, unless it's from an editor. A damaged mail or an automatic reply moves nothing.
-- **By hand.** Given a mail and the attachments that were read for it, the ledger places it exactly if the rules above allow it, in the role and the manuscript that were asked for. That adds one entry and never decides, and a refusal changes no entry or manuscript. No mail takes more than one step, or is placed by hand twice. A dismissal takes just the mail that it names, or none if any isn't listed, and changes no entry. Nothing undoes it.
+- **Which manuscript.** An imported mail only joins a manuscript if it points to that one and to no other. If an author's mail points to their open manuscript, an import never starts another from it.
+  - A mail points to its thread's manuscript or, if the thread has none, to the numbers in its file names. Threads follow mail that was placed by hand, as NOTES.md says, and never go through a Message-ID that different mails share.
+  - It also points to the numbers in its subject, except any that's in the subject of the nearest earlier mail that the ledger has from its thread. That one is taken as quoted, even if the sender typed it.
+  - If the answered mail is missing and the thread leads nowhere, every number counts, but an editor's decision needs it before any colon or in a file name.
+- **Proper mail is taken.** A whole mail with a clear sender and an unused Message-ID reaches the one manuscript that it points to. The exception is a `[submission]` that points to a closed manuscript or to someone else's. A `[submission]` with an attachment that points to no manuscript starts one, unless it's from an editor. A damaged mail or an automatic reply moves nothing. Otherwise, each of these takes its step once it reaches a manuscript, if the table allows it and the mail has no second tag:
+  - an editor's `[review]`, or their decision that meets the rules above
+  - the author's attachment, tagged `[revision]`, or untagged and not just `winmail.dat` or `smime.p7m`
+  - anyone else's `[report]`
+- **By hand.** Given a mail and the attachments that were read for it, the ledger places it exactly if the rules for placing by hand allow it, in the role and the manuscript that were asked for. That adds one entry and never decides, and a refusal changes no entry or manuscript. No mail takes more than one step, or is placed by hand twice. A dismissal takes just the mail that it names, or none if any isn't listed, and changes no entry. Nothing undoes it.
 - **Numbers.** Mail is numbered in the order that it was imported. No number changes, and placing by hand gives none.
-- **No mail vanishes.** If an import succeeds, each mail that it read was seen before or is in the ledger that it saved. Putting mail in order loses none. Each new mail gets one entry, and no entry is ever changed. Each mail is in a manuscript's history or in the unplaced list, counting what's dismissed. That list has just the mail whose latest entry is rejected or unplaced.
+- **No mail vanishes.** If an import succeeds, each mail that it read is in the ledger, unless it was taken for a draft or for a copy of one that's there. Putting mail in order loses none. Each new mail gets one entry, and no entry is ever changed. Each mail is in a manuscript's history or in the unplaced list, counting what's dismissed. That list has just the mail whose latest entry is rejected or unplaced.
 - **Seen mail changes nothing,** and an import with no new mail doesn't save the ledger.
 - **Loading.** The text that's saved for any ledger loads again, with the same editors, entries and dismissals. Those settle the numbers, states, authors, histories, chains and threads. This assumes that writing and reading the JSON finish, and don't run out of memory.
 - **Waiting.** Every open manuscript is listed, and no closed one. It waits on the editor if it's only received, and on its author if it's to be revised. In review, it waits on just those who were invited to its latest version and haven't reported since, and on a decision only if there are none.
@@ -115,12 +127,13 @@ The proofs start from mail as it was read: its sender, thread, recipients and at
 
 - Reading mail: splitting an export, skipping drafts, noticing damage, reply headers and automatic replies, telling attachments from logos and the like, recognizing copies of one mail, finding tags and numbers, and telling which tags are only quoted.
 - That mail is taken in the order of its arrival, and that nobody else's clock reorders the editor's.
+- That a `[submission]` starts a new manuscript when it points to a closed one, such as one that was withdrawn, or to someone else's.
 - That an invited reviewer's untagged attachment or a reviewer's `[review]` is a report, and which reason an unplaced mail gets. Roles and chains are compared with a plain model.
 - Since when a wait has run, the count of reports, and the choice between a decision and unnamed reviewers. The waits are compared with a plain model, as the editors change too.
 - Finding a mail's whole copy in the `--mbox` export, and refusing it if there's none. Placing and dismissing are also compared with the plain models.
 - What the commands print, which includes hiding dismissed mail, and loading a ledger that an earlier release saved.
 - That each file that the ledger names is there as it was sent. It's only proved that the ledger is saved after the filing of its new entries has succeeded.
-- That an import, a placing or a dismissal happens completely or not at all under simulated crashes, power cuts and disk failures, that a stopped placing's files are cleared, and that commands that run at once take turns.
+- That an import, a placing or a dismissal happens completely or not at all under simulated crashes, power cuts and disk failures, that a stopped placing's files are cleared, and that commands that run at once take turns. A stopped import can leave files behind that the ledger doesn't name, even in the folder of a number that then goes to another manuscript.
 
 ## What's checked as it runs
 
