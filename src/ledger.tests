@@ -483,3 +483,17 @@ test "after a withdrawal each step is rejected, correspondence is kept, and a su
     expect outcome_after(each(in_review, to_revise), [withdrawal, reply]) == expected
   }
 }
+
+test "a reply that names one manuscript doesn't close the other, whose thread it's in" {
+  var ledger = ledger_of(
+    whole_story().first_items(in_review) + [
+      message("s2", "ann", "[submission] Tides", files: ["tides.pdf"]),
+      message("q", "ed", "MS-0001 and MS-0002 look the same", to: ["ann"]),
+    ]
+  )
+
+  samples.place(edit ledger, 5, :correspondence)
+  (from, tag) = each(("ann", "[withdraw]"), ("ed", "[decline]"))
+  ledger.record_all(mails([message("x", from, "{tag} MS-0002", re: "q", to: ["ann"])]))
+  expect ledger.entries.last()?.outcome == Outcome.unplaced(none, :several_manuscripts)
+}
