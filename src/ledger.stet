@@ -435,6 +435,16 @@ pub fn Ledger.record(edit self, mail: Mail) {
     }
   }
 
+  // No mail decides on or withdraws one manuscript while its subject names another.
+  claim every at, was in (old @manuscripts).all {
+    now = @manuscripts.all[at]
+    if now.state != was.state and now.state is :revise | :accepted | :declined | :withdrawn {
+      every other in numbers_in(mail.subject) {
+        other == at + 1 or not (old @manuscripts).has(other)
+      }
+    }
+  }
+
   // Only an editor invites or decides, and an editor neither submits nor reports.
   claim @editors == old @editors
   claim every entry in @entries[(old @entries).size..] {
