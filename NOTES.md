@@ -21,6 +21,7 @@
 12. Each `place` or `dismiss` happens completely, files included, or not at all, even in a crash.
 13. Only the author's mail, or mail that the editor places for the author, withdraws a manuscript.
 14. A withdrawn manuscript waits on nobody and never moves again. It keeps its number, history, versions and files.
+15. No mail decides on or withdraws one manuscript while its subject names another that's in the ledger, unless the editor places it by hand.
 
 ## Other rules
 - The ledger gives out manuscript numbers, in order of arrival. The editor tells the author.
@@ -39,7 +40,8 @@
 - An editor's mail is unplaced if its decision's tag would count, but it directly answers a non-editor's mail that has the same tag, in any spelling, before its first colon. That goes for every mail in the ledger with the answered Message-ID, even a damaged one or one that borrowed it.
 - An editor's decision counts only if the author is in its To, Cc or Bcc, or if it has no reply headers and its subject gives the number before any colon. Any other is unplaced under its manuscript, whatever the state. A blank In-Reply-To or References line isn't a reply header, but one that gives no readable ID is.
 - A mail with several tags is unplaced. So is an editor's untagged mail with a new word in brackets, which may be a mistyped decision.
-- A number in a mail is `MS` and four digits or more, with an optional `-`, `_` or space between. A mail that leads to two manuscripts is unplaced, unless it's a new submission. A number that a reply's subject only quotes doesn't count. If the answered mail isn't in the ledger and the thread leads nowhere, the subject's numbers count as in a fresh mail, except that one after the first colon never carries an editor's decision.
+- A number in a mail is `MS` and four digits or more, with an optional `-`, `_` or space between. A mail that leads to two manuscripts is unplaced, unless it's a new submission. A number that a reply's subject only quotes doesn't count, except for rule 15. If the answered mail isn't in the ledger and the thread leads nowhere, the subject's numbers count as in a fresh mail, except that one after the first colon never carries an editor's decision.
+- Mail that rule 15 stops is unplaced under no manuscript, as leading to several, whatever the state. Mail that wouldn't have decided or withdrawn anyway keeps its own reason.
 - A `[submission]` that leads to its sender's own open manuscript is a revision, or is unplaced if it has a second number too. If that manuscript is accepted, declined or withdrawn, it's a new one.
 - An editor can't submit, though their mail can be placed as someone else's submission. An author who becomes an editor stays only the author of their own manuscript.
 - Anyone but the author and the editors may send a tagged report, invited or not, since reviewers may write from another address. A stranger's report starts the review too. A report counts toward the latest version.

@@ -497,3 +497,22 @@ test "a reply that names one manuscript doesn't close the other, whose thread it
   ledger.record_all(mails([message("x", from, "{tag} MS-0002", re: "q", to: ["ann"])]))
   expect ledger.entries.last()?.outcome == Outcome.unplaced(none, :several_manuscripts)
 }
+
+test "a quoted number only stops a decision or a withdrawal if the ledger has that manuscript" {
+  (from, tag, step): (Text, Text, Step) =
+    each(("bo", "[withdraw]", :withdrawal), ("ed", "[revise]", :revise))
+  cases: List<(Text, Outcome)> = [
+    ("MS-0001", :unplaced(none, :several_manuscripts)),
+    ("MS-0009", :applied(2, step)),
+  ]
+
+  for (number, expected) in cases {
+    later = [
+      message("s2", "bo", "[submission] On {number}", files: ["a.pdf"]),
+      message("i2", "ed", "[review] MS-0002"),
+      message("x", from, "{tag} Re: On {number}", re: "s2", to: ["bo"]),
+    ]
+
+    expect outcome_after(in_review, later) == expected
+  }
+}

@@ -18,8 +18,9 @@ table Kind | tag: Str {
   reply    | ""
 }
 
-// How a mail shows which manuscript it's about.
-type Link = first_mail | latest_mail | file_name | before_colon | after_colon
+// How a mail shows which manuscript it's about. `quoting` answers the latest mail, and repeats any
+// number in its subject.
+type Link = first_mail | latest_mail | quoting | file_name | before_colon | after_colon
 
 // What a mail has attached.
 type File = paper | empty | winmail
@@ -54,13 +55,14 @@ data ModelMail {
   paper: Size,  // Where a reply to it goes.
   status: Status,
   has_file: Bool = true,
+  named: Size? = none,    // The paper whose number is in its subject.
   planted: Kind? = none,  // Its tag, unless the editor wrote it.
 }
 
 // Returns the state that a mail asks for, and those that it may come from.
 fn request(paper: ModelPaper, letter: Letter, planted: Kind?) -> (Text, List<Text>)? {
   under_way: List<Text> = ["received", "in review"]
-  is_planted = letter.link == :latest_mail and planted == letter.kind
+  is_planted = letter.link is :latest_mail | :quoting and planted == letter.kind
   may_decide = (letter.is_to_author or letter.link == :before_colon) and not is_planted
   match (letter.from, letter.kind) {
     (:ed, :review) | (:rae | :eve, :review | :report) => ("in review", under_way)
@@ -99,7 +101,7 @@ fn Model.send(edit self, meant: Size, given: Letter) {
   // The latest mail in a history may have been placed elsewhere since.
   latest = @papers[meant].mails[@papers[meant].mails.size - 1]
   planted = @mails[latest].planted
-  at = if given.link == :latest_mail { @mails[latest].paper } else { meant }
+  at = if given.link is :latest_mail | :quoting { @mails[latest].paper } else { meant }
   id = @inbox.size
   edit paper = @papers[at]
 
@@ -109,10 +111,17 @@ fn Model.send(edit self, meant: Size, given: Letter) {
   if letter.from.name == paper.author { letter.from = :author }
   if paper.author == "rae" { letter.is_to_author = true }
 
-  label = "MS-{(at + 1).zero_pad(4)}"
+  named: Size? = match letter.link {
+    :before_colon | :after_colon => at
+    :quoting => @mails[latest].named
+    else => none
+  }
+
+  label = "MS-{((named else at) + 1).zero_pad(4)}"
   (re, title, name): (Text, Text, Text) = match letter.link {
     :first_mail => ("{paper.mails[0]}", "Re: Paper", "a.pdf")
     :latest_mail => ("{latest}", "Re: Paper", "a.pdf")
+    :quoting => ("{latest}", if named is none { "Re: Paper" } else { "Re: {label}" }, "a.pdf")
     :file_name => ("", "Re: Paper", "{label}.pdf")
     :before_colon => ("", "{label}: Paper", "a.pdf")
     :after_colon => ("", "Re: {label}", "a.pdf")
@@ -123,10 +132,11 @@ fn Model.send(edit self, meant: Size, given: Letter) {
   file: Text = if letter.file == :winmail { "winmail.dat" } else { name }
   text = message("{id}", from, "{letter.kind.tag} {title}", re: re, files: [file], to: to)
   @inbox.push(if letter.file == :empty { text.replace("{id}: {file}", "") } else { text })
-  paper.mails.push(id)
+  asked = request(paper, letter, planted)
+  is_in_doubt = asked is some((wanted, _)) and wanted != "in review" and (named else at) != at
+  if not is_in_doubt { paper.mails.push(id) }
   var status = Status.noted
-  if request(paper, letter, planted) is some((state, allowed_from))
-      and allowed_from.has(paper.state) {
+  if asked is some((state, allowed_from)) and allowed_from.has(paper.state) and not is_in_doubt {
     status = :settled
     paper.state = state
     if letter.from == :author and letter.kind != :withdraw { paper.versions.push(id) }
@@ -140,6 +150,7 @@ fn Model.send(edit self, meant: Size, given: Letter) {
     paper: at,
     status,
     has_file: letter.file != :empty,
+    named,
     planted: if letter.from == :ed { none } else { letter.kind },
   })
 }
@@ -287,6 +298,19 @@ test "every sender, tag and link agrees with the model in every state" {
   from = each(Person.all)
   is_to_author = from == :ed and each(true, false)
   model.send(0, Letter { from, kind: each(Kind.all), link: each(Link.all), is_to_author })
+  ledger.record_all(mails(model.inbox))
+  expect_agreement(ledger, model)
+}
+
+test "every sender and tag agrees with the model in a reply that quotes another paper's number" {
+  var ledger = Ledger([address("ed")]), model = Model {}
+  model.submit()
+  model.submit()
+  for _ in 0..each(0..3) { model.go_on(0, :first_mail) }
+  id = model.inbox.size
+  model.send(1, Letter { from: :ed, kind: :reply, link: :before_colon })
+  place_in_both(edit ledger, edit model, id, :correspondence, 0, none)
+  model.send(0, Letter { from: each(Person.all), kind: each(Kind.all), link: :quoting })
   ledger.record_all(mails(model.inbox))
   expect_agreement(ledger, model)
 }

@@ -41,17 +41,29 @@ pub fn place(ledger: Ledger, mail: Mail) -> Placement {
     number == thread
   }
 
-  // A readable mail that points to just one manuscript does go there. The exception is a
-  // [submission] that points to someone else's, or to a closed one.
+  // A readable mail that points to just one manuscript does go there. The exceptions are a
+  // [submission] that points to someone else's or to a closed one, and an editor's decision or the
+  // author's withdrawal whose subject names another.
   claim every number: Number {
     if is_readable(ledger.entries, mail)
         and ledger.manuscripts.has(number)
         and points_only_to(ledger, mail, number) {
       manuscript = ledger.manuscripts.all[number - 1]
-      is_own_open = mail.sender == manuscript.author
-        and manuscript.state is not :accepted | :declined | :withdrawn
-      result.manuscript() == number or (tags_of(ledger, mail) == [:submission] and not is_own_open)
+      tags = tags_of(ledger, mail)
+      is_author = mail.sender == manuscript.author
+      is_own_open = is_author and manuscript.state is not :accepted | :declined | :withdrawn
+      is_ruling = if is_author { tags == [:withdraw] } else { asks_to_decide(ledger, mail) }
+      result.manuscript() == number
+        or (tags == [:submission] and not is_own_open)
+        or (is_ruling
+          and not names_only(ledger, mail, number)
+          and result == :nowhere(none, :several_manuscripts))
     }
+  }
+
+  // A decision or a withdrawal names no other manuscript, even in a subject that it quotes.
+  claim if result is :step(number, :revise | :accept | :decline | :withdrawal) {
+    names_only(ledger, mail, number)
   }
 
   // A mail asks for a decision exactly if an editor who isn't the author gave it just that tag,
@@ -167,6 +179,9 @@ pub fn place(ledger: Ledger, mail: Mail) -> Placement {
   match roles.role(party, tags.first(), roles.attached(mail.attachments)) {
     :step(step) if step.is_decision() and not is_meant_for(ledger, mail, number) =>
       :nowhere(number, :not_to_author)
+    :step(step)
+      if (step.is_decision() or step == :withdrawal) and names_another(ledger, mail, number) =>
+        :nowhere(none, :several_manuscripts)
     :step(step) => :step(number, step)
     :note => :note(number)
     :unclear(problem) => :nowhere(number, problem)
@@ -202,6 +217,10 @@ spec fn is_planted(ledger: Ledger, mail: Mail, number: Number, tag: Tag) -> Bool
       and not is_from_editor
       and subjects.front_tags(earlier.mail.subject).has(tag)
   }
+}
+
+spec fn names_only(ledger: Ledger, mail: Mail, number: Number) -> Bool {
+  every other in numbers_in(mail.subject) { other == number or not ledger.manuscripts.has(other) }
 }
 
 spec fn points_only_to(ledger: Ledger, mail: Mail, number: Number) -> Bool {
@@ -395,6 +414,11 @@ fn may_echo(ledger: Ledger, mail: Mail, number: Number, tag: Tag) -> Bool {
 fn is_meant_for(ledger: Ledger, decision: Mail, number: Number) -> Bool {
   decision.recipients.has(ledger.manuscripts.at(number).author)
     or (decision.is_fresh() and numbers_in(front(decision.subject)).has(number))
+}
+
+// A number that looks quoted may have been typed, and a decision or a withdrawal can't be undone.
+fn names_another(ledger: Ledger, mail: Mail, number: Number) -> Bool {
+  numbers_in(mail.subject).any(other => other != number and ledger.manuscripts.has(other))
 }
 
 // The author comes first, so that one who becomes an editor can't decide on their own manuscript.
