@@ -516,3 +516,9 @@ test "a quoted number only stops a decision or a withdrawal if the ledger has th
     expect outcome_after(in_review, later) == expected
   }
 }
+
+test "an author who says no to someone else's [withdraw] keeps the manuscript" {
+  asking = message("x", each("dee", "ed"), "[withdraw] MS-0001", to: ["ann"])
+  refusal = message("y", "ann", "[withdraw] MS-0001", re: "x").replace("Hello.", "No!")
+  expect outcome_after(in_review, [asking, refusal]) == :unplaced(1, :unclear_tag)
+}
