@@ -107,6 +107,9 @@ pub fn place(ledger: Ledger, mail: Mail) -> Placement {
     every tag in tags_of(ledger, mail) { not is_planted(ledger, mail, number, tag) }
   }
 
+  // Nor can anyone plant a withdrawal in a mail that the author will answer.
+  claim if result is :step(_, :withdrawal) { not is_prompted(ledger, mail) }
+
   // Only a tagged mail with an attachment starts a manuscript, and a fresh one from an author does.
   claim if result is :submission(_) { is_submission(ledger, mail) }
   claim if is_submission(ledger, mail)
@@ -216,6 +219,15 @@ spec fn is_planted(ledger: Ledger, mail: Mail, number: Number, tag: Tag) -> Bool
     earlier.mail.id == id
       and not is_from_editor
       and subjects.front_tags(earlier.mail.subject).has(tag)
+  }
+}
+
+// True if the mail may directly answer someone else's that has [withdraw] at its front.
+spec fn is_prompted(ledger: Ledger, mail: Mail) -> Bool {
+  mail.answers.first() is some(id) and any earlier in ledger.entries {
+    earlier.mail.id == id
+      and earlier.mail.sender != mail.sender
+      and subjects.front_tags(earlier.mail.subject).has(:withdraw)
   }
 }
 
