@@ -3,7 +3,6 @@
 ## Open questions
 - Should an author be able to withdraw a manuscript that's accepted or declined? The ticket says "at any time", but SPEC.md says that nothing leaves those states. For now rule 2 holds, and the withdrawal is rejected.
 - Should a `[withdraw]` mail that an earlier release took for a revision, because of its attachment, be placeable as a withdrawal? For now rule 10 holds, and it's refused. The editor can place a note of their own for the author instead.
-- Should the author's `[withdraw]` count if it directly answers someone else's mail with that tag at its front? For now it does, like any tag but a decision's. So an author whose program replies with the subject unchanged can withdraw without meaning to.
 - Should an export be whole for `place` if a file that the ledger lists for the mail is empty in it? For now it's refused, since that file may have been stripped. But early releases listed files that were sent empty, and such a mail can only be dismissed or sent again.
 
 ## Rules that must always hold
@@ -37,7 +36,7 @@
 - A draft that's marked by `X-Status: T` or Gmail's English labels is skipped and counted, and isn't recorded. A draft with any other mark takes effect, as does mail that's flagged as deleted.
 - Addresses and tags ignore case. `[accepted]`, `[declined]`, `[reject]`, `[rejected]`, `[revised]`, `[withdrawn]` and `[withdrawal]` also work, and a reviewer's `[review]` is a report.
 - A tag counts if it's before the subject's first colon, or if the mail that's answered is in the ledger and lacks it. No tag counts in an automatic reply.
-- An editor's mail is unplaced if its decision's tag would count, but it directly answers a non-editor's mail that has the same tag, in any spelling, before its first colon. That goes for every mail in the ledger with the answered Message-ID, even a damaged one or one that borrowed it.
+- An editor's mail is unplaced if its decision's tag would count, but it directly answers a non-editor's mail that has the same tag, in any spelling, before its first colon. That goes for every mail in the ledger with the answered Message-ID, even a damaged one or one that borrowed it. The author's `[withdraw]` is unplaced in the same way if that mail is anyone else's, even an editor's or one that was placed for the author.
 - An editor's decision counts only if the author is in its To, Cc or Bcc, or if it has no reply headers and its subject gives the number before any colon. Any other is unplaced under its manuscript, whatever the state. A blank In-Reply-To or References line isn't a reply header, but one that gives no readable ID is.
 - A mail with several tags is unplaced. So is an editor's untagged mail with a new word in brackets, which may be a mistyped decision.
 - A number in a mail is `MS` and four digits or more, with an optional `-`, `_` or space between. A mail that leads to two manuscripts is unplaced, unless it's a new submission. A number that a reply's subject only quotes doesn't count, except for rule 15. If the answered mail isn't in the ledger and the thread leads nowhere, the subject's numbers count as in a fresh mail, except that one after the first colon never carries an editor's decision.

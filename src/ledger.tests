@@ -451,7 +451,7 @@ test "a withdrawal's tag counts, and it finds its manuscript, as any other mail 
     (message("x", "ann", "Re: [withdraw] Tides", re: "s2"), :applied(2, :withdrawal)),
     (message("x", "ann", "[withdraw]", files: ["MS-0002.pdf"]), :applied(2, :withdrawal)),
     (message("x", "ann", "[withdraw] Re: MS-0002", re: "gone"), :applied(2, :withdrawal)),
-    (message("x", "ann", "[withdraw] MS-0001", re: "q"), :applied(1, :withdrawal)),
+    (message("x", "ann", "[withdraw] MS-0001", re: "q"), :unplaced(1, :unclear_tag)),
     (message("x", "ann", "Re: [withdraw] MS-0001", re: "q"), :noted(1)),
     (message("x", "ann", "Re: [withdraw] MS-0001", re: "gone"), :noted(1)),
     (away, :noted(1)),
@@ -521,4 +521,26 @@ test "an author who says no to someone else's [withdraw] keeps the manuscript" {
   asking = message("x", each("dee", "ed"), "[withdraw] MS-0001", to: ["ann"])
   refusal = message("y", "ann", "[withdraw] MS-0001", re: "x").replace("Hello.", "No!")
   expect outcome_after(in_review, [asking, refusal]) == :unplaced(1, :unclear_tag)
+}
+
+test "only someone else's [withdraw], in any spelling and before any colon, stops the author's" {
+  cases: List<(Text, Text, Text, Outcome)> = [
+    ("dee", "[ Withdrawal ] Tides", "[withdraw] Tides", :unplaced(1, :unclear_tag)),
+    ("ed", "[withdrawn] Tides", "Re: [withdraw] Tides", :unplaced(1, :unclear_tag)),
+    ("dee", "Re: [withdraw] Tides?", "[withdraw] Tides", :applied(1, :withdrawal)),
+    ("ed", "[review] Tides", "[withdraw] Tides", :applied(1, :withdrawal)),
+    ("ann", "[withdraw] [revision]", "[withdraw] Tides", :applied(1, :withdrawal)),
+  ]
+
+  for (from, subject, answer, expected) in cases {
+    reply = message("y", "ann", answer, re: "x")
+    expect outcome_after(in_review, [message("x", from, subject, re: "s1"), reply]) == expected
+  }
+}
+
+test "a withdrawal that may be an echo can be placed by hand" {
+  asking = message("x", "dee", "[withdraw] MS-0001")
+  var ledger = ledger_of([whole_story()[0], asking, message("y", "ann", "[withdraw]", re: "x")])
+  samples.place(edit ledger, 3, :withdrawal)
+  expect ledger.manuscripts.at(1).state == :withdrawn
 }

@@ -55,14 +55,15 @@ data ModelMail {
   paper: Size,  // Where a reply to it goes.
   status: Status,
   has_file: Bool = true,
-  named: Size? = none,    // The paper whose number is in its subject.
-  planted: Kind? = none,  // Its tag, unless the editor wrote it.
+  named: Size? = none,  // The paper whose number is in its subject.
+  kind: Kind = :reply,
 }
 
 // Returns the state that a mail asks for, and those that it may come from.
-fn request(paper: ModelPaper, letter: Letter, planted: Kind?) -> (Text, List<Text>)? {
+fn request(paper: ModelPaper, letter: Letter, latest: ModelMail) -> (Text, List<Text>)? {
   under_way: List<Text> = ["received", "in review"]
-  is_planted = letter.link is :latest_mail | :quoting and planted == letter.kind
+  is_echo = letter.link is :latest_mail | :quoting and latest.kind == letter.kind
+  is_planted = is_echo and latest.from != "ed"
   may_decide = (letter.is_to_author or letter.link == :before_colon) and not is_planted
   match (letter.from, letter.kind) {
     (:ed, :review) | (:rae | :eve, :review | :report) => ("in review", under_way)
@@ -72,7 +73,8 @@ fn request(paper: ModelPaper, letter: Letter, planted: Kind?) -> (Text, List<Tex
     (:ed, :decline) if may_decide => ("declined", ["in review"])
     (:author, :revision) if letter.file != :empty => ("in review", ["revise"])
     (:author, :reply) if letter.file == :paper => ("in review", ["revise"])
-    (:author, :withdraw) => ("withdrawn", under_way + ["revise"])
+    (:author, :withdraw) if not is_echo or latest.from == paper.author =>
+      ("withdrawn", under_way + ["revise"])
     else => none
   }
 }
@@ -100,7 +102,6 @@ fn Model.start_paper(edit self, author: Str, id: Int) {
 fn Model.send(edit self, meant: Size, given: Letter) {
   // The latest mail in a history may have been placed elsewhere since.
   latest = @papers[meant].mails[@papers[meant].mails.size - 1]
-  planted = @mails[latest].planted
   at = if given.link is :latest_mail | :quoting { @mails[latest].paper } else { meant }
   id = @inbox.size
   edit paper = @papers[at]
@@ -132,7 +133,7 @@ fn Model.send(edit self, meant: Size, given: Letter) {
   file: Text = if letter.file == :winmail { "winmail.dat" } else { name }
   text = message("{id}", from, "{letter.kind.tag} {title}", re: re, files: [file], to: to)
   @inbox.push(if letter.file == :empty { text.replace("{id}: {file}", "") } else { text })
-  asked = request(paper, letter, planted)
+  asked = request(paper, letter, @mails[latest])
   is_in_doubt = asked is some((wanted, _)) and wanted != "in review" and (named else at) != at
   if not is_in_doubt { paper.mails.push(id) }
   var status = Status.noted
@@ -151,7 +152,7 @@ fn Model.send(edit self, meant: Size, given: Letter) {
     status,
     has_file: letter.file != :empty,
     named,
-    planted: if letter.from == :ed { none } else { letter.kind },
+    kind: letter.kind,
   })
 }
 
@@ -292,8 +293,15 @@ test "every sender, tag and link agrees with the model in every state" {
   var ledger = Ledger([address("ed")]), model = Model {}
   model.submit()
   for _ in 0..each(0..6) { model.go_on(0, :latest_mail) }
-  (writer, kind): (Person, Kind) =
-    each((:ed, :reply), (:ed, :accept), (:ed, :decline), (:author, :accept), (:author, :withdraw))
+  (writer, kind): (Person, Kind) = each(
+    (:ed, :reply),
+    (:ed, :accept),
+    (:ed, :decline),
+    (:ed, :withdraw),
+    (:author, :accept),
+    (:author, :withdraw),
+  )
+
   model.send(0, Letter { from: writer, kind, link: :first_mail })
   from = each(Person.all)
   is_to_author = from == :ed and each(true, false)

@@ -90,12 +90,12 @@ pub fn place(ledger: Ledger, mail: Mail) -> Placement {
       and if not is_author and not is_editor and tags == [:report] { result is :step(_, :report) }
   }
 
-  // A mail asks to withdraw exactly if the author gave it just that tag. Anyone else is told that
-  // the tag isn't theirs.
+  // A mail asks to withdraw exactly if the author gave it just that tag, and nobody prompted it.
+  // Anyone else is told that the tag isn't theirs.
   claim if result.manuscript() is some(number) {
     is_author = mail.sender == ledger.manuscripts.all[number - 1].author
     is_asking = tags_of(ledger, mail) == [:withdraw]
-    (result is :step(_, :withdrawal)) == (is_asking and is_author)
+    (result is :step(_, :withdrawal)) == (is_asking and is_author and not is_prompted(ledger, mail))
       and if is_asking and not is_author { result is :nowhere(_, :wrong_tag) }
   }
 
@@ -173,6 +173,9 @@ pub fn place(ledger: Ledger, mail: Mail) -> Placement {
   }
 
   if tags.size > 1 { return :nowhere(number, :several_tags) }
+  if party == :author and tags == [:withdraw] and may_echo(ledger, mail, number, :withdraw) {
+    return :nowhere(number, :unclear_tag)
+  }
 
   // An editor's mistyped decision mustn't pass for correspondence.
   if party == :editor and tags.is_empty() and subjects.may_have_tag(mail.subject, answered) {
@@ -408,16 +411,26 @@ fn points_to_own_open(ledger: Ledger, mail: Mail) -> Bool {
 }
 
 // Some mail programs answer with the subject unchanged, so a tag at the front may be someone
-// else's.
+// else's. A decision's tag may come from any editor, and a withdrawal's only from its own sender.
 fn may_echo(ledger: Ledger, mail: Mail, number: Number, tag: Tag) -> Bool {
   require ledger.manuscripts.has(number)
-  claim result == is_planted(ledger, mail, number, tag)
+  claim result
+    == if tag == :withdraw {
+      is_prompted(ledger, mail)
+    } else {
+      is_planted(ledger, mail, number, tag)
+    }
 
   id = mail.answers.first() else return false
   ledger.all_with_id(id).any(position => {
     earlier = ledger.entries[position].mail
-    is_from_editor = earlier.sender is some(sender) and party_of(ledger, number, sender) == :editor
-    not is_from_editor and subjects.front_tags(earlier.subject).has(tag)
+    is_trusted = if tag == :withdraw {
+      earlier.sender == mail.sender
+    } else {
+      earlier.sender is some(sender) and party_of(ledger, number, sender) == :editor
+    }
+
+    not is_trusted and subjects.front_tags(earlier.subject).has(tag)
   })
 }
 
