@@ -544,3 +544,21 @@ test "a withdrawal that may be an echo can be placed by hand" {
   samples.place(edit ledger, 3, :withdrawal)
   expect ledger.manuscripts.at(1).state == :withdrawn
 }
+
+test "a tag that's quoted from the second of two answered mails doesn't accept" {
+  subject = "Re: Tides, any chance of an [accept]?"
+  later = [
+    message("a", "ann", "Re: Tides", re: "s1"),
+    message("b", "ann", subject, re: "s1"),
+    message("y", "ed", subject, re: "a> <b", to: ["ann"]),
+  ]
+
+  expect outcome_after(in_review, later) == :noted(1)
+}
+
+test "a planted tag doesn't accept if In-Reply-To has an address before the ID" {
+  reply = message("y", "ed", "[accept] Tides?", re: "x", to: ["ann"])
+    .replace("<x>", `Message from Ann <ann@example.org> of "Mon, 4 Jan 2027" <x>`)
+  expect outcome_after(in_review, [message("x", "ann", "[accept] Tides?", re: "s1"), reply])
+    == :unplaced(1, :unclear_tag)
+}
