@@ -93,3 +93,17 @@ test "whatever other people's clocks say, the editor's mail stays in order" (
     expect each.answers.all(id => ordered[..at].any(earlier => earlier.id == id))
   }
 }
+
+// The ledger can only see that a tag is quoted if it has the quoted mail by then.
+test "a reply follows every mail that its In-Reply-To names" (drawn: List<(List<Small>, Small)>) {
+  var messages = List<Text>()
+  for n, (steps_back, day) in drawn {
+    ids = steps_back.filter(back => back <= n).map(back => "{n - back}")
+    messages.push(message("{n}", "ann", "", re: ids.join("> <"), day: day))
+  }
+
+  ordered = in_order_for_ed(mails(messages.reversed()))
+  for at, each in ordered {
+    expect each.answers.all(id => ordered[..at].any(earlier => earlier.id == id))
+  }
+}

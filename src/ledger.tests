@@ -562,3 +562,41 @@ test "a planted tag doesn't accept if In-Reply-To has an address before the ID" 
   expect outcome_after(in_review, [message("x", "ann", "[accept] Tides?", re: "s1"), reply])
     == :unplaced(1, :unclear_tag)
 }
+
+// What an ID in In-Reply-To may stand for: mail without the reply's tag, mail that has it before or
+// after the colon, or nothing that the ledger has.
+type Named = plain | tag_first | tag_later | missing
+
+test "a reply's tag is judged by every mail that it names, in any order" (named: List<Named>) {
+  (from, other, tag, step): (Text, Text, Text, Step) =
+    each(("ed", "ann", "[accept]", :accept), ("ann", "dee", "[withdraw]", :withdrawal))
+  if named.is_empty() { return }
+  var earlier = List<Text>()
+  for id, kind in named {
+    subject: Text = match kind {
+      :plain => "Re: Tides"
+      :tag_first => "{tag} Tides"
+      :tag_later => "Re: {tag} Tides"
+      :missing => continue
+    }
+
+    earlier.push(message("{id}", other, subject, re: "s1"))
+  }
+
+  ids = List.filled_by(named.size, id => "{id}").join("> <")
+  is_first = each(true, false)
+  subject = if is_first { "{tag} Tides" } else { "Re: {tag} Tides" }
+  reply = message("y", from, subject, re: ids, to: ["ann"])
+    .replace("In-Reply-To", "References: <s1>\nIn-Reply-To")
+  expected: Outcome = if is_first {
+    if named.has(:tag_first) { :unplaced(1, :unclear_tag) } else { :applied(1, step) }
+  } else if named.has(:tag_first) or named.has(:tag_later) {
+    :noted(1)
+  } else if named.has(:missing) {
+    if from == "ed" { :unplaced(1, :unclear_tag) } else { :noted(1) }
+  } else {
+    :applied(1, step)
+  }
+
+  expect outcome_after(in_review, earlier + [reply]) == expected
+}
