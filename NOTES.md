@@ -28,17 +28,18 @@
 - A revision leads back to in review, so the editor can decide at once or invite reviewers again. It replaces the latest version of its thread's manuscript, even if it answers an old mail or its file name has another number.
 - A rejected mail isn't tried again when its turn comes. It has to be sent again or, unless it's a decision, placed by hand.
 - The From line is taken at its word. The mail server has to keep out mail that forges the editor's address.
-- An import takes mail in the order of the times on the mbox separator lines, or of the Date header where there's none. Ties keep the export's order, and a reply follows the first whole mail with the Message-ID that it answers. A reply that's dated before an editor's mail in its thread is taken just after that mail. Dates are shown in UTC.
+- An import takes mail in the order of the times on the mbox separator lines, or of the Date header where there's none. Ties keep the export's order, and a reply follows the first whole mail with each Message-ID that it directly answers. A reply that's dated before an editor's mail in its thread is taken just after that mail. Dates are shown in UTC.
 - Two copies are the same mail if their Message-ID, sender, date, subject and attachment names agree. With a Message-ID the contents don't count, since exports may encode them differently. With none, the thread, recipients and body count too. A mail has the recipients of all its copies in the import that first has it.
 - A different mail with a used Message-ID is unplaced. If its sender or subject differs, apart from labels such as `[EXT]`, a later reply to that ID counts as answering a mail that isn't in the ledger.
 - A mail that's cut short or has a garbled attachment is unplaced. A whole copy in a later export is placed as new mail, and the damaged one stays listed. A cut isn't noticed in the text of a mail that has no attachment, or just after a blank line of a mail that's only an attachment, and then the part that was filed stays. A cut in a separator line can make the mail before it count twice, if that has no Message-ID.
 - A `Content-Length` header is trusted if it ends where a mail does, as Mutt's and Dovecot's files need. In other files, a sender who guesses the next mail's exact size can hide it.
 - A draft that's marked by `X-Status: T` or Gmail's English labels is skipped and counted, and isn't recorded. A draft with any other mark takes effect, as does mail that's flagged as deleted.
 - Addresses and tags ignore case. `[accepted]`, `[declined]`, `[reject]`, `[rejected]`, `[revised]`, `[withdrawn]` and `[withdrawal]` also work, and a reviewer's `[review]` is a report.
-- A tag counts if it's before the subject's first colon, or if the mail that's answered is in the ledger and lacks it. No tag counts in an automatic reply.
+- A reply directly answers every mail that its In-Reply-To names, in any order, or if that names none, the last in its References. An address in angle brackets there counts as a mail that isn't in the ledger. Threads and numbers go by the order of the IDs.
+- A tag counts if it's before the subject's first colon, or if the ledger has all the mail that's directly answered, and none of it has the tag in that spelling. No tag counts in an automatic reply.
 - An editor's mail is unplaced if its decision's tag would count, but it directly answers a non-editor's mail that has the same tag, in any spelling, before its first colon. That goes for every mail in the ledger with the answered Message-ID, even a damaged one or one that borrowed it. The author's `[withdraw]` is unplaced in the same way if that mail is anyone else's, even an editor's or one that was placed for the author.
 - An editor's decision counts only if the author is in its To, Cc or Bcc, or if it has no reply headers and its subject gives the number before any colon. Any other is unplaced under its manuscript, whatever the state. A blank In-Reply-To or References line isn't a reply header, but one that gives no readable ID is.
-- A mail with several tags is unplaced. So is an editor's untagged mail with a new word in brackets, which may be a mistyped decision.
+- A mail with several tags is unplaced. So is an editor's untagged mail with a word in brackets that no directly answered mail in the ledger has, since it may be a mistyped decision.
 - A number in a mail is `MS` and four digits or more, with an optional `-`, `_` or space between. A mail that leads to two manuscripts is unplaced, unless it's a new submission. A number that a reply's subject only quotes doesn't count, except for rule 15. If the answered mail isn't in the ledger and the thread leads nowhere, the subject's numbers count as in a fresh mail, except that one after the first colon never carries an editor's decision.
 - Mail that rule 15 stops is unplaced under no manuscript, as leading to several, whatever the state. Mail that wouldn't have decided or withdrawn anyway keeps its own reason.
 - A `[submission]` that leads to its sender's own open manuscript is a revision, or is unplaced if it has a second number too. If that manuscript is accepted, declined or withdrawn, it's a new one.

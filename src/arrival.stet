@@ -41,6 +41,7 @@ fn answered_first(mails: [Mail]) -> List<Mail> {
     if each.id is some(id) and not each.is_damaged { _ = position_of.get_or_insert(id, position) }
   }
 
+  answered = mails.map(each => positions_answered(each, position_of))
   var ordered = List<Mail>(), is_taken = List.filled(mails.size, false)
   for start in 0..mails.size {
     invariant ordered.size == is_taken.count(taken => taken)
@@ -51,26 +52,38 @@ fn answered_first(mails: [Mail]) -> List<Mail> {
 
     invariant every each in ordered { mails.has(each) }
 
-    // Marking a mail before moving on to the one it answers ends the walk even if they form a loop.
-    var thread = List<Size>(), next: Size? = start
-    while next is some(position) and not is_taken[position] {
-      decreases is_taken.count(taken => not taken)
+    if is_taken[start] { continue }
+
+    // Marking a mail before moving on to those it answers ends the walk even if they form a loop.
+    is_taken[start] = true
+    var thread: List<Size> = [start]
+    while thread.last() is some(position) {
+      decreases 2 * is_taken.count(taken => not taken) + thread.size
       invariant ordered.size + thread.size == is_taken.count(taken => taken)
-      invariant every at in 0..start { is_taken[at] }
-      invariant is_taken[start] or next == start
+      invariant every at in 0..=start { is_taken[at] }
       invariant every at, each in mails {
         if is_taken[at] { ordered.has(each) or thread.has(at) }
       }
 
-      is_taken[position] = true
-      thread.push(position)
-      next = mails[position].answers.filter_map(id => position_of.get(id)).first()
+      if answered[position].first_where(at => not is_taken[at]) is some(next) {
+        is_taken[next] = true
+        thread.push(next)
+      } else {
+        ordered.push(mails[position])
+        _ = thread.pop()
+      }
     }
-
-    for position in reverse thread { ordered.push(mails[position]) }
   }
 
   ordered
+}
+
+// Returns the positions, in order, of the mails that a reply directly answers. If none of those is
+// here, the nearest in its thread stands in.
+fn positions_answered(reply: Mail, position_of: Map<Text, Size>) -> List<Size> {
+  direct = reply.answered_ids().filter_map(id => position_of.get(id))
+  if not direct.is_empty() { return direct.sorted() }
+  reply.answers.filter_map(id => position_of.get(id)).first_items(1)
 }
 
 // A mail with no time stays behind the one before it, and a reply is no earlier than the editor's

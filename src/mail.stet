@@ -12,6 +12,8 @@ import ./subjects
 
 pub type Fingerprint = Text where it.size == 64 and it.bytes.all(c => c is '0'..='9' | 'a'..='f')
 
+pub type Count = Int where it >= 1
+
 pub data Mail {
   fingerprint: Fingerprint,  // The same in every export that has this mail.
   id: Text? = none,          // Its Message-ID.
@@ -24,6 +26,12 @@ pub data Mail {
   is_damaged: Bool = false,
   is_auto_reply: Bool = false,
   is_thread_unreadable: Bool = false,  // It has reply headers, but they give no ID.
+  direct_answers: Count = 1,           // How many of `answers` it directly answers, at most.
+}
+
+// Returns each ID in its In-Reply-To, or failing that the last of its References.
+pub fn Mail.answered_ids(self) -> List<Text> {
+  Set.of(@answers.first_items(@direct_answers)).keys()
 }
 
 // Returns true if it has no reply headers.
@@ -73,6 +81,7 @@ pub fn parse(message: mbox.Message, is_unfinished: Bool = false) -> Parsed {
     is_damaged,
     is_auto_reply: is_auto_reply(root),
     is_thread_unreadable: is_thread_unreadable(headers),
+    direct_answers: max(message_ids(headers, "in-reply-to").size, 1),
   }
 
   Parsed { mail, files: files else [] }

@@ -152,7 +152,6 @@ pub fn place(ledger: Ledger, mail: Mail) -> Placement {
 
   sender = mail.sender else return :nowhere(none, :no_sender)
 
-  answered = answered_subject(ledger, mail)
   tags = tags_of(ledger, mail)
   if tags == [:submission] and not points_to_own_open(ledger, mail) {
     if ledger.editors.has(sender) { return :nowhere(none, :wrong_tag) }
@@ -178,7 +177,9 @@ pub fn place(ledger: Ledger, mail: Mail) -> Placement {
   }
 
   // An editor's mistyped decision mustn't pass for correspondence.
-  if party == :editor and tags.is_empty() and subjects.may_have_tag(mail.subject, answered) {
+  if party == :editor
+      and tags.is_empty()
+      and subjects.may_have_tag(mail.subject, answered_subjects(ledger, mail)) {
     return :nowhere(number, :unclear_tag)
   }
 
@@ -215,11 +216,11 @@ spec fn has_document(mail: Mail) -> Bool {
 // True if the mail may directly answer one that has this tag at its front, and is from the author
 // or anyone else who isn't an editor. That one may be damaged, or have a borrowed Message-ID.
 spec fn is_planted(ledger: Ledger, mail: Mail, number: Number, tag: Tag) -> Bool {
-  mail.answers.first() is some(id) and any earlier in ledger.entries {
+  any earlier in ledger.entries {
     is_from_editor = earlier.mail.sender is some(sender)
       and ledger.editors.has(sender)
       and sender != ledger.manuscripts.all.get(number - 1)?.author
-    earlier.mail.id == id
+    is_answer(mail, earlier.mail)
       and not is_from_editor
       and subjects.front_tags(earlier.mail.subject).has(tag)
   }
@@ -227,11 +228,15 @@ spec fn is_planted(ledger: Ledger, mail: Mail, number: Number, tag: Tag) -> Bool
 
 // True if the mail may directly answer someone else's that has [withdraw] at its front.
 spec fn is_prompted(ledger: Ledger, mail: Mail) -> Bool {
-  mail.answers.first() is some(id) and any earlier in ledger.entries {
-    earlier.mail.id == id
+  any earlier in ledger.entries {
+    is_answer(mail, earlier.mail)
       and earlier.mail.sender != mail.sender
       and subjects.front_tags(earlier.mail.subject).has(:withdraw)
   }
+}
+
+spec fn is_answer(reply: Mail, earlier: Mail) -> Bool {
+  earlier.id is some(id) and reply.answers.first_items(reply.direct_answers).has(id)
 }
 
 spec fn names_only(ledger: Ledger, mail: Mail, number: Number) -> Bool {
@@ -287,12 +292,15 @@ fn is_editors_decision(ledger: Ledger, mail: Mail) -> Bool {
 
 fn tags_of(ledger: Ledger, mail: Mail) -> List<Tag> {
   if mail.is_auto_reply { return [] }
-  subjects.own_tags(mail.subject, answered_subject(ledger, mail)).keys()
+  answered = answered_subjects(ledger, mail)
+  if answered.size < mail.answered_ids().size { return subjects.front_tags(mail.subject).keys() }
+  subjects.own_tags(mail.subject, answered).keys()
 }
 
-// Returns the subject of the mail that this one directly answers, if that's known.
-fn answered_subject(ledger: Ledger, mail: Mail) -> Str? {
-  ledger.entries[try ledger.answered(try mail.answers.first())].mail.subject
+// Returns the subjects of the known mails that this one directly answers.
+fn answered_subjects(ledger: Ledger, mail: Mail) -> List<Str> {
+  positions = mail.answered_ids().filter_map(id => ledger.answered(id))
+  positions.map(at => ledger.entries[at].mail.subject[..])
 }
 
 // Returns the position of the nearest mail before this one in its thread that's known.
@@ -372,8 +380,7 @@ fn numbers_pointed_to(ledger: Ledger, mail: Mail) -> Set<Number> {
 
   // If the answered mail is unknown, a number after "Re:" may be one that it only mentioned. That's
   // still the best lead that there is, but it's too weak for a decision.
-  is_adrift =
-    thread is none and not mail.answers.is_empty() and answered_subject(ledger, mail) is none
+  is_adrift = thread is none and mail.answers.first() is some(id) and ledger.answered(id) is none
   needs_front = is_adrift and is_editors_decision(ledger, mail)
   var numbers = numbers_in(if needs_front { front(mail.subject) } else { mail.subject })
   if nearest is some(at) and (needs_front or not is_adrift) {
@@ -421,8 +428,7 @@ fn may_echo(ledger: Ledger, mail: Mail, number: Number, tag: Tag) -> Bool {
       is_planted(ledger, mail, number, tag)
     }
 
-  id = mail.answers.first() else return false
-  ledger.all_with_id(id).any(position => {
+  mail.answered_ids().any(id => ledger.all_with_id(id).any(position => {
     earlier = ledger.entries[position].mail
     is_trusted = if tag == :withdraw {
       earlier.sender == mail.sender
@@ -431,7 +437,7 @@ fn may_echo(ledger: Ledger, mail: Mail, number: Number, tag: Tag) -> Bool {
     }
 
     not is_trusted and subjects.front_tags(earlier.subject).has(tag)
-  })
+  }))
 }
 
 // Anyone can lead a thread to a manuscript, so a decision has to show by itself that it's for this

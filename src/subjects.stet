@@ -30,28 +30,31 @@ fn bracketed_words(subject: Str) -> Set<Text> {
   words
 }
 
+// Returns the bracketed words that none of the answered subjects has.
+fn new_words(subject: Str, answered: [Str]) -> Set<Text> {
+  var quoted = Set<Text>()
+  for earlier in answered { quoted.add_all(bracketed_words(earlier)) }
+  bracketed_words(subject).difference(quoted)
+}
+
 // Returns what comes before "Re:", "Fwd:" or the same in another language.
 pub fn front(subject: Str) -> Str { subject.cut(':').0.cut_text("：").0 }
 
 // Returns the tags that the sender wrote. A reply quotes the subject that it answers, and a quoted
-// [accept] is no decision. So a tag counts only if it's at the front, or if the subject of the
-// answered mail is known and lacks it.
-pub fn own_tags(subject: Str, answered: Str?) -> Set<Tag> {
+// [accept] is no decision. So a tag counts only if it's at the front, or if none of the answered
+// subjects has it. `answered` has them all, or is empty.
+pub fn own_tags(subject: Str, answered: [Str]) -> Set<Tag> {
   var words = bracketed_words(front(subject))
-  if answered is some(earlier) {
-    words.add_all(bracketed_words(subject).difference(bracketed_words(earlier)))
-  }
-
+  if not answered.is_empty() { words.add_all(new_words(subject, answered)) }
   Set.of(words.filter_map(word => tag_named(word)))
 }
 
 // Returns the tags that a reply repeats at its own front, if it leaves the subject unchanged.
-pub fn front_tags(subject: Str) -> Set<Tag> { own_tags(subject, none) }
+pub fn front_tags(subject: Str) -> Set<Tag> { own_tags(subject, []) }
 
 // Returns true if there's a word in brackets that the sender may have meant as a tag.
-pub fn may_have_tag(subject: Str, answered: Str?) -> Bool {
-  quoted = bracketed_words(answered else "")
-  bracketed_words(subject).any(word => not quoted.has(word) and not is_just_a_number(word))
+pub fn may_have_tag(subject: Str, answered: [Str]) -> Bool {
+  new_words(subject, answered).any(word => not is_just_a_number(word))
 }
 
 const number_chars = ascii_set("0123456789-_ ")

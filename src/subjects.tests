@@ -2,39 +2,38 @@ import ./manuscripts
 
 test "a tag at the front counts, in any case" {
   subject = each("[accept] Tides", "[ Accepted ] Re: [accept]", "[EXT] MS-0001 [ACCEPT]")
-  expect own_tags(subject, none).keys() == [:accept]
-  expect own_tags(subject, "[accept] Tides").keys() == [:accept]
+  expect own_tags(subject, []).keys() == [:accept]
+  expect own_tags(subject, ["[accept] Tides"]).keys() == [:accept]
 }
 
 test "a quoted tag doesn't count" {
   subject = each("Re: [accept] Tides", "AW: Fwd: [accept]", "回复：[accept] Tides")
-  expect own_tags(subject, "[submission] [Accept] Tides").is_empty()
-  expect own_tags(subject, none).is_empty()
+  expect own_tags(subject, ["[submission] [Accept] Tides"]).is_empty()
+  expect own_tags(subject, []).is_empty()
 }
 
 test "a tag that was added after Re: counts" {
-  expect own_tags("Re: [review] [accept] Tides", "Re: [review] Tides").keys() == [:accept]
+  expect own_tags("Re: [review] [accept] Tides", ["Re: [review] Tides"]).keys() == [:accept]
 }
 
 test "two tags are both returned, and other brackets are no tags" {
-  expect own_tags("[accept][decline] Tides", none).keys() == [:accept, :decline]
-  expect own_tags(each("", "accept", "[accept", "accept]", "[]", "[do not accept]"), none)
-    .is_empty()
+  expect own_tags("[accept][decline] Tides", []).keys() == [:accept, :decline]
+  expect own_tags(each("", "accept", "[accept", "accept]", "[]", "[do not accept]"), []).is_empty()
 }
 
 test "a misspelled tag, or one that may be quoted, is noticed" {
-  expect may_have_tag("[acept] Re: [review] Tides", "[review] Tides")
-  expect may_have_tag("Re: [accept] Tides", none)
-  expect not may_have_tag("[MS-0001] Re: [EXT] [review] Tides", "[EXT] [review] Tides")
+  expect may_have_tag("[acept] Re: [review] Tides", ["[review] Tides"])
+  expect may_have_tag("Re: [accept] Tides", [])
+  expect not may_have_tag("[MS-0001] Re: [EXT] [review] Tides", ["[EXT] [review] Tides"])
 }
 
 test "a number in brackets is no tag, but a word beside it may be" {
   written = manuscripts.label(each(1, 2027, 12345)).replace("-", each("-", "_", " ", ""))
-  expect not may_have_tag("[{written}] [ {written} ] Tides", none)
+  expect not may_have_tag("[{written}] [ {written} ] Tides", [])
 
   word = each(Tag.all.map(tag => copy tag.name) + ["acept", "ms", "接受"])
   gap = each(" ", ": ", "-", "/")
-  expect may_have_tag(each("[{word}{gap}{written}]", "[{written}{gap}{word}]"), none)
+  expect may_have_tag(each("[{word}{gap}{written}]", "[{written}{gap}{word}]"), [])
 }
 
 test "a title keeps everything but the tags" {
