@@ -600,3 +600,14 @@ test "a reply's tag is judged by every mail that it names, in any order" (named:
 
   expect outcome_after(in_review, earlier + [reply]) == expected
 }
+
+test "a logo that isn't typed as an image is neither a revision nor a report" {
+  logo = "--b\nContent-Type: text/html\n\n<v:imagedata src=\"cid:w@x\"/>\n--b\n"
+    + "Content-Type: application/x-ms-wmz; name=image001.wmz\nContent-ID: <w@x>\n\nlogo\n--b--"
+  thanks = message("x", "ann", "Re: [revise] Tides", re: "d1").replace("--b--", logo)
+  expect outcome_after(to_revise, [thanks]) == :noted(1)
+  expect outcome_after(to_revise, [thanks, whole_story()[4]]) == :applied(1, :revision)
+
+  will_do = message("x", "rob", "Re: [review] Tides", re: "i1").replace("--b--", logo)
+  expect outcome_after(in_review, [will_do]) == :noted(1)
+}
