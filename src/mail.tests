@@ -94,8 +94,8 @@ test "a draft wasn't sent" {
   expect not was_sent(mbox.Message { bytes: "{flag}\n{revision}".bytes })
 }
 
-// What a mail's parts may be, each as some mail program writes it. The first five are files that
-// the sender chose to attach, and the program adds the rest by itself.
+// What a mail's parts may be, each as some mail program writes it. The sender chose to attach some,
+// and the program adds the rest by itself. A new one goes last, since fingerprints are pinned.
 type Piece =
   | paper
   | paper_in_body
@@ -112,10 +112,26 @@ type Piece =
   | address_card
   | old_address_card
   | calendar_entry
+  | metafile_logo
+  | logo_with_escaped_link
+  | logo_with_bare_id
+  | unnamed_logo
+  | binary_key
+  | signature_of_no_type
+  | calendar_entry_with_mark
+  | address_card_in_utf16
+  | rtf_version_of_body
+  | unnamed_paper_in_body
+  | word_file_in_body
+  | encrypted_paper
+  | slides_typed_as_key
+  | rtf_paper_in_alternative
 
 // Returns the part's text, and the name and contents of its file if the sender attached it.
 fn Piece.written(self) -> (Text, (Text, Text)?) {
   attached = "Content-Disposition: attachment"
+  encoded = "{attached}\nContent-Transfer-Encoding: base64"
+  untyped = "application/octet-stream"
   match self {
     :paper => (part("application/pdf; name=a.pdf", attached, "%PDF"), ("a.pdf", "%PDF"))
     :paper_in_body => (shown("application/pdf; name=b.pdf", "", "pdf"), ("b.pdf", "pdf"))
@@ -136,6 +152,24 @@ fn Piece.written(self) -> (Text, (Text, Text)?) {
     :address_card => (part("text/vcard", attached, "BEGIN:VCARD"), none)
     :old_address_card => (part("text/directory; name=ann.vcf", attached, "begin:vcard"), none)
     :calendar_entry => (part("application/ics; name=invite.ics", attached, "BEGIN:VCALENDAR"), none)
+    :metafile_logo => (shown("application/x-ms-wmz; name=image001.wmz", "", "wmz"), none)
+    :logo_with_escaped_link =>
+      (shown("image/png", attached, "logo@x").replace("cid:logo@x", "CID:logo%40x"), none)
+    :logo_with_bare_id => (shown("image/png", attached, "bare").replace("<bare>", "bare"), none)
+    :unnamed_logo => (shown(untyped, "", "png"), none)
+    :binary_key => (part("application/pgp-keys; name=key.gpg", encoded, "mQENBA=="), none)
+    :signature_of_no_type => (part("{untyped}; name=SMIME.p7s", encoded, "MIIBAA=="), none)
+    :calendar_entry_with_mark =>
+      (part("application/ics", attached, "\u{feff}BEGIN:VCALENDAR"), none)
+    :address_card_in_utf16 => (part(untyped, encoded, "//5CAEUARwBJAE4AOgBWAEMAQQBSAEQA"), none)
+    :rtf_version_of_body => (alternative(part("application/rtf", "", "rtf")), none)
+    :unnamed_paper_in_body => (shown(untyped, "", "%PDF-1"), ("attachment", "%PDF-1"))
+    :word_file_in_body => (shown("{untyped}; name=c.docx", "", "docx"), ("c.docx", "docx"))
+    :encrypted_paper => (part("{untyped}; name=a.gpg", encoded, "hXg="), ("a.gpg", "\u{fffd}x"))
+    :slides_typed_as_key =>
+      (part("application/pgp-keys; name=a.key", attached, "PK"), ("a.key", "PK"))
+    :rtf_paper_in_alternative =>
+      (alternative(part("application/rtf; name=a.rtf", "", "rtf")), ("a.rtf", "rtf"))
   }
 }
 
@@ -149,6 +183,10 @@ fn shown(kind: Str, fields: Str, body: Str) -> Text {
   html = part("text/html", "", "<img src=\"cid:{body}\">")
   inner = part(kind, "Content-ID: <{body}>\n{fields}", body)
   part("multipart/related; boundary=r", "", "--r\n{html}\n--r\n{inner}\n--r--")
+}
+
+fn alternative(version: Str) -> Text {
+  part("multipart/alternative; boundary=a", "", "--a\n\nHello.\n--a\n{version}\n--a--")
 }
 
 fn mail_of(pieces: [Piece]) -> Text {
@@ -173,7 +211,7 @@ test "a read receipt is an automatic reply, whatever else it holds" (pieces: Lis
 
 // Saved ledgers know their mail by these, so with any other it would be imported a second time.
 test "a fingerprint is what the first release made it" {
-  whole = mail_of(Piece.all)
+  whole = mail_of(Piece.all[..=Int(Piece.calendar_entry)])
   garbled = whole.replace("name=key.asc", "name=key.asc\nContent-Transfer-Encoding: base64")
   texts = [whole, whole.replace("Message-ID", "X-Gone"), garbled]
   expect texts.map(text => fingerprint_of(text)) == [
@@ -181,6 +219,9 @@ test "a fingerprint is what the first release made it" {
     "f22a4e2f877e396ef978d7bda15d8407dcacc60486671c8267a3ea49ea3228db",
     "29b2fcedb8f0488215ecb2728cbf7f3b58dc0b4838724eb12eb2b62fc0236174",
   ]
+
+  expect fingerprint_of(mail_of(Piece.all[..=Int(Piece.rtf_paper_in_alternative)]))
+    == "a47e1000e4a1541a42df2c4d71f42ad040ea74fec9f618964044aa61fee3c03d"
 }
 
 test "an empty file is no attachment, but its mail keeps the fingerprint that it had" {
