@@ -47,7 +47,7 @@
 - Anyone but the author and the editors may send a tagged report, invited or not, since reviewers may write from another address. A stranger's report starts the review too. A report counts toward the latest version.
 - A manuscript in review waits on each reviewer who was invited to its latest version, until a report comes from that address or is placed for it. When no report is owed, it waits on the editor, or on unnamed reviewers if its last step was an invitation that showed none.
 - A new `[review]` makes a reviewer who has reported owe another report, so a reminder should go only to those who are late. An invitation can't be withdrawn, so `waiting` lists a reviewer who declined until the decision, or until the author withdraws.
-- Empty files, signatures, PGP keys, address cards, calendar entries, other versions of the body and images in an HTML body aren't attachments. A mail that's nothing but an empty file, with no other part, counts as cut short.
+- Empty files, signatures, PGP keys, address cards, calendar entries, other versions of the body and pictures that an HTML body shows aren't attachments. Any file whose name ends in `.p7s` is a signature. An RTF part is a version of the body if it's one of the body's alternatives, has no name and isn't marked as an attachment. A mail that's nothing but an empty file, with no other part, counts as cut short.
 - The author's or an invited reviewer's untagged mail is unplaced under its manuscript, whatever the state, if it has only files named `winmail.dat` or `smime.p7m`, in capitals or not. With a tag, or beside another attachment, those count and are filed.
 - Any other attachment from the author is their revision once one is asked for, even an image with no Content-ID. If it wasn't the revision, the real one is then rejected.
 - An automatic reply is a read receipt, or a mail that's marked `Auto-Submitted: auto-replied`. One that's marked `auto-generated` isn't, since an editor's mail from a help desk can have that mark.

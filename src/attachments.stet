@@ -33,13 +33,11 @@ pub fn files(root: mime.Part) -> List<File>? {
     every file in all { not file.contents.is_empty() }
   }
 
-  shown = ids_shown_in_body(root)
+  body = Body(root)
   var found = List<File>()
   for part in candidates(root) {
     contents = part.decoded_body_strict() catch _ { return none }
-    if not is_extra(part.headers, contents, shown) {
-      found.push(File { name: name_of(part), contents })
-    }
+    if not is_extra(part, contents, body) { found.push(File { name: name_of(part), contents }) }
   }
 
   found
@@ -53,35 +51,97 @@ const extra_openings: List<Text> = [
   "-----begin pgp signature",
 ]
 
-fn is_extra(headers: mime.Headers, contents: [u8], shown: Set<Text>) -> Bool {
-  is_version_of_body = headers.content_type().starts_with("text/")
-    and headers.file_name() is none
-    and not is_marked_as_attachment(headers)
-  ids = mime.parse_message_ids(headers.get("content-id") else [])
-  opening = contents.first_items(40).lower_ascii()
+fn is_extra(part: mime.Part, contents: [u8], body: Body) -> Bool {
+  headers = part.headers
 
-  // Some programs show an attached PDF in the body too, so only an image is left out for that.
+  // A web page's decoder knows each byte order mark.
+  opening = mime.decode_web_page_lossy(contents.first_items(80), "text/plain").lower_ascii()
+
+  // Some programs show an attached PDF in the body too, so only a picture is left out for that.
   contents.is_empty()
-    or is_version_of_body
-    or (is_image(headers) and ids.any(id => shown.has(id)))
+    or body.has_version(part)
+    or (is_picture(headers, contents) and body.shows(headers))
     or extra_openings.any(extra => opening.starts_with(extra))
+    or name_ending(headers) == "p7s"
+    or is_binary_key(headers, contents)
 }
 
-fn is_image(headers: mime.Headers) -> Bool {
-  name = (headers.file_name() else "").lower_ascii()
-  headers.content_type().starts_with("image/")
-    or name.cut_last('.').1 is some("png" | "jpg" | "jpeg" | "gif")
+// An encrypted paper or a set of slides can have a key's name and type, but not its first byte.
+fn is_binary_key(headers: mime.Headers, contents: [u8]) -> Bool {
+  contents.first() is some(0x98 | 0x99 | 0x9a | 0xc6)
+    and (headers.content_type() == "application/pgp-keys"
+      or name_ending(headers) is some("gpg" | "pgp"))
+}
+
+const picture_endings: List<Text> = [
+  "png", "jpg", "jpeg", "gif", "bmp", "tif", "tiff", "svg", "webp", "ico", "wmf", "wmz", "emf",
+  "emz",
+]
+
+// How PDF, RTF, and new and old Office files begin.
+const document_openings: List<List<u8>> = [
+  copy "%PDF".bytes,
+  copy "\{\\rtf".bytes,
+  copy "PK".bytes,
+  [0xd0, 0xcf],
+]
+
+// Goes by the type or the name. If neither tells, a part is a picture unless it's plainly a
+// document.
+fn is_picture(headers: mime.Headers, contents: [u8]) -> Bool {
+  kind = headers.content_type()
+  if kind.starts_with("image/") { return true }
+  if name_ending(headers) is some(ending) { return picture_endings.has(ending) }
+  kind != "application/pdf" and not document_openings.any(opening => contents.starts_with(opening))
+}
+
+fn name_ending(headers: mime.Headers) -> Text? {
+  name = try headers.file_name()
+  (try name.cut_last('.').1).lower_ascii()
+}
+
+// What a mail's body says of its other parts: the Content-IDs that its HTML links to, and where
+// each part of a multipart/alternative starts.
+data Body { shown: Set<Text>, alternatives: Set<Size> }
+
+fn Body.new(root: mime.Part) -> Body {
+  Body { shown: ids_shown_in_body(root), alternatives: Set.of(alternatives_in(root)) }
+}
+
+// Some programs leave out the angle brackets around a Content-ID.
+fn Body.shows(self, headers: mime.Headers) -> Bool {
+  id = headers.get("content-id") else return false
+  @shown.has(id.utf8_lossy()) or mime.parse_message_ids(id).any(each => @shown.has(each))
+}
+
+fn Body.has_version(self, part: mime.Part) -> Bool {
+  kind = part.headers.content_type()
+  is_rtf = kind is "application/rtf" | "application/x-rtf"
+  (kind.starts_with("text/") or (is_rtf and @alternatives.has(part.start)))
+    and part.headers.file_name() is none
+    and not is_marked_as_attachment(part.headers)
+}
+
+fn alternatives_in(part: mime.Part) -> List<Size> {
+  if part.headers.content_type() == "multipart/alternative" {
+    part.parts.flat_map(inner => alternatives_in(inner) + [inner.start])
+  } else {
+    part.parts.flat_map(inner => alternatives_in(inner))
+  }
 }
 
 const link_endings = ascii_set("\"'>) \t\r\n")
 
-// Returns the Content-IDs that the HTML body links to, as in <img src="cid:logo">.
+// Returns the Content-IDs that the HTML body links to, as in <img src="cid:logo">. A link may or
+// may not have escapes such as %40.
 fn ids_shown_in_body(root: mime.Part) -> Set<Text> {
   var ids = Set<Text>()
   for part in root.body_parts("text/html") {
-    html = part.text_lossy()
+    html = part.text_lossy().replace("CID:", "cid:")
     for link in html.split_text("cid:").list()[1..] {
-      ids.add(link[..link.find_in(link_endings) else link.size])
+      id = link[..link.find_in(link_endings) else link.size]
+      ids.add(id)
+      if id.percent_decode() is some(decoded) { ids.add(decoded) }
     }
   }
 
