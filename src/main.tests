@@ -3,7 +3,7 @@ import server/scenarios {
   CommandResult, check_all_or_nothing, check_concurrent, main_host, power_loss, read_file,
   run_command, write_file,
 }
-import ./samples { message, whole_story }
+import ./samples { message, whole_story, with_picture }
 
 // Runs a scene on a machine that has a new ledger, and these messages in the file inbox.
 fn with_inbox(messages: [Text], scene: fn()) {
@@ -934,5 +934,26 @@ test "a [withdraw] that an earlier release imported keeps its result until it's 
     _ = output_of("place 11 withdrawal 2 --for bo@u.example")
     _ = output_of("place 12 withdrawal 3 --for cy@u.example")
     expect output_of("waiting") == "Nothing is waiting.\n"
+  })
+}
+
+test "an inline figure is filed beside its revision" with scenarios {
+  revision = message("v2", "ann", "Re: [revise] Tides", re: "d1", files: ["v2.pdf"], day: 5)
+  with_inbox(whole_story().first_items(4) + [with_picture(revision, "fig1.tiff")], () => {
+    _ = output_of("import inbox")
+    expect named_files(1) == ["s1: tides.pdf", "r1: report.txt", "v2: v2.pdf", "fig1.tiff"]
+  })
+}
+
+fn with_scan() -> Text {
+  with_picture(message("x", "rae", "Re: [review] Tides", re: "i1"), "scan.jpg")
+}
+
+test "a lone inline scan is unplaced, and placing it files the scan" with scenarios {
+  with_inbox(whole_story().first_items(2) + [with_scan()], () => {
+    expect output_of("import inbox")
+      .contains("unplaced: its attachment may not be a manuscript or a report\n")
+    _ = output_of("place 3 report 1 --mbox inbox")
+    expect named_files(1) == ["s1: tides.pdf", "scan.jpg"]
   })
 }

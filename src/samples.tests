@@ -67,3 +67,9 @@ pub fn whole_story() -> List<Text> {
     message("d2", "ed", "[accept] Re: [revise] Tides", re: "v2", to: ["ann"], day: 6),
   ]
 }
+
+// Adds an inline picture with a Content-ID, which no HTML shows, to a message. It holds its name.
+pub fn with_picture(text: Str, name: Str) -> Text {
+  header = "Content-Type: image/tiff\nContent-Disposition: inline; filename={name}\nContent-ID: <{name}>"
+  text.replace("--b--", "--b\n{header}\n\n{name}\n--b--")
+}
