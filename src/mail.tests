@@ -126,6 +126,9 @@ type Piece =
   | encrypted_paper
   | slides_typed_as_key
   | rtf_paper_in_alternative
+  | inline_figure
+  | figure_named_in_plain_text
+  | figure_behind_link
 
 // Returns the part's text, and the name and contents of its file if the sender attached it.
 fn Piece.written(self) -> (Text, (Text, Text)?) {
@@ -170,6 +173,11 @@ fn Piece.written(self) -> (Text, (Text, Text)?) {
       (part("application/pgp-keys; name=a.key", attached, "PK"), ("a.key", "PK"))
     :rtf_paper_in_alternative =>
       (alternative(part("application/rtf; name=a.rtf", "", "rtf")), ("a.rtf", "rtf"))
+    :inline_figure => (part("image/tiff; name=f.tiff", "Content-ID: <f>", "f"), ("f.tiff", "f"))
+    :figure_named_in_plain_text =>
+      (shown("image/png", "", "plain").replace("text/html", "text/plain"), ("attachment", "plain"))
+    :figure_behind_link =>
+      (shown("image/png", attached, "link").replace("img src", "a href"), ("attachment", "link"))
   }
 }
 
@@ -220,8 +228,8 @@ test "a fingerprint is what the first release made it" {
     "29b2fcedb8f0488215ecb2728cbf7f3b58dc0b4838724eb12eb2b62fc0236174",
   ]
 
-  expect fingerprint_of(mail_of(Piece.all[..=Int(Piece.rtf_paper_in_alternative)]))
-    == "a47e1000e4a1541a42df2c4d71f42ad040ea74fec9f618964044aa61fee3c03d"
+  expect fingerprint_of(mail_of(Piece.all[..=Int(Piece.figure_behind_link)]))
+    == "4dc577f50788f66793252ebf78cd79c11847730c7c489a981465479c51019d25"
 }
 
 test "an empty file is no attachment, but its mail keeps the fingerprint that it had" {

@@ -1,7 +1,7 @@
 // Compares the ledger with a plain model of SPEC.md and README.md, over generated mornings of mail.
 import ./by_hand { Request, Role }
 import ./ledger { Ledger }
-import ./samples { address, mails, message }
+import ./samples { address, mails, message, with_picture }
 import ./saving
 
 type Person = ed | author | rae | eve
@@ -22,8 +22,8 @@ table Kind | tag: Str {
 // number in its subject.
 type Link = first_mail | latest_mail | quoting | file_name | before_colon | after_colon
 
-// What a mail has attached.
-type File = paper | empty | winmail
+// What a mail has attached. A picture is inline, and no HTML shows it.
+type File = paper | empty | winmail | picture
 
 data Letter { from: Person, kind: Kind, link: Link, is_to_author: Bool = true, file: File = :paper }
 
@@ -132,7 +132,12 @@ fn Model.send(edit self, meant: Size, given: Letter) {
   to: List<Str> = if letter.is_to_author { ["rae", paper.author] } else { ["rae"] }
   file: Text = if letter.file == :winmail { "winmail.dat" } else { name }
   text = message("{id}", from, "{letter.kind.tag} {title}", re: re, files: [file], to: to)
-  @inbox.push(if letter.file == :empty { text.replace("{id}: {file}", "") } else { text })
+  @inbox.push(match letter.file {
+    :empty => text.replace("{id}: {file}", "")
+    :picture => with_picture(text.replace("{id}: {file}", ""), "scan.jpg")
+    else => text
+  })
+
   asked = request(paper, letter, @mails[latest])
   is_in_doubt = asked is some((wanted, _)) and wanted != "in review" and (named else at) != at
   if not is_in_doubt { paper.mails.push(id) }
