@@ -14,13 +14,15 @@
 6. Only an editor's mail decides, and never by hand. Only the author revises, or a mail that's placed by hand for them. No author reviews their own manuscript, whomever their mail is placed for.
 7. Every file that the ledger names is there, as it was sent, even after a crash.
 8. A decision only moves a manuscript if it's addressed to that manuscript's author, or is a fresh mail that names it before any colon.
-9. No new version or report is made by an empty file, or by an untagged mail's `winmail.dat` or `smime.p7m` alone, unless the editor places that wrapper by hand.
+9. No new version or report is made by an empty file, or by an untagged mail's `winmail.dat`, `smime.p7m` or inline pictures alone, unless the editor places that mail by hand.
 10. No mail takes more than one step, or is placed by hand twice.
 11. A mail's number never changes, and only new mail gets one.
 12. Each `place` or `dismiss` happens completely, files included, or not at all, even in a crash.
 13. Only the author's mail, or mail that the editor places for the author, withdraws a manuscript.
 14. A withdrawn manuscript waits on nobody and never moves again. It keeps its number, history, versions and files.
 15. No mail decides on or withdraws one manuscript while its subject names another that's in the ledger, unless the editor places it by hand.
+16. A file that a sender attached is filed with its mail's step, and a logo never takes a step.
+17. Mail that's already imported keeps its result, and is still seen before, when the rules for mail change.
 
 ## Other rules
 - The ledger gives out manuscript numbers, in order of arrival. The editor tells the author.
@@ -29,9 +31,9 @@
 - A rejected mail isn't tried again when its turn comes. It has to be sent again or, unless it's a decision, placed by hand.
 - The From line is taken at its word. The mail server has to keep out mail that forges the editor's address.
 - An import takes mail in the order of the times on the mbox separator lines, or of the Date header where there's none. Ties keep the export's order, and a reply follows the first whole mail with each Message-ID that it directly answers. A reply that's dated before an editor's mail in its thread is taken just after that mail. Dates are shown in UTC.
-- Two copies are the same mail if their Message-ID, sender, date, subject and attachment names agree. With a Message-ID the contents don't count, since exports may encode them differently. With none, the thread, recipients and body count too. A mail has the recipients of all its copies in the import that first has it.
+- Two copies are the same mail if their Message-ID, sender, date, subject and attachment names agree. The names of inline images don't count. With a Message-ID the contents don't count, since exports may encode them differently. With none, the thread, recipients and body count too. A mail has the recipients of all its copies in the import that first has it.
 - A different mail with a used Message-ID is unplaced. If its sender or subject differs, apart from labels such as `[EXT]`, a later reply to that ID counts as answering a mail that isn't in the ledger.
-- A mail that's cut short or has a garbled attachment is unplaced. A whole copy in a later export is placed as new mail, and the damaged one stays listed. A cut isn't noticed in the text of a mail that has no attachment, or just after a blank line of a mail that's only an attachment, and then the part that was filed stays. A cut in a separator line can make the mail before it count twice, if that has no Message-ID.
+- A mail that's cut short or has a garbled attachment is unplaced. A whole copy in a later export is placed as new mail, and the damaged one stays listed. A copy with only a garbled inline image is seen before if the ledger has the whole one. A cut isn't noticed in the text of a mail that has no attachment, or just after a blank line of a mail that's only an attachment, and then the part that was filed stays. A cut in a separator line can make the mail before it count twice, if that has no Message-ID.
 - A `Content-Length` header is trusted if it ends where a mail does, as Mutt's and Dovecot's files need. In other files, a sender who guesses the next mail's exact size can hide it.
 - A draft that's marked by `X-Status: T` or Gmail's English labels is skipped and counted, and isn't recorded. A draft with any other mark takes effect, as does mail that's flagged as deleted.
 - Addresses and tags ignore case. `[accepted]`, `[declined]`, `[reject]`, `[rejected]`, `[revised]`, `[withdrawn]` and `[withdrawal]` also work, and a reviewer's `[review]` is a report.
@@ -48,7 +50,7 @@
 - A manuscript in review waits on each reviewer who was invited to its latest version, until a report comes from that address or is placed for it. When no report is owed, it waits on the editor, or on unnamed reviewers if its last step was an invitation that showed none.
 - A new `[review]` makes a reviewer who has reported owe another report, so a reminder should go only to those who are late. An invitation can't be withdrawn, so `waiting` lists a reviewer who declined until the decision, or until the author withdraws.
 - Empty files, signatures, PGP keys, address cards, calendar entries, other versions of the body and pictures that an HTML body shows aren't attachments. Any file whose name ends in `.p7s` is a signature. An RTF part is a version of the body if it's one of the body's alternatives, has no name and isn't marked as an attachment. A mail that's nothing but an empty file, with no other part, counts as cut short.
-- The author's or an invited reviewer's untagged mail is unplaced under its manuscript, whatever the state, if it has only files named `winmail.dat` or `smime.p7m`, in capitals or not. With a tag, or beside another attachment, those count and are filed.
+- The author's or an invited reviewer's untagged mail is unplaced under its manuscript, whatever the state, if it has only inline pictures, or files named `winmail.dat` or `smime.p7m`, in capitals or not. With a tag, or beside another attachment, those count and are filed, in the mail's order. A picture is inline if it has a Content-ID and isn't marked as an attachment.
 - Any other attachment from the author is their revision once one is asked for, even an image with no Content-ID. If it wasn't the revision, the real one is then rejected.
 - An automatic reply is a read receipt, or a mail that's marked `Auto-Submitted: auto-replied`. One that's marked `auto-generated` isn't, since an editor's mail from a help desk can have that mark.
 - A withdrawal needs no attachment. Any that it has is filed under the name `withdrawal`, and makes no version, even if a revision was asked for.

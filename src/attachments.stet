@@ -3,21 +3,27 @@
 // turn a thank-you into a revision, and nor must an empty file.
 import extra/mime
 
-pub data File { name: Text, contents: List<u8> }
+// A doubtful file may still be something that a mail program added, such as a stray logo.
+pub data File { name: Text, contents: List<u8>, is_doubtful: Bool }
 
-// Returns the parts whose headers alone don't rule them out. Their names go in the mail's
-// fingerprint, so a change here would make saved mail look new. Add a rule to `is_extra` instead.
+// Returns the parts that the first release took for attachments. They go in the mail's fingerprint,
+// so a change here would make saved mail look new. Add a rule to `is_extra` instead.
 pub fn candidates(root: mime.Part) -> List<mime.Part> {
   root.attachments().filter(part => is_candidate(part.headers))
 }
 
 fn is_candidate(headers: mime.Headers) -> Bool {
   kind = headers.content_type()
-  if kind.starts_with("image/") and headers.get("content-id") is not none {
-    return is_marked_as_attachment(headers)
-  }
+  not (kind.starts_with("image/") and is_inline(headers)) and not is_type_of_extra(kind)
+}
 
-  not kind.ends_with("-signature") and kind is not "text/vcard" | "text/x-vcard" | "text/calendar"
+fn is_type_of_extra(kind: Str) -> Bool {
+  kind.ends_with("-signature") or kind is "text/vcard" | "text/x-vcard" | "text/calendar"
+}
+
+// Returns true for a part that's sent as one that a body could show.
+fn is_inline(headers: mime.Headers) -> Bool {
+  headers.get("content-id") is not none and not is_marked_as_attachment(headers)
 }
 
 fn is_marked_as_attachment(headers: mime.Headers) -> Bool {
@@ -27,7 +33,7 @@ fn is_marked_as_attachment(headers: mime.Headers) -> Bool {
 
 pub fn name_of(part: mime.Part) -> Text { part.headers.file_name() else "attachment" }
 
-// Returns the files that the sender attached, or none if any candidate is garbled.
+// Returns the files that the sender attached, or none if any of those or any candidate is garbled.
 pub fn files(root: mime.Part) -> List<File>? {
   claim if result is some(all) {
     every file in all { not file.contents.is_empty() }
@@ -35,12 +41,30 @@ pub fn files(root: mime.Part) -> List<File>? {
 
   body = Body(root)
   var found = List<File>()
-  for part in candidates(root) {
-    contents = part.decoded_body_strict() catch _ { return none }
-    if not is_extra(part, contents, body) { found.push(File { name: name_of(part), contents }) }
+  for part in root.attachments() {
+    headers = part.headers
+    contents = part.decoded_body_strict() catch _ {
+      if is_candidate(headers) or not is_extra(part, part.decoded_body_lossy(), body) {
+        return none
+      }
+
+      continue
+    }
+
+    if contents.is_empty() or is_extra(part, contents, body) { continue }
+    is_doubtful = is_inline(headers) and is_picture(headers, contents)
+    found.push(File { name: name_of(part), contents, is_doubtful })
   }
 
   found
+}
+
+pub fn has_garbled_candidate(root: mime.Part) -> Bool {
+  for part in candidates(root) {
+    _ = part.decoded_body_strict() catch _ { return true }
+  }
+
+  false
 }
 
 // Mail programs give these many types, so they're known by how they begin.
@@ -58,7 +82,7 @@ fn is_extra(part: mime.Part, contents: [u8], body: Body) -> Bool {
   opening = mime.decode_web_page_lossy(contents.first_items(80), "text/plain").lower_ascii()
 
   // Some programs show an attached PDF in the body too, so only a picture is left out for that.
-  contents.is_empty()
+  is_type_of_extra(headers.content_type())
     or body.has_version(part)
     or (is_picture(headers, contents) and body.shows(headers))
     or extra_openings.any(extra => opening.starts_with(extra))
@@ -100,7 +124,7 @@ fn name_ending(headers: mime.Headers) -> Text? {
   (try name.cut_last('.').1).lower_ascii()
 }
 
-// What a mail's body says of its other parts: the Content-IDs that its HTML links to, and where
+// What a mail's body says of its other parts: the Content-IDs that its HTML shows, and where
 // each part of a multipart/alternative starts.
 data Body { shown: Set<Text>, alternatives: Set<Size> }
 
@@ -132,13 +156,16 @@ fn alternatives_in(part: mime.Part) -> List<Size> {
 
 const link_endings = ascii_set("\"'>) \t\r\n")
 
-// Returns the Content-IDs that the HTML body links to, as in <img src="cid:logo">. A link may or
-// may not have escapes such as %40.
+// Returns the Content-IDs that the HTML body shows, as in <img src="cid:logo">. A link may or may
+// not have escapes such as %40.
 fn ids_shown_in_body(root: mime.Part) -> Set<Text> {
   var ids = Set<Text>()
   for part in root.body_parts("text/html") {
+    if part.headers.content_type() != "text/html" { continue }
     html = part.text_lossy().replace("CID:", "cid:")
-    for link in html.split_text("cid:").list()[1..] {
+    pieces = html.split_text("cid:").list()
+    for at, link in pieces[1..] {
+      if ends_in_anchor(pieces[at]) { continue }
       id = link[..link.find_in(link_endings) else link.size]
       ids.add(id)
       if id.percent_decode() is some(decoded) { ids.add(decoded) }
@@ -146,4 +173,9 @@ fn ids_shown_in_body(root: mime.Part) -> Set<Text> {
   }
 
   ids
+}
+
+// An <a> tag offers a file, and doesn't show it.
+fn ends_in_anchor(html: Str) -> Bool {
+  html.cut_last('<').1 is some(tag) and not tag.has('>') and tag.words().first() is some("a" | "A")
 }

@@ -220,7 +220,7 @@ fn read_exports(exports: [Path], ledger: Ledger, incoming: Path) -> Found {
 
   claim if succeeds {
     every mail.parse returned parsed {
-      ledger.has_seen(parsed.mail) or has_copy(result.new, parsed.mail)
+      is_imported(ledger, parsed) or has_copy(result.new, parsed.mail)
     }
   }
 
@@ -233,7 +233,7 @@ fn read_exports(exports: [Path], ledger: Ledger, incoming: Path) -> Found {
       }
 
       parsed = mail.parse(message, is_unfinished)
-      is_new = not ledger.has_seen(parsed.mail)
+      is_new = not is_imported(ledger, parsed)
       if is_new and not found.new.has(parsed.mail.fingerprint) {
         hold_attachments(parsed, incoming)
       } else {
@@ -245,6 +245,11 @@ fn read_exports(exports: [Path], ledger: Ledger, incoming: Path) -> Found {
   }
 
   found
+}
+
+fn is_imported(ledger: Ledger, parsed: mail.Parsed) -> Bool {
+  ledger.has_seen(parsed.mail)
+    or (parsed.former_fingerprint is some(fingerprint) and ledger.has_seen(Mail { fingerprint }))
 }
 
 // Keeps a mail's first copy, and the recipients of each. Only the one in the Sent folder has Bcc.

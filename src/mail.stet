@@ -23,6 +23,8 @@ pub data Mail {
   subject: Text = "",
   arrived: Moment? = none,
   attachments: List<Text> = [],  // Their names, as the sender gave them.
+  // Which of those may be stray logos. None if that wasn't looked for.
+  doubtful: List<Size>? = none,
   is_damaged: Bool = false,
   is_auto_reply: Bool = false,
   is_thread_unreadable: Bool = false,  // It has reply headers, but they give no ID.
@@ -32,6 +34,11 @@ pub data Mail {
 // Returns each ID in its In-Reply-To, or failing that the last of its References.
 pub fn Mail.answered_ids(self) -> List<Text> {
   Set.of(@answers.first_items(@direct_answers)).keys()
+}
+
+// Returns true if the attachment at this position may be a stray logo.
+pub fn Mail.is_doubtful(self, position: Int) -> Bool {
+  @doubtful is some(positions) and positions.any(each => each == position)
 }
 
 // Returns true if it has no reply headers.
@@ -48,8 +55,13 @@ pub fn Mail.heading(self) -> Heading {
   Heading { sender: @sender, subject: subjects.unlabeled(@subject) }
 }
 
-// `files` are the mail's attachments.
-pub data Parsed { mail: Mail, files: List<attachments.File> }
+// `files` are the mail's attachments. Earlier releases didn't notice a garbled inline picture, so
+// they knew such a mail by `former_fingerprint`, which is that of a whole copy.
+pub data Parsed {
+  mail: Mail,
+  files: List<attachments.File>,
+  former_fingerprint: Fingerprint? = none,
+}
 
 // `is_unfinished` means that the export ends in this message, without the usual blank line.
 pub fn parse(message: mbox.Message, is_unfinished: Bool = false) -> Parsed {
@@ -59,12 +71,13 @@ pub fn parse(message: mbox.Message, is_unfinished: Bool = false) -> Parsed {
 
   (root, problems) = mime.parse(message.bytes, mime.Limits {})
   headers = root.headers
-  files = attachments.files(root)
+  found = attachments.files(root)
 
   // A badly wrapped header line is common, and loses no part of the mail.
-  is_damaged = files is none
-    or problems.any(problem => problem != :stray_line)
-    or is_cut_short(root, is_unfinished)
+  is_broken = problems.any(problem => problem != :stray_line) or is_cut_short(root, is_unfinished)
+  is_damaged = is_broken or found is none
+  was_taken_as_whole = is_damaged and not is_broken and not attachments.has_garbled_candidate(root)
+  files = found else []
 
   // Half a header could pass for a different mail with the same ID, so it gives none.
   is_header_cut = is_damaged and is_unfinished and not ends_with_blank_line(headers.raw)
@@ -77,14 +90,30 @@ pub fn parse(message: mbox.Message, is_unfinished: Bool = false) -> Parsed {
     recipients: recipients(headers),
     subject: headers.get_text("subject") else "",
     arrived: in_calendar(message.received_at) else date_written(headers),
-    attachments: files?.map(file => file.name) else [],
+    attachments: files.map(file => file.name),
+    doubtful: doubtful_positions(files),
     is_damaged,
     is_auto_reply: is_auto_reply(root),
     is_thread_unreadable: is_thread_unreadable(headers),
     direct_answers: max(message_ids(headers, "in-reply-to").size, 1),
   }
 
-  Parsed { mail, files: files else [] }
+  former_fingerprint: Fingerprint? = if was_taken_as_whole {
+    fingerprint(root, false)
+  } else {
+    none
+  }
+
+  Parsed { mail, files, former_fingerprint }
+}
+
+fn doubtful_positions(files: [attachments.File]) -> List<Size> {
+  var positions = List<Size>()
+  for position, file in files {
+    if file.is_doubtful { positions.push(position) }
+  }
+
+  positions
 }
 
 // A multipart shows where it ends, but the rest of a header or of a lone attachment could be

@@ -37,15 +37,16 @@ fn parse_text(text: Str) -> Parsed { parse(mbox.Message { bytes: text.bytes }) }
 fn fingerprint_of(text: Str) -> Text { parse_text(text).mail.fingerprint }
 
 test "a mail's sender, thread, subject and files are read" {
-  Parsed { mail, files } = parse_text(revision)
+  Parsed { mail, files, .. } = parse_text(revision)
   expect mail.sender == Address.parse("ann@uni.example")
   expect "{mail.recipients.map(each => "{each}").join(" ")}" == "ed@journal.example bo@uni.example"
   expect mail.id == "3@uni.example"
   expect mail.answers == ["2@journal.example", "1@journal.example", "0@uni.example"]
   expect mail.subject == "Re: [revise] Café"
   expect mail.arrived == time.parse("2027-01-04T09:00:00Z")
-  expect mail.attachments == ["MS-0001.pdf"]
-    and files.map(file => file.contents) == ["%PDF-1".bytes]
+  expect mail.attachments == ["logo.png", "MS-0001.pdf"]
+    and files.map(file => file.contents) == ["logo".bytes, "%PDF-1".bytes]
+  expect mail.is_doubtful(0) and not mail.is_doubtful(1)
   expect not mail.is_damaged and not mail.is_auto_reply
 }
 
@@ -205,10 +206,32 @@ fn mail_of(pieces: [Piece]) -> Text {
 
 test "a mail's attachments are just the files that its sender attached" (pieces: List<Piece>) {
   attached = pieces.filter_map(piece => piece.written().1)
-  Parsed { mail, files } = parse_text(mail_of(pieces))
+  Parsed { mail, files, .. } = parse_text(mail_of(pieces))
   expect mail.attachments == attached.map(file => file.0)
   expect files.map(file => (file.name, file.contents.utf8_lossy())) == attached
   expect not mail.is_damaged and not mail.is_auto_reply
+}
+
+test "a picture of any type is doubtful if it's inline, and a document never is" {
+  (kind, fields, is_doubtful) = each(
+    ("image/jpeg", "Content-ID: <a>", true),
+    ("application/x-ms-wmz; name=image001.wmz", "Content-ID: <a>", true),
+    ("application/octet-stream", "Content-ID: <a>", true),
+    ("image/jpeg", "Content-Disposition: inline", false),
+    ("image/jpeg", "Content-ID: <a>\nContent-Disposition: attachment", false),
+    ("application/pdf", "Content-ID: <a>", false),
+    ("application/msword; name=a.doc", "Content-ID: <a>", false),
+  )
+
+  mail = parse_text(mail_of([]).replace("--b--", "--b\n{part(kind, fields, "x")}\n--b--")).mail
+  expect mail.attachments.size == 1 and mail.is_doubtful(0) == is_doubtful
+}
+
+test "a garbled figure damages its mail, and a garbled logo or signature doesn't" {
+  piece = each(Piece.inline_figure, Piece.logo, Piece.signature)
+  field = if piece == :signature { "Content-Disposition" } else { "Content-ID" }
+  garbled = mail_of([piece]).replace(field, "Content-Transfer-Encoding: x-unknown\n{field}")
+  expect parse_text(garbled).mail.is_damaged == (piece == :inline_figure)
 }
 
 test "a read receipt is an automatic reply, whatever else it holds" (pieces: List<Piece>) {
@@ -234,7 +257,7 @@ test "a fingerprint is what the first release made it" {
 
 test "an empty file is no attachment, but its mail keeps the fingerprint that it had" {
   encoding = each("", "\nContent-Transfer-Encoding: base64")
-  Parsed { mail, files } = parse_text(mail_of([:paper]).replace("\n\n%PDF", "{encoding}\n\n"))
+  Parsed { mail, files, .. } = parse_text(mail_of([:paper]).replace("\n\n%PDF", "{encoding}\n\n"))
   expect mail.attachments.is_empty() and files.is_empty() and not mail.is_damaged
   expect mail.fingerprint == "52a5bbf4e221e4f9735ebc9b5e3054b551bd66762cfe652272a41a7cb6c1d4ba"
 }

@@ -957,3 +957,21 @@ test "a lone inline scan is unplaced, and placing it files the scan" with scenar
     expect named_files(1) == ["s1: tides.pdf", "scan.jpg"]
   })
 }
+
+test "a mail with a garbled figure is placed from a whole copy, and is never new after that"
+    with scenarios {
+  whole = with_picture(whole_story()[0], "fig1.tiff")
+  with_inbox([whole], () => {
+    write_file("bad", whole.replace("Content-ID", "Content-Transfer-Encoding: base64\nContent-ID"))
+    if each(true, false) {
+      expect output_of("import bad").contains("unplaced: it's damaged or cut short\n")
+    }
+
+    _ = output_of("import inbox")
+    expect named_files(1) == ["s1: tides.pdf", "fig1.tiff"]
+
+    // An earlier release gave the garbled copy the whole one's fingerprint, so this covers its
+    // mail.
+    expect output_of("import bad") == "0 placed, 0 rejected, 0 unplaced, 1 seen before\n"
+  })
+}

@@ -99,7 +99,8 @@ pub fn place(ledger: Ledger, mail: Mail) -> Placement {
       and if is_asking and not is_author { result is :nowhere(_, :wrong_tag) }
   }
 
-  // An untagged mail is only a revision or a report if it has more than a mail program's wrapping.
+  // An untagged mail is only a revision or a report if it has more than a mail program's wrapping,
+  // or a picture that may be a logo.
   claim if result is :step(_, _) and tags_of(ledger, mail).is_empty() { has_document(mail) }
 
   // Nobody can plant a decision in a mail that an editor will answer.
@@ -183,7 +184,7 @@ pub fn place(ledger: Ledger, mail: Mail) -> Placement {
     return :nowhere(number, :unclear_tag)
   }
 
-  match roles.role(party, tags.first(), roles.attached(mail.attachments)) {
+  match roles.role(party, tags.first(), roles.attached(mail)) {
     :step(step) if step.is_decision() and not is_meant_for(ledger, mail, number) =>
       :nowhere(number, :not_to_author)
     :step(step)
@@ -210,7 +211,9 @@ spec fn is_submission(ledger: Ledger, mail: Mail) -> Bool {
 }
 
 spec fn has_document(mail: Mail) -> Bool {
-  any name in mail.attachments { name.lower_ascii() is not "winmail.dat" | "smime.p7m" }
+  any at, name in mail.attachments {
+    name.lower_ascii() is not "winmail.dat" | "smime.p7m" and not mail.is_doubtful(at)
+  }
 }
 
 // True if the mail may directly answer one that has this tag at its front, and is from the author

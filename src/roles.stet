@@ -1,4 +1,5 @@
 // What a mail about a known manuscript is for, given who sent it and how it's tagged.
+import ./mail { Mail }
 import ./steps { Step }
 import ./subjects { Tag }
 
@@ -25,12 +26,16 @@ pub table Problem     | message: Str {
 // A note is correspondence, which goes in the history and moves nothing.
 pub type Role = step(Step) | note | unclear(Problem)
 
-// What a mail has attached. A wrapper may or may not hold a document.
-pub type Attached = nothing | wrappers | document
+// What a mail has attached. A wrapper may or may not hold a document, and an inline picture may be
+// a scan or a stray logo.
+pub type Attached = nothing | doubtful | document
 
-pub fn attached(names: [Text]) -> Attached {
-  if names.is_empty() { return :nothing }
-  if names.all(name => is_wrapper(name)) { :wrappers } else { :document }
+pub fn attached(mail: Mail) -> Attached {
+  for position, name in mail.attachments {
+    if not is_wrapper(name) and not mail.is_doubtful(position) { return :document }
+  }
+
+  if mail.attachments.is_empty() { :nothing } else { :doubtful }
 }
 
 // Outlook and S/MIME can put a whole mail in one of these, whether or not it has files.
@@ -48,7 +53,7 @@ pub table role(party: Party, tag: Tag?, files: Attached) -> Role {
   :author                | none                     | :document => :step(:revision)
   :reviewer or :outsider | :report or :review       | _         => :step(:report)
   :reviewer              | none                     | :document => :step(:report)
-  :author or :reviewer   | none                     | :wrappers => :unclear(:unclear_attachment)
+  :author or :reviewer   | none                     | :doubtful => :unclear(:unclear_attachment)
   _                      | none                     | :nothing  => :note
   :outsider              | none                     | _         => :unclear(:unknown_sender)
   _                      | some(_)                  | _         => :unclear(:wrong_tag)
@@ -57,8 +62,8 @@ pub table role(party: Party, tag: Tag?, files: Attached) -> Role {
 test "an untagged reply is a revision or a report only if it has a document" {
   expect role(:author, none, :document) == :step(:revision)
   expect role(:reviewer, none, :document) == :step(:report)
-  expect role(each(Party.author, Party.reviewer), none, :wrappers) == :unclear(:unclear_attachment)
-  expect role(:outsider, none, each(Attached.document, Attached.wrappers))
+  expect role(each(Party.author, Party.reviewer), none, :doubtful) == :unclear(:unclear_attachment)
+  expect role(:outsider, none, each(Attached.document, Attached.doubtful))
     == :unclear(:unknown_sender)
   expect role(each(Party.all), none, :nothing) == :note
 }

@@ -70,6 +70,7 @@ pub fn whole_story() -> List<Text> {
 
 // Adds an inline picture with a Content-ID, which no HTML shows, to a message. It holds its name.
 pub fn with_picture(text: Str, name: Str) -> Text {
-  header = "Content-Type: image/tiff\nContent-Disposition: inline; filename={name}\nContent-ID: <{name}>"
+  header =
+    "Content-Type: image/tiff\nContent-Disposition: inline; filename={name}\nContent-ID: <{name}>"
   text.replace("--b--", "--b\n{header}\n\n{name}\n--b--")
 }

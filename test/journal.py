@@ -31,7 +31,7 @@ def send(inbox, sender, subject, answers=None, to=EDITOR, file=None):
     if answers:
         mail["In-Reply-To"] = answers
     mail.set_content("Hello.\nFrom now on, 12:00 in 2027 suits me.\n")
-    mail.add_alternative("<p>Hello.</p>", subtype="html")
+    mail.add_alternative('<p>Hello.</p><img src="cid:logo">', subtype="html")
     mail.get_payload()[1].add_related(b"logo", "image", "png", cid="<logo>")
     if file:
         mail.add_attachment(contents(file), "application", "pdf", filename=file)
