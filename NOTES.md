@@ -60,6 +60,7 @@
 - A mail with no clear sender needs `--for` in every role, even as correspondence.
 - An invitation that's placed by hand invites the recipients that the ledger saved, apart from the present editors and the author.
 - `place` files the first whole copy in the export, and doesn't open the export for a mail without attachments. If an early release took a logo or the like for an attachment, that's left out now.
+- Earlier releases listed no inline images, so for their mail `place` reads any export that's named, and files those too. If the ledger lists no file and no copy is found, the mail is placed without any.
 - A later reply goes by the nearest mail in its thread that's in the ledger. If that one led to no manuscript, and a mail further up has been placed by hand since, the reply follows the nearest such mail.
 - Placing a mail by hand doesn't clear a Message-ID that different mails share. Among copies with the same sender and subject, replies follow the first that took a step or was placed by hand.
 - If a crash stops `place` after it has filed the attachments, they stay, unnamed by the ledger, until the next command that changes the ledger removes them.

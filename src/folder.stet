@@ -136,19 +136,22 @@ fn clear_unfinished_placing(folder: Path, saved: Ledger) {
 
 // Returns the export's first whole copy of this mail. A damaged one has another fingerprint.
 fn with_files(wanted: Mail, export: Path?) -> mail.Parsed {
-  if wanted.attachments.is_empty() { return mail.Parsed { mail: wanted, files: [] } }
+  // Earlier releases didn't list inline pictures, so only an export shows whether their mail has
+  // any.
+  var needs_copy = not wanted.attachments.is_empty()
+  bare = mail.Parsed { mail: wanted, files: [] }
+  if not needs_copy and (export is none or wanted.doubtful is not none) { return bare }
+
   var found: mail.Parsed? = none
   each_message(export else fail Refusal.no_export, (message, is_unfinished) => {
     if found is not none or not mail.was_sent(message) { return }
     parsed = mail.parse(message, is_unfinished)
+    if parsed.former_fingerprint == wanted.fingerprint { needs_copy = true }
     if parsed.mail.fingerprint != wanted.fingerprint { return }
-
-    // Early releases took logos and read receipts for attachments, so a whole copy may have fewer.
-    if parsed.mail.attachments == wanted.attachments or not mail.has_empty_file(message) {
-      found = parsed
-    }
+    if not mail.has_lost_file(message, parsed.mail.attachments, wanted) { found = parsed }
   })
 
+  if found is none and not needs_copy { return bare }
   whole = found else fail Refusal.not_exported
   if whole.mail.is_auto_reply { fail Refusal.auto_reply }
   whole

@@ -125,10 +125,22 @@ fn is_cut_short(root: mime.Part, is_unfinished: Bool) -> Bool {
   is_unfinished and not ends_with_blank_line(root.headers.raw)
 }
 
-// Returns true if an attachment has nothing in it, as when an export leaves out its contents.
-pub fn has_empty_file(message: mbox.Message) -> Bool {
+// Returns true if this copy of a mail has lost a file that the ledger lists. An export can leave
+// out a file's contents, or all of a doubtful one, and keep the fingerprint. Any other that's
+// missing is a logo or the like, which an earlier release took for an attachment.
+pub fn has_lost_file(message: mbox.Message, found: [Text], listed: Mail) -> Bool {
   (root, _) = mime.parse(message.bytes, mime.Limits {})
-  attachments.candidates(root).any(part => (part.decoded_body_strict() catch _ { [] }).is_empty())
+  empty = attachments.candidates(root)
+    .filter(part => (part.decoded_body_strict() catch _ { [] }).is_empty())
+    .map(part => attachments.name_of(part))
+  for position, name in listed.attachments {
+    if (listed.is_doubtful(position) or empty.has(name))
+        and found.count(each => each == name) < listed.attachments.count(each => each == name) {
+      return true
+    }
+  }
+
+  false
 }
 
 pub fn ends_with_blank_line(bytes: [u8]) -> Bool {

@@ -975,3 +975,54 @@ test "a mail with a garbled figure is placed from a whole copy, and is never new
     expect output_of("import bad") == "0 placed, 0 rejected, 0 unplaced, 1 seen before\n"
   })
 }
+
+test "a copy that has lost its picture isn't whole" with scenarios {
+  notes = message("x", "cy", "Notes", files: ["scan.jpg"])
+  whole = with_picture(notes, "scan.jpg")
+  with_inbox([whole_story()[0], whole], () => {
+    _ = output_of("import inbox")
+    write_file("bad", each(notes, whole.replace("\n\nscan.jpg", "\n\n")))
+    expect run_command("place 2 report 1 --mbox bad")
+      == failure("mail 2 can't be placed: the export doesn't have it whole, with its attachments")
+  })
+}
+
+// The last release that left out every inline picture saved this, after it imported that export.
+// Mail 3 is a reviewer's scan, and mail 4 and 5 have only logos and the like.
+const ledger_before_pictures: [u8] = embed "golden/ledger-before-pictures.json"
+const export_before_pictures: [u8] = embed "golden/before-pictures.mbox"
+
+fn with_ledger_before_pictures(scene: fn()) {
+  with_inbox([export_before_pictures.utf8_lossy()], () => {
+    write_file("manuscripts/ledger.json", ledger_before_pictures)
+    write_file("garbled", export_before_pictures.replace("/9j/4CBz", "/9j*4CB!"))
+    scene()
+  })
+}
+
+test "mail with pictures that an earlier release imported is still seen before" with scenarios {
+  with_ledger_before_pictures(() => {
+    expect output_of("import {each("inbox", "garbled")}")
+      == "0 placed, 0 rejected, 0 unplaced, 5 seen before\n"
+    expect saved() == ledger_before_pictures.utf8_lossy()
+  })
+}
+
+test "placing such mail files the picture that wasn't listed, and no logo that was" with scenarios {
+  with_ledger_before_pictures(() => {
+    expect run_command("place 3 report 1 --mbox garbled")
+      == failure("mail 3 can't be placed: the export doesn't have it whole, with its attachments")
+    _ = output_of("place 3 report 1 --mbox inbox")
+    _ = output_of("place {each(4, 5)} correspondence 1 --mbox inbox")
+    expect filed().map(file => file.0) == ["MS-0001/2026-03-04-report/1-scan.jpg"]
+  })
+}
+
+test "a mail for which the ledger lists no file needn't be in the export" with scenarios {
+  with_ledger_before_pictures(() => {
+    write_file("other", message("x", "rae", "Hello"))
+    _ = output_of("place 3 correspondence 1 --mbox other")
+    _ = output_of("import other")
+    _ = output_of("place 6 correspondence 1 --mbox gone")
+  })
+}
