@@ -1026,3 +1026,12 @@ test "a mail for which the ledger lists no file needn't be in the export" with s
     _ = output_of("place 6 correspondence 1 --mbox gone")
   })
 }
+
+test "a data file is filed even if it's typed as an address card" with scenarios {
+  submission = message("s1", "ann", "[submission] Tides", files: ["a.pdf", "variants.vcf"])
+    .replace(`"variants.vcf"`, "variants.vcf\nContent-Type: text/vcard")
+  with_inbox([submission], () => {
+    _ = output_of("import inbox")
+    expect named_files(1) == ["s1: a.pdf", "s1: variants.vcf"]
+  })
+}
