@@ -130,6 +130,11 @@ type Piece =
   | inline_figure
   | figure_named_in_plain_text
   | figure_behind_link
+  | data_typed_as_card
+  | data_typed_as_calendar
+  | data_typed_as_signature
+  | binary_signature
+  | named_signature
 
 // Returns the part's text, and the name and contents of its file if the sender attached it.
 fn Piece.written(self) -> (Text, (Text, Text)?) {
@@ -179,6 +184,12 @@ fn Piece.written(self) -> (Text, (Text, Text)?) {
       (shown("image/png", "", "plain").replace("text/html", "text/plain"), ("attachment", "plain"))
     :figure_behind_link =>
       (shown("image/png", attached, "link").replace("img src", "a href"), ("attachment", "link"))
+    :data_typed_as_card => (part("text/vcard; name=a.vcf", attached, "##"), ("a.vcf", "##"))
+    :data_typed_as_calendar => (part("text/calendar; name=a.ics", "", "ics"), ("a.ics", "ics"))
+    :data_typed_as_signature =>
+      (part("application/pgp-signature; name=a.asc", attached, "1 2"), ("a.asc", "1 2"))
+    :binary_signature => (part("application/pgp-signature; name=a.sig", encoded, "iQEzBA=="), none)
+    :named_signature => (part("application/pgp-signature; name=signature.asc", "", "signed"), none)
   }
 }
 
