@@ -31,9 +31,9 @@
 - A rejected mail isn't tried again when its turn comes. It has to be sent again or, unless it's a decision, placed by hand.
 - The From line is taken at its word. The mail server has to keep out mail that forges the editor's address.
 - An import takes mail in the order of the times on the mbox separator lines, or of the Date header where there's none. Ties keep the export's order, and a reply follows the first whole mail with each Message-ID that it directly answers. A reply that's dated before an editor's mail in its thread is taken just after that mail. Dates are shown in UTC.
-- Two copies are the same mail if their Message-ID, sender, date, subject and attachment names agree. The names of inline images don't count. With a Message-ID the contents don't count, since exports may encode them differently. With none, the thread, recipients and body count too. A mail has the recipients of all its copies in the import that first has it.
+- Two copies are the same mail if their Message-ID, sender, date, subject and attachment names agree. The names of inline images, and of files that are typed as cards, calendar entries or signatures, don't count. With a Message-ID the contents don't count, since exports may encode them differently. With none, the thread, recipients and body count too. A mail has the recipients of all its copies in the import that first has it.
 - A different mail with a used Message-ID is unplaced. If its sender or subject differs, apart from labels such as `[EXT]`, a later reply to that ID counts as answering a mail that isn't in the ledger.
-- A mail that's cut short or has a garbled attachment is unplaced. A whole copy in a later export is placed as new mail, and the damaged one stays listed. A copy with only a garbled inline image is seen before if the ledger has the whole one. A cut isn't noticed in the text of a mail that has no attachment, or just after a blank line of a mail that's only an attachment, and then the part that was filed stays. A cut in a separator line can make the mail before it count twice, if that has no Message-ID.
+- A mail that's cut short or has a garbled attachment is unplaced. A whole copy in a later export is placed as new mail, and the damaged one stays listed. A copy in which only a file whose name doesn't count is garbled is seen before if the ledger has the whole one. A cut isn't noticed in the text of a mail that has no attachment, or just after a blank line of a mail that's only an attachment, and then the part that was filed stays. A cut in a separator line can make the mail before it count twice, if that has no Message-ID.
 - A `Content-Length` header is trusted if it ends where a mail does, as Mutt's and Dovecot's files need. In other files, a sender who guesses the next mail's exact size can hide it.
 - A draft that's marked by `X-Status: T` or Gmail's English labels is skipped and counted, and isn't recorded. A draft with any other mark takes effect, as does mail that's flagged as deleted.
 - Addresses and tags ignore case. `[accepted]`, `[declined]`, `[reject]`, `[rejected]`, `[revised]`, `[withdrawn]` and `[withdrawal]` also work, and a reviewer's `[review]` is a report.
@@ -51,6 +51,7 @@
 - A new `[review]` makes a reviewer who has reported owe another report, so a reminder should go only to those who are late. An invitation can't be withdrawn, so `waiting` lists a reviewer who declined until the decision, or until the author withdraws.
 - Empty files, signatures, PGP keys, address cards, calendar entries, other versions of the body and pictures that an HTML body shows aren't attachments. Any file whose name ends in `.p7s` is a signature. An RTF part is a version of the body if it's one of the body's alternatives, has no name and isn't marked as an attachment. A mail that's nothing but an empty file, with no other part, counts as cut short.
 - The author's or an invited reviewer's untagged mail is unplaced under its manuscript, whatever the state, if it has only inline pictures, or files named `winmail.dat` or `smime.p7m`, in capitals or not. With a tag, or beside another attachment, those count and are filed, in the mail's order. A picture is inline if it has a Content-ID and isn't marked as an attachment.
+- A file that's typed as an address card, a calendar entry or a signature, but doesn't begin as one, is treated as an inline picture is. That needs a name with an ending, such as `variants.vcf`, and without the word "signature".
 - Any other attachment from the author is their revision once one is asked for, even an image with no Content-ID. If it wasn't the revision, the real one is then rejected.
 - An automatic reply is a read receipt, or a mail that's marked `Auto-Submitted: auto-replied`. One that's marked `auto-generated` isn't, since an editor's mail from a help desk can have that mark.
 - A withdrawal needs no attachment. Any that it has is filed under the name `withdrawal`, and makes no version, even if a revision was asked for.

@@ -52,7 +52,8 @@ pub fn files(root: mime.Part) -> List<File>? {
     }
 
     if contents.is_empty() or is_extra(part, contents, body) { continue }
-    is_doubtful = is_inline(headers) and is_picture(headers, contents)
+    is_doubtful = is_type_of_extra(headers.content_type())
+      or (is_inline(headers) and is_picture(headers, contents))
     found.push(File { name: name_of(part), contents, is_doubtful })
   }
 
@@ -82,18 +83,27 @@ fn is_extra(part: mime.Part, contents: [u8], body: Body) -> Bool {
   opening = mime.decode_web_page_lossy(contents.first_items(80), "text/plain").lower_ascii()
 
   // Some programs show an attached PDF in the body too, so only a picture is left out for that.
-  is_type_of_extra(headers.content_type())
+  (is_type_of_extra(headers.content_type()) and not may_be_mistyped(headers))
     or body.has_version(part)
     or (is_picture(headers, contents) and body.shows(headers))
-    or extra_openings.any(extra => opening.starts_with(extra))
+    or extra_openings.any(extra => opening.trim_start().starts_with(extra))
     or name_ending(headers) == "p7s"
-    or is_binary_key(headers, contents)
+    or is_binary_key_or_signature(headers, contents)
 }
 
-// An encrypted paper or a set of slides can have a key's name and type, but not its first byte.
-fn is_binary_key(headers: mime.Headers, contents: [u8]) -> Bool {
-  contents.first() is some(0x98 | 0x99 | 0x9a | 0xc6)
-    and (headers.content_type() == "application/pgp-keys"
+// Some programs choose a type by the name's ending, so data in variants.vcf is typed as a card.
+fn may_be_mistyped(headers: mime.Headers) -> Bool {
+  name_ending(headers) is not none
+    and headers.file_name() is some(name)
+    and not name.lower_ascii().contains("signature")
+}
+
+// An encrypted paper or a set of slides can have the same name and type, but not the first byte.
+fn is_binary_key_or_signature(headers: mime.Headers, contents: [u8]) -> Bool {
+  is_key = contents.first() is some(0x98 | 0x99 | 0x9a | 0xc6)
+  is_signature = contents.first() is some(0x88 | 0x89 | 0x8a | 0xc2)
+  (is_key or is_signature)
+    and (headers.content_type() is "application/pgp-keys" | "application/pgp-signature"
       or name_ending(headers) is some("gpg" | "pgp"))
 }
 
@@ -110,7 +120,7 @@ const document_openings: List<List<u8>> = [
   [0xd0, 0xcf],
 ]
 
-// Goes by the type or the name. If neither tells, a part is a picture unless it's plainly a
+// Goes by the type or the name's ending. With no ending, it's a picture unless it's a known
 // document.
 fn is_picture(headers: mime.Headers, contents: [u8]) -> Bool {
   kind = headers.content_type()

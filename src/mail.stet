@@ -23,8 +23,7 @@ pub data Mail {
   subject: Text = "",
   arrived: Moment? = none,
   attachments: List<Text> = [],  // Their names, as the sender gave them.
-  // Which of those may be stray logos. None if that wasn't looked for.
-  doubtful: List<Size>? = none,
+  doubtful: List<Size>? = none,  // See `is_doubtful`. None if a release without these read it.
   is_damaged: Bool = false,
   is_auto_reply: Bool = false,
   is_thread_unreadable: Bool = false,  // It has reply headers, but they give no ID.
@@ -36,7 +35,7 @@ pub fn Mail.answered_ids(self) -> List<Text> {
   Set.of(@answers.first_items(@direct_answers)).keys()
 }
 
-// Returns true if the attachment at this position may be a stray logo.
+// Returns true if the attachment at this position may be a stray logo, an address card or the like.
 pub fn Mail.is_doubtful(self, position: Int) -> Bool {
   @doubtful is some(positions) and positions.any(each => each == position)
 }
@@ -55,7 +54,7 @@ pub fn Mail.heading(self) -> Heading {
   Heading { sender: @sender, subject: subjects.unlabeled(@subject) }
 }
 
-// `files` are the mail's attachments. Earlier releases didn't notice a garbled inline picture, so
+// `files` are the mail's attachments. Earlier releases didn't notice a garbled doubtful file, so
 // they knew such a mail by `former_fingerprint`, which is that of a whole copy.
 pub data Parsed {
   mail: Mail,

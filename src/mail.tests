@@ -223,11 +223,12 @@ test "a mail's attachments are just the files that its sender attached" (pieces:
   expect not mail.is_damaged and not mail.is_auto_reply
 }
 
-test "a picture of any type is doubtful if it's inline, and a document never is" {
+test "a file is doubtful if it's an inline picture of any type, or is only typed as a card" {
   (kind, fields, is_doubtful) = each(
     ("image/jpeg", "Content-ID: <a>", true),
     ("application/x-ms-wmz; name=image001.wmz", "Content-ID: <a>", true),
     ("application/octet-stream", "Content-ID: <a>", true),
+    ("text/vcard; name=variants.vcf", "Content-Disposition: attachment", true),
     ("image/jpeg", "Content-Disposition: inline", false),
     ("image/jpeg", "Content-ID: <a>\nContent-Disposition: attachment", false),
     ("application/pdf", "Content-ID: <a>", false),

@@ -99,8 +99,8 @@ pub fn place(ledger: Ledger, mail: Mail) -> Placement {
       and if is_asking and not is_author { result is :nowhere(_, :wrong_tag) }
   }
 
-  // An untagged mail is only a revision or a report if it has more than a mail program's wrapping,
-  // or a picture that may be a logo.
+  // An untagged mail is only a revision or a report if it has more than a mail program's wrapping
+  // and files that may be logos or the like.
   claim if result is :step(_, _) and tags_of(ledger, mail).is_empty() { has_document(mail) }
 
   // Nobody can plant a decision in a mail that an editor will answer.
