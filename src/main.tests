@@ -1035,3 +1035,85 @@ test "a data file is filed even if it's typed as an address card" with scenarios
     expect named_files(1) == ["s1: a.pdf", "s1: variants.vcf"]
   })
 }
+
+const five_faults_inbox: [u8] = embed "golden/five-faults-inbox.mbox"
+const five_faults_later: [u8] = embed "golden/five-faults-later.mbox"
+const five_faults_files: [u8] = embed "golden/five-faults-files.mbox"
+
+test "quoted numbers and tags close nothing, logos take no step, and figures are filed"
+    with scenarios {
+  with_inbox([], () => {
+    write_file("inbox.mbox", five_faults_inbox)
+    write_file("later.mbox", five_faults_later)
+    write_file("files.mbox", five_faults_files)
+    _ = output_of("editors ed@j.example")
+    expect output_of("import inbox.mbox")
+      .ends_with("6 placed, 0 rejected, 1 unplaced, 0 seen before\n")
+    _ = output_of("place 7 correspondence MS-0001")
+    expect output_of("import later.mbox") == """
+      MAIL  DATE        FROM           MANUSCRIPT  SUBJECT                                RESULT
+      8     2026-03-09  ann@u.example  -           [withdraw] MS-0002                     unplaced: it leads to several manuscripts
+      9     2026-03-10  ed@j.example   -           [decline] MS-0002                      unplaced: it leads to several manuscripts
+      10    2026-03-11  ann@u.example  MS-0001     Re: MS-0001 and MS-0002 look the same  correspondence
+      11    2026-03-12  dee@u.example  MS-0001     [withdraw] MS-0001                     unplaced: its tag isn't one that this sender may use
+      12    2026-03-13  ann@u.example  MS-0001     [withdraw] MS-0001                     unplaced: its subject has a tag that's unknown, or may only be quoted
+      13    2026-03-14  ann@u.example  MS-0001     Re: Tides                              correspondence
+      14    2026-03-15  ann@u.example  MS-0001     Re: Tides, any chance of an [accept]?  unplaced: its tag isn't one that this sender may use
+      15    2026-03-16  ed@j.example   MS-0001     Re: Tides, any chance of an [accept]?  correspondence
+      16    2026-03-17  ann@u.example  MS-0001     [accept] Tides?                        unplaced: its tag isn't one that this sender may use
+      17    2026-03-18  ed@j.example   MS-0001     [accept] Tides?                        unplaced: its subject has a tag that's unknown, or may only be quoted
+      18    2026-03-19  ann@u.example  MS-0002     [withdraw] MS-0002                     withdrawal
+      19    2026-03-20  ed@j.example   -           [revise] Re: Comment on MS-0001        unplaced: it leads to several manuscripts
+      20    2026-03-21  ed@j.example   MS-0003     [revise] MS-0003                       decision to revise
+
+      5 placed, 0 rejected, 8 unplaced, 0 seen before
+
+      """
+
+    expect output_of("import files.mbox") == """
+      MAIL  DATE        FROM           MANUSCRIPT  SUBJECT                          RESULT
+      21    2026-03-22  bo@u.example   MS-0003     Re: [revise] MS-0003             correspondence
+      22    2026-03-23  bo@u.example   MS-0003     Re: [revise] MS-0003             correspondence
+      23    2026-03-24  bo@u.example   MS-0003     Re: [revise] MS-0003             correspondence
+      24    2026-03-25  bo@u.example   MS-0003     Re: [revise] MS-0003             correspondence
+      25    2026-03-26  rae@l.example  MS-0001     Re: [review] MS-0001             correspondence
+      26    2026-03-27  bo@u.example   MS-0003     [revision] Re: [revise] MS-0003  revision
+      27    2026-03-28  sam@l.example  MS-0003     Re: [review] MS-0003             unplaced: its attachment may not be a manuscript or a report
+      28    2026-03-29  rae@l.example  MS-0001     Re: [review] MS-0001             report
+
+      7 placed, 0 rejected, 1 unplaced, 0 seen before
+
+      """
+
+    expect output_of("place 27 report MS-0003 --mbox files.mbox") == """
+      MAIL  DATE        FROM           MANUSCRIPT  SUBJECT               RESULT
+      27    2026-03-28  sam@l.example  MS-0003     Re: [review] MS-0003  report, by hand
+
+      """
+
+    expect output_of("history MS-0003") == """
+      MS-0003  Comment on MS-0001
+      Author   bo@u.example
+      State    in review
+
+      MAIL  DATE        FROM           SUBJECT                          RESULT
+      3     2026-03-04  bo@u.example   [submission] Comment on MS-0001  submission: version 1
+      6     2026-03-07  ed@j.example   [review] MS-0003                 invitation to review
+      20    2026-03-21  ed@j.example   [revise] MS-0003                 decision to revise
+      21    2026-03-22  bo@u.example   Re: [revise] MS-0003             correspondence
+      22    2026-03-23  bo@u.example   Re: [revise] MS-0003             correspondence
+      23    2026-03-24  bo@u.example   Re: [revise] MS-0003             correspondence
+      24    2026-03-25  bo@u.example   Re: [revise] MS-0003             correspondence
+      26    2026-03-27  bo@u.example   [revision] Re: [revise] MS-0003  revision: version 2, replaces version 1
+      27    2026-03-28  sam@l.example  Re: [review] MS-0003             unplaced: its attachment may not be a manuscript or a report
+      27    2026-03-28  sam@l.example  Re: [review] MS-0003             report, by hand
+
+      FILES
+      manuscripts/MS-0003/2026-03-04-submission-b6ea617cd11c/1-comment.pdf
+      manuscripts/MS-0003/2026-03-27-revision-5d3554283a8e/1-v2.pdf
+      manuscripts/MS-0003/2026-03-27-revision-5d3554283a8e/2-fig1.tiff
+      manuscripts/MS-0003/2026-03-28-report-49d43e8d4883/1-scan.jpg
+
+      """
+  })
+}

@@ -24,7 +24,7 @@ def contents(name):
     return random.Random(name).randbytes(FILE_BYTES)
 
 
-def send(inbox, sender, subject, answers=None, to=EDITOR, file=None):
+def send(inbox, sender, subject, answers=None, to=EDITOR, file=None, figure=None):
     mail = EmailMessage()
     mail["From"], mail["To"], mail["Subject"] = sender, to, subject
     mail["Message-ID"] = f"<{len(inbox)}@mail.example>"
@@ -35,6 +35,9 @@ def send(inbox, sender, subject, answers=None, to=EDITOR, file=None):
     mail.get_payload()[1].add_related(b"logo", "image", "png", cid="<logo>")
     if file:
         mail.add_attachment(contents(file), "application", "pdf", filename=file)
+    if figure:
+        inline = dict(filename=figure, disposition="inline", cid=f"<{figure}>")
+        mail.add_attachment(contents(figure), "image", "tiff", **inline)
     inbox.add(mail)
     return mail["Message-ID"]
 
@@ -47,7 +50,8 @@ inbox = mailbox.mbox("inbox.mbox")
 expected_files = {}
 for number in range(1, MANUSCRIPTS + 1):
     label, author = f"MS-{number:04}", f"author{number}@uni.example"
-    files = expected_files[label] = [f"Gezeiten_über_{number}.pdf", f"r{number}.pdf", f"{label}.pdf"]
+    files = [f"Gezeiten_über_{number}.pdf", f"r{number}.pdf", f"{label}.pdf", f"f{number}.tiff"]
+    expected_files[label] = files
     title = f"Über die Gezeiten, {number}. Teil, mit einem Titel, der in keine Zeile passt"
     submission = send(inbox, f"Zoë <{author}>", f"[submission] {title}", file=files[0])
     send(inbox, EDITOR, f"[accept] Re: {title}", submission, to=author)  # It's too early.
@@ -55,7 +59,8 @@ for number in range(1, MANUSCRIPTS + 1):
     send(inbox, "rae@lab.example", f"Re: [review] {label}", invitation, file=files[1])
     decision = send(inbox, EDITOR, f"Re: [revise] {title}", submission, to=author)
     send(inbox, author, f"Re: [revise] {title}", decision)  # It has only the logo.
-    revision = send(inbox, author, "Revised", decision if number % 2 else None, file=files[2])
+    thread = decision if number % 2 else None
+    revision = send(inbox, author, "Revised", thread, file=files[2], figure=files[3])
     if number < MANUSCRIPTS:
         send(inbox, EDITOR, "[decline] Re: Revised", revision, to=author)
 inbox.close()
@@ -66,7 +71,7 @@ summary = run("import", "inbox.mbox").splitlines()[-1]
 assert summary == f"{placed} placed, {MANUSCRIPTS} rejected, 0 unplaced, 0 seen before", summary
 
 before = snapshot()
-assert len(before) == 3 * MANUSCRIPTS + 1
+assert len(before) == 4 * MANUSCRIPTS + 1
 again = run("import", "inbox.mbox")
 assert again == f"0 placed, 0 rejected, 0 unplaced, {placed + MANUSCRIPTS} seen before\n", again
 assert snapshot() == before
