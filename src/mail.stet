@@ -32,7 +32,13 @@ pub data Mail {
 
 // Returns each ID in its In-Reply-To, or failing that the last of its References.
 pub fn Mail.answered_ids(self) -> List<Text> {
+  claim every id: Text { result.has(id) == @answers_directly(id) }
+
   Set.of(@answers.first_items(@direct_answers)).keys()
+}
+
+pub spec fn Mail.answers_directly(self, id: Text) -> Bool {
+  any at, each in @answers { at < @direct_answers and each == id }
 }
 
 // Returns true if the attachment at this position may be a stray logo, an address card or the like.

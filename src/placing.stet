@@ -6,7 +6,7 @@ import ./manuscripts { Number }
 import ./reading {
   is_known, is_placed_after, nearest_in, placed_since_in, position_of_id, thread_in,
 }
-import ./roles { Party, Problem }
+import ./roles { Party, Problem, has_document }
 import ./steps { Step }
 import ./subjects { Tag, front, numbers_in }
 
@@ -210,12 +210,6 @@ spec fn is_submission(ledger: Ledger, mail: Mail) -> Bool {
     and not ledger.editors.has(sender)
 }
 
-spec fn has_document(mail: Mail) -> Bool {
-  any at, name in mail.attachments {
-    name.lower_ascii() is not "winmail.dat" | "smime.p7m" and not mail.is_doubtful(at)
-  }
-}
-
 // True if the mail may directly answer one that has this tag at its front, and is from the author
 // or anyone else who isn't an editor. That one may be damaged, or have a borrowed Message-ID.
 spec fn is_planted(ledger: Ledger, mail: Mail, number: Number, tag: Tag) -> Bool {
@@ -239,7 +233,7 @@ spec fn is_prompted(ledger: Ledger, mail: Mail) -> Bool {
 }
 
 spec fn is_answer(reply: Mail, earlier: Mail) -> Bool {
-  earlier.id is some(id) and reply.answers.first_items(reply.direct_answers).has(id)
+  earlier.id is some(id) and reply.answers_directly(id)
 }
 
 spec fn names_only(ledger: Ledger, mail: Mail, number: Number) -> Bool {
@@ -431,7 +425,7 @@ fn may_echo(ledger: Ledger, mail: Mail, number: Number, tag: Tag) -> Bool {
       is_planted(ledger, mail, number, tag)
     }
 
-  mail.answered_ids().any(id => ledger.all_with_id(id).any(position => {
+  answered_entries(ledger, mail).any(position => {
     earlier = ledger.entries[position].mail
     is_trusted = if tag == :withdraw {
       earlier.sender == mail.sender
@@ -440,7 +434,30 @@ fn may_echo(ledger: Ledger, mail: Mail, number: Number, tag: Tag) -> Bool {
     }
 
     not is_trusted and subjects.front_tags(earlier.subject).has(tag)
-  }))
+  })
+}
+
+// Returns the positions of all the mail that a reply may directly answer.
+fn answered_entries(ledger: Ledger, mail: Mail) -> List<Size> {
+  claim every at in result {
+    at < ledger.entries.size and is_answer(mail, ledger.entries[at].mail)
+  }
+
+  claim every at, earlier in ledger.entries {
+    if is_answer(mail, earlier.mail) { result.has(at) }
+  }
+
+  ids = mail.answered_ids()
+  var positions = List<Size>()
+  for done, id in ids {
+    invariant every at, earlier in ledger.entries {
+      if earlier.mail.id is some(own) and ids[..done].has(own) { positions.has(at) }
+    }
+
+    positions.extend(ledger.all_with_id(id))
+  }
+
+  positions
 }
 
 // Anyone can lead a thread to a manuscript, so a decision has to show by itself that it's for this

@@ -31,11 +31,20 @@ pub type Role = step(Step) | note | unclear(Problem)
 pub type Attached = nothing | doubtful | document
 
 pub fn attached(mail: Mail) -> Attached {
+  claim (result == :document) == has_document(mail)
+  claim (result == :nothing) == mail.attachments.is_empty()
+
   for position, name in mail.attachments {
     if not is_wrapper(name) and not mail.is_doubtful(position) { return :document }
   }
 
   if mail.attachments.is_empty() { :nothing } else { :doubtful }
+}
+
+pub spec fn has_document(mail: Mail) -> Bool {
+  any at, name in mail.attachments {
+    name.lower_ascii() is not "winmail.dat" | "smime.p7m" and not mail.is_doubtful(at)
+  }
 }
 
 // Outlook and S/MIME can put a whole mail in one of these, whether or not it has files.
