@@ -4,6 +4,7 @@
 - Should an author be able to withdraw a manuscript that's accepted or declined? The ticket says "at any time", but SPEC.md says that nothing leaves those states. For now rule 2 holds, and the withdrawal is rejected.
 - Should a `[withdraw]` mail that an earlier release took for a revision, because of its attachment, be placeable as a withdrawal? For now rule 10 holds, and it's refused. The editor can place a note of their own for the author instead.
 - Should an export be whole for `place` if a file that the ledger lists for the mail is empty in it? For now it's refused, since that file may have been stripped. But early releases listed files that were sent empty, and such a mail can only be dismissed or sent again.
+- Should `place` insist on an export for mail that an earlier release listed without attachments? Rule 16 says so, since it may have an inline picture, but mail without attachments has never needed one. For now it doesn't, and without the export that picture isn't filed.
 
 ## Rules that must always hold
 1. A manuscript only moves by a step that the table allows from its current state. No decision comes before review.
@@ -14,14 +15,14 @@
 6. Only an editor's mail decides, and never by hand. Only the author revises, or a mail that's placed by hand for them. No author reviews their own manuscript, whomever their mail is placed for.
 7. Every file that the ledger names is there, as it was sent, even after a crash.
 8. A decision only moves a manuscript if it's addressed to that manuscript's author, or is a fresh mail that names it before any colon.
-9. No new version or report is made by an empty file, or by an untagged mail's `winmail.dat`, `smime.p7m` or inline pictures alone, unless the editor places that mail by hand.
+9. No new version or report is made by an empty file, or by an untagged mail's `winmail.dat`, `smime.p7m` or other doubtful attachments alone, unless the editor places that mail by hand.
 10. No mail takes more than one step, or is placed by hand twice.
 11. A mail's number never changes, and only new mail gets one.
 12. Each `place` or `dismiss` happens completely, files included, or not at all, even in a crash.
 13. Only the author's mail, or mail that the editor places for the author, withdraws a manuscript.
 14. A withdrawn manuscript waits on nobody and never moves again. It keeps its number, history, versions and files.
 15. No mail decides on or withdraws one manuscript while its subject names another that's in the ledger, unless the editor places it by hand.
-16. A file that a sender attached is filed with its mail's step, and a logo never takes a step.
+16. A file that a sender attached is filed with its mail's step, and a logo never takes a step. README.md says how they're told apart, and a tag or the editor settles a doubtful one.
 17. Mail that's already imported keeps its result, and is still seen before, when the rules for mail change.
 
 ## Other rules
@@ -61,7 +62,7 @@
 - A mail with no clear sender needs `--for` in every role, even as correspondence.
 - An invitation that's placed by hand invites the recipients that the ledger saved, apart from the present editors and the author.
 - `place` files the first whole copy in the export, and doesn't open the export for a mail without attachments. If an early release took a logo or the like for an attachment, that's left out now.
-- Earlier releases listed no inline images, so for their mail `place` reads any export that's named, and files those too. If the ledger lists no file and no copy is found, the mail is placed without any.
+- Earlier releases listed no inline images or mistyped files, so for their mail `place` reads any export that's named, and files those too. If the ledger lists no file and no copy is found, the mail is placed without any.
 - A later reply goes by the nearest mail in its thread that's in the ledger. If that one led to no manuscript, and a mail further up has been placed by hand since, the reply follows the nearest such mail.
 - Placing a mail by hand doesn't clear a Message-ID that different mails share. Among copies with the same sender and subject, replies follow the first that took a step or was placed by hand.
 - If a crash stops `place` after it has filed the attachments, they stay, unnamed by the ledger, until the next command that changes the ledger removes them.

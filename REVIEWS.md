@@ -1,5 +1,7 @@
 # Reviews
 
+Bugs 1, 3, 6, 8 and 9 below have been fixed since, and an author's unchanged reply to someone else's `[withdraw]` no longer withdraws. Bugs 2, 4, 5, 7, 10 and 11 are still open.
+
 ## 2027-01-07, after withdrawals were added
 
 Tried the built program on hand-written exports: withdrawing against threads, numbers, quoted tags and placing by hand; 16 MIME layouts; odd senders and file names; the same mail twice; cut, joined, CR LF and piped exports; 600 randomly damaged ones; a cut ledger, links and a failed save; and 8 imports at once. Nothing panicked. 40,000 mails import in 3 s, and a 150 MB attachment with a thread of 1,500 in 2 s.
