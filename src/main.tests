@@ -129,6 +129,90 @@ test "a wrong command line exits with 2" with scenarios {
   })
 }
 
+const assorted_inbox: [u8] = embed "golden/assorted-outcomes-inbox.mbox"
+const bcc_and_draft: [u8] = embed "golden/bcc-and-draft-sent.mbox"
+
+test "each command works on the ledger in the folder that --folder names" with scenarios {
+  scenarios.run(main, autostart: false, () => {
+    write_file("inbox.mbox", assorted_inbox)
+    write_file("sent.mbox", bcc_and_draft)
+    expect output_of("--folder journal editors Ed@J.example flo@j.example ed@j.example")
+      == "Editors: ed@j.example, flo@j.example\n"
+    expect output_of("--folder journal import inbox.mbox sent.mbox") == """
+      MAIL  DATE        FROM           MANUSCRIPT  SUBJECT                                                       RESULT
+      1     2026-03-02  ann@u.example  MS-0001     [submission] Tides                                            submission
+      2     2026-03-03  bo@u.example   MS-0002     [submission] Kelp forests of the northern coast, and what t…  submission
+      3     2026-03-04  cy@u.example   MS-0003     [submission] Cod                                              submission
+      4     2026-03-05  ed@j.example   MS-0001     [review] MS-0001                                              invitation to review
+      5     2026-03-06  rae@l.example  MS-0001     Re: [review] MS-0001                                          report
+      6     2026-03-07  flo@j.example  MS-0002     [review] MS-0002                                              invitation to review
+      7     2026-03-08  ed@j.example   MS-0001     [accept] Re: Tides                                            decision to accept
+      8     2026-03-09  ann@u.example  MS-0001     [withdraw] MS-0001                                            rejected: no withdrawal in the state "accepted"
+      9     2026-03-10  bo@u.example   MS-0002     [withdraw] MS-0002                                            correspondence
+      10    2026-03-11  ed@j.example   MS-0002     [accept] [decline] MS-0002                                    unplaced: its subject has several tags
+      11    2026-03-12  ed@j.example   MS-0002     [acept] MS-0002                                               unplaced: its subject has a tag that's unknown, or may only be quoted
+      12    2026-03-13  sam@l.example  -           [report] MS-0009                                              unplaced: it names a manuscript that isn't in the ledger
+      13    2026-03-14  ed@j.example   -           Would you read Cod?                                           unplaced: it isn't tagged [submission], and leads to no manuscript
+      14    2026-03-15  dee@u.example  -           Hello                                                         unplaced: it has the Message-ID of a different mail
+      15    2026-03-16  dee@u.example  -           [submission] Reefs                                            unplaced: it's damaged or cut short
+      16    2026-03-17  -              -           [submission] Eels                                             unplaced: it doesn't have one clear sender
+
+      8 placed, 1 rejected, 7 unplaced, 1 seen before, 1 skipped as unsent
+
+      """
+
+    expect output_of("--folder journal place 13 invitation 3") == """
+      MAIL  DATE        FROM          MANUSCRIPT  SUBJECT              RESULT
+      13    2026-03-14  ed@j.example  MS-0003     Would you read Cod?  invitation to review, by hand
+
+      """
+
+    expect output_of("--folder journal waiting") == """
+      WAITING ON         FOR     SINCE       MANUSCRIPT  REPORTS  TITLE
+      sam@l.example      report  2026-03-14  MS-0003     0        Cod
+      unnamed reviewers  report  2026-03-07  MS-0002     0        Kelp forests of the northern coast, and what ten winters did to them
+
+      """
+
+    decision = run_command("--folder journal place 11 accept MS-0002")
+    expect decision.exit_code == 2 and decision.stdout == "" and decision.stderr.contains("ROLE")
+    expect run_command("--folder journal dismiss 12 13")
+      == failure("nothing was dismissed, since mail 13 isn't listed as unplaced")
+
+    expect output_of("--folder journal unplaced") == """
+      MAIL  DATE        FROM           MANUSCRIPT  SUBJECT                     RESULT
+      8     2026-03-09  ann@u.example  MS-0001     [withdraw] MS-0001          rejected: no withdrawal in the state "accepted"
+      10    2026-03-11  ed@j.example   MS-0002     [accept] [decline] MS-0002  unplaced: its subject has several tags
+      11    2026-03-12  ed@j.example   MS-0002     [acept] MS-0002             unplaced: its subject has a tag that's unknown, or may only be quoted
+      12    2026-03-13  sam@l.example  -           [report] MS-0009            unplaced: it names a manuscript that isn't in the ledger
+      14    2026-03-15  dee@u.example  -           Hello                       unplaced: it has the Message-ID of a different mail
+      15    2026-03-16  dee@u.example  -           [submission] Reefs          unplaced: it's damaged or cut short
+      16    2026-03-17  -              -           [submission] Eels           unplaced: it doesn't have one clear sender
+
+      """
+
+    expect output_of("--folder journal history 1") == """
+      MS-0001  Tides
+      Author   ann@u.example
+      State    accepted
+
+      MAIL  DATE        FROM           SUBJECT               RESULT
+      1     2026-03-02  ann@u.example  [submission] Tides    submission: version 1
+      4     2026-03-05  ed@j.example   [review] MS-0001      invitation to review
+      5     2026-03-06  rae@l.example  Re: [review] MS-0001  report
+      7     2026-03-08  ed@j.example   [accept] Re: Tides    decision to accept
+      8     2026-03-09  ann@u.example  [withdraw] MS-0001    rejected: no withdrawal in the state "accepted"
+
+      FILES
+      journal/MS-0001/2026-03-02-submission-0315051ebe68/1-tides.pdf
+      journal/MS-0001/2026-03-06-report-56584616363e/1-my_notes_.pdf
+
+      """
+
+    expect saved() is none
+  })
+}
+
 // Returns each file in the ledger's folder but the ledger itself, without its fingerprint.
 fn filed() -> List<(Text, Text)> {
   var found = List<(Text, Text)>()
