@@ -2,7 +2,7 @@
 import ./address { Address }
 import ./ledger { Ledger, MailNumber }
 import ./manuscripts { Number, label }
-import ./placing { Placement }
+import ./routing { Placement }
 import ./steps { State, Step, next_state }
 
 // What a mail can be placed as. Decisions only come by mail.

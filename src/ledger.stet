@@ -2,14 +2,14 @@
 import idmap { Id }
 import ./address { Address }
 import ./by_hand { Refusal, Request }
-import ./mail { Fingerprint, Heading, Mail }
-import ./manuscripts { Manuscripts, Number, Version }
-import ./placing { Placement, place }
-import ./reading {
+import ./intents { Problem }
+import ./ledger_spec {
   author_in, can_follow, each_follows, history_in, is_known, is_latest, mails_in, position_of_id,
   state_in, submissions_in, thread_in, versions_in,
 }
-import ./roles { Problem }
+import ./mail { Fingerprint, Heading, Mail }
+import ./manuscripts { Manuscripts, Number, Version }
+import ./routing { Placement, route }
 import ./steps { State, Step, next_state }
 import ./subjects { front, numbers_in }
 
@@ -461,9 +461,9 @@ pub fn Ledger.record(edit self, mail: Mail) {
     if entry.outcome is :applied(_, :invitation) { entry.invited == invitees(mail, @editors) }
   }
 
-  // The mail goes where `place` puts it, so all that's claimed of that holds for its entry.
+  // The mail goes where `route` puts it, so all that's claimed of that holds for its entry.
   claim every entry in @entries[(old @entries).size..] {
-    entry.placement() == place(old self, mail)
+    entry.placement() == route(old self, mail)
   }
 
   // A reply never lands on another manuscript than its thread's.
@@ -475,7 +475,7 @@ pub fn Ledger.record(edit self, mail: Mail) {
   }
 
   if @has_seen(mail) { return }
-  placement = place(self, mail)
+  placement = route(self, mail)
 
   // Without this, the claim on decisions needs a long search.
   prove if placement is :step(number, :revise | :accept | :decline) {

@@ -51,21 +51,22 @@ Placing is cli.Cli {
   mbox as "--mbox FILE"
 }
 
-fn run(place: Path, command: Command) -> Text {
+fn run(ledger_folder: Path, command: Command) -> Text {
   match command {
     :editors(texts) => {
       editors = Set.of(texts.map(text => parse_address(text))).keys()
-      folder.set_editors(place, editors)
+      folder.set_editors(ledger_folder, editors)
       "Editors: {editors.map(editor => "{editor}").join(", ")}\n"
     }
-    :import(exports) => views.imported(folder.import_mail(place, exports.map(file => file.path())))
-    :waiting => views.waiting_list(folder.load(place))
-    :history(name) => history(place, name)
-    :unplaced(listing) => views.unplaced(folder.load(place), listing.all)
-    :place(placing) => place_by_hand(place, placing)
+    :import(exports) =>
+      views.imported(folder.import_mail(ledger_folder, exports.map(file => file.path())))
+    :waiting => views.waiting_list(folder.load(ledger_folder))
+    :history(name) => history(ledger_folder, name)
+    :unplaced(listing) => views.unplaced(folder.load(ledger_folder), listing.all)
+    :place(placing) => place_by_hand(ledger_folder, placing)
     :dismiss(given) => {
       numbers = Set.of(given).keys()
-      folder.dismiss(place, numbers)
+      folder.dismiss(ledger_folder, numbers)
       "Dismissed: {numbers.map(number => "{number}").join(", ")}\n"
     }
   }
@@ -80,7 +81,7 @@ fn parse_manuscript(name: Str) -> Number {
     else fail cli.invalid("msledger", "{name} isn't a manuscript number, such as MS-0007 or 7")
 }
 
-fn place_by_hand(place: Path, placing: Placing) -> Text {
+fn place_by_hand(ledger_folder: Path, placing: Placing) -> Text {
   manuscript = placing.manuscript.map(name => parse_manuscript(name))
   placed_for = placing.placed_for.map(text => parse_address(text))
   if (placing.role == :submission) != (manuscript is none) {
@@ -89,7 +90,7 @@ fn place_by_hand(place: Path, placing: Placing) -> Text {
 
   request = Request { mail: placing.mail, role: placing.role, manuscript, placed_for }
   ledger = folder.place_by_hand(
-    place,
+    ledger_folder,
     request,
     placing.mbox?.path(),
   ) catch by_hand.Refusal(refusal) {
@@ -99,22 +100,22 @@ fn place_by_hand(place: Path, placing: Placing) -> Text {
   views.placed(ledger)
 }
 
-fn history(place: Path, name: Str) -> Text {
+fn history(ledger_folder: Path, name: Str) -> Text {
   number = parse_manuscript(name)
-  ledger = folder.load(place)
+  ledger = folder.load(ledger_folder)
   if not ledger.manuscripts.has(number) {
     fail folder.Trouble { message: "there's no manuscript {manuscripts.label(number)}" }
   }
 
-  views.history(ledger, number, place.display())
+  views.history(ledger, number, ledger_folder.display())
 }
 
 fn report(message: Str) -> u8 { io.report(1, "msledger: {system.unquoted_line(message)}") }
 
 fn main() -> u8 {
   options = cli.read<Options>("msledger") catch e { return cli.report(e) }
-  place: Path = options.folder?.path() else "manuscripts"
-  output = run(place, options.command) catch e {
+  ledger_folder: Path = options.folder?.path() else "manuscripts"
+  output = run(ledger_folder, options.command) catch e {
     return match e {
       cli.Error(mistake) => cli.report(mistake)
       folder.Trouble(trouble) => report(trouble.message)

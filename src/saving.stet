@@ -3,8 +3,8 @@
 import json { Json }
 import ./address { Address }
 import ./ledger { Entry, Ledger, invitees }
+import ./ledger_spec { each_follows }
 import ./mail { Fingerprint }
-import ./reading { each_follows }
 
 data Saved { editors: List<Address>, entries: List<Entry>, dismissed: List<Fingerprint> = [] }
 

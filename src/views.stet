@@ -28,16 +28,19 @@ pub fn waiting_list(ledger: Ledger) -> Text {
   waits =
     waiting.waits(ledger).sorted_by(wait => (wait.need is not :reviewers | :decision, whom(wait)))
   if waits.is_empty() { return "Nothing is waiting.\n" }
-  rows = waits.map(wait => row([
+  rows = waits.map(wait => wait_row(ledger, wait))
+  table_of(["WAITING ON", "FOR", "SINCE", "MANUSCRIPT", "REPORTS", "TITLE"], rows)
+}
+
+fn wait_row(ledger: Ledger, wait: Wait) -> List<Text> {
+  [
     whom(wait),
     what(wait),
     date(ledger.entries[wait.since].mail),
     label(wait.number),
     "{wait.reports}",
     title(ledger, wait.number),
-  ]))
-
-  table_of(["WAITING ON", "FOR", "SINCE", "MANUSCRIPT", "REPORTS", "TITLE"], rows)
+  ]
 }
 
 fn whom(wait: Wait) -> Text {
@@ -72,17 +75,14 @@ pub fn unplaced(ledger: Ledger, with_dismissed: Bool) -> Text {
   }
 }
 
-// `place` is the ledger's folder, as the user named it.
-pub fn history(ledger: Ledger, number: Number, place: Str) -> Text {
+// `folder_name` is the ledger's folder, as the user named it.
+pub fn history(ledger: Ledger, number: Number, folder_name: Str) -> Text {
   manuscript = ledger.manuscripts.at(number)
-  summary = unicode.format_table(
-    [
-      row([label(number), title(ledger, number)]),
-      row(["Author", "{manuscript.author}"]),
-      row(["State", manuscript.state.label]),
-    ],
-    [],
-  )
+  summary: List<List<Text>> = [
+    [label(number), title(ledger, number)],
+    ["Author", "{manuscript.author}"],
+    ["State", manuscript.state.label],
+  ]
 
   versions = ledger.manuscripts.chain(number)
   var events = List<List<Text>>(), files = List<List<Text>>()
@@ -95,11 +95,11 @@ pub fn history(ledger: Ledger, number: Number, place: Str) -> Text {
 
     mail = entry.mail
     events.push(["{ledger.number_of(mail)}", date(mail), sender(mail), mail.subject, event])
-    for path in filing.paths(entry) { files.push(["{place}/{path}"]) }
+    for path in filing.paths(entry) { files.push(["{folder_name}/{path}"]) }
   }
 
   [
-    summary,
+    unicode.format_table(summary, []),
     table_of(["MAIL", "DATE", "FROM", "SUBJECT", "RESULT"], events),
     table_of(["FILES"], files),
   ].join("\n")
@@ -111,16 +111,19 @@ fn describe_version(ledger: Ledger, version: Version) -> Text {
 }
 
 fn mail_table(ledger: Ledger, entries: [Entry]) -> Text {
-  rows = entries.map(entry => row([
+  rows = entries.map(entry => mail_row(ledger, entry))
+  table_of(["MAIL", "DATE", "FROM", "MANUSCRIPT", "SUBJECT", "RESULT"], rows)
+}
+
+fn mail_row(ledger: Ledger, entry: Entry) -> List<Text> {
+  [
     "{ledger.number_of(entry.mail)}",
     date(entry.mail),
     sender(entry.mail),
     if entry.outcome.manuscript() is some(number) { label(number) } else { "-" },
     entry.mail.subject,
     describe(entry) + if ledger.is_dismissed(entry) { " (dismissed)" } else { "" },
-  ]))
-
-  table_of(["MAIL", "DATE", "FROM", "MANUSCRIPT", "SUBJECT", "RESULT"], rows)
+  ]
 }
 
 fn describe(entry: Entry) -> Text {
@@ -142,8 +145,6 @@ fn describe_outcome(outcome: Outcome) -> Text {
 fn date(mail: Mail) -> Text { mail.arrived.map(moment => "{time.date(moment)}") else "-" }
 
 fn sender(mail: Mail) -> Text { mail.sender.map(address => "{address}") else "-" }
-
-fn row(take cells: List<Text>) -> List<Text> { cells }
 
 fn table_of(take heading: List<Text>, take rows: List<List<Text>>) -> Text {
   rows.insert(0, heading)

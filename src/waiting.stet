@@ -1,8 +1,8 @@
 // What each open manuscript is waiting for, and from whom.
 import ./address { Address }
 import ./ledger { Entry, Ledger }
+import ./ledger_spec { is_about }
 import ./manuscripts { Number }
-import ./reading { is_about }
 
 pub type Need =
   | reviewers         // The editor has to invite some.

@@ -1,12 +1,12 @@
 // Works out which manuscript a new mail belongs to, and what it asks for. It changes nothing.
 import ./address { Address }
+import ./intents { Party, Problem, has_document }
 import ./ledger { Entry, Ledger }
-import ./mail { Mail }
-import ./manuscripts { Number }
-import ./reading {
+import ./ledger_spec {
   is_known, is_placed_after, nearest_in, placed_since_in, position_of_id, thread_in,
 }
-import ./roles { Party, Problem, has_document }
+import ./mail { Mail }
+import ./manuscripts { Number }
 import ./steps { Step }
 import ./subjects { Tag, front, numbers_in }
 
@@ -27,7 +27,7 @@ pub fn Placement.manuscript(self) -> Number? {
 
 type Lead = found(Number) | lost(Problem)
 
-pub fn place(ledger: Ledger, mail: Mail) -> Placement {
+pub fn route(ledger: Ledger, mail: Mail) -> Placement {
   claim if result is :step(number, step) {
     ledger.manuscripts.has(number)
       and mail.sender is some(sender)
@@ -184,7 +184,7 @@ pub fn place(ledger: Ledger, mail: Mail) -> Placement {
     return :nowhere(number, :unclear_tag)
   }
 
-  match roles.role(party, tags.first(), roles.attached(mail)) {
+  match intents.intent_of(party, tags.first(), intents.attached(mail)) {
     :step(step) if step.is_decision() and not is_meant_for(ledger, mail, number) =>
       :nowhere(number, :not_to_author)
     :step(step)

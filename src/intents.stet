@@ -23,8 +23,8 @@ pub table Problem     | message: Str {
   unclear_attachment  | "its attachment may not be a manuscript or a report"
 }
 
-// A note is correspondence, which goes in the history and moves nothing.
-pub type Role = step(Step) | note | unclear(Problem)
+// What a mail asks for. A note is correspondence, which goes in the history and moves nothing.
+pub type Intent = step(Step) | note | unclear(Problem)
 
 // What a mail has attached. A wrapper may or may not hold a document, and an inline picture may be
 // a scan or a stray logo.
@@ -50,7 +50,7 @@ pub spec fn has_document(mail: Mail) -> Bool {
 // Outlook and S/MIME can put a whole mail in one of these, whether or not it has files.
 fn is_wrapper(name: Str) -> Bool { name.lower_ascii() is "winmail.dat" | "smime.p7m" }
 
-pub table role(party: Party, tag: Tag?, files: Attached) -> Role {
+pub table intent_of(party: Party, tag: Tag?, files: Attached) -> Intent {
   :editor                | :review                  | _         => :step(:invitation)
   :editor                | :revise                  | _         => :step(:revise)
   :editor                | :accept                  | _         => :step(:accept)
@@ -69,22 +69,23 @@ pub table role(party: Party, tag: Tag?, files: Attached) -> Role {
 }
 
 test "an untagged reply is a revision or a report only if it has a document" {
-  expect role(:author, none, :document) == :step(:revision)
-  expect role(:reviewer, none, :document) == :step(:report)
-  expect role(each(Party.author, Party.reviewer), none, :doubtful) == :unclear(:unclear_attachment)
-  expect role(:outsider, none, each(Attached.document, Attached.doubtful))
+  expect intent_of(:author, none, :document) == :step(:revision)
+  expect intent_of(:reviewer, none, :document) == :step(:report)
+  expect intent_of(each(Party.author, Party.reviewer), none, :doubtful)
+    == :unclear(:unclear_attachment)
+  expect intent_of(:outsider, none, each(Attached.document, Attached.doubtful))
     == :unclear(:unknown_sender)
-  expect role(each(Party.all), none, :nothing) == :note
+  expect intent_of(each(Party.all), none, :nothing) == :note
 }
 
 test "only an editor decides" {
   party = each(Party.author, Party.reviewer, Party.outsider)
   tag = each(Tag.revise, Tag.accept, Tag.decline)
-  expect role(party, tag, each(Attached.all)) == :unclear(:wrong_tag)
+  expect intent_of(party, tag, each(Attached.all)) == :unclear(:wrong_tag)
 }
 
 test "[review] is an invitation from an editor, a report from a reviewer, and never the author's" {
-  expect role(:editor, :review, :document) == :step(:invitation)
-  expect role(:reviewer, :review, :nothing) == :step(:report)
-  expect role(:author, each(Tag.review, Tag.report), :document) == :unclear(:wrong_tag)
+  expect intent_of(:editor, :review, :document) == :step(:invitation)
+  expect intent_of(:reviewer, :review, :nothing) == :step(:report)
+  expect intent_of(:author, each(Tag.review, Tag.report), :document) == :unclear(:wrong_tag)
 }
