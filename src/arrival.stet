@@ -11,15 +11,15 @@ pub fn in_order(mails: [Mail], editors: [Address]) -> List<Mail> {
   claim every each in result { mails.has(each) }
   claim terminates
 
-  answered_first(by_time(mails, editor_times(mails, editors)))
+  parents_first(by_time(mails, editor_times(mails, editors)))
 }
 
 // Returns, for each Message-ID, when an editor last wrote in the thread up to that mail. Only their
 // clock is trusted, so that nobody else's can move a decision ahead of the review.
 fn editor_times(mails: [Mail], editors: [Address]) -> Map<Text, Moment> {
   var times = Map<Text, Moment>()
-  for each in answered_first(mails) {
-    var in_thread = each.answers.filter_map(id => times.get(id))
+  for each in parents_first(mails) {
+    var in_thread = each.ancestor_ids.filter_map(id => times.get(id))
     if each.sender is some(sender) and editors.has(sender) and each.arrived is some(time) {
       in_thread.push(time)
     }
@@ -31,7 +31,7 @@ fn editor_times(mails: [Mail], editors: [Address]) -> Map<Text, Moment> {
 }
 
 // Moves each mail ahead of its replies.
-fn answered_first(mails: [Mail]) -> List<Mail> {
+fn parents_first(mails: [Mail]) -> List<Mail> {
   claim result.size == mails.size
   claim every each in mails { result.has(each) }
   claim every each in result { mails.has(each) }
@@ -41,7 +41,7 @@ fn answered_first(mails: [Mail]) -> List<Mail> {
     if each.id is some(id) and not each.is_damaged { _ = position_of.get_or_insert(id, position) }
   }
 
-  answered = mails.map(each => positions_answered(each, position_of))
+  parents = mails.map(each => parent_positions(each, position_of))
   var ordered = List<Mail>(), is_taken = List.filled(mails.size, false)
   for start in 0..mails.size {
     invariant ordered.size == is_taken.count(taken => taken)
@@ -65,7 +65,7 @@ fn answered_first(mails: [Mail]) -> List<Mail> {
         if is_taken[at] { ordered.has(each) or thread.has(at) }
       }
 
-      if answered[position].first_where(at => not is_taken[at]) is some(next) {
+      if parents[position].first_where(at => not is_taken[at]) is some(next) {
         is_taken[next] = true
         thread.push(next)
       } else {
@@ -80,10 +80,10 @@ fn answered_first(mails: [Mail]) -> List<Mail> {
 
 // Returns the positions, in order, of the mails that a reply directly answers. If none of those is
 // here, the nearest in its thread stands in.
-fn positions_answered(reply: Mail, position_of: Map<Text, Size>) -> List<Size> {
-  direct = reply.answered_ids().filter_map(id => position_of.get(id))
+fn parent_positions(reply: Mail, position_of: Map<Text, Size>) -> List<Size> {
+  direct = reply.parent_ids().filter_map(id => position_of.get(id))
   if not direct.is_empty() { return direct.sorted() }
-  reply.answers.filter_map(id => position_of.get(id)).first_items(1)
+  reply.ancestor_ids.filter_map(id => position_of.get(id)).first_items(1)
 }
 
 // A mail with no time stays behind the one before it, and a reply is no earlier than the editor's
@@ -96,7 +96,7 @@ fn by_time(mails: [Mail], thread_times: Map<Text, Moment>) -> List<Mail> {
     invariant timed.map(pair => pair.1) == mails[..at]
 
     time = each.arrived else time
-    earliest = each.answers.filter_map(id => thread_times.get(id)).max() else time
+    earliest = each.ancestor_ids.filter_map(id => thread_times.get(id)).max() else time
     timed.push((max(time, earliest), each))
   }
 

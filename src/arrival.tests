@@ -48,12 +48,12 @@ test "a reply follows what it answers, and mail outside threads goes by its time
   given = mails(messages.reversed())
   ordered = in_order_for_ed(given)
   for at, each in ordered {
-    expect each.answers.all(id => ordered[..at].any(earlier => earlier.id == id))
+    expect each.ancestor_ids.all(id => ordered[..at].any(earlier => earlier.id == id))
   }
 
   alone = given
-    .filter(each => given.all(other => other.answers.first() != each.id))
-    .filter(each => each.answers.is_empty())
+    .filter(each => given.all(other => other.ancestor_ids.first() != each.id))
+    .filter(each => each.ancestor_ids.is_empty())
   expect ordered.filter(each => alone.has(each))
     == alone.sorted_by(each => each.arrived else Moment.epoch())
 }
@@ -90,7 +90,7 @@ test "whatever other people's clocks say, the editor's mail stays in order" (
   expect ordered.filter(each => each.sender == address("ed")).map(each => each.id)
     == sent.filter(each => each.sender == address("ed")).map(each => each.id)
   for at, each in ordered {
-    expect each.answers.all(id => ordered[..at].any(earlier => earlier.id == id))
+    expect each.ancestor_ids.all(id => ordered[..at].any(earlier => earlier.id == id))
   }
 }
 
@@ -104,6 +104,6 @@ test "a reply follows every mail that its In-Reply-To names" (drawn: List<(List<
 
   ordered = in_order_for_ed(mails(messages.reversed()))
   for at, each in ordered {
-    expect each.answers.all(id => ordered[..at].any(earlier => earlier.id == id))
+    expect each.ancestor_ids.all(id => ordered[..at].any(earlier => earlier.id == id))
   }
 }

@@ -238,9 +238,9 @@ pub fn Ledger.all_with_id(self, message_id: Text) -> [Size] {
   @uses_of_id.get(message_id) else []
 }
 
-// Returns the position in `entries` of the mail that a reply means by this Message-ID, unless
-// that's unknown or in doubt.
-pub fn Ledger.answered(self, message_id: Text) -> Size? {
+// Returns the position in `entries` of the mail that a reply means by this Message-ID. Returns none
+// if the ledger has no whole mail with it, or if different mails share it.
+pub fn Ledger.unshared_with_id(self, message_id: Text) -> Size? {
   claim match result {
     some(at) => is_known(@entries, message_id)
       and position_of_id(@entries, message_id) is some(known)
@@ -363,7 +363,7 @@ pub proof fn entries_settle_the_rest(a: Ledger, b: Ledger) {
   claim a.manuscripts.all.size == b.manuscripts.all.size
   claim every mail: Mail { a.has_seen(mail) == b.has_seen(mail) }
   claim every id: Text { a.entry_with_id(id) == b.entry_with_id(id) }
-  claim every id: Text { a.answered(id) == b.answered(id) }
+  claim every id: Text { a.unshared_with_id(id) == b.unshared_with_id(id) }
   claim every number in 1..=a.manuscripts.all.size {
     a.manuscripts.at(number).state == b.manuscripts.at(number).state
       and a.manuscripts.at(number).author == b.manuscripts.at(number).author

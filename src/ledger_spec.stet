@@ -69,7 +69,7 @@ pub spec fn is_known(entries: [Entry], id: Text) -> Bool {
 
 // The position of the nearest mail before this one in its thread that's known.
 pub spec fn nearest_in(entries: [Entry], mail: Mail) -> Int? {
-  position_of_id(entries, try mail.answers.first_where(id => is_known(entries, id)))
+  position_of_id(entries, try mail.ancestor_ids.first_where(id => is_known(entries, id)))
 }
 
 // The manuscript that a mail's thread leads to. That's the nearest known mail's, or if that has
@@ -83,7 +83,7 @@ pub spec fn thread_in(entries: [Entry], mail: Mail) -> Number? {
 pub spec fn placed_since_in(entries: [Entry], mail: Mail, position: Int) -> Int? {
   position_of_id(
     entries,
-    try mail.answers.first_where(id => is_placed_after(entries, id, position)),
+    try mail.ancestor_ids.first_where(id => is_placed_after(entries, id, position)),
   )
 }
 

@@ -1,6 +1,6 @@
 // Reads what the ledger needs from one message of an mbox file.
 import codec
-import json
+import json { Json }
 import sha256
 import time
 import zone
@@ -14,11 +14,13 @@ pub type Fingerprint = Text where it.size == 64 and it.bytes.all(c => c is '0'..
 
 pub type Count = Int where it >= 1
 
+// A mail's ancestors are all the mail before it in its thread. Its parents are just those that it
+// directly answers.
 pub data Mail {
-  fingerprint: Fingerprint,  // The same in every export that has this mail.
-  id: Text? = none,          // Its Message-ID.
-  answers: List<Text> = [],  // The IDs of the mails before it in its thread, nearest first.
-  sender: Address? = none,   // None unless From has exactly one address.
+  fingerprint: Fingerprint,       // The same in every export that has this mail.
+  id: Text? = none,               // Its Message-ID.
+  ancestor_ids: List<Text> = [],  // Nearest first, so its parents lead.
+  sender: Address? = none,        // None unless From has exactly one address.
   recipients: List<Address> = [],
   subject: Text = "",
   arrived: Moment? = none,
@@ -27,18 +29,24 @@ pub data Mail {
   is_damaged: Bool = false,
   is_auto_reply: Bool = false,
   is_thread_unreadable: Bool = false,  // It has reply headers, but they give no ID.
-  direct_answers: Count = 1,           // How many of `answers` it directly answers, at most.
+  parent_count: Count = 1,             // How many of its ancestors are parents, at most.
+}
+
+// Saved ledgers have these fields under their first names.
+pub Mail is Json {
+  ancestor_ids as "answers"
+  parent_count as "direct_answers"
 }
 
 // Returns each ID in its In-Reply-To, or failing that the last of its References.
-pub fn Mail.answered_ids(self) -> List<Text> {
-  claim every id: Text { result.has(id) == @answers_directly(id) }
+pub fn Mail.parent_ids(self) -> List<Text> {
+  claim every id: Text { result.has(id) == @has_parent_id(id) }
 
-  Set.of(@answers.first_items(@direct_answers)).keys()
+  Set.of(@ancestor_ids.first_items(@parent_count)).keys()
 }
 
-pub spec fn Mail.answers_directly(self, id: Text) -> Bool {
-  any at, each in @answers { at < @direct_answers and each == id }
+pub spec fn Mail.has_parent_id(self, id: Text) -> Bool {
+  any at, each in @ancestor_ids { at < @parent_count and each == id }
 }
 
 // Returns true if the attachment at this position may be a stray logo, an address card or the like.
@@ -47,7 +55,7 @@ pub fn Mail.is_doubtful(self, position: Int) -> Bool {
 }
 
 // Returns true if it has no reply headers.
-pub fn Mail.is_fresh(self) -> Bool { @answers.is_empty() and not @is_thread_unreadable }
+pub fn Mail.is_fresh(self) -> Bool { @ancestor_ids.is_empty() and not @is_thread_unreadable }
 
 // Tells two mails with one Message-ID from two copies of one mail.
 pub data Heading { sender: Address?, subject: Text }
@@ -90,7 +98,7 @@ pub fn parse(message: mbox.Message, is_unfinished: Bool = false) -> Parsed {
   mail = Mail {
     fingerprint: fingerprint(root, is_damaged),
     id: if is_header_cut { none } else { message_ids(headers, "message-id").first() },
-    answers: answers(headers),
+    ancestor_ids: ancestor_ids(headers),
     sender: sender(headers),
     recipients: recipients(headers),
     subject: headers.get_text("subject") else "",
@@ -100,7 +108,7 @@ pub fn parse(message: mbox.Message, is_unfinished: Bool = false) -> Parsed {
     is_damaged,
     is_auto_reply: is_auto_reply(root),
     is_thread_unreadable: is_thread_unreadable(headers),
-    direct_answers: max(message_ids(headers, "in-reply-to").size, 1),
+    parent_count: max(message_ids(headers, "in-reply-to").size, 1),
   }
 
   former_fingerprint: Fingerprint? = if was_taken_as_whole {
@@ -172,7 +180,7 @@ fn fingerprint(root: mime.Part, is_damaged: Bool) -> Fingerprint {
   names = attachments.candidates(root).map(part => attachments.name_of(part))
   hash.add(json.encode((names, is_damaged)))
   if id is none {
-    hash.add(json.encode((answers(headers), recipients(headers))))
+    hash.add(json.encode((ancestor_ids(headers), recipients(headers))))
     for word in root.body.words() { hash.add(word) }
   }
 
@@ -190,14 +198,14 @@ fn is_receipt(kind: Str) -> Bool {
   kind is "message/disposition-notification" | "message/global-disposition-notification"
 }
 
-fn answers(headers: mime.Headers) -> List<Text> {
+fn ancestor_ids(headers: mime.Headers) -> List<Text> {
   message_ids(headers, "in-reply-to") + message_ids(headers, "references").reversed()
 }
 
 // Some programs write blank reply headers on a fresh mail.
 fn is_thread_unreadable(headers: mime.Headers) -> Bool {
   values = headers.get_all("in-reply-to") + headers.get_all("references")
-  values.any(value => not value.trim().is_empty()) and answers(headers).is_empty()
+  values.any(value => not value.trim().is_empty()) and ancestor_ids(headers).is_empty()
 }
 
 fn message_ids(headers: mime.Headers, field: Str) -> List<Text> {

@@ -41,7 +41,7 @@ test "a mail's sender, thread, subject and files are read" {
   expect mail.sender == Address.parse("ann@uni.example")
   expect "{mail.recipients.map(each => "{each}").join(" ")}" == "ed@journal.example bo@uni.example"
   expect mail.id == "3@uni.example"
-  expect mail.answers == ["2@journal.example", "1@journal.example", "0@uni.example"]
+  expect mail.ancestor_ids == ["2@journal.example", "1@journal.example", "0@uni.example"]
   expect mail.subject == "Re: [revise] Café"
   expect mail.arrived == time.parse("2027-01-04T09:00:00Z")
   expect mail.attachments == ["logo.png", "MS-0001.pdf"]

@@ -180,7 +180,7 @@ pub fn route(ledger: Ledger, mail: Mail) -> Placement {
   // An editor's mistyped decision mustn't pass for correspondence.
   if party == :editor
       and tags.is_empty()
-      and subjects.may_have_tag(mail.subject, answered_subjects(ledger, mail)) {
+      and subjects.may_have_tag(mail.subject, unshared_parent_subjects(ledger, mail)) {
     return :nowhere(number, :unclear_tag)
   }
 
@@ -217,7 +217,7 @@ spec fn is_planted(ledger: Ledger, mail: Mail, number: Number, tag: Tag) -> Bool
     is_from_editor = earlier.mail.sender is some(sender)
       and ledger.editors.has(sender)
       and sender != ledger.manuscripts.all.get(number - 1)?.author
-    is_answer(mail, earlier.mail)
+    has_parent(mail, earlier.mail)
       and not is_from_editor
       and subjects.front_tags(earlier.mail.subject).has(tag)
   }
@@ -226,14 +226,14 @@ spec fn is_planted(ledger: Ledger, mail: Mail, number: Number, tag: Tag) -> Bool
 // True if the mail may directly answer someone else's that has [withdraw] at its front.
 spec fn is_prompted(ledger: Ledger, mail: Mail) -> Bool {
   any earlier in ledger.entries {
-    is_answer(mail, earlier.mail)
+    has_parent(mail, earlier.mail)
       and earlier.mail.sender != mail.sender
       and subjects.front_tags(earlier.mail.subject).has(:withdraw)
   }
 }
 
-spec fn is_answer(reply: Mail, earlier: Mail) -> Bool {
-  earlier.id is some(id) and reply.answers_directly(id)
+spec fn has_parent(reply: Mail, earlier: Mail) -> Bool {
+  earlier.id is some(id) and reply.has_parent_id(id)
 }
 
 spec fn names_only(ledger: Ledger, mail: Mail, number: Number) -> Bool {
@@ -259,7 +259,7 @@ spec fn points_to(ledger: Ledger, mail: Mail, number: Number) -> Bool {
     return number == thread or (is_named and not is_quoted)
   }
 
-  answers_unknown = mail.answers.first() is some(id) and not is_known(entries, id)
+  answers_unknown = mail.ancestor_ids.first() is some(id) and not is_known(entries, id)
   is_in_subject = if not answers_unknown {
     is_named and not is_quoted
   } else if asks_to_decide(ledger, mail) {
@@ -289,14 +289,18 @@ fn is_editors_decision(ledger: Ledger, mail: Mail) -> Bool {
 
 fn tags_of(ledger: Ledger, mail: Mail) -> List<Tag> {
   if mail.is_auto_reply { return [] }
-  answered = answered_subjects(ledger, mail)
-  if answered.size < mail.answered_ids().size { return subjects.front_tags(mail.subject).keys() }
-  subjects.own_tags(mail.subject, answered).keys()
+  parent_subjects = unshared_parent_subjects(ledger, mail)
+  if parent_subjects.size < mail.parent_ids().size {
+    return subjects.front_tags(mail.subject).keys()
+  }
+
+  subjects.own_tags(mail.subject, parent_subjects).keys()
 }
 
-// Returns the subjects of the known mails that this one directly answers.
-fn answered_subjects(ledger: Ledger, mail: Mail) -> List<Str> {
-  positions = mail.answered_ids().filter_map(id => ledger.answered(id))
+// Returns the subjects of the mails that this one directly answers, leaving out any that's missing
+// or has a shared Message-ID.
+fn unshared_parent_subjects(ledger: Ledger, mail: Mail) -> List<Str> {
+  positions = mail.parent_ids().filter_map(id => ledger.unshared_with_id(id))
   positions.map(at => ledger.entries[at].mail.subject[..])
 }
 
@@ -304,8 +308,8 @@ fn answered_subjects(ledger: Ledger, mail: Mail) -> List<Str> {
 fn nearest_in_thread(ledger: Ledger, mail: Mail) -> Size? {
   claim result == nearest_in(ledger.entries, mail)
 
-  for id in mail.answers {
-    if ledger.answered(id) is some(at) { return at }
+  for id in mail.ancestor_ids {
+    if ledger.unshared_with_id(id) is some(at) { return at }
   }
 
   none
@@ -325,12 +329,14 @@ fn thread_of(ledger: Ledger, mail: Mail) -> Number? {
 fn placed_since(ledger: Ledger, mail: Mail, position: Size) -> Size? {
   claim result == placed_since_in(ledger.entries, mail, position)
 
-  for done, id in mail.answers {
+  for done, id in mail.ancestor_ids {
     invariant every i in 0..done {
-      not is_placed_after(ledger.entries, mail.answers[i], position)
+      not is_placed_after(ledger.entries, mail.ancestor_ids[i], position)
     }
 
-    if ledger.answered(id) is some(at) and at > position and ledger.entries[at].is_by_hand() {
+    if ledger.unshared_with_id(id) is some(at)
+        and at > position
+        and ledger.entries[at].is_by_hand() {
       prove is_placed_after(ledger.entries, id, position)
       return at
     }
@@ -377,7 +383,8 @@ fn numbers_pointed_to(ledger: Ledger, mail: Mail) -> Set<Number> {
 
   // If the answered mail is unknown, a number after "Re:" may be one that it only mentioned. That's
   // still the best lead that there is, but it's too weak for a decision.
-  is_adrift = thread is none and mail.answers.first() is some(id) and ledger.answered(id) is none
+  is_adrift =
+    thread is none and mail.ancestor_ids.first() is some(id) and ledger.unshared_with_id(id) is none
   needs_front = is_adrift and is_editors_decision(ledger, mail)
   var numbers = numbers_in(if needs_front { front(mail.subject) } else { mail.subject })
   if nearest is some(at) and (needs_front or not is_adrift) {
@@ -425,7 +432,7 @@ fn may_echo(ledger: Ledger, mail: Mail, number: Number, tag: Tag) -> Bool {
       is_planted(ledger, mail, number, tag)
     }
 
-  answered_entries(ledger, mail).any(position => {
+  all_parents(ledger, mail).any(position => {
     earlier = ledger.entries[position].mail
     is_trusted = if tag == :withdraw {
       earlier.sender == mail.sender
@@ -437,17 +444,18 @@ fn may_echo(ledger: Ledger, mail: Mail, number: Number, tag: Tag) -> Bool {
   })
 }
 
-// Returns the positions of all the mail that a reply may directly answer.
-fn answered_entries(ledger: Ledger, mail: Mail) -> List<Size> {
+// Returns the positions of all the mail that a reply may directly answer, even if it's damaged or
+// has a shared Message-ID.
+fn all_parents(ledger: Ledger, mail: Mail) -> List<Size> {
   claim every at in result {
-    at < ledger.entries.size and is_answer(mail, ledger.entries[at].mail)
+    at < ledger.entries.size and has_parent(mail, ledger.entries[at].mail)
   }
 
   claim every at, earlier in ledger.entries {
-    if is_answer(mail, earlier.mail) { result.has(at) }
+    if has_parent(mail, earlier.mail) { result.has(at) }
   }
 
-  ids = mail.answered_ids()
+  ids = mail.parent_ids()
   var positions = List<Size>()
   for done, id in ids {
     invariant every at, earlier in ledger.entries {

@@ -31,9 +31,9 @@ fn bracketed_words(subject: Str) -> Set<Text> {
 }
 
 // Returns the bracketed words that none of the answered subjects has.
-fn new_words(subject: Str, answered: [Str]) -> Set<Text> {
+fn new_words(subject: Str, parent_subjects: [Str]) -> Set<Text> {
   var quoted = Set<Text>()
-  for earlier in answered { quoted.add_all(bracketed_words(earlier)) }
+  for earlier in parent_subjects { quoted.add_all(bracketed_words(earlier)) }
   bracketed_words(subject).difference(quoted)
 }
 
@@ -42,10 +42,10 @@ pub fn front(subject: Str) -> Str { subject.cut(':').0.cut_text("：").0 }
 
 // Returns the tags that the sender wrote. A reply quotes the subject that it answers, and a quoted
 // [accept] is no decision. So a tag counts only if it's at the front, or if none of the answered
-// subjects has it. `answered` has them all, or is empty.
-pub fn own_tags(subject: Str, answered: [Str]) -> Set<Tag> {
+// subjects has it. `parent_subjects` has them all, or is empty.
+pub fn own_tags(subject: Str, parent_subjects: [Str]) -> Set<Tag> {
   var words = bracketed_words(front(subject))
-  if not answered.is_empty() { words.add_all(new_words(subject, answered)) }
+  if not parent_subjects.is_empty() { words.add_all(new_words(subject, parent_subjects)) }
   Set.of(words.filter_map(word => tag_named(word)))
 }
 
@@ -53,8 +53,8 @@ pub fn own_tags(subject: Str, answered: [Str]) -> Set<Tag> {
 pub fn front_tags(subject: Str) -> Set<Tag> { own_tags(subject, []) }
 
 // Returns true if there's a word in brackets that the sender may have meant as a tag.
-pub fn may_have_tag(subject: Str, answered: [Str]) -> Bool {
-  new_words(subject, answered).any(word => not is_just_a_number(word))
+pub fn may_have_tag(subject: Str, parent_subjects: [Str]) -> Bool {
+  new_words(subject, parent_subjects).any(word => not is_just_a_number(word))
 }
 
 const number_chars = ascii_set("0123456789-_ ")
