@@ -1,10 +1,13 @@
-// Tells the files that a sender attached from what a mail program adds by itself: signatures, keys,
-// address cards, calendar entries, other versions of the body and the logos in it. Those mustn't
-// turn a thank-you into a revision, and nor must an empty file.
+// Tells the files that a sender attached from the extras that a mail program adds by itself:
+// signatures, keys, address cards, calendar entries, other versions of the body and the logos in
+// it. Those mustn't turn a thank-you into a revision, and nor must an empty file.
 import extra/mime
 
-// A doubtful file may still be something that a mail program added, such as a stray logo.
-pub data File { name: Text, contents: List<u8>, is_doubtful: Bool }
+// A file is kept even if it may be an extra, as a picture that's a scan or a stray logo is.
+pub data File { name: Text, contents: List<u8>, may_be_extra: Bool }
+
+// Outlook and S/MIME can put a whole mail in one of these, whether or not it has files.
+pub fn is_wrapper(name: Str) -> Bool { name.lower_ascii() is "winmail.dat" | "smime.p7m" }
 
 // Returns the parts that the first release took for attachments. They go in the mail's fingerprint,
 // so a change here would make saved mail look new. Add a rule to `is_extra` instead.
@@ -52,9 +55,9 @@ pub fn files(root: mime.Part) -> List<File>? {
     }
 
     if contents.is_empty() or is_extra(part, contents, body) { continue }
-    is_doubtful = is_type_of_extra(headers.content_type())
+    may_be_extra = is_type_of_extra(headers.content_type())
       or (is_inline(headers) and is_picture(headers, contents))
-    found.push(File { name: name_of(part), contents, is_doubtful })
+    found.push(File { name: name_of(part), contents, may_be_extra })
   }
 
   found

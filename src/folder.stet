@@ -136,10 +136,10 @@ fn clear_unfinished_placing(folder: Path, saved: Ledger) {
 
 // Returns the export's first whole copy of this mail. A damaged one has another fingerprint.
 fn with_files(wanted: Mail, export: Path?) -> mail.Parsed {
-  // Earlier releases didn't list doubtful files, so only an export shows if their mail has any.
+  // Earlier releases didn't list possible extras, so only an export shows if their mail has any.
   var needs_copy = not wanted.attachments.is_empty()
   bare = mail.Parsed { mail: wanted, files: [] }
-  if not needs_copy and (export is none or wanted.doubtful is not none) { return bare }
+  if not needs_copy and (export is none or wanted.possible_extras is not none) { return bare }
 
   var found: mail.Parsed? = none
   each_message(export else fail Refusal.no_export, (message, is_unfinished) => {

@@ -26,16 +26,15 @@ pub table Problem     | message: Str {
 // What a mail asks for. A note is correspondence, which goes in the history and moves nothing.
 pub type Intent = step(Step) | note | unclear(Problem)
 
-// What a mail has attached. A wrapper may or may not hold a document, and an inline picture may be
-// a scan or a stray logo.
+// What a mail has attached: nothing, only what `Mail.is_doubtful` says is doubtful, or more.
 pub type Attached = nothing | doubtful | document
 
 pub fn attached(mail: Mail) -> Attached {
   claim (result == :document) == has_document(mail)
   claim (result == :nothing) == mail.attachments.is_empty()
 
-  for position, name in mail.attachments {
-    if not is_wrapper(name) and not mail.is_doubtful(position) { return :document }
+  for position in 0..mail.attachments.size {
+    if not mail.is_doubtful(position) { return :document }
   }
 
   if mail.attachments.is_empty() { :nothing } else { :doubtful }
@@ -43,12 +42,9 @@ pub fn attached(mail: Mail) -> Attached {
 
 pub spec fn has_document(mail: Mail) -> Bool {
   any at, name in mail.attachments {
-    name.lower_ascii() is not "winmail.dat" | "smime.p7m" and not mail.is_doubtful(at)
+    name.lower_ascii() is not "winmail.dat" | "smime.p7m" and not mail.may_be_extra(at)
   }
 }
-
-// Outlook and S/MIME can put a whole mail in one of these, whether or not it has files.
-fn is_wrapper(name: Str) -> Bool { name.lower_ascii() is "winmail.dat" | "smime.p7m" }
 
 pub table intent_of(party: Party, tag: Tag?, files: Attached) -> Intent {
   :editor                | :review                  | _         => :step(:invitation)

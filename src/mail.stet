@@ -24,8 +24,8 @@ pub data Mail {
   recipients: List<Address> = [],
   subject: Text = "",
   arrived: Moment? = none,
-  attachments: List<Text> = [],  // Their names, as the sender gave them.
-  doubtful: List<Size>? = none,  // See `is_doubtful`. None if a release without these read it.
+  attachments: List<Text> = [],         // Their names, as the sender gave them.
+  possible_extras: List<Size>? = none,  // Positions in `attachments`. See `may_be_extra`.
   is_damaged: Bool = false,
   is_auto_reply: Bool = false,
   is_thread_unreadable: Bool = false,  // It has reply headers, but they give no ID.
@@ -35,6 +35,7 @@ pub data Mail {
 // Saved ledgers have these fields under their first names.
 pub Mail is Json {
   ancestor_ids as "answers"
+  possible_extras as "doubtful"
   parent_count as "direct_answers"
 }
 
@@ -49,9 +50,18 @@ pub spec fn Mail.has_parent_id(self, id: Text) -> Bool {
   any at, each in @ancestor_ids { at < @parent_count and each == id }
 }
 
+// Returns true if the attachment at this position may not be a document at all. It may be a mail
+// program's wrapper, which its name shows, or an extra.
+pub fn Mail.is_doubtful(self, position: Size) -> Bool {
+  require position < @attachments.size
+
+  attachments.is_wrapper(@attachments[position]) or @may_be_extra(position)
+}
+
 // Returns true if the attachment at this position may be a stray logo, an address card or the like.
-pub fn Mail.is_doubtful(self, position: Int) -> Bool {
-  @doubtful is some(positions) and positions.any(each => each == position)
+// Only the whole message shows that, so it's noted when the mail is read.
+pub fn Mail.may_be_extra(self, position: Int) -> Bool {
+  @possible_extras is some(positions) and positions.any(each => each == position)
 }
 
 // Returns true if it has no reply headers.
@@ -68,7 +78,7 @@ pub fn Mail.heading(self) -> Heading {
   Heading { sender: @sender, subject: subjects.unlabeled(@subject) }
 }
 
-// `files` are the mail's attachments. Earlier releases didn't notice a garbled doubtful file, so
+// `files` are the mail's attachments. Earlier releases didn't notice a garbled possible extra, so
 // they knew such a mail by `former_fingerprint`, which is that of a whole copy.
 pub data Parsed {
   mail: Mail,
@@ -104,7 +114,7 @@ pub fn parse(message: mbox.Message, is_unfinished: Bool = false) -> Parsed {
     subject: headers.get_text("subject") else "",
     arrived: in_calendar(message.received_at) else date_written(headers),
     attachments: files.map(file => file.name),
-    doubtful: doubtful_positions(files),
+    possible_extras: possible_extras(files),
     is_damaged,
     is_auto_reply: is_auto_reply(root),
     is_thread_unreadable: is_thread_unreadable(headers),
@@ -120,10 +130,10 @@ pub fn parse(message: mbox.Message, is_unfinished: Bool = false) -> Parsed {
   Parsed { mail, files, former_fingerprint }
 }
 
-fn doubtful_positions(files: [attachments.File]) -> List<Size> {
+fn possible_extras(files: [attachments.File]) -> List<Size> {
   var positions = List<Size>()
   for position, file in files {
-    if file.is_doubtful { positions.push(position) }
+    if file.may_be_extra { positions.push(position) }
   }
 
   positions
@@ -139,7 +149,7 @@ fn is_cut_short(root: mime.Part, is_unfinished: Bool) -> Bool {
 }
 
 // Returns true if this copy of a mail has lost a file that the ledger lists. An export can leave
-// out a file's contents, or all of a doubtful one, and keep the fingerprint. Any other that's
+// out a file's contents, or all of a possible extra, and keep the fingerprint. Any other that's
 // missing is a logo or the like, which an earlier release took for an attachment.
 pub fn has_lost_file(message: mbox.Message, found: [Text], listed: Mail) -> Bool {
   (root, _) = mime.parse(message.bytes, mime.Limits {})
@@ -147,7 +157,7 @@ pub fn has_lost_file(message: mbox.Message, found: [Text], listed: Mail) -> Bool
     .filter(part => (part.decoded_body_strict() catch _ { [] }).is_empty())
     .map(part => attachments.name_of(part))
   for position, name in listed.attachments {
-    if (listed.is_doubtful(position) or empty.has(name))
+    if (listed.may_be_extra(position) or empty.has(name))
         and found.count(each => each == name) < listed.attachments.count(each => each == name) {
       return true
     }

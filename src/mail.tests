@@ -239,6 +239,12 @@ test "a file is doubtful if it's an inline picture of any type, or is only typed
   expect mail.attachments.size == 1 and mail.is_doubtful(0) == is_doubtful
 }
 
+test "winmail.dat and smime.p7m are doubtful by their names alone" {
+  wrapper = part("application/octet-stream; name={each("winmail.dat", "SMIME.P7M")}", "", "x")
+  mail = parse_text(mail_of([]).replace("--b--", "--b\n{wrapper}\n--b--")).mail
+  expect mail.is_doubtful(0) and not mail.may_be_extra(0)
+}
+
 test "a garbled figure damages its mail, and a garbled logo or signature doesn't" {
   piece = each(Piece.inline_figure, Piece.logo, Piece.signature)
   field = if piece == :signature { "Content-Disposition" } else { "Content-ID" }
