@@ -2,23 +2,13 @@
 // signatures, keys, address cards, calendar entries, other versions of the body and the logos in
 // it. Those mustn't turn a thank-you into a revision, and nor must an empty file.
 import extra/mime
+import ./old_ledgers
 
 // A file is kept even if it may be an extra, as a picture that's a scan or a stray logo is.
 pub data File { name: Text, contents: List<u8>, may_be_extra: Bool }
 
 // Outlook and S/MIME can put a whole mail in one of these, whether or not it has files.
 pub fn is_wrapper(name: Str) -> Bool { name.lower_ascii() is "winmail.dat" | "smime.p7m" }
-
-// Returns the parts that the first release took for attachments. They go in the mail's fingerprint,
-// so a change here would make saved mail look new. Add a rule to `is_extra` instead.
-pub fn candidates(root: mime.Part) -> List<mime.Part> {
-  root.attachments().filter(part => is_candidate(part.headers))
-}
-
-fn is_candidate(headers: mime.Headers) -> Bool {
-  kind = headers.content_type()
-  not (kind.starts_with("image/") and is_inline(headers)) and not is_type_of_extra(kind)
-}
 
 fn is_type_of_extra(kind: Str) -> Bool {
   kind.ends_with("-signature") or kind is "text/vcard" | "text/x-vcard" | "text/calendar"
@@ -36,7 +26,7 @@ fn is_marked_as_attachment(headers: mime.Headers) -> Bool {
 
 pub fn name_of(part: mime.Part) -> Text { part.headers.file_name() else "attachment" }
 
-// Returns the files that the sender attached, or none if any of those or any candidate is garbled.
+// Returns the files that the sender attached, or none if a garbled part damages the mail.
 pub fn files(root: mime.Part) -> List<File>? {
   claim if result is some(all) {
     every file in all { not file.contents.is_empty() }
@@ -47,7 +37,9 @@ pub fn files(root: mime.Part) -> List<File>? {
   for part in root.attachments() {
     headers = part.headers
     contents = part.decoded_body_strict() catch _ {
-      if is_candidate(headers) or not is_extra(part, part.decoded_body_lossy(), body) {
+      // Damage counts in a fingerprint, so an extra that always damaged its mail still has to.
+      if old_ledgers.is_frozen_part(headers)
+          or not is_extra(part, part.decoded_body_lossy(), body) {
         return none
       }
 
@@ -61,14 +53,6 @@ pub fn files(root: mime.Part) -> List<File>? {
   }
 
   found
-}
-
-pub fn has_garbled_candidate(root: mime.Part) -> Bool {
-  for part in candidates(root) {
-    _ = part.decoded_body_strict() catch _ { return true }
-  }
-
-  false
 }
 
 // Mail programs give these many types, so they're known by how they begin.

@@ -8,6 +8,7 @@ import ./by_hand { Refusal, Request }
 import ./filing { Shelf }
 import ./ledger { Entry, Ledger, MailNumber }
 import ./mail { Fingerprint, Mail }
+import ./old_ledgers { is_imported }
 import ./saving
 
 // A failure in words for the user.
@@ -134,26 +135,39 @@ fn clear_unfinished_placing(folder: Path, saved: Ledger) {
   io.remove(file)
 }
 
-// Returns the export's first whole copy of this mail. A damaged one has another fingerprint.
-fn with_files(wanted: Mail, export: Path?) -> mail.Parsed {
-  // Earlier releases didn't list possible extras, so only an export shows if their mail has any.
-  var needs_copy = not wanted.attachments.is_empty()
-  bare = mail.Parsed { mail: wanted, files: [] }
-  if not needs_copy and (export is none or wanted.possible_extras is not none) { return bare }
+// Returns a mail that's in the ledger together with its files, which come from the export. A mail
+// that may only have unlisted ones needs no export, and needn't be in the one that's named.
+fn with_files(listed: Mail, export: Path?) -> mail.Parsed {
+  has_files = not listed.attachments.is_empty()
+  is_worth_a_look = export is not none and old_ledgers.may_have_unlisted_files(listed)
+  bare = mail.Parsed { mail: listed, files: [] }
+  if not has_files and not is_worth_a_look { return bare }
 
-  var found: mail.Parsed? = none
-  each_message(export else fail Refusal.no_export, (message, is_unfinished) => {
-    if found is not none or not mail.was_sent(message) { return }
+  match take search(export else fail Refusal.no_export, listed) {
+    :whole(parsed) => if parsed.mail.is_auto_reply { fail Refusal.auto_reply } else { parsed }
+    :missing if not has_files => bare
+    :missing | :garbled => fail Refusal.not_exported
+  }
+}
+
+// The best copy that an export has of a mail. A garbled one shows that the mail has files.
+type BestCopy = whole(mail.Parsed) | garbled | missing
+
+// Finds the first whole copy. One that's damaged has another fingerprint.
+fn search(export: Path, listed: Mail) -> BestCopy {
+  var best = BestCopy.missing
+  each_message(export, (message, is_unfinished) => {
+    if best is :whole(_) or not mail.was_sent(message) { return }
     parsed = mail.parse(message, is_unfinished)
-    if parsed.former_fingerprint == wanted.fingerprint { needs_copy = true }
-    if parsed.mail.fingerprint != wanted.fingerprint { return }
-    if not mail.has_lost_file(message, parsed.mail.attachments, wanted) { found = parsed }
+    if old_ledgers.is_garbled_copy(parsed, listed) {
+      best = :garbled
+    } else if parsed.mail.fingerprint == listed.fingerprint
+        and not old_ledgers.has_lost_file(message, parsed.mail.attachments, listed) {
+      best = :whole(parsed)
+    }
   })
 
-  if found is none and not needs_copy { return bare }
-  whole = found else fail Refusal.not_exported
-  if whole.mail.is_auto_reply { fail Refusal.auto_reply }
-  whole
+  best
 }
 
 // Records all the new mail in these mbox files, or none of it if anything fails.
@@ -247,11 +261,6 @@ fn read_exports(exports: [Path], ledger: Ledger, incoming: Path) -> Found {
   }
 
   found
-}
-
-fn is_imported(ledger: Ledger, parsed: mail.Parsed) -> Bool {
-  ledger.has_seen(parsed.mail)
-    or (parsed.former_fingerprint is some(fingerprint) and ledger.has_seen(Mail { fingerprint }))
 }
 
 // Keeps a mail's first copy, and the recipients of each. Only the one in the Sent folder has Bcc.

@@ -204,7 +204,9 @@ pub fn Ledger.new(take editors: List<Address>, dismissed: [Fingerprint] = []) ->
 
 pub fn Ledger.set_editors(edit self, take editors: List<Address>) { @editors = editors }
 
-pub fn Ledger.has_seen(self, mail: Mail) -> Bool { @seen.has(mail.fingerprint) }
+pub fn Ledger.has_seen(self, mail: Mail) -> Bool { @has_fingerprint(mail.fingerprint) }
+
+pub fn Ledger.has_fingerprint(self, fingerprint: Fingerprint) -> Bool { @seen.has(fingerprint) }
 
 pub fn Ledger.number_of(self, mail: Mail) -> MailNumber {
   require @has_seen(mail)

@@ -8,6 +8,7 @@ import extra/mbox
 import extra/mime
 import ./address { Address }
 import ./attachments
+import ./old_ledgers
 import ./subjects
 
 pub type Fingerprint = Text where it.size == 64 and it.bytes.all(c => c is '0'..='9' | 'a'..='f')
@@ -25,7 +26,7 @@ pub data Mail {
   subject: Text = "",
   arrived: Moment? = none,
   attachments: List<Text> = [],         // Their names, as the sender gave them.
-  possible_extras: List<Size>? = none,  // Positions in `attachments`. See `may_be_extra`.
+  possible_extras: List<Size>? = none,  // See `may_be_extra`, and old_ledgers for none.
   is_damaged: Bool = false,
   is_auto_reply: Bool = false,
   is_thread_unreadable: Bool = false,  // It has reply headers, but they give no ID.
@@ -78,8 +79,7 @@ pub fn Mail.heading(self) -> Heading {
   Heading { sender: @sender, subject: subjects.unlabeled(@subject) }
 }
 
-// `files` are the mail's attachments. Earlier releases didn't notice a garbled possible extra, so
-// they knew such a mail by `former_fingerprint`, which is that of a whole copy.
+// `files` are the mail's attachments. The module old_ledgers explains `former_fingerprint`.
 pub data Parsed {
   mail: Mail,
   files: List<attachments.File>,
@@ -99,14 +99,13 @@ pub fn parse(message: mbox.Message, is_unfinished: Bool = false) -> Parsed {
   // A badly wrapped header line is common, and loses no part of the mail.
   is_broken = problems.any(problem => problem != :stray_line) or is_cut_short(root, is_unfinished)
   is_damaged = is_broken or found is none
-  was_taken_as_whole = is_damaged and not is_broken and not attachments.has_garbled_candidate(root)
   files = found else []
 
   // Half a header could pass for a different mail with the same ID, so it gives none.
   is_header_cut = is_damaged and is_unfinished and not ends_with_blank_line(headers.raw)
 
   mail = Mail {
-    fingerprint: fingerprint(root, is_damaged),
+    fingerprint: message_fingerprint(root, is_damaged),
     id: if is_header_cut { none } else { message_ids(headers, "message-id").first() },
     ancestor_ids: ancestor_ids(headers),
     sender: sender(headers),
@@ -121,12 +120,7 @@ pub fn parse(message: mbox.Message, is_unfinished: Bool = false) -> Parsed {
     parent_count: max(message_ids(headers, "in-reply-to").size, 1),
   }
 
-  former_fingerprint: Fingerprint? = if was_taken_as_whole {
-    fingerprint(root, false)
-  } else {
-    none
-  }
-
+  former_fingerprint = old_ledgers.former_fingerprint(root, is_damaged, is_broken)
   Parsed { mail, files, former_fingerprint }
 }
 
@@ -148,24 +142,6 @@ fn is_cut_short(root: mime.Part, is_unfinished: Bool) -> Bool {
   is_unfinished and not ends_with_blank_line(root.headers.raw)
 }
 
-// Returns true if this copy of a mail has lost a file that the ledger lists. An export can leave
-// out a file's contents, or all of a possible extra, and keep the fingerprint. Any other that's
-// missing is a logo or the like, which an earlier release took for an attachment.
-pub fn has_lost_file(message: mbox.Message, found: [Text], listed: Mail) -> Bool {
-  (root, _) = mime.parse(message.bytes, mime.Limits {})
-  empty = attachments.candidates(root)
-    .filter(part => (part.decoded_body_strict() catch _ { [] }).is_empty())
-    .map(part => attachments.name_of(part))
-  for position, name in listed.attachments {
-    if (listed.may_be_extra(position) or empty.has(name))
-        and found.count(each => each == name) < listed.attachments.count(each => each == name) {
-      return true
-    }
-  }
-
-  false
-}
-
 pub fn ends_with_blank_line(bytes: [u8]) -> Bool {
   bytes.ends_with("\n\n") or bytes.ends_with("\n\r\n")
 }
@@ -181,14 +157,14 @@ pub fn was_sent(message: mbox.Message) -> Bool {
 }
 
 // Leaves out all that a mail program may change between exports, such as flags and line endings.
-// The Message-ID alone wouldn't do: a mail may lack one, or have the same one as another.
-fn fingerprint(root: mime.Part, is_damaged: Bool) -> Fingerprint {
+// The Message-ID alone wouldn't do: a mail may lack one, or have the same one as another. Saved
+// ledgers know their mail by this, so what it gives for a message must never change.
+pub fn message_fingerprint(root: mime.Part, is_damaged: Bool) -> Fingerprint {
   headers = root.headers
   id = message_ids(headers, "message-id").first()
   var hash = sha256.Sha256.new()
   hash.add(json.encode((id, sender(headers), headers.get_text("subject"), date_written(headers))))
-  names = attachments.candidates(root).map(part => attachments.name_of(part))
-  hash.add(json.encode((names, is_damaged)))
+  hash.add(json.encode((old_ledgers.frozen_names(root), is_damaged)))
   if id is none {
     hash.add(json.encode((ancestor_ids(headers), recipients(headers))))
     for word in root.body.words() { hash.add(word) }
