@@ -8,6 +8,7 @@ import ./by_hand { Request, Role }
 import ./folder
 import ./ledger { MailNumber }
 import ./manuscripts { Number }
+import ./trouble { Trouble }
 import ./views
 
 // Tracks a journal's manuscripts from its exported inbox.
@@ -94,7 +95,7 @@ fn place_by_hand(ledger_folder: Path, placing: Placing) -> Text {
     request,
     placing.mbox?.path(),
   ) catch by_hand.Refusal(refusal) {
-    fail folder.Trouble { message: "mail {request.mail} can't be placed: {refusal.message()}" }
+    fail Trouble { message: "mail {request.mail} can't be placed: {refusal.message()}" }
   }
 
   views.placed(ledger)
@@ -104,7 +105,7 @@ fn history(ledger_folder: Path, name: Str) -> Text {
   number = parse_manuscript(name)
   ledger = folder.load(ledger_folder)
   if not ledger.manuscripts.has(number) {
-    fail folder.Trouble { message: "there's no manuscript {manuscripts.label(number)}" }
+    fail Trouble { message: "there's no manuscript {manuscripts.label(number)}" }
   }
 
   views.history(ledger, number, ledger_folder.display())
@@ -118,7 +119,7 @@ fn main() -> u8 {
   output = run(ledger_folder, options.command) catch e {
     return match e {
       cli.Error(mistake) => cli.report(mistake)
-      folder.Trouble(trouble) => report(trouble.message)
+      Trouble(trouble) => report(trouble.message)
       io.Error(failure) => report("{failure}")
       mbox.TooLargeError(failure) => report("{failure}")
     }

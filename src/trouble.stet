@@ -1,0 +1,2 @@
+// A failure in words for the user.
+pub data Trouble { message: Text }
