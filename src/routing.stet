@@ -167,15 +167,11 @@ pub fn route(ledger: Ledger, mail: Mail) -> Placement {
 
   if mail.is_auto_reply { return :note(number) }
   party = party_of(ledger, number, sender)
-  if party == :editor
-      and tags.any(tag => tag.is_decision() and may_echo(ledger, mail, number, tag)) {
-    return :nowhere(number, :unclear_tag)
-  }
 
+  // This comes before the count of tags, so that an editor who answers a planted [accept] with
+  // "[decline] [accept]" is told that a tag may be quoted, and not just that there are several.
+  if stop_if_unmeant(ledger, mail, number, party, tags) is some(stopped) { return stopped }
   if tags.size > 1 { return :nowhere(number, :several_tags) }
-  if party == :author and tags == [:withdraw] and may_echo(ledger, mail, number, :withdraw) {
-    return :nowhere(number, :unclear_tag)
-  }
 
   // An editor's mistyped decision mustn't pass for correspondence.
   if party == :editor
@@ -185,11 +181,6 @@ pub fn route(ledger: Ledger, mail: Mail) -> Placement {
   }
 
   match intents.intent_of(party, tags.first(), intents.attached(mail)) {
-    :step(step) if step.is_decision() and not is_meant_for(ledger, mail, number) =>
-      :nowhere(number, :not_to_author)
-    :step(step)
-      if (step.is_decision() or step == :withdrawal) and names_another(ledger, mail, number) =>
-        :nowhere(none, :several_manuscripts)
     :step(step) => :step(number, step)
     :note => :note(number)
     :unclear(problem) => :nowhere(number, problem)
@@ -421,26 +412,68 @@ fn points_to_own_open(ledger: Ledger, mail: Mail) -> Bool {
   })
 }
 
-// Some mail programs answer with the subject unchanged, so a tag at the front may be someone
-// else's. A decision's tag may come from any editor, and a withdrawal's only from its own sender.
-fn may_echo(ledger: Ledger, mail: Mail, number: Number, tag: Tag) -> Bool {
+// The author comes first, so that one who becomes an editor can't decide on their own manuscript.
+fn party_of(ledger: Ledger, number: Number, sender: Address) -> Party {
+  if sender == ledger.manuscripts.at(number).author { return :author }
+  if ledger.editors.has(sender) { return :editor }
+  was_invited = ledger.history(number).any(position => {
+    entry = ledger.entries[position]
+    entry.outcome is :applied(_, :invitation) and entry.invited.has(sender)
+  })
+
+  if was_invited { :reviewer } else { :outsider }
+}
+
+// A decision or a withdrawal can't be undone, so one that may be unmeant is left unplaced. These
+// are all the checks for that, and the first that fails gives the reason.
+fn stop_if_unmeant(
+  ledger: Ledger,
+  mail: Mail,
+  number: Number,
+  party: Party,
+  tags: [Tag],
+) -> Placement? {
+  is_decision = party == :editor and tags is [only] and only.is_decision()
+  is_withdrawal = party == :author and tags == [:withdraw]
+
+  // Some mail programs answer with the subject unchanged, so a tag at the front may be someone
+  // else's.
+  if party == :editor
+      and tags.any(tag => tag.is_decision() and may_echo_decision(ledger, mail, number, tag)) {
+    return :nowhere(number, :unclear_tag)
+  }
+
+  if is_withdrawal and may_echo_withdrawal(ledger, mail) { return :nowhere(number, :unclear_tag) }
+  if is_decision and not is_meant_for(ledger, mail, number) {
+    return :nowhere(number, :not_to_author)
+  }
+
+  if (is_decision or is_withdrawal) and names_another(ledger, mail, number) {
+    return :nowhere(none, :several_manuscripts)
+  }
+
+  none
+}
+
+// An editor may repeat any editor's decision, but nobody else's tag.
+fn may_echo_decision(ledger: Ledger, mail: Mail, number: Number, tag: Tag) -> Bool {
   require ledger.manuscripts.has(number)
-  claim result
-    == if tag == :withdraw {
-      is_prompted(ledger, mail)
-    } else {
-      is_planted(ledger, mail, number, tag)
-    }
+  claim result == is_planted(ledger, mail, number, tag)
 
   all_parents(ledger, mail).any(position => {
-    earlier = ledger.entries[position].mail
-    is_trusted = if tag == :withdraw {
-      earlier.sender == mail.sender
-    } else {
-      earlier.sender is some(sender) and party_of(ledger, number, sender) == :editor
-    }
+    parent = ledger.entries[position].mail
+    is_from_editor = parent.sender is some(sender) and party_of(ledger, number, sender) == :editor
+    not is_from_editor and subjects.front_tags(parent.subject).has(tag)
+  })
+}
 
-    not is_trusted and subjects.front_tags(earlier.subject).has(tag)
+// An author may repeat only their own [withdraw].
+fn may_echo_withdrawal(ledger: Ledger, mail: Mail) -> Bool {
+  claim result == is_prompted(ledger, mail)
+
+  all_parents(ledger, mail).any(position => {
+    parent = ledger.entries[position].mail
+    parent.sender != mail.sender and subjects.front_tags(parent.subject).has(:withdraw)
   })
 }
 
@@ -475,19 +508,7 @@ fn is_meant_for(ledger: Ledger, decision: Mail, number: Number) -> Bool {
     or (decision.is_fresh() and numbers_in(front(decision.subject)).has(number))
 }
 
-// A number that looks quoted may have been typed, and a decision or a withdrawal can't be undone.
+// Even a number that looks quoted may have been typed.
 fn names_another(ledger: Ledger, mail: Mail, number: Number) -> Bool {
   numbers_in(mail.subject).any(other => other != number and ledger.manuscripts.has(other))
-}
-
-// The author comes first, so that one who becomes an editor can't decide on their own manuscript.
-fn party_of(ledger: Ledger, number: Number, sender: Address) -> Party {
-  if sender == ledger.manuscripts.at(number).author { return :author }
-  if ledger.editors.has(sender) { return :editor }
-  was_invited = ledger.history(number).any(position => {
-    entry = ledger.entries[position]
-    entry.outcome is :applied(_, :invitation) and entry.invited.has(sender)
-  })
-
-  if was_invited { :reviewer } else { :outsider }
 }
