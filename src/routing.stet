@@ -7,6 +7,9 @@ import ./ledger_spec {
 }
 import ./mail { Mail }
 import ./manuscripts { Number }
+import ./routing_spec {
+  asks_to_decide, has_parent, is_planted, is_prompted, points_only_to, points_to,
+}
 import ./steps { Step }
 import ./subjects { Tag, front, numbers_in }
 
@@ -27,124 +30,28 @@ pub fn Placement.manuscript(self) -> Number? {
 
 type Lead = found(Number) | lost(Problem)
 
+// The rules that it's proved to keep are written out in routing_spec.stet, in this order.
 pub fn route(ledger: Ledger, mail: Mail) -> Placement {
-  claim if result is :step(number, step) {
-    ledger.manuscripts.has(number)
-      and mail.sender is some(sender)
-      and (step is :revision | :withdrawal) == (sender == ledger.manuscripts.all[number - 1].author)
-      and (step is :revision | :withdrawal | :report or ledger.editors.has(sender))
-  }
+  // Whether the mail starts a manuscript.
+  claim routing_spec.starts_one_if_submitted(ledger, mail, result)
+  claim routing_spec.starts_none_twice(ledger, mail, result)
 
-  // A mail goes to a manuscript only if it points to that one and to no other.
-  claim if result.manuscript() is some(number) { points_only_to(ledger, mail, number) }
-  claim if thread_in(ledger.entries, mail) is some(thread) and result.manuscript() is some(number) {
-    number == thread
-  }
+  // Which manuscript it joins.
+  claim routing_spec.joins_only_where_it_points(ledger, mail, result)
+  claim routing_spec.reaches_the_one_it_points_to(ledger, mail, result)
 
-  // A readable mail that points to just one manuscript does go there. The exceptions are a
-  // [submission] that points to someone else's or to a closed one, and an editor's decision or the
-  // author's withdrawal whose subject names another.
-  claim every number: Number {
-    if is_readable(ledger.entries, mail)
-        and ledger.manuscripts.has(number)
-        and points_only_to(ledger, mail, number) {
-      manuscript = ledger.manuscripts.all[number - 1]
-      tags = tags_of(ledger, mail)
-      is_author = mail.sender == manuscript.author
-      is_own_open = is_author and manuscript.state is not :accepted | :declined | :withdrawn
-      is_ruling = if is_author { tags == [:withdraw] } else { asks_to_decide(ledger, mail) }
-      result.manuscript() == number
-        or (tags == [:submission] and not is_own_open)
-        or (is_ruling
-          and not names_only(ledger, mail, number)
-          and result == :nowhere(none, :several_manuscripts))
-    }
-  }
+  // Which step it asks for.
+  claim routing_spec.step_fits_sender(ledger, mail, result)
+  claim routing_spec.step_fits_tags(ledger, mail, result)
+  claim routing_spec.withdrawal_fits_tags(ledger, mail, result)
 
-  // A decision or a withdrawal names no other manuscript, even in a subject that it quotes.
-  claim if result is :step(number, :revise | :accept | :decline | :withdrawal) {
-    names_only(ledger, mail, number)
-  }
-
-  // A mail asks for a decision exactly if an editor who isn't the author gave it just that tag,
-  // which nobody planted, and sent it to the author or named the manuscript at the front of a fresh
-  // mail. The author's document or tagged attachment is a revision, and anyone else's tagged report
-  // is a report.
-  claim if result.manuscript() is some(number) and mail.sender is some(sender) {
-    tags = tags_of(ledger, mail)
-    is_author = sender == ledger.manuscripts.all[number - 1].author
-    is_editor = not is_author and ledger.editors.has(sender)
-    is_meant = mail.recipients.has(ledger.manuscripts.all[number - 1].author)
-      or (mail.is_fresh() and numbers_in(front(mail.subject)).has(number))
-    may_decide =
-      is_editor and is_meant and tags is [tag] and not is_planted(ledger, mail, number, tag)
-    (result is :step(_, :accept)) == (may_decide and tags == [:accept])
-      and (result is :step(_, :decline)) == (may_decide and tags == [:decline])
-      and (result is :step(_, :revise)) == (may_decide and tags == [:revise])
-      and (result is :step(_, :invitation)) == (is_editor and tags == [:review])
-      and (result is :step(_, :revision))
-        == (is_author
-          and not mail.attachments.is_empty()
-          and not mail.is_auto_reply
-          and (tags is [:revision] | [:submission] or (tags.is_empty() and has_document(mail))))
-      and if not is_author and not is_editor and tags == [:report] { result is :step(_, :report) }
-  }
-
-  // A mail asks to withdraw exactly if the author gave it just that tag, and nobody prompted it.
-  // Anyone else is told that the tag isn't theirs.
-  claim if result.manuscript() is some(number) {
-    is_author = mail.sender == ledger.manuscripts.all[number - 1].author
-    is_asking = tags_of(ledger, mail) == [:withdraw]
-    (result is :step(_, :withdrawal)) == (is_asking and is_author and not is_prompted(ledger, mail))
-      and if is_asking and not is_author { result is :nowhere(_, :wrong_tag) }
-  }
-
-  // An untagged mail is only a revision or a report if it has more than a mail program's wrapping
-  // and files that may be logos or the like.
-  claim if result is :step(_, _) and tags_of(ledger, mail).is_empty() { has_document(mail) }
-
-  // Nobody can plant a decision in a mail that an editor will answer.
-  claim if result is :step(number, step) and step.is_decision() {
-    every tag in tags_of(ledger, mail) { not is_planted(ledger, mail, number, tag) }
-  }
-
-  // Nor can anyone plant a withdrawal in a mail that the author will answer.
-  claim if result is :step(_, :withdrawal) { not is_prompted(ledger, mail) }
-
-  // Only a tagged mail with an attachment starts a manuscript, and a fresh one from an author does.
-  claim if result is :submission(_) { is_submission(ledger, mail) }
-  claim if is_submission(ledger, mail)
-      and every number: Number { not points_to(ledger, mail, number) } {
-    result is :submission(_)
-  }
-
-  // An open manuscript is never entered a second time by its author's mail that points to it.
-  claim every number: Number {
-    if result is :submission(_)
-        and ledger.manuscripts.has(number)
-        and points_to(ledger, mail, number) {
-      manuscript = ledger.manuscripts.all[number - 1]
-      mail.sender != manuscript.author or manuscript.state is :accepted | :declined | :withdrawn
-    }
-  }
-
-  // What these reasons say of an unplaced mail's own headers, tags and files is true.
-  claim if result is :nowhere(_, problem) {
-    tags = tags_of(ledger, mail)
-    match problem {
-      :damaged => mail.is_damaged
-      :reused_id => mail.id is some(id) and position_of_id(ledger.entries, id) is not none
-      :no_sender => mail.sender is none
-      :several_tags => tags.size > 1
-      :no_attachment => mail.attachments.is_empty()
-      :unclear_attachment => not mail.attachments.is_empty() and not has_document(mail)
-      :no_manuscript => not tags.has(:submission)
-      else => true
-    }
-  }
-
-  // A damaged mail or an automatic reply moves nothing.
+  // What must never take a step.
+  claim routing_spec.ruling_names_no_other(ledger, mail, result)
+  claim routing_spec.untagged_step_has_document(ledger, mail, result)
   claim if mail.is_damaged or mail.is_auto_reply { result is :note(_) | :nowhere(_, _) }
+
+  // Why it's unplaced.
+  claim routing_spec.reason_is_true(ledger, mail, result)
 
   if mail.is_damaged { return :nowhere(none, :damaged) }
   if mail.id is some(id) and ledger.entry_with_id(id) is not none {
@@ -187,89 +94,6 @@ pub fn route(ledger: Ledger, mail: Mail) -> Placement {
   }
 }
 
-spec fn is_readable(entries: [Entry], mail: Mail) -> Bool {
-  not mail.is_damaged
-    and mail.sender is not none
-    and if mail.id is some(id) { position_of_id(entries, id) is none }
-}
-
-spec fn is_submission(ledger: Ledger, mail: Mail) -> Bool {
-  is_readable(ledger.entries, mail)
-    and tags_of(ledger, mail) == [:submission]
-    and not mail.attachments.is_empty()
-    and mail.sender is some(sender)
-    and not ledger.editors.has(sender)
-}
-
-// True if the mail may directly answer one that has this tag at its front, and is from the author
-// or anyone else who isn't an editor. That one may be damaged, or have a borrowed Message-ID.
-spec fn is_planted(ledger: Ledger, mail: Mail, number: Number, tag: Tag) -> Bool {
-  any earlier in ledger.entries {
-    is_from_editor = earlier.mail.sender is some(sender)
-      and ledger.editors.has(sender)
-      and sender != ledger.manuscripts.all.get(number - 1)?.author
-    has_parent(mail, earlier.mail)
-      and not is_from_editor
-      and subjects.front_tags(earlier.mail.subject).has(tag)
-  }
-}
-
-// True if the mail may directly answer someone else's that has [withdraw] at its front.
-spec fn is_prompted(ledger: Ledger, mail: Mail) -> Bool {
-  any earlier in ledger.entries {
-    has_parent(mail, earlier.mail)
-      and earlier.mail.sender != mail.sender
-      and subjects.front_tags(earlier.mail.subject).has(:withdraw)
-  }
-}
-
-spec fn has_parent(reply: Mail, earlier: Mail) -> Bool {
-  earlier.id is some(id) and reply.has_parent_id(id)
-}
-
-spec fn names_only(ledger: Ledger, mail: Mail, number: Number) -> Bool {
-  every other in numbers_in(mail.subject) { other == number or not ledger.manuscripts.has(other) }
-}
-
-spec fn points_only_to(ledger: Ledger, mail: Mail, number: Number) -> Bool {
-  every each: Number { points_to(ledger, mail, each) == (each == number) }
-}
-
-// A mail points to its thread's manuscript, or failing that to those in its file names. It also
-// points to any that its subject names and doesn't only quote. With no thread and no answered mail
-// to go by, every number counts, except that an editor's decision needs it at the front.
-spec fn points_to(ledger: Ledger, mail: Mail, number: Number) -> Bool {
-  opaque
-
-  entries = ledger.entries
-  is_named = numbers_in(mail.subject).has(number)
-  is_quoted = nearest_in(entries, mail) is some(at)
-    and entries.get(at) is some(earlier)
-    and numbers_in(earlier.mail.subject).has(number)
-  if thread_in(entries, mail) is some(thread) {
-    return number == thread or (is_named and not is_quoted)
-  }
-
-  answers_unknown = mail.ancestor_ids.first() is some(id) and not is_known(entries, id)
-  is_in_subject = if not answers_unknown {
-    is_named and not is_quoted
-  } else if asks_to_decide(ledger, mail) {
-    numbers_in(front(mail.subject)).has(number) and not is_quoted
-  } else {
-    is_named
-  }
-
-  is_in_subject or any name in mail.attachments { numbers_in(name).has(number) }
-}
-
-spec fn asks_to_decide(ledger: Ledger, mail: Mail) -> Bool {
-  opaque
-
-  mail.sender is some(sender)
-    and ledger.editors.has(sender)
-    and any tag in tags_of(ledger, mail) { tag is :revise | :accept | :decline }
-}
-
 fn is_editors_decision(ledger: Ledger, mail: Mail) -> Bool {
   claim result == asks_to_decide(ledger, mail)
 
@@ -278,7 +102,7 @@ fn is_editors_decision(ledger: Ledger, mail: Mail) -> Bool {
     and tags_of(ledger, mail).any(tag => tag.is_decision())
 }
 
-fn tags_of(ledger: Ledger, mail: Mail) -> List<Tag> {
+pub fn tags_of(ledger: Ledger, mail: Mail) -> List<Tag> {
   if mail.is_auto_reply { return [] }
   parent_subjects = unshared_parent_subjects(ledger, mail)
   if parent_subjects.size < mail.parent_ids().size {
@@ -386,6 +210,18 @@ fn numbers_pointed_to(ledger: Ledger, mail: Mail) -> Set<Number> {
     numbers.add(number)
   } else {
     spec in_subject = numbers
+
+    // Without these two, the claim needs a long search.
+    prove every number in in_subject { points_to(ledger, mail, number) } by {
+      unfold points_to(ledger, mail, number)
+    }
+
+    prove every number: Number {
+      if any name in mail.attachments { numbers_in(name).has(number) } {
+        points_to(ledger, mail, number)
+      }
+    }
+
     for at, name in mail.attachments {
       invariant every number: Number {
         numbers.has(number)

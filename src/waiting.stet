@@ -28,11 +28,9 @@ pub fn waits(ledger: Ledger) -> List<Wait> {
     }
   }
 
-  // Nobody is asked for something that they don't owe.
+  // Nobody is asked for something that they don't owe, so nobody is kept working on a manuscript
+  // that was withdrawn.
   claim every wait in result { is_due(ledger, wait) }
-
-  // Nobody is kept working on a manuscript that was withdrawn.
-  claim every wait in result { ledger.manuscripts.all[wait.number - 1].state != :withdrawn }
 
   var waits = List<Wait>()
   for at in 0..ledger.manuscripts.all.size { waits.append(waits_of(ledger, at + 1)) }
