@@ -11,13 +11,13 @@ test "an export that's newest first is turned around" {
 }
 
 test "a tie, or a mail with no time, keeps its place" {
-  undated = message("a", "ann", "").replace("ann@example.org Mon Jan 04 09:00:00 2027", "-")
+  undated = message("a", "ann", "", day: none)
   messages = [message("c", "ann", "", day: 9), message("b", "ann", "", day: 9), undated]
   expect ids_in_order(messages + [message("z", "ann", "", day: 1)]) == "z c b a"
 }
 
 test "a reply follows the mail that it answers, whatever their times" {
-  messages = [message("c", "ann", "", re: "b", day: 1), message("b", "ed", "", re: "a", day: 2)]
+  messages = [message("c", "ann", "", re: ["b"], day: 1), message("b", "ed", "", re: ["a"], day: 2)]
   expect ids_in_order(messages + [message("a", "ann", "", day: 3)]) == "a b c"
 }
 
@@ -26,7 +26,7 @@ type Small = Int where 1 <= it <= 5
 test "no mail is lost or doubled, even if IDs repeat or replies loop" (
   drawn: List<(Small, Small, Small)>,
 ) {
-  given = mails(drawn.map(((id, re, day)) => message("{id}", "ann", "", re: "{re}", day: day)))
+  given = mails(drawn.map(((id, re, day)) => message("{id}", "ann", "", re: ["{re}"], day: day)))
   ordered = in_order_for_ed(given)
   expect ordered.size == given.size
   for one in given {
@@ -40,9 +40,8 @@ test "a reply follows what it answers, and mail outside threads goes by its time
 ) {
   var messages = List<Text>()
   for n, (answered, day) in drawn {
-    messages.push(
-      message("{n}", "ann", "", re: if answered < n { "{answered}" } else { "" }, day: day)
-    )
+    re: List<Text> = if answered < n { ["{answered}"] } else { [] }
+    messages.push(message("{n}", "ann", "", re: re, day: day))
   }
 
   given = mails(messages.reversed())
@@ -59,11 +58,9 @@ test "a reply follows what it answers, and mail outside threads goes by its time
 }
 
 test "a reply from a slow clock doesn't drag the editor's decision ahead of the review" {
-  story = whole_story()
-  revision =
-    story[4].replace(" Mon Jan 05 09:00:00 2027\n", each("\nDate: 5 Jan 2026 09:00 +0000\n", "\n"))
-
-  expect ids_in_order([revision] + story[..4].reversed()) == "s1 i1 r1 d1 v2"
+  date: List<Text> = each(["Date: 5 Jan 2026 09:00 +0000"], [])
+  revision = message("v2", "ann", "Re: [revise] Tides", re: ["d1"], headers: date, day: none)
+  expect ids_in_order([revision] + whole_story()[..4].reversed()) == "s1 i1 r1 d1 v2"
 }
 
 type Day = Int where 1 <= it <= 28
@@ -76,12 +73,11 @@ test "whatever other people's clocks say, the editor's mail stays in order" (
 ) {
   var messages = List<Text>()
   for n, (back, writer) in drawn.first_items(28) {
-    re = if n == 0 { "" } else { "{n - 1 - back % n}" }
+    re: List<Text> = if n == 0 { [] } else { ["{n - 1 - back % n}"] }
     messages.push(match writer {
       :editor => message("{n}", "ed", "", re: re, day: n + 1)
       :other(day) => message("{n}", "ann", "", re: re, day: day)
-      :other_with_no_time =>
-        message("{n}", "ann", "", re: re).replace(" Mon Jan 04 09:00:00 2027", "")
+      :other_with_no_time => message("{n}", "ann", "", re: re, day: none)
     })
   }
 
@@ -99,7 +95,7 @@ test "a reply follows every mail that its In-Reply-To names" (drawn: List<(List<
   var messages = List<Text>()
   for n, (steps_back, day) in drawn {
     ids = steps_back.filter(back => back <= n).map(back => "{n - back}")
-    messages.push(message("{n}", "ann", "", re: ids.join("> <"), day: day))
+    messages.push(message("{n}", "ann", "", re: ids, day: day))
   }
 
   ordered = in_order_for_ed(mails(messages.reversed()))

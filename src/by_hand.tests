@@ -1,20 +1,17 @@
 import ./ledger { Outcome }
-import ./samples { address, ledger_of, mails, message, place, whole_story }
+import ./samples {
+  Form, accepted, address, in_review, ledger_of, mails, message, place, received, to_revise,
+  whole_story,
+}
 import ./waiting
-
-// How many mails of Ann's story lead to each state.
-const received = 1
-const in_review = 3
-const to_revise = 4
-const accepted = 6
 
 // Returns a ledger with the first `count` mails of the story, and then this one.
 fn ledger_with(count: Size, last: Text) -> Ledger {
   ledger_of(whole_story().first_items(count) + [last])
 }
 
-fn stray(from: Str) -> Text {
-  message("x", from, "Hello", files: ["winmail.dat"], to: ["sam", "ed"])
+fn stray(from: Str, form: Form = :whole) -> Text {
+  message("x", from, "Hello", files: ["winmail.dat"], to: ["sam", "ed"], form: form)
 }
 
 // Returns what comes of placing `last`, after the first `count` mails of the story.
@@ -95,17 +92,17 @@ test "a step by hand obeys the table, from the manuscript's present state" {
   expect outcome_of(to_revise, stray("rob"), :report) fails :out_of_order(:report, :revise)
   expect outcome_of(accepted, stray("ed"), :invitation) fails :out_of_order(:invitation, :accepted)
 
-  var ledger = ledger_with(in_review, message("x", "ann", "Early", re: "s1", files: ["a.pdf"]))
+  var ledger = ledger_with(in_review, message("x", "ann", "Early", re: ["s1"], files: ["a.pdf"]))
   ledger.record_all(mails([whole_story()[3]]))
   place(edit ledger, 4, :revision)
   expect ledger.manuscripts.at(1).state == :in_review and ledger.unplaced() == []
 }
 
 test "mail that's damaged, automatic, from nobody or without its attachment is refused" {
-  away = stray("bo").replace("From:", "Auto-Submitted: auto-replied\nFrom:")
-  nobody = stray("bo").replace("From:", "Sender:")
+  away = stray("bo", :automatic)
+  nobody = stray("bo", :no_sender)
   role = each(Role.submission, Role.correspondence)
-  expect outcome_of(received, stray("bo").replace("--b--", ""), role) fails :damaged
+  expect outcome_of(received, stray("bo", :cut_short), role) fails :damaged
   expect outcome_of(received, away, role, "cy") fails :auto_reply
   expect outcome_of(received, nobody, role) fails :no_sender
   expect outcome_of(received, nobody, :submission, "bo") == :submitted(2)
@@ -152,45 +149,47 @@ test "an invitation makes reviewers of its recipients, but for the editors" {
 }
 
 // Imports the editor's invitation in this thread, oldest ID first, and returns what comes of it.
-fn invite_in(edit ledger: Ledger, thread: Str) -> Outcome {
-  reply = message("reply", "ed", "[review] Re: Hello")
-  ledger.record_all(mails([reply.replace("Subject", "References: {thread}\nSubject")]))
+fn invite_in(edit ledger: Ledger, thread: [Str]) -> Outcome {
+  ledger.record_all(mails([message("reply", "ed", "[review] Re: Hello", references: thread)]))
   ledger.entries[ledger.entries.size - 1].outcome
 }
 
 test "later mail follows its thread to the new manuscript, wherever the mail was before" {
-  paper = message("x", each("ann", "bo"), "Hello", re: each("", "s1"), files: ["a.pdf"])
+  re: List<Str> = each([], ["s1"])
+  paper = message("x", each("ann", "bo"), "Hello", re: re, files: ["a.pdf"])
   var ledger = ledger_with(received, paper)
   place(edit ledger, 2, :submission)
-  expect invite_in(edit ledger, "<s1> <x>") == :applied(2, :invitation)
+  expect invite_in(edit ledger, ["s1", "x"]) == :applied(2, :invitation)
 }
 
 test "a reply that led nowhere stays unplaced, but later mail follows the thread past it" {
-  var ledger = ledger_of([whole_story()[0], stray("bo"), message("y", "ed", "Thanks", re: "x")])
+  var ledger = ledger_of([whole_story()[0], stray("bo"), message("y", "ed", "Thanks", re: ["x"])])
   place(edit ledger, 2, :submission)
   expect ledger.unplaced() == [ledger.entries[2]]
-  expect invite_in(edit ledger, "<x> <y>") == :applied(2, :invitation)
+  expect invite_in(edit ledger, ["x", "y"]) == :applied(2, :invitation)
 }
 
 test "a thread still ends at a reply that has a manuscript, or led nowhere after the placing" {
-  var ledger = ledger_of([whole_story()[0], stray("bo"), message("y", "ed", "MS-0001", re: "x")])
+  var ledger = ledger_of([whole_story()[0], stray("bo"), message("y", "ed", "MS-0001", re: ["x"])])
   place(edit ledger, 2, :submission)
-  ledger.record_all(mails([message("z", "cy", "[submission] Cod", re: "x")]))
-  (thread, expected): (Text, Outcome) =
-    each(("<x> <y>", :applied(1, :invitation)), ("<x> <z>", :unplaced(none, :no_manuscript)))
-  expect invite_in(edit ledger, thread) == expected
+  ledger.record_all(mails([message("z", "cy", "[submission] Cod", re: ["x"])]))
+  (nearest, expected): (Text, Outcome) =
+    each(("y", :applied(1, :invitation)), ("z", :unplaced(none, :no_manuscript)))
+  expect invite_in(edit ledger, ["x", nearest]) == expected
 }
 
 test "a copy that's placed by hand carries the thread, unless the first took a step" {
   // Either way it's MS-0002, which the tagged mail starts itself, and the untagged one's copy does.
-  first = message("x", "bo", each("Kelp", "[submission] Kelp"), files: ["a.pdf"])
-  var ledger = ledger_of([whole_story()[0], first, first.replace("Subject: ", "Subject: [EXT] ")])
+  subject = each("Kelp", "[submission] Kelp")
+  first = message("x", "bo", subject, files: ["a.pdf"])
+  labeled = message("x", "bo", "[EXT] {subject}", files: ["a.pdf"])
+  var ledger = ledger_of([whole_story()[0], first, labeled])
   place(edit ledger, 3, :submission)
-  expect invite_in(edit ledger, "<x>") == :applied(2, :invitation)
+  expect invite_in(edit ledger, ["x"]) == :applied(2, :invitation)
 }
 
 test "placing a mail that borrowed a Message-ID doesn't give it the other's replies" {
   var ledger = ledger_with(received, message("s1", "bo", "Hello", files: ["a.pdf"]))
   place(edit ledger, 2, :submission)
-  expect invite_in(edit ledger, "<s1>") == :unplaced(none, :no_manuscript)
+  expect invite_in(edit ledger, ["s1"]) == :unplaced(none, :no_manuscript)
 }

@@ -1,4 +1,7 @@
-import ./samples { address, ledger_of, mails, message, whole_story }
+import ./samples {
+  Form, accepted, address, empty_file, in_review, ledger_of, mails, message, read_receipt, received,
+  to_revise, whole_story,
+}
 import ./subjects
 
 // Returns what comes of the last of `later`, which follow the first `count` mails of Ann's story.
@@ -8,14 +11,8 @@ fn outcome_after(count: Size, later: [Text]) -> Outcome {
   ledger.entries[ledger.entries.size - 1].outcome
 }
 
-// How many mails of the story lead to each state.
-const received = 1
-const in_review = 3
-const to_revise = 4
-const accepted = 6
-
-fn from_bo() -> Text {
-  message("s2", "bo", "[submission] Kelp", files: ["kelp.pdf"])
+fn from_bo(form: Form = :whole) -> Text {
+  message("s2", "bo", "[submission] Kelp", files: ["kelp.pdf"], form: form)
 }
 
 test "a manuscript goes from received to accepted" {
@@ -32,18 +29,18 @@ test "a manuscript goes from received to accepted" {
 }
 
 test "a step out of order is rejected" {
-  expect outcome_after(received, [message("x", "ed", "[accept]", re: "s1", to: ["ann"])])
+  expect outcome_after(received, [message("x", "ed", "[accept]", re: ["s1"], to: ["ann"])])
     == :rejected(1, :accept, :received)
-  expect outcome_after(in_review, [message("x", "ann", "Oops", re: "s1", files: ["a.pdf"])])
+  expect outcome_after(in_review, [message("x", "ann", "Oops", re: ["s1"], files: ["a.pdf"])])
     == :rejected(1, :revision, :in_review)
-  expect outcome_after(to_revise, [message("x", "rob", "[report]", re: "i1")])
+  expect outcome_after(to_revise, [message("x", "rob", "[report]", re: ["i1"])])
     == :rejected(1, :report, :revise)
-  expect outcome_after(accepted, [message("x", "ed", "[decline]", re: "d2", to: ["ann"])])
+  expect outcome_after(accepted, [message("x", "ed", "[decline]", re: ["d2"], to: ["ann"])])
     == :rejected(1, :decline, :accepted)
 }
 
 test "a rejected mail isn't applied when it's seen again" {
-  early = message("x", "ed", "[accept]", re: "s1", to: ["ann"])
+  early = message("x", "ed", "[accept]", re: ["s1"], to: ["ann"])
   story = whole_story()
   ledger = ledger_of([story[0], early, story[1], early])
   expect ledger.entries.size == 3 and ledger.manuscripts.at(1).state == :in_review
@@ -56,20 +53,20 @@ test "a fresh mail is chained by the number in its file name" {
 }
 
 test "the thread comes before the file name" {
-  reply = message("x", "ann", "Re: [revise] Tides", re: "d1", files: ["MS-0002.pdf"])
+  reply = message("x", "ann", "Re: [revise] Tides", re: ["d1"], files: ["MS-0002.pdf"])
   expect outcome_after(to_revise, [from_bo(), reply]) == :applied(1, :revision)
 }
 
 test "a revision goes to the right one of its author's open manuscripts" {
   second = [
     message("s2", "ann", "[submission] Kelp", files: ["kelp.pdf"]),
-    message("i2", "ed", "[review]", re: "s2"),
-    message("d2", "ed", "[revise]", re: "s2", to: ["ann"]),
+    message("i2", "ed", "[review]", re: ["s2"]),
+    message("d2", "ed", "[revise]", re: ["s2"], to: ["ann"]),
   ]
 
   cases: List<(Text, Outcome)> = [
-    (message("x", "ann", "Here", re: "d1", files: ["MS-0002.pdf"]), :applied(1, :revision)),
-    (message("x", "ann", "Here", re: "d2", files: ["MS-0001.pdf"]), :applied(2, :revision)),
+    (message("x", "ann", "Here", re: ["d1"], files: ["MS-0002.pdf"]), :applied(1, :revision)),
+    (message("x", "ann", "Here", re: ["d2"], files: ["MS-0001.pdf"]), :applied(2, :revision)),
     (message("x", "ann", "Here", files: ["MS-0001.pdf"]), :applied(1, :revision)),
     (message("x", "ann", "Here", files: ["MS-0002.pdf"]), :applied(2, :revision)),
     (message("x", "ann", "[revision]", files: ["a.pdf"]), :unplaced(none, :no_manuscript)),
@@ -80,22 +77,24 @@ test "a revision goes to the right one of its author's open manuscripts" {
 }
 
 test "a thread is followed past a mail that the inbox lacks" {
-  reply = message("x", "ann", "Re: Tides", re: "gone", files: ["a.pdf"])
-    .replace("In-Reply-To", "References: <s2> <d1> <gone>\nIn-Reply-To")
+  reply = message("x", "ann", "Re: Tides", re: ["gone"], references: ["s2", "d1", "gone"], files: [
+    "a.pdf",
+  ])
   expect outcome_after(to_revise, [from_bo(), reply]) == :applied(1, :revision)
 }
 
 test "a submission is a new manuscript unless it leads to its sender's open one" {
   expect outcome_after(to_revise, [message("x", "bo", "[submission]", files: ["MS-0001.pdf"])])
     == :submitted(2)
-  expect outcome_after(accepted, [message("x", "ann", "[submission]", re: "d2", files: ["a.pdf"])])
-    == :submitted(2)
+  expect outcome_after(accepted, [
+    message("x", "ann", "[submission]", re: ["d2"], files: ["a.pdf"]),
+  ]) == :submitted(2)
 }
 
 test "nobody else can revise or decide" {
   expect outcome_after(to_revise, [message("x", "eve", "Hi", files: ["MS-0001.pdf"])])
     == :unplaced(1, :unknown_sender)
-  expect outcome_after(to_revise, [message("x", "rae", "[revision]", re: "d1", files: ["a.pdf"])])
+  expect outcome_after(to_revise, [message("x", "rae", "[revision]", re: ["d1"], files: ["a.pdf"])])
     == :unplaced(1, :wrong_tag)
   expect outcome_after(in_review, [message("x", each("ann", "rae", "eve"), "[accept] MS-0001")])
     == :unplaced(1, :wrong_tag)
@@ -105,43 +104,42 @@ test "an author can't review their own manuscript, even as an editor or by invit
   var ledger = ledger_of([whole_story()[0], message("i", "ed", "[review] MS-0001", to: ["ann"])])
   if each(true, false) { ledger.set_editors([address("ann")]) }
   tag = each("[report]", "[review]", "[revise]", "[accept]", "[decline]")
-  ledger.record_all(mails([message("x", "ann", tag, re: "i", files: ["a.pdf"])]))
+  ledger.record_all(mails([message("x", "ann", tag, re: ["i"], files: ["a.pdf"])]))
   expect ledger.entries[2].outcome == :unplaced(1, :wrong_tag)
 }
 
 test "a former editor who was copied on an invitation isn't a reviewer" {
   var ledger = ledger_of([whole_story()[0], message("i", "ed", "[review] MS-0001", to: ["ed"])])
   ledger.set_editors([address("flo")])
-  ledger.record_all(mails([message("x", "ed", "My notes", re: "i", files: ["notes.txt"])]))
+  ledger.record_all(mails([message("x", "ed", "My notes", re: ["i"], files: ["notes.txt"])]))
   expect ledger.entries[2].outcome == :unplaced(1, :unknown_sender)
 }
 
 test "an editor who quotes a tag decides nothing" {
-  planted = message("x", "ann", "[accept] please", re: "s1")
+  planted = message("x", "ann", "[accept] please", re: ["s1"])
   expect outcome_after(in_review, [
     planted,
-    message("y", "ed", "Re: [accept] please", re: "x", to: ["ann"]),
+    message("y", "ed", "Re: [accept] please", re: ["x"], to: ["ann"]),
   ]) == :noted(1)
 
-  away = message("y", "ed", "[accept] please", re: "x", to: ["ann"])
-    .replace("Subject", "Auto-Submitted: auto-replied\nSubject")
+  away = message("y", "ed", "[accept] please", re: ["x"], to: ["ann"], form: :automatic)
   expect outcome_after(in_review, [planted, away]) == :noted(1)
 }
 
 test "a quoted number doesn't pick the manuscript" {
   bare = message("x", "bo", "[submission] On MS-0001")
-  decision = message("y", "ed", "[decline] Re: [submission] On MS-0001", re: "x")
+  decision = message("y", "ed", "[decline] Re: [submission] On MS-0001", re: ["x"])
   expect outcome_after(in_review, [bare, decision]) == :unplaced(none, :no_manuscript)
 }
 
 test "a number that may be quoted from a damaged or missing mail doesn't carry a decision" {
-  damaged = message("x", "bo", "[submission] On MS-0001", files: ["a.pdf"]).replace("--b--", "")
+  damaged = message("x", "bo", "[submission] On MS-0001", files: ["a.pdf"], form: :cut_short)
   answered = each("x", "gone")
   subject = "[{each("revise", "accept", "decline")}] Re: [submission] On MS-0001"
-  quoting = message("y", "ed", subject, re: answered, to: [each("bo", "ann")])
+  quoting = message("y", "ed", subject, re: [answered], to: [each("bo", "ann")])
   expect outcome_after(in_review, [damaged, quoting]) == :unplaced(none, :no_manuscript)
 
-  naming = message("y", "ed", "[decline] MS-0001 Re: Tides", re: answered, to: ["ann"])
+  naming = message("y", "ed", "[decline] MS-0001 Re: Tides", re: [answered], to: ["ann"])
   expect outcome_after(in_review, [damaged, naming]) == :applied(1, :decline)
 }
 
@@ -151,9 +149,9 @@ test "a number anywhere in a fresh mail's subject picks the manuscript" {
 }
 
 test "a report starts the review, and a reviewer's plain reply doesn't count as one" {
-  expect outcome_after(received, [message("x", "rae", "[report]", re: "s1")])
+  expect outcome_after(received, [message("x", "rae", "[report]", re: ["s1"])])
     == :applied(1, :report)
-  expect outcome_after(in_review, [message("x", "rob", "Re: [review] Fwd: Tides", re: "i1")])
+  expect outcome_after(in_review, [message("x", "rob", "Re: [review] Fwd: Tides", re: ["i1"])])
     == :noted(1)
 }
 
@@ -161,73 +159,75 @@ test "what's unclear is unplaced, with its reason" {
   cases: List<(Text, Outcome)> = [
     (message("x", "eve", "Cheap pens", files: ["a.pdf"]), :unplaced(none, :no_manuscript)),
     (message("x", "bo", "[submission] Kelp"), :unplaced(none, :no_attachment)),
-    (message("x", "ann", "[revision]", re: "s1"), :unplaced(1, :no_attachment)),
+    (message("x", "ann", "[revision]", re: ["s1"]), :unplaced(1, :no_attachment)),
     (message("x", "ed", "[submission]", files: ["a.pdf"]), :unplaced(none, :wrong_tag)),
     (message("x", "ed", "[accept] MS-0009"), :unplaced(none, :unknown_number)),
-    (message("x", "ed", "[accept] MS-0009", re: "s1"), :unplaced(none, :several_manuscripts)),
-    (message("x", "ed", "[accept] [decline]", re: "s1"), :unplaced(1, :several_tags)),
-    (message("x", "ed", "[acept]", re: "s1"), :unplaced(1, :unclear_tag)),
-    (message("x", "ed", "Re: [accept] MS-0001", re: "gone"), :unplaced(1, :unclear_tag)),
-    (message("x", "ed", "MS-0001 Re: [accept]", re: "gone"), :unplaced(1, :unclear_tag)),
-    (message("r1", "ed", "[accept]", re: "s1"), :unplaced(none, :reused_id)),
-    (
-      message("x", "ed", "[accept]", re: "s1").replace("From:", "Sender:"),
-      :unplaced(none, :no_sender),
-    ),
+    (message("x", "ed", "[accept] MS-0009", re: ["s1"]), :unplaced(none, :several_manuscripts)),
+    (message("x", "ed", "[accept] [decline]", re: ["s1"]), :unplaced(1, :several_tags)),
+    (message("x", "ed", "[acept]", re: ["s1"]), :unplaced(1, :unclear_tag)),
+    (message("x", "ed", "Re: [accept] MS-0001", re: ["gone"]), :unplaced(1, :unclear_tag)),
+    (message("x", "ed", "MS-0001 Re: [accept]", re: ["gone"]), :unplaced(1, :unclear_tag)),
+    (message("r1", "ed", "[accept]", re: ["s1"]), :unplaced(none, :reused_id)),
+    (message("x", "ed", "[accept]", re: ["s1"], form: :no_sender), :unplaced(none, :no_sender)),
   ]
 
   for (text, expected) in cases { expect outcome_after(in_review, [text]) == expected }
 }
 
 test "a mail that one export cut short is placed from the next" {
-  cut_short = from_bo().replace("--b--", "")
+  cut_short = from_bo(form: :cut_short)
   expect outcome_after(0, [cut_short]) == :unplaced(none, :damaged)
   expect outcome_after(0, [cut_short, from_bo()]) == :submitted(1)
 }
 
 test "an author's read receipt, or a thank-you with a logo, isn't their revision" {
-  extra = each(
-    "Content-Type: message/disposition-notification\n\nDisposition: manual-action; displayed",
-    "Content-Type: text/html\n\n<img src=\"cid:ii_1\">\n--b\nContent-Type: image/png\n"
-      + "Content-Disposition: attachment; filename=logo.png\nContent-ID: <ii_1>\n\nlogo",
-  )
+  logo: List<Text> = [
+    "Content-Type: text/html\n\n<img src=\"cid:ii_1\">",
+    "Content-Type: image/png\nContent-Disposition: attachment; filename=logo.png\n"
+      + "Content-ID: <ii_1>\n\nlogo",
+  ]
 
-  reply =
-    message("x", "ann", "Re: [revise] Tides", re: "d1").replace("--b--", "--b\n{extra}\n--b--")
+  reply = message("x", "ann", "Re: [revise] Tides", re: ["d1"], parts: each(logo, [read_receipt()]))
   expect outcome_after(to_revise, [reply]) == :noted(1)
   expect outcome_after(to_revise, [reply, whole_story()[4]]) == :applied(1, :revision)
 }
 
 test "a reply to a mail with a reused Message-ID decides nothing on the first one's manuscript" {
   kelp = message("s1", "bo", "[submission] Kelp", files: ["kelp.pdf"])
-  refusal = message("y", "ed", "[decline] Re: [submission] Kelp", re: "s1", to: ["bo"])
+  refusal = message("y", "ed", "[decline] Re: [submission] Kelp", re: ["s1"], to: ["bo"])
   expect outcome_after(in_review, [kelp, refusal]) == :unplaced(none, :no_manuscript)
 
   planted = message("s1", "ann", "[accept] please")
-  puzzled = message("y", "ed", "Re: [accept] please", re: "s1")
+  puzzled = message("y", "ed", "Re: [accept] please", re: ["s1"])
   expect outcome_after(in_review, [planted, puzzled]) == :unplaced(none, :no_manuscript)
 }
 
 test "a reply that may answer either of two mails moves nothing" {
   id = each("s1", "i1", "r1")
   subject = each("[submission] Kelp", "[accept] [submission] Tides", "[decline]", "Hello")
-  twin = message(id, each("ann", "bo", "rae"), subject, files: ["a.pdf"])
-    .replace("--b--", each("--b--", ""))
+  form = each(Form.whole, Form.cut_short)
+  twin = message(id, each("ann", "bo", "rae"), subject, files: ["a.pdf"], form: form)
   tag = each("", "[review] ", "[accept] ", "[decline] ")
-  reply = message("y", each("ed", "rae"), "{tag}Re: {subject}", re: id, files: ["b.pdf"])
+  reply = message("y", each("ed", "rae"), "{tag}Re: {subject}", re: [id], files: ["b.pdf"])
   expect outcome_after(in_review, [twin, reply]) == :unplaced(none, :no_manuscript)
 }
 
 test "such a reply still goes by the rest of its thread, or by a number at its front" {
   twin = message("i1", "bo", "Hello")
-  threaded = message("y", "rob", "Re: [review] Tides", re: "i1", files: ["b.pdf"])
-    .replace("In-Reply-To", "References: <s1> <i1>\nIn-Reply-To")
-  numbered = message("y", "rob", "[report] MS-0001 Re: Tides", re: "i1")
+  threaded = message(
+    "y",
+    "rob",
+    "Re: [review] Tides",
+    re: ["i1"],
+    references: ["s1", "i1"],
+    files: ["b.pdf"],
+  )
+  numbered = message("y", "rob", "[report] MS-0001 Re: Tides", re: ["i1"])
   expect outcome_after(in_review, [twin, each(threaded, numbered)]) == :applied(1, :report)
 }
 
 test "a copy that a list has labeled doesn't break the thread" {
-  labeled = whole_story()[0].replace("Subject: ", "Subject: [journal] ")
+  labeled = message("s1", "ann", "[journal] [submission] Tides", files: ["tides.pdf"], day: 1)
   expect outcome_after(in_review, [labeled, whole_story()[3]]) == :applied(1, :revise)
 }
 
@@ -250,7 +250,7 @@ test "a decision with the number inside its brackets doesn't pass for correspond
 test "a decision that's meant for someone else doesn't land on the manuscript that they named" {
   stray = message("x", "bo", "My paper", files: ["ms0001.pdf"])
   refusal = each(
-    message("y", "ed", "[decline] Re: My paper", re: "x", to: ["bo"]),
+    message("y", "ed", "[decline] Re: My paper", re: ["x"], to: ["bo"]),
     message("y", "ed", "[decline] Re: On MS-0001", to: ["bo"]),
   )
 
@@ -259,65 +259,63 @@ test "a decision that's meant for someone else doesn't land on the manuscript th
 }
 
 test "a decision counts if the author is in To, Cc or Bcc" {
-  decision = message("x", "ed", "[accept] Re: Tides", re: "s1", to: ["cy"])
-    .replace("To: cy", "{each("To", "Cc", "Bcc")}: Ann <ANN@example.org>\nTo: cy")
+  to_ann = "{each("To", "Cc", "Bcc")}: Ann <ANN@example.org>"
+  decision = message("x", "ed", "[accept] Re: Tides", re: ["s1"], to: ["cy"], headers: [to_ann])
   expect outcome_after(in_review, [decision]) == :applied(1, :accept)
 }
 
 test "a decision to anyone else has to be a fresh mail with the number before any colon" {
   subject = each("[accept] MS-0001", "[accept] MS-0001: agreed by phone")
-  fresh = message("x", "ed", subject, to: [each("cy", "ed")])
+  other = each("cy", "ed")
+  fresh = message("x", "ed", subject, to: [other])
   expect outcome_after(in_review, [fresh]) == :applied(1, :accept)
 
-  reply = fresh.replace("Subject", each("In-Reply-To: <s1>", "References: <gone>") + "\nSubject")
+  reply = each(
+    message("x", "ed", subject, re: ["s1"], to: [other]),
+    message("x", "ed", subject, references: ["gone"], to: [other]),
+  )
+
   by_file = message("x", "ed", "[accept]", files: ["MS-0001.pdf"], to: ["cy"])
   expect outcome_after(in_review, [each(reply, by_file)]) == :unplaced(1, :not_to_author)
 }
 
 test "a reply isn't a fresh mail just because its headers give no ID that can be read" {
   header = each("In-Reply-To: 5@x", "In-Reply-To: Your mail of Monday", "References: <>")
-  refusal =
-    message("y", "ed", "[decline] On MS-0001", to: ["bo"]).replace("Subject", "{header}\nSubject")
+  refusal = message("y", "ed", "[decline] On MS-0001", to: ["bo"], headers: [header])
   expect outcome_after(in_review, [refusal]) == :unplaced(1, :not_to_author)
 }
 
 // Some mail programs write these headers on a fresh mail too, and leave them blank.
 test "whatever a reply header holds, it makes a reply unless it's blank" (drawn: Text) {
   value = drawn.words().list().join(" ")
-  decision = message("y", "ed", "[decline] MS-0001", to: ["bo"])
-    .replace("Subject", "{each("In-Reply-To", "References")}: {value}\nSubject")
+  header = "{each("In-Reply-To", "References")}: {value}"
+  decision = message("y", "ed", "[decline] MS-0001", to: ["bo"], headers: [header])
   expect outcome_after(in_review, [decision])
     == if value == "" { :applied(1, :decline) } else { :unplaced(1, :not_to_author) }
 }
 
 test "a decision's tag that the author planted decides nothing, in any spelling" {
-  planted = message("x", "ann", each("[accept] Re: Tides", "[ Accepted ] Re: Tides"), re: "s1")
-  reply = message("y", "ed", "[accept] Re: Tides", re: "x", to: ["ann"])
+  planted = message("x", "ann", each("[accept] Re: Tides", "[ Accepted ] Re: Tides"), re: ["s1"])
+  reply = message("y", "ed", "[accept] Re: Tides", re: ["x"], to: ["ann"])
   expect outcome_after(in_review, [planted, reply]) == :unplaced(1, :unclear_tag)
 }
 
 test "a tag can't be planted by damaged, automatic or anonymous mail, or under a borrowed ID" {
   (id, text) = each(("x", "[decline] Tides"), ("s1", "[reject] Tides"), ("i1", "[declined] Tides"))
-  (was, now) = each(
-    ("Hello.", "Hi."),
-    ("--b--", ""),
-    ("From:", "Sender:"),
-    ("From:", "Auto-Submitted: auto-replied\nFrom:"),
-  )
-
-  planted = message(id, each("ann", "rae", "eve"), text, re: "r1").replace(was, now)
+  form = each(Form.whole, Form.cut_short, Form.no_sender, Form.automatic)
+  planted = message(id, each("ann", "rae", "eve"), text, re: ["r1"], form: form)
 
   // A thread ends at a mail from nobody, so there the file's name leads to the manuscript.
-  reply = message("y", "ed", text, re: id, files: ["MS-0001.pdf"], to: ["ann"])
-    .replace("In-Reply-To", "References: <r1> <{id}>\nIn-Reply-To")
+  reply =
+    message("y", "ed", text, re: [id], references: ["r1", id], files: ["MS-0001.pdf"], to: ["ann"])
   expect outcome_after(in_review, [planted, reply]) == :unplaced(1, :unclear_tag)
 }
 
 test "an author who is an editor too can't plant a decision" {
   var ledger = ledger_of(whole_story().first_items(in_review))
   ledger.set_editors([address("ed"), address("ann")])
-  planted = message("x", "ann", "[accept] Tides", re: "s1")
-  ledger.record_all(mails([planted, message("y", "ed", "[accept] Tides", re: "x", to: ["ann"])]))
+  planted = message("x", "ann", "[accept] Tides", re: ["s1"])
+  ledger.record_all(mails([planted, message("y", "ed", "[accept] Tides", re: ["x"], to: ["ann"])]))
   expect ledger.entries[in_review + 1].outcome == :unplaced(1, :unclear_tag)
 }
 
@@ -332,26 +330,25 @@ test "only the same tag, at the front of a non-editor's mail, stops a decision i
   ]
 
   for (from, subject, answer, expected) in cases {
-    reply = message("y", "ed", answer, re: "x", to: ["ann"])
-    expect outcome_after(in_review, [message("x", from, subject, re: "s1"), reply]) == expected
+    reply = message("y", "ed", answer, re: ["x"], to: ["ann"])
+    expect outcome_after(in_review, [message("x", from, subject, re: ["s1"]), reply]) == expected
   }
 }
 
 test "an empty file doesn't use up the revision" {
-  empty =
-    message("x", "ann", "Re: [revise] Tides", re: "d1", files: ["v2.pdf"]).replace("x: v2.pdf", "")
+  empty = message("x", "ann", "Re: [revise] Tides", re: ["d1"], parts: [empty_file("v2.pdf")])
   expect outcome_after(to_revise, [empty]) == :noted(1)
   expect outcome_after(to_revise, [empty, whole_story()[4]]) == :applied(1, :revision)
 }
 
 test "a thank-you with winmail.dat doesn't use up the revision" {
-  thanks = message("x", "ann", "Re: [revise] Tides", re: "d1", files: ["winmail.dat"])
+  thanks = message("x", "ann", "Re: [revise] Tides", re: ["d1"], files: ["winmail.dat"])
   expect outcome_after(to_revise, [thanks, whole_story()[4]]) == :applied(1, :revision)
 }
 
 test "an untagged mail with nothing but winmail.dat or smime.p7m is unplaced in any state" {
   files = each("winmail.dat", "WINMAIL.DAT", "Smime.p7m", "winmail.dat smime.p7m").words().list()
-  reply = message("x", each("ann", "rob"), "Thanks", re: "s1", files: files)
+  reply = message("x", each("ann", "rob"), "Thanks", re: ["s1"], files: files)
   expect outcome_after(each(in_review, to_revise, accepted), [reply])
     == :unplaced(1, :unclear_attachment)
 }
@@ -360,15 +357,19 @@ test "with a tag or beside another file, winmail.dat and smime.p7m count" {
   wrapper = each("winmail.dat", "smime.p7m")
   cases: List<(Size, Text, Outcome)> = [
     (received, message("x", "bo", "[submission]", files: [wrapper]), :submitted(2)),
-    (in_review, message("x", "rob", "[report]", re: "i1", files: [wrapper]), :applied(1, :report)),
+    (
+      in_review,
+      message("x", "rob", "[report]", re: ["i1"], files: [wrapper]),
+      :applied(1, :report),
+    ),
     (
       to_revise,
-      message("x", "ann", "[revision]", re: "d1", files: [wrapper]),
+      message("x", "ann", "[revision]", re: ["d1"], files: [wrapper]),
       :applied(1, :revision),
     ),
     (
       to_revise,
-      message("x", "ann", "Here", re: "d1", files: [wrapper, "a.pdf"]),
+      message("x", "ann", "Here", re: ["d1"], files: [wrapper, "a.pdf"]),
       :applied(1, :revision),
     ),
   ]
@@ -380,11 +381,12 @@ test "with a tag or beside another file, winmail.dat and smime.p7m count" {
 }
 
 test "a report or a revision in reply to mail that wasn't exported finds its manuscript" {
-  report = message("x", "rob", "[report] Re: [review] MS-0001 Tides", re: "gone", files: ["a.pdf"])
+  report =
+    message("x", "rob", "[report] Re: [review] MS-0001 Tides", re: ["gone"], files: ["a.pdf"])
   expect outcome_after(in_review, [report]) == :applied(1, :report)
 
   revision =
-    message("x", "ann", "[revision] Re: Your manuscript MS-0001", re: "gone", files: ["a.pdf"])
+    message("x", "ann", "[revision] Re: Your manuscript MS-0001", re: ["gone"], files: ["a.pdf"])
   expect outcome_after(to_revise, [revision]) == :applied(1, :revision)
 }
 
@@ -402,7 +404,8 @@ test "but for an editor's decision, a reply to missing mail goes where a fresh m
 
   // The rest of its thread is missing too, or is a mail with the number that led nowhere.
   dead_end = message("d", "bo", "[submission] On MS-0001")
-  reply = fresh.replace("Subject", "References: {each("", "<d>")} <gone>\nSubject")
+  thread = each("gone", "d gone").words().list()
+  reply = message("x", from.name, subject, references: thread, files: files)
   count = each(in_review, to_revise)
   expect outcome_after(count, [dead_end, reply]) == outcome_after(count, [dead_end, fresh])
 }
@@ -412,7 +415,7 @@ test "the author withdraws an open manuscript, in any spelling, whatever is atta
   files = each("", "letter.pdf", "winmail.dat").words().list()
   before = ledger_of(whole_story().first_items(each(received, in_review, to_revise)))
   var ledger = copy before
-  ledger.record_all(mails([message("x", "ann", "{tag} Re: Tides", re: "s1", files: files)]))
+  ledger.record_all(mails([message("x", "ann", "{tag} Re: Tides", re: ["s1"], files: files)]))
   expect ledger.entries.last()?.outcome == Outcome.applied(1, :withdrawal)
   expect ledger.manuscripts.at(1).state == :withdrawn
   expect ledger.manuscripts.chain(1) == before.manuscripts.chain(1)
@@ -445,19 +448,18 @@ test "a withdrawal is too late once the manuscript is accepted, declined or with
 test "a withdrawal's tag counts, and it finds its manuscript, as any other mail does" {
   twice = message("s2", "ann", "[submission] Tides", files: ["tides.pdf"])
   asked = message("q", "ed", "[withdraw] MS-0001", to: ["ann"])
-  away = message("x", "ann", "[withdraw] MS-0001", re: "q")
-    .replace("Subject", "Auto-Submitted: auto-replied\nSubject")
+  away = message("x", "ann", "[withdraw] MS-0001", re: ["q"], form: :automatic)
   cases: List<(Text, Outcome)> = [
-    (message("x", "ann", "Re: [withdraw] Tides", re: "s2"), :applied(2, :withdrawal)),
+    (message("x", "ann", "Re: [withdraw] Tides", re: ["s2"]), :applied(2, :withdrawal)),
     (message("x", "ann", "[withdraw]", files: ["MS-0002.pdf"]), :applied(2, :withdrawal)),
-    (message("x", "ann", "[withdraw] Re: MS-0002", re: "gone"), :applied(2, :withdrawal)),
-    (message("x", "ann", "[withdraw] MS-0001", re: "q"), :unplaced(1, :unclear_tag)),
-    (message("x", "ann", "Re: [withdraw] MS-0001", re: "q"), :noted(1)),
-    (message("x", "ann", "Re: [withdraw] MS-0001", re: "gone"), :noted(1)),
+    (message("x", "ann", "[withdraw] Re: MS-0002", re: ["gone"]), :applied(2, :withdrawal)),
+    (message("x", "ann", "[withdraw] MS-0001", re: ["q"]), :unplaced(1, :unclear_tag)),
+    (message("x", "ann", "Re: [withdraw] MS-0001", re: ["q"]), :noted(1)),
+    (message("x", "ann", "Re: [withdraw] MS-0001", re: ["gone"]), :noted(1)),
     (away, :noted(1)),
     (message("x", "ann", "[withdraw] Tides"), :unplaced(none, :no_manuscript)),
-    (message("x", "ann", "[withdraw] MS-0002", re: "s1"), :unplaced(none, :several_manuscripts)),
-    (message("x", "ann", "[withdraw] [revision]", re: "s1"), :unplaced(1, :several_tags)),
+    (message("x", "ann", "[withdraw] MS-0002", re: ["s1"]), :unplaced(none, :several_manuscripts)),
+    (message("x", "ann", "[withdraw] [revision]", re: ["s1"]), :unplaced(1, :several_tags)),
   ]
 
   for (text, expected) in cases {
@@ -466,7 +468,7 @@ test "a withdrawal's tag counts, and it finds its manuscript, as any other mail 
 }
 
 test "after a withdrawal each step is rejected, correspondence is kept, and a submission is new" {
-  withdrawal = message("w", "ann", "[withdraw] Re: Tides", re: "s1")
+  withdrawal = message("w", "ann", "[withdraw] Re: Tides", re: ["s1"])
   cases: List<(Text, Text, Outcome)> = [
     ("ed", "[review]", :rejected(1, :invitation, :withdrawn)),
     ("rob", "Here", :rejected(1, :report, :withdrawn)),
@@ -479,7 +481,7 @@ test "after a withdrawal each step is rejected, correspondence is kept, and a su
   ]
 
   for (from, subject, expected) in cases {
-    reply = message("x", from, subject, re: "w", files: ["a.pdf"], to: ["ann"])
+    reply = message("x", from, subject, re: ["w"], files: ["a.pdf"], to: ["ann"])
     expect outcome_after(each(in_review, to_revise), [withdrawal, reply]) == expected
   }
 }
@@ -494,7 +496,7 @@ test "a reply that names one manuscript doesn't close the other, whose thread it
 
   samples.place(edit ledger, 5, :correspondence)
   (from, tag) = each(("ann", "[withdraw]"), ("ed", "[decline]"))
-  ledger.record_all(mails([message("x", from, "{tag} MS-0002", re: "q", to: ["ann"])]))
+  ledger.record_all(mails([message("x", from, "{tag} MS-0002", re: ["q"], to: ["ann"])]))
   expect ledger.entries.last()?.outcome == Outcome.unplaced(none, :several_manuscripts)
 }
 
@@ -510,7 +512,7 @@ test "a quoted number only stops a decision or a withdrawal if the ledger has th
     later = [
       message("s2", "bo", "[submission] On {number}", files: ["a.pdf"]),
       message("i2", "ed", "[review] MS-0002"),
-      message("x", from, "{tag} Re: On {number}", re: "s2", to: ["bo"]),
+      message("x", from, "{tag} Re: On {number}", re: ["s2"], to: ["bo"]),
     ]
 
     expect outcome_after(in_review, later) == expected
@@ -519,7 +521,7 @@ test "a quoted number only stops a decision or a withdrawal if the ledger has th
 
 test "an author who says no to someone else's [withdraw] keeps the manuscript" {
   asking = message("x", each("dee", "ed"), "[withdraw] MS-0001", to: ["ann"])
-  refusal = message("y", "ann", "[withdraw] MS-0001", re: "x").replace("Hello.", "No!")
+  refusal = message("y", "ann", "[withdraw] MS-0001", re: ["x"])
   expect outcome_after(in_review, [asking, refusal]) == :unplaced(1, :unclear_tag)
 }
 
@@ -533,14 +535,14 @@ test "only someone else's [withdraw], in any spelling and before any colon, stop
   ]
 
   for (from, subject, answer, expected) in cases {
-    reply = message("y", "ann", answer, re: "x")
-    expect outcome_after(in_review, [message("x", from, subject, re: "s1"), reply]) == expected
+    reply = message("y", "ann", answer, re: ["x"])
+    expect outcome_after(in_review, [message("x", from, subject, re: ["s1"]), reply]) == expected
   }
 }
 
 test "a withdrawal that may be an echo can be placed by hand" {
   asking = message("x", "dee", "[withdraw] MS-0001")
-  var ledger = ledger_of([whole_story()[0], asking, message("y", "ann", "[withdraw]", re: "x")])
+  var ledger = ledger_of([whole_story()[0], asking, message("y", "ann", "[withdraw]", re: ["x"])])
   samples.place(edit ledger, 3, :withdrawal)
   expect ledger.manuscripts.at(1).state == :withdrawn
 }
@@ -548,18 +550,18 @@ test "a withdrawal that may be an echo can be placed by hand" {
 test "a tag that's quoted from the second of two answered mails doesn't accept" {
   subject = "Re: Tides, any chance of an [accept]?"
   later = [
-    message("a", "ann", "Re: Tides", re: "s1"),
-    message("b", "ann", subject, re: "s1"),
-    message("y", "ed", subject, re: "a> <b", to: ["ann"]),
+    message("a", "ann", "Re: Tides", re: ["s1"]),
+    message("b", "ann", subject, re: ["s1"]),
+    message("y", "ed", subject, re: ["a", "b"], to: ["ann"]),
   ]
 
   expect outcome_after(in_review, later) == :noted(1)
 }
 
 test "a planted tag doesn't accept if In-Reply-To has an address before the ID" {
-  reply = message("y", "ed", "[accept] Tides?", re: "x", to: ["ann"])
-    .replace("<x>", `Message from Ann <ann@example.org> of "Mon, 4 Jan 2027" <x>`)
-  expect outcome_after(in_review, [message("x", "ann", "[accept] Tides?", re: "s1"), reply])
+  header = `In-Reply-To: Message from Ann <ann@example.org> of "Mon, 4 Jan 2027" <x>`
+  reply = message("y", "ed", "[accept] Tides?", to: ["ann"], headers: [header])
+  expect outcome_after(in_review, [message("x", "ann", "[accept] Tides?", re: ["s1"]), reply])
     == :unplaced(1, :unclear_tag)
 }
 
@@ -580,14 +582,13 @@ test "a reply's tag is judged by every mail that it names, in any order" (named:
       :missing => continue
     }
 
-    earlier.push(message("{id}", other, subject, re: "s1"))
+    earlier.push(message("{id}", other, subject, re: ["s1"]))
   }
 
-  ids = List.filled_by(named.size, id => "{id}").join("> <")
+  ids = List.filled_by(named.size, id => "{id}")
   is_first = each(true, false)
   subject = if is_first { "{tag} Tides" } else { "Re: {tag} Tides" }
-  reply = message("y", from, subject, re: ids, to: ["ann"])
-    .replace("In-Reply-To", "References: <s1>\nIn-Reply-To")
+  reply = message("y", from, subject, re: ids, references: ["s1"], to: ["ann"])
   expected: Outcome = if is_first {
     if named.has(:tag_first) { :unplaced(1, :unclear_tag) } else { :applied(1, step) }
   } else if named.has(:tag_first) or named.has(:tag_later) {
@@ -602,12 +603,15 @@ test "a reply's tag is judged by every mail that it names, in any order" (named:
 }
 
 test "a logo that isn't typed as an image is neither a revision nor a report" {
-  logo = "--b\nContent-Type: text/html\n\n<v:imagedata src=\"cid:w@x\"/>\n--b\n"
-    + "Content-Type: application/x-ms-wmz; name=image001.wmz\nContent-ID: <w@x>\n\nlogo\n--b--"
-  thanks = message("x", "ann", "Re: [revise] Tides", re: "d1").replace("--b--", logo)
+  logo: List<Text> = [
+    "Content-Type: text/html\n\n<v:imagedata src=\"cid:w@x\"/>",
+    "Content-Type: application/x-ms-wmz; name=image001.wmz\nContent-ID: <w@x>\n\nlogo",
+  ]
+
+  thanks = message("x", "ann", "Re: [revise] Tides", re: ["d1"], parts: logo)
   expect outcome_after(to_revise, [thanks]) == :noted(1)
   expect outcome_after(to_revise, [thanks, whole_story()[4]]) == :applied(1, :revision)
 
-  will_do = message("x", "rob", "Re: [review] Tides", re: "i1").replace("--b--", logo)
+  will_do = message("x", "rob", "Re: [review] Tides", re: ["i1"], parts: logo)
   expect outcome_after(in_review, [will_do]) == :noted(1)
 }

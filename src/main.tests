@@ -3,7 +3,9 @@ import server/scenarios {
   CommandResult, check_all_or_nothing, check_concurrent, main_host, power_loss, read_file,
   run_command, write_file,
 }
-import ./samples { message, whole_story, with_picture }
+import ./samples {
+  Form, attached_file, empty_file, inline_picture, message, read_receipt, whole_story,
+}
 
 // Runs a scene on a machine that has a new ledger, and these messages in the file inbox.
 fn with_inbox(messages: [Text], scene: fn()) {
@@ -30,9 +32,9 @@ fn saved() -> Text? { read_file("manuscripts/ledger.json") }
 fn mixed_morning() -> List<Text> {
   [
     whole_story()[0],
-    message("early", "ed", "[accept]", re: "s1", to: ["ann"], day: 2),
+    message("early", "ed", "[accept]", re: ["s1"], to: ["ann"], day: 2),
     message("spam", "eve", "Pens \u{1b}[2J", files: ["pens.pdf"], day: 3),
-    message("draft", "ed", "[review]", re: "s1").replace("Subject", "X-Status: T\nSubject"),
+    message("draft", "ed", "[review]", re: ["s1"], form: :draft),
   ]
 }
 
@@ -76,7 +78,8 @@ test "only new mail gets a number, and it's the next one even if the mail is old
 test "a reviewer is invited by the Bcc line that only the Sent folder's copy has" with scenarios {
   invitation = message("i1", "ed", "[review] MS-0001", to: ["ed"], day: 2)
   with_inbox([whole_story()[0], invitation, whole_story()[2]], () => {
-    write_file("sent", invitation.replace("To:", "Bcc: rae@example.org\nTo:"))
+    bcc = "Bcc: rae@example.org"
+    write_file("sent", message("i1", "ed", "[review] MS-0001", to: ["ed"], headers: [bcc], day: 2))
     expect output_of("import {each("sent inbox", "inbox sent")}")
       .ends_with("3 placed, 0 rejected, 0 unplaced, 1 seen before\n")
   })
@@ -229,7 +232,7 @@ fn filed() -> List<(Text, Text)> {
 
 test "the attachments of each step are filed, and no others" with scenarios {
   others = [
-    message("late", "rob", "[report]", re: "i1", files: ["late.txt"], day: 9),
+    message("late", "rob", "[report]", re: ["i1"], files: ["late.txt"], day: 9),
     message("spam", "eve", "Pens", files: ["pens.pdf"]),
     message("s2", "bo", "[submission] Kelp", files: ["../../a.pdf", "a.pdf"], day: 9),
   ]
@@ -248,9 +251,12 @@ test "the attachments of each step are filed, and no others" with scenarios {
 }
 
 test "an empty file isn't filed, and makes no submission" with scenarios {
-  kelp = message("s2", "bo", "[submission] Kelp", files: ["empty.pdf", "kelp.pdf"])
-  bare = message("s3", "cy", "[submission] Cod", files: ["empty.pdf"])
-  with_inbox([kelp.replace("s2: empty.pdf", ""), bare.replace("s3: empty.pdf", "")], () => {
+  kelp = message("s2", "bo", "[submission] Kelp", parts: [
+    empty_file("empty.pdf"),
+    attached_file("kelp.pdf", "s2: kelp.pdf"),
+  ])
+  bare = message("s3", "cy", "[submission] Cod", parts: [empty_file("empty.pdf")])
+  with_inbox([kelp, bare], () => {
     expect output_of("import inbox").contains("Cod   unplaced: no manuscript is attached\n")
     expect filed() == [("MS-0001/2027-01-04-submission/1-kelp.pdf", "s2: kelp.pdf")]
     expect named_files(1) == ["s2: kelp.pdf"]
@@ -323,12 +329,12 @@ test "waiting names each kind of wait, and leaves out a closed manuscript" with 
   }
 
   later = [
-    message("a", "ed", "[review]", re: "bo", day: 2),
-    message("b", "rae", "[report]", re: "cy", day: 3),
-    message("c", "ed", "[revise]", re: "cy", to: ["cy"], day: 4),
-    message("d", "rae", "[report]", re: "di", day: 5),
-    message("e", "ed", "[decline]", re: "di", to: ["di"], day: 6),
-    message("f", "rae", "[report]", re: "flo", day: 7),
+    message("a", "ed", "[review]", re: ["bo"], day: 2),
+    message("b", "rae", "[report]", re: ["cy"], day: 3),
+    message("c", "ed", "[revise]", re: ["cy"], to: ["cy"], day: 4),
+    message("d", "rae", "[report]", re: ["di"], day: 5),
+    message("e", "ed", "[decline]", re: ["di"], to: ["di"], day: 6),
+    message("f", "rae", "[report]", re: ["flo"], day: 7),
   ]
 
   with_inbox(inbox + later, () => {
@@ -361,9 +367,8 @@ test "mail with no date, sender or file name is still shown and filed" with scen
 
 test "the file that the ledger names is there, whatever the sender called it" (name: Text)
     with scenarios {
-  encoded = "filename*=utf-8''{name.percent_encode()}"
-  submission =
-    message("s1", "ann", "[submission]", files: ["x", "x"]).replace(`filename="x"`, encoded)
+  file = "Content-Disposition: attachment; filename*=utf-8''{name.percent_encode()}\n\ns1: x"
+  submission = message("s1", "ann", "[submission]", parts: [file, file])
   with_inbox([submission], () => {
     _ = output_of("import inbox")
     expect named_files(1) == ["s1: x", "s1: x"] and filed().size == 2
@@ -372,8 +377,8 @@ test "the file that the ledger names is there, whatever the sender called it" (n
 
 test "a history has every mail, how the versions chain, and where the files are" with scenarios {
   later = [
-    message("thanks", "ann", "Thanks", re: "d2", day: 7),
-    message("late", "rob", "[report]", re: "i1", files: ["late.txt"], day: 8),
+    message("thanks", "ann", "Thanks", re: ["d2"], day: 7),
+    message("late", "rob", "[report]", re: ["i1"], files: ["late.txt"], day: 8),
   ]
 
   with_inbox(whole_story().reversed() + later, () => {
@@ -549,10 +554,10 @@ test "stray and planted decisions, false revisions and replies to missing mail" 
           "invitation to review",
         ),
         (message("3", "bo", "My paper", files: ["ms0001.pdf"]), one, stranger),
-        (message("4", "ed", "[decline] Re: My paper", re: "3", to: ["bo"]), one, stray),
+        (message("4", "ed", "[decline] Re: My paper", re: ["3"], to: ["bo"]), one, stray),
         (message("5", "bo", "[submission] On MS-0001", files: ["c.pdf"]), "MS-0002", "submission"),
         (message("6", "ed", "[decline] Re: On MS-0001", to: ["bo"]), one, stray),
-        (message("7", "ed", "[accept] MS-0002", re: "5", to: ["cy"]), "MS-0002", stray),
+        (message("7", "ed", "[accept] MS-0002", re: ["5"], to: ["cy"]), "MS-0002", stray),
       ],
       "3 placed, 0 rejected, 4 unplaced",
     )
@@ -561,12 +566,12 @@ test "stray and planted decisions, false revisions and replies to missing mail" 
       "planted",
       [
         (
-          message("8", "ann", "[accepted] Re: Tides", re: "1"),
+          message("8", "ann", "[accepted] Re: Tides", re: ["1"]),
           one,
           "unplaced: its tag isn't one that this sender may use",
         ),
-        (message("9", "ed", "[accepted] Re: Tides", re: "8", to: ["ann"]), one, quoted),
-        (message("10", "ed", "[accept] Re: Tides", re: "8", to: ["ann"]), one, quoted),
+        (message("9", "ed", "[accepted] Re: Tides", re: ["8"], to: ["ann"]), one, quoted),
+        (message("10", "ed", "[accept] Re: Tides", re: ["8"], to: ["ann"]), one, quoted),
       ],
       "0 placed, 0 rejected, 3 unplaced",
     )
@@ -574,23 +579,39 @@ test "stray and planted decisions, false revisions and replies to missing mail" 
     expect_import(
       "files",
       [
-        (message("11", "rae", review, re: "2", files: ["smime.p7m"]), one, wrapped),
-        (message("12", "rae", "[report] {review}", re: "2", files: ["winmail.dat"]), one, "report"),
+        (message("11", "rae", review, re: ["2"], files: ["smime.p7m"]), one, wrapped),
         (
-          message("13", "ed", "[revise] Tides", re: "1", to: ["cy", "ann"]),
+          message("12", "rae", "[report] {review}", re: ["2"], files: ["winmail.dat"]),
+          one,
+          "report",
+        ),
+        (
+          message("13", "ed", "[revise] Tides", re: ["1"], to: ["cy", "ann"]),
           one,
           "decision to revise",
         ),
-        (message("14", "ann", revise, re: "13", files: ["WINMAIL.DAT"]), one, wrapped),
-        (with_empty_file("15", "ann", revise, re: "13"), one, "correspondence"),
-        (with_empty_file("16", "ann", "[revision] {revise}", re: "13"), one, bare),
-        (message("17", "ann", revise, re: "13", files: ["v2.pdf", "winmail.dat"]), one, "revision"),
+        (message("14", "ann", revise, re: ["13"], files: ["WINMAIL.DAT"]), one, wrapped),
         (
-          message("18", "ed", "[revise] {revise}", re: "17", to: ["ann"]),
+          message("15", "ann", revise, re: ["13"], parts: [empty_file("a.pdf")]),
+          one,
+          "correspondence",
+        ),
+        (
+          message("16", "ann", "[revision] {revise}", re: ["13"], parts: [empty_file("a.pdf")]),
+          one,
+          bare,
+        ),
+        (
+          message("17", "ann", revise, re: ["13"], files: ["v2.pdf", "winmail.dat"]),
+          one,
+          "revision",
+        ),
+        (
+          message("18", "ed", "[revise] {revise}", re: ["17"], to: ["ann"]),
           one,
           "decision to revise",
         ),
-        (with_empty_file("19", "cy", "[submission] Kelp"), "-", bare),
+        (message("19", "cy", "[submission] Kelp", parts: [empty_file("a.pdf")]), "-", bare),
       ],
       "5 placed, 0 rejected, 4 unplaced",
     )
@@ -598,9 +619,13 @@ test "stray and planted decisions, false revisions and replies to missing mail" 
     expect_import(
       "lost",
       [
-        (message("20", "ann", "[revision] {yours}", re: "x", files: ["v3.pdf"]), one, "revision"),
-        (message("21", "rae", "[report] {review}", re: "y", files: ["report.pdf"]), one, "report"),
-        (message("22", "ed", "[accept] {yours}", re: "z", to: ["ann"]), "-", lost),
+        (message("20", "ann", "[revision] {yours}", re: ["x"], files: ["v3.pdf"]), one, "revision"),
+        (
+          message("21", "rae", "[report] {review}", re: ["y"], files: ["report.pdf"]),
+          one,
+          "report",
+        ),
+        (message("22", "ed", "[accept] {yours}", re: ["z"], to: ["ann"]), "-", lost),
       ],
       "2 placed, 0 rejected, 1 unplaced",
     )
@@ -628,16 +653,12 @@ test "stray and planted decisions, false revisions and replies to missing mail" 
   })
 }
 
-fn with_empty_file(id: Str, from: Str, subject: Str, re: Str = "") -> Text {
-  message(id, from, subject, re: re, files: ["a.pdf"]).replace("{id}: a.pdf", "")
-}
-
 // Runs a scene in which Ann's MS-0001 has been sent to Rae and Rob, and mail 3 to 7 took no step.
 fn with_loose_mail(scene: fn()) {
   loose = [
     message("3", "bo", "Kelp", files: ["kelp.pdf", "data.csv"], day: 3),
-    message("4", "rae", "Re: [review] Tides", re: "i1", day: 4),
-    message("5", "ann", "Proofs", re: "s1", files: ["final.pdf"], day: 5),
+    message("4", "rae", "Re: [review] Tides", re: ["i1"], day: 4),
+    message("5", "ann", "Proofs", re: ["s1"], files: ["final.pdf"], day: 5),
     message("6", "ed", "Would you?", files: ["smime.p7m"], to: ["sam"], day: 6),
     message("7", "cy", "Notes", files: ["winmail.dat"], day: 7),
   ]
@@ -710,13 +731,15 @@ test "a wait that's started by hand runs from the mail's date" with scenarios {
 test "attachments come from a whole copy, and nothing else in the export is recorded"
     with scenarios {
   whole = message("3", "bo", "Kelp", files: ["kelp.pdf", "data.csv"], day: 3)
-  useless = each(
-    whole.replace("--b--", ""),
-    whole.replace("3: data.csv", ""),
-    whole.replace("From: bo", "From: eve"),
-    whole.replace("Subject", "X-Status: T\nSubject"),
-  ).replace("3: kelp.pdf", "not this")
+  (from, second, form): (Text, Text, Form) = each(
+    ("bo", attached_file("data.csv", "3: data.csv"), :cut_short),
+    ("bo", empty_file("data.csv"), :whole),
+    ("eve", attached_file("data.csv", "3: data.csv"), :whole),
+    ("bo", attached_file("data.csv", "3: data.csv"), :draft),
+  )
 
+  parts = [attached_file("kelp.pdf", "not this"), second]
+  useless = message("3", from, "Kelp", parts: parts, day: 3, form: form)
   with_loose_mail(() => {
     write_file("bad", useless)
     expect run_command("place 3 submission --mbox bad")
@@ -731,11 +754,11 @@ test "attachments come from a whole copy, and nothing else in the export is reco
 
 test "what an early release took for an attachment isn't filed, and makes no version"
     with scenarios {
-  receipt = "Content-Type: message/disposition-notification\n\nDisposition: displayed"
+  card = attached_file("me.vcf", "BEGIN:VCARD")
   inbox = [
-    message("1", "bo", "Kelp", files: ["me.vcf", "kelp.pdf"]).replace("1: me.vcf", "BEGIN:VCARD"),
-    message("2", "cy", "Cod", files: ["me.vcf"]).replace("2: me.vcf", "BEGIN:VCARD"),
-    message("3", "di", "Read").replace("--b--", "--b\n{receipt}\n--b--"),
+    message("1", "bo", "Kelp", parts: [card, attached_file("kelp.pdf", "1: kelp.pdf")]),
+    message("2", "cy", "Cod", parts: [card]),
+    message("3", "di", "Read", parts: [read_receipt()]),
   ]
 
   with_inbox(inbox, () => {
@@ -1022,19 +1045,26 @@ test "a [withdraw] that an earlier release imported keeps its result until it's 
 }
 
 test "an inline figure is filed beside its revision" with scenarios {
-  revision = message("v2", "ann", "Re: [revise] Tides", re: "d1", files: ["v2.pdf"], day: 5)
-  with_inbox(whole_story().first_items(4) + [with_picture(revision, "fig1.tiff")], () => {
+  figure = inline_picture("fig1.tiff", "fig1.tiff")
+  revision = message(
+    "v2",
+    "ann",
+    "Re: [revise] Tides",
+    re: ["d1"],
+    files: ["v2.pdf"],
+    parts: [figure],
+    day: 5,
+  )
+  with_inbox(whole_story().first_items(4) + [revision], () => {
     _ = output_of("import inbox")
     expect named_files(1) == ["s1: tides.pdf", "r1: report.txt", "v2: v2.pdf", "fig1.tiff"]
   })
 }
 
-fn with_scan() -> Text {
-  with_picture(message("x", "rae", "Re: [review] Tides", re: "i1"), "scan.jpg")
-}
-
 test "a lone inline scan is unplaced, and placing it files the scan" with scenarios {
-  with_inbox(whole_story().first_items(2) + [with_scan()], () => {
+  scan = inline_picture("scan.jpg", "scan.jpg")
+  reply = message("x", "rae", "Re: [review] Tides", re: ["i1"], parts: [scan])
+  with_inbox(whole_story().first_items(2) + [reply], () => {
     expect output_of("import inbox")
       .contains("unplaced: its attachment may not be a manuscript or a report\n")
     _ = output_of("place 3 report 1 --mbox inbox")
@@ -1042,11 +1072,17 @@ test "a lone inline scan is unplaced, and placing it files the scan" with scenar
   })
 }
 
+fn submission_with(figure: Text) -> Text {
+  message("s1", "ann", "[submission] Tides", files: ["tides.pdf"], parts: [figure], day: 1)
+}
+
 test "a mail with a garbled figure is placed from a whole copy, and is never new after that"
     with scenarios {
-  whole = with_picture(whole_story()[0], "fig1.tiff")
-  with_inbox([whole], () => {
-    write_file("bad", whole.replace("Content-ID", "Content-Transfer-Encoding: base64\nContent-ID"))
+  with_inbox([submission_with(inline_picture("fig1.tiff", "fig1.tiff"))], () => {
+    write_file(
+      "bad",
+      submission_with(inline_picture("fig1.tiff", "not base64!", encoding: "base64")),
+    )
     if each(true, false) {
       expect output_of("import bad").contains("unplaced: it's damaged or cut short\n")
     }
@@ -1061,11 +1097,12 @@ test "a mail with a garbled figure is placed from a whole copy, and is never new
 }
 
 test "a copy that has lost its picture isn't whole" with scenarios {
-  notes = message("x", "cy", "Notes", files: ["scan.jpg"])
-  whole = with_picture(notes, "scan.jpg")
+  whole =
+    message("x", "cy", "Notes", files: ["scan.jpg"], parts: [inline_picture("scan.jpg", "scan")])
+  what_is_left: List<Text> = each([], [inline_picture("scan.jpg", "")])
   with_inbox([whole_story()[0], whole], () => {
     _ = output_of("import inbox")
-    write_file("bad", each(notes, whole.replace("\n\nscan.jpg", "\n\n")))
+    write_file("bad", message("x", "cy", "Notes", files: ["scan.jpg"], parts: what_is_left))
     expect run_command("place 2 report 1 --mbox bad")
       == failure("mail 2 can't be placed: the export doesn't have it whole, with its attachments")
   })
@@ -1112,8 +1149,8 @@ test "a mail for which the ledger lists no file needn't be in the export" with s
 }
 
 test "a data file is filed even if it's typed as an address card" with scenarios {
-  submission = message("s1", "ann", "[submission] Tides", files: ["a.pdf", "variants.vcf"])
-    .replace(`"variants.vcf"`, "variants.vcf\nContent-Type: text/vcard")
+  variants = "Content-Type: text/vcard\n" + attached_file("variants.vcf", "s1: variants.vcf")
+  submission = message("s1", "ann", "[submission] Tides", files: ["a.pdf"], parts: [variants])
   with_inbox([submission], () => {
     _ = output_of("import inbox")
     expect named_files(1) == ["s1: a.pdf", "s1: variants.vcf"]

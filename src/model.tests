@@ -1,7 +1,7 @@
 // Compares the ledger with a plain model of SPEC.md and README.md, over generated mornings of mail.
 import ./by_hand { Request, Role }
 import ./ledger { Ledger }
-import ./samples { address, mails, message, with_picture }
+import ./samples { address, attached_file, empty_file, inline_picture, mails, message }
 import ./saving
 
 type Person = ed | author | rae | eve
@@ -119,24 +119,25 @@ fn Model.send(edit self, meant: Size, given: Letter) {
   }
 
   label = "MS-{((named else at) + 1).zero_pad(4)}"
-  (re, title, name): (Text, Text, Text) = match letter.link {
-    :first_mail => ("{paper.mails[0]}", "Re: Paper", "a.pdf")
-    :latest_mail => ("{latest}", "Re: Paper", "a.pdf")
-    :quoting => ("{latest}", if named is none { "Re: Paper" } else { "Re: {label}" }, "a.pdf")
-    :file_name => ("", "Re: Paper", "{label}.pdf")
-    :before_colon => ("", "{label}: Paper", "a.pdf")
-    :after_colon => ("", "Re: {label}", "a.pdf")
+  (re, title, name): (List<Text>, Text, Text) = match letter.link {
+    :first_mail => (["{paper.mails[0]}"], "Re: Paper", "a.pdf")
+    :latest_mail => (["{latest}"], "Re: Paper", "a.pdf")
+    :quoting => (["{latest}"], if named is none { "Re: Paper" } else { "Re: {label}" }, "a.pdf")
+    :file_name => ([], "Re: Paper", "{label}.pdf")
+    :before_colon => ([], "{label}: Paper", "a.pdf")
+    :after_colon => ([], "Re: {label}", "a.pdf")
   }
 
   from: Text = if letter.from == :author { paper.author } else { letter.from.name }
   to: List<Str> = if letter.is_to_author { ["rae", paper.author] } else { ["rae"] }
-  file: Text = if letter.file == :winmail { "winmail.dat" } else { name }
-  text = message("{id}", from, "{letter.kind.tag} {title}", re: re, files: [file], to: to)
-  @inbox.push(match letter.file {
-    :empty => text.replace("{id}: {file}", "")
-    :picture => with_picture(text.replace("{id}: {file}", ""), "scan.jpg")
-    else => text
-  })
+  parts: List<Text> = match letter.file {
+    :paper => [attached_file(name, "paper")]
+    :empty => [empty_file(name)]
+    :winmail => [attached_file("winmail.dat", "wrapped")]
+    :picture => [empty_file(name), inline_picture("scan.jpg", "scan")]
+  }
+
+  @inbox.push(message("{id}", from, "{letter.kind.tag} {title}", re: re, parts: parts, to: to))
 
   asked = request(paper, letter, @mails[latest])
   is_in_doubt = asked is some((wanted, _)) and wanted != "in review" and (named else at) != at

@@ -1,12 +1,14 @@
 import ./filing
 import ./ledger { Outcome }
-import ./samples { address, ledger_of, mails, message, place, whole_story }
+import ./samples {
+  address, attached_file, empty_file, ledger_of, mails, message, place, whole_story,
+}
 
 fn sample() -> Ledger {
   ledger_of(
     whole_story() + [
-      message("late", "rob", "[report]", re: "i1"),
-      message("thanks", "ann", "Thanks!", re: "d2"),
+      message("late", "rob", "[report]", re: ["i1"]),
+      message("thanks", "ann", "Thanks!", re: ["d2"]),
       message("spam", "eve", "Cheap pens"),
     ]
   )
@@ -35,11 +37,13 @@ test "mail that was saved under older rules keeps its outcome and files, and cou
   var ledger = decode(second_version)
   ledger.record_all(mails([
     whole_story()[0],
-    message("r1", "rae", "[report]", re: "s1"),
-    message("d1", "ed", "[revise]", re: "s1"),
-    message("v2", "ann", "Here", re: "d1", files: ["empty.pdf", "winmail.dat"])
-      .replace("v2: empty.pdf", ""),
-    message("r2", "rae", "[report] Re: MS-0001", re: "gone"),
+    message("r1", "rae", "[report]", re: ["s1"]),
+    message("d1", "ed", "[revise]", re: ["s1"]),
+    message("v2", "ann", "Here", re: ["d1"], parts: [
+      empty_file("empty.pdf"),
+      attached_file("winmail.dat", "wrapped"),
+    ]),
+    message("r2", "rae", "[report] Re: MS-0001", re: ["gone"]),
   ]))
 
   expect ledger.entries.map(entry => entry.outcome) == [
@@ -126,7 +130,10 @@ test "a file is refused if an entry by hand breaks a rule" {
 }
 
 test "a withdrawal reads back, unless it isn't the author's or a step follows it" {
-  later = [message("w", "ann", "[withdraw]", re: "s1"), message("x", "rob", "[report]", re: "i1")]
+  later = [
+    message("w", "ann", "[withdraw]", re: ["s1"]),
+    message("x", "rob", "[report]", re: ["i1"]),
+  ]
   saved = ledger_of(whole_story().first_items(2) + later)
   loaded = decode(encode(saved))
   expect loaded.entries == saved.entries and loaded.manuscripts.at(1).state == :withdrawn

@@ -19,14 +19,14 @@ test "a withdrawn manuscript waits on nobody, whatever was owed" {
 }
 
 test "the last report hands the manuscript to the editor" {
-  expect needs_after(3, [message("x", "rob", "[report]", re: "i1")]) == [(:decision, 3)]
+  expect needs_after(3, [message("x", "rob", "[report]", re: ["i1"])]) == [(:decision, 3)]
 }
 
 test "a reminder, a note or a rejected mail doesn't restart the wait" {
   later = [
     message("x", "ed", "[review] MS-0001", to: ["rob"]),
-    message("y", "rob", "Soon", re: "x"),
-    message("z", "ann", "[revision]", re: "s1", files: ["a.pdf"]),
+    message("y", "rob", "Soon", re: ["x"]),
+    message("z", "ann", "[revision]", re: ["s1"], files: ["a.pdf"]),
   ]
 
   expect needs_after(3, later) == [(:report(address("rob")), 1)]
@@ -87,7 +87,7 @@ fn Model.send(edit self, event: Event) -> Text {
         }
       }
 
-      message("{id}", @editor.name, "[review]", re: "{at}", to: people.map(each => each.name))
+      message("{id}", @editor.name, "[review]", re: ["{at}"], to: people.map(each => each.name))
     }
     :report(at, person) | :vouch(at, person) => {
       edit paper = @papers[at]
@@ -99,9 +99,9 @@ fn Model.send(edit self, event: Event) -> Text {
       }
 
       if event is :vouch(_, _) { return message("{id}", "cy", "Notes") }
-      message("{id}", person.name, "[report]", re: "{at}")
+      message("{id}", person.name, "[report]", re: ["{at}"])
     }
-    :chat(at, person) => message("{id}", person.name, "Hello", re: "{at}", to: ["rae"])
+    :chat(at, person) => message("{id}", person.name, "Hello", re: ["{at}"], to: ["rae"])
     :decide(at, decision) => {
       edit paper = @papers[at]
       if paper.stage == :with_reviewers {
@@ -109,18 +109,18 @@ fn Model.send(edit self, event: Event) -> Text {
         paper.since = id
       }
 
-      message("{id}", @editor.name, "[{decision.name}]", re: "{at}", to: ["ann"])
+      message("{id}", @editor.name, "[{decision.name}]", re: ["{at}"], to: ["ann"])
     }
     :resubmit(at) => {
       if @papers[at].stage == :with_author {
         @papers[at] = ModelPaper { stage: :with_reviewers, since: id }
       }
 
-      message("{id}", "ann", "[revision]", re: "{at}", files: ["a.pdf"])
+      message("{id}", "ann", "[revision]", re: ["{at}"], files: ["a.pdf"])
     }
     :withdraw(at, person) => {
       if person == :ann { @papers[at].stage = :done }
-      message("{id}", person.name, "[withdraw]", re: "{at}")
+      message("{id}", person.name, "[withdraw]", re: ["{at}"])
     }
     :hand_over => {
       @editor = if @editor == :ed { :rob } else { :ed }
