@@ -2,7 +2,7 @@
 import extra/mbox
 import ./address { Address }
 import ./by_hand { Request, Role }
-import ./ledger { Ledger, MailNumber }
+import ./ledger { Ledger, MailNumber, Outcome }
 import ./mail { Mail }
 
 pub fn address(name: Str) -> Address {
@@ -113,3 +113,15 @@ pub const received = 1
 pub const in_review = 3
 pub const to_revise = 4
 pub const accepted = 6
+
+// Returns what comes of the last of `later`, which follow the first `count` mails of Ann's story.
+pub fn outcome_after(count: Size, later: [Text]) -> Outcome {
+  ledger = ledger_of(whole_story().first_items(count) + later)
+  expect ledger.entries.size == count + later.size
+  ledger.entries[ledger.entries.size - 1].outcome
+}
+
+// Bo's own submission.
+pub fn from_bo(form: Form = :whole) -> Text {
+  message("s2", "bo", "[submission] Kelp", files: ["kelp.pdf"], form: form)
+}

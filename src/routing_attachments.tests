@@ -1,0 +1,77 @@
+// Which attachments make a revision or a report. Finding them is tested in attachments.tests.
+import ./ledger { Outcome }
+import ./samples {
+  accepted, empty_file, in_review, mails, message, outcome_after, read_receipt, received, to_revise,
+  whole_story,
+}
+
+test "an author's read receipt, or a thank-you with a logo, isn't their revision" {
+  logo: List<Text> = [
+    "Content-Type: text/html\n\n<img src=\"cid:ii_1\">",
+    "Content-Type: image/png\nContent-Disposition: attachment; filename=logo.png\n"
+      + "Content-ID: <ii_1>\n\nlogo",
+  ]
+
+  reply = message("x", "ann", "Re: [revise] Tides", re: ["d1"], parts: each(logo, [read_receipt()]))
+  expect outcome_after(to_revise, [reply]) == :noted(1)
+  expect outcome_after(to_revise, [reply, whole_story()[4]]) == :applied(1, :revision)
+}
+
+test "a logo that isn't typed as an image is neither a revision nor a report" {
+  logo: List<Text> = [
+    "Content-Type: text/html\n\n<v:imagedata src=\"cid:w@x\"/>",
+    "Content-Type: application/x-ms-wmz; name=image001.wmz\nContent-ID: <w@x>\n\nlogo",
+  ]
+
+  thanks = message("x", "ann", "Re: [revise] Tides", re: ["d1"], parts: logo)
+  expect outcome_after(to_revise, [thanks]) == :noted(1)
+  expect outcome_after(to_revise, [thanks, whole_story()[4]]) == :applied(1, :revision)
+
+  will_do = message("x", "rob", "Re: [review] Tides", re: ["i1"], parts: logo)
+  expect outcome_after(in_review, [will_do]) == :noted(1)
+}
+
+test "an empty file doesn't use up the revision" {
+  empty = message("x", "ann", "Re: [revise] Tides", re: ["d1"], parts: [empty_file("v2.pdf")])
+  expect outcome_after(to_revise, [empty]) == :noted(1)
+  expect outcome_after(to_revise, [empty, whole_story()[4]]) == :applied(1, :revision)
+}
+
+test "a thank-you with winmail.dat doesn't use up the revision" {
+  thanks = message("x", "ann", "Re: [revise] Tides", re: ["d1"], files: ["winmail.dat"])
+  expect outcome_after(to_revise, [thanks, whole_story()[4]]) == :applied(1, :revision)
+}
+
+test "an untagged mail with nothing but winmail.dat or smime.p7m is unplaced in any state" {
+  files = each("winmail.dat", "WINMAIL.DAT", "Smime.p7m", "winmail.dat smime.p7m").words().list()
+  reply = message("x", each("ann", "rob"), "Thanks", re: ["s1"], files: files)
+  expect outcome_after(each(in_review, to_revise, accepted), [reply])
+    == :unplaced(1, :unclear_attachment)
+}
+
+test "with a tag or beside another file, winmail.dat and smime.p7m count" {
+  wrapper = each("winmail.dat", "smime.p7m")
+  cases: List<(Size, Text, Outcome)> = [
+    (received, message("x", "bo", "[submission]", files: [wrapper]), :submitted(2)),
+    (
+      in_review,
+      message("x", "rob", "[report]", re: ["i1"], files: [wrapper]),
+      :applied(1, :report),
+    ),
+    (
+      to_revise,
+      message("x", "ann", "[revision]", re: ["d1"], files: [wrapper]),
+      :applied(1, :revision),
+    ),
+    (
+      to_revise,
+      message("x", "ann", "Here", re: ["d1"], files: [wrapper, "a.pdf"]),
+      :applied(1, :revision),
+    ),
+  ]
+
+  for (count, text, expected) in cases {
+    expect outcome_after(count, [text]) == expected
+    expect mails([text])[0].attachments.has(wrapper)
+  }
+}

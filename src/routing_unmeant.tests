@@ -1,0 +1,223 @@
+// Decisions and withdrawals that may be unmeant: those that go astray, those whose tag is quoted or
+// planted, and those that name another manuscript.
+import ./ledger { Outcome }
+import ./samples {
+  Form, accepted, address, in_review, ledger_of, mails, message, outcome_after, place, received,
+  to_revise, whole_story,
+}
+import ./steps { Step }
+
+test "a decision that's meant for someone else doesn't land on the manuscript that they named" {
+  stray = message("x", "bo", "My paper", files: ["ms0001.pdf"])
+  refusal = each(
+    message("y", "ed", "[decline] Re: My paper", re: ["x"], to: ["bo"]),
+    message("y", "ed", "[decline] Re: On MS-0001", to: ["bo"]),
+  )
+
+  earlier = each(received, in_review, to_revise, accepted)
+  expect outcome_after(earlier, [stray, refusal]) == :unplaced(1, :not_to_author)
+}
+
+test "a decision counts if the author is in To, Cc or Bcc" {
+  to_ann = "{each("To", "Cc", "Bcc")}: Ann <ANN@example.org>"
+  decision = message("x", "ed", "[accept] Re: Tides", re: ["s1"], to: ["cy"], headers: [to_ann])
+  expect outcome_after(in_review, [decision]) == :applied(1, :accept)
+}
+
+test "a decision to anyone else has to be a fresh mail with the number before any colon" {
+  subject = each("[accept] MS-0001", "[accept] MS-0001: agreed by phone")
+  other = each("cy", "ed")
+  fresh = message("x", "ed", subject, to: [other])
+  expect outcome_after(in_review, [fresh]) == :applied(1, :accept)
+
+  reply = each(
+    message("x", "ed", subject, re: ["s1"], to: [other]),
+    message("x", "ed", subject, references: ["gone"], to: [other]),
+  )
+
+  by_file = message("x", "ed", "[accept]", files: ["MS-0001.pdf"], to: ["cy"])
+  expect outcome_after(in_review, [each(reply, by_file)]) == :unplaced(1, :not_to_author)
+}
+
+test "a reply isn't a fresh mail just because its headers give no ID that can be read" {
+  header = each("In-Reply-To: 5@x", "In-Reply-To: Your mail of Monday", "References: <>")
+  refusal = message("y", "ed", "[decline] On MS-0001", to: ["bo"], headers: [header])
+  expect outcome_after(in_review, [refusal]) == :unplaced(1, :not_to_author)
+}
+
+// Some mail programs write these headers on a fresh mail too, and leave them blank.
+test "whatever a reply header holds, it makes a reply unless it's blank" (drawn: Text) {
+  value = drawn.words().list().join(" ")
+  header = "{each("In-Reply-To", "References")}: {value}"
+  decision = message("y", "ed", "[decline] MS-0001", to: ["bo"], headers: [header])
+  expect outcome_after(in_review, [decision])
+    == if value == "" { :applied(1, :decline) } else { :unplaced(1, :not_to_author) }
+}
+
+test "an editor who quotes a tag decides nothing" {
+  planted = message("x", "ann", "[accept] please", re: ["s1"])
+  expect outcome_after(in_review, [
+    planted,
+    message("y", "ed", "Re: [accept] please", re: ["x"], to: ["ann"]),
+  ]) == :noted(1)
+
+  away = message("y", "ed", "[accept] please", re: ["x"], to: ["ann"], form: :automatic)
+  expect outcome_after(in_review, [planted, away]) == :noted(1)
+}
+
+test "a tag that's quoted from the second of two answered mails doesn't accept" {
+  subject = "Re: Tides, any chance of an [accept]?"
+  later = [
+    message("a", "ann", "Re: Tides", re: ["s1"]),
+    message("b", "ann", subject, re: ["s1"]),
+    message("y", "ed", subject, re: ["a", "b"], to: ["ann"]),
+  ]
+
+  expect outcome_after(in_review, later) == :noted(1)
+}
+
+test "a decision's tag that the author planted decides nothing, in any spelling" {
+  planted = message("x", "ann", each("[accept] Re: Tides", "[ Accepted ] Re: Tides"), re: ["s1"])
+  reply = message("y", "ed", "[accept] Re: Tides", re: ["x"], to: ["ann"])
+  expect outcome_after(in_review, [planted, reply]) == :unplaced(1, :unclear_tag)
+}
+
+test "a tag can't be planted by damaged, automatic or anonymous mail, or under a borrowed ID" {
+  (id, text) = each(("x", "[decline] Tides"), ("s1", "[reject] Tides"), ("i1", "[declined] Tides"))
+  form = each(Form.whole, Form.cut_short, Form.no_sender, Form.automatic)
+  planted = message(id, each("ann", "rae", "eve"), text, re: ["r1"], form: form)
+
+  // A thread ends at a mail from nobody, so there the file's name leads to the manuscript.
+  reply =
+    message("y", "ed", text, re: [id], references: ["r1", id], files: ["MS-0001.pdf"], to: ["ann"])
+  expect outcome_after(in_review, [planted, reply]) == :unplaced(1, :unclear_tag)
+}
+
+test "an author who is an editor too can't plant a decision" {
+  var ledger = ledger_of(whole_story().first_items(in_review))
+  ledger.set_editors([address("ed"), address("ann")])
+  planted = message("x", "ann", "[accept] Tides", re: ["s1"])
+  ledger.record_all(mails([planted, message("y", "ed", "[accept] Tides", re: ["x"], to: ["ann"])]))
+  expect ledger.entries[in_review + 1].outcome == :unplaced(1, :unclear_tag)
+}
+
+test "a planted tag doesn't accept if In-Reply-To has an address before the ID" {
+  header = `In-Reply-To: Message from Ann <ann@example.org> of "Mon, 4 Jan 2027" <x>`
+  reply = message("y", "ed", "[accept] Tides?", to: ["ann"], headers: [header])
+  expect outcome_after(in_review, [message("x", "ann", "[accept] Tides?", re: ["s1"]), reply])
+    == :unplaced(1, :unclear_tag)
+}
+
+test "only the same tag, at the front of a non-editor's mail, stops a decision in reply" {
+  cases: List<(Text, Text, Text, Outcome)> = [
+    ("ann", "Re: [revise] Tides", "[revise] Re: [revise] Tides", :applied(1, :revise)),
+    ("ann", "[accept] Tides", "[decline] Re: [accept] Tides", :applied(1, :decline)),
+    ("ed", "[accept] Tides", "[accept] Tides", :applied(1, :accept)),
+    ("rae", "[review] Tides", "[review] Tides", :applied(1, :invitation)),
+    ("ann", "[accept] Tides", "[decline] [accept] Tides", :unplaced(1, :unclear_tag)),
+    ("ann", "[accepted] Tides", "Re: [accept] Tides", :unplaced(1, :unclear_tag)),
+  ]
+
+  for (from, subject, answer, expected) in cases {
+    reply = message("y", "ed", answer, re: ["x"], to: ["ann"])
+    expect outcome_after(in_review, [message("x", from, subject, re: ["s1"]), reply]) == expected
+  }
+}
+
+test "an author who says no to someone else's [withdraw] keeps the manuscript" {
+  asking = message("x", each("dee", "ed"), "[withdraw] MS-0001", to: ["ann"])
+  refusal = message("y", "ann", "[withdraw] MS-0001", re: ["x"])
+  expect outcome_after(in_review, [asking, refusal]) == :unplaced(1, :unclear_tag)
+}
+
+test "only someone else's [withdraw], in any spelling and before any colon, stops the author's" {
+  cases: List<(Text, Text, Text, Outcome)> = [
+    ("dee", "[ Withdrawal ] Tides", "[withdraw] Tides", :unplaced(1, :unclear_tag)),
+    ("ed", "[withdrawn] Tides", "Re: [withdraw] Tides", :unplaced(1, :unclear_tag)),
+    ("dee", "Re: [withdraw] Tides?", "[withdraw] Tides", :applied(1, :withdrawal)),
+    ("ed", "[review] Tides", "[withdraw] Tides", :applied(1, :withdrawal)),
+    ("ann", "[withdraw] [revision]", "[withdraw] Tides", :applied(1, :withdrawal)),
+  ]
+
+  for (from, subject, answer, expected) in cases {
+    reply = message("y", "ann", answer, re: ["x"])
+    expect outcome_after(in_review, [message("x", from, subject, re: ["s1"]), reply]) == expected
+  }
+}
+
+test "a withdrawal that may be an echo can be placed by hand" {
+  asking = message("x", "dee", "[withdraw] MS-0001")
+  var ledger = ledger_of([whole_story()[0], asking, message("y", "ann", "[withdraw]", re: ["x"])])
+  place(edit ledger, 3, :withdrawal)
+  expect ledger.manuscripts.at(1).state == :withdrawn
+}
+
+// What an ID in In-Reply-To may stand for: mail without the reply's tag, mail that has it before or
+// after the colon, or nothing that the ledger has.
+type Named = plain | tag_first | tag_later | missing
+
+test "a reply's tag is judged by every mail that it names, in any order" (named: List<Named>) {
+  (from, other, tag, step): (Text, Text, Text, Step) =
+    each(("ed", "ann", "[accept]", :accept), ("ann", "dee", "[withdraw]", :withdrawal))
+  if named.is_empty() { return }
+  var earlier = List<Text>()
+  for id, kind in named {
+    subject: Text = match kind {
+      :plain => "Re: Tides"
+      :tag_first => "{tag} Tides"
+      :tag_later => "Re: {tag} Tides"
+      :missing => continue
+    }
+
+    earlier.push(message("{id}", other, subject, re: ["s1"]))
+  }
+
+  ids = List.filled_by(named.size, id => "{id}")
+  is_first = each(true, false)
+  subject = if is_first { "{tag} Tides" } else { "Re: {tag} Tides" }
+  reply = message("y", from, subject, re: ids, references: ["s1"], to: ["ann"])
+  expected: Outcome = if is_first {
+    if named.has(:tag_first) { :unplaced(1, :unclear_tag) } else { :applied(1, step) }
+  } else if named.has(:tag_first) or named.has(:tag_later) {
+    :noted(1)
+  } else if named.has(:missing) {
+    if from == "ed" { :unplaced(1, :unclear_tag) } else { :noted(1) }
+  } else {
+    :applied(1, step)
+  }
+
+  expect outcome_after(in_review, earlier + [reply]) == expected
+}
+
+test "a reply that names one manuscript doesn't close the other, whose thread it's in" {
+  var ledger = ledger_of(
+    whole_story().first_items(in_review) + [
+      message("s2", "ann", "[submission] Tides", files: ["tides.pdf"]),
+      message("q", "ed", "MS-0001 and MS-0002 look the same", to: ["ann"]),
+    ]
+  )
+
+  place(edit ledger, 5, :correspondence)
+  (from, tag) = each(("ann", "[withdraw]"), ("ed", "[decline]"))
+  ledger.record_all(mails([message("x", from, "{tag} MS-0002", re: ["q"], to: ["ann"])]))
+  expect ledger.entries.last()?.outcome == Outcome.unplaced(none, :several_manuscripts)
+}
+
+test "a quoted number only stops a decision or a withdrawal if the ledger has that manuscript" {
+  (from, tag, step): (Text, Text, Step) =
+    each(("bo", "[withdraw]", :withdrawal), ("ed", "[revise]", :revise))
+  cases: List<(Text, Outcome)> = [
+    ("MS-0001", :unplaced(none, :several_manuscripts)),
+    ("MS-0009", :applied(2, step)),
+  ]
+
+  for (number, expected) in cases {
+    later = [
+      message("s2", "bo", "[submission] On {number}", files: ["a.pdf"]),
+      message("i2", "ed", "[review] MS-0002"),
+      message("x", from, "{tag} Re: On {number}", re: ["s2"], to: ["bo"]),
+    ]
+
+    expect outcome_after(in_review, later) == expected
+  }
+}
