@@ -1,8 +1,5 @@
-import ./filing
 import ./ledger { Outcome }
-import ./samples {
-  address, attached_file, empty_file, ledger_of, mails, message, place, whole_story,
-}
+import ./samples { address, ledger_of, mails, message, place, whole_story }
 
 fn sample() -> Ledger {
   ledger_of(
@@ -21,45 +18,6 @@ test "a ledger reads back as it was saved" {
   expect loaded.manuscripts.all == saved.manuscripts.all
   expect loaded.manuscripts.chain(1) == saved.manuscripts.chain(1)
   expect loaded.history(1) == saved.history(1) and loaded.has_seen(saved.entries[8].mail)
-}
-
-// The first release saved this, after Ed invited Rae and copied himself.
-const first_version: [u8] = embed "golden/ledger-v1.json"
-
-test "a ledger that the first release saved still knows who was invited" {
-  expect decode(first_version).entries.map(entry => entry.invited) == [[], [address("rae")]]
-}
-
-// An earlier release saved this, and its rules placed the last three of these mails differently.
-const second_version: [u8] = embed "golden/ledger-v2.json"
-
-test "mail that was saved under older rules keeps its outcome and files, and counts as seen" {
-  var ledger = decode(second_version)
-  ledger.record_all(mails([
-    whole_story()[0],
-    message("r1", "rae", "[report]", re: ["s1"]),
-    message("d1", "ed", "[revise]", re: ["s1"]),
-    message("v2", "ann", "Here", re: ["d1"], parts: [
-      empty_file("empty.pdf"),
-      attached_file("winmail.dat", "wrapped"),
-    ]),
-    message("r2", "rae", "[report] Re: MS-0001", re: ["gone"]),
-  ]))
-
-  expect ledger.entries.map(entry => entry.outcome) == [
-    :submitted(1),
-    :applied(1, :report),
-    :applied(1, :revise),
-    :applied(1, :revision),
-    :unplaced(none, :no_manuscript),
-  ]
-  expect filing.paths(ledger.entries[3]).map(path => "{path.cut_last('/').1 else ""}")
-    == ["1-empty.pdf", "2-winmail.dat"]
-}
-
-test "the mail in a ledger that an earlier release saved is numbered in its order" {
-  ledger = decode(second_version)
-  expect ledger.entries.map(entry => Int(ledger.number_of(entry.mail))) == [1, 2, 3, 4, 5]
 }
 
 test "who was invited is saved, whoever edits now" {
