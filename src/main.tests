@@ -1,14 +1,9 @@
 // These tests run the real main on a simulated machine.
-import server/scenarios {
-  CommandResult, check_all_or_nothing, check_concurrent, main_host, power_loss, read_file,
-  run_command, write_file,
-}
-import ./samples {
-  Form, attached_file, empty_file, inline_picture, message, read_receipt, whole_story,
-}
+import server/scenarios { CommandResult, main_host, read_file, run_command, write_file }
+import ./samples { Form, attached_file, empty_file, inline_picture, message, whole_story }
 
 // Runs a scene on a machine that has a new ledger, and these messages in the file inbox.
-fn with_inbox(messages: [Text], scene: fn()) {
+pub fn with_inbox(messages: [Text], scene: fn()) {
   inbox = messages.join("")
   scenarios.run(main, autostart: false, files: [("inbox", inbox)], () => {
     expect output_of("editors Ed@example.org") == "Editors: ed@example.org\n"
@@ -17,19 +12,19 @@ fn with_inbox(messages: [Text], scene: fn()) {
 }
 
 // Returns what a command that has to succeed prints.
-fn output_of(arguments: Str) -> Text {
+pub fn output_of(arguments: Str) -> Text {
   result = run_command(arguments)
   expect result.exit_code == 0 and result.stderr == ""
   result.stdout
 }
 
-fn failure(message: Str) -> CommandResult {
+pub fn failure(message: Str) -> CommandResult {
   CommandResult { exit_code: 1, stderr: "msledger: {message}\n" }
 }
 
-fn saved() -> Text? { read_file("manuscripts/ledger.json") }
+pub fn saved() -> Text? { read_file("manuscripts/ledger.json") }
 
-fn mixed_morning() -> List<Text> {
+pub fn mixed_morning() -> List<Text> {
   [
     whole_story()[0],
     message("early", "ed", "[accept]", re: ["s1"], to: ["ann"], day: 2),
@@ -96,33 +91,6 @@ test "new editors replace the old ones, and what was decided stands" with scenar
     lines = output_of("import next").lines().map(line => "{line}")
     expect lines[3].ends_with("decision to accept")
       and lines[5].starts_with("1 placed, 0 rejected, 2 unplaced")
-  })
-}
-
-test "an import that can't read one of its files records nothing" with scenarios {
-  with_inbox(whole_story(), () => {
-    before = saved()
-    write_file("notes", "Dear diary\n")
-    expect run_command("import inbox notes") == failure("notes isn't an mbox file")
-    expect run_command("import inbox gone") == failure("\"gone\": no such file or folder")
-    write_file("empty", "")
-    expect output_of("import empty") == "0 placed, 0 rejected, 0 unplaced, 0 seen before\n"
-    expect saved() == before
-  })
-}
-
-test "a missing or damaged ledger is never taken for an empty one" with scenarios {
-  with_inbox(whole_story(), () => {
-    expect run_command("--folder typo import inbox")
-      == failure("there's no ledger in typo: start one with `msledger editors ADDRESS`")
-
-    expect run_command("--folder typo waiting")
-      == failure("there's no ledger in typo: start one with `msledger editors ADDRESS`")
-
-    write_file("manuscripts/ledger.json", "\{")
-    result = run_command(each("import inbox", "editors ed@example.org"))
-    expect result.exit_code == 1 and result.stderr.contains("ledger.json is damaged")
-    expect saved() == "\{"
   })
 }
 
@@ -217,7 +185,7 @@ test "each command works on the ledger in the folder that --folder names" with s
 }
 
 // Returns each file in the ledger's folder but the ledger itself, without its fingerprint.
-fn filed() -> List<(Text, Text)> {
+pub fn filed() -> List<(Text, Text)> {
   var found = List<(Text, Text)>()
   main_host().edit_disk(disk => {
     for path, bytes in disk.files {
@@ -298,13 +266,6 @@ test "an export's last mail is whole even if it's plain text with no blank line 
   header = "From ed@example.org\nFrom: ed@example.org\nSubject: [review] MS-0001\n\n"
   with_inbox([lone_attachment, header + each("", "Please.", "Please.\n")], () => {
     expect output_of("import inbox").ends_with("2 placed, 0 rejected, 0 unplaced, 0 seen before\n")
-  })
-}
-
-test "an import that fails leaves no files behind" with scenarios {
-  with_inbox(whole_story(), () => {
-    expect run_command("import inbox gone").exit_code == 1
-    expect filed() == []
   })
 }
 
@@ -463,65 +424,14 @@ test "nothing is dismissed if any of the mail is placed, dismissed or unknown" w
   })
 }
 
-test "whatever fails, all the mail is dismissed or none" with scenarios {
-  with_inbox(mixed_morning(), () => {
-    _ = output_of("import inbox")
-    check_all_or_nothing("dismiss 2 3", reads: ["unplaced --all"])
-  })
-}
-
-// Runs a scene in which Ann has been asked to revise, and the file today has her revision, a new
-// manuscript and some spam.
-fn on_a_later_morning(scene: fn()) {
-  with_inbox(whole_story().first_items(4), () => {
-    _ = output_of("import inbox")
-    kelp = message("s2", "bo", "[submission] Kelp", files: ["kelp.pdf"])
-    write_file("today", whole_story()[4] + kelp + message("spam", "eve", "Pens", files: ["a.pdf"]))
-    write_file("sent", whole_story()[5])
-    scene()
-  })
-}
-
-const reads: List<Text> = ["waiting", "history 1", "history 2", "unplaced"]
-
-test "whatever fails, a command happens completely or not at all" with scenarios {
-  command = each("import today", "editors flo@example.org")
-  on_a_later_morning(() => check_all_or_nothing(command, reads: reads))
-}
-
 // Returns the contents of each file that a manuscript's history names.
-fn named_files(number: Int) -> List<Text?> {
+pub fn named_files(number: Int) -> List<Text?> {
   history = run_command("history {number}").stdout
   history.lines().filter(line => line.starts_with("manuscripts/")).map(path => read_file(path))
 }
 
-test "whatever fails, every file that the ledger names is there and whole" with scenarios {
-  before: List<Text?> = ["s1: tides.pdf", "r1: report.txt"]
-  after: List<Text?> = before + ["v2: new.pdf", "v2: letter.txt"]
-  kelp: List<Text?> = ["s2: kelp.pdf"]
-  on_a_later_morning(() => {
-    simulate(() => { _ = run_command("import today") })
-
-    // A late power cut can undo a failed import between these two, so each is judged by itself.
-    expect [before, after].has(named_files(1))
-    expect [[], kelp].has(named_files(2))
-
-    _ = output_of("import today")
-    power_loss()
-    expect named_files(1) == after and named_files(2) == kelp
-    expect filed().size == after.size + kelp.size
-  })
-}
-
-test "two commands at once act as if one ran after the other" with scenarios {
-  set_time_limit(120s)
-  first = each("import today", "editors flo@example.org")
-  second = each("import today", "import sent", "editors bo@example.org", "waiting")
-  on_a_later_morning(() => check_concurrent(first, second, reads: reads))
-}
-
 // Imports these mails, and checks the manuscript and the result that's printed for each.
-fn expect_import(file: Str, cases: [(Text, Text, Text)], summary: Str) {
+pub fn expect_import(file: Str, cases: [(Text, Text, Text)], summary: Str) {
   write_file(file, cases.map(case => case.0).join(""))
   lines = output_of("import {file}").lines().map(line => "{line}")
   expect lines.size == cases.size + 3 and lines[lines.size - 1] == "{summary}, 0 seen before"
@@ -654,7 +564,7 @@ test "stray and planted decisions, false revisions and replies to missing mail" 
 }
 
 // Runs a scene in which Ann's MS-0001 has been sent to Rae and Rob, and mail 3 to 7 took no step.
-fn with_loose_mail(scene: fn()) {
+pub fn with_loose_mail(scene: fn()) {
   loose = [
     message("3", "bo", "Kelp", files: ["kelp.pdf", "data.csv"], day: 3),
     message("4", "rae", "Re: [review] Tides", re: ["i1"], day: 4),
@@ -752,31 +662,6 @@ test "attachments come from a whole copy, and nothing else in the export is reco
   })
 }
 
-test "what an early release took for an attachment isn't filed, and makes no version"
-    with scenarios {
-  card = attached_file("me.vcf", "BEGIN:VCARD")
-  inbox = [
-    message("1", "bo", "Kelp", parts: [card, attached_file("kelp.pdf", "1: kelp.pdf")]),
-    message("2", "cy", "Cod", parts: [card]),
-    message("3", "di", "Read", parts: [read_receipt()]),
-  ]
-
-  with_inbox(inbox, () => {
-    _ = output_of("import inbox")
-    early = (saved() else "")
-      .replace(`["kelp.pdf"]`, `["me.vcf","kelp.pdf"]`)
-      .replace(`"attachments":[]`, `"attachments":["me.vcf"]`)
-      .replace(`"is_auto_reply":true`, `"is_auto_reply":false`)
-    write_file("manuscripts/ledger.json", early)
-    _ = output_of("place 1 submission --mbox inbox")
-    expect named_files(1) == ["1: kelp.pdf"]
-    expect run_command("place 2 submission --mbox inbox")
-      == failure("mail 2 can't be placed: no manuscript is attached")
-    expect run_command("place 3 report 1 --mbox inbox")
-      == failure("mail 3 can't be placed: it's an automatic reply")
-  })
-}
-
 test "a refusal to place says why, and changes nothing" with scenarios {
   cases: List<(Text, Text)> = [
     ("8 report 1", "it isn't in the ledger"),
@@ -814,132 +699,6 @@ test "a refusal to place says why, and changes nothing" with scenarios {
     }
 
     expect (saved(), filed()) == before
-  })
-}
-
-const loose_reads: List<Text> = ["waiting", "history 1", "history 2", "unplaced --all"]
-
-test "whatever fails, a mail is placed completely or not at all" with scenarios {
-  command =
-    each("place 3 submission --mbox inbox", "place 4 report 1", "place 5 withdrawal 1 --mbox inbox")
-
-  with_loose_mail(() => check_all_or_nothing(command, reads: loose_reads))
-}
-
-test "whatever fails, a placed mail's files are all there, and an unplaced one's are gone"
-    with scenarios {
-  kelp: List<Text?> = ["3: kelp.pdf", "3: data.csv"]
-  next = each("dismiss 7", "import inbox", "place 4 report 1", "editors ed@example.org")
-  with_loose_mail(() => {
-    simulate(() => { _ = run_command("place 3 submission --mbox inbox") })
-    expect [[], kelp].has(named_files(2))
-
-    _ = output_of(next)
-    power_loss()
-    expect [[], kelp].has(named_files(2))
-    expect filed().map(file => some(file.1)) == named_files(1) + named_files(2)
-    expect read_file("manuscripts/.placing") is none
-  })
-}
-
-test "a placing that can't file leaves nothing behind, and stops no other command" with scenarios {
-  with_loose_mail(() => {
-    before = (saved(), filed())
-    write_file("manuscripts/MS-0002", "in the way")
-    expect run_command("place 3 submission --mbox inbox").exit_code == 1
-    expect (saved(), filed()) == before and read_file("manuscripts/.placing") is none
-    expect read_file("manuscripts/MS-0002") == "in the way"
-    _ = output_of("dismiss 3")
-  })
-}
-
-test "a placing and another command at once act as if one ran after the other" with scenarios {
-  set_time_limit(120s)
-  (first, second) = each(
-    ("place 3 submission --mbox inbox", "place 3 report 1 --mbox inbox"),
-    ("place 3 submission --mbox inbox", "import next"),
-    ("dismiss 3 7", "place 3 submission --mbox inbox"),
-    ("place 6 withdrawal 1 --for ann@example.org --mbox inbox", "place 4 report 1"),
-  )
-
-  with_loose_mail(() => {
-    write_file("next", message("8", "di", "[submission] Cod", files: ["cod.pdf"]))
-    check_concurrent(first, second, reads: loose_reads)
-  })
-}
-
-// The last release without mail numbers saved this ledger, after it imported the first export.
-const unnumbered_ledger: [u8] = embed "golden/ledger-unnumbered.json"
-const unnumbered_export: [u8] = embed "golden/unnumbered.mbox"
-const later_export: [u8] = embed "golden/later.mbox"
-
-test "the editor clears up by hand, in a ledger that was saved without mail numbers"
-    with scenarios {
-  with_inbox([], () => {
-    write_file("manuscripts/ledger.json", unnumbered_ledger)
-    write_file("inbox.mbox", unnumbered_export)
-    write_file("later.mbox", later_export)
-    expect output_of("place 3 submission --mbox inbox.mbox") == """
-      MAIL  DATE        FROM          MANUSCRIPT  SUBJECT   RESULT
-      3     2026-03-04  bo@u.example  MS-0002     My paper  submission, by hand
-
-      """
-    expect run_command("place 6 report MS-0001 --for sam@l.example --mbox inbox.mbox") == failure(
-      "mail 6 can't be placed: it's the author's own mail, and no author reviews their own manuscript"
-    )
-
-    expect output_of("place 5 report MS-0001") == """
-      MAIL  DATE        FROM           MANUSCRIPT  SUBJECT               RESULT
-      5     2026-03-11  rae@l.example  MS-0001     Re: [review] MS-0001  report, by hand
-
-      """
-    expect output_of("import inbox.mbox later.mbox") == """
-      MAIL  DATE        FROM           MANUSCRIPT  SUBJECT                 RESULT
-      7     2026-03-13  ed@j.example   MS-0002     [review] Fwd: My paper  invitation to review
-      8     2026-03-14  ed@j.example   MS-0001     [revise] Tides          decision to revise
-      9     2026-03-15  sam@l.example  MS-0001     Re: [review] MS-0001    rejected: no report in the state "revise"
-      10    2026-03-16  cy@u.example   MS-0001     Re: [revise] Tides      unplaced: it has an attachment, but isn't from the author or an invited reviewer
-
-      2 placed, 1 rejected, 1 unplaced, 6 seen before
-
-      """
-    expect output_of("place 10 revision MS-0001 --for ann@u.example --mbox later.mbox") == """
-      MAIL  DATE        FROM          MANUSCRIPT  SUBJECT             RESULT
-      10    2026-03-16  cy@u.example  MS-0001     Re: [revise] Tides  revision, by hand for ann@u.example
-
-      """
-    expect output_of("dismiss 6 4 6") == "Dismissed: 6, 4\n"
-    expect output_of("unplaced --all") == """
-      MAIL  DATE        FROM           MANUSCRIPT  SUBJECT               RESULT
-      4     2026-03-05  ads@z.example  -           Cheap toner           unplaced: it isn't tagged [submission], and leads to no manuscript (dismissed)
-      6     2026-03-12  ann@u.example  MS-0001     [report] Re: Tides    unplaced: its tag isn't one that this sender may use (dismissed)
-      9     2026-03-15  sam@l.example  MS-0001     Re: [review] MS-0001  rejected: no report in the state "revise"
-
-      """
-    expect output_of("history MS-0001") == """
-      MS-0001  Tides
-      Author   ann@u.example
-      State    in review
-
-      MAIL  DATE        FROM           SUBJECT               RESULT
-      1     2026-03-02  ann@u.example  [submission] Tides    submission: version 1
-      2     2026-03-03  ed@j.example   [review] MS-0001      invitation to review
-      3     2026-03-04  bo@u.example   My paper              unplaced: it has an attachment, but isn't from the author or an invited reviewer
-      5     2026-03-11  rae@l.example  Re: [review] MS-0001  correspondence
-      6     2026-03-12  ann@u.example  [report] Re: Tides    unplaced: its tag isn't one that this sender may use
-      5     2026-03-11  rae@l.example  Re: [review] MS-0001  report, by hand
-      8     2026-03-14  ed@j.example   [revise] Tides        decision to revise
-      9     2026-03-15  sam@l.example  Re: [review] MS-0001  rejected: no report in the state "revise"
-      10    2026-03-16  cy@u.example   Re: [revise] Tides    unplaced: it has an attachment, but isn't from the author or an invited reviewer
-      10    2026-03-16  cy@u.example   Re: [revise] Tides    revision, by hand for ann@u.example: version 2, replaces version 1
-
-      FILES
-      manuscripts/MS-0001/2026-03-02-submission-0315051ebe68/1-tides.pdf
-      manuscripts/MS-0001/2026-03-16-revision-b219aae0386f/1-winmail.dat
-
-      """
-    expect read_file("manuscripts/MS-0001/2026-03-16-revision-b219aae0386f/1-winmail.dat")
-      == "10 winmail.dat"
   })
 }
 
@@ -1019,31 +778,6 @@ test "authors withdraw by mail and by hand, and their manuscripts stay withdrawn
   })
 }
 
-// The last release without withdrawals saved this, after it imported withdrawals.mbox and then Bo's
-// [withdraw] with a letter, which it took for his revision.
-const ledger_before_withdrawals: [u8] = embed "golden/ledger-before-withdrawals.json"
-
-test "a [withdraw] that an earlier release imported keeps its result until it's placed by hand"
-    with scenarios {
-  with_inbox([], () => {
-    write_file("manuscripts/ledger.json", ledger_before_withdrawals)
-    write_file("inbox.mbox", withdrawals_export)
-    expect output_of("import inbox.mbox") == "0 placed, 0 rejected, 0 unplaced, 12 seen before\n"
-    expect output_of("history 4").contains("[Withdrawn] MS-0004  correspondence\n")
-    expect output_of("waiting").contains("MS-000{each(1..=4)}")
-
-    _ = output_of("place 9 withdrawal 4")
-    _ = output_of("place 10 withdrawal 1 --mbox inbox.mbox")
-    expect filed() == [("MS-0001/2026-03-11-withdrawal/1-letter.pdf", "10 letter.pdf")]
-    expect run_command("place 13 withdrawal 2")
-      == failure("mail 13 can't be placed: it took a step already")
-
-    _ = output_of("place 11 withdrawal 2 --for bo@u.example")
-    _ = output_of("place 12 withdrawal 3 --for cy@u.example")
-    expect output_of("waiting") == "Nothing is waiting.\n"
-  })
-}
-
 test "an inline figure is filed beside its revision" with scenarios {
   figure = inline_picture("fig1.tiff", "fig1.tiff")
   revision = message(
@@ -1105,46 +839,6 @@ test "a copy that has lost its picture isn't whole" with scenarios {
     write_file("bad", message("x", "cy", "Notes", files: ["scan.jpg"], parts: what_is_left))
     expect run_command("place 2 report 1 --mbox bad")
       == failure("mail 2 can't be placed: the export doesn't have it whole, with its attachments")
-  })
-}
-
-// The last release that left out every inline picture saved this, after it imported that export.
-// Mail 3 is a reviewer's scan, and mail 4 and 5 have only logos and the like.
-const ledger_before_pictures: [u8] = embed "golden/ledger-before-pictures.json"
-const export_before_pictures: [u8] = embed "golden/before-pictures.mbox"
-
-fn with_ledger_before_pictures(scene: fn()) {
-  with_inbox([export_before_pictures.utf8_lossy()], () => {
-    write_file("manuscripts/ledger.json", ledger_before_pictures)
-    write_file("garbled", export_before_pictures.replace("/9j/4CBz", "/9j*4CB!"))
-    scene()
-  })
-}
-
-test "mail with pictures that an earlier release imported is still seen before" with scenarios {
-  with_ledger_before_pictures(() => {
-    expect output_of("import {each("inbox", "garbled")}")
-      == "0 placed, 0 rejected, 0 unplaced, 5 seen before\n"
-    expect saved() == ledger_before_pictures.utf8_lossy()
-  })
-}
-
-test "placing such mail files the picture that wasn't listed, and no logo that was" with scenarios {
-  with_ledger_before_pictures(() => {
-    expect run_command("place 3 report 1 --mbox garbled")
-      == failure("mail 3 can't be placed: the export doesn't have it whole, with its attachments")
-    _ = output_of("place 3 report 1 --mbox inbox")
-    _ = output_of("place {each(4, 5)} correspondence 1 --mbox inbox")
-    expect filed().map(file => file.0) == ["MS-0001/2026-03-04-report/1-scan.jpg"]
-  })
-}
-
-test "a mail for which the ledger lists no file needn't be in the export" with scenarios {
-  with_ledger_before_pictures(() => {
-    write_file("other", message("x", "rae", "Hello"))
-    _ = output_of("place 3 correspondence 1 --mbox other")
-    _ = output_of("import other")
-    _ = output_of("place 6 correspondence 1 --mbox gone")
   })
 }
 
