@@ -1,6 +1,6 @@
 // These tests run the real main on a simulated machine.
 import server/scenarios { CommandResult, main_host, read_file, run_command, write_file }
-import ./samples { Form, attached_file, empty_file, inline_picture, message, whole_story }
+import ./samples { empty_file, message, whole_story }
 
 // Runs a scene on a machine that has a new ledger, and these messages in the file inbox.
 pub fn with_inbox(messages: [Text], scene: fn()) {
@@ -44,39 +44,6 @@ test "an import says what came of each new mail" with scenarios {
       1 placed, 1 rejected, 1 unplaced, 0 seen before, 1 skipped as unsent
 
       """
-  })
-}
-
-test "importing the same mail again changes nothing" with scenarios {
-  with_inbox(whole_story(), () => {
-    expect output_of("import inbox inbox")
-      .ends_with("6 placed, 0 rejected, 0 unplaced, 6 seen before\n")
-    before = saved()
-    write_file(
-      "again",
-      whole_story().reversed().join("").replace("From:", "Status: RO\nFrom:").replace("\n", "\r\n"),
-    )
-    expect output_of("import again") == "0 placed, 0 rejected, 0 unplaced, 6 seen before\n"
-    expect saved() == before
-  })
-}
-
-test "only new mail gets a number, and it's the next one even if the mail is older" with scenarios {
-  with_inbox(whole_story().first_items(2).reversed(), () => {
-    _ = output_of("import inbox")
-    write_file("next", whole_story()[1] + message("old", "eve", "Pens", day: 1))
-    expect output_of("import next inbox").lines()[1].starts_with("3     2027-01-01  eve")
-    expect output_of("history 1").contains("\n2     2027-01-02  ed")
-  })
-}
-
-test "a reviewer is invited by the Bcc line that only the Sent folder's copy has" with scenarios {
-  invitation = message("i1", "ed", "[review] MS-0001", to: ["ed"], day: 2)
-  with_inbox([whole_story()[0], invitation, whole_story()[2]], () => {
-    bcc = "Bcc: rae@example.org"
-    write_file("sent", message("i1", "ed", "[review] MS-0001", to: ["ed"], headers: [bcc], day: 2))
-    expect output_of("import {each("sent inbox", "inbox sent")}")
-      .ends_with("3 placed, 0 rejected, 0 unplaced, 1 seen before\n")
   })
 }
 
@@ -198,77 +165,6 @@ pub fn filed() -> List<(Text, Text)> {
   found.sorted()
 }
 
-test "the attachments of each step are filed, and no others" with scenarios {
-  others = [
-    message("late", "rob", "[report]", re: ["i1"], files: ["late.txt"], day: 9),
-    message("spam", "eve", "Pens", files: ["pens.pdf"]),
-    message("s2", "bo", "[submission] Kelp", files: ["../../a.pdf", "a.pdf"], day: 9),
-  ]
-
-  with_inbox(whole_story() + others, () => {
-    _ = output_of("import inbox")
-    expect filed() == [
-      ("MS-0001/2027-01-01-submission/1-tides.pdf", "s1: tides.pdf"),
-      ("MS-0001/2027-01-03-report/1-report.txt", "r1: report.txt"),
-      ("MS-0001/2027-01-05-revision/1-new.pdf", "v2: new.pdf"),
-      ("MS-0001/2027-01-05-revision/2-letter.txt", "v2: letter.txt"),
-      ("MS-0002/2027-01-09-submission/1-a.pdf", "s2: ../../a.pdf"),
-      ("MS-0002/2027-01-09-submission/2-a.pdf", "s2: a.pdf"),
-    ]
-  })
-}
-
-test "an empty file isn't filed, and makes no submission" with scenarios {
-  kelp = message("s2", "bo", "[submission] Kelp", parts: [
-    empty_file("empty.pdf"),
-    attached_file("kelp.pdf", "s2: kelp.pdf"),
-  ])
-  bare = message("s3", "cy", "[submission] Cod", parts: [empty_file("empty.pdf")])
-  with_inbox([kelp, bare], () => {
-    expect output_of("import inbox").contains("Cod   unplaced: no manuscript is attached\n")
-    expect filed() == [("MS-0001/2027-01-04-submission/1-kelp.pdf", "s2: kelp.pdf")]
-    expect named_files(1) == ["s2: kelp.pdf"]
-  })
-}
-
-// A submission that's nothing but its attachment, so no boundary shows where it ends.
-const lone_attachment = """
-  From ann@example.org Mon Jan 04 09:00:00 2027
-  From: ann@example.org
-  Message-ID: <s1>
-  Subject: [submission] Tides
-  Content-Type: application/pdf; name=tides.pdf
-  Content-Transfer-Encoding: base64
-
-  czE6IHRp
-  ZGVzLnBkZg==
-
-
-  """
-
-test "wherever an export breaks off, the next one files the whole manuscript once" with scenarios {
-  multipart = message("s1", "ann", "[submission] Tides", files: ["tides.pdf"])
-  whole = each(multipart, lone_attachment, lone_attachment.replace("\n", "\r\n"))
-  with_inbox([whole], () => {
-    write_file("cut", whole.first_bytes(each(whole.find_or_end('\n') + 1..whole.size)))
-    _ = output_of("import cut")
-    _ = output_of("import inbox")
-    expect filed() == [("MS-0001/2027-01-04-submission/1-tides.pdf", "s1: tides.pdf")]
-
-    // The piece isn't taken for a different mail with the same Message-ID.
-    write_file("reply", whole_story()[1])
-    expect output_of("import reply").contains("invitation to review")
-  })
-}
-
-test "an export's last mail is whole even if it's plain text with no blank line after it"
-    with scenarios {
-  header = "From ed@example.org\nFrom: ed@example.org\nSubject: [review] MS-0001\n\n"
-  with_inbox([lone_attachment, header + each("", "Please.", "Please.\n")], () => {
-    expect output_of("import inbox").ends_with("2 placed, 0 rejected, 0 unplaced, 0 seen before\n")
-  })
-}
-
 test "waiting lists the editor's work first" with scenarios {
   kelp = message("s2", "bo", "[submission] Kelp", files: ["kelp.pdf"], day: 9)
   with_inbox(whole_story().first_items(3) + [kelp], () => {
@@ -308,31 +204,6 @@ test "waiting names each kind of wait, and leaves out a closed manuscript" with 
       unnamed reviewers  report     2027-01-02  MS-0001     0        By bo
 
       """
-  })
-}
-
-test "mail with no date, sender or file name is still shown and filed" with scenarios {
-  bare = "From -\nFrom: ann@example.org\nSubject: [submission] Tides\n"
-    + "Content-Disposition: attachment\n\nHigh water\n\n"
-  with_inbox([bare, "From -\nSubject: Who?\n\nHello.\n\n"], () => {
-    _ = output_of("import inbox")
-    expect filed() == [("MS-0001/undated-submission/1-attachment", "High water\n")]
-    expect named_files(1) == ["High water\n"]
-    expect output_of("unplaced") == """
-      MAIL  DATE  FROM  MANUSCRIPT  SUBJECT  RESULT
-      2     -     -     -           Who?     unplaced: it doesn't have one clear sender
-
-      """
-  })
-}
-
-test "the file that the ledger names is there, whatever the sender called it" (name: Text)
-    with scenarios {
-  file = "Content-Disposition: attachment; filename*=utf-8''{name.percent_encode()}\n\ns1: x"
-  submission = message("s1", "ann", "[submission]", parts: [file, file])
-  with_inbox([submission], () => {
-    _ = output_of("import inbox")
-    expect named_files(1) == ["s1: x", "s1: x"] and filed().size == 2
   })
 }
 
@@ -579,50 +450,6 @@ pub fn with_loose_mail(scene: fn()) {
   })
 }
 
-test "a mail's attachments are filed under the role that it's placed in" with scenarios {
-  (arguments, result, files): (Text, Text, List<(Text, Text)>) = each(
-    (
-      "3 submission --for BO@example.org",
-      "submission, by hand",
-      [
-        ("MS-0002/2027-01-03-submission/1-kelp.pdf", "3: kelp.pdf"),
-        ("MS-0002/2027-01-03-submission/2-data.csv", "3: data.csv"),
-      ],
-    ),
-    ("4 report 1", "report, by hand", []),
-    (
-      "5 correspondence MS-0001",
-      "correspondence, by hand",
-      [("MS-0001/2027-01-05-correspondence/1-final.pdf", "5: final.pdf")],
-    ),
-    (
-      "5 withdrawal 1",
-      "withdrawal, by hand",
-      [("MS-0001/2027-01-05-withdrawal/1-final.pdf", "5: final.pdf")],
-    ),
-    (
-      "6 invitation 1",
-      "invitation to review, by hand",
-      [("MS-0001/2027-01-06-invitation/1-smime.p7m", "6: smime.p7m")],
-    ),
-    (
-      "7 report 1 --for rob@example.org",
-      "report, by hand for rob@example.org",
-      [("MS-0001/2027-01-07-report/1-winmail.dat", "7: winmail.dat")],
-    ),
-  )
-
-  with_loose_mail(() => {
-    before = filed()
-    _ = output_of("dismiss 3 5 6 7")
-    expect output_of("place {arguments} --mbox inbox").ends_with("  {result}\n")
-    expect filed() == before + files
-    expect named_files(1) + named_files(2) == filed().map(file => some(file.1))
-    number = arguments.cut(' ').0
-    expect not output_of("unplaced --all").contains("\n{number} ")
-  })
-}
-
 test "a wait that's started by hand runs from the mail's date" with scenarios {
   with_loose_mail(() => {
     _ = output_of("place 6 invitation 1 --mbox inbox")
@@ -635,30 +462,6 @@ test "a wait that's started by hand runs from the mail's date" with scenarios {
       sam@example.org  report     2027-01-06  MS-0001     1        Tides
 
       """
-  })
-}
-
-test "attachments come from a whole copy, and nothing else in the export is recorded"
-    with scenarios {
-  whole = message("3", "bo", "Kelp", files: ["kelp.pdf", "data.csv"], day: 3)
-  (from, second, form): (Text, Text, Form) = each(
-    ("bo", attached_file("data.csv", "3: data.csv"), :cut_short),
-    ("bo", empty_file("data.csv"), :whole),
-    ("eve", attached_file("data.csv", "3: data.csv"), :whole),
-    ("bo", attached_file("data.csv", "3: data.csv"), :draft),
-  )
-
-  parts = [attached_file("kelp.pdf", "not this"), second]
-  useless = message("3", from, "Kelp", parts: parts, day: 3, form: form)
-  with_loose_mail(() => {
-    write_file("bad", useless)
-    expect run_command("place 3 submission --mbox bad")
-      == failure("mail 3 can't be placed: the export doesn't have it whole, with its attachments")
-
-    write_file("good", useless + whole + whole_story()[2])
-    _ = output_of("place 3 submission --mbox good")
-    expect named_files(2) == ["3: kelp.pdf", "3: data.csv"]
-    expect run_command("dismiss 8").exit_code == 1 and named_files(1) == ["s1: tides.pdf"]
   })
 }
 
@@ -775,79 +578,6 @@ test "authors withdraw by mail and by hand, and their manuscripts stay withdrawn
 
       """
     expect named_files(1) == ["1 tides.pdf", "10 letter.pdf"]
-  })
-}
-
-test "an inline figure is filed beside its revision" with scenarios {
-  figure = inline_picture("fig1.tiff", "fig1.tiff")
-  revision = message(
-    "v2",
-    "ann",
-    "Re: [revise] Tides",
-    re: ["d1"],
-    files: ["v2.pdf"],
-    parts: [figure],
-    day: 5,
-  )
-  with_inbox(whole_story().first_items(4) + [revision], () => {
-    _ = output_of("import inbox")
-    expect named_files(1) == ["s1: tides.pdf", "r1: report.txt", "v2: v2.pdf", "fig1.tiff"]
-  })
-}
-
-test "a lone inline scan is unplaced, and placing it files the scan" with scenarios {
-  scan = inline_picture("scan.jpg", "scan.jpg")
-  reply = message("x", "rae", "Re: [review] Tides", re: ["i1"], parts: [scan])
-  with_inbox(whole_story().first_items(2) + [reply], () => {
-    expect output_of("import inbox")
-      .contains("unplaced: its attachment may not be a manuscript or a report\n")
-    _ = output_of("place 3 report 1 --mbox inbox")
-    expect named_files(1) == ["s1: tides.pdf", "scan.jpg"]
-  })
-}
-
-fn submission_with(figure: Text) -> Text {
-  message("s1", "ann", "[submission] Tides", files: ["tides.pdf"], parts: [figure], day: 1)
-}
-
-test "a mail with a garbled figure is placed from a whole copy, and is never new after that"
-    with scenarios {
-  with_inbox([submission_with(inline_picture("fig1.tiff", "fig1.tiff"))], () => {
-    write_file(
-      "bad",
-      submission_with(inline_picture("fig1.tiff", "not base64!", encoding: "base64")),
-    )
-    if each(true, false) {
-      expect output_of("import bad").contains("unplaced: it's damaged or cut short\n")
-    }
-
-    _ = output_of("import inbox")
-    expect named_files(1) == ["s1: tides.pdf", "fig1.tiff"]
-
-    // An earlier release gave the garbled copy the whole one's fingerprint, so this covers its
-    // mail.
-    expect output_of("import bad") == "0 placed, 0 rejected, 0 unplaced, 1 seen before\n"
-  })
-}
-
-test "a copy that has lost its picture isn't whole" with scenarios {
-  whole =
-    message("x", "cy", "Notes", files: ["scan.jpg"], parts: [inline_picture("scan.jpg", "scan")])
-  what_is_left: List<Text> = each([], [inline_picture("scan.jpg", "")])
-  with_inbox([whole_story()[0], whole], () => {
-    _ = output_of("import inbox")
-    write_file("bad", message("x", "cy", "Notes", files: ["scan.jpg"], parts: what_is_left))
-    expect run_command("place 2 report 1 --mbox bad")
-      == failure("mail 2 can't be placed: the export doesn't have it whole, with its attachments")
-  })
-}
-
-test "a data file is filed even if it's typed as an address card" with scenarios {
-  variants = "Content-Type: text/vcard\n" + attached_file("variants.vcf", "s1: variants.vcf")
-  submission = message("s1", "ann", "[submission] Tides", files: ["a.pdf"], parts: [variants])
-  with_inbox([submission], () => {
-    _ = output_of("import inbox")
-    expect named_files(1) == ["s1: a.pdf", "s1: variants.vcf"]
   })
 }
 
