@@ -1,4 +1,6 @@
+import server/scenarios { run_command }
 import ./ledger { Outcome }
+import ./main { failure, filed, output_of, saved, with_loose_mail }
 import ./samples {
   Form, accepted, address, in_review, ledger_of, mails, message, place, received, to_revise,
   whole_story,
@@ -192,4 +194,59 @@ test "placing a mail that borrowed a Message-ID doesn't give it the other's repl
   var ledger = ledger_with(received, message("s1", "bo", "Hello", files: ["a.pdf"]))
   place(edit ledger, 2, :submission)
   expect invite_in(edit ledger, ["s1"]) == :unplaced(none, :no_manuscript)
+}
+
+test "a wait that's started by hand runs from the mail's date" with scenarios {
+  with_loose_mail(() => {
+    _ = output_of("place 6 invitation 1 --mbox inbox")
+    _ = output_of("place 4 report 1")
+    _ = output_of("place 3 submission --mbox inbox")
+    expect output_of("waiting") == """
+      WAITING ON       FOR        SINCE       MANUSCRIPT  REPORTS  TITLE
+      editor           reviewers  2027-01-03  MS-0002     0        Kelp
+      rob@example.org  report     2027-01-02  MS-0001     1        Tides
+      sam@example.org  report     2027-01-06  MS-0001     1        Tides
+
+      """
+  })
+}
+
+test "a refusal to place says why, and changes nothing" with scenarios {
+  cases: List<(Text, Text)> = [
+    ("8 report 1", "it isn't in the ledger"),
+    ("4 report 2", "there's no manuscript MS-0002"),
+    ("2 correspondence 1", "it took a step already"),
+    ("4 submission --mbox inbox", "no manuscript is attached"),
+    ("3 submission", "it has attachments, so name an export that has it with --mbox"),
+    ("5 revision 1 --mbox inbox", `there can be no revision in the state "in review"`),
+    (
+      "4 invitation 1",
+      "it counts as sent by rae@example.org, and the role invitation is for an editor who isn't the author",
+    ),
+  ]
+
+  with_loose_mail(() => {
+    before = (saved(), filed())
+    for (arguments, reason) in cases {
+      expect run_command("place {arguments}")
+        == failure("mail {arguments.cut(' ').0} can't be placed: {reason}")
+    }
+
+    expect run_command("place 3 submission --mbox gone")
+      == failure("\"gone\": no such file or folder")
+    for wrong in [
+      "",
+      "4",
+      "4 report",
+      "3 submission 1",
+      "4 accept 1",
+      "x report 1",
+      "4 report x",
+      "4 report 1 --for rob",
+    ] {
+      expect run_command("place {wrong}").exit_code == 2
+    }
+
+    expect (saved(), filed()) == before
+  })
 }

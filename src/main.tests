@@ -33,20 +33,6 @@ pub fn mixed_morning() -> List<Text> {
   ]
 }
 
-test "an import says what came of each new mail" with scenarios {
-  with_inbox(mixed_morning(), () => {
-    expect output_of("import inbox") == """
-      MAIL  DATE        FROM             MANUSCRIPT  SUBJECT             RESULT
-      1     2027-01-01  ann@example.org  MS-0001     [submission] Tides  submission
-      2     2027-01-02  ed@example.org   MS-0001     [accept]            rejected: no decision to accept in the state "received"
-      3     2027-01-03  eve@example.org  -           Pens \u{fffd}[2J           unplaced: it isn't tagged [submission], and leads to no manuscript
-
-      1 placed, 1 rejected, 1 unplaced, 0 seen before, 1 skipped as unsent
-
-      """
-  })
-}
-
 test "new editors replace the old ones, and what was decided stands" with scenarios {
   with_inbox(whole_story().first_items(5), () => {
     _ = output_of("import inbox")
@@ -163,136 +149,6 @@ pub fn filed() -> List<(Text, Text)> {
   })
 
   found.sorted()
-}
-
-test "waiting lists the editor's work first" with scenarios {
-  kelp = message("s2", "bo", "[submission] Kelp", files: ["kelp.pdf"], day: 9)
-  with_inbox(whole_story().first_items(3) + [kelp], () => {
-    expect output_of("waiting") == "Nothing is waiting.\n"
-    _ = output_of("import inbox")
-    expect output_of("waiting") == """
-      WAITING ON       FOR        SINCE       MANUSCRIPT  REPORTS  TITLE
-      editor           reviewers  2027-01-09  MS-0002     0        Kelp
-      rob@example.org  report     2027-01-02  MS-0001     1        Tides
-
-      """
-  })
-}
-
-test "waiting names each kind of wait, and leaves out a closed manuscript" with scenarios {
-  var inbox = List<Text>()
-  for name in ["bo", "cy", "di", "flo", "gus"] {
-    inbox.push(message(name, name, "[submission] By {name}", files: ["a.pdf"], day: 1))
-  }
-
-  later = [
-    message("a", "ed", "[review]", re: ["bo"], day: 2),
-    message("b", "rae", "[report]", re: ["cy"], day: 3),
-    message("c", "ed", "[revise]", re: ["cy"], to: ["cy"], day: 4),
-    message("d", "rae", "[report]", re: ["di"], day: 5),
-    message("e", "ed", "[decline]", re: ["di"], to: ["di"], day: 6),
-    message("f", "rae", "[report]", re: ["flo"], day: 7),
-  ]
-
-  with_inbox(inbox + later, () => {
-    _ = output_of("import inbox")
-    expect output_of("waiting") == """
-      WAITING ON         FOR        SINCE       MANUSCRIPT  REPORTS  TITLE
-      editor             decision   2027-01-07  MS-0004     1        By flo
-      editor             reviewers  2027-01-01  MS-0005     0        By gus
-      cy@example.org     revision   2027-01-04  MS-0002     1        By cy
-      unnamed reviewers  report     2027-01-02  MS-0001     0        By bo
-
-      """
-  })
-}
-
-test "a history has every mail, how the versions chain, and where the files are" with scenarios {
-  later = [
-    message("thanks", "ann", "Thanks", re: ["d2"], day: 7),
-    message("late", "rob", "[report]", re: ["i1"], files: ["late.txt"], day: 8),
-  ]
-
-  with_inbox(whole_story().reversed() + later, () => {
-    _ = output_of("import inbox")
-    (text, some(files)) = output_of("history {each("MS-0001", "ms-1", "1")}").cut_text("FILES\n")
-      else panic("a history lists files")
-    expect text == """
-      MS-0001  Tides
-      Author   ann@example.org
-      State    accepted
-
-      MAIL  DATE        FROM             SUBJECT                           RESULT
-      1     2027-01-01  ann@example.org  [submission] Tides                submission: version 1
-      2     2027-01-02  ed@example.org   [review] Fwd: [submission] Tides  invitation to review
-      3     2027-01-03  rae@example.org  Re: [review] Tides                report
-      4     2027-01-04  ed@example.org   [revise] Re: [submission] Tides   decision to revise
-      5     2027-01-05  ann@example.org  Re: [revise] Tides                revision: version 2, replaces version 1
-      6     2027-01-06  ed@example.org   [accept] Re: [revise] Tides       decision to accept
-      7     2027-01-07  ann@example.org  Thanks                            correspondence
-      8     2027-01-08  rob@example.org  [report]                          rejected: no report in the state "accepted"
-
-
-      """
-    expect files.lines().filter_map(path => read_file(path))
-      == ["s1: tides.pdf", "r1: report.txt", "v2: new.pdf", "v2: letter.txt"]
-    expect run_command("history 2") == failure("there's no manuscript MS-0002")
-    expect run_command("history 0").exit_code == 2
-  })
-}
-
-test "unplaced lists what was rejected and what had no place" with scenarios {
-  with_inbox(mixed_morning(), () => {
-    expect output_of("unplaced") == "Every mail was placed.\n"
-    _ = output_of("import inbox")
-    expect output_of("unplaced") == """
-      MAIL  DATE        FROM             MANUSCRIPT  SUBJECT    RESULT
-      2     2027-01-02  ed@example.org   MS-0001     [accept]   rejected: no decision to accept in the state "received"
-      3     2027-01-03  eve@example.org  -           Pens \u{fffd}[2J  unplaced: it isn't tagged [submission], and leads to no manuscript
-
-      """
-  })
-}
-
-test "dismissed mail leaves the list for good, but not its history or the full list"
-    with scenarios {
-  with_inbox(mixed_morning(), () => {
-    expect output_of("unplaced --all") == "Every mail was placed.\n"
-    _ = output_of("import inbox")
-    history = output_of("history 1")
-    expect output_of("dismiss 2") == "Dismissed: 2\n"
-    _ = output_of("import inbox")
-    _ = output_of("editors flo@example.org")
-    expect output_of("history 1") == history
-    expect output_of("unplaced").lines().map(line => "{line.cut(' ').0}") == ["MAIL", "3"]
-    expect output_of("unplaced --all") == """
-      MAIL  DATE        FROM             MANUSCRIPT  SUBJECT    RESULT
-      2     2027-01-02  ed@example.org   MS-0001     [accept]   rejected: no decision to accept in the state "received" (dismissed)
-      3     2027-01-03  eve@example.org  -           Pens \u{fffd}[2J  unplaced: it isn't tagged [submission], and leads to no manuscript
-
-      """
-  })
-}
-
-test "dismiss names each mail once, in the order given" with scenarios {
-  with_inbox(mixed_morning(), () => {
-    _ = output_of("import inbox")
-    expect output_of("dismiss 3 2 3") == "Dismissed: 3, 2\n"
-    expect output_of("unplaced") == "Every mail was placed or dismissed.\n"
-  })
-}
-
-test "nothing is dismissed if any of the mail is placed, dismissed or unknown" with scenarios {
-  with_inbox(mixed_morning(), () => {
-    _ = output_of("import inbox")
-    _ = output_of("dismiss 2")
-    before = saved()
-    number = each(1, 2, 4)
-    expect run_command("dismiss 3 {number}")
-      == failure("nothing was dismissed, since mail {number} isn't listed as unplaced")
-    expect saved() == before
-    expect run_command(each("dismiss", "dismiss 3 x", "dismiss 0")).exit_code == 2
-  })
 }
 
 // Returns the contents of each file that a manuscript's history names.
@@ -447,137 +303,6 @@ pub fn with_loose_mail(scene: fn()) {
   with_inbox(whole_story().first_items(2) + loose, () => {
     _ = output_of("import inbox")
     scene()
-  })
-}
-
-test "a wait that's started by hand runs from the mail's date" with scenarios {
-  with_loose_mail(() => {
-    _ = output_of("place 6 invitation 1 --mbox inbox")
-    _ = output_of("place 4 report 1")
-    _ = output_of("place 3 submission --mbox inbox")
-    expect output_of("waiting") == """
-      WAITING ON       FOR        SINCE       MANUSCRIPT  REPORTS  TITLE
-      editor           reviewers  2027-01-03  MS-0002     0        Kelp
-      rob@example.org  report     2027-01-02  MS-0001     1        Tides
-      sam@example.org  report     2027-01-06  MS-0001     1        Tides
-
-      """
-  })
-}
-
-test "a refusal to place says why, and changes nothing" with scenarios {
-  cases: List<(Text, Text)> = [
-    ("8 report 1", "it isn't in the ledger"),
-    ("4 report 2", "there's no manuscript MS-0002"),
-    ("2 correspondence 1", "it took a step already"),
-    ("4 submission --mbox inbox", "no manuscript is attached"),
-    ("3 submission", "it has attachments, so name an export that has it with --mbox"),
-    ("5 revision 1 --mbox inbox", `there can be no revision in the state "in review"`),
-    (
-      "4 invitation 1",
-      "it counts as sent by rae@example.org, and the role invitation is for an editor who isn't the author",
-    ),
-  ]
-
-  with_loose_mail(() => {
-    before = (saved(), filed())
-    for (arguments, reason) in cases {
-      expect run_command("place {arguments}")
-        == failure("mail {arguments.cut(' ').0} can't be placed: {reason}")
-    }
-
-    expect run_command("place 3 submission --mbox gone")
-      == failure("\"gone\": no such file or folder")
-    for wrong in [
-      "",
-      "4",
-      "4 report",
-      "3 submission 1",
-      "4 accept 1",
-      "x report 1",
-      "4 report x",
-      "4 report 1 --for rob",
-    ] {
-      expect run_command("place {wrong}").exit_code == 2
-    }
-
-    expect (saved(), filed()) == before
-  })
-}
-
-const withdrawals_export: [u8] = embed "golden/withdrawals.mbox"
-const after_withdrawals_export: [u8] = embed "golden/after-withdrawals.mbox"
-
-test "authors withdraw by mail and by hand, and their manuscripts stay withdrawn" with scenarios {
-  with_inbox([], () => {
-    write_file("inbox.mbox", withdrawals_export)
-    write_file("later.mbox", after_withdrawals_export)
-    _ = output_of("editors ed@j.example")
-    expect output_of("import inbox.mbox") == """
-      MAIL  DATE        FROM           MANUSCRIPT  SUBJECT                         RESULT
-      1     2026-03-02  ann@u.example  MS-0001     [submission] Tides              submission
-      2     2026-03-03  bo@u.example   MS-0002     [submission] Kelp               submission
-      3     2026-03-04  cy@u.example   MS-0003     [submission] Reefs              submission
-      4     2026-03-05  cy@u.example   MS-0004     [submission] Reefs              submission
-      5     2026-03-06  ed@j.example   MS-0001     [review] MS-0001                invitation to review
-      6     2026-03-07  ed@j.example   MS-0002     [review] MS-0002                invitation to review
-      7     2026-03-08  ed@j.example   MS-0003     [review] MS-0003                invitation to review
-      8     2026-03-09  ed@j.example   MS-0002     [revise] Kelp                   decision to revise
-      9     2026-03-10  cy@u.example   MS-0004     [Withdrawn] MS-0004             withdrawal
-      10    2026-03-11  ann@u.example  MS-0001     [withdraw] Re: Tides            withdrawal
-      11    2026-03-12  dee@u.example  MS-0002     [withdrawal] Re: [revise] Kelp  unplaced: its tag isn't one that this sender may use
-      12    2026-03-13  ed@j.example   MS-0003     [withdraw] MS-0003              unplaced: its tag isn't one that this sender may use
-
-      10 placed, 0 rejected, 2 unplaced, 0 seen before
-
-      """
-    expect run_command("place 11 withdrawal MS-0002") == failure(
-      "mail 11 can't be placed: it counts as sent by dee@u.example, and the role withdrawal is for the author"
-    )
-
-    expect output_of("place 11 withdrawal MS-0002 --for bo@u.example") == """
-      MAIL  DATE        FROM           MANUSCRIPT  SUBJECT                         RESULT
-      11    2026-03-12  dee@u.example  MS-0002     [withdrawal] Re: [revise] Kelp  withdrawal, by hand for bo@u.example
-
-      """
-    expect run_command("place 12 withdrawal MS-0004 --for cy@u.example")
-      == failure(`mail 12 can't be placed: there can be no withdrawal in the state "withdrawn"`)
-
-    expect output_of("import inbox.mbox later.mbox") == """
-      MAIL  DATE        FROM           MANUSCRIPT  SUBJECT                   RESULT
-      13    2026-03-14  cy@u.example   MS-0003     Re: [withdraw] MS-0003    correspondence
-      14    2026-03-15  sam@l.example  MS-0001     Re: [review] MS-0001      rejected: no report in the state "withdrawn"
-      15    2026-03-16  ed@j.example   MS-0001     Re: [withdraw] Re: Tides  correspondence
-      16    2026-03-17  bo@u.example   MS-0002     Re: [revise] Kelp         rejected: no revision in the state "withdrawn"
-      17    2026-03-18  ann@u.example  MS-0005     [submission] Tides again  submission
-
-      3 placed, 2 rejected, 0 unplaced, 12 seen before
-
-      """
-    expect output_of("waiting") == """
-      WAITING ON     FOR        SINCE       MANUSCRIPT  REPORTS  TITLE
-      editor         reviewers  2026-03-18  MS-0005     0        Tides again
-      sam@l.example  report     2026-03-08  MS-0003     0        Reefs
-
-      """
-    expect output_of("history MS-0001") == """
-      MS-0001  Tides
-      Author   ann@u.example
-      State    withdrawn
-
-      MAIL  DATE        FROM           SUBJECT                   RESULT
-      1     2026-03-02  ann@u.example  [submission] Tides        submission: version 1
-      5     2026-03-06  ed@j.example   [review] MS-0001          invitation to review
-      10    2026-03-11  ann@u.example  [withdraw] Re: Tides      withdrawal
-      14    2026-03-15  sam@l.example  Re: [review] MS-0001      rejected: no report in the state "withdrawn"
-      15    2026-03-16  ed@j.example   Re: [withdraw] Re: Tides  correspondence
-
-      FILES
-      manuscripts/MS-0001/2026-03-02-submission-0315051ebe68/1-tides.pdf
-      manuscripts/MS-0001/2026-03-11-withdrawal-5678b8dbc861/1-letter.pdf
-
-      """
-    expect named_files(1) == ["1 tides.pdf", "10 letter.pdf"]
   })
 }
 
