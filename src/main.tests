@@ -1,6 +1,6 @@
 // These tests run the real main on a simulated machine.
 import server/scenarios { CommandResult, main_host, read_file, run_command, write_file }
-import ./samples { empty_file, message, whole_story }
+import ./samples { message, whole_story }
 
 // Runs a scene on a machine that has a new ledger, and these messages in the file inbox.
 pub fn with_inbox(messages: [Text], scene: fn()) {
@@ -157,7 +157,8 @@ pub fn named_files(number: Int) -> List<Text?> {
   history.lines().filter(line => line.starts_with("manuscripts/")).map(path => read_file(path))
 }
 
-// Imports these mails, and checks the manuscript and the result that's printed for each.
+// Imports these mails, and checks the manuscript and the result that's printed for each, and that
+// they're all seen before the second time.
 pub fn expect_import(file: Str, cases: [(Text, Text, Text)], summary: Str) {
   write_file(file, cases.map(case => case.0).join(""))
   lines = output_of("import {file}").lines().map(line => "{line}")
@@ -165,128 +166,23 @@ pub fn expect_import(file: Str, cases: [(Text, Text, Text)], summary: Str) {
   for at, (_, manuscript, result) in cases {
     expect lines[at + 1].words().get(3) == manuscript and lines[at + 1].ends_with("  {result}")
   }
+
+  expect output_of("import {file}")
+    == "0 placed, 0 rejected, 0 unplaced, {cases.size} seen before\n"
 }
 
-test "stray and planted decisions, false revisions and replies to missing mail" with scenarios {
-  one = "MS-0001"
-  stray = "unplaced: it's a decision that isn't addressed to the author"
-  quoted = "unplaced: its subject has a tag that's unknown, or may only be quoted"
-  wrapped = "unplaced: its attachment may not be a manuscript or a report"
-  bare = "unplaced: no manuscript is attached"
-  stranger = "unplaced: it has an attachment, but isn't from the author or an invited reviewer"
-  lost = "unplaced: it isn't tagged [submission], and leads to no manuscript"
-  early = `rejected: no decision to accept in the state "received"`
-  review = "Re: [review] MS-0001 Tides"
-  revise = "Re: [revise] Tides"
-  yours = "Re: Your manuscript MS-0001"
-
+// Runs a scene in which mail 1 was Ann's MS-0001, and mail 2 sent it to Rae and Sam.
+pub fn with_tides_in_review(scene: fn()) {
+  submission = message("1", "ann", "[submission] Tides", files: ["tides.pdf"])
+  invitation = message("2", "ed", "[review] MS-0001 Tides", to: ["rae", "sam"])
   with_inbox([], () => {
     expect_import(
-      "stray",
-      [
-        (message("1", "ann", "[submission] Tides", files: ["tides.pdf"]), one, "submission"),
-        (
-          message("2", "ed", "[review] MS-0001 Tides", to: ["rae", "sam"]),
-          one,
-          "invitation to review",
-        ),
-        (message("3", "bo", "My paper", files: ["ms0001.pdf"]), one, stranger),
-        (message("4", "ed", "[decline] Re: My paper", re: ["3"], to: ["bo"]), one, stray),
-        (message("5", "bo", "[submission] On MS-0001", files: ["c.pdf"]), "MS-0002", "submission"),
-        (message("6", "ed", "[decline] Re: On MS-0001", to: ["bo"]), one, stray),
-        (message("7", "ed", "[accept] MS-0002", re: ["5"], to: ["cy"]), "MS-0002", stray),
-      ],
-      "3 placed, 0 rejected, 4 unplaced",
+      "tides",
+      [(submission, "MS-0001", "submission"), (invitation, "MS-0001", "invitation to review")],
+      "2 placed, 0 rejected, 0 unplaced",
     )
 
-    expect_import(
-      "planted",
-      [
-        (
-          message("8", "ann", "[accepted] Re: Tides", re: ["1"]),
-          one,
-          "unplaced: its tag isn't one that this sender may use",
-        ),
-        (message("9", "ed", "[accepted] Re: Tides", re: ["8"], to: ["ann"]), one, quoted),
-        (message("10", "ed", "[accept] Re: Tides", re: ["8"], to: ["ann"]), one, quoted),
-      ],
-      "0 placed, 0 rejected, 3 unplaced",
-    )
-
-    expect_import(
-      "files",
-      [
-        (message("11", "rae", review, re: ["2"], files: ["smime.p7m"]), one, wrapped),
-        (
-          message("12", "rae", "[report] {review}", re: ["2"], files: ["winmail.dat"]),
-          one,
-          "report",
-        ),
-        (
-          message("13", "ed", "[revise] Tides", re: ["1"], to: ["cy", "ann"]),
-          one,
-          "decision to revise",
-        ),
-        (message("14", "ann", revise, re: ["13"], files: ["WINMAIL.DAT"]), one, wrapped),
-        (
-          message("15", "ann", revise, re: ["13"], parts: [empty_file("a.pdf")]),
-          one,
-          "correspondence",
-        ),
-        (
-          message("16", "ann", "[revision] {revise}", re: ["13"], parts: [empty_file("a.pdf")]),
-          one,
-          bare,
-        ),
-        (
-          message("17", "ann", revise, re: ["13"], files: ["v2.pdf", "winmail.dat"]),
-          one,
-          "revision",
-        ),
-        (
-          message("18", "ed", "[revise] {revise}", re: ["17"], to: ["ann"]),
-          one,
-          "decision to revise",
-        ),
-        (message("19", "cy", "[submission] Kelp", parts: [empty_file("a.pdf")]), "-", bare),
-      ],
-      "5 placed, 0 rejected, 4 unplaced",
-    )
-
-    expect_import(
-      "lost",
-      [
-        (message("20", "ann", "[revision] {yours}", re: ["x"], files: ["v3.pdf"]), one, "revision"),
-        (
-          message("21", "rae", "[report] {review}", re: ["y"], files: ["report.pdf"]),
-          one,
-          "report",
-        ),
-        (message("22", "ed", "[accept] {yours}", re: ["z"], to: ["ann"]), "-", lost),
-      ],
-      "2 placed, 0 rejected, 1 unplaced",
-    )
-
-    expect_import(
-      "fresh",
-      [
-        (message("23", "ed", "[accept] MS-0002", to: ["ed"]), "MS-0002", early),
-        (message("24", "ed", "[accept] MS-0001: by phone", to: ["cy"]), one, "decision to accept"),
-      ],
-      "1 placed, 1 rejected, 0 unplaced",
-    )
-
-    expect output_of("import stray planted files lost fresh")
-      == "0 placed, 0 rejected, 0 unplaced, 24 seen before\n"
-    expect output_of("waiting") == """
-      WAITING ON  FOR        SINCE       MANUSCRIPT  REPORTS  TITLE
-      editor      reviewers  2027-01-04  MS-0002     0        On MS-0001
-
-      """
-    expect named_files(1) == [
-      "1: tides.pdf", "12: winmail.dat", "17: v2.pdf", "17: winmail.dat", "20: v3.pdf",
-      "21: report.pdf",
-    ]
+    scene()
   })
 }
 

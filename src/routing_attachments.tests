@@ -1,5 +1,7 @@
 // Which attachments make a revision or a report. Finding them is tested in attachments.tests.
+import server/scenarios
 import ./ledger { Outcome }
+import ./main { expect_import, named_files, with_tides_in_review }
 import ./samples {
   accepted, empty_file, in_review, mails, message, outcome_after, read_receipt, received, to_revise,
   whole_story,
@@ -74,4 +76,37 @@ test "with a tag or beside another file, winmail.dat and smime.p7m count" {
     expect outcome_after(count, [text]) == expected
     expect mails([text])[0].attachments.has(wrapper)
   }
+}
+
+test "an import takes no step for an empty file or an untagged wrapper" with scenarios {
+  one = "MS-0001"
+  asked = "decision to revise"
+  wrapped = "unplaced: its attachment may not be a manuscript or a report"
+  bare = "unplaced: no manuscript is attached"
+  review = "Re: [review] MS-0001 Tides"
+  revise = "Re: [revise] Tides"
+  empty = [empty_file("a.pdf")]
+  with_tides_in_review(() => {
+    expect_import(
+      "files",
+      [
+        (message("3", "rae", review, re: ["2"], files: ["smime.p7m"]), one, wrapped),
+        (
+          message("4", "rae", "[report] {review}", re: ["2"], files: ["winmail.dat"]),
+          one,
+          "report",
+        ),
+        (message("5", "ed", "[revise] Tides", re: ["1"], to: ["cy", "ann"]), one, asked),
+        (message("6", "ann", revise, re: ["5"], files: ["WINMAIL.DAT"]), one, wrapped),
+        (message("7", "ann", revise, re: ["5"], parts: empty), one, "correspondence"),
+        (message("8", "ann", "[revision] {revise}", re: ["5"], parts: empty), one, bare),
+        (message("9", "ann", revise, re: ["5"], files: ["v2.pdf", "winmail.dat"]), one, "revision"),
+        (message("10", "ed", "[revise] {revise}", re: ["9"], to: ["ann"]), one, asked),
+        (message("11", "cy", "[submission] Kelp", parts: empty), "-", bare),
+      ],
+      "5 placed, 0 rejected, 4 unplaced",
+    )
+
+    expect named_files(1) == ["1: tides.pdf", "4: winmail.dat", "9: v2.pdf", "9: winmail.dat"]
+  })
 }

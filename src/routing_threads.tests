@@ -1,5 +1,7 @@
 // Which manuscript a mail reaches, by its thread or by a number.
+import server/scenarios
 import ./ledger { Outcome }
+import ./main { expect_import, named_files, with_tides_in_review }
 import ./samples { Form, from_bo, in_review, message, outcome_after, to_revise, whole_story }
 import ./subjects { Tag }
 
@@ -90,6 +92,27 @@ test "but for an editor's decision, a reply to missing mail goes where a fresh m
   reply = message("x", from.name, subject, references: thread, files: files)
   count = each(in_review, to_revise)
   expect outcome_after(count, [dead_end, reply]) == outcome_after(count, [dead_end, fresh])
+}
+
+test "an import places replies to missing mail by their number, but not a decision" with scenarios {
+  one = "MS-0001"
+  lost = "unplaced: it isn't tagged [submission], and leads to no manuscript"
+  review = "Re: [review] MS-0001 Tides"
+  yours = "Re: Your manuscript MS-0001"
+  with_tides_in_review(() => {
+    expect_import(
+      "replies",
+      [
+        (message("3", "ed", "[revise] Tides", re: ["1"], to: ["ann"]), one, "decision to revise"),
+        (message("4", "ann", "[revision] {yours}", re: ["x"], files: ["v2.pdf"]), one, "revision"),
+        (message("5", "rae", "[report] {review}", re: ["y"], files: ["report.pdf"]), one, "report"),
+        (message("6", "ed", "[accept] {yours}", re: ["z"], to: ["ann"]), "-", lost),
+      ],
+      "3 placed, 0 rejected, 1 unplaced",
+    )
+
+    expect named_files(1) == ["1: tides.pdf", "4: v2.pdf", "5: report.pdf"]
+  })
 }
 
 test "a reply to a mail with a reused Message-ID decides nothing on the first one's manuscript" {

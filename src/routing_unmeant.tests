@@ -1,6 +1,8 @@
 // Decisions and withdrawals that may be unmeant: those that go astray, those whose tag is quoted or
 // planted, and those that name another manuscript.
+import server/scenarios
 import ./ledger { Outcome }
+import ./main { expect_import, named_files, output_of, with_tides_in_review }
 import ./samples {
   Form, accepted, address, in_review, ledger_of, mails, message, outcome_after, place, received,
   to_revise, whole_story,
@@ -52,6 +54,45 @@ test "whatever a reply header holds, it makes a reply unless it's blank" (drawn:
   decision = message("y", "ed", "[decline] MS-0001", to: ["bo"], headers: [header])
   expect outcome_after(in_review, [decision])
     == if value == "" { :applied(1, :decline) } else { :unplaced(1, :not_to_author) }
+}
+
+test "an import leaves stray decisions unplaced, and takes fresh ones by their number"
+    with scenarios {
+  (one, two) = ("MS-0001", "MS-0002")
+  stranger = "unplaced: it has an attachment, but isn't from the author or an invited reviewer"
+  stray = "unplaced: it's a decision that isn't addressed to the author"
+  early = `rejected: no decision to accept in the state "received"`
+  with_tides_in_review(() => {
+    expect_import(
+      "stray",
+      [
+        (message("3", "bo", "My paper", files: ["ms0001.pdf"]), one, stranger),
+        (message("4", "ed", "[decline] Re: My paper", re: ["3"], to: ["bo"]), one, stray),
+        (message("5", "bo", "[submission] On MS-0001", files: ["c.pdf"]), two, "submission"),
+        (message("6", "ed", "[decline] Re: On MS-0001", to: ["bo"]), one, stray),
+        (message("7", "ed", "[accept] MS-0002", re: ["5"], to: ["cy"]), two, stray),
+      ],
+      "1 placed, 0 rejected, 4 unplaced",
+    )
+
+    expect_import(
+      "fresh",
+      [
+        (message("8", "ed", "[accept] MS-0002", to: ["ed"]), two, early),
+        (message("9", "ed", "[accept] MS-0001: by phone", to: ["cy"]), one, "decision to accept"),
+      ],
+      "1 placed, 1 rejected, 0 unplaced",
+    )
+
+    expect output_of("import tides stray fresh")
+      == "0 placed, 0 rejected, 0 unplaced, 9 seen before\n"
+    expect named_files(1) == ["1: tides.pdf"]
+    expect output_of("waiting") == """
+      WAITING ON  FOR        SINCE       MANUSCRIPT  REPORTS  TITLE
+      editor      reviewers  2027-01-04  MS-0002     0        On MS-0001
+
+      """
+  })
 }
 
 test "an editor who quotes a tag decides nothing" {
@@ -122,6 +163,25 @@ test "only the same tag, at the front of a non-editor's mail, stops a decision i
     reply = message("y", "ed", answer, re: ["x"], to: ["ann"])
     expect outcome_after(in_review, [message("x", from, subject, re: ["s1"]), reply]) == expected
   }
+}
+
+test "an import leaves planted decisions unplaced" with scenarios {
+  one = "MS-0001"
+  not_hers = "unplaced: its tag isn't one that this sender may use"
+  quoted = "unplaced: its subject has a tag that's unknown, or may only be quoted"
+  with_tides_in_review(() => {
+    expect_import(
+      "planted",
+      [
+        (message("3", "ann", "[accepted] Re: Tides", re: ["1"]), one, not_hers),
+        (message("4", "ed", "[accepted] Re: Tides", re: ["3"], to: ["ann"]), one, quoted),
+        (message("5", "ed", "[accept] Re: Tides", re: ["3"], to: ["ann"]), one, quoted),
+      ],
+      "0 placed, 0 rejected, 3 unplaced",
+    )
+
+    expect output_of("history 1").contains("State    in review\n")
+  })
 }
 
 test "an author who says no to someone else's [withdraw] keeps the manuscript" {
