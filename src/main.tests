@@ -1,4 +1,5 @@
-// These tests run the real main on a simulated machine.
+// The helpers by which every file of tests runs the real main on a simulated machine, and then the
+// tests of the command line itself.
 import server/scenarios { CommandResult, main_host, read_file, run_command, write_file }
 import ./samples { message, whole_story }
 
@@ -24,6 +25,7 @@ pub fn failure(message: Str) -> CommandResult {
 
 pub fn saved() -> Text? { read_file("manuscripts/ledger.json") }
 
+// A submission, a decision that comes too early, spam and a draft.
 pub fn mixed_morning() -> List<Text> {
   [
     whole_story()[0],
@@ -31,6 +33,71 @@ pub fn mixed_morning() -> List<Text> {
     message("spam", "eve", "Pens \u{1b}[2J", files: ["pens.pdf"], day: 3),
     message("draft", "ed", "[review]", re: ["s1"], form: :draft),
   ]
+}
+
+// Returns each file in the ledger's folder but the ledger itself, without its fingerprint.
+pub fn filed() -> List<(Text, Text)> {
+  var found = List<(Text, Text)>()
+  main_host().edit_disk(disk => {
+    for path, bytes in disk.files {
+      if path.split('/').list() is ["manuscripts", manuscript, mail, name] {
+        found.push(("{manuscript}/{mail.cut_last('-').0}/{name}", bytes.utf8_lossy()))
+      }
+    }
+  })
+
+  found.sorted()
+}
+
+// Returns the contents of each file that a manuscript's history names.
+pub fn named_files(number: Int) -> List<Text?> {
+  history = run_command("history {number}").stdout
+  history.lines().filter(line => line.starts_with("manuscripts/")).map(path => read_file(path))
+}
+
+// Imports these mails, and checks the manuscript and the result that's printed for each, and that
+// they're all seen before the second time.
+pub fn expect_import(file: Str, cases: [(Text, Text, Text)], summary: Str) {
+  write_file(file, cases.map(case => case.0).join(""))
+  lines = output_of("import {file}").lines().map(line => "{line}")
+  expect lines.size == cases.size + 3 and lines[lines.size - 1] == "{summary}, 0 seen before"
+  for at, (_, manuscript, result) in cases {
+    expect lines[at + 1].words().get(3) == manuscript and lines[at + 1].ends_with("  {result}")
+  }
+
+  expect output_of("import {file}")
+    == "0 placed, 0 rejected, 0 unplaced, {cases.size} seen before\n"
+}
+
+// Runs a scene in which mail 1 was Ann's MS-0001, and mail 2 sent it to Rae and Sam.
+pub fn with_tides_in_review(scene: fn()) {
+  submission = message("1", "ann", "[submission] Tides", files: ["tides.pdf"])
+  invitation = message("2", "ed", "[review] MS-0001 Tides", to: ["rae", "sam"])
+  with_inbox([], () => {
+    expect_import(
+      "tides",
+      [(submission, "MS-0001", "submission"), (invitation, "MS-0001", "invitation to review")],
+      "2 placed, 0 rejected, 0 unplaced",
+    )
+
+    scene()
+  })
+}
+
+// Runs a scene in which Ann's MS-0001 has been sent to Rae and Rob, and mail 3 to 7 took no step.
+pub fn with_loose_mail(scene: fn()) {
+  loose = [
+    message("3", "bo", "Kelp", files: ["kelp.pdf", "data.csv"], day: 3),
+    message("4", "rae", "Re: [review] Tides", re: ["i1"], day: 4),
+    message("5", "ann", "Proofs", re: ["s1"], files: ["final.pdf"], day: 5),
+    message("6", "ed", "Would you?", files: ["smime.p7m"], to: ["sam"], day: 6),
+    message("7", "cy", "Notes", files: ["winmail.dat"], day: 7),
+  ]
+
+  with_inbox(whole_story().first_items(2) + loose, () => {
+    _ = output_of("import inbox")
+    scene()
+  })
 }
 
 test "new editors replace the old ones, and what was decided stands" with scenarios {
@@ -134,152 +201,5 @@ test "each command works on the ledger in the folder that --folder names" with s
       """
 
     expect saved() is none
-  })
-}
-
-// Returns each file in the ledger's folder but the ledger itself, without its fingerprint.
-pub fn filed() -> List<(Text, Text)> {
-  var found = List<(Text, Text)>()
-  main_host().edit_disk(disk => {
-    for path, bytes in disk.files {
-      if path.split('/').list() is ["manuscripts", manuscript, mail, name] {
-        found.push(("{manuscript}/{mail.cut_last('-').0}/{name}", bytes.utf8_lossy()))
-      }
-    }
-  })
-
-  found.sorted()
-}
-
-// Returns the contents of each file that a manuscript's history names.
-pub fn named_files(number: Int) -> List<Text?> {
-  history = run_command("history {number}").stdout
-  history.lines().filter(line => line.starts_with("manuscripts/")).map(path => read_file(path))
-}
-
-// Imports these mails, and checks the manuscript and the result that's printed for each, and that
-// they're all seen before the second time.
-pub fn expect_import(file: Str, cases: [(Text, Text, Text)], summary: Str) {
-  write_file(file, cases.map(case => case.0).join(""))
-  lines = output_of("import {file}").lines().map(line => "{line}")
-  expect lines.size == cases.size + 3 and lines[lines.size - 1] == "{summary}, 0 seen before"
-  for at, (_, manuscript, result) in cases {
-    expect lines[at + 1].words().get(3) == manuscript and lines[at + 1].ends_with("  {result}")
-  }
-
-  expect output_of("import {file}")
-    == "0 placed, 0 rejected, 0 unplaced, {cases.size} seen before\n"
-}
-
-// Runs a scene in which mail 1 was Ann's MS-0001, and mail 2 sent it to Rae and Sam.
-pub fn with_tides_in_review(scene: fn()) {
-  submission = message("1", "ann", "[submission] Tides", files: ["tides.pdf"])
-  invitation = message("2", "ed", "[review] MS-0001 Tides", to: ["rae", "sam"])
-  with_inbox([], () => {
-    expect_import(
-      "tides",
-      [(submission, "MS-0001", "submission"), (invitation, "MS-0001", "invitation to review")],
-      "2 placed, 0 rejected, 0 unplaced",
-    )
-
-    scene()
-  })
-}
-
-// Runs a scene in which Ann's MS-0001 has been sent to Rae and Rob, and mail 3 to 7 took no step.
-pub fn with_loose_mail(scene: fn()) {
-  loose = [
-    message("3", "bo", "Kelp", files: ["kelp.pdf", "data.csv"], day: 3),
-    message("4", "rae", "Re: [review] Tides", re: ["i1"], day: 4),
-    message("5", "ann", "Proofs", re: ["s1"], files: ["final.pdf"], day: 5),
-    message("6", "ed", "Would you?", files: ["smime.p7m"], to: ["sam"], day: 6),
-    message("7", "cy", "Notes", files: ["winmail.dat"], day: 7),
-  ]
-
-  with_inbox(whole_story().first_items(2) + loose, () => {
-    _ = output_of("import inbox")
-    scene()
-  })
-}
-
-const five_faults_inbox: [u8] = embed "golden/five-faults-inbox.mbox"
-const five_faults_later: [u8] = embed "golden/five-faults-later.mbox"
-const five_faults_files: [u8] = embed "golden/five-faults-files.mbox"
-
-test "quoted numbers and tags close nothing, logos take no step, and figures are filed"
-    with scenarios {
-  with_inbox([], () => {
-    write_file("inbox.mbox", five_faults_inbox)
-    write_file("later.mbox", five_faults_later)
-    write_file("files.mbox", five_faults_files)
-    _ = output_of("editors ed@j.example")
-    expect output_of("import inbox.mbox")
-      .ends_with("6 placed, 0 rejected, 1 unplaced, 0 seen before\n")
-    _ = output_of("place 7 correspondence MS-0001")
-    expect output_of("import later.mbox") == """
-      MAIL  DATE        FROM           MANUSCRIPT  SUBJECT                                RESULT
-      8     2026-03-09  ann@u.example  -           [withdraw] MS-0002                     unplaced: it leads to several manuscripts
-      9     2026-03-10  ed@j.example   -           [decline] MS-0002                      unplaced: it leads to several manuscripts
-      10    2026-03-11  ann@u.example  MS-0001     Re: MS-0001 and MS-0002 look the same  correspondence
-      11    2026-03-12  dee@u.example  MS-0001     [withdraw] MS-0001                     unplaced: its tag isn't one that this sender may use
-      12    2026-03-13  ann@u.example  MS-0001     [withdraw] MS-0001                     unplaced: its subject has a tag that's unknown, or may only be quoted
-      13    2026-03-14  ann@u.example  MS-0001     Re: Tides                              correspondence
-      14    2026-03-15  ann@u.example  MS-0001     Re: Tides, any chance of an [accept]?  unplaced: its tag isn't one that this sender may use
-      15    2026-03-16  ed@j.example   MS-0001     Re: Tides, any chance of an [accept]?  correspondence
-      16    2026-03-17  ann@u.example  MS-0001     [accept] Tides?                        unplaced: its tag isn't one that this sender may use
-      17    2026-03-18  ed@j.example   MS-0001     [accept] Tides?                        unplaced: its subject has a tag that's unknown, or may only be quoted
-      18    2026-03-19  ann@u.example  MS-0002     [withdraw] MS-0002                     withdrawal
-      19    2026-03-20  ed@j.example   -           [revise] Re: Comment on MS-0001        unplaced: it leads to several manuscripts
-      20    2026-03-21  ed@j.example   MS-0003     [revise] MS-0003                       decision to revise
-
-      5 placed, 0 rejected, 8 unplaced, 0 seen before
-
-      """
-
-    expect output_of("import files.mbox") == """
-      MAIL  DATE        FROM           MANUSCRIPT  SUBJECT                          RESULT
-      21    2026-03-22  bo@u.example   MS-0003     Re: [revise] MS-0003             correspondence
-      22    2026-03-23  bo@u.example   MS-0003     Re: [revise] MS-0003             correspondence
-      23    2026-03-24  bo@u.example   MS-0003     Re: [revise] MS-0003             correspondence
-      24    2026-03-25  bo@u.example   MS-0003     Re: [revise] MS-0003             correspondence
-      25    2026-03-26  rae@l.example  MS-0001     Re: [review] MS-0001             correspondence
-      26    2026-03-27  bo@u.example   MS-0003     [revision] Re: [revise] MS-0003  revision
-      27    2026-03-28  sam@l.example  MS-0003     Re: [review] MS-0003             unplaced: its attachment may not be a manuscript or a report
-      28    2026-03-29  rae@l.example  MS-0001     Re: [review] MS-0001             report
-
-      7 placed, 0 rejected, 1 unplaced, 0 seen before
-
-      """
-
-    expect output_of("place 27 report MS-0003 --mbox files.mbox") == """
-      MAIL  DATE        FROM           MANUSCRIPT  SUBJECT               RESULT
-      27    2026-03-28  sam@l.example  MS-0003     Re: [review] MS-0003  report, by hand
-
-      """
-
-    expect output_of("history MS-0003") == """
-      MS-0003  Comment on MS-0001
-      Author   bo@u.example
-      State    in review
-
-      MAIL  DATE        FROM           SUBJECT                          RESULT
-      3     2026-03-04  bo@u.example   [submission] Comment on MS-0001  submission: version 1
-      6     2026-03-07  ed@j.example   [review] MS-0003                 invitation to review
-      20    2026-03-21  ed@j.example   [revise] MS-0003                 decision to revise
-      21    2026-03-22  bo@u.example   Re: [revise] MS-0003             correspondence
-      22    2026-03-23  bo@u.example   Re: [revise] MS-0003             correspondence
-      23    2026-03-24  bo@u.example   Re: [revise] MS-0003             correspondence
-      24    2026-03-25  bo@u.example   Re: [revise] MS-0003             correspondence
-      26    2026-03-27  bo@u.example   [revision] Re: [revise] MS-0003  revision: version 2, replaces version 1
-      27    2026-03-28  sam@l.example  Re: [review] MS-0003             unplaced: its attachment may not be a manuscript or a report
-      27    2026-03-28  sam@l.example  Re: [review] MS-0003             report, by hand
-
-      FILES
-      manuscripts/MS-0003/2026-03-04-submission-b6ea617cd11c/1-comment.pdf
-      manuscripts/MS-0003/2026-03-27-revision-5d3554283a8e/1-v2.pdf
-      manuscripts/MS-0003/2026-03-27-revision-5d3554283a8e/2-fig1.tiff
-      manuscripts/MS-0003/2026-03-28-report-49d43e8d4883/1-scan.jpg
-
-      """
   })
 }

@@ -30,17 +30,18 @@ test "an empty file is no attachment, but its mail keeps the fingerprint that it
 }
 
 // The first release saved this, after Ed invited Rae and copied himself.
-const first_version: [u8] = embed "golden/ledger-v1.json"
+const ledger_before_invited_lists: [u8] = embed "golden/ledger-before-invited-lists.json"
 
 test "a ledger that the first release saved still knows who was invited" {
-  expect decode(first_version).entries.map(entry => entry.invited) == [[], [address("rae")]]
+  expect decode(ledger_before_invited_lists).entries.map(entry => entry.invited)
+    == [[], [address("rae")]]
 }
 
 // An earlier release saved this, and its rules placed the last three of these mails differently.
-const second_version: [u8] = embed "golden/ledger-v2.json"
+const ledger_with_empty_revision: [u8] = embed "golden/ledger-with-empty-revision.json"
 
 test "mail that was saved under older rules keeps its outcome and files, and counts as seen" {
-  var ledger = decode(second_version)
+  var ledger = decode(ledger_with_empty_revision)
   ledger.record_all(mails([
     whole_story()[0],
     message("r1", "rae", "[report]", re: ["s1"]),
@@ -64,7 +65,7 @@ test "mail that was saved under older rules keeps its outcome and files, and cou
 }
 
 test "the mail in a ledger that an earlier release saved is numbered in its order" {
-  ledger = decode(second_version)
+  ledger = decode(ledger_with_empty_revision)
   expect ledger.entries.map(entry => Int(ledger.number_of(entry.mail))) == [1, 2, 3, 4, 5]
 }
 
@@ -94,16 +95,16 @@ test "what an early release took for an attachment isn't filed, and makes no ver
 }
 
 // The last release without mail numbers saved this ledger, after it imported the first export.
-const unnumbered_ledger: [u8] = embed "golden/ledger-unnumbered.json"
-const unnumbered_export: [u8] = embed "golden/unnumbered.mbox"
-const later_export: [u8] = embed "golden/later.mbox"
+const ledger_before_mail_numbers: [u8] = embed "golden/ledger-before-mail-numbers.json"
+const untagged_paper_and_spam: [u8] = embed "golden/untagged-paper-and-spam.mbox"
+const late_report_and_revision: [u8] = embed "golden/late-report-and-coauthor-revision.mbox"
 
 test "the editor clears up by hand, in a ledger that was saved without mail numbers"
     with scenarios {
   with_inbox([], () => {
-    write_file("manuscripts/ledger.json", unnumbered_ledger)
-    write_file("inbox.mbox", unnumbered_export)
-    write_file("later.mbox", later_export)
+    write_file("manuscripts/ledger.json", ledger_before_mail_numbers)
+    write_file("inbox.mbox", untagged_paper_and_spam)
+    write_file("later.mbox", late_report_and_revision)
     expect output_of("place 3 submission --mbox inbox.mbox") == """
       MAIL  DATE        FROM          MANUSCRIPT  SUBJECT   RESULT
       3     2026-03-04  bo@u.example  MS-0002     My paper  submission, by hand
@@ -197,12 +198,12 @@ test "a [withdraw] that an earlier release imported keeps its result until it's 
 // The last release that left out every inline picture saved this, after it imported that export.
 // Mail 3 is a reviewer's scan, and mail 4 and 5 have only logos and the like.
 const ledger_before_pictures: [u8] = embed "golden/ledger-before-pictures.json"
-const export_before_pictures: [u8] = embed "golden/before-pictures.mbox"
+const pictures_and_extras: [u8] = embed "golden/inline-pictures-and-extras.mbox"
 
 fn with_ledger_before_pictures(scene: fn()) {
-  with_inbox([export_before_pictures.utf8_lossy()], () => {
+  with_inbox([pictures_and_extras.utf8_lossy()], () => {
     write_file("manuscripts/ledger.json", ledger_before_pictures)
-    write_file("garbled", export_before_pictures.replace("/9j/4CBz", "/9j*4CB!"))
+    write_file("garbled", pictures_and_extras.replace("/9j/4CBz", "/9j*4CB!"))
     scene()
   })
 }

@@ -1,7 +1,7 @@
 // Which attachments make a revision or a report. Finding them is tested in attachments.tests.
-import server/scenarios
+import server/scenarios { write_file }
 import ./ledger { Outcome }
-import ./main { expect_import, named_files, with_tides_in_review }
+import ./main { expect_import, named_files, output_of, with_inbox, with_tides_in_review }
 import ./samples {
   accepted, empty_file, in_review, mails, message, outcome_after, read_receipt, received, to_revise,
   whole_story,
@@ -108,5 +108,66 @@ test "an import takes no step for an empty file or an untagged wrapper" with sce
     )
 
     expect named_files(1) == ["1: tides.pdf", "4: winmail.dat", "9: v2.pdf", "9: winmail.dat"]
+  })
+}
+
+// The first two of these leave MS-0001 in review, and MS-0003 to be revised.
+const three_in_review: [u8] = embed "golden/three-in-review.mbox"
+const quoted_numbers_and_tags: [u8] = embed "golden/quoted-numbers-and-tags.mbox"
+const logos_and_figures: [u8] = embed "golden/logos-and-figures.mbox"
+
+test "an import takes no step for a logo, and files figures" with scenarios {
+  with_inbox([three_in_review.utf8_lossy()], () => {
+    write_file("quoting", quoted_numbers_and_tags)
+    write_file("files", logos_and_figures)
+    _ = output_of("editors ed@j.example")
+    _ = output_of("import inbox")
+    _ = output_of("place 7 correspondence MS-0001")
+    _ = output_of("import quoting")
+    expect output_of("import files") == """
+      MAIL  DATE        FROM           MANUSCRIPT  SUBJECT                          RESULT
+      21    2026-03-22  bo@u.example   MS-0003     Re: [revise] MS-0003             correspondence
+      22    2026-03-23  bo@u.example   MS-0003     Re: [revise] MS-0003             correspondence
+      23    2026-03-24  bo@u.example   MS-0003     Re: [revise] MS-0003             correspondence
+      24    2026-03-25  bo@u.example   MS-0003     Re: [revise] MS-0003             correspondence
+      25    2026-03-26  rae@l.example  MS-0001     Re: [review] MS-0001             correspondence
+      26    2026-03-27  bo@u.example   MS-0003     [revision] Re: [revise] MS-0003  revision
+      27    2026-03-28  sam@l.example  MS-0003     Re: [review] MS-0003             unplaced: its attachment may not be a manuscript or a report
+      28    2026-03-29  rae@l.example  MS-0001     Re: [review] MS-0001             report
+
+      7 placed, 0 rejected, 1 unplaced, 0 seen before
+
+      """
+
+    expect output_of("place 27 report MS-0003 --mbox files") == """
+      MAIL  DATE        FROM           MANUSCRIPT  SUBJECT               RESULT
+      27    2026-03-28  sam@l.example  MS-0003     Re: [review] MS-0003  report, by hand
+
+      """
+
+    expect output_of("history MS-0003") == """
+      MS-0003  Comment on MS-0001
+      Author   bo@u.example
+      State    in review
+
+      MAIL  DATE        FROM           SUBJECT                          RESULT
+      3     2026-03-04  bo@u.example   [submission] Comment on MS-0001  submission: version 1
+      6     2026-03-07  ed@j.example   [review] MS-0003                 invitation to review
+      20    2026-03-21  ed@j.example   [revise] MS-0003                 decision to revise
+      21    2026-03-22  bo@u.example   Re: [revise] MS-0003             correspondence
+      22    2026-03-23  bo@u.example   Re: [revise] MS-0003             correspondence
+      23    2026-03-24  bo@u.example   Re: [revise] MS-0003             correspondence
+      24    2026-03-25  bo@u.example   Re: [revise] MS-0003             correspondence
+      26    2026-03-27  bo@u.example   [revision] Re: [revise] MS-0003  revision: version 2, replaces version 1
+      27    2026-03-28  sam@l.example  Re: [review] MS-0003             unplaced: its attachment may not be a manuscript or a report
+      27    2026-03-28  sam@l.example  Re: [review] MS-0003             report, by hand
+
+      FILES
+      manuscripts/MS-0003/2026-03-04-submission-b6ea617cd11c/1-comment.pdf
+      manuscripts/MS-0003/2026-03-27-revision-5d3554283a8e/1-v2.pdf
+      manuscripts/MS-0003/2026-03-27-revision-5d3554283a8e/2-fig1.tiff
+      manuscripts/MS-0003/2026-03-28-report-49d43e8d4883/1-scan.jpg
+
+      """
   })
 }

@@ -1,8 +1,8 @@
 // Decisions and withdrawals that may be unmeant: those that go astray, those whose tag is quoted or
 // planted, and those that name another manuscript.
-import server/scenarios
+import server/scenarios { write_file }
 import ./ledger { Outcome }
-import ./main { expect_import, named_files, output_of, with_tides_in_review }
+import ./main { expect_import, named_files, output_of, with_inbox, with_tides_in_review }
 import ./samples {
   Form, accepted, address, in_review, ledger_of, mails, message, outcome_after, place, received,
   to_revise, whole_story,
@@ -280,4 +280,35 @@ test "a quoted number only stops a decision or a withdrawal if the ledger has th
 
     expect outcome_after(in_review, later) == expected
   }
+}
+
+const three_in_review: [u8] = embed "golden/three-in-review.mbox"
+const quoted_numbers_and_tags: [u8] = embed "golden/quoted-numbers-and-tags.mbox"
+
+test "an import closes nothing by a quoted number or tag" with scenarios {
+  with_inbox([three_in_review.utf8_lossy()], () => {
+    write_file("quoting", quoted_numbers_and_tags)
+    _ = output_of("editors ed@j.example")
+    expect output_of("import inbox").ends_with("6 placed, 0 rejected, 1 unplaced, 0 seen before\n")
+    _ = output_of("place 7 correspondence MS-0001")
+    expect output_of("import quoting") == """
+      MAIL  DATE        FROM           MANUSCRIPT  SUBJECT                                RESULT
+      8     2026-03-09  ann@u.example  -           [withdraw] MS-0002                     unplaced: it leads to several manuscripts
+      9     2026-03-10  ed@j.example   -           [decline] MS-0002                      unplaced: it leads to several manuscripts
+      10    2026-03-11  ann@u.example  MS-0001     Re: MS-0001 and MS-0002 look the same  correspondence
+      11    2026-03-12  dee@u.example  MS-0001     [withdraw] MS-0001                     unplaced: its tag isn't one that this sender may use
+      12    2026-03-13  ann@u.example  MS-0001     [withdraw] MS-0001                     unplaced: its subject has a tag that's unknown, or may only be quoted
+      13    2026-03-14  ann@u.example  MS-0001     Re: Tides                              correspondence
+      14    2026-03-15  ann@u.example  MS-0001     Re: Tides, any chance of an [accept]?  unplaced: its tag isn't one that this sender may use
+      15    2026-03-16  ed@j.example   MS-0001     Re: Tides, any chance of an [accept]?  correspondence
+      16    2026-03-17  ann@u.example  MS-0001     [accept] Tides?                        unplaced: its tag isn't one that this sender may use
+      17    2026-03-18  ed@j.example   MS-0001     [accept] Tides?                        unplaced: its subject has a tag that's unknown, or may only be quoted
+      18    2026-03-19  ann@u.example  MS-0002     [withdraw] MS-0002                     withdrawal
+      19    2026-03-20  ed@j.example   -           [revise] Re: Comment on MS-0001        unplaced: it leads to several manuscripts
+      20    2026-03-21  ed@j.example   MS-0003     [revise] MS-0003                       decision to revise
+
+      5 placed, 0 rejected, 8 unplaced, 0 seen before
+
+      """
+  })
 }

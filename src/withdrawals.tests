@@ -86,7 +86,7 @@ test "after a withdrawal each step is rejected, correspondence is kept, and a su
 }
 
 const withdrawals_export: [u8] = embed "golden/withdrawals.mbox"
-const after_withdrawals_export: [u8] = embed "golden/after-withdrawals.mbox"
+const after_withdrawals_export: [u8] = embed "golden/steps-after-withdrawals.mbox"
 
 test "authors withdraw by mail and by hand, and their manuscripts stay withdrawn" with scenarios {
   with_inbox([], () => {
