@@ -15,7 +15,7 @@ The known limits in README.md say where the program falls short of rules 4, 5 an
 10. Even after a crash, every file that the ledger names is there as it was sent, and each `place` or `dismiss` has happened completely, files included, or not at all.
 
 ## Other rules
-These are the rules that neither SPEC.md nor README.md gives.
+These are the rules that neither SPEC.md nor README.md gives. README.md's known limits have exceptions to those on order, copies and quoted tags.
 
 ### Reading an export
 - An import takes mail in the order of the times on the mbox separator lines, or of the Date header where there's none. Ties keep the export's order. Dates are shown in UTC.

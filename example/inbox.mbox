@@ -89,3 +89,27 @@ In-Reply-To: <6@sea.example>
 
 We're glad to accept it.
 
+From cy@reef.example Thu Dec 17 10:30:00 2026
+From: Cy Park <cy@reef.example>
+To: editor@journal.example
+Subject: My paper on reefs
+Message-ID: <8@reef.example>
+Content-Type: multipart/mixed; boundary=part
+
+--part
+
+I hope that this suits your journal.
+--part
+Content-Disposition: attachment; filename="reefs.txt"
+
+Reefs grow slowly.
+--part--
+
+From offers@toner.example Fri Dec 18 03:15:00 2026
+From: offers@toner.example
+To: editor@journal.example
+Subject: Cheap toner
+Message-ID: <9@toner.example>
+
+Buy two, and get a third for nothing.
+
