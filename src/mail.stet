@@ -26,7 +26,7 @@ pub data Mail {
   subject: Text = "",
   arrived: Moment? = none,
   attachments: List<Text> = [],         // Their names, as the sender gave them.
-  possible_extras: List<Size>? = none,  // See `may_be_extra`, and old_ledgers for none.
+  possible_extras: List<Size>? = none,  // Their positions, as `may_be_extra` explains.
   is_damaged: Bool = false,
   is_auto_reply: Bool = false,
   is_thread_unreadable: Bool = false,  // It has reply headers, but they give no ID.
@@ -60,7 +60,9 @@ pub fn Mail.is_doubtful(self, position: Size) -> Bool {
 }
 
 // Returns true if the attachment at this position may be a stray logo, an address card or the like.
-// Only the whole message shows that, so it's noted when the mail is read.
+// Only the whole message shows that, so it's noted when the mail is read. Mail that was saved
+// before that has no list, which only `old_ledgers.may_have_unlisted_files` tells from an empty
+// one.
 pub fn Mail.may_be_extra(self, position: Int) -> Bool {
   @possible_extras is some(positions) and positions.any(each => each == position)
 }

@@ -1,6 +1,6 @@
 // Works out which manuscript a new mail belongs to, and what it asks for. It changes nothing.
 import ./address { Address }
-import ./intents { Party, Problem, has_document }
+import ./intents { Party, Problem }
 import ./ledger { Entry, Ledger }
 import ./ledger_spec {
   is_known, is_placed_after, nearest_in, placed_since_in, position_of_id, thread_in,
@@ -28,9 +28,7 @@ pub fn Placement.manuscript(self) -> Number? {
   }
 }
 
-type Lead = found(Number) | lost(Problem)
-
-// The rules that it's proved to keep are written out in routing_spec.stet, in this order.
+// Returns where an import puts a new mail. routing_spec.stet writes out each of these claims.
 pub fn route(ledger: Ledger, mail: Mail) -> Placement {
   // Whether the mail starts a manuscript.
   claim routing_spec.starts_one_if_submitted(ledger, mail, result)
@@ -159,6 +157,8 @@ fn placed_since(ledger: Ledger, mail: Mail, position: Size) -> Size? {
 
   none
 }
+
+type Lead = found(Number) | lost(Problem)
 
 // Finds the manuscript by the mail's thread, or else by a number in a file name or the subject.
 fn follow(ledger: Ledger, mail: Mail) -> Lead {
